@@ -1,0 +1,14 @@
+// A box's place and size in whole pixels. Unless a name says otherwise, x and y are measured from
+// the top left corner of the box's parent, so moving a container carries its contents with it.
+pub data Frame { x: Int, y: Int, width: Int, height: Int }
+
+pub fn Frame.new(x: Int, y: Int, width: Int, height: Int) -> Frame { Frame { x, y, width, height } }
+
+pub fn Frame.right(self) -> Int { @x + @width }
+
+pub fn Frame.moved(self, dx: Int, dy: Int) -> Frame { Frame { ..self, x: @x + dx, y: @y + dy } }
+
+// Swaps the gaps on the left and the right. Nothing is halved, so nothing is ever rounded.
+pub fn Frame.flipped_in(self, parent: Frame) -> Frame {
+  Frame { ..self, x: parent.width - @right() }
+}

@@ -1,0 +1,84 @@
+// What a screen is made of. Both editions share one tree, and a part is known by its index in it.
+import ./frame { Frame }
+
+// The index of the screen itself, which holds every other part.
+pub const root = 0
+
+pub data Part { label: Text, parent: Size = root, keeps_direction: Bool = false }
+
+// Where one edition puts each part of a tree, or none for a part that it doesn't have.
+pub type Layout = List<Frame?>
+
+// A parent always comes before its children, so no part is inside itself.
+pub type Tree { pub readonly parts: List<Part> }
+  claim @parts.size > 0
+  claim every part in 1..@parts.size { @parts[part].parent < part }
+
+pub fn Tree.new(take screen: Part) -> Tree { Tree { parts: [screen] } }
+
+pub fn Tree.size(self) -> Size { @parts.size }
+
+pub fn Tree.parent(self, part: Size) -> Size {
+  require part < @parts.size
+  claim part == root or result < part
+
+  @parts[part].parent
+}
+
+// Returns the new part's index.
+pub fn Tree.add(edit self, take part: Part) -> ignorable Size {
+  require part.parent < @parts.size
+
+  @parts.push(part)
+  @parts.size - 1
+}
+
+// Whether a part is in a group, at any depth.
+pub fn Tree.is_inside(self, part: Size, group: Size) -> Bool {
+  require part < @parts.size
+  claim terminates
+  decreases part
+
+  part != root and (@parent(part) == group or @is_inside(@parent(part), group))
+}
+
+// Whether a part is inside a group that keeps its direction. The group itself still changes sides.
+pub fn Tree.is_protected(self, part: Size) -> Bool {
+  require part < @parts.size
+  claim terminates
+  decreases part
+
+  part != root and (@parts[@parent(part)].keeps_direction or @is_protected(@parent(part)))
+}
+
+// A part's frame, measured from the corner of the screen.
+pub fn Tree.on_screen(self, layout: [Frame?], part: Size) -> Frame? {
+  require part < @parts.size and layout.size == @parts.size
+  claim if result is some(frame) { frame.x == @left_edge(layout, part) }
+  claim terminates
+  decreases part
+
+  frame = try layout[part]
+  if part == root { return Frame { ..frame, x: 0, y: 0 } }
+  parent = try @on_screen(layout, @parent(part))
+  frame.moved(parent.x, parent.y)
+}
+
+// How far a part is from the left of the screen.
+pub spec fn Tree.left_edge(self, layout: [Frame?], part: Size) -> Int {
+  require part < @parts.size and layout.size == @parts.size
+  decreases part
+
+  if part == root {
+    0
+  } else {
+    (layout[part]?.x else 0) + @left_edge(layout, @parts[part].parent)
+  }
+}
+
+// Whether a layout is one of this tree's, in which every part has its parent too.
+pub spec fn Tree.fits(self, layout: [Frame?]) -> Bool {
+  layout.size == @parts.size and every part in 1..layout.size {
+    layout[part] is none or layout[@parts[part].parent] is not none
+  }
+}
