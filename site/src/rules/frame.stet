@@ -6,6 +6,12 @@ pub fn Frame.new(x: Int, y: Int, width: Int, height: Int) -> Frame { Frame { x, 
 
 pub fn Frame.right(self) -> Int { @x + @width }
 
+pub fn Frame.bottom(self) -> Int { @y + @height }
+
+pub fn Frame.has_size_of(self, other: Frame) -> Bool {
+  @width == other.width and @height == other.height
+}
+
 pub fn Frame.moved(self, dx: Int, dy: Int) -> Frame { Frame { ..self, x: @x + dx, y: @y + dy } }
 
 // Swaps the gaps on the left and the right. Nothing is halved, so nothing is ever rounded.

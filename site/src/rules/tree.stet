@@ -4,7 +4,10 @@ import ./frame { Frame }
 // The index of the screen itself, which holds every other part.
 pub const root = 0
 
-pub data Part { label: Text, parent: Size = root, keeps_direction: Bool = false }
+// A part's kind sets how it's drawn. Only text is checked differently, since it may change size.
+pub type Kind = box | text | icon | card | banner | button | field | fill
+
+pub data Part { label: Text, parent: Size = root, kind: Kind = :box, keeps_direction: Bool = false }
 
 // Where one edition puts each part of a tree, or none for a part that it doesn't have.
 pub type Layout = List<Frame?>

@@ -1,0 +1,90 @@
+// Compares the two editions of a screen. Each part is judged inside its parent, wherever that
+// parent is, which is why a misplaced container never puts its children in the wrong.
+import ./frame { Frame }
+import ./mirror { is_mirror_of_part, mirror_part }
+import ./slot { Slot }
+import ./tree { Layout, Tree, root }
+
+// A difference of `tolerance` pixels or fewer is ignored.
+pub data Pair { tree: Tree, source: Layout, arabic: Layout, tolerance: Size = 0 }
+  where source.size == tree.parts.size and arabic.size == tree.parts.size
+
+// Returns none unless the original has the part, and both editions have its parent.
+pub fn Pair.slot(self, part: Size) -> Slot? {
+  if part == root { return none }
+  parent = @tree.parent(part)
+  Slot {
+    mirrored: try mirror_part(@tree, @source, part),
+    source_parent: try @source[parent],
+    arabic_parent: try @arabic[parent],
+    is_text: @tree.parts[part].kind == :text,
+    is_protected: @tree.is_protected(part),
+  }
+}
+
+// The frame that a part should have in the Arabic edition, or none if it shouldn't be there.
+pub fn Pair.expected(self, part: Size) -> Frame? {
+  if part == root { return @source[root] }
+
+  // What's inside a missing or an extra container is that container's business.
+  if not @is_in_both(@tree.parent(part)) { return @arabic[part] }
+  slot = try @slot(part)
+  slot.expected(@arabic[part] else slot.mirrored)
+}
+
+pub fn Pair.is_in_both(self, part: Size) -> Bool {
+  require part < @tree.size()
+
+  @source[part] is not none and @arabic[part] is not none
+}
+
+pub fn Pair.differs(self, part: Size) -> Bool {
+  require part < @tree.size()
+  claim if @is_blameless(part) { not result }
+  claim if @is_plainly_wrong(part) { result }
+
+  match (@arabic[part], @expected(part)) {
+    (some(actual), some(expected)) => @is_apart(actual.x, expected.x)
+      or @is_apart(actual.y, expected.y)
+      or @is_apart(actual.width, expected.width)
+      or @is_apart(actual.height, expected.height)
+    (none, none) => false
+    else => true
+  }
+}
+
+pub fn Pair.is_apart(self, a: Int, b: Int) -> Bool { (a - b).abs() > @tolerance }
+
+// A part that must never be reported. It's at its mirrored place in its parent, or that parent is
+// missing or extra. Where the parent sits has no say in this.
+pub spec fn Pair.is_blameless(self, part: Size) -> Bool {
+  require part < @tree.size()
+
+  parent = @tree.parent(part)
+  part != root
+    and (not @is_in_both(parent)
+      or (@keeps_size(parent) and is_mirror_of_part(@tree, @source, part, @arabic[part])))
+}
+
+// A part that must be reported. Only one edition has it, or it's too far from its mirrored place
+// with no change of size to excuse that.
+pub spec fn Pair.is_plainly_wrong(self, part: Size) -> Bool {
+  require part < @tree.size()
+
+  parent = @tree.parent(part)
+  if part == root or not @is_in_both(parent) { return false }
+  before = @source[part] else return @arabic[part] is not none
+  after = @arabic[part] else return true
+  around = @source[parent] else return false
+  x = if @tree.is_protected(part) { before.x } else { around.width - before.x - before.width }
+  @keeps_size(part)
+    and @keeps_size(parent)
+    and not (-@tolerance <= after.x - x <= @tolerance
+      and -@tolerance <= after.y - before.y <= @tolerance)
+}
+
+spec fn Pair.keeps_size(self, part: Size) -> Bool {
+  require part < @tree.size()
+
+  @source[part] is some(before) and @arabic[part] is some(after) and before.has_size_of(after)
+}

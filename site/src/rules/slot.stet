@@ -1,0 +1,75 @@
+// Translation changes sizes, and then a plain reflection no longer says where a part belongs. A
+// slot holds the part to the edge, or the middle, that it was held to in the original.
+import ./frame { Frame }
+
+pub type Anchor = left | center | right
+
+pub data Slot {
+  // The part's exact mirror image, in a parent of the original size.
+  mirrored: Frame,
+  source_parent: Frame,
+  arabic_parent: Frame,
+  is_text: Bool = false,
+  is_protected: Bool = false,
+}
+
+pub fn Slot.right_gap(self) -> Int { @source_parent.width - @mirrored.right() }
+
+// Layouts don't record their alignment, so it's inferred from the gaps. A part is held to the side
+// where reading ends only if it also begins well away from the other, which a long title doesn't.
+pub fn Slot.anchor(self) -> Anchor {
+  (left, right) = (@mirrored.x, @right_gap())
+  if (left - right).abs() <= 1 { return :center }
+  third = @source_parent.width / 3
+  is_right = if @is_protected { left > max(right, third) } else { right <= max(left, third) }
+  if is_right { :right } else { :left }
+}
+
+// Where a part belongs, given the size that it has.
+pub fn Slot.place(self, actual: Frame) -> Frame {
+  spare_width = @stretched_width() - actual.width
+  x = match @anchor() {
+    :left => @mirrored.x
+    :center => @mirrored.x + spare_width / 2
+    :right => @mirrored.x + spare_width
+  }
+
+  Frame { ..actual, x, y: @top_for(actual) }
+}
+
+// The frame that a part should have. It may stretch with its parent, and text may be any size that
+// isn't too wide for the parent.
+pub fn Slot.expected(self, actual: Frame) -> Frame {
+  text_fits = @is_text and actual.width <= @arabic_parent.width
+  keeps_width = text_fits or actual.width == @stretched_width()
+  keeps_height = @is_text or actual.height == @stretched_height()
+  @place(Frame {
+    ..actual,
+    width: if keeps_width { actual.width } else { @mirrored.width },
+    height: if keeps_height { actual.height } else { @mirrored.height },
+  })
+}
+
+pub fn Slot.stretched_width(self) -> Int {
+  @mirrored.width + @arabic_parent.width - @source_parent.width
+}
+
+pub fn Slot.stretched_height(self) -> Int {
+  @mirrored.height + @arabic_parent.height - @source_parent.height
+}
+
+// Content flows down from the top, so keeping that distance is always right. A part that was in the
+// middle, or nearer the bottom, may stay there instead.
+fn Slot.top_for(self, actual: Frame) -> Int {
+  (above, below) = (@mirrored.y, @source_parent.height - @mirrored.bottom())
+  spare_height = @stretched_height() - actual.height
+  held = if (above - below).abs() <= 1 {
+    above + spare_height / 2
+  } else if above > below {
+    above + spare_height
+  } else {
+    above
+  }
+
+  if (actual.y - held).abs() < (actual.y - above).abs() { held } else { above }
+}

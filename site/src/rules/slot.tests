@@ -1,0 +1,42 @@
+const row = Frame(0, 0, 300, 60)
+
+fn text_at(source: Frame) -> Slot {
+  Slot { mirrored: source.flipped_in(row), source_parent: row, arabic_parent: row, is_text: true }
+}
+
+test "translated text keeps the edge or the middle that it was held to" {
+  shorter = Frame(0, 5, 40, 20)
+  expect text_at(Frame(16, 5, 100, 20)).expected(shorter).right() == 284
+  expect text_at(Frame(184, 5, 100, 20)).expected(shorter).x == 16
+  expect text_at(Frame(100, 5, 100, 20)).expected(shorter).x == 130
+}
+
+test "a long title is held to where reading starts, though it ends nearer the other edge" {
+  expect text_at(Frame(60, 5, 230, 20)).expected(Frame(0, 5, 40, 20)).right() == 240
+}
+
+test "in a protected group, reading starts on the left" {
+  slot = Slot { ..text_at(row), mirrored: Frame(60, 5, 230, 20), is_protected: true }
+  expect slot.expected(Frame(0, 5, 40, 20)).x == 60
+}
+
+test "text may not be wider than its parent, and other parts keep their size" {
+  slot = text_at(Frame(16, 5, 100, 20))
+  expect slot.expected(Frame(0, 5, 300, 20)).width == 300
+  expect slot.expected(Frame(0, 5, 301, 20)) == Frame(184, 5, 100, 20)
+  expect Slot { ..slot, is_text: false }.expected(Frame(0, 5, 90, 25)) == Frame(184, 5, 100, 20)
+}
+
+test "a part may stretch with its parent, or follow its edge" {
+  slot = Slot {
+    ..text_at(Frame(16, 20, 100, 20)),
+    arabic_parent: Frame(0, 0, 330, 80),
+    is_text: false,
+  }
+
+  for frame in [Frame(184, 20, 130, 40), Frame(214, 20, 100, 20), Frame(214, 30, 100, 20)] {
+    expect slot.expected(frame) == frame
+  }
+
+  expect slot.expected(Frame(184, 40, 100, 20)) == Frame(214, 30, 100, 20)
+}
