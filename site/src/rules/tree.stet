@@ -7,7 +7,20 @@ pub const root = 0
 // A part's kind sets how it's drawn. Only text is checked differently, since it may change size.
 pub type Kind = box | text | icon | card | banner | button | field | fill
 
-pub data Part { label: Text, parent: Size = root, kind: Kind = :box, keeps_direction: Bool = false }
+pub type Edition = source | arabic
+
+pub data Part {
+  label: Text,
+  parent: Size = root,
+  kind: Kind = :box,
+  keeps_direction: Bool = false,
+  source_words: Text = "",
+  arabic_words: Text = "",
+}
+
+pub fn Part.words(self, edition: Edition) -> Str {
+  if edition == :source { @source_words } else { @arabic_words }
+}
 
 // Where one edition puts each part of a tree, or none for a part that it doesn't have.
 pub type Layout = List<Frame?>
@@ -20,6 +33,8 @@ pub type Tree { pub readonly parts: List<Part> }
 pub fn Tree.new(take screen: Part) -> Tree { Tree { parts: [screen] } }
 
 pub fn Tree.size(self) -> Size { @parts.size }
+
+pub fn Tree.label(self, part: Size) -> Str { @parts[part].label }
 
 pub fn Tree.parent(self, part: Size) -> Size {
   require part < @parts.size
@@ -34,6 +49,12 @@ pub fn Tree.add(edit self, take part: Part) -> ignorable Size {
 
   @parts.push(part)
   @parts.size - 1
+}
+
+pub fn Tree.translate(edit self, part: Size, words: Str) { @parts[part].arabic_words = words }
+
+pub fn Tree.set_keeps_direction(edit self, part: Size, keeps_direction: Bool) {
+  @parts[part].keeps_direction = keeps_direction
 }
 
 // Whether a part is in a group, at any depth.

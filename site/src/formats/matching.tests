@@ -1,0 +1,35 @@
+import ./outline { parse, write }
+
+fn arabic_xs(source: Str, arabic: Str) -> List<Int?> {
+  pair_up(parse("S 99x99\n{source}"), parse("Other 99x99\n{arabic}")).arabic[1..]
+    .map(frame => frame?.x)
+}
+
+test "boxes are paired by label, whatever their order or case" {
+  expect arabic_xs(" A 0,0 9x9\n B 0,0 9x9", " b 2,0 9x9\n a 1,0 9x9") == [1, 2]
+}
+
+test "a repeated label is paired under its own parent, and in order" {
+  source = " A 0,0 9x9\n  Dot 0,0 1x1\n  Dot 0,0 1x1\n B 0,0 9x9\n  Dot 0,0 1x1"
+  arabic = " B 4,0 9x9\n  Dot 5,0 1x1\n A 1,0 9x9\n  Dot 2,0 1x1\n  Dot 3,0 1x1"
+  expect arabic_xs(source, arabic) == [1, 2, 3, 4, 5]
+}
+
+test "text that's labeled with its own words is paired with its translation" {
+  source = " Hello 0,0 9x9 \"Hello\"\n 42 0,0 9x9 \"42\"\n Total 0,0 9x9 \"Total\""
+  arabic = " Total 3,0 9x9 \"المجموع\"\n 42 2,0 9x9 \"42\"\n مرحبا 1,0 9x9 \"مرحبا\""
+  expect arabic_xs(source, arabic) == [1, 2, 3]
+}
+
+test "each edition comes back out as it went in, with what only it has" {
+  source = "S 99x99\n  A 1,0 9x9 keep\n    Gone 0,0 1x1\n  B 2,0 9x9 \"Hi\"\n"
+  arabic = "S 99x99\n  A 3,0 9x9\n    New 0,0 1x1\n      Newer 0,0 1x1\n  B 4,0 9x9 \"أهلا\"\n"
+  pair = pair_up(parse(source), parse(arabic))
+  expect write(layers_of(pair.tree, pair.source, :source)) == source
+  expect write(layers_of(pair.tree, pair.arabic, :arabic)) == arabic
+}
+
+test "a mark in either edition counts" {
+  pair = pair_up(parse("S 9x9\n A 0,0 1x1"), parse("S 9x9\n A 0,0 1x1 keep"))
+  expect pair.tree.parts[1].keeps_direction
+}
