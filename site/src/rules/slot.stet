@@ -15,6 +15,10 @@ pub data Slot {
 
 pub fn Slot.right_gap(self) -> Int { @source_parent.width - @mirrored.right() }
 
+fn Slot.bottom_gap(self) -> Int { @source_parent.height - @mirrored.bottom() }
+
+pub fn Slot.is_in_middle(self) -> Bool { (@mirrored.y - @bottom_gap()).abs() <= 1 }
+
 // Layouts don't record their alignment, so it's inferred from the gaps. A part is held to the side
 // where reading ends only if it also begins well away from the other, which a long title doesn't.
 pub fn Slot.anchor(self) -> Anchor {
@@ -61,9 +65,9 @@ pub fn Slot.stretched_height(self) -> Int {
 // Content flows down from the top, so keeping that distance is always right. A part that was in the
 // middle, or nearer the bottom, may stay there instead.
 fn Slot.top_for(self, actual: Frame) -> Int {
-  (above, below) = (@mirrored.y, @source_parent.height - @mirrored.bottom())
+  (above, below) = (@mirrored.y, @bottom_gap())
   spare_height = @stretched_height() - actual.height
-  held = if (above - below).abs() <= 1 {
+  held = if @is_in_middle() {
     above + spare_height / 2
   } else if above > below {
     above + spare_height

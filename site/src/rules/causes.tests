@@ -1,0 +1,53 @@
+import ./helpers { pair_of }
+
+fn reasons(source: Str, arabic: Str) -> List<Reason> {
+  pair = pair_of(source, arabic)
+  var found = List<Reason>()
+  for part in 0..pair.tree.size() {
+    if pair.differs(part) { found.push(reason_for(pair, part, families(pair)[0])) }
+  }
+
+  found
+}
+
+const row = "A 20,10 40x40|B 70,10 40x40|C 350,10 40x40"
+const column = "A 20,10 300x20|B 20,40 60x20|C 20,70 80x20"
+
+test "siblings that have changed places are traced to order" {
+  expect reasons(row, row) == [:wrong_order, :wrong_order, :wrong_order]
+  expect reasons(row, "A 290,10 40x40|B 340,10 40x40|C 10,10 40x40") == [:wrong_order, :wrong_order]
+}
+
+test "a side whose parts all slip together is traced to padding" {
+  right = Reason.wrong_padding(:right, 10, 20)
+  expect reasons(row, "A 350,10 40x40|B 300,10 40x40|C 20,10 40x40") == [right, right, right]
+  expect reasons(row, "A 350,10 40x40|B 300,10 40x40|C 10,10 40x40") == [right, right]
+  expect reasons(row, "A 340,10 40x40|B 290,10 40x40|C 24,10 40x40")
+    == [:wrong_padding(:left, 24, 10)]
+  top = Reason.wrong_padding(:top, 16, 10)
+  expect reasons(column, "A 80,16 300x20|B 320,46 60x20|C 300,76 80x20") == [top, top, top]
+}
+
+test "a bar from edge to edge doesn't hide the padding" {
+  expect reasons("Bar 0,0 400x9|A 20,10 40x40", "Bar 0,0 400x9|A 332,10 40x40")
+    == [:wrong_padding(:right, 28, 20)]
+}
+
+test "a column that's held to the wrong place is traced to alignment" {
+  expect reasons(column, column) == [:wrong_side, :wrong_side, :wrong_side]
+  expect reasons(column, "A 80,10 300x20|B 170,40 60x20|C 300,70 80x20") == [:wrongly_centered]
+  expect reasons(column, "A 80,10 300x20|B 314,40 60x20|C 300,70 80x20") == [:out_of_line(1)]
+  expect reasons("A 20,10 40x40", "A 20,10 40x40") == [:wrong_side]
+  expect reasons("A 180,10 40x40", "A 188,10 40x40") == [:off_center]
+  expect reasons("A 20,180 40x40", "A 340,170 40x40") == [:off_middle]
+}
+
+test "a slip that its parent doesn't explain is only called spacing" {
+  expect reasons(row, "A 340,10 40x40|B 283,12 40x40|C 10,10 40x40") == [:shifted(-7, 2)]
+  expect reasons(column, "A 80,10 300x20|B 320,40 60x20|C 300,79 80x20") == [:shifted(0, 9)]
+}
+
+test "a part may be the wrong size, missing or extra" {
+  expect reasons(row, "A 335,10 45x40|C 10,10 40x40|D 0,0 9x9")
+    == [:resized(1), :missing(2), :extra(4)]
+}
