@@ -1,0 +1,33 @@
+import ./helpers { pair_of }
+
+fn reported(source: Str, arabic: Str) -> List<Text> {
+  pair = pair_of(source, arabic)
+  find(pair, List.filled(pair.tree.size(), Status.open)).map(finding => {
+    labels = finding.parts.map(part => "{pair.tree.label(part)}").join(" ")
+    "{finding.reason.cause().name} in {pair.tree.label(finding.parent)}: {labels}"
+  })
+}
+
+const card = "Card 20,10 200x80| A 8,8 20x20| B 40,8 90x20|  Dot 2,2 4x4"
+
+test "a misplaced container is reported once, without its children" {
+  expect reported(card, "Card 20,10 200x80| A 172,8 20x20| B 70,8 90x20|  Dot 84,2 4x4")
+    == ["alignment in Screen: Card"]
+}
+
+test "children that are wrong inside a misplaced container get findings of their own" {
+  expect reported(card, card)
+    == ["alignment in Screen: Card", "order in Card: A B", "alignment in B: Dot"]
+}
+
+test "a protected group is right as it was, and wrong when it's flipped" {
+  phone = "Phone 0,0 400x40 keep| Code 0,0 50x40| Number 60,0 340x40"
+  expect reported(phone, phone) == []
+  expect reported(phone, "Phone 0,0 400x40| Code 350,0 50x40| Number 0,0 340x40")
+    == ["order in Phone: Code Number"]
+}
+
+test "a missing or an extra container is reported once" {
+  expect reported(card, "") == ["missing in Screen: Card"]
+  expect reported("", card) == ["extra in Screen: Card"]
+}
