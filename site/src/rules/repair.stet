@@ -1,0 +1,84 @@
+// The changes that can be made to the Arabic edition.
+import ./frame { Frame }
+import ./pair { Pair }
+import ./tree { root }
+
+// Moves a part with all that's in it. The screen itself can't be moved.
+pub fn move(edit pair: Pair, part: Size, dx: Int, dy: Int) {
+  claim is_only_arabic_changed(old pair, pair)
+  claim every other in 0..pair.arabic.size {
+    other == part or pair.arabic[other] == (old pair).arabic[other]
+  }
+
+  if part != root and pair.arabic[part] is some(frame) { pair.arabic[part] = frame.moved(dx, dy) }
+}
+
+// Gives a part the frame that it should have, which may add or remove it.
+pub fn fix(edit pair: Pair, part: Size) {
+  require part < pair.tree.size()
+  claim is_only_arabic_changed(old pair, pair)
+  claim pair.arabic[part] == (old pair).expected(part)
+  claim every other in 0..pair.arabic.size {
+    other == part
+      or pair.tree.is_inside(other, part)
+      or pair.arabic[other] == (old pair).arabic[other]
+  }
+
+  expected = pair.expected(part)
+  if is_same_size(pair.arabic[part], expected) {
+    pair.arabic[part] = expected
+    return
+  }
+
+  before = copy pair
+  pair.arabic[part] = expected
+  for inner in part + 1..pair.tree.size() {
+    if pair.tree.is_inside(inner, part) { pair.arabic[inner] = refitted(before, pair, inner) }
+  }
+}
+
+// Takes back a fix. If that refitted the part's contents, they go back too.
+pub fn put_back(edit pair: Pair, part: Size, loaded: [Frame?]) {
+  claim is_only_arabic_changed(old pair, pair)
+
+  if not is_same_size(pair.arabic[part], loaded[part]) {
+    for inner in part + 1..pair.tree.size() {
+      if pair.tree.is_inside(inner, part) { pair.arabic[inner] = loaded[inner] }
+    }
+  }
+
+  pair.arabic[part] = loaded[part]
+}
+
+// Where a part goes once its parent has been added, removed or resized. It ends up as right, or as
+// wrong, as it was before.
+fn refitted(before: Pair, now: Pair, part: Size) -> Frame? {
+  parent = now.tree.parent(part)
+  if now.arabic[parent] is none { return none }
+  if before.arabic[parent] is none { return now.expected(part) }
+
+  frame = try before.arabic[part]
+  (some(from), some(to)) = (before.slot(part), now.slot(part)) else return frame
+  resized = Frame {
+    ..frame,
+    width: if frame.width == from.stretched_width() { to.stretched_width() } else { frame.width },
+    height: if frame.height == from.stretched_height() {
+      to.stretched_height()
+    } else {
+      frame.height
+    },
+  }
+
+  place = from.place(frame)
+  to.place(resized).moved(frame.x - place.x, frame.y - place.y)
+}
+
+fn is_same_size(a: Frame?, b: Frame?) -> Bool {
+  a is some(first) and b is some(second) and first.has_size_of(second)
+}
+
+spec fn is_only_arabic_changed(before: Pair, after: Pair) -> Bool {
+  identical(after.tree, before.tree)
+    and identical(after.source, before.source)
+    and after.tolerance == before.tolerance
+}

@@ -1,0 +1,95 @@
+// One screen under review: its two editions, and what the designer has decided so far.
+import ./findings { Finding, Status, find }
+import ./frame { Frame }
+import ./pair { Pair }
+import ./repair
+import ./tree { Layout, root }
+
+// What was accepted is one exact difference, so it stops counting if the part slips some other way.
+// `slip` is the part's frame less the expected one, and is none if the part is missing or extra.
+data Acceptance { slip: Frame?, note: Text = "" }
+
+// `pair` has the Arabic edition with its fixes, and `loaded` has it as it came.
+pub type Review {
+  pub readonly pair: Pair,
+  pub readonly loaded: Layout,
+  accepted: Map<Size, Acceptance> = Map(),
+} where loaded.size == pair.arabic.size
+
+pub fn Review.new(take pair: Pair) -> Review { Review { loaded: pair.arabic, pair } }
+
+pub fn Review.name(self) -> Str { @pair.tree.label(root) }
+
+pub fn Review.as_loaded(self) -> Pair { Pair { ..@pair, arabic: @loaded } }
+
+// The differences that there are now, and those that have been fixed, in the order of their parts.
+pub fn Review.findings(self) -> List<Finding> {
+  size = @pair.tree.size()
+  current = find(@pair, List.filled_by(size, part => if @is_accepted(part) {
+    Status.accepted
+  } else {
+    :open
+  }))
+
+  fixed = @first_findings().filter(finding => not finding.parts.any(part => @pair.differs(part)))
+  (current + fixed).sorted_by(finding => finding.parts[0])
+}
+
+// What was wrong with the Arabic edition as it came.
+pub fn Review.first_findings(self) -> List<Finding> {
+  find(@as_loaded(), List.filled(@loaded.size, Status.fixed))
+}
+
+pub fn Review.is_accepted(self, part: Size) -> Bool {
+  @accepted.get(part) is some(acceptance) and acceptance.slip == @slip(part) and @pair.differs(part)
+}
+
+fn Review.slip(self, part: Size) -> Frame? {
+  (actual, expected) = (try @pair.arabic[part], try @pair.expected(part))
+  Frame(
+    actual.x - expected.x,
+    actual.y - expected.y,
+    actual.width - expected.width,
+    actual.height - expected.height,
+  )
+}
+
+pub fn Review.note(self, part: Size) -> Text {
+  if @is_accepted(part) { @accepted.get(part)?.note else "" } else { "" }
+}
+
+pub fn Review.accept(edit self, parts: [Size], note: Str = "") {
+  for part in parts { @accepted[part] = Acceptance { slip: @slip(part), note } }
+}
+
+pub fn Review.fix(edit self, parts: [Size]) {
+  for part in parts {
+    repair.fix(edit @pair, part)
+    _ = @accepted.swap_remove(part)
+  }
+}
+
+// Parents come first, so a part is only looked at once its container has settled.
+pub fn Review.fix_all(edit self) {
+  for part in 0..@loaded.size {
+    if @pair.differs(part) and not @is_accepted(part) { @fix([part]) }
+  }
+}
+
+// Takes back the decision on a finding.
+pub fn Review.reopen(edit self, finding: Finding) {
+  for part in finding.parts {
+    if finding.status == :fixed { repair.put_back(edit @pair, part, @loaded) }
+    _ = @accepted.swap_remove(part)
+  }
+}
+
+pub fn Review.move(edit self, part: Size, dx: Int, dy: Int) {
+  repair.move(edit @pair, part, dx, dy)
+}
+
+pub fn Review.set_keeps_direction(edit self, part: Size, keeps_direction: Bool) {
+  @pair.tree.set_keeps_direction(part, keeps_direction)
+}
+
+pub fn Review.set_tolerance(edit self, pixels: Size) { @pair.tolerance = pixels }

@@ -1,0 +1,95 @@
+import ./helpers { pair_of }
+import ./mirror { mirror }
+import ./tree { Part, Tree }
+
+fn Review.statuses(self) -> List<Status> { @findings().map(finding => finding.status) }
+
+const card = "Card 20,10 200x80| Icon 8,30 20x20| Rule 8,70 184x1"
+
+test "a finding is fixed, reopened and accepted" {
+  var review = Review(pair_of("A 20,10 40x40", "A 20,10 40x40"))
+  review.fix([1])
+  expect review.statuses() == [:fixed] and review.pair.arabic[1] == Frame(340, 10, 40, 40)
+  review.reopen(review.findings()[0])
+  expect review.statuses() == [:open] and review.pair.arabic == review.loaded
+  review.accept([1], note: "On purpose")
+  review.fix_all()
+  expect review.statuses() == [:accepted] and review.note(1) == "On purpose"
+}
+
+test "an accepted part that slips further is open again" {
+  var review = Review(pair_of("A 20,10 40x40", "A 330,10 40x40"))
+  review.accept([1], note: "Fine")
+  review.move(1, -1, 0)
+  expect review.statuses() == [:open] and review.note(1) == ""
+}
+
+test "resizing a container keeps its contents right, and reopening brings them back" {
+  var review = Review(pair_of(card, "Card 150,10 230x100| Icon 202,40 20x20| Rule 8,90 214x1"))
+  expect review.statuses() == [:open]
+  review.fix([1])
+  expect review.pair.arabic == mirror(review.pair.tree, review.pair.source)
+  review.reopen(review.findings()[0])
+  expect review.pair.arabic == review.loaded
+}
+
+test "a missing container is added whole, and an extra one is removed whole" {
+  var review = Review(pair_of(card, "Ad 0,0 50x50| Link 1,1 9x9"))
+  review.fix([1, 4])
+  expect review.pair.arabic == mirror(review.pair.tree, review.pair.source)
+  expect review.statuses() == [:fixed, :fixed]
+}
+
+// Small numbers make ties, overlaps and matching sizes common.
+type Small = Int where 0 <= it <= 12
+data Sketch { x: Small, y: Small, width: Small, height: Small }
+data Sample { parent: u8, keeps_direction: Bool, is_text: Bool, source: Sketch?, arabic: Sketch? }
+
+fn Sketch.frame(self) -> Frame { Frame(@x - 2, @y - 2, @width, @height) }
+
+fn generated(samples: [Sample], tolerance: Size) -> Pair {
+  var parts = Tree(Part { label: "Screen" })
+  var source: Layout = [Frame(0, 0, 15, 15)], arabic: Layout = [Frame(0, 0, 15, 15)]
+  for sample in samples {
+    parent = Int(sample.parent) % parts.size()
+    parts.add(Part {
+      label: "Part",
+      parent,
+      kind: if sample.is_text { :text } else { :box },
+      keeps_direction: sample.keeps_direction,
+    })
+
+    source.push(if source[parent] is none { none } else { sample.source?.frame() })
+    arabic.push(if arabic[parent] is none { none } else { sample.arabic?.frame() })
+  }
+
+  Pair { tree: parts, source, arabic, tolerance }
+}
+
+test "fixing everything leaves nothing open" (samples: List<Sample>) {
+  var review = Review(generated(samples, each(0, 2)))
+  review.fix_all()
+  expect review.statuses().all(status => status == :fixed)
+}
+
+test "a fix puts its part right" (samples: List<Sample>, pick: u8) {
+  var review = Review(generated(samples, 0))
+  part = Int(pick) % review.loaded.size
+  review.fix([part])
+  expect not review.pair.differs(part)
+}
+
+test "moving a part changes the verdict on no other" (
+  samples: List<Sample>,
+  pick: u8,
+  dx: i8,
+  dy: i8,
+) {
+  var review = Review(generated(samples, 0))
+  moved = Int(pick) % review.loaded.size
+  review.move(moved, dx, dy)
+  before = review.as_loaded()
+  for part in 0..review.loaded.size {
+    expect part == moved or review.pair.differs(part) == before.differs(part)
+  }
+}
