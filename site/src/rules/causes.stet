@@ -132,9 +132,8 @@ fn Child.leans_on(self, side: Side) -> Bool {
 // Whether two children that belong side by side are the wrong way round.
 fn Child.has_crossed(self, other: Child) -> Bool {
   (own, theirs) = (@slot.mirrored, other.slot.mirrored)
-  if own.bottom() <= theirs.y or theirs.bottom() <= own.y { return false }
   lead = (@actual.x + @actual.right()) - (other.actual.x + other.actual.right())
-  (own.right() <= theirs.x and lead > 0) or (theirs.right() <= own.x and lead < 0)
+  own.is_beside(theirs) and if own.right() <= theirs.x { lead > 0 } else { lead < 0 }
 }
 
 fn Child.lines_up_with(self, other: Child) -> Bool {

@@ -12,6 +12,11 @@ pub fn Frame.has_size_of(self, other: Frame) -> Bool {
   @width == other.width and @height == other.height
 }
 
+// Whether two frames are in the same row, with neither over the other.
+pub fn Frame.is_beside(self, other: Frame) -> Bool {
+  @y < other.bottom() and other.y < @bottom() and (@right() <= other.x or other.right() <= @x)
+}
+
 pub fn Frame.moved(self, dx: Int, dy: Int) -> Frame { Frame { ..self, x: @x + dx, y: @y + dy } }
 
 // Swaps the gaps on the left and the right. Nothing is halved, so nothing is ever rounded.

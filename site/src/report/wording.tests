@@ -1,0 +1,56 @@
+import ../rules/helpers { pair_of }
+import ../rules/review { Review }
+import ../samples/samples
+
+fn sentences(review: Review) -> List<Text> {
+  review.findings().map(finding => {
+    explanation = explain(review.pair, finding)
+    "{explanation.problem}. {explanation.remedy}"
+  })
+}
+
+test "the wallet's planted mistakes are found, and nothing else" {
+  expect sentences(samples.all()[0]) == [
+    "Logo should have kept its direction. From the left, put Mark and Name.",
+    "Balance card has too little right padding. Change it from 10 px to 28 px.",
+    "Quick actions still runs left to right. Reverse its order, so that Send is on the right.",
+    "Heading is on the wrong side of Activity. Align to the right.",
+    "Pay button is on the wrong side of Wallet. Align to the left.",
+  ]
+}
+
+test "the sign-in screen's planted mistakes are found, and nothing else" {
+  expect sentences(samples.all()[1]) == [
+    "Help is missing from Top bar. Add it at its mirrored place.",
+    "Subtitle is on the wrong side of Intro. Align to the right.",
+    "Phone number still runs left to right. Reverse its order, so that Flag is on the right.",
+    "Language is a different size. Resize from 144 × 40 to 120 × 40.",
+  ]
+}
+
+test "the player's planted mistakes are found, and nothing else" {
+  expect sentences(samples.all()[2]) == [
+    "Sidebar has too much right padding. Change it from 28 px to 16 px.",
+    "Albums is in the wrong order. From the right, put Desert, Harbor, Garden and City.",
+    "Elapsed is on the wrong side of Timeline. Align to the left.",
+    "Volume is off the middle of Now playing. Center vertically.",
+    "New badge is only in the Arabic Featured. Remove it, or match its label to the original's.",
+  ]
+}
+
+test "a stray part is told which way to go" {
+  pair =
+    pair_of("A 20,10 90x9|B 20,40 60x9|C 50,70 80x9", "A 290,10 90x9|B 314,40 60x9|C 275,68 80x9")
+  expect sentences(Review(pair)) == [
+    "B is out of line in Screen. Line up with the right edge of A.",
+    "C is out of place in Screen. Move 5 px left, 2 px down.",
+  ]
+}
+
+const box = Frame(10, 10, 40, 20)
+expect change(box, box) == "Leave as it is"
+expect change(box, none) == "Remove"
+expect change(none, box) == "Add at 10, 10"
+expect change(box, box.moved(3, -4)) == "Move 3 px right, 4 px up"
+expect change(box, Frame(10, 10, 50, 20)) == "Resize to 50 × 20"
+expect change(box, Frame(0, 10, 50, 20)) == "Resize to 50 × 20 and move 10 px left"
