@@ -1,0 +1,31 @@
+.stage {
+  display: grid;
+  grid-template: minmax(0, 1fr) / minmax(0, 1fr) 1px minmax(0, 1fr);
+  height: 100%;
+  min-height: 0;
+  background: radial-gradient(var(--stage-dot) 1px, transparent 1.5px) center / 18px 18px, var(--stage);
+}
+
+.stacked { grid-template: minmax(0, 1fr) 1px minmax(0, 1fr) / minmax(0, 1fr); }
+
+.axis {
+  background: radial-gradient(closest-side, var(--primary), transparent);
+  opacity: 0.6;
+}
+
+.twin { display: grid; grid-template: auto minmax(0, 1fr) / minmax(0, 1fr); }
+
+header {
+  display: flex;
+  gap: 0.75rem;
+  align-items: center;
+  justify-content: center;
+  height: 3rem;
+  padding-top: 0.75rem;
+}
+
+h2 { margin: 0; font-size: 0.9rem; white-space: nowrap; }
+
+.easel { container-type: size; display: grid; place-items: center; overflow: hidden; }
+
+.fitted { width: min(92cqw, (100cqh - 2rem) * var(--screen-width) / var(--screen-height)); }
