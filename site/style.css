@@ -14,6 +14,24 @@
   --picked: #0d6fe8;
 }
 
+.is-open { --status: var(--open); --status-text: var(--destructive); }
+.is-fixed { --status: var(--fixed); --status-text: var(--success); }
+.is-accepted { --status: var(--accepted); --status-text: var(--warning); }
+
+/* A finding has the same numbered pin in the list and on the canvas. */
+.pin {
+  display: grid;
+  place-items: center;
+  min-width: 1.5rem;
+  height: 1.5rem;
+  border-radius: 1rem;
+  background: var(--status);
+  color: white;
+  font-size: 0.78rem;
+  font-weight: 700;
+  white-space: nowrap;
+}
+
 .app { display: grid; grid-template: auto minmax(0, 1fr) / minmax(0, 1fr); height: 100dvh; }
 .screen-panel { height: 100%; margin: 0; padding: 0; }
 
@@ -28,5 +46,7 @@
   & h1 { display: flex; flex: none; gap: 0.5rem; align-items: center; margin: 0 1.5rem 0 0; font-size: 1.05rem; }
   & h1 svg { width: 1.9rem; height: 1.9rem; padding: 0.35rem; border-radius: 0.5rem; background: var(--primary); color: var(--primary-foreground); }
   & h1 span { color: var(--primary-text); font-weight: 400; }
+  & .screen-name { max-width: 12rem; overflow: hidden; text-overflow: ellipsis; }
+  & .tools { display: flex; gap: 0.25rem; align-items: center; margin-inline-start: auto; }
   & [role="tablist"] { align-self: stretch; min-width: 0; margin: 0; border: 0; box-shadow: none; }
 }

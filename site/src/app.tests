@@ -1,5 +1,5 @@
 import test_tabs { css, open_tab }
-import ./helpers { drawn_at }
+import ./helpers { drawn_at, open_screen, summary }
 
 with test_tabs
 
@@ -7,7 +7,7 @@ test "each canvas draws its own edition" {
   tab = open_tab("/")
   expect drawn_at(tab, "#original .shape", "Available balance") == "48,92 130x18"
   expect drawn_at(tab, "#arabic .shape", "الرصيد المتاح") == "230,92 100x18"
-  tab.click(css("[role=tab]:nth-child(2)"))
+  open_screen(tab, "Sign in")
   expect drawn_at(tab, "#original .shape", "Welcome back") == "24,200 210x36"
 }
 
@@ -20,4 +20,51 @@ test "Mirror flips the original with its logo in one piece, and flips it back" {
   expect drawn_at(tab, "#original .shape", "Dinar") == "276,17 64x30"
   tab.click("Mirror")
   expect drawn_at(tab, "#original .shape", "Dinar") == "60,17 64x30"
+}
+
+test "the differences are listed with their causes and their moves" {
+  tab = open_tab("/")
+  expect summary(tab) == "5 differences to settle: 0 fixed, 0 accepted"
+  expect tab.texts(css("[role=tab] .badge")) == ["5", "4", "5"]
+  expect tab.texts(css(".cause")) == ["Order", "Padding", "Order", "Alignment", "Alignment"]
+  tab.click(css("#finding-3 strong"))
+  expect tab.texts(css(".finding dl > *"))
+    == ["Send", "Move 220 px right", "Bills", "Move 220 px left"]
+}
+
+test "Fix moves a container with its contents, and Reopen moves it back" {
+  tab = open_tab("/")
+  tab.click("Fix 5")
+  expect drawn_at(tab, "#arabic .shape", "📷") == "116,578 28x28"
+  expect summary(tab) == "4 differences to settle: 1 fixed, 0 accepted"
+  tab.click("Reopen 5")
+  expect drawn_at(tab, "#arabic .shape", "📷") == "300,578 28x28"
+}
+
+test "Fix all leaves what was accepted where it is" {
+  tab = open_tab("/")
+  tab.click("Accept 5")
+  tab.click("Fix all")
+  expect summary(tab) == "All settled: 4 fixed, 1 accepted"
+  expect drawn_at(tab, "#arabic .shape", "📷") == "300,578 28x28"
+  expect tab.texts(css("[role=tab] .badge")) == ["✓", "4", "5"]
+}
+
+test "a phone number that keeps its direction is no longer a difference" {
+  tab = open_tab("/")
+  open_screen(tab, "Sign in")
+  tab.click("Keep direction 3")
+  expect tab.texts(css(".cause")) == ["Missing", "Alignment", "Size"]
+}
+
+test "Undo and Redo go to the screen that they change" {
+  tab = open_tab("/")
+  expect tab.is_disabled("Undo")
+  tab.click("Fix 1")
+  open_screen(tab, "Sign in")
+  tab.click("Undo")
+  expect summary(tab) == "5 differences to settle: 0 fixed, 0 accepted"
+  open_screen(tab, "Music player")
+  tab.click("Redo")
+  expect tab.texts(css(".is-fixed strong")) == ["Logo should have kept its direction"]
 }

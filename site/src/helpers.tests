@@ -11,3 +11,7 @@ fn variable(style: Str, name: Str) -> Text {
   rest = style.cut_text("--{name}:").1 else return "?"
   rest.cut(';').0.trim()
 }
+
+pub fn summary(tab: BrowserTab) -> Text { tab.texts(css(".findings header :is(h2, p)")).join(": ") }
+
+pub fn open_screen(tab: BrowserTab, name: Str) { tab.click(css(".screen-name", text: name)) }

@@ -1,10 +1,59 @@
-// The screens that are under review, and which of them is open.
+// The screens that are under review, which of them is open, and what's selected in it.
+import extra/undo
+import ./rules/findings { Finding }
 import ./rules/review { Review }
 import ./samples/samples
 
+const undo_steps = 100
+
 pub var screens = samples.all()
 pub var open_index: Size = 0
+pub var selected: Size? = none
+pub var history = undo.History<List<Review>>.new(max_steps: undo_steps)
 
 pub live open_review: Review? = @screens.get(@open_index)
+pub live findings: List<Finding> = @open_review?.findings() else []
 
-pub fn open(index: Size) { @open_index = index }
+pub live selected_finding: Finding? =
+  @findings.first_where(finding => @selected is some(part) and finding.parts.has(part))
+
+pub fn open(index: Size) {
+  @open_index = index
+  @selected = none
+}
+
+pub fn select(part: Size?) { @selected = part }
+
+// Changes the open screen, as one step for Undo.
+pub fn change(make_change: fn(edit Review)) {
+  var next = @screens
+  if edit next.get(@open_index) is some(screen) { make_change(edit screen) }
+  commit(next)
+}
+
+pub fn step_back() {
+  var next = @screens
+  if @history.undo(edit next) { show(next) }
+}
+
+pub fn step_forward() {
+  var next = @screens
+  if @history.redo(edit next) { show(next) }
+}
+
+fn commit(take next: List<Review>) {
+  if next == @screens { return }
+  @history.record(@screens)
+  show(next)
+}
+
+// Opens the first screen that has changed, so that Undo never works out of sight.
+fn show(take next: List<Review>) {
+  var index: Size = 0
+  while index < next.size - 1 and @screens.get(index) == next[index] { index += 1 }
+  has_same_parts = index == @open_index
+    and next.size == @screens.size
+    and next.get(index)?.pair.source == @open_review?.pair.source
+  if not has_same_parts { open(index) }
+  @screens = next
+}

@@ -40,6 +40,11 @@ pub fn Review.first_findings(self) -> List<Finding> {
   find(@as_loaded(), List.filled(@loaded.size, Status.fixed))
 }
 
+// The state of the screen that a finding describes.
+pub fn Review.pair_for(self, finding: Finding) -> Pair {
+  if finding.status == :fixed { @as_loaded() } else { @pair }
+}
+
 pub fn Review.is_accepted(self, part: Size) -> Bool {
   @accepted.get(part) is some(acceptance) and acceptance.slip == @slip(part) and @pair.differs(part)
 }

@@ -1,0 +1,169 @@
+// The differences of the open screen, with the buttons that settle them.
+import icons { Icon }
+import ../report/wording
+import ../rules/findings { Finding, Status }
+import ../rules/pair { Pair }
+import ../rules/review { Review }
+import ../rules/tree { root }
+import ../workspace
+
+const tolerances: List<Size> = [0, 1, 2, 4, 8]
+
+pub view FindingList(review: Review) {
+  <section class="findings" aria-label="Differences">
+    <Summary findings={workspace.findings}/>
+    <ol tabindex="-1">
+      for index, finding in workspace.findings key finding.parts[0] {
+        <Card review={review} finding={finding} number={index + 1}/>
+      }
+    </ol>
+    <footer>
+      <span>"Ignore slips up to"</span>
+      <div class="segmented" role="group" aria-label="Tolerance">
+        for pixels in tolerances {
+          <button
+            class="small"
+            aria-label="Ignore {pixels} px"
+            aria-pressed={review.pair.tolerance == pixels}
+            on.click={workspace.change(it => it.set_tolerance(pixels))}
+          >
+            "{pixels}"
+          </button>
+        }
+      </div>
+      <span>"px"</span>
+    </footer>
+  </section>
+}
+
+view Summary(findings: [Finding]) {
+  open = findings.count(finding => finding.status == :open)
+  fixed = findings.count(finding => finding.status == :fixed)
+
+  <header class.settled={open == 0}>
+    <div role="status">
+      <h2>
+        if findings.is_empty() {
+          <Icon name={icons.circle_check}/>"A true mirror"
+        } else if open == 0 {
+          <Icon name={icons.circle_check}/>"All settled"
+        } else {
+          "{open.with_noun("difference", "differences")} to settle"
+        }
+      </h2>
+      <p class="muted">
+        if findings.is_empty() {
+          "Every part is where it should be."
+        } else {
+          "{fixed} fixed, {findings.size - open - fixed} accepted"
+        }
+      </p>
+    </div>
+    <button class="small" disabled={open == 0} on.click={workspace.change(it => it.fix_all())}>
+      "Fix all"
+    </button>
+    <div class="progress" aria-hidden="true">
+      for status in [Status.fixed, Status.accepted, Status.open] {
+        <span
+          class="is-{status.name}"
+          style.flex-grow={findings.count(finding => finding.status == status)}
+        ></span>
+      }
+    </div>
+  </header>
+}
+
+view Card(review: Review, finding: Finding, number: Int) {
+  live is_selected = workspace.selected_finding == finding
+
+  task come_into_view {
+    run while @is_selected
+
+    Window.scroll_into_view("finding-{number}")
+  }
+
+  pair = review.pair_for(finding)
+  explanation = wording.explain(pair, finding)
+
+  <li
+    id="finding-{number}"
+    class="finding is-{finding.status.name}"
+    class.selected={@is_selected}
+    tabindex="-1"
+  >
+    <button
+      class="plain"
+      aria-expanded={@is_selected}
+      on.click={workspace.select(if @is_selected { none } else { finding.parts[0] })}
+    >
+      <span class="pin">"{number}"</span>
+      <span class="cause">{finding.reason.cause().title}</span>
+      <strong>{explanation.problem}</strong>
+      <span class="remedy">{explanation.remedy}</span>
+    </button>
+    if @is_selected { <Moves pair={pair} finding={finding}/> }
+    <div class="decision">
+      if finding.status == :open {
+        <Choices pair={pair} finding={finding} number={number}/>
+      } else {
+        <Decision finding={finding} number={number} note={review.note(finding.parts[0])}/>
+      }
+    </div>
+  </li>
+}
+
+view Moves(pair: Pair, finding: Finding) {
+  <dl>
+    for part in finding.parts {
+      <dt>{pair.tree.label(part)}</dt>
+      <dd>{wording.change(pair.arabic[part], pair.expected(part))}</dd>
+    }
+  </dl>
+}
+
+view Choices(pair: Pair, finding: Finding, number: Int) {
+  <button
+    class="small"
+    aria-label="Fix {number}"
+    on.click={workspace.change(it => it.fix(finding.parts))}
+  >
+    <Icon name={icons.wand_sparkles}/>"Fix"
+  </button>
+  <button
+    class="small ghost"
+    aria-label="Accept {number}"
+    on.click={workspace.change(it => it.accept(finding.parts))}
+  >
+    "Accept"
+  </button>
+  if finding.parent != root and wording.is_unflipped_row(pair, finding) {
+    <button
+      class="small ghost"
+      aria-label="Keep direction {number}"
+      on.click={workspace.change(it => it.set_keeps_direction(finding.parent, true))}
+    >
+      <Icon name={icons.lock}/>"Keep direction"
+    </button>
+  }
+}
+
+// Reopen is at the far end, so that a double click on Fix or Accept doesn't land on it.
+view Decision(finding: Finding, number: Int, note: Str) {
+  <span class="verdict"><Icon name={icons.check}/>{finding.status.title}</span>
+  if finding.status == :accepted {
+    <input
+      aria-label="Note on {number}"
+      placeholder="Say why"
+      dir="auto"
+      value={note}
+      on.change={workspace.change(it => it.accept(finding.parts, note: value.trim()))}
+    />
+  }
+  <button
+    class="small ghost reopen"
+    aria-label="Reopen {number}"
+    on.click={workspace.change(it => it.reopen(finding))}
+  >
+    "Reopen"
+  </button>
+}

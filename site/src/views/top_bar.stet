@@ -1,0 +1,52 @@
+import icons { Icon }
+import widgets/tabs
+import ../rules/review { Review }
+import ../workspace
+
+pub view TopBar() {
+  <header class="top-bar">
+    <h1><Icon name={icons.flip_vertical_2}/>"Mirror Check"<span lang="ar">"مرآة"</span></h1>
+    <tabs.Tabs
+      id="screens"
+      aria-label="Screens"
+      items={List.filled_by(workspace.screens.size, index => index)}
+      selected={workspace.open_index}
+      on.select={workspace.open(value)}
+    >
+      view label(index) {
+        if workspace.screens.get(index) is some(screen) { <TabLabel review={screen}/> }
+      }
+    </tabs.Tabs>
+    <div class="tools">
+      <button
+        class="ghost icon"
+        aria-label="Undo"
+        data-tip="Undo"
+        disabled={not workspace.history.can_undo()}
+        on.click={workspace.step_back()}
+      >
+        <Icon name={icons.undo_2}/>
+      </button>
+      <button
+        class="ghost icon"
+        aria-label="Redo"
+        data-tip="Redo"
+        disabled={not workspace.history.can_redo()}
+        on.click={workspace.step_forward()}
+      >
+        <Icon name={icons.redo_2}/>
+      </button>
+    </div>
+  </header>
+}
+
+view TabLabel(review: Review) {
+  live open = review.findings().count(finding => finding.status == :open)
+
+  <span class="screen-name">{review.name()}</span>
+  if @open > 0 {
+    <span class="badge danger">"{@open}"</span>
+  } else {
+    <span class="badge success">"✓"</span>
+  }
+}
