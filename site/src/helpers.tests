@@ -15,3 +15,15 @@ fn variable(style: Str, name: Str) -> Text {
 pub fn summary(tab: BrowserTab) -> Text { tab.texts(css(".findings header :is(h2, p)")).join(": ") }
 
 pub fn open_screen(tab: BrowserTab, name: Str) { tab.click(css(".screen-name", text: name)) }
+
+// Puts the pointer on a pixel of a screen that's 360 wide.
+pub fn point_at_pixel(tab: BrowserTab, canvas: Str, x: Int, y: Int) {
+  scale = tab.bounding_box(css(canvas)).width / 360.0
+  tab.point_at(css(canvas), (F64(x) + 0.5) * scale, (F64(y) + 0.5) * scale)
+}
+
+pub fn click_pixel(tab: BrowserTab, canvas: Str, x: Int, y: Int) {
+  point_at_pixel(tab, canvas, x, y)
+  tab.pointer_down()
+  tab.pointer_up()
+}

@@ -12,6 +12,8 @@ pub fn Frame.has_size_of(self, other: Frame) -> Bool {
   @width == other.width and @height == other.height
 }
 
+pub fn Frame.has_point(self, x: Int, y: Int) -> Bool { @x <= x < @right() and @y <= y < @bottom() }
+
 // Whether two frames are in the same row, with neither over the other.
 pub fn Frame.is_beside(self, other: Frame) -> Bool {
   @y < other.bottom() and other.y < @bottom() and (@right() <= other.x or other.right() <= @x)

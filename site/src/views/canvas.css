@@ -21,7 +21,7 @@
 }
 
 @media (prefers-reduced-motion: no-preference) {
-  .shape {
+  .glides {
     transition: var(--glide, 550ms) cubic-bezier(0.5, 0, 0.2, 1);
     transition-property: left, top, width, height;
   }

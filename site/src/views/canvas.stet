@@ -13,7 +13,7 @@ pub view Canvas(screen: Frame, shapes: [Shape], children: view(), ...div) {
     for shape in shapes {
       <Placed
         frame={shape.frame}
-        class="shape kind-{shape.kind.name} anchor-{shape.anchor.name}"
+        class="shape glides kind-{shape.kind.name} anchor-{shape.anchor.name}"
         class.on-color={shape.is_on_color}
         class.bare={shape.is_bare}
         class.wraps={shape.line_count() > 1}
@@ -37,4 +37,13 @@ pub view Placed(frame: Frame, children: view(), ...div) {
   >
     children()
   </div>
+}
+
+// The pixel of the screen that a canvas's event is over.
+pub fn pixel_under(event: PointerEvent, screen: Frame) -> (Int, Int) {
+  scale = F64(screen.width) / max(event.width, 1.0)
+  (
+    (event.x * scale).floor().to_int_clamped(0, screen.width),
+    (event.y * scale).floor().to_int_clamped(0, screen.height),
+  )
 }

@@ -1,10 +1,14 @@
 // The twin canvases.
 import icons { Icon }
+import ../rules/frame { Frame }
 import ../rules/mirror { mirror }
 import ../rules/pair { Pair }
 import ../rules/review { Review }
-import ../rules/tree { root }
-import ./canvas { Canvas }
+import ../rules/tree { Tree, root }
+import ../workspace
+import ./canvas { Canvas, pixel_under }
+import ./marks
+import ./overlays { Flags, KeptGroups, Selection, Targets }
 import ./shapes { shapes_of }
 
 pub view Stage(review: Review) {
@@ -39,7 +43,11 @@ view Original(pair: Pair) {
         aria-label="The left-to-right screen"
         screen={screen}
         shapes={shapes_of(pair, @layout, :source, @is_mirrored)}
-      />
+        on.click={pick(pair.tree, @layout, pixel_under(event, screen))}
+      >
+        <KeptGroups tree={pair.tree} layout={@layout}/>
+        <Selection tree={pair.tree} layout={@layout}/>
+      </Canvas>
     </div>
   </section>
 }
@@ -57,7 +65,17 @@ view Arabic(review: Review) {
         aria-label="The Arabic screen"
         screen={screen}
         shapes={shapes_of(pair, pair.arabic, :arabic, true)}
-      />
+        on.click={pick(pair.tree, pair.arabic, pixel_under(event, screen))}
+      >
+        <KeptGroups tree={pair.tree} layout={pair.arabic}/>
+        <Flags pair={pair} findings={workspace.findings}/>
+        <Targets pair={pair}/>
+        <Selection tree={pair.tree} layout={pair.arabic}/>
+      </Canvas>
     </div>
   </section>
+}
+
+fn pick(tree: Tree, layout: [Frame?], pixel: (Int, Int)) {
+  workspace.select(marks.part_at(tree, layout, pixel.0, pixel.1, workspace.selected))
 }

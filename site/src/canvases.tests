@@ -1,0 +1,39 @@
+import test_tabs { css, open_tab, wait }
+import ./helpers { click_pixel, drawn_at, open_screen }
+
+with test_tabs
+
+test "only the parts that are at fault are flagged" {
+  tab = open_tab("/")
+  expect tab.count(css(".flag")) == 9
+  expect drawn_at(tab, ".flag", "5") == "204,568 136x48"
+  tab.click("Fix 2")
+  expect tab.texts(css(".flag .pin")) == ["1", "3", "4", "5"]
+  open_screen(tab, "Sign in")
+  expect drawn_at(tab, ".flag.absent") == "20,22 50x20"
+}
+
+test "a selected difference shows its target, and its gaps on both canvases" {
+  tab = open_tab("/")
+  tab.click("Show difference 4")
+  expect drawn_at(tab, ".target") == "228,322 112x24"
+  expect drawn_at(tab, "#arabic .parent", "Activity") == "20,322 320x216"
+  expect (tab.attribute(css(".arrow path"), "d") else "").starts_with(
+    "M76.0,334.0 Q180.0,282.0 284.0,334.0"
+  )
+  expect drawn_at(tab, "#original .ruler", "180") == "160,334 180x0"
+  tab.click("Show difference 2")
+  expect tab.texts(css("#original .ruler")) == ["28", "162"]
+  expect tab.texts(css("#arabic .ruler")) == ["210", "10"]
+}
+
+test "a click picks a protected group whole, and a second one goes into it" {
+  tab = open_tab("/")
+  click_pixel(tab, "#original", 30, 30)
+  expect drawn_at(tab, "#arabic .picked") == "236,16 104x32"
+  wait(1s)
+  click_pixel(tab, "#original", 30, 30)
+  expect drawn_at(tab, "#arabic .picked") == "308,16 32x32"
+  click_pixel(tab, "#arabic", 310, 380)
+  expect drawn_at(tab, "#original .picked") == "32,364 36x36"
+}
