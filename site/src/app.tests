@@ -1,5 +1,5 @@
 import test_tabs { css, open_tab }
-import ./helpers { drawn_at, open_screen, summary }
+import ./helpers { drawn_at, open_screen, select_part, summary }
 
 with test_tabs
 
@@ -67,4 +67,23 @@ test "Undo and Redo go to the screen that they change" {
   open_screen(tab, "Music player")
   tab.click("Redo")
   expect tab.texts(css(".is-fixed strong")) == ["Logo should have kept its direction"]
+}
+
+test "a selected part shows its original, expected and Arabic frames" {
+  tab = open_tab("/")
+  select_part(tab, "Caption")
+  expect tab.texts(css(".inspector dd"))
+    == ["x 28, y 20, 130 × 18", "x 192, y 20, 100 × 18", "x 210, y 20, 100 × 18"]
+  expect tab.texts(css(".finding.selected .cause")) == ["Padding"]
+}
+
+test "taking the mark off a group makes it flip like the rest" {
+  tab = open_tab("/")
+  select_part(tab, "Card number")
+  expect tab.is_checked("Keeps its direction") and tab.count(css("#original .kept")) == 2
+  tab.click("Keeps its direction")
+  expect tab.is_visible("Card number still runs left to right")
+  expect tab.count(css("#original .kept")) == 1
+  tab.click("Keeps its direction")
+  expect not tab.is_visible("Card number still runs left to right")
 }

@@ -27,3 +27,5 @@ pub fn click_pixel(tab: BrowserTab, canvas: Str, x: Int, y: Int) {
   tab.pointer_down()
   tab.pointer_up()
 }
+
+pub fn select_part(tab: BrowserTab, label: Str) { tab.click(css(".part-name", text: label)) }
