@@ -1,5 +1,5 @@
-import test_tabs { css, open_tab, wait }
-import ./helpers { click_pixel, drawn_at, open_screen }
+import test_tabs { BrowserTab, css, open_tab, wait }
+import ./helpers { click_pixel, drawn_at, open_screen, point_at_pixel, summary }
 
 with test_tabs
 
@@ -36,4 +36,48 @@ test "a click picks a protected group whole, and a second one goes into it" {
   expect drawn_at(tab, "#arabic .picked") == "308,16 32x32"
   click_pixel(tab, "#arabic", 310, 380)
   expect drawn_at(tab, "#original .picked") == "32,364 36x36"
+}
+
+// The button is at 204,568 and belongs at 20,568.
+fn hold_pay_button(tab: BrowserTab, dx: Int, dy: Int) {
+  point_at_pixel(tab, "#arabic", 250, 590)
+  tab.pointer_down()
+  point_at_pixel(tab, "#arabic", 250 + dx, 590 + dy)
+}
+
+test "a part that's dragged near its place snaps there, as one step for Undo" {
+  tab = open_tab("/")
+  hold_pay_button(tab, -181, 3)
+  tab.pointer_up()
+  expect drawn_at(tab, "#arabic .picked") == "20,568 136x48"
+  expect summary(tab) == "4 differences to settle: 1 fixed, 0 accepted"
+  tab.click("Undo")
+  expect tab.is_disabled("Undo") and drawn_at(tab, "#arabic .picked") == "204,568 136x48"
+}
+
+test "a container that's dropped anywhere else is still one difference" {
+  tab = open_tab("/")
+  hold_pay_button(tab, -60, -20)
+  tab.pointer_up()
+  expect tab.texts(css(".finding dl > *")) == ["Pay button", "Move 124 px left, 20 px down"]
+  expect summary(tab) == "5 differences to settle: 0 fixed, 0 accepted"
+}
+
+test "Escape abandons a drag" {
+  tab = open_tab("/")
+  hold_pay_button(tab, -60, 0)
+  expect drawn_at(tab, "#arabic .shape", "📷") == "240,578 28x28"
+  tab.press("escape")
+  tab.pointer_up()
+  expect tab.is_disabled("Undo") and drawn_at(tab, "#arabic .shape", "📷") == "300,578 28x28"
+}
+
+test "Before shows the screen as it was loaded, until the next change" {
+  tab = open_tab("/")
+  expect tab.is_disabled("Before")
+  tab.click("Fix 5")
+  tab.click("Before")
+  expect drawn_at(tab, "#arabic .shape", "📷") == "300,578 28x28"
+  tab.click("Fix 1")
+  expect drawn_at(tab, "#arabic .shape", "📷") == "116,578 28x28"
 }

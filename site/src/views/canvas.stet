@@ -1,16 +1,33 @@
 import ../rules/frame { Frame }
-import ./shapes { Shape }
+import ../rules/pair { Pair }
+import ../rules/tree { Edition, root }
+import ../workspace
+import ./marks { part_at }
+import ./shapes { shapes_of }
 
 // Draws a screen. Its children are drawn over the shapes, in the screen's own pixels.
-pub view Canvas(screen: Frame, shapes: [Shape], children: view(), ...div) {
+pub view Canvas(
+  pair: Pair,
+  layout: [Frame?],
+  edition: Edition,
+  is_mirrored: Bool,
+  children: view(),
+  ...div,
+) {
+  fn pick(pixel: (Int, Int)) {
+    workspace.select(part_at(pair.tree, layout, pixel.0, pixel.1, workspace.selected))
+  }
+
+  screen = layout[root] else return
   <div
     class="canvas"
     role="group"
     style.--screen-width={screen.width}
     style.--screen-height={screen.height}
+    on.click={pick(pixel_under(event, screen))}
     ...
   >
-    for shape in shapes {
+    for shape in shapes_of(pair, layout, edition, is_mirrored) {
       <Placed
         frame={shape.frame}
         class="shape glides kind-{shape.kind.name} anchor-{shape.anchor.name}"
@@ -40,7 +57,7 @@ pub view Placed(frame: Frame, children: view(), ...div) {
 }
 
 // The pixel of the screen that a canvas's event is over.
-pub fn pixel_under(event: PointerEvent, screen: Frame) -> (Int, Int) {
+fn pixel_under(event: PointerEvent, screen: Frame) -> (Int, Int) {
   scale = F64(screen.width) / max(event.width, 1.0)
   (
     (event.x * scale).floor().to_int_clamped(0, screen.width),

@@ -24,11 +24,11 @@ header {
   padding-top: 0.75rem;
 }
 
-h2 { margin: 0; font-size: 0.9rem; white-space: nowrap; }
+h2 { min-width: 7.5rem; margin: 0; font-size: 0.9rem; white-space: nowrap; }
 
 .easel { container-type: size; display: grid; place-items: center; overflow: hidden; }
 
-.fitted { width: min(92cqw, (100cqh - 2rem) * var(--screen-width) / var(--screen-height)); }
+.easel :global(.canvas) { width: min(92cqw, (100cqh - 2rem) * var(--screen-width) / var(--screen-height)); }
 
 header > button { background: var(--card); box-shadow: 0 0 0 1px var(--border); }
 header > button[aria-pressed="true"] { background: var(--primary); color: var(--primary-foreground); }

@@ -1,15 +1,12 @@
 // The twin canvases.
 import icons { Icon }
-import ../rules/frame { Frame }
 import ../rules/mirror { mirror }
 import ../rules/pair { Pair }
 import ../rules/review { Review }
-import ../rules/tree { Tree, root }
-import ../workspace
-import ./canvas { Canvas, pixel_under }
-import ./marks
-import ./overlays { Flags, KeptGroups, Selection, Targets }
-import ./shapes { shapes_of }
+import ../rules/tree { root }
+import ./arabic_canvas { ArabicCanvas }
+import ./canvas { Canvas }
+import ./overlays { KeptGroups, Selection }
 
 pub view Stage(review: Review) {
   screen = review.pair.source[root] else return
@@ -25,8 +22,6 @@ view Original(pair: Pair) {
   var is_mirrored = false
   live layout = if @is_mirrored { mirror(pair.tree, pair.source) } else { pair.source }
 
-  screen = pair.source[root] else return
-
   <section class="twin">
     <header>
       <h2>
@@ -39,11 +34,11 @@ view Original(pair: Pair) {
     <div class="easel">
       <Canvas
         id="original"
-        class="fitted"
         aria-label="The left-to-right screen"
-        screen={screen}
-        shapes={shapes_of(pair, @layout, :source, @is_mirrored)}
-        on.click={pick(pair.tree, @layout, pixel_under(event, screen))}
+        pair={pair}
+        layout={@layout}
+        edition={:source}
+        is_mirrored={@is_mirrored}
       >
         <KeptGroups tree={pair.tree} layout={@layout}/>
         <Selection tree={pair.tree} layout={@layout}/>
@@ -53,29 +48,43 @@ view Original(pair: Pair) {
 }
 
 view Arabic(review: Review) {
-  pair = review.pair
-  screen = pair.arabic[root] else return
+  var shows_before = false
+
+  task show_each_change {
+    restart on review
+
+    @shows_before = false
+  }
 
   <section class="twin">
-    <header><h2>"Arabic"</h2></header>
-    <div class="easel">
-      <Canvas
-        id="arabic"
-        class="fitted"
-        aria-label="The Arabic screen"
-        screen={screen}
-        shapes={shapes_of(pair, pair.arabic, :arabic, true)}
-        on.click={pick(pair.tree, pair.arabic, pixel_under(event, screen))}
+    <header>
+      <h2>
+        if @shows_before { "Arabic, as loaded" } else { "Arabic" }
+      </h2>
+      <button
+        class="small"
+        aria-pressed={@shows_before}
+        disabled={review.loaded == review.pair.arabic}
+        on.click={@shows_before = not @shows_before}
       >
-        <KeptGroups tree={pair.tree} layout={pair.arabic}/>
-        <Flags pair={pair} findings={workspace.findings}/>
-        <Targets pair={pair}/>
-        <Selection tree={pair.tree} layout={pair.arabic}/>
-      </Canvas>
+        <Icon name={icons.eye}/>"Before"
+      </button>
+    </header>
+    <div class="easel">
+      if @shows_before {
+        <Canvas
+          id="arabic"
+          aria-label="The Arabic screen, as it was loaded"
+          pair={review.pair}
+          layout={review.loaded}
+          edition={:arabic}
+          is_mirrored={true}
+        >
+          <Selection tree={review.pair.tree} layout={review.loaded}/>
+        </Canvas>
+      } else {
+        <ArabicCanvas pair={review.pair}/>
+      }
     </div>
   </section>
-}
-
-fn pick(tree: Tree, layout: [Frame?], pixel: (Int, Int)) {
-  workspace.select(marks.part_at(tree, layout, pixel.0, pixel.1, workspace.selected))
 }
