@@ -50,3 +50,13 @@
   & .tools { display: flex; gap: 0.25rem; align-items: center; margin-inline-start: auto; }
   & [role="tablist"] { align-self: stretch; min-width: 0; margin: 0; border: 0; box-shadow: none; }
 }
+
+.no-screens { display: grid; gap: 1rem; place-content: center; justify-items: center; height: 100%; padding: 3rem 1rem; text-align: center; }
+
+dialog.roomy {
+  width: min(68rem, 100vw - 1.5rem);
+  max-width: none;
+
+  & footer { display: flex; flex-wrap: wrap; gap: 0.5rem; align-items: center; justify-content: end; }
+  & .aside { margin-inline-end: auto; }
+}

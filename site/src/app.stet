@@ -1,6 +1,9 @@
+import widgets/dialog
 import widgets/tabs
 import widgets/tooltips
+import ./samples/samples
 import ./views/desk { Desk }
+import ./views/dialogs { Dialogs }
 import ./views/top_bar { TopBar }
 import ./workspace
 
@@ -12,8 +15,25 @@ view Page() {
         <tabs.Panel id="screens" class="screen-panel">
           <Desk key={workspace.open_index} review={review}/>
         </tabs.Panel>
+      } else {
+        <NoScreens/>
       }
     </main>
+    <Dialogs/>
+    <dialog.ConfirmDialog/>
     <tooltips.Tooltips/>
+  </div>
+}
+
+view NoScreens() {
+  <div class="no-screens">
+    <h2>"No screens to check"</h2>
+    <p class="muted">
+      "Load a left-to-right screen and its Arabic edition, and see whether it was flipped properly."
+    </p>
+    <div class="row">
+      <button class="primary" on.click={dialogs.show(:add_screen)}>"Load two layouts"</button>
+      <button on.click={workspace.add(samples.all())}>"Bring back the samples"</button>
+    </div>
   </div>
 }

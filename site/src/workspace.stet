@@ -31,6 +31,15 @@ pub fn change(make_change: fn(edit Review)) {
   commit(next)
 }
 
+pub fn add(added: [Review]) { commit(@screens + added) }
+
+pub fn remove_open_screen() {
+  if @open_review is none { return }
+  var next = @screens
+  _ = next.remove(@open_index)
+  commit(next)
+}
+
 pub fn step_back() {
   var next = @screens
   if @history.undo(edit next) { show(next) }

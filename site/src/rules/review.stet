@@ -18,6 +18,19 @@ pub type Review {
 
 pub fn Review.new(take pair: Pair) -> Review { Review { loaded: pair.arabic, pair } }
 
+// Starts over with new layouts, as when the corrections have been made. What was accepted carries
+// over to the parts that have the same paths.
+pub fn Review.reload(edit self, take pair: Pair) {
+  old_paths = @pair.tree.paths()
+  new_paths = pair.tree.paths()
+  var next = Review(Pair { ..pair, tolerance: @pair.tolerance })
+  for part, acceptance in @accepted {
+    if new_paths.find(old_paths[part]) is some(twin) { next.accepted[twin] = acceptance }
+  }
+
+  self = next
+}
+
 pub fn Review.name(self) -> Str { @pair.tree.label(root) }
 
 pub fn Review.as_loaded(self) -> Pair { Pair { ..@pair, arabic: @loaded } }

@@ -40,6 +40,14 @@ test "a missing container is added whole, and an extra one is removed whole" {
   expect review.statuses() == [:fixed, :fixed]
 }
 
+test "new layouts keep an acceptance only where the difference is the same" {
+  source = "A 20,10 40x40|A 20,60 40x40"
+  var review = Review(pair_of(source, "A 330,10 40x40|A 320,60 40x40"))
+  review.accept([1, 2])
+  review.reload(pair_of("New 0,0 400x9|{source}", "New 0,0 400x9|A 331,10 40x40|A 320,60 40x40"))
+  expect review.statuses() == [:open, :accepted]
+}
+
 // Small numbers make ties, overlaps and matching sizes common.
 type Small = Int where 0 <= it <= 12
 data Sketch { x: Small, y: Small, width: Small, height: Small }

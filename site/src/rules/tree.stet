@@ -43,6 +43,20 @@ pub fn Tree.parent(self, part: Size) -> Size {
   @parts[part].parent
 }
 
+// Names each part by its way down from the screen, as in "List › Row (2) › Icon". Siblings that
+// share a label are numbered from the second on.
+pub fn Tree.paths(self) -> List<Text> {
+  var paths: List<Text> = [@label(root)], seen = Map<(Size, Text), Int>()
+  for part in @parts[1..] {
+    edit count = seen.get_or_insert((part.parent, part.label), 0)
+    count += 1
+    name = if count == 1 { part.label } else { "{part.label} ({count})" }
+    paths.push(if part.parent == root { name } else { "{paths[part.parent]} › {name}" })
+  }
+
+  paths
+}
+
 // Returns the new part's index.
 pub fn Tree.add(edit self, take part: Part) -> ignorable Size {
   require part.parent < @parts.size

@@ -2,6 +2,7 @@
 
 header { display: flex; align-items: center; justify-content: space-between; height: 3rem; padding: 0.5rem 0.5rem 0 1rem; }
 h2, h3 { margin: 0; font-size: 0.9rem; }
+h2 { flex: 1; }
 h3 { display: flex; gap: 0.4rem; align-items: center; overflow-wrap: anywhere; }
 
 .rows { height: 100%; padding: 0 0.5rem 0.5rem; }

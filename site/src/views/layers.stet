@@ -2,11 +2,13 @@
 import icons { Icon }
 import extra/tree_view
 import extra/viewers/trees
+import widgets/dialog
 import ../report/wording
 import ../rules/findings { Status }
 import ../rules/pair { Pair }
 import ../rules/tree { Tree, root }
 import ../workspace
+import ./dialogs
 
 pub view Layers(pair: Pair) {
   live parts = pair.tree
@@ -21,7 +23,28 @@ pub view Layers(pair: Pair) {
   live statuses = status_by_part()
 
   <section class="layers" aria-label="Parts">
-    <header><h2>"Parts"</h2></header>
+    <header>
+      <h2>"Parts"</h2>
+      <button class="small ghost" on.click={dialogs.show(:edit_layouts)}>
+        <Icon name={icons.pencil}/>"Edit layouts"
+      </button>
+      <button
+        class="small ghost icon"
+        aria-label="Remove this screen"
+        data-tip="Remove this screen"
+        on.click={
+          if await dialog.confirm(
+            "Remove {pair.tree.label(root)}?",
+            accept: "Remove",
+            is_destructive: true,
+          ) {
+            workspace.remove_open_screen()
+          }
+        }
+      >
+        <Icon name={icons.trash_2}/>
+      </button>
+    </header>
     <tree_view.Rows class="rows" tree={@rows} label="Parts of the screen">
       view row(it) {
         part = part_for(it.id)

@@ -2,6 +2,7 @@ import icons { Icon }
 import widgets/tabs
 import ../rules/review { Review }
 import ../workspace
+import ./dialogs
 
 pub view TopBar() {
   <header class="top-bar">
@@ -17,6 +18,9 @@ pub view TopBar() {
         if workspace.screens.get(index) is some(screen) { <TabLabel review={screen}/> }
       }
     </tabs.Tabs>
+    <button class="ghost" aria-label="Add a screen" on.click={dialogs.show(:add_screen)}>
+      <Icon name={icons.plus}/><span class="wide-only">"Add a screen"</span>
+    </button>
     <div class="tools">
       <button
         class="ghost icon"

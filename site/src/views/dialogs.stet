@@ -1,0 +1,37 @@
+// Which dialog is open, if any.
+import ../formats/matching { layers_of }
+import ../formats/outline
+import ../rules/review { Review }
+import ../workspace
+import ./layout_dialog { LayoutDialog }
+
+pub type Name = add_screen | edit_layouts
+
+var shown: Name? = none
+
+pub fn show(name: Name) { @shown = name }
+
+pub view Dialogs() {
+  match (@shown, workspace.open_review) {
+    (some(:add_screen), _) => <LayoutDialog
+      title="Add a screen"
+      on.load={workspace.add([Review(value)])}
+      on.close={@shown = none}
+    />
+    (some(:edit_layouts), some(review)) => <EditLayouts review={review}/>
+    else => {}
+  }
+}
+
+view EditLayouts(review: Review) {
+  pair = review.pair
+
+  <LayoutDialog
+    title="Layouts of {review.name()}"
+    first_source={outline.write(layers_of(pair.tree, pair.source, :source))}
+    first_arabic={outline.write(layers_of(pair.tree, review.loaded, :arabic))}
+    caution="Changed layouts are checked afresh, without your fixes. Differences that you accepted stay accepted."
+    on.load={workspace.change(it => it.reload(value))}
+    on.close={@shown = none}
+  />
+}
