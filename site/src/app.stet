@@ -1,5 +1,6 @@
 import widgets/dialog
 import widgets/tabs
+import widgets/toasts
 import widgets/tooltips
 import ./samples/samples
 import ./views/desk { Desk }
@@ -21,6 +22,7 @@ view Page() {
     </main>
     <Dialogs/>
     <dialog.ConfirmDialog/>
+    <toasts.ToastList/>
     <tooltips.Tooltips/>
   </div>
 }

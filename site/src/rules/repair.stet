@@ -52,7 +52,7 @@ pub fn put_back(edit pair: Pair, part: Size, loaded: [Frame?]) {
 
 // Where a part goes once its parent has been added, removed or resized. It ends up as right, or as
 // wrong, as it was before.
-fn refitted(before: Pair, now: Pair, part: Size) -> Frame? {
+pub fn refitted(before: Pair, now: Pair, part: Size) -> Frame? {
   parent = now.tree.parent(part)
   if now.arabic[parent] is none { return none }
   if before.arabic[parent] is none { return now.expected(part) }

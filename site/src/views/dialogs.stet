@@ -3,9 +3,10 @@ import ../formats/matching { layers_of }
 import ../formats/outline
 import ../rules/review { Review }
 import ../workspace
+import ./export_dialog { ExportDialog }
 import ./layout_dialog { LayoutDialog }
 
-pub type Name = add_screen | edit_layouts
+pub type Name = add_screen | edit_layouts | corrections
 
 var shown: Name? = none
 
@@ -19,6 +20,7 @@ pub view Dialogs() {
       on.close={@shown = none}
     />
     (some(:edit_layouts), some(review)) => <EditLayouts review={review}/>
+    (some(:corrections), some(review)) => <ExportDialog review={review} on.close={@shown = none}/>
     else => {}
   }
 }

@@ -40,6 +40,14 @@ pub view TopBar() {
       >
         <Icon name={icons.redo_2}/>
       </button>
+      <button
+        class="primary"
+        aria-label="Export corrections"
+        disabled={workspace.open_review is none}
+        on.click={dialogs.show(:corrections)}
+      >
+        <Icon name={icons.download}/><span class="wide-only">"Export corrections"</span>
+      </button>
     </div>
   </header>
 }

@@ -1,0 +1,128 @@
+// The correction list says what to change in the Arabic layout as it was loaded.
+import csv
+import fields
+import ../rules/findings { Status }
+import ../rules/repair { refitted }
+import ../rules/review { Review }
+import ./wording
+
+pub data Correction {
+  // This tells the rows of a list apart, even if two screens have one name.
+  id: Text,
+  screen: Text,
+  part: Text,
+  status: Status,
+  trace: Trace,
+  change: Text,
+  from: Text,
+  to: Text,
+  note: Text,
+}
+
+pub data Trace { cause: Text = "By hand", problem: Text = "Adjusted during the review" }
+
+pub Correction is fields.Fields
+
+pub fn list_for(reviews: [Review]) -> List<Correction> {
+  var corrections = List<Correction>()
+  for review in reviews { add_screen(edit corrections, review) }
+  corrections
+}
+
+// A difference that's still open is listed with the fix that it would get.
+fn add_screen(edit corrections: List<Correction>, review: Review) {
+  loaded = review.as_loaded()
+  var finished = copy review
+  finished.fix_all()
+  (paths, traces) = (loaded.tree.paths(), traces_for(review))
+
+  for part, to in finished.pair.arabic {
+    // A part that only follows its container needs no line of its own.
+    if to == refitted(loaded, finished.pair, part) and not review.is_accepted(part) { continue }
+    corrections.push(Correction {
+      id: "{corrections.size}",
+      screen: review.name(),
+      part: paths[part],
+      status: status_of(review, part),
+      trace: traces.get(part) else Trace {},
+      change: wording.change(loaded.arabic[part], to),
+      from: wording.measurements(loaded.arabic[part]),
+      to: wording.measurements(to),
+      note: review.note(part),
+    })
+  }
+}
+
+fn traces_for(review: Review) -> Map<Size, Trace> {
+  loaded = review.as_loaded()
+  var traces = Map<Size, Trace>()
+  for finding in review.first_findings() {
+    problem = wording.explain(loaded, finding).problem
+    for part in finding.parts {
+      traces[part] = Trace { cause: finding.reason.cause().title, problem }
+    }
+  }
+
+  traces
+}
+
+fn status_of(review: Review, part: Size) -> Status {
+  if review.is_accepted(part) { return :accepted }
+  if review.pair.differs(part) { :open } else { :fixed }
+}
+
+pub fn to_csv(corrections: [Correction]) -> Text {
+  var out = csv.Writer.for_people(',')
+  out.write_row([
+    "Screen", "Part", "Status", "Cause", "Problem", "Correction", "From", "To", "Note",
+  ])
+  for it in corrections {
+    out.write_row([
+      it.screen,
+      it.part,
+      it.status.title,
+      it.trace.cause,
+      it.trace.problem,
+      it.change,
+      it.from,
+      it.to,
+      it.note,
+    ])
+  }
+
+  // Without a byte order mark, Excel garbles Arabic.
+  "\u{feff}{out.take_text()}"
+}
+
+table heading_for(status: Status) -> Str {
+  :fixed    => "To correct"
+  :open     => "Not yet reviewed"
+  :accepted => "Accepted"
+}
+
+// A Markdown checklist, to paste into a ticket.
+pub fn to_checklist(corrections: [Correction]) -> Text {
+  var text =
+    "# Corrections to the Arabic layout\n\nPositions are from the parent's top left corner.\n"
+  for status in [Status.fixed, Status.open, Status.accepted] {
+    var lines_by_problem = Map<Text, Text>()
+    for it in corrections {
+      if it.status == status {
+        lines_by_problem.get_or_insert("{it.screen}: {it.trace.problem}", "")
+          .add(checklist_line(it))
+      }
+    }
+
+    if not lines_by_problem.is_empty() { text.add("\n## {heading_for(status)}\n") }
+    for problem, lines in lines_by_problem { text.add("\n{problem}\n{lines}") }
+  }
+
+  text
+}
+
+fn checklist_line(correction: Correction) -> Text {
+  step = "{correction.part}: {correction.change}"
+  note = if correction.note.is_empty() { "" } else { ". Note: {correction.note}" }
+  if correction.from == correction.to { return "- {step}{note}\n" }
+  "- [ ] {step} ({correction.from} → {correction.to}){note}\n"
+}

@@ -1,0 +1,46 @@
+import ../rules/helpers { pair_of }
+
+fn lines(review: Review) -> List<Text> {
+  list_for([review]).map(it => "{it.status.name}, {it.trace.cause}, {it.part}: {it.change}")
+}
+
+const card = "Card 20,10 200x80| Icon 8,30 20x20"
+
+test "a container that's moved, resized, added or removed has one line" {
+  expect lines(Review(pair_of(card, "Card 20,10 200x80| Icon 172,30 20x20")))
+    == ["open, Alignment, Card: Move 160 px right"]
+  expect lines(Review(pair_of(card, "Card 150,10 230x80| Icon 202,30 20x20")))
+    == ["open, Size, Card: Resize to 200 × 80 and move 30 px right"]
+  expect lines(Review(pair_of(card, ""))) == ["open, Missing, Card: Add at 180, 10"]
+  expect lines(Review(pair_of("", card))) == ["open, Extra, Card: Remove"]
+}
+
+test "a part that was right is only listed once a move of it is accepted" {
+  var review = Review(pair_of(card, "Card 180,10 200x80| Icon 172,30 20x20"))
+  review.move(2, -3, 0)
+  expect lines(review) == []
+  review.accept([2])
+  expect lines(review) == ["accepted, By hand, Card › Icon: Move 3 px left"]
+}
+
+test "the checklist is in sections, and tells namesakes apart" {
+  var review = Review(pair_of("A 20,10 40x40|A 180,60 40x40", "A 20,10 40x40|A 170,60 40x40"))
+  review.accept([1], note: "Near the thumb")
+  review.fix([2])
+  expect to_checklist(list_for([review])) == """
+    # Corrections to the Arabic layout
+
+    Positions are from the parent's top left corner.
+
+    ## To correct
+
+    Screen: A is off center in Screen
+    - [ ] A (2): Move 10 px right (x 170, y 60, 40 × 40 → x 180, y 60, 40 × 40)
+
+    ## Accepted
+
+    Screen: A is on the wrong side of Screen
+    - A: Leave as it is. Note: Near the thumb
+
+    """
+}

@@ -1,0 +1,4 @@
+header { display: flex; flex-wrap: wrap; gap: 0.5rem; align-items: center; justify-content: space-between; }
+h2 { margin: 0; }
+small { display: block; color: var(--muted-foreground); font-weight: 400; }
+strong { color: var(--status-text); }
