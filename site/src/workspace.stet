@@ -1,16 +1,20 @@
 // The screens that are under review, which of them is open, and what's selected in it.
 import extra/undo
+import storage
 import ./rules/findings { Finding }
 import ./rules/review { Review }
 import ./samples/samples
 
 const undo_steps = 100
 
-pub var screens = samples.all()
-pub var open_index: Size = 0
+live saved = storage.slot("screens", samples.all(), on.outside_change: follow_other_tab())
+live saved_index = storage.slot("open-screen", 0, area: :session, shows_notice: false)
+
 pub var selected: Size? = none
 pub var history = undo.History<List<Review>>.new(max_steps: undo_steps)
 
+pub live screens: List<Review> = @saved.value
+pub live open_index: Size = @saved_index.value.clamp(0, max(@screens.size - 1, 0))
 pub live open_review: Review? = @screens.get(@open_index)
 pub live findings: List<Finding> = @open_review?.findings() else []
 
@@ -18,7 +22,7 @@ pub live selected_finding: Finding? =
   @findings.first_where(finding => @selected is some(part) and finding.parts.has(part))
 
 pub fn open(index: Size) {
-  @open_index = index
+  @saved_index.set(index)
   @selected = none
 }
 
@@ -64,5 +68,11 @@ fn show(take next: List<Review>) {
     and next.size == @screens.size
     and next.get(index)?.pair.source == @open_review?.pair.source
   if not has_same_parts { open(index) }
-  @screens = next
+  @saved.set(next)
+}
+
+// Undo would erase the other tab's work, and the selected part may be gone.
+fn follow_other_tab() {
+  @history.clear()
+  @selected = none
 }

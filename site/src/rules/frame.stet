@@ -1,6 +1,10 @@
+import json { Json }
+
 // A box's place and size in whole pixels. Unless a name says otherwise, x and y are measured from
 // the top left corner of the box's parent, so moving a container carries its contents with it.
 pub data Frame { x: Int, y: Int, width: Int, height: Int }
+
+pub Frame is Json
 
 pub fn Frame.new(x: Int, y: Int, width: Int, height: Int) -> Frame { Frame { x, y, width, height } }
 

@@ -1,5 +1,6 @@
 // Compares the two editions of a screen. Each part is judged inside its parent, wherever that
 // parent is, which is why a misplaced container never puts its children in the wrong.
+import json { Json }
 import ./frame { Frame }
 import ./mirror { is_mirror_of_part, mirror_part }
 import ./slot { Slot }
@@ -8,6 +9,8 @@ import ./tree { Layout, Tree, root }
 // A difference of `tolerance` pixels or fewer is ignored.
 pub data Pair { tree: Tree, source: Layout, arabic: Layout, tolerance: Size = 0 }
   where source.size == tree.parts.size and arabic.size == tree.parts.size
+
+pub Pair is Json
 
 // Returns none unless the original has the part, and both editions have its parent.
 pub fn Pair.slot(self, part: Size) -> Slot? {

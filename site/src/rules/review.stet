@@ -1,4 +1,5 @@
 // One screen under review: its two editions, and what the designer has decided so far.
+import json { Json }
 import ./findings { Finding, Status, find }
 import ./frame { Frame }
 import ./pair { Pair }
@@ -15,6 +16,8 @@ pub type Review {
   pub readonly loaded: Layout,
   accepted: Map<Size, Acceptance> = Map(),
 } where loaded.size == pair.arabic.size
+
+pub Review is Json
 
 pub fn Review.new(take pair: Pair) -> Review { Review { loaded: pair.arabic, pair } }
 

@@ -1,4 +1,5 @@
 // What a screen is made of. Both editions share one tree, and a part is known by its index in it.
+import json { Json }
 import ./frame { Frame }
 
 // The index of the screen itself, which holds every other part.
@@ -29,6 +30,8 @@ pub type Layout = List<Frame?>
 pub type Tree { pub readonly parts: List<Part> }
   claim @parts.size > 0
   claim every part in 1..@parts.size { @parts[part].parent < part }
+
+pub Tree is Json
 
 pub fn Tree.new(take screen: Part) -> Tree { Tree { parts: [screen] } }
 

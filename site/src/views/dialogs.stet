@@ -1,6 +1,7 @@
 // Which dialog is open, if any.
 import ../formats/matching { layers_of }
 import ../formats/outline
+import ../rules/pair { Pair }
 import ../rules/review { Review }
 import ../workspace
 import ./export_dialog { ExportDialog }
@@ -26,14 +27,27 @@ pub view Dialogs() {
 }
 
 view EditLayouts(review: Review) {
-  pair = review.pair
+  var edited = review
+
+  // If another tab has changed the screen meanwhile, both versions are kept.
+  fn load(pair: Pair) {
+    var reloaded = @edited
+    reloaded.reload(pair)
+    if review == @edited {
+      workspace.change(it => it = copy reloaded)
+    } else {
+      workspace.add([reloaded])
+    }
+  }
+
+  pair = @edited.pair
 
   <LayoutDialog
-    title="Layouts of {review.name()}"
+    title="Layouts of {@edited.name()}"
     first_source={outline.write(layers_of(pair.tree, pair.source, :source))}
-    first_arabic={outline.write(layers_of(pair.tree, review.loaded, :arabic))}
+    first_arabic={outline.write(layers_of(pair.tree, @edited.loaded, :arabic))}
     caution="Changed layouts are checked afresh, without your fixes. Differences that you accepted stay accepted."
-    on.load={workspace.change(it => it.reload(value))}
+    on.load={load(value)}
     on.close={@shown = none}
   />
 }
