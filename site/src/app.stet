@@ -1,7 +1,9 @@
 import widgets/dialog
+import widgets/shortcuts
 import widgets/tabs
 import widgets/toasts
 import widgets/tooltips
+import ./commands
 import ./samples/samples
 import ./views/desk { Desk }
 import ./views/dialogs { Dialogs }
@@ -9,7 +11,9 @@ import ./views/top_bar { TopBar }
 import ./workspace
 
 view Page() {
-  <div class="app">
+  var listener = shortcuts.Listener()
+
+  <div class="app" on.keydown={if @listener.press(event, commands.all) is some(chosen) { commands.run(chosen) }}>
     <TopBar/>
     <main>
       if workspace.open_review is some(review) {

@@ -5,9 +5,10 @@ import ../rules/pair { Pair }
 import ../rules/review { Review }
 import ../workspace
 import ./export_dialog { ExportDialog }
+import ./help_dialog { HelpDialog }
 import ./layout_dialog { LayoutDialog }
 
-pub type Name = add_screen | edit_layouts | corrections
+pub type Name = add_screen | edit_layouts | corrections | help
 
 var shown: Name? = none
 
@@ -22,6 +23,7 @@ pub view Dialogs() {
     />
     (some(:edit_layouts), some(review)) => <EditLayouts review={review}/>
     (some(:corrections), some(review)) => <ExportDialog review={review} on.close={@shown = none}/>
+    (some(:help), _) => <HelpDialog on.close={@shown = none}/>
     else => {}
   }
 }

@@ -1,0 +1,29 @@
+import test_tabs { css, open_tab }
+import ./helpers { drawn_at, select_part, summary }
+
+with test_tabs
+
+test "a review can be done from the keyboard" {
+  tab = open_tab("/")
+  for key in ["f", "n", "f", "a", "p", "a", "f", "n"] { tab.press(key) }
+  expect tab.texts(css(".finding.is-fixed .pin")) == ["1"]
+  expect tab.texts(css(".finding.is-accepted .pin")) == ["5"]
+  expect tab.texts(css(".finding.selected .pin")) == ["2"]
+  tab.press("?")
+  expect tab.is_visible("Next open difference")
+}
+
+test "a nudged container is one new difference" {
+  tab = open_tab("/")
+  select_part(tab, "Metro card")
+  for key in ["alt+left", "alt+down", "alt+down"] { tab.press(key) }
+  expect drawn_at(tab, "#arabic .picked") == "19,420 320x56"
+  expect summary(tab) == "6 differences to settle: 0 fixed, 0 accepted"
+}
+
+test "the letters of a note aren't taken for shortcuts" {
+  tab = open_tab("/")
+  tab.click("Accept 1")
+  tab.type("Note on 1", "nfnak")
+  expect summary(tab) == "4 differences to settle: 0 fixed, 1 accepted"
+}
