@@ -81,3 +81,13 @@ test "Before shows the screen as it was loaded, until the next change" {
   tab.click("Fix 1")
   expect drawn_at(tab, "#arabic .shape", "📷") == "116,578 28x28"
 }
+
+test "the canvases zoom together, on the same parts" {
+  tab = open_tab("/")
+  for key in ["+", "+", "left"] { tab.press_in("The left-to-right screen", key) }
+  wait(1s)
+  (original, arabic) = (tab.bounding_box(css("#original")), tab.bounding_box(css("#arabic")))
+  expect original.width > tab.bounding_boxes(css(".easel"))[0].width
+  axis = tab.bounding_box(css(".axis")).x + 0.5
+  expect ((axis - original.x) - (arabic.x + arabic.width - axis)).abs() < 1.0
+}

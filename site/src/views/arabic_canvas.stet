@@ -62,7 +62,6 @@ pub view ArabicCanvas(pair: Pair) {
 
   <Canvas
     id="arabic"
-    aria-label="The Arabic screen"
     class.dragging={@held is not none}
     pair={pair}
     layout={@shown.arabic}

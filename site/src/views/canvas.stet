@@ -5,7 +5,8 @@ import ../workspace
 import ./marks { part_at }
 import ./shapes { shapes_of }
 
-// Draws a screen. Its children are drawn over the shapes, in the screen's own pixels.
+// Draws a screen. Its children are drawn over the shapes, in the screen's own pixels. A click
+// selects a part, and the tree of parts does the same for the keyboard.
 pub view Canvas(
   pair: Pair,
   layout: [Frame?],
@@ -21,7 +22,7 @@ pub view Canvas(
   screen = layout[root] else return
   <div
     class="canvas"
-    role="group"
+    role="presentation"
     style.--screen-width={screen.width}
     style.--screen-height={screen.height}
     on.click={pick(pixel_under(event, screen))}
@@ -46,6 +47,7 @@ pub view Canvas(
 pub view Placed(frame: Frame, children: view(), ...div) {
   <div
     class="placed"
+    role="presentation"
     style.--x={frame.x}
     style.--y={frame.y}
     style.--width={frame.width}

@@ -34,7 +34,7 @@
   width: auto;
   background: var(--status);
   box-shadow: 0 0 0 2px white;
-  scale: 0.9;
+  transform-origin: 75% 75%;
 }
 
 .target { outline: 2px dashed #17a866; }
@@ -72,3 +72,6 @@
 }
 
 .parent > span { position: absolute; bottom: 100%; left: 50%; translate: -50%; }
+
+/* Badges stay the same size as the canvas is zoomed. */
+span, .pin { scale: calc(0.9 / var(--zoom)); }

@@ -1,4 +1,5 @@
 .stage {
+  --button-room: 2.25rem;
   display: grid;
   grid-template: minmax(0, 1fr) / minmax(0, 1fr) 1px minmax(0, 1fr);
   height: 100%;
@@ -6,7 +7,7 @@
   background: radial-gradient(var(--stage-dot) 1px, transparent 1.5px) center / 18px 18px, var(--stage);
 }
 
-.stacked { grid-template: minmax(0, 1fr) 1px minmax(0, 1fr) / minmax(0, 1fr); }
+.stacked { --button-room: 0rem; grid-template: minmax(0, 1fr) 1px minmax(0, 1fr) / minmax(0, 1fr); }
 
 .axis {
   background: radial-gradient(closest-side, var(--primary), transparent);
@@ -26,9 +27,11 @@ header {
 
 h2 { min-width: 7.5rem; margin: 0; font-size: 0.9rem; white-space: nowrap; }
 
-.easel { container-type: size; display: grid; place-items: center; overflow: hidden; }
+.easel { container-type: size; }
+.easel :global(.zoomable-frame) { border: 0; border-radius: 0; background: none; }
+.mat { display: grid; place-items: center; width: 100cqw; height: 100cqh; padding-bottom: var(--button-room); }
 
-.easel :global(.canvas) { width: min(92cqw, (100cqh - 2rem) * var(--screen-width) / var(--screen-height)); }
+.easel :global(.canvas) { width: min(92cqw, (100cqh - 2rem - var(--button-room)) * var(--screen-width) / var(--screen-height)); }
 
 header > button { background: var(--card); box-shadow: 0 0 0 1px var(--border); }
 header > button[aria-pressed="true"] { background: var(--primary); color: var(--primary-foreground); }

@@ -1,4 +1,5 @@
 // The twin canvases.
+import extra/zoomable { Zoom, Zoomable }
 import icons { Icon }
 import ../rules/mirror { mirror }
 import ../rules/pair { Pair }
@@ -9,17 +10,37 @@ import ./canvas { Canvas }
 import ./overlays { KeptGroups, Selection }
 
 pub view Stage(review: Review) {
+  var source_zoom = Zoom.new()
+  var arabic_zoom = Zoom.new()
+  var is_mirrored = false
+
+  task follow_source {
+    restart on @source_zoom
+
+    @arabic_zoom = twin_of(@source_zoom, @is_mirrored)
+  }
+
+  task follow_arabic {
+    restart on @arabic_zoom, @is_mirrored
+
+    @source_zoom = twin_of(@arabic_zoom, @is_mirrored)
+  }
+
   screen = review.pair.source[root] else return
 
   <div class="stage" class.stacked={screen.width > screen.height}>
-    <Original pair={review.pair}/>
+    <Original pair={review.pair} zoom={edit @source_zoom} is_mirrored={edit @is_mirrored}/>
     <div class="axis"></div>
-    <Arabic review={review}/>
+    <Arabic review={review} zoom={edit @arabic_zoom}/>
   </div>
 }
 
-view Original(pair: Pair) {
-  var is_mirrored = false
+// Both canvases show the same parts, which are on opposite sides unless the original is mirrored.
+fn twin_of(zoom: Zoom, is_mirrored: Bool) -> Zoom {
+  Zoom.new(scale: zoom.scale, x: if is_mirrored { zoom.x } else { 1.0 - zoom.x }, y: zoom.y)
+}
+
+view Original(pair: Pair, edit zoom: Zoom, edit is_mirrored: Bool) {
   live layout = if @is_mirrored { mirror(pair.tree, pair.source) } else { pair.source }
 
   <section class="twin">
@@ -31,10 +52,9 @@ view Original(pair: Pair) {
         <Icon name={icons.flip_vertical_2}/>"Mirror"
       </button>
     </header>
-    <div class="easel">
+    <Easel label="The left-to-right screen" zoom={edit @zoom}>
       <Canvas
         id="original"
-        aria-label="The left-to-right screen"
         pair={pair}
         layout={@layout}
         edition={:source}
@@ -43,11 +63,11 @@ view Original(pair: Pair) {
         <KeptGroups tree={pair.tree} layout={@layout}/>
         <Selection tree={pair.tree} layout={@layout}/>
       </Canvas>
-    </div>
+    </Easel>
   </section>
 }
 
-view Arabic(review: Review) {
+view Arabic(review: Review, edit zoom: Zoom) {
   var shows_before = false
 
   task show_each_change {
@@ -70,11 +90,10 @@ view Arabic(review: Review) {
         <Icon name={icons.eye}/>"Before"
       </button>
     </header>
-    <div class="easel">
+    <Easel label="The Arabic screen" zoom={edit @zoom}>
       if @shows_before {
         <Canvas
           id="arabic"
-          aria-label="The Arabic screen, as it was loaded"
           pair={review.pair}
           layout={review.loaded}
           edition={:arabic}
@@ -85,6 +104,12 @@ view Arabic(review: Review) {
       } else {
         <ArabicCanvas pair={review.pair}/>
       }
-    </div>
+    </Easel>
   </section>
+}
+
+view Easel(label: Str, edit zoom: Zoom, children: view()) {
+  <div class="easel">
+    <Zoomable label={label} zoom={edit @zoom} fills><div class="mat" style.--zoom={@zoom.scale}>children()</div></Zoomable>
+  </div>
 }
