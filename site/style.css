@@ -60,3 +60,30 @@ dialog.roomy {
   & footer { display: flex; flex-wrap: wrap; gap: 0.5rem; align-items: center; justify-content: end; }
   & .aside { margin-inline-end: auto; }
 }
+
+.narrow-desk {
+  display: grid;
+  grid-template: minmax(19rem, 52%) auto minmax(15rem, 1fr) / minmax(0, 1fr);
+  height: 100%;
+
+  & > [role="tablist"] { margin: 0; padding-inline: 1rem; border-top: 1px solid var(--border); }
+  & > .screen-panel { overflow-y: auto; }
+  & > .screen-panel > section { height: auto; }
+  & [role="tree"] { max-height: 60dvh; }
+  & .inspector { position: sticky; bottom: 0; gap: 0.3rem; padding-block: 0.5rem; background: var(--background); }
+  & .inspector label + p { display: none; }
+}
+
+@media (max-width: 999px) {
+  .top-bar {
+    display: grid;
+    grid-template-columns: auto minmax(0, 1fr) auto;
+    gap: 0 0.25rem;
+    padding: 0.4rem 0.5rem 0 1rem;
+
+    & h1 { margin: 0; }
+    & h1 span { display: none; }
+    & .tools { grid-area: 1 / 2 / 2 / 4; gap: 0; }
+    & [role="tablist"] { grid-column: 1 / 3; }
+  }
+}

@@ -13,12 +13,15 @@ import ./workspace
 view Page() {
   var listener = shortcuts.Listener()
 
-  <div class="app" on.keydown={if @listener.press(event, commands.all) is some(chosen) { commands.run(chosen) }}>
+  <div
+    class="app"
+    on.keydown={if @listener.press(event, commands.all) is some(chosen) { commands.run(chosen) }}
+  >
     <TopBar/>
     <main>
       if workspace.open_review is some(review) {
         <tabs.Panel id="screens" class="screen-panel">
-          <Desk key={workspace.open_index} review={review}/>
+          <Desk review={review}/>
         </tabs.Panel>
       } else {
         <NoScreens/>

@@ -87,3 +87,12 @@ test "taking the mark off a group makes it flip like the rest" {
   tab.click("Keeps its direction")
   expect not tab.is_visible("Card number still runs left to right")
 }
+
+test "on a phone, everything fits and the panels take turns" {
+  tab = open_tab("/")
+  tab.resize(360, 740)
+  tab.click("Fix 1")
+  expect not tab.overflows_horizontally(css("html"))
+  tab.click(css("[role=tab]", text: "Parts"))
+  expect tab.is_visible("Edit layouts") and not tab.is_visible("Fix all")
+}

@@ -1,6 +1,6 @@
 // The screens that are under review, which of them is open, and what's selected in it.
-import extra/undo
 import storage
+import extra/undo
 import ./rules/findings { Finding }
 import ./rules/review { Review }
 import ./samples/samples

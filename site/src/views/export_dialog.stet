@@ -91,7 +91,9 @@ view CorrectionTable(rows: List<Correction>, shows_screen: Bool) {
             "{row.part}" if shows_screen { <small>{row.screen}</small> }
           }
           "trace.cause" => { "{row.trace.cause}" <small>{row.trace.problem}</small> }
-          "change" => { "{row.change}" <small>"{row.from} → {row.to}"</small> }
+          "change" => {
+            "{row.change}" <small class="frames">"{row.from} → {row.to}"</small>
+          }
           else => {
             <strong class="is-{row.status.name}">{row.status.title}</strong> <small dir="auto">
               {row.note}

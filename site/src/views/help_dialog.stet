@@ -7,14 +7,24 @@ pub view HelpDialog(on.close) {
     <div class="columns">
       <div class="stack">
         <h2>"How it works"</h2>
-        <p>"An Arabic screen should be the mirror image of its left-to-right original. This page works out that image, and shows where yours departs from it."</p>
+        <p>
+          "An Arabic screen should be the mirror image of its left-to-right original. This page works out that image, and shows where yours departs from it."
+        </p>
         <ol>
           <li><strong>"Load"</strong>" both layouts with Add a screen."</li>
-          <li><strong>"Mark"</strong>" what keeps its direction, such as a logo, a phone number or playback controls. Press Mirror to see the result."</li>
-          <li><strong>"Fix or accept"</strong>" each difference. A red outline is where a part is, and a green one is where it belongs. You can also drag it there."</li>
+          <li>
+            <strong>"Mark"</strong>
+            " what keeps its direction, such as a logo, a phone number or playback controls. Press Mirror to see the result."
+          </li>
+          <li>
+            <strong>"Fix or accept"</strong>
+            " each difference. A red outline is where a part is, and a green one is where it belongs. You can also drag it there."
+          </li>
           <li><strong>"Export"</strong>" the corrections for whoever will make them."</li>
         </ol>
-        <p>"Each part is judged inside its own parent, so a misplaced container is reported once. Translated text may change size, as long as it stays with its edge."</p>
+        <p>
+          "Each part is judged inside its own parent, so a misplaced container is reported once. Translated text may change size, as long as it stays with its edge."
+        </p>
         <p class="muted">"Your work is kept in this browser, and isn't sent anywhere."</p>
       </div>
       <div class="stack">

@@ -75,3 +75,7 @@
 
 /* Badges stay the same size as the canvas is zoomed. */
 span, .pin { scale: calc(0.9 / var(--zoom)); }
+
+@container (max-width: 220px) {
+  span, .pin { scale: calc(0.65 / var(--zoom)); }
+}

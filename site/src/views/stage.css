@@ -7,7 +7,10 @@
   background: radial-gradient(var(--stage-dot) 1px, transparent 1.5px) center / 18px 18px, var(--stage);
 }
 
-.stacked { --button-room: 0rem; grid-template: minmax(0, 1fr) 1px minmax(0, 1fr) / minmax(0, 1fr); }
+/* Wide screens are larger one above the other, if the stage has the window's whole height. */
+@media (min-width: 1000px) {
+  .stacked { --button-room: 0rem; grid-template: minmax(0, 1fr) 1px minmax(0, 1fr) / minmax(0, 1fr); }
+}
 
 .axis {
   background: radial-gradient(closest-side, var(--primary), transparent);
@@ -35,3 +38,8 @@ h2 { min-width: 7.5rem; margin: 0; font-size: 0.9rem; white-space: nowrap; }
 
 header > button { background: var(--card); box-shadow: 0 0 0 1px var(--border); }
 header > button[aria-pressed="true"] { background: var(--primary); color: var(--primary-foreground); }
+
+@media (max-width: 520px) {
+  header { gap: 0.4rem; height: 2.5rem; padding-top: 0.5rem; }
+  h2 { min-width: 0; font-size: 0.75rem; }
+}

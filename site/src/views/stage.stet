@@ -1,6 +1,6 @@
 // The twin canvases.
-import extra/zoomable { Zoom, Zoomable }
 import icons { Icon }
+import extra/zoomable { Zoom, Zoomable }
 import ../rules/mirror { mirror }
 import ../rules/pair { Pair }
 import ../rules/review { Review }
@@ -110,6 +110,8 @@ view Arabic(review: Review, edit zoom: Zoom) {
 
 view Easel(label: Str, edit zoom: Zoom, children: view()) {
   <div class="easel">
-    <Zoomable label={label} zoom={edit @zoom} fills><div class="mat" style.--zoom={@zoom.scale}>children()</div></Zoomable>
+    <Zoomable label={label} zoom={edit @zoom} fills>
+      <div class="mat" style.--zoom={@zoom.scale}>children()</div>
+    </Zoomable>
   </div>
 }

@@ -22,7 +22,14 @@ pub view TopBar() {
       <Icon name={icons.plus}/><span class="wide-only">"Add a screen"</span>
     </button>
     <div class="tools">
-      <button class="ghost icon" aria-label="How it works" data-tip="How it works" on.click={dialogs.show(:help)}><Icon name={icons.info}/></button>
+      <button
+        class="ghost icon"
+        aria-label="How it works"
+        data-tip="How it works"
+        on.click={dialogs.show(:help)}
+      >
+        <Icon name={icons.info}/>
+      </button>
       <button
         class="ghost icon"
         aria-label="Undo"
