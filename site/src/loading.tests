@@ -49,8 +49,6 @@ test "files are dropped in either format, and a picture is refused" {
 }
 
 test "edited layouts are checked afresh, and keep what was accepted" {
-  // The whole layout is typed again, a key at a time.
-  set_time_limit(120s)
   tab = open_tab("/")
   tab.click("Fix 1")
   tab.click("Accept 4")
@@ -58,7 +56,9 @@ test "edited layouts are checked afresh, and keep what was accepted" {
   tab.click("Compare")
   expect summary(tab) == "3 differences to settle: 1 fixed, 1 accepted"
   tab.click("Edit layouts")
-  tab.type("Arabic layout", tab.value("Arabic layout").replace("204,568", "22,568"))
+  corrected = tab.value("Arabic layout").replace("204,568", "22,568")
+  tab.add_file("ar.txt", "text/plain", corrected.bytes)
+  tab.drop_files(css(".editor:last-child"), ["ar.txt"])
   tab.click("Compare")
   expect summary(tab) == "4 differences to settle: 0 fixed, 1 accepted"
   tab.click("Ignore 2 px")

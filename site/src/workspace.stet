@@ -35,7 +35,7 @@ pub fn change(make_change: fn(edit Review)) {
   commit(next)
 }
 
-pub fn add(added: [Review]) { commit(@screens + added) }
+pub fn add(take added: List<Review>) { commit(@screens + added) }
 
 pub fn remove_open_screen() {
   if @open_review is none { return }

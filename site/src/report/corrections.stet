@@ -43,7 +43,7 @@ fn add_screen(edit corrections: List<Correction>, review: Review) {
       id: "{corrections.size}",
       screen: review.name(),
       part: paths[part],
-      status: status_of(review, part),
+      status: review.status(part),
       trace: traces.get(part) else Trace {},
       change: wording.change(loaded.arabic[part], to),
       from: wording.measurements(loaded.arabic[part]),
@@ -64,11 +64,6 @@ fn traces_for(review: Review) -> Map<Size, Trace> {
   }
 
   traces
-}
-
-fn status_of(review: Review, part: Size) -> Status {
-  if review.is_accepted(part) { return :accepted }
-  if review.pair.differs(part) { :open } else { :fixed }
 }
 
 pub fn to_csv(corrections: [Correction]) -> Text {

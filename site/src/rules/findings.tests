@@ -31,3 +31,9 @@ test "a missing or an extra container is reported once" {
   expect reported(card, "") == ["missing in Screen: Card"]
   expect reported("", card) == ["extra in Screen: Card"]
 }
+
+test "a label that stays beside its icon isn't blamed for a wider button" {
+  source = "Button 20,10 120x40| Icon 8,6 28x28| Label 44,10 60x20"
+  arabic = "Button 236,10 144x40| Icon 108,6 28x28| Label 40,10 60x20"
+  expect reported(source, arabic) == ["size in Screen: Button"]
+}

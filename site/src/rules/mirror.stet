@@ -36,7 +36,7 @@ pub spec fn is_mirror(tree: Tree, before: [Frame?], after: [Frame?]) -> Bool {
 
 // The gap that a part had on its right is now on its left, unless it's protected. Nothing else
 // changes.
-pub spec fn is_mirror_of_part(tree: Tree, layout: [Frame?], part: Size, image: Frame?) -> Bool {
+spec fn is_mirror_of_part(tree: Tree, layout: [Frame?], part: Size, image: Frame?) -> Bool {
   require part < tree.size() and layout.size == tree.size()
 
   before = layout[part] else return image is none

@@ -2,7 +2,7 @@
 // parent is, which is why a misplaced container never puts its children in the wrong.
 import json { Json }
 import ./frame { Frame }
-import ./mirror { is_mirror_of_part, mirror_part }
+import ./mirror { mirror_part }
 import ./slot { Slot }
 import ./tree { Layout, Tree, root }
 
@@ -58,15 +58,19 @@ pub fn Pair.differs(self, part: Size) -> Bool {
 
 pub fn Pair.is_apart(self, a: Int, b: Int) -> Bool { (a - b).abs() > @tolerance }
 
-// A part that must never be reported. It's at its mirrored place in its parent, or that parent is
-// missing or extra. Where the parent sits has no say in this.
+// A part that must never be reported. It's as far from where its parent's reading starts as it was
+// in the original, or that parent is missing or extra. The parent's place and size have no say.
 pub spec fn Pair.is_blameless(self, part: Size) -> Bool {
   require part < @tree.size()
 
+  if part == root { return @arabic[root] == @source[root] }
   parent = @tree.parent(part)
-  part != root
-    and (not @is_in_both(parent)
-      or (@keeps_size(parent) and is_mirror_of_part(@tree, @source, part, @arabic[part])))
+  if @source[parent] is none { return true }
+  around = @arabic[parent] else return true
+  before = @source[part] else return @arabic[part] is none
+  after = @arabic[part] else return false
+  gap = if @tree.is_protected(part) { after.x } else { around.width - after.x - after.width }
+  gap == before.x and after.y == before.y and after.has_size_of(before)
 }
 
 // A part that must be reported. Only one edition has it, or it's too far from its mirrored place

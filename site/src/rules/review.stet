@@ -1,6 +1,6 @@
 // One screen under review: its two editions, and what the designer has decided so far.
 import json { Json }
-import ./findings { Finding, Status, find }
+import ./findings { Finding, Status, find, times_reported }
 import ./frame { Frame }
 import ./pair { Pair }
 import ./repair
@@ -40,15 +40,21 @@ pub fn Review.as_loaded(self) -> Pair { Pair { ..@pair, arabic: @loaded } }
 
 // The differences that there are now, and those that have been fixed, in the order of their parts.
 pub fn Review.findings(self) -> List<Finding> {
-  size = @pair.tree.size()
-  current = find(@pair, List.filled_by(size, part => if @is_accepted(part) {
-    Status.accepted
-  } else {
-    :open
-  }))
+  claim every part in 0..@pair.tree.size() {
+    if @pair.differs(part) { times_reported(result, part) == 1 }
+  }
 
-  fixed = @first_findings().filter(finding => not finding.parts.any(part => @pair.differs(part)))
-  (current + fixed).sorted_by(finding => finding.parts[0])
+  var all = find(@pair, List.filled_by(@loaded.size, part => @status(part)))
+  for finding in @first_findings() {
+    invariant every part in 0..@pair.tree.size() {
+      if @pair.differs(part) { times_reported(all, part) == 1 }
+    }
+
+    if finding.parts.all(part => not @pair.differs(part)) { all.push(finding) }
+  }
+
+  all.sort_by(finding => finding.parts[0])
+  all
 }
 
 // What was wrong with the Arabic edition as it came.
@@ -59,6 +65,12 @@ pub fn Review.first_findings(self) -> List<Finding> {
 // The state of the screen that a finding describes.
 pub fn Review.pair_for(self, finding: Finding) -> Pair {
   if finding.status == :fixed { @as_loaded() } else { @pair }
+}
+
+// A part that doesn't differ counts as fixed.
+pub fn Review.status(self, part: Size) -> Status {
+  if @is_accepted(part) { return :accepted }
+  if @pair.differs(part) { :open } else { :fixed }
 }
 
 pub fn Review.is_accepted(self, part: Size) -> Bool {
@@ -93,7 +105,7 @@ pub fn Review.fix(edit self, parts: [Size]) {
 // Parents come first, so a part is only looked at once its container has settled.
 pub fn Review.fix_all(edit self) {
   for part in 0..@loaded.size {
-    if @pair.differs(part) and not @is_accepted(part) { @fix([part]) }
+    if @status(part) == :open { @fix([part]) }
   }
 }
 

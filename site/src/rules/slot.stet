@@ -31,14 +31,7 @@ pub fn Slot.anchor(self) -> Anchor {
 
 // Where a part belongs, given the size that it has.
 pub fn Slot.place(self, actual: Frame) -> Frame {
-  spare_width = @stretched_width() - actual.width
-  x = match @anchor() {
-    :left => @mirrored.x
-    :center => @mirrored.x + spare_width / 2
-    :right => @mirrored.x + spare_width
-  }
-
-  Frame { ..actual, x, y: @top_for(actual) }
+  Frame { ..actual, x: @left_for(actual), y: @top_for(actual) }
 }
 
 // The frame that a part should have. It may stretch with its parent, and text may be any size that
@@ -62,6 +55,21 @@ pub fn Slot.stretched_height(self) -> Int {
   @mirrored.height + @arabic_parent.height - @source_parent.height
 }
 
+// The anchor is only a guess. So if the parent's width has changed, a part that has kept its
+// distance from where reading starts is right too.
+fn Slot.left_for(self, actual: Frame) -> Int {
+  spare_width = @stretched_width() - actual.width
+  held = match @anchor() {
+    :left => @mirrored.x
+    :center => @mirrored.x + spare_width / 2
+    :right => @mirrored.x + spare_width
+  }
+
+  if @arabic_parent.width == @source_parent.width { return held }
+  from_start = if @is_protected { @mirrored.x } else { @mirrored.x + spare_width }
+  nearer(actual.x, held, from_start)
+}
+
 // Content flows down from the top, so keeping that distance is always right. A part that was in the
 // middle, or nearer the bottom, may stay there instead.
 fn Slot.top_for(self, actual: Frame) -> Int {
@@ -75,5 +83,9 @@ fn Slot.top_for(self, actual: Frame) -> Int {
     above
   }
 
-  if (actual.y - held).abs() < (actual.y - above).abs() { held } else { above }
+  nearer(actual.y, above, held)
+}
+
+fn nearer(to: Int, usual: Int, other: Int) -> Int {
+  if (to - other).abs() < (to - usual).abs() { other } else { usual }
 }
