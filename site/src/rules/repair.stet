@@ -38,16 +38,17 @@ pub fn fix(edit pair: Pair, part: Size) {
 }
 
 // Takes back a fix. If that refitted the part's contents, they go back too.
-pub fn put_back(edit pair: Pair, part: Size, loaded: [Frame?]) {
+pub fn put_back(edit pair: Pair, part: Size, loaded: Pair) {
   claim is_only_arabic_changed(old pair, pair)
 
-  if not is_same_size(pair.arabic[part], loaded[part]) {
-    for inner in part + 1..pair.tree.size() {
-      if pair.tree.is_inside(inner, part) { pair.arabic[inner] = loaded[inner] }
-    }
+  // The parent may have been resized since.
+  unfixed = refitted(loaded, pair, part)
+  keeps_size = is_same_size(pair.arabic[part], unfixed)
+  pair.arabic[part] = unfixed
+  if keeps_size { return }
+  for inner in part + 1..pair.tree.size() {
+    if pair.tree.is_inside(inner, part) { pair.arabic[inner] = refitted(loaded, pair, inner) }
   }
-
-  pair.arabic[part] = loaded[part]
 }
 
 // Where a part goes once its parent has been added, removed or resized. It ends up as right, or as

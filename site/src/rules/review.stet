@@ -111,8 +111,9 @@ pub fn Review.fix_all(edit self) {
 
 // Takes back the decision on a finding.
 pub fn Review.reopen(edit self, finding: Finding) {
+  loaded = @as_loaded()
   for part in finding.parts {
-    if finding.status == :fixed { repair.put_back(edit @pair, part, @loaded) }
+    if finding.status == :fixed { repair.put_back(edit @pair, part, loaded) }
     _ = @accepted.swap_remove(part)
   }
 }

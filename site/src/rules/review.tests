@@ -33,6 +33,13 @@ test "resizing a container keeps its contents right, and reopening brings them b
   expect review.pair.arabic == review.loaded
 }
 
+test "a child that's reopened in a resized container is as far out as it was" {
+  var review = Review(pair_of(card, "Card 150,10 230x80| Icon 197,30 20x20| Rule 8,70 214x1"))
+  review.fix_all()
+  review.reopen(review.findings()[1])
+  expect review.pair.arabic[2] == Frame(167, 30, 20, 20)
+}
+
 test "a missing container is added whole, and an extra one is removed whole" {
   var review = Review(pair_of(card, "Ad 0,0 50x50| Link 1,1 9x9"))
   review.fix([1, 4])
@@ -99,5 +106,14 @@ test "moving a part changes the verdict on no other" (
   before = review.as_loaded()
   for part in 0..review.loaded.size {
     expect part == moved or review.pair.differs(part) == before.differs(part)
+  }
+}
+
+test "reopening a fix restores the layout" (samples: List<Sample>) {
+  var review = Review(generated(samples, 0))
+  for finding in review.first_findings() {
+    review.fix(finding.parts)
+    review.reopen(finding)
+    expect review.pair.arabic == review.loaded
   }
 }
