@@ -11,6 +11,8 @@ test "only the parts that are at fault are flagged" {
   expect tab.texts(css(".flag .pin")) == ["1", "3", "4", "5"]
   open_screen(tab, "Sign in")
   expect drawn_at(tab, ".flag.absent") == "20,22 50x20"
+  tab.click("Fix 1")
+  expect drawn_at(tab, "#arabic .shape", "Help") == "20,22 50x20"
 }
 
 test "a selected difference shows its target, and its gaps on both canvases" {
@@ -21,7 +23,7 @@ test "a selected difference shows its target, and its gaps on both canvases" {
   expect (tab.attribute(css(".arrow path"), "d") else "").starts_with(
     "M76.0,334.0 Q180.0,282.0 284.0,334.0"
   )
-  expect drawn_at(tab, "#original .ruler", "180") == "160,334 180x0"
+  expect drawn_at(tab, "#original .ruler", "180") == "160,346 180x0"
   tab.click("Show difference 2")
   expect tab.texts(css("#original .ruler")) == ["28", "162"]
   expect tab.texts(css("#arabic .ruler")) == ["210", "10"]

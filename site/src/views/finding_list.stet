@@ -140,6 +140,7 @@ view Choices(pair: Pair, finding: Finding, number: Int) {
     <button
       class="small ghost"
       aria-label="Keep direction {number}"
+      data-tip="For what shouldn't flip, such as a phone number"
       on.click={workspace.change(it => it.set_keeps_direction(finding.parent, true))}
     >
       <Icon name={icons.lock}/>"Keep direction"

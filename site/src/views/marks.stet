@@ -16,11 +16,10 @@ pub data Ruler { line: Frame, pixels: Int }
 pub fn rulers_for(parts: Tree, layout: [Frame?], part: Size) -> List<Ruler> {
   own = parts.on_screen(layout, part) else return []
   parent = parts.on_screen(layout, parts.parent(part)) else return []
-  middle = own.y + own.height / 2
   [(parent.x, own.x), (own.right(), parent.right())]
     .filter(((from, to)) => from != to)
     .map(((from, to)) => Ruler {
-      line: Frame(min(from, to), middle, (to - from).abs(), 0),
+      line: Frame(min(from, to), own.bottom(), (to - from).abs(), 0),
       pixels: to - from,
     })
 }
@@ -31,7 +30,8 @@ pub fn arrow(from: Frame, to: Frame, head: F64) -> Text {
   ((x1, y1), (x2, y2)) = (middle_of(from), middle_of(to))
   (bend_x, bend_y) = ((x1 + x2) / 2.0 + (y2 - y1) / 4.0, (y1 + y2) / 2.0 - (x2 - x1) / 4.0)
   length = (bend_x - x2).hypot(bend_y - y2)
-  if length < head { return "" }
+  // A short arrow would only hide the part.
+  if length < head * 2.0 { return "" }
   (back_x, back_y) = ((bend_x - x2) * head / length, (bend_y - y2) * head / length)
   shaft = "M{point(x1, y1)} Q{point(bend_x, bend_y)} {point(x2, y2)}"
   one_barb = point(x2 + back_x - back_y / 2.0, y2 + back_y + back_x / 2.0)

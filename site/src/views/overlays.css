@@ -71,6 +71,7 @@
   white-space: nowrap;
 }
 
+.ruler > span { translate: 0 50%; }
 .parent > span { position: absolute; bottom: 100%; left: 50%; translate: -50%; }
 
 /* Badges stay the same size as the canvas is zoomed. */

@@ -20,8 +20,8 @@ pub data Shape {
   is_bare: Bool,
 }
 
-// `words` says whose words to show, and `is_mirrored` which way the layout faces.
-pub fn shapes_of(pair: Pair, layout: [Frame?], words: Edition, is_mirrored: Bool) -> List<Shape> {
+// `edition` says whose words to show, and `is_mirrored` which way the layout faces.
+pub fn shapes_of(pair: Pair, layout: [Frame?], edition: Edition, is_mirrored: Bool) -> List<Shape> {
   original = Pair { ..pair, arabic: pair.source }
   parents = Set.of(pair.tree.parts.map(part => part.parent))
   is_wireframe = pair.tree.parts.all(part => part.kind is :box | :text)
@@ -29,12 +29,14 @@ pub fn shapes_of(pair: Pair, layout: [Frame?], words: Edition, is_mirrored: Bool
   for part in 1..pair.tree.size() {
     frame = pair.tree.on_screen(layout, part) else continue
     details = pair.tree.parts[part]
-    is_empty = details.kind == :box and not parents.has(part) and details.words(words).is_empty()
+    // A part that a fix has added has no Arabic words yet.
+    shown = if details.words(edition).is_empty() { details.words(:source) } else { details.words(edition) }
+    is_empty = details.kind == :box and not parents.has(part) and shown.is_empty()
     shapes.push(Shape {
       part,
       frame,
       kind: details.kind,
-      words: if is_empty { details.label } else { details.words(words) },
+      words: if is_empty { details.label } else { shown },
       anchor: text_anchor(original, part, is_mirrored),
       is_on_color: is_on_color(pair.tree, part),
       is_bare: is_empty or (is_wireframe and details.kind == :box),
