@@ -96,3 +96,15 @@ test "on a phone, everything fits and the panels take turns" {
   tab.click(css("[role=tab]", text: "Parts"))
   expect tab.is_visible("Edit layouts") and not tab.is_visible("Fix all")
 }
+
+test "a double click on Fix or Accept decides once" {
+  tab = open_tab("/")
+  tab.double_click("Fix 1")
+  tab.double_click("Accept 2")
+  expect summary(tab) == "3 differences to settle: 1 fixed, 1 accepted"
+}
+
+test "random use doesn't break the page" {
+  set_time_limit(120s)
+  open_tab("/").run_random_steps(80)
+}

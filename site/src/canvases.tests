@@ -1,4 +1,4 @@
-import test_tabs { BrowserTab, css, open_tab, wait }
+import test_tabs { BrowserTab, css, open_blank_tab, open_tab, wait }
 import ./helpers { click_pixel, drawn_at, open_screen, point_at_pixel, summary }
 
 with test_tabs
@@ -92,4 +92,32 @@ test "the canvases zoom together, on the same parts" {
   expect original.width > tab.bounding_boxes(css(".easel"))[0].width
   axis = tab.bounding_box(css(".axis")).x + 0.5
   expect ((axis - original.x) - (arabic.x + arabic.width - axis)).abs() < 1.0
+}
+
+test "a fix in the middle of a drag ends the drag" {
+  tab = open_tab("/")
+  hold_pay_button(tab, -60, 0)
+  tab.press("f")
+  point_at_pixel(tab, "#arabic", 150, 590)
+  tab.pointer_up()
+  expect drawn_at(tab, "#arabic .shape", "📷") == "116,578 28x28"
+}
+
+test "a finger drags the selected part, and an interrupted touch changes nothing" {
+  tab = open_blank_tab()
+  tab.add_touch_screen()
+  tab.visit("/")
+  tab.tap("Show difference 5")
+  tab.finger_down(css(".handle.selected"), 60.0, 20.0)
+  tab.finger_move(css(".handle.selected"), 20.0, 20.0)
+  expect drawn_at(tab, "#arabic .picked") != "204,568 136x48"
+  tab.cancel_touch()
+  expect tab.is_disabled("Undo") and drawn_at(tab, "#arabic .picked") == "204,568 136x48"
+}
+
+test "a click on a flagged part selects it, and the keys then nudge it" {
+  tab = open_tab("/")
+  click_pixel(tab, "#arabic", 80, 335)
+  tab.press("alt+right")
+  expect drawn_at(tab, "#arabic .picked") == "21,322 112x24"
 }

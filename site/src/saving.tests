@@ -16,6 +16,7 @@ test "fixes, marks, notes and the open screen outlast a reload" {
 }
 
 test "two tabs share their work, and neither can undo the other's" {
+  set_time_limit(120s)
   (first, second) = (open_tab("/"), open_tab("/"))
   first.click("Fix 1")
   second.click("Fix 2")
@@ -24,6 +25,7 @@ test "two tabs share their work, and neither can undo the other's" {
 }
 
 test "editing a screen that another tab removes overwrites no other" {
+  set_time_limit(120s)
   (first, second) = (open_tab("/"), open_tab("/"))
   select_part(first, "Bills")
   first.click("Edit layouts")

@@ -30,6 +30,7 @@ pub fn arrow(from: Frame, to: Frame, head: F64) -> Text {
   ((x1, y1), (x2, y2)) = (middle_of(from), middle_of(to))
   (bend_x, bend_y) = ((x1 + x2) / 2.0 + (y2 - y1) / 4.0, (y1 + y2) / 2.0 - (x2 - x1) / 4.0)
   length = (bend_x - x2).hypot(bend_y - y2)
+
   // A short arrow would only hide the part.
   if length < head * 2.0 { return "" }
   (back_x, back_y) = ((bend_x - x2) * head / length, (bend_y - y2) * head / length)

@@ -29,8 +29,14 @@ pub fn shapes_of(pair: Pair, layout: [Frame?], edition: Edition, is_mirrored: Bo
   for part in 1..pair.tree.size() {
     frame = pair.tree.on_screen(layout, part) else continue
     details = pair.tree.parts[part]
+
     // A part that a fix has added has no Arabic words yet.
-    shown = if details.words(edition).is_empty() { details.words(:source) } else { details.words(edition) }
+    shown = if details.words(edition).is_empty() {
+      details.words(:source)
+    } else {
+      details.words(edition)
+    }
+
     is_empty = details.kind == :box and not parents.has(part) and shown.is_empty()
     shapes.push(Shape {
       part,
