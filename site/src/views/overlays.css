@@ -24,6 +24,7 @@
   outline: 1.5px solid var(--status);
 }
 
+.whole-screen { background: none; }
 .absent { outline-style: dashed; }
 
 .flag .pin {

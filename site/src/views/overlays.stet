@@ -34,7 +34,12 @@ pub view Flags(pair: Pair, findings: [Finding]) {
     for part in finding.parts {
       actual = pair.tree.on_screen(pair.arabic, part)
       frame = (if actual is none { marks.target_of(pair, part) } else { actual }) else continue
-      <Placed frame={frame} class="flag is-{finding.status.name}" class.absent={actual is none}>
+      <Placed
+        frame={frame}
+        class="flag is-{finding.status.name}"
+        class.absent={actual is none}
+        class.whole-screen={part == root}
+      >
         if part == finding.parts[0] {
           <button
             class="plain pin"

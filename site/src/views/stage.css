@@ -30,11 +30,14 @@ header {
 
 h2 { min-width: 7.5rem; margin: 0; font-size: 0.9rem; white-space: nowrap; }
 
-.easel { container-type: size; }
+.easel { container-type: size; margin-inline: 0.4rem; }
 .easel :global(.zoomable-frame) { border: 0; border-radius: 0; background: none; }
 .mat { display: grid; place-items: center; width: 100cqw; height: 100cqh; padding-bottom: var(--button-room); }
 
-.easel :global(.canvas) { width: min(92cqw, (100cqh - 2rem - var(--button-room)) * var(--screen-width) / var(--screen-height)); }
+.easel :global(.canvas) {
+  --room-height: calc(100cqh - 2rem - var(--button-room));
+  width: calc(var(--screen-width) * min(92cqw / var(--most-width), var(--room-height) / var(--most-height)));
+}
 
 header > button { background: var(--card); box-shadow: 0 0 0 1px var(--border); }
 header > button[aria-pressed="true"] { background: var(--primary); color: var(--primary-foreground); }

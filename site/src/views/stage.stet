@@ -26,9 +26,16 @@ pub view Stage(review: Review) {
     @source_zoom = twin_of(@arabic_zoom, @is_mirrored)
   }
 
-  screen = review.pair.source[root] else return
+  // Both canvases are drawn at one scale, at which the larger screen fits.
+  (some(source), some(arabic)) = (review.pair.source[root], review.loaded[root]) else return
+  (width, height) = (max(source.width, arabic.width), max(source.height, arabic.height))
 
-  <div class="stage" class.stacked={screen.width > screen.height}>
+  <div
+    class="stage"
+    class.stacked={width > height}
+    style.--most-width={width}
+    style.--most-height={height}
+  >
     <Original pair={review.pair} zoom={edit @source_zoom} is_mirrored={edit @is_mirrored}/>
     <div class="axis"></div>
     <Arabic review={review} zoom={edit @arabic_zoom}/>
