@@ -46,6 +46,8 @@ test "Fix all leaves what was accepted where it is" {
   tab.click("Accept 5")
   tab.click("Fix all")
   expect summary(tab) == "All settled: 4 fixed, 1 accepted"
+  expect tab.texts(css("[role=treeitem]:has(.is-accepted)")) == ["Pay button"]
+  expect tab.count(css(".dot.is-fixed")) == 6
   expect drawn_at(tab, "#arabic .shape", "📷") == "300,578 28x28"
   expect tab.texts(css("[role=tab] .badge")) == ["✓", "4", "5"]
 }

@@ -13,6 +13,7 @@ test "the CSV has each decision, measured from the layout as it was loaded" {
   tab.click("Export corrections")
   expect tab.texts(css("td strong")) == ["Open", "Fixed", "Accepted"]
   expect tab.has_text(css("dialog"), " 1 part is still open")
+  expect tab.is_visible("x 0, y 44, 200 × 20 → x 112, y 44, 200 × 20")
   tab.click("Download CSV")
   expect tab.downloads()[0].name == "Sign in corrections.csv"
   expect tab.downloads()[0].text().lines()[1..] == [

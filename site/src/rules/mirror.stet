@@ -107,6 +107,18 @@ pub proof fn a_protected_group_keeps_its_order(
   a_protected_group_moves_as_a_unit(tree, before, after, group, b)
 }
 
+pub proof fn only_a_marked_group_protects(tree: Tree, part: Size) {
+  require part < tree.size() and tree.is_protected(part)
+  claim any group in 0..tree.size() {
+    tree.parts[group].keeps_direction and tree.is_inside(part, group)
+  }
+
+  decreases part
+
+  parent = tree.parent(part)
+  if not tree.parts[parent].keeps_direction { only_a_marked_group_protects(tree, parent) }
+}
+
 // Flipping each part in its parent adds up to a reflection of the whole screen.
 pub proof fn the_rest_is_reflected(tree: Tree, before: [Frame?], after: [Frame?], part: Size) {
   require is_mirror(tree, before, after) and tree.fits(before)
