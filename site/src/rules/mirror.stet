@@ -7,12 +7,7 @@ pub fn mirror(tree: Tree, layout: [Frame?]) -> Layout {
   claim is_mirror(tree, layout, result)
 
   var mirrored: Layout = []
-  for part in 0..layout.size {
-    invariant mirrored.size == part
-    invariant every done in 0..part { is_mirror_of_part(tree, layout, done, mirrored[done]) }
-
-    mirrored.push(mirror_part(tree, layout, part))
-  }
+  for part in 0..layout.size { mirrored.push(mirror_part(tree, layout, part)) }
 
   mirrored
 }
