@@ -29,3 +29,14 @@ pub fn click_pixel(tab: BrowserTab, canvas: Str, x: Int, y: Int) {
 }
 
 pub fn select_part(tab: BrowserTab, label: Str) { tab.click(css(".part-name", text: label)) }
+
+pub fn add_screen(tab: BrowserTab, source: Str, arabic: Str) {
+  tab.add_file("en.txt", "text/plain", source.bytes)
+  tab.add_file("ar.txt", "text/plain", arabic.bytes)
+  tab.click("Add a screen")
+  tab.drop_files(css(".editor:first-child"), ["en.txt"])
+  tab.drop_files(css(".editor:last-child"), ["ar.txt"])
+  tab.click("Compare")
+}
+
+pub fn problems(tab: BrowserTab) -> List<Text> { tab.texts(css(".finding strong")) }
