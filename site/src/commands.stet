@@ -1,5 +1,6 @@
 // The keyboard's shortcuts.
 import widgets/shortcuts { Command }
+import ./rules/pixels { Pixels }
 import ./views/dialogs
 import ./workspace
 
@@ -9,7 +10,7 @@ pub type Action =
   | fix
   | accept
   | keep
-  | nudge(dx: Int, dy: Int)
+  | nudge(dx: Pixels, dy: Pixels)
   | undo
   | redo
   | deselect

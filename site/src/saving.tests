@@ -1,5 +1,5 @@
 import test_tabs { css, open_tab }
-import ./helpers { open_screen, select_part, summary }
+import ./helpers { drawn_at, open_screen, select_part, summary }
 
 with test_tabs
 
@@ -51,4 +51,30 @@ test "a saved tree in which a part is inside itself is refused" {
   tab.store(:local, "screens", saved.replace(`"parent":1,`, `"parent":2,`))
   tab.reload()
   expect summary(tab) == "5 differences to settle: 0 fixed, 0 accepted"
+}
+
+// The page saved this when it kept only whole pixels. A is accepted, and B is 3 px out.
+const in_whole_pixels = [
+  `[{"pair":{"tree":{"parts":[`,
+  `{"label":"Old","parent":0,"kind":"box","keeps_direction":false,"source_words":"","arabic_words":""},`,
+  `{"label":"A","parent":0,"kind":"box","keeps_direction":false,"source_words":"","arabic_words":""},`,
+  `{"label":"B","parent":0,"kind":"box","keeps_direction":false,"source_words":"","arabic_words":""}]},`,
+  `"source":[{"x":0,"y":0,"width":400,"height":400},`,
+  `{"x":20,"y":10,"width":40,"height":40},{"x":20,"y":60,"width":50,"height":40}],`,
+  `"arabic":[{"x":0,"y":0,"width":400,"height":400},`,
+  `{"x":20,"y":10,"width":40,"height":40},{"x":327,"y":60,"width":50,"height":40}],"tolerance":2},`,
+  `"loaded":[{"x":0,"y":0,"width":400,"height":400},`,
+  `{"x":20,"y":10,"width":40,"height":40},{"x":327,"y":60,"width":50,"height":40}],`,
+  `"accepted":[[1,{"slip":{"x":-320,"y":0,"width":0,"height":0},"note":""}]]}]`,
+].join("")
+
+test "a screen that was saved in whole pixels opens with its decisions" {
+  tab = open_tab("/")
+  tab.store(:local, "screens", in_whole_pixels)
+  tab.reload()
+  expect summary(tab) == "1 difference to settle: 0 fixed, 1 accepted"
+  tab.click("Fix 2")
+  tab.reload()
+  expect summary(tab) == "All settled: 1 fixed, 1 accepted"
+  expect drawn_at(tab, "#arabic .shape", "B") == "330,60 50x40"
 }

@@ -3,7 +3,7 @@
 import json
 import ../rules/frame { Frame }
 import ../rules/tree { Kind }
-import ./layer { Layer, Unreadable, add_layer, whole_pixels }
+import ./layer { Layer, Unreadable, add_layer, to_pixels }
 
 // `x` and `y` are the parent's place on the artboard.
 data Parent { index: Size = 0, x: F64 = 0.0, y: F64 = 0.0, depth: Int = -1 }
@@ -35,7 +35,7 @@ fn add_box(edit layers: List<Layer>, box: json.Node, parent: Parent) fails Unrea
   x = position(bounds.at("x"), layers.is_empty()) - (if is_absolute { parent.x } else { 0.0 })
   y = position(bounds.at("y"), layers.is_empty()) - (if is_absolute { parent.y } else { 0.0 })
   (width, height) = (bounds.at("width").float(), bounds.at("height").float())
-  frame = Frame(whole_pixels(x), whole_pixels(y), whole_pixels(width), whole_pixels(height))
+  frame = Frame(to_pixels(x), to_pixels(y), to_pixels(width), to_pixels(height))
 
   depth = parent.depth + 1
   index = add_layer(edit layers, layer_for(box, frame, parent.index), depth)

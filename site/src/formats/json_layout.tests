@@ -7,7 +7,7 @@ fn outcome(text: Str) -> Text {
 test "nested boxes are read" {
   logo = `{"label":"Logo","x":8,"y":4.6,"width":40,"height":20,"keep":true,"kind":"card","text":"A\n\"B\""}`
   expect outcome(`{"name":"Home","width":360,"height":640,"children":[` + logo + "]}")
-    == "Home 360x640\n  Logo 8,5 40x20 card keep \"A ”B”\"\n"
+    == "Home 360x640\n  Logo 8,4.6 40x20 card keep \"A ”B”\"\n"
 }
 
 fn figma(name: Str, x: F64, rest: Str) -> Text {

@@ -1,5 +1,6 @@
 // One edition as it's read from a file, before it's matched with the other.
 import ../rules/frame { Frame }
+import ../rules/pixels { Pixels }
 import ../rules/tree { Kind }
 
 // These are far past any real screen, and keep a wrong file from freezing the page.
@@ -23,13 +24,12 @@ pub fn Unreadable.message(self) -> Text {
   if @line is some(line) { "Line {line}: {@reason}" } else { @reason }
 }
 
-// Design tools allow fractions, and the check works in whole pixels.
-pub fn whole_pixels(number: F64) -> Int {
+pub fn to_pixels(number: F64) -> Pixels {
   if not number.abs() <= max_pixels {
     fail Unreadable { reason: "A number is over a million pixels." }
   }
 
-  number.round().to_int() else panic("it's within the limit")
+  Pixels.from_float(number, :half_up) else panic("it's within the limit")
 }
 
 // Adds a layer that's `depth` levels inside the screen, and returns its index.
@@ -43,7 +43,7 @@ pub fn add_layer(edit layers: List<Layer>, take layer: Layer, depth: Int) -> Siz
 }
 
 fn objection(layer: Layer, count: Size, depth: Int) -> Text? {
-  shortest_side = min(layer.frame.width, layer.frame.height)
+  shortest_side = min(layer.frame.width, layer.frame.height).to_int(:half_up)
   if count >= max_layers {
     return "A layout can have up to {max_layers.with_commas()} boxes."
   }

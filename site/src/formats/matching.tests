@@ -1,6 +1,7 @@
+import ../rules/pixels { Pixels }
 import ./outline { parse, write }
 
-fn arabic_xs(source: Str, arabic: Str) -> List<Int?> {
+fn arabic_xs(source: Str, arabic: Str) -> List<Pixels?> {
   pair_up(parse("S 99x99\n{source}"), parse("Other 99x99\n{arabic}")).arabic[1..]
     .map(frame => frame?.x)
 }

@@ -5,7 +5,7 @@
 //         Name 40,4 56x24 "Dinar"
 import ../rules/frame { Frame }
 import ../rules/tree { Kind }
-import ./layer { Layer, Unreadable, add_layer, whole_pixels }
+import ./layer { Layer, Unreadable, add_layer, to_pixels }
 
 // A box that later lines may still be inside.
 data OpenBox { indent: Int, index: Size }
@@ -68,7 +68,7 @@ fn parse_line(line: Str, parent: Size, is_screen: Bool) -> Layer {
   if label.is_empty() { fail Unreadable { reason: "Begin the line with a label." } }
 
   (x, y) = position else (0.0, 0.0)
-  frame = Frame(whole_pixels(x), whole_pixels(y), whole_pixels(width), whole_pixels(height))
+  frame = Frame(to_pixels(x), to_pixels(y), to_pixels(width), to_pixels(height))
   var layer = Layer { label, parent, frame }
   if quoted is some(rest) {
     layer.words = rest.trim_end().strip_suffix("\"")
@@ -120,8 +120,8 @@ fn line_for(layer: Layer, is_screen: Bool) -> Text {
   var line = layer.label
 
   // A screen needs no position, unless its label could be taken for one.
-  if not is_screen or line.has(',') { line.add(" {frame.x},{frame.y}") }
-  line.add(" {frame.width}x{frame.height}")
+  if not is_screen or line.has(',') { line.add(" {frame.x.in_full()},{frame.y.in_full()}") }
+  line.add(" {frame.width.in_full()}x{frame.height.in_full()}")
   if layer.kind != usual_kind { line.add(" {layer.kind.name}") }
   if layer.keeps_direction { line.add(" keep") }
   if not layer.words.is_empty() { line.add(" \"{layer.words}\"") }

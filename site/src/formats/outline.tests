@@ -34,7 +34,8 @@ test "an outline is read, and written back the same" {
 }
 
 test "tabs, Windows line ends and fractions are taken" {
-  expect write(parse("S 70,70 100×50\r\n\r\n\tA 1.4,2.6 9.5x3\r\n")) == "S 100x50\n  A 1,3 10x3\n"
+  expect write(parse("S 70,70 100×50\r\n\r\n\tA 1.4,2.6 9.5x3\r\n"))
+    == "S 100x50\n  A 1.4,2.6 9.5x3\n"
 }
 
 test "a mistake is explained, with its line" {

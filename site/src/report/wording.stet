@@ -3,6 +3,7 @@ import ../rules/causes { is_on_wrong_side }
 import ../rules/findings { Finding }
 import ../rules/frame { Frame }
 import ../rules/pair { Pair }
+import ../rules/pixels { Pixels }
 
 const most_names = 5
 
@@ -21,7 +22,7 @@ pub fn explain(pair: Pair, finding: Finding) -> Explanation {
     :wrong_order => explain_order(pair, finding)
     :wrong_padding(edge, found, expected) => Explanation(
       "{parent} has too {if found > expected { "much" } else { "little" }} {edge.name} padding",
-      "Change it from {found} px to {expected} px.",
+      "Change it from {found.shown()} px to {expected.shown()} px.",
     )
     :wrong_side =>
       Explanation("{subject} on the wrong side of {parent}", "Align to the {side.name}.")
@@ -104,27 +105,29 @@ fn names(pair: Pair, parts: [Size]) -> Text {
 pub fn change(from: Frame?, to: Frame?) -> Text {
   if from == to { return "Leave as it is" }
   after = to else return "Remove"
-  before = from else return "Add at {after.x}, {after.y}"
+  before = from else return "Add at {after.x.shown()}, {after.y.shown()}"
   way = distance(after.x - before.x, after.y - before.y)
   if before.has_size_of(after) { return "Move {way}" }
   if way.is_empty() { "Resize to {size(after)}" } else { "Resize to {size(after)} and move {way}" }
 }
 
-fn distance(dx: Int, dy: Int) -> Text {
+fn distance(dx: Pixels, dy: Pixels) -> Text {
   var steps = List<Text>()
   if dx != 0 {
-    steps.push("{dx.abs()} px {if dx < 0 { "left" } else { "right" }}")
+    steps.push("{dx.abs().shown()} px {if dx < 0 { "left" } else { "right" }}")
   }
 
   if dy != 0 {
-    steps.push("{dy.abs()} px {if dy < 0 { "up" } else { "down" }}")
+    steps.push("{dy.abs().shown()} px {if dy < 0 { "up" } else { "down" }}")
   }
 
   steps.join(", ")
 }
 
-fn size(frame: Frame?) -> Text { frame.map(it => "{it.width} × {it.height}") else "" }
+fn size(frame: Frame?) -> Text {
+  frame.map(it => "{it.width.shown()} × {it.height.shown()}") else ""
+}
 
 pub fn measurements(frame: Frame?) -> Text {
-  frame.map(it => "x {it.x}, y {it.y}, {size(it)}") else "absent"
+  frame.map(it => "x {it.x.shown()}, y {it.y.shown()}, {size(it)}") else "absent"
 }

@@ -2,6 +2,7 @@
 // this is an inference from how the part and its siblings have slipped.
 import ./frame { Frame }
 import ./pair { Pair }
+import ./pixels { Pixels }
 import ./slot { Slot }
 
 pub table Cause | title: Str {
@@ -19,13 +20,13 @@ pub type Side = right | left | top
 // Siblings with equal reasons are reported together, so one that stands alone names its part.
 pub type Reason =
   | wrong_order
-  | wrong_padding(side: Side, found: Int, expected: Int)
+  | wrong_padding(side: Side, found: Pixels, expected: Pixels)
   | wrong_side
   | off_center
   | wrongly_centered
   | off_middle
   | out_of_line(sibling: Size)
-  | shifted(dx: Int, dy: Int)
+  | shifted(dx: Pixels, dy: Pixels)
   | resized(part: Size)
   | missing(part: Size)
   | extra(part: Size)
@@ -95,7 +96,7 @@ fn padding_reason(pair: Pair, child: Child, family: [Child], side: Side) -> Reas
   nearest = try family.min_by(it => (it.spans_parent(), it.gap(it.place, side)))
   (found, expected) = (nearest.gap(nearest.actual, side), nearest.gap(nearest.place, side))
   parent = child.slot.arabic_parent
-  most = (if side == :top { parent.height } else { parent.width }) / 4
+  most = (if side == :top { parent.height } else { parent.width }).div(4, :down)
   if not (0 <= found <= most and 0 <= expected <= most and nearest.leans_on(side)) { return none }
 
   has_side_slipped = family.all(
@@ -105,15 +106,15 @@ fn padding_reason(pair: Pair, child: Child, family: [Child], side: Side) -> Reas
   if has_side_slipped { :wrong_padding(side, found, expected) } else { none }
 }
 
-fn Child.dx(self) -> Int { @actual.x - @place.x }
+fn Child.dx(self) -> Pixels { @actual.x - @place.x }
 
-fn Child.dy(self) -> Int { @actual.y - @place.y }
+fn Child.dy(self) -> Pixels { @actual.y - @place.y }
 
-fn Child.slip(self, side: Side) -> Int {
+fn Child.slip(self, side: Side) -> Pixels {
   if side == :top { @dy() } else { @dx() }
 }
 
-fn Child.gap(self, frame: Frame, side: Side) -> Int {
+fn Child.gap(self, frame: Frame, side: Side) -> Pixels {
   match side {
     :right => @slot.arabic_parent.width - frame.right()
     :left => frame.x

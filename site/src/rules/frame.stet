@@ -1,29 +1,50 @@
 import json { Json }
+import ./pixels { Pixels }
 
-// A box's place and size in whole pixels. Unless a name says otherwise, x and y are measured from
+// A box's place and size. Unless a name says otherwise, x and y are measured from
 // the top left corner of the box's parent, so moving a container carries its contents with it.
-pub data Frame { x: Int, y: Int, width: Int, height: Int }
+pub data Frame { x: Pixels, y: Pixels, width: Pixels, height: Pixels }
 
-pub Frame is Json
+pub Frame is Json {
+  version = 2
+  fn upgrade(take old: FrameV1) -> Frame {
+    Frame(Pixels(old.x), Pixels(old.y), Pixels(old.width), Pixels(old.height))
+  }
+}
 
-pub fn Frame.new(x: Int, y: Int, width: Int, height: Int) -> Frame { Frame { x, y, width, height } }
+// Nothing that's saved comes near this, since no number in a layout is over a million.
+const far = 1_000_000_000_000
 
-pub fn Frame.right(self) -> Int { @x + @width }
+// A frame that was saved in whole pixels.
+data FrameV1 { x: Int, y: Int, width: Int, height: Int }
+  where -far < x < far and -far < y < far and -far < width < far and -far < height < far
 
-pub fn Frame.bottom(self) -> Int { @y + @height }
+pub FrameV1 is Json
+
+pub fn Frame.new(x: Pixels, y: Pixels, width: Pixels, height: Pixels) -> Frame {
+  Frame { x, y, width, height }
+}
+
+pub fn Frame.right(self) -> Pixels { @x + @width }
+
+pub fn Frame.bottom(self) -> Pixels { @y + @height }
 
 pub fn Frame.has_size_of(self, other: Frame) -> Bool {
   @width == other.width and @height == other.height
 }
 
-pub fn Frame.has_point(self, x: Int, y: Int) -> Bool { @x <= x < @right() and @y <= y < @bottom() }
+pub fn Frame.has_point(self, x: Pixels, y: Pixels) -> Bool {
+  @x <= x < @right() and @y <= y < @bottom()
+}
 
 // Whether two frames are in the same row, with neither over the other.
 pub fn Frame.is_beside(self, other: Frame) -> Bool {
   @y < other.bottom() and other.y < @bottom() and (@right() <= other.x or other.right() <= @x)
 }
 
-pub fn Frame.moved(self, dx: Int, dy: Int) -> Frame { Frame { ..self, x: @x + dx, y: @y + dy } }
+pub fn Frame.moved(self, dx: Pixels, dy: Pixels) -> Frame {
+  Frame { ..self, x: @x + dx, y: @y + dy }
+}
 
 // Swaps the gaps on the left and the right. Nothing is halved, so nothing is ever rounded.
 pub fn Frame.flipped_in(self, parent: Frame) -> Frame {

@@ -119,7 +119,8 @@ pub proof fn the_rest_is_reflected(tree: Tree, before: [Frame?], after: [Frame?]
   require is_mirror(tree, before, after) and tree.fits(before)
   require part < tree.size() and not tree.is_protected(part)
   claim if before[part] is some(frame) and before[root] is some(screen) {
-    tree.left_edge(after, part) == screen.width - tree.left_edge(before, part) - frame.width
+    tree.left_edge(after, part)
+      == screen.width.units - tree.left_edge(before, part) - frame.width.units
   }
 
   decreases part

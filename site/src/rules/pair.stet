@@ -3,6 +3,7 @@
 import json { Json }
 import ./frame { Frame }
 import ./mirror { mirror_part }
+import ./pixels { Pixels }
 import ./slot { Slot }
 import ./tree { Layout, Tree, root }
 
@@ -56,7 +57,7 @@ pub fn Pair.differs(self, part: Size) -> Bool {
   }
 }
 
-pub fn Pair.is_apart(self, a: Int, b: Int) -> Bool { (a - b).abs() > @tolerance }
+pub fn Pair.is_apart(self, a: Pixels, b: Pixels) -> Bool { (a - b).abs() > Pixels(@tolerance) }
 
 // A part that must never be reported. It's as far from where its parent's reading starts as it was
 // in the original, or that parent is missing or extra. The parent's place and size have no say.
@@ -84,10 +85,10 @@ pub spec fn Pair.is_plainly_wrong(self, part: Size) -> Bool {
   after = @arabic[part] else return true
   around = @source[parent] else return false
   x = if @tree.is_protected(part) { before.x } else { around.width - before.x - before.width }
+  most = Pixels(@tolerance)
   @keeps_size(part)
     and @keeps_size(parent)
-    and not (-@tolerance <= after.x - x <= @tolerance
-      and -@tolerance <= after.y - before.y <= @tolerance)
+    and not (-most <= after.x - x <= most and -most <= after.y - before.y <= most)
 }
 
 spec fn Pair.keeps_size(self, part: Size) -> Bool {

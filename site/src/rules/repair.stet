@@ -1,10 +1,11 @@
 // The changes that can be made to the Arabic edition.
 import ./frame { Frame }
 import ./pair { Pair }
+import ./pixels { Pixels }
 import ./tree { root }
 
 // Moves a part with all that's in it. The screen itself can't be moved.
-pub fn move(edit pair: Pair, part: Size, dx: Int, dy: Int) {
+pub fn move(edit pair: Pair, part: Size, dx: Pixels, dy: Pixels) {
   claim is_only_arabic_changed(old pair, pair)
   claim every other in 0..pair.arabic.size {
     other == part or pair.arabic[other] == (old pair).arabic[other]

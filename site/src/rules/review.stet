@@ -3,6 +3,7 @@ import json { Json }
 import ./findings { Finding, Status, find, times_reported }
 import ./frame { Frame }
 import ./pair { Pair }
+import ./pixels { Pixels }
 import ./repair
 import ./tree { Layout, root }
 
@@ -17,7 +18,7 @@ pub type Review {
   accepted: Map<Size, Acceptance> = Map(),
 } where loaded.size == pair.arabic.size
 
-pub Review is Json
+pub Review is Json { is_saved = true }
 
 pub fn Review.new(take pair: Pair) -> Review { Review { loaded: pair.arabic, pair } }
 
@@ -118,7 +119,7 @@ pub fn Review.reopen(edit self, finding: Finding) {
   }
 }
 
-pub fn Review.move(edit self, part: Size, dx: Int, dy: Int) {
+pub fn Review.move(edit self, part: Size, dx: Pixels, dy: Pixels) {
   repair.move(edit @pair, part, dx, dy)
 }
 

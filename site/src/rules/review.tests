@@ -1,5 +1,6 @@
 import ./helpers { pair_of }
 import ./mirror { mirror }
+import ./pixels { Pixels }
 import ./tree { Part, Tree }
 
 fn Review.statuses(self) -> List<Status> { @findings().map(finding => finding.status) }
@@ -60,7 +61,9 @@ type Small = Int where 0 <= it <= 12
 data Sketch { x: Small, y: Small, width: Small, height: Small }
 data Sample { parent: u8, keeps_direction: Bool, is_text: Bool, source: Sketch?, arabic: Sketch? }
 
-fn Sketch.frame(self) -> Frame { Frame(@x - 2, @y - 2, @width, @height) }
+fn Sketch.frame(self) -> Frame {
+  Frame(Pixels(@x - 2), Pixels(@y - 2), Pixels(@width), Pixels(@height))
+}
 
 fn generated(samples: [Sample], tolerance: Size) -> Pair {
   var parts = Tree(Part { label: "Screen" })
@@ -102,7 +105,7 @@ test "moving a part changes the verdict on no other" (
 ) {
   var review = Review(generated(samples, 0))
   moved = Int(pick) % review.loaded.size
-  review.move(moved, dx, dy)
+  review.move(moved, Pixels(dx), Pixels(dy))
   before = review.as_loaded()
   for part in 0..review.loaded.size {
     expect part == moved or review.pair.differs(part) == before.differs(part)

@@ -1,6 +1,7 @@
 // Translation changes sizes, and then a plain reflection no longer says where a part belongs. A
 // slot holds the part to the edge, or the middle, that it was held to in the original.
 import ./frame { Frame }
+import ./pixels { Pixels }
 
 pub type Anchor = left | center | right
 
@@ -13,9 +14,9 @@ pub data Slot {
   is_protected: Bool = false,
 }
 
-pub fn Slot.right_gap(self) -> Int { @source_parent.width - @mirrored.right() }
+pub fn Slot.right_gap(self) -> Pixels { @source_parent.width - @mirrored.right() }
 
-fn Slot.bottom_gap(self) -> Int { @source_parent.height - @mirrored.bottom() }
+fn Slot.bottom_gap(self) -> Pixels { @source_parent.height - @mirrored.bottom() }
 
 pub fn Slot.is_in_middle(self) -> Bool { (@mirrored.y - @bottom_gap()).abs() <= 1 }
 
@@ -24,7 +25,7 @@ pub fn Slot.is_in_middle(self) -> Bool { (@mirrored.y - @bottom_gap()).abs() <= 
 pub fn Slot.anchor(self) -> Anchor {
   (left, right) = (@mirrored.x, @right_gap())
   if (left - right).abs() <= 1 { return :center }
-  third = @source_parent.width / 3
+  third = @source_parent.width.div(3, :down)
   is_right = if @is_protected { left > max(right, third) } else { right <= max(left, third) }
   if is_right { :right } else { :left }
 }
@@ -47,21 +48,21 @@ pub fn Slot.expected(self, actual: Frame) -> Frame {
   })
 }
 
-pub fn Slot.stretched_width(self) -> Int {
+pub fn Slot.stretched_width(self) -> Pixels {
   @mirrored.width + @arabic_parent.width - @source_parent.width
 }
 
-pub fn Slot.stretched_height(self) -> Int {
+pub fn Slot.stretched_height(self) -> Pixels {
   @mirrored.height + @arabic_parent.height - @source_parent.height
 }
 
 // The anchor is only a guess. So if the parent's width has changed, a part that has kept its
 // distance from where reading starts is right too.
-fn Slot.left_for(self, actual: Frame) -> Int {
+fn Slot.left_for(self, actual: Frame) -> Pixels {
   spare_width = @stretched_width() - actual.width
   held = match @anchor() {
     :left => @mirrored.x
-    :center => @mirrored.x + spare_width / 2
+    :center => @mirrored.x + half(spare_width)
     :right => @mirrored.x + spare_width
   }
 
@@ -72,11 +73,11 @@ fn Slot.left_for(self, actual: Frame) -> Int {
 
 // Content flows down from the top, so keeping that distance is always right. A part that was in the
 // middle, or nearer the bottom, may stay there instead.
-fn Slot.top_for(self, actual: Frame) -> Int {
+fn Slot.top_for(self, actual: Frame) -> Pixels {
   (above, below) = (@mirrored.y, @bottom_gap())
   spare_height = @stretched_height() - actual.height
   held = if @is_in_middle() {
-    above + spare_height / 2
+    above + half(spare_height)
   } else if above > below {
     above + spare_height
   } else {
@@ -86,6 +87,8 @@ fn Slot.top_for(self, actual: Frame) -> Int {
   nearer(actual.y, above, held)
 }
 
-fn nearer(to: Int, usual: Int, other: Int) -> Int {
+fn half(spare: Pixels) -> Pixels { (spare - spare % 2).div(2, :down) }
+
+fn nearer(to: Pixels, usual: Pixels, other: Pixels) -> Pixels {
   if (to - other).abs() < (to - usual).abs() { other } else { usual }
 }

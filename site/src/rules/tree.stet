@@ -95,7 +95,7 @@ pub fn Tree.is_protected(self, part: Size) -> Bool {
 // A part's frame, measured from the corner of the screen.
 pub fn Tree.on_screen(self, layout: [Frame?], part: Size) -> Frame? {
   require part < @parts.size and layout.size == @parts.size
-  claim if result is some(frame) { frame.x == @left_edge(layout, part) }
+  claim if result is some(frame) { frame.x.units == @left_edge(layout, part) }
   claim terminates
   decreases part
 
@@ -105,7 +105,7 @@ pub fn Tree.on_screen(self, layout: [Frame?], part: Size) -> Frame? {
   frame.moved(parent.x, parent.y)
 }
 
-// How far a part is from the left of the screen.
+// How far a part is from the left of the screen, in the units that Pixels are counted in.
 pub spec fn Tree.left_edge(self, layout: [Frame?], part: Size) -> Int {
   require part < @parts.size and layout.size == @parts.size
   decreases part
@@ -113,7 +113,7 @@ pub spec fn Tree.left_edge(self, layout: [Frame?], part: Size) -> Int {
   if part == root {
     0
   } else {
-    (layout[part]?.x else 0) + @left_edge(layout, @parts[part].parent)
+    (layout[part]?.x.units else 0) + @left_edge(layout, @parts[part].parent)
   }
 }
 

@@ -1,5 +1,6 @@
 import ../rules/frame { Frame }
 import ../rules/pair { Pair }
+import ../rules/pixels { Pixels }
 import ../rules/tree { Edition, root }
 import ../workspace
 import ./marks { part_at }
@@ -15,7 +16,7 @@ pub view Canvas(
   children: view(),
   ...div,
 ) {
-  fn pick(pixel: (Int, Int)) {
+  fn pick(pixel: (Pixels, Pixels)) {
     workspace.select(part_at(pair.tree, layout, pixel.0, pixel.1, workspace.selected))
   }
 
@@ -23,8 +24,8 @@ pub view Canvas(
   <div
     class="canvas"
     role="presentation"
-    style.--screen-width={screen.width}
-    style.--screen-height={screen.height}
+    style.--screen-width={F64(screen.width)}
+    style.--screen-height={F64(screen.height)}
     on.click={pick(pixel_under(event, screen))}
     ...
   >
@@ -48,10 +49,10 @@ pub view Placed(frame: Frame, children: view(), ...div) {
   <div
     class="placed"
     role="presentation"
-    style.--x={frame.x}
-    style.--y={frame.y}
-    style.--width={frame.width}
-    style.--height={frame.height}
+    style.--x={F64(frame.x)}
+    style.--y={F64(frame.y)}
+    style.--width={F64(frame.width)}
+    style.--height={F64(frame.height)}
     ...
   >
     children()
@@ -59,10 +60,10 @@ pub view Placed(frame: Frame, children: view(), ...div) {
 }
 
 // The pixel of the screen that a canvas's event is over.
-fn pixel_under(event: PointerEvent, screen: Frame) -> (Int, Int) {
+fn pixel_under(event: PointerEvent, screen: Frame) -> (Pixels, Pixels) {
   scale = F64(screen.width) / max(event.width, 1.0)
   (
-    (event.x * scale).floor().to_int_clamped(0, screen.width),
-    (event.y * scale).floor().to_int_clamped(0, screen.height),
+    Pixels((event.x * scale).floor().to_int_clamped(0, screen.width.to_int(:down))),
+    Pixels((event.y * scale).floor().to_int_clamped(0, screen.height.to_int(:down))),
   )
 }

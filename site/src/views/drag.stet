@@ -1,5 +1,6 @@
 // A part that's being dragged on the Arabic canvas. Nothing changes until it's let go.
 import ../rules/pair { Pair }
+import ../rules/pixels { Pixels }
 
 // These are in pixels of the display, so they feel the same at any zoom.
 const least_travel = 4.0
@@ -13,7 +14,7 @@ pub data Drag {
   start: (F64, F64),
   scale: F64,
   // This is none while the press may still be a click.
-  offset: (Int, Int)? = none,
+  offset: (Pixels, Pixels)? = none,
 }
 
 // Each way, the part snaps to its expected place once it's near.
@@ -25,8 +26,8 @@ pub fn Drag.follow(edit self, pair: Pair, x: F64, y: F64) {
   @offset = (@snapped(across, target.x - actual.x), @snapped(down, target.y - actual.y))
 }
 
-fn Drag.snapped(self, travel: F64, to_target: Int) -> Int {
-  pixels = travel * @scale
-  if (pixels - F64(to_target)).abs() <= snap_reach * @scale { return to_target }
-  pixels.round().to_int_clamped(-farthest, farthest)
+fn Drag.snapped(self, travel: F64, to_target: Pixels) -> Pixels {
+  distance = travel * @scale
+  if (distance - F64(to_target)).abs() <= snap_reach * @scale { return to_target }
+  Pixels(distance.round().to_int_clamped(-farthest, farthest))
 }

@@ -2,6 +2,7 @@
 // corner of the screen.
 import ../rules/frame { Frame }
 import ../rules/pair { Pair }
+import ../rules/pixels { Pixels }
 import ../rules/tree { Tree, root }
 
 // Where a part should be, inside its parent as that stands now.
@@ -11,7 +12,7 @@ pub fn target_of(pair: Pair, part: Size) -> Frame? {
 }
 
 // A line across the gap between a part and its parent's edge. It's negative if the part sticks out.
-pub data Ruler { line: Frame, pixels: Int }
+pub data Ruler { line: Frame, pixels: Pixels }
 
 pub fn rulers_for(parts: Tree, layout: [Frame?], part: Size) -> List<Ruler> {
   own = parts.on_screen(layout, part) else return []
@@ -48,11 +49,11 @@ fn point(x: F64, y: F64) -> Text { "{x.to_fixed(1)},{y.to_fixed(1)}" }
 
 // The part that a click picks, which is the smallest one there. A protected group is picked whole,
 // until it or something in it is selected.
-pub fn part_at(parts: Tree, layout: [Frame?], x: Int, y: Int, selected: Size?) -> Size? {
-  var hits = List<(Size, Int)>()
+pub fn part_at(parts: Tree, layout: [Frame?], x: Pixels, y: Pixels, selected: Size?) -> Size? {
+  var hits = List<(Size, F64)>()
   for part in reverse 1..parts.size() {
     frame = parts.on_screen(layout, part) else continue
-    if frame.has_point(x, y) { hits.push((part, frame.width * frame.height)) }
+    if frame.has_point(x, y) { hits.push((part, F64(frame.width) * F64(frame.height))) }
   }
 
   (smallest, _) = try hits.min_by(((_, area)) => area)

@@ -25,7 +25,7 @@ pub view Selection(tree: Tree, layout: [Frame?]) {
   }
   <Placed frame={frame} class="picked"/>
   for index, ruler in marks.rulers_for(tree, layout, part) key index {
-    <Placed frame={ruler.line} class="ruler"><span>"{ruler.pixels}"</span></Placed>
+    <Placed frame={ruler.line} class="ruler"><span>"{ruler.pixels.shown()}"</span></Placed>
   }
 }
 
