@@ -26,7 +26,8 @@ pub fn pair_up(source_layers: [Layer], arabic_layers: [Layer]) -> Pair {
   }
 
   source = List.filled_by(parts.size(), part => source_layers.get(part)?.frame)
-  Pair { tree: parts, source, arabic }
+  has_fractions = (source + arabic).any(frame => frame?.has_fractions() == true)
+  Pair { tree: parts, source, arabic, has_fractions }
 }
 
 fn source_part(layer: Layer) -> Part {

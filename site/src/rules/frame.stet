@@ -1,5 +1,5 @@
 import json { Json }
-import ./pixels { Pixels }
+import ./pixels { Pixels, is_near, is_past }
 
 // A box's place and size. Unless a name says otherwise, x and y are measured from
 // the top left corner of the box's parent, so moving a container carries its contents with it.
@@ -33,13 +33,26 @@ pub fn Frame.has_size_of(self, other: Frame) -> Bool {
   @width == other.width and @height == other.height
 }
 
+// Whether two frames are all but equal, or both absent.
+pub fn are_alike(first: Frame?, second: Frame?) -> Bool {
+  (some(a), some(b)) = (first, second) else return first == second
+  is_near(a.x, b.x)
+    and is_near(a.y, b.y)
+    and is_near(a.width, b.width)
+    and is_near(a.height, b.height)
+}
+
+pub fn Frame.has_fractions(self) -> Bool { [@x, @y, @width, @height].any(it => it % 1 != 0) }
+
 pub fn Frame.has_point(self, x: Pixels, y: Pixels) -> Bool {
   @x <= x < @right() and @y <= y < @bottom()
 }
 
 // Whether two frames are in the same row, with neither over the other.
 pub fn Frame.is_beside(self, other: Frame) -> Bool {
-  @y < other.bottom() and other.y < @bottom() and (@right() <= other.x or other.right() <= @x)
+  is_past(other.bottom(), @y)
+    and is_past(@bottom(), other.y)
+    and not (is_past(@right(), other.x) and is_past(other.right(), @x))
 }
 
 pub fn Frame.moved(self, dx: Pixels, dy: Pixels) -> Frame {

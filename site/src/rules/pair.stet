@@ -3,13 +3,19 @@
 import json { Json }
 import ./frame { Frame }
 import ./mirror { mirror_part }
-import ./pixels { Pixels }
+import ./pixels { Pixels, is_within }
 import ./slot { Slot }
 import ./tree { Layout, Tree, root }
 
-// A difference of `tolerance` pixels or fewer is ignored.
-pub data Pair { tree: Tree, source: Layout, arabic: Layout, tolerance: Size = 0 }
-  where source.size == tree.parts.size and arabic.size == tree.parts.size
+// A difference of `tolerance` pixels or fewer is ignored, and one of half a pixel always is.
+// `has_fractions` is about the layouts as they were loaded, so no fix changes how a part is judged.
+pub data Pair {
+  tree: Tree,
+  source: Layout,
+  arabic: Layout,
+  tolerance: Size = 0,
+  has_fractions: Bool = false,
+} where source.size == tree.parts.size and arabic.size == tree.parts.size
 
 pub Pair is Json
 
@@ -23,6 +29,7 @@ pub fn Pair.slot(self, part: Size) -> Slot? {
     arabic_parent: try @arabic[parent],
     is_text: @tree.parts[part].kind == :text,
     is_protected: @tree.is_protected(part),
+    has_fractions: @has_fractions,
   }
 }
 
@@ -57,7 +64,9 @@ pub fn Pair.differs(self, part: Size) -> Bool {
   }
 }
 
-pub fn Pair.is_apart(self, a: Pixels, b: Pixels) -> Bool { (a - b).abs() > Pixels(@tolerance) }
+pub fn Pair.is_apart(self, a: Pixels, b: Pixels) -> Bool {
+  not is_within(a, b, max(Pixels(@tolerance), 0.5))
+}
 
 // A part that must never be reported. It's as far from where its parent's reading starts as it was
 // in the original, or that parent is missing or extra. The parent's place and size have no say.

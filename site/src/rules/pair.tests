@@ -41,3 +41,10 @@ test "a slip of exactly the tolerance is ignored" {
   pair = with_arabic(Frame(92, 8, 200, 50), Frame(169, 5, 20, 20), tolerance: 2)
   expect differing(pair) == [false, false, true]
 }
+
+test "half a pixel is always ignored, but isn't added to the tolerance" {
+  expect differing(with_arabic(Frame(90.5, 9.5, 200, 50), Frame(172.51, 5, 20, 20)))
+    == [false, false, true]
+  pair = with_arabic(Frame(92.0001, 10, 200, 50), Frame(174.01, 5, 20, 20), tolerance: 2)
+  expect differing(pair) == [false, false, true]
+}

@@ -2,6 +2,14 @@
 // are exact, which sums of floats aren't.
 pub type Pixels = Decimal(4)
 
+// Slips are judged to the nearest hundredth, as they're shown. A float's stray digits don't count.
+pub fn is_within(a: Pixels, b: Pixels, most: Pixels) -> Bool { (a - b).abs() < most + 0.005 }
+
+// Lengths in a design seldom add up exactly, so compare them with this, and not with `==`.
+pub fn is_near(a: Pixels, b: Pixels) -> Bool { is_within(a, b, 0.5) }
+
+pub fn is_past(a: Pixels, b: Pixels) -> Bool { a > b and not is_near(a, b) }
+
 // To the nearest hundredth, as a design tool shows it.
 pub fn Pixels.shown(self) -> Text {
   rounded = @round(2, :half_up) else panic("no layout is that large")

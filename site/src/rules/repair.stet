@@ -61,14 +61,13 @@ pub fn refitted(before: Pair, now: Pair, part: Size) -> Frame? {
 
   frame = try before.arabic[part]
   (some(from), some(to)) = (before.slot(part), now.slot(part)) else return frame
-  resized = Frame {
-    ..frame,
-    width: if frame.width == from.stretched_width() { to.stretched_width() } else { frame.width },
-    height: if frame.height == from.stretched_height() {
-      to.stretched_height()
-    } else {
-      frame.height
-    },
+  var resized = frame
+  if from.growth_across(frame).is_stretch() {
+    resized.width += to.arabic_parent.width - from.arabic_parent.width
+  }
+
+  if from.growth_down(frame).is_stretch() {
+    resized.height += to.arabic_parent.height - from.arabic_parent.height
   }
 
   place = from.place(frame)

@@ -1,7 +1,7 @@
 // Translation changes sizes, and then a plain reflection no longer says where a part belongs. A
 // slot holds the part to the edge, or the middle, that it was held to in the original.
 import ./frame { Frame }
-import ./pixels { Pixels }
+import ./pixels { Pixels, is_near, is_past }
 
 pub type Anchor = left | center | right
 
@@ -12,6 +12,21 @@ pub data Slot {
   arabic_parent: Frame,
   is_text: Bool = false,
   is_protected: Bool = false,
+  has_fractions: Bool = false,
+}
+
+// How much wider, or taller, a part and its parent are than in the original.
+pub data Growth { own: Pixels, parent: Pixels }
+
+pub fn Growth.is_stretch(self) -> Bool {
+  is_near(@own, @parent) and nearer(@own, @parent, 0) == @parent
+}
+
+fn Growth.is_allowed(self) -> Bool { is_near(@own, 0) or @is_stretch() }
+
+// The room that a part has gained, if a size that's all but right is taken as right.
+fn Growth.spare(self) -> Pixels {
+  if @is_stretch() { 0 } else if is_near(@own, 0) { @parent } else { @parent - @own }
 }
 
 pub fn Slot.right_gap(self) -> Pixels { @source_parent.width - @mirrored.right() }
@@ -32,15 +47,19 @@ pub fn Slot.anchor(self) -> Anchor {
 
 // Where a part belongs, given the size that it has.
 pub fn Slot.place(self, actual: Frame) -> Frame {
-  Frame { ..actual, x: @left_for(actual), y: @top_for(actual) }
+  Frame {
+    ..actual,
+    x: @settled(actual.x, @growth_across(actual), spare => @left_for(actual, spare)),
+    y: @settled(actual.y, @growth_down(actual), spare => @top_for(actual, spare)),
+  }
 }
 
 // The frame that a part should have. It may stretch with its parent, and text may be any size that
 // isn't too wide for the parent.
 pub fn Slot.expected(self, actual: Frame) -> Frame {
-  text_fits = @is_text and actual.width <= @arabic_parent.width
-  keeps_width = text_fits or actual.width == @stretched_width()
-  keeps_height = @is_text or actual.height == @stretched_height()
+  text_fits = @is_text and not is_past(actual.width, @arabic_parent.width)
+  keeps_width = text_fits or @growth_across(actual).is_allowed()
+  keeps_height = @is_text or @growth_down(actual).is_allowed()
   @place(Frame {
     ..actual,
     width: if keeps_width { actual.width } else { @mirrored.width },
@@ -48,21 +67,41 @@ pub fn Slot.expected(self, actual: Frame) -> Frame {
   })
 }
 
-pub fn Slot.stretched_width(self) -> Pixels {
-  @mirrored.width + @arabic_parent.width - @source_parent.width
+pub fn Slot.growth_across(self, actual: Frame) -> Growth {
+  Growth {
+    own: actual.width - @mirrored.width,
+    parent: @arabic_parent.width - @source_parent.width,
+  }
 }
 
-pub fn Slot.stretched_height(self) -> Pixels {
-  @mirrored.height + @arabic_parent.height - @source_parent.height
+pub fn Slot.growth_down(self, actual: Frame) -> Growth {
+  Growth {
+    own: actual.height - @mirrored.height,
+    parent: @arabic_parent.height - @source_parent.height,
+  }
 }
+
+// Where a part that's `at` belongs along one axis. `place_for` gives that from the room it has
+// gained. A part that's under half a pixel from its place stays where it is. A change of size that
+// small needn't move it either, or fractions that don't count would add up to a slip that does.
+fn Slot.settled(self, at: Pixels, growth: Growth, place_for: fn(Pixels) -> Pixels) -> Pixels {
+  Growth { own, parent } = growth
+  usual = place_for(if @is_text { parent - own } else { growth.spare() })
+  has_same_room = is_slight(parent - own) or (is_slight(own) and is_slight(parent))
+  may_stay = is_slight(at - usual)
+    or (is_slight(own) and is_slight(at - place_for(parent)))
+    or (has_same_room and is_slight(at - place_for(0)))
+  if may_stay { at } else { usual }
+}
+
+fn is_slight(change: Pixels) -> Bool { change.abs() < 0.5 }
 
 // The anchor is only a guess. So if the parent's width has changed, a part that has kept its
 // distance from where reading starts is right too.
-fn Slot.left_for(self, actual: Frame) -> Pixels {
-  spare_width = @stretched_width() - actual.width
+fn Slot.left_for(self, actual: Frame, spare_width: Pixels) -> Pixels {
   held = match @anchor() {
     :left => @mirrored.x
-    :center => @mirrored.x + half(spare_width)
+    :center => @mirrored.x + @half(spare_width)
     :right => @mirrored.x + spare_width
   }
 
@@ -73,11 +112,10 @@ fn Slot.left_for(self, actual: Frame) -> Pixels {
 
 // Content flows down from the top, so keeping that distance is always right. A part that was in the
 // middle, or nearer the bottom, may stay there instead.
-fn Slot.top_for(self, actual: Frame) -> Pixels {
+fn Slot.top_for(self, actual: Frame, spare_height: Pixels) -> Pixels {
   (above, below) = (@mirrored.y, @bottom_gap())
-  spare_height = @stretched_height() - actual.height
   held = if @is_in_middle() {
-    above + half(spare_height)
+    above + @half(spare_height)
   } else if above > below {
     above + spare_height
   } else {
@@ -87,7 +125,10 @@ fn Slot.top_for(self, actual: Frame) -> Pixels {
   nearer(actual.y, above, held)
 }
 
-fn half(spare: Pixels) -> Pixels { (spare - spare % 2).div(2, :down) }
+// A screen that's drawn in whole pixels is centered in whole pixels.
+fn Slot.half(self, spare: Pixels) -> Pixels {
+  (if @has_fractions { spare } else { spare - spare % 2 }).div(2, :down)
+}
 
 fn nearer(to: Pixels, usual: Pixels, other: Pixels) -> Pixels {
   if (to - other).abs() < (to - usual).abs() { other } else { usual }

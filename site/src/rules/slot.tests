@@ -40,3 +40,24 @@ test "a part may stretch with its parent, or follow its edge" {
 
   expect slot.expected(Frame(184, 40, 100, 20)) == Frame(214, 30, 100, 20)
 }
+
+test "an odd pixel is only split on a screen that has fractions" {
+  whole = text_at(Frame(100, 5, 100, 20))
+  xs: List<Pixels> = [128.5, 129, 129.9, 130, 130.5]
+  expect whole.place(Frame(130, 5, 41, 20)).x == 129
+  expect xs.map(x => Slot { ..whole, has_fractions: true }.place(Frame(x, 5, 41, 20)).x)
+    == [129.5, 129.5, 129.9, 129.5, 129.5]
+}
+
+test "a fraction doesn't stop a part from stretching, or text from fitting" {
+  slot = Slot { ..text_at(Frame(16, 20, 100, 20)), arabic_parent: Frame(0, 0, 330, 60) }
+  (stretched, full) = (Frame(184.4, 20, 130.4, 20), Frame(-16.4, 20, 330.4, 20))
+  expect Slot { ..slot, is_text: false }.expected(stretched) == stretched
+  expect slot.expected(full) == full
+}
+
+test "a size that's a fraction out excuses no slip" {
+  slot = text_at(Frame(16, 5, 100, 20))
+  expect Slot { ..slot, is_text: false }.expected(Frame(185, 5, 99.5, 20)).x == 184
+  expect slot.expected(Frame(184.5, 5, 100.5, 20)).x == 183.5
+}
