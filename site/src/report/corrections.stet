@@ -2,6 +2,7 @@
 import csv
 import fields
 import ../rules/findings { Status }
+import ../rules/frame { are_alike }
 import ../rules/repair { refitted }
 import ../rules/review { Review }
 import ./wording
@@ -38,7 +39,10 @@ fn add_screen(edit corrections: List<Correction>, review: Review) {
 
   for part, to in finished.pair.arabic {
     // A part that only follows its container needs no line of its own.
-    if to == refitted(loaded, finished.pair, part) and not review.is_accepted(part) { continue }
+    if are_alike(to, refitted(loaded, finished.pair, part)) and not review.is_accepted(part) {
+      continue
+    }
+
     corrections.push(Correction {
       id: "{corrections.size}",
       screen: review.name(),

@@ -44,3 +44,10 @@ test "the checklist is in sections, and tells namesakes apart" {
 
     """
 }
+
+test "a correction gives fractions, but none that's too small to count" {
+  var review = Review(pair_of(card, "Card 182.5,10.2 200.01x80| Icon 172.3,30 20x20"))
+  review.move(2, -3, 0)
+  review.fix([2])
+  expect lines(review) == ["open, Padding, Card: Move 2.5 px left"]
+}

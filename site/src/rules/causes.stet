@@ -2,7 +2,7 @@
 // this is an inference from how the part and its siblings have slipped.
 import ./frame { Frame }
 import ./pair { Pair }
-import ./pixels { Pixels }
+import ./pixels { Pixels, is_near, is_past }
 import ./slot { Slot }
 
 pub table Cause | title: Str {
@@ -17,7 +17,7 @@ pub table Cause | title: Str {
 
 pub type Side = right | left | top
 
-// Siblings with equal reasons are reported together, so one that stands alone names its part.
+// Siblings with like reasons are reported together, so one that stands alone names its part.
 pub type Reason =
   | wrong_order
   | wrong_padding(side: Side, found: Pixels, expected: Pixels)
@@ -30,6 +30,11 @@ pub type Reason =
   | resized(part: Size)
   | missing(part: Size)
   | extra(part: Size)
+
+pub fn Reason.is_like(self, other: Reason) -> Bool {
+  (:shifted(dx, dy), :shifted(other_dx, other_dy)) = (self, other) else return self == other
+  is_near(dx, other_dx) and is_near(dy, other_dy)
+}
 
 pub fn Reason.cause(self) -> Cause {
   match self {
@@ -97,10 +102,11 @@ fn padding_reason(pair: Pair, child: Child, family: [Child], side: Side) -> Reas
   (found, expected) = (nearest.gap(nearest.actual, side), nearest.gap(nearest.place, side))
   parent = child.slot.arabic_parent
   most = (if side == :top { parent.height } else { parent.width }).div(4, :down)
-  if not (0 <= found <= most and 0 <= expected <= most and nearest.leans_on(side)) { return none }
+  if [found, expected].any(gap => is_past(0, gap) or gap > most) { return none }
+  if is_near(found, expected) or not nearest.leans_on(side) { return none }
 
   has_side_slipped = family.all(
-    other => other.gap(other.place, side) != expected
+    other => not is_near(other.gap(other.place, side), expected)
       or not pair.is_apart(other.slip(side), child.slip(side))
   )
   if has_side_slipped { :wrong_padding(side, found, expected) } else { none }
@@ -123,7 +129,7 @@ fn Child.gap(self, frame: Frame, side: Side) -> Pixels {
 }
 
 // A bar or a background that runs from edge to edge says nothing about padding.
-fn Child.spans_parent(self) -> Bool { @slot.mirrored.width >= @slot.source_parent.width }
+fn Child.spans_parent(self) -> Bool { not is_past(@slot.source_parent.width, @slot.mirrored.width) }
 
 // Whether the padding on that side would move the child.
 fn Child.leans_on(self, side: Side) -> Bool {
@@ -134,13 +140,13 @@ fn Child.leans_on(self, side: Side) -> Bool {
 fn Child.has_crossed(self, other: Child) -> Bool {
   (own, theirs) = (@slot.mirrored, other.slot.mirrored)
   lead = (@actual.x + @actual.right()) - (other.actual.x + other.actual.right())
-  own.is_beside(theirs) and if own.right() <= theirs.x { lead > 0 } else { lead < 0 }
+  own.is_beside(theirs) and if is_past(own.right(), theirs.x) { lead < 0 } else { lead > 0 }
 }
 
 fn Child.lines_up_with(self, other: Child) -> Bool {
   if @slot.anchor() == :left {
-    @place.x == other.place.x
+    is_near(@place.x, other.place.x)
   } else {
-    @place.right() == other.place.right()
+    is_near(@place.right(), other.place.right())
   }
 }

@@ -51,3 +51,17 @@ test "a part may be the wrong size, missing or extra" {
   expect reasons(row, "A 335,10 45x40|C 10,10 40x40|D 0,0 9x9")
     == [:resized(1), :missing(2), :extra(4)]
 }
+
+test "a stray hundredth doesn't change the cause" {
+  halves = "A 0,10 200.01x40|B 200,10 200x40"
+  expect reasons(halves, halves) == [:wrong_order, :wrong_order]
+  expect reasons("Bar 0,0 399.99x9|A 20,10 40x40", "Bar 0,0 399.99x9|A 332,10 40x40")
+    == [:wrong_padding(:right, 28, 20)]
+  expect reasons("A 20,10 40x40", "A 360.01,10 40x40") == [:wrong_padding(:right, -0.01, 20)]
+  expect reasons("A 20,10 300x20|B 19.99,40 60x20", "A 80,10 300x20|B 314,40 60x20")
+    == [:out_of_line(1)]
+}
+
+test "padding that's only half a pixel out isn't blamed" {
+  expect reasons(row, "A 340.5,10 40x40|B 291,10 40x40|C 10,10 40x40") == [:shifted(1, 0)]
+}

@@ -43,7 +43,7 @@ fn add(edit findings: List<Finding>, part: Size, parent: Size, reason: Reason, s
   }
 
   match findings.find_last_where(
-    it => it.parent == parent and it.reason == reason and it.status == status
+    it => it.parent == parent and it.reason.is_like(reason) and it.status == status
   ) {
     some(at) => findings[at].parts.push(part)
     none => findings.push(Finding { parent, reason, status, parts: [part] })

@@ -37,3 +37,9 @@ test "a label that stays beside its icon isn't blamed for a wider button" {
   arabic = "Button 236,10 144x40| Icon 108,6 28x28| Label 40,10 60x20"
   expect reported(source, arabic) == ["size in Screen: Button"]
 }
+
+test "siblings whose slips differ by a hundredth are reported together" {
+  source = "A 0,0 50x9|B 100,0 33.33x9|C 133.33,0 33.33x9|D 350,0 50x9"
+  arabic = "A 350,0 50x9|B 269.67,0 33.33x9|C 236.33,0 33.33x9|D 0,0 50x9"
+  expect reported(source, arabic) == ["spacing in Screen: B C"]
+}

@@ -1,13 +1,13 @@
 // One screen under review: its two editions, and what the designer has decided so far.
 import json { Json }
 import ./findings { Finding, Status, find, times_reported }
-import ./frame { Frame }
+import ./frame { Frame, are_alike }
 import ./pair { Pair }
 import ./pixels { Pixels }
 import ./repair
 import ./tree { Layout, root }
 
-// What was accepted is one exact difference, so it stops counting if the part slips some other way.
+// What was accepted is one difference, so it stops counting if the part slips some other way.
 // `slip` is the part's frame less the expected one, and is none if the part is missing or extra.
 data Acceptance { slip: Frame?, note: Text = "" }
 
@@ -75,7 +75,9 @@ pub fn Review.status(self, part: Size) -> Status {
 }
 
 pub fn Review.is_accepted(self, part: Size) -> Bool {
-  @accepted.get(part) is some(acceptance) and acceptance.slip == @slip(part) and @pair.differs(part)
+  @accepted.get(part) is some(acceptance)
+    and are_alike(acceptance.slip, @slip(part))
+    and @pair.differs(part)
 }
 
 fn Review.slip(self, part: Size) -> Frame? {

@@ -56,18 +56,27 @@ test "new layouts keep an acceptance only where the difference is the same" {
   expect review.statuses() == [:open, :accepted]
 }
 
+test "an acceptance outlasts a change that's too small to count" {
+  var review = Review(pair_of("A 20,10 40x40", "A 330,10 40x40"))
+  review.accept([1])
+  review.reload(pair_of("A 20,10 40x40", "A 330.2,10 40x40"))
+  expect review.statuses() == [:accepted]
+}
+
 // Small numbers make ties, overlaps and matching sizes common.
 type Small = Int where 0 <= it <= 12
 data Sketch { x: Small, y: Small, width: Small, height: Small }
 data Sample { parent: u8, keeps_direction: Bool, is_text: Bool, source: Sketch?, arabic: Sketch? }
 
-fn Sketch.frame(self) -> Frame {
-  Frame(Pixels(@x - 2), Pixels(@y - 2), Pixels(@width), Pixels(@height))
+fn Sketch.frame(self, step: Pixels) -> Frame {
+  Frame(step * (@x - 2), step * (@y - 2), step * @width, step * @height)
 }
 
 fn generated(samples: [Sample], tolerance: Size) -> Pair {
   var parts = Tree(Part { label: "Screen" })
-  var source: Layout = [Frame(0, 0, 15, 15)], arabic: Layout = [Frame(0, 0, 15, 15)]
+  step: Pixels = each(1, 0.5, 0.3)
+  screen = Frame(0, 0, step * 15, step * 15)
+  var source: Layout = [screen], arabic: Layout = [screen]
   for sample in samples {
     parent = Int(sample.parent) % parts.size()
     parts.add(Part {
@@ -77,11 +86,11 @@ fn generated(samples: [Sample], tolerance: Size) -> Pair {
       keeps_direction: sample.keeps_direction,
     })
 
-    source.push(if source[parent] is none { none } else { sample.source?.frame() })
-    arabic.push(if arabic[parent] is none { none } else { sample.arabic?.frame() })
+    source.push(if source[parent] is none { none } else { sample.source?.frame(step) })
+    arabic.push(if arabic[parent] is none { none } else { sample.arabic?.frame(step) })
   }
 
-  Pair { tree: parts, source, arabic, tolerance }
+  Pair { tree: parts, source, arabic, tolerance, has_fractions: step != 1 }
 }
 
 test "fixing everything leaves nothing open" (samples: List<Sample>) {
