@@ -2,7 +2,7 @@
 // parent is, which is why a misplaced container never puts its children in the wrong.
 import json { Json }
 import ./frame { Frame }
-import ./mirror { mirror_part }
+import ./mirror { is_mirror, mirror_part }
 import ./pixels { Pixels, is_within }
 import ./slot { Slot }
 import ./tree { Layout, Tree, root }
@@ -52,6 +52,8 @@ pub fn Pair.is_in_both(self, part: Size) -> Bool {
 pub fn Pair.differs(self, part: Size) -> Bool {
   require part < @tree.size()
   claim if @is_blameless(part) { not result }
+  claim if @is_nearly_mirrored(part) { not result }
+  claim if is_mirror(@tree, @source, @arabic) { not result }
   claim if @is_plainly_wrong(part) { result }
 
   match (@arabic[part], @expected(part)) {
@@ -83,6 +85,18 @@ pub spec fn Pair.is_blameless(self, part: Size) -> Bool {
   gap == before.x and after.y == before.y and after.has_size_of(before)
 }
 
+// Nor must a part be reported if its place, its size and its parent's size are each under half a
+// pixel from the mirror image's.
+pub spec fn Pair.is_nearly_mirrored(self, part: Size) -> Bool {
+  require part < @tree.size()
+
+  part != root
+    and @nearly_keeps_size(part)
+    and @nearly_keeps_size(@tree.parent(part))
+    and @distance_from_mirror(part, @arabic[part]) is some(distance)
+    and distance < 0.5
+}
+
 // A part that must be reported. Only one edition has it, or it's too far from its mirrored place
 // with no change of size to excuse that.
 pub spec fn Pair.is_plainly_wrong(self, part: Size) -> Bool {
@@ -90,17 +104,31 @@ pub spec fn Pair.is_plainly_wrong(self, part: Size) -> Bool {
 
   parent = @tree.parent(part)
   if part == root or not @is_in_both(parent) { return false }
-  before = @source[part] else return @arabic[part] is not none
-  after = @arabic[part] else return true
-  around = @source[parent] else return false
-  x = if @tree.is_protected(part) { before.x } else { around.width - before.x - before.width }
-  most = Pixels(@tolerance)
+  if @source[part] is none { return @arabic[part] is not none }
+  distance = @distance_from_mirror(part, @arabic[part]) else return true
   @keeps_size(part)
     and @keeps_size(parent)
-    and not (-most <= after.x - x <= most and -most <= after.y - before.y <= most)
+    and distance >= 0.51
+    and distance >= Pixels(@tolerance) + 0.01
 }
 
-spec fn Pair.keeps_size(self, part: Size) -> Bool {
+// How far a frame is from a part's mirrored place, across or down, whichever is more.
+pub spec fn Pair.distance_from_mirror(self, part: Size, frame: Frame?) -> Pixels? {
+  require root < part < @tree.size()
+
+  (before, around, after) = (try @source[part], try @source[@tree.parent(part)], try frame)
+  x = if @tree.is_protected(part) { before.x } else { around.width - before.x - before.width }
+  max(max(after.x - x, x - after.x), max(after.y - before.y, before.y - after.y))
+}
+
+spec fn Pair.nearly_keeps_size(self, part: Size) -> Bool {
+  require part < @tree.size()
+
+  (some(before), some(after)) = (@source[part], @arabic[part]) else return false
+  -0.5 < after.width - before.width < 0.5 and -0.5 < after.height - before.height < 0.5
+}
+
+pub spec fn Pair.keeps_size(self, part: Size) -> Bool {
   require part < @tree.size()
 
   @source[part] is some(before) and @arabic[part] is some(after) and before.has_size_of(after)

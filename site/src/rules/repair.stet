@@ -19,6 +19,12 @@ pub fn fix(edit pair: Pair, part: Size) {
   require part < pair.tree.size()
   claim is_only_arabic_changed(old pair, pair)
   claim pair.arabic[part] == (old pair).expected(part)
+  claim if part != root
+      and (old pair).keeps_size(part)
+      and (old pair).keeps_size(pair.tree.parent(part)) {
+    pair.distance_from_mirror(part, pair.arabic[part]) is some(distance) and distance < 0.5
+  }
+
   claim every other in 0..pair.arabic.size {
     other == part
       or pair.tree.is_inside(other, part)
