@@ -1,0 +1,39 @@
+import test_tabs { open_tab }
+import ./formats/matching { pair_up }
+import ./formats/outline { parse }
+import ./helpers { add_screen, problems, summary }
+import ./report/corrections { list_for }
+import ./rules/review { Review }
+
+fn bar(tabs: [(Str, Int)]) -> Text {
+  "Bar 360x40" + tabs.map(((label, x)) => "\n Tab {x},0 120x40\n  {label} 48,8 24x24").join("")
+}
+
+const original_bar = bar([("Home", 0), ("Search", 120), ("Me", 240)])
+
+test "a row that's flipped by reversing its layers is a true mirror" with test_tabs {
+  tab = open_tab("/")
+  add_screen(tab, original_bar, bar([("Me", 0), ("Search", 120), ("Home", 240)]))
+  expect problems(tab) == []
+  expect summary(tab) == "A true mirror: Every part is where it should be."
+}
+
+test "a row whose layers are reversed, but not moved, is one difference" with test_tabs {
+  tab = open_tab("/")
+  add_screen(tab, original_bar, bar([("Me", 240), ("Search", 120), ("Home", 0)]))
+  expect problems(tab) == ["Bar still runs left to right"]
+}
+
+test "rows that their contents don't tell apart are paired in order" {
+  var source = "S 360x200", arabic = "S 360x200"
+  for y in [0, 40, 80] {
+    source.add("\n Row 0,{y} 360x40\n  Icon 16,8 24x24\n  Name 48,8 100x24")
+    arabic.add("\n Row 0,{y} 360x40")
+    if y > 0 { arabic.add("\n  Icon 320,8 24x24") }
+    arabic.add("\n  Name 212,8 100x24")
+  }
+
+  corrections = list_for([Review(pair_up(parse(source), parse(arabic)))])
+  expect corrections.map(it => "{it.part}: {it.trace.problem}")
+    == ["Row › Icon: Icon is missing from Row"]
+}
