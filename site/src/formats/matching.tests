@@ -22,6 +22,12 @@ test "text that's labeled with its own words is paired with its translation" {
   expect arabic_xs(source, arabic) == [1, 2, 3]
 }
 
+test "namesakes are told apart by labels at any depth, and not by how many there are" {
+  source = " T 0,0 9x9\n  G 0,0 1x1\n   A 0,0 1x1\n T 0,0 9x9\n  G 0,0 1x1\n   B 0,0 1x1"
+  arabic = " T 4,0 9x9\n  G 5,0 1x1\n   B 6,0 1x1\n   B 7,0 1x1"
+  expect arabic_xs(source, arabic) == [none, none, none, 4, 5, 6, 7]
+}
+
 test "each edition comes back out as it went in, with what only it has" {
   source = "S 99x99\n  A 1,0 9x9 keep\n    Gone 0,0 1x1\n  B 2,0 9x9 \"Hi\"\n"
   arabic = "S 99x99\n  A 3,0 9x9\n    New 0,0 1x1\n      Newer 0,0 1x1\n  B 4,0 9x9 \"أهلا\"\n"
