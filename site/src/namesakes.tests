@@ -37,3 +37,17 @@ test "rows that their contents don't tell apart are paired in order" {
   expect corrections.map(it => "{it.part}: {it.trace.problem}")
     == ["Row › Icon: Icon is missing from Row"]
 }
+
+test "Edit layouts doesn't pair translated namesakes afresh" with test_tabs {
+  picture = "\n Row 0,0 360x40\n  Icon 16,8 24x24"
+  words = "\n Row 0,40 360x40\n  Hello 16,0 90x20 \"Hello\"\n  there 16,20 90x20 \"there\""
+  translation = "\n Row 0,40 360x40\n  مرحبا 254,0 90x20 \"مرحبا\""
+  tab = open_tab("/")
+  add_screen(tab, "S 360x80{picture}{words}", "S 360x80{translation}")
+  missing: List<Text> = ["Row is missing from S", "there is missing from Row"]
+  expect problems(tab) == missing
+  tab.click("Edit layouts")
+  tab.type("Arabic layout", tab.value("Arabic layout").replace("254,0 90x20", "264,0 80x20"))
+  tab.click("Compare")
+  expect problems(tab) == missing
+}
