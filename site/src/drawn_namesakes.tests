@@ -1,8 +1,8 @@
 // Layouts are drawn from a few labels, so that namesakes are common. A box's x says which it is.
 import random { Rng }
 import ./formats/layer { Layer }
-import ./formats/matching { pair_up }
-import ./formats/outline { parse }
+import ./formats/matching { layers_of, pair_up }
+import ./formats/outline { parse, write }
 
 // The last two are text that's labeled with its own words.
 table Word | english: Str | arabic: Str {
@@ -104,4 +104,15 @@ test "any two layouts are paired as the plain model pairs them" (seed: u32) {
   arabic = parse(written(edit rng, second, true))
   expect pair_up(source, arabic).arabic[..source.size]
     == plainly_paired(source, arabic).map(twin => twin.map(it => arabic[it].frame))
+}
+
+test "a trip through Edit layouts changes no pair" (seed: u32) {
+  var rng = random.new(seed)
+  for _ in 0..10 {
+    (first, second) = (sketch(edit rng), sketch(edit rng))
+    source = parse(written(edit rng, first, false))
+    pair = pair_up(source, parse(written(edit rng, second, true)))
+    edited = parse(write(layers_of(pair.tree, pair.arabic, :arabic)))
+    expect pair_up(source, edited).arabic[..source.size] == pair.arabic[..source.size]
+  }
 }
