@@ -2,7 +2,7 @@
 // written. So it doesn't matter where between the file and the correction list one might be lost.
 import json
 import random { Rng }
-import ./formats/matching { layers_of, pair_up }
+import ./formats/matching { arabic_layers_to_edit, layers_of, pair_up }
 import ./formats/outline
 import ./formats/reading { read_layout }
 import ./report/corrections { list_for }
@@ -106,7 +106,7 @@ fn reviews(source: [Sketch], arabic: [Sketch]) -> List<Review> {
     all.push(
       compared(
         outline.write(layers_of(loaded.pair.tree, loaded.pair.source, :source)),
-        outline.write(layers_of(loaded.pair.tree, loaded.pair.arabic, :arabic)),
+        outline.write(arabic_layers_to_edit(loaded.pair)),
       )
     )
     all.push(loaded)

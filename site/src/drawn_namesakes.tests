@@ -1,7 +1,7 @@
 // Layouts are drawn from a few labels, so that namesakes are common. A box's x says which it is.
 import random { Rng }
 import ./formats/layer { Layer }
-import ./formats/matching { layers_of, pair_up }
+import ./formats/matching { arabic_layers_to_edit, pair_up }
 import ./formats/outline { parse, write }
 
 // The last two are text that's labeled with its own words.
@@ -112,7 +112,7 @@ test "a trip through Edit layouts changes no pair" (seed: u32) {
     (first, second) = (sketch(edit rng), sketch(edit rng))
     source = parse(written(edit rng, first, false))
     pair = pair_up(source, parse(written(edit rng, second, true)))
-    edited = parse(write(layers_of(pair.tree, pair.arabic, :arabic)))
+    edited = parse(write(arabic_layers_to_edit(pair)))
     expect pair_up(source, edited).arabic[..source.size] == pair.arabic[..source.size]
   }
 }

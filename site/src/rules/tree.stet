@@ -17,6 +17,8 @@ pub data Part {
   keeps_direction: Bool = false,
   source_words: Text = "",
   arabic_words: Text = "",
+  // This is none unless the Arabic edition has another label for the part.
+  arabic_label: Text? = none,
 }
 
 pub fn Part.words(self, edition: Edition) -> Str {
@@ -68,7 +70,10 @@ pub fn Tree.add(edit self, take part: Part) -> ignorable Size {
   @parts.size - 1
 }
 
-pub fn Tree.translate(edit self, part: Size, words: Str) { @parts[part].arabic_words = words }
+pub fn Tree.translate(edit self, part: Size, label: Str, words: Str) {
+  @parts[part].arabic_words = words
+  if label != @label(part) { @parts[part].arabic_label = label }
+}
 
 pub fn Tree.set_keeps_direction(edit self, part: Size, keeps_direction: Bool) {
   @parts[part].keeps_direction = keeps_direction

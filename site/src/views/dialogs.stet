@@ -1,5 +1,5 @@
 // Which dialog is open, if any.
-import ../formats/matching { layers_of }
+import ../formats/matching { arabic_layers_to_edit, layers_of }
 import ../formats/outline
 import ../rules/pair { Pair }
 import ../rules/review { Review }
@@ -47,7 +47,7 @@ view EditLayouts(review: Review) {
   <LayoutDialog
     title="Layouts of {@edited.name()}"
     first_source={outline.write(layers_of(pair.tree, pair.source, :source))}
-    first_arabic={outline.write(layers_of(pair.tree, @edited.loaded, :arabic))}
+    first_arabic={outline.write(arabic_layers_to_edit(@edited.as_loaded()))}
     caution="Changed layouts are checked afresh, without your fixes. Differences that you accepted stay accepted."
     on.load={load(value)}
     on.close={@shown = none}
