@@ -4,7 +4,8 @@ import ../rules/tree { root }
 import ./layer { Layer }
 
 // `holds` has the names of all that's inside the box, sorted, and once each.
-data Sibling { index: Size, name: Text, holds: List<Text> }
+data Likeness { name: Text, holds: List<Text> }
+data Sibling { index: Size, likeness: Likeness }
 
 // Gives the original's index for each Arabic layer, or none for one that the original lacks.
 pub fn find_twins(source: [Layer], arabic: [Layer]) -> List<Size?> {
@@ -21,10 +22,10 @@ pub fn find_twins(source: [Layer], arabic: [Layer]) -> List<Size?> {
 // Namesakes are paired by what they hold, where that singles out one in each edition. The rest are
 // paired in the order in which they're listed.
 fn pair_siblings(edit twins: List<Size?>, source: [Sibling], arabic: [Sibling]) {
-  originals = by_contents(source)
+  originals = by_likeness(source)
   var taken = Set<Size>()
-  for contents, translations in by_contents(arabic) {
-    if translations is [box] and originals.get(contents) is some([twin]) {
+  for likeness, translations in by_likeness(arabic) {
+    if translations is [box] and originals.get(likeness) is some([twin]) {
       twins[box] = twin
       taken.add(twin)
     }
@@ -33,22 +34,20 @@ fn pair_siblings(edit twins: List<Size?>, source: [Sibling], arabic: [Sibling]) 
   var waiting = Map<Text, Deque<Size>>()
   for box in source {
     if not taken.has(box.index) {
-      waiting.get_or_insert(box.name, Deque()).push_back(box.index)
+      waiting.get_or_insert(box.likeness.name, Deque()).push_back(box.index)
     }
   }
 
   for box in arabic {
     if twins[box.index] is none {
-      twins[box.index] = waiting.get_or_insert(box.name, Deque()).pop_front()
+      twins[box.index] = waiting.get_or_insert(box.likeness.name, Deque()).pop_front()
     }
   }
 }
 
-fn by_contents(family: [Sibling]) -> Map<(Text, List<Text>), List<Size>> {
-  var groups = Map<(Text, List<Text>), List<Size>>()
-  for box in family {
-    groups.get_or_insert((box.name, box.holds), []).push(box.index)
-  }
+fn by_likeness(family: [Sibling]) -> Map<Likeness, List<Size>> {
+  var groups = Map<Likeness, List<Size>>()
+  for box in family { groups.get_or_insert(box.likeness, []).push(box.index) }
 
   groups
 }
@@ -68,7 +67,8 @@ fn families(layers: [Layer], other_edition: [Layer]) -> List<List<Sibling>> {
 
   var found = List.filled(layers.size, List<Sibling>())
   for index in 1..layers.size {
-    found[layers[index].parent].push(Sibling { index, name: names[index], holds: holds[index] })
+    likeness = Likeness { name: names[index], holds: holds[index] }
+    found[layers[index].parent].push(Sibling { index, likeness })
   }
 
   found
