@@ -3,7 +3,7 @@ import ../rules/causes { is_on_wrong_side }
 import ../rules/findings { Finding }
 import ../rules/frame { Frame }
 import ../rules/pair { Pair }
-import ../rules/pixels { Pixels }
+import ../rules/pixels { Pixels, is_within }
 
 const most_names = 5
 
@@ -113,11 +113,11 @@ pub fn change(from: Frame?, to: Frame?) -> Text {
 
 fn distance(dx: Pixels, dy: Pixels) -> Text {
   var steps = List<Text>()
-  if dx != 0 {
+  if not is_within(dx, 0, 0) {
     steps.push("{dx.abs().shown()} px {if dx < 0 { "left" } else { "right" }}")
   }
 
-  if dy != 0 {
+  if not is_within(dy, 0, 0) {
     steps.push("{dy.abs().shown()} px {if dy < 0 { "up" } else { "down" }}")
   }
 

@@ -54,3 +54,4 @@ expect change(none, box) == "Add at 10, 10"
 expect change(box, box.moved(3, -4)) == "Move 3 px right, 4 px up"
 expect change(box, Frame(10, 10, 50, 20)) == "Resize to 50 × 20"
 expect change(box, Frame(0, 10, 50, 20)) == "Resize to 50 × 20 and move 10 px left"
+expect change(box, box.moved(0.0001, 3.3333)) == "Move 3.33 px down"

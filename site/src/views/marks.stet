@@ -2,7 +2,7 @@
 // corner of the screen.
 import ../rules/frame { Frame }
 import ../rules/pair { Pair }
-import ../rules/pixels { Pixels }
+import ../rules/pixels { Pixels, is_within }
 import ../rules/tree { Tree, root }
 
 // Where a part should be, inside its parent as that stands now.
@@ -18,7 +18,7 @@ pub fn rulers_for(parts: Tree, layout: [Frame?], part: Size) -> List<Ruler> {
   own = parts.on_screen(layout, part) else return []
   parent = parts.on_screen(layout, parts.parent(part)) else return []
   [(parent.x, own.x), (own.right(), parent.right())]
-    .filter(((from, to)) => from != to)
+    .filter(((from, to)) => not is_within(from, to, 0))
     .map(((from, to)) => Ruler {
       line: Frame(min(from, to), own.bottom(), (to - from).abs(), 0),
       pixels: to - from,
