@@ -1,9 +1,5 @@
 import test_tabs { css, open_tab }
-import ./formats/matching { pair_up }
-import ./formats/outline { parse }
-import ./helpers { add_screen, drawn_at, problems, summary }
-import ./report/corrections { list_for }
-import ./rules/review { Review }
+import ./helpers { add_screen, changes, drawn_at, problems, summary, true_mirror }
 
 const welcome = """
   Welcome 375x400
@@ -15,11 +11,6 @@ const welcome = """
   """
 
 const arabic_welcome = welcome.replace("No 0,0", "No 175.5,0").replace("Yes 175.5,0", "Yes 0,0")
-const true_mirror = "A true mirror: Every part is where it should be."
-
-fn changes(source: Str, arabic: Str) -> List<Text> {
-  list_for([Review(pair_up(parse(source), parse(arabic)))]).map(it => "{it.part}: {it.change}")
-}
 
 fn node(name: Str, x: F64, y: Int, width: F64, height: Int, children: Str = "") -> Text {
   bounds = "\{\"x\":{x},\"y\":{y},\"width\":{width},\"height\":{height}}"

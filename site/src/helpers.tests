@@ -1,4 +1,10 @@
 import test_tabs { BrowserTab, css }
+import ./formats/matching { pair_up }
+import ./formats/outline { parse }
+import ./report/corrections { list_for }
+import ./rules/review { Review }
+
+pub const true_mirror = "A true mirror: Every part is where it should be."
 
 // Reads back where something is drawn on a canvas, as "x,y widthxheight".
 pub fn drawn_at(tab: BrowserTab, selector: Str, text: Str = "") -> Text {
@@ -40,3 +46,8 @@ pub fn add_screen(tab: BrowserTab, source: Str, arabic: Str) {
 }
 
 pub fn problems(tab: BrowserTab) -> List<Text> { tab.texts(css(".finding strong")) }
+
+// The correction list for two outlines.
+pub fn changes(source: Str, arabic: Str) -> List<Text> {
+  list_for([Review(pair_up(parse(source), parse(arabic)))]).map(it => "{it.part}: {it.change}")
+}
