@@ -14,6 +14,8 @@ const pixel = 100_000
 type Format = as_outline | as_json | as_figma
 
 data Sketch {
+  label: Text,
+  words: Text = "",
   parent: Size,
   x: Int,
   y: Int,
@@ -43,6 +45,7 @@ fn original(edit rng: Rng) -> List<Sketch> {
     var parent: Size = max(index - 1, 0)
     while parent > 0 and rng.below(2) == 0 { parent = boxes[parent].parent }
     boxes.push(Sketch {
+      label: "P{index}",
       parent,
       x: length(edit rng) - 5 * pixel,
       y: length(edit rng) - 5 * pixel,
@@ -81,13 +84,16 @@ fn written(boxes: [Sketch], format: Format, index: Size = 0, origin: (Int, Int) 
   (width, height) = (number(box.width), number(box.height))
   if format == :as_outline {
     flags = if box.keeps_direction { "{kind} keep" } else { "{kind}" }
-    children.insert(0, "P{index} {number(x)},{number(y)} {width}x{height} {flags}")
+    words = if box.words.is_empty() { "" } else { " \"{box.words}\"" }
+    children.insert(0, "{box.label} {number(x)},{number(y)} {width}x{height} {flags}{words}")
     return children.join("\n").replace("\n", "\n ")
   }
 
   frame = "\"x\":{number(x)},\"y\":{number(y)},\"width\":{width},\"height\":{height}"
   bounds = if format == :as_figma { "\"absoluteBoundingBox\":\{{frame}}" } else { frame }
-  details = "\"name\":\"P{index}\",\"kind\":\"{kind}\",\"keep\":{box.keeps_direction}"
+  words_key = if format == :as_figma { "characters" } else { "text" }
+  names = "\"name\":\"{box.label}\",\"{words_key}\":\"{box.words}\""
+  details = "{names},\"kind\":\"{kind}\",\"keep\":{box.keeps_direction}"
   "\{{details},{bounds},\"children\":[{children.join(",")}]}"
 }
 
@@ -119,6 +125,30 @@ test "an exact mirror has nothing to correct" (seed: u32) {
   var rng = random.new(seed)
   source = original(edit rng)
   for review in reviews(source, flipped(source)) {
+    expect review.findings() == [] and list_for([review]) == []
+  }
+}
+
+const phrases: List<(Text, Text)> = [
+  ("Home", "الرئيسية"), ("Save", "حفظ"), ("Call  us", "اتصل بنا"),
+]
+
+test "nor has one whose texts are translated, whatever its other boxes are called" (seed: u32) {
+  var rng = random.new(seed)
+  var source = original(edit rng)
+  var arabic = flipped(source)
+  for index in 0..source.size {
+    (english, translated) = phrases[rng.below(phrases.size)]
+    if source[index].is_text {
+      source[index] = Sketch { ..source[index], label: english, words: english }
+      arabic[index] = Sketch { ..arabic[index], label: translated, words: translated }
+    } else {
+      source[index].label = if rng.below(4) == 0 { translated } else { english }
+      arabic[index].label = source[index].label
+    }
+  }
+
+  for review in reviews(source, arabic) {
     expect review.findings() == [] and list_for([review]) == []
   }
 }

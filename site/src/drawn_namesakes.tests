@@ -4,21 +4,26 @@ import ./formats/layer { Layer }
 import ./formats/matching { arabic_layers_to_edit, pair_up }
 import ./formats/outline { parse, write }
 
-// The last two are text that's labeled with its own words.
-table Word | english: Str | arabic: Str {
-  tab      | "Tab"        | "TAB"
-  row      | "Row"        | "Row"
-  icon     | "Icon"       | "Icon"
-  yes      | "Yes"        | "نعم"
-  no       | "No"         | "لا"
+// Each box's label and words in the original, and then in Arabic. From `visa` on, a label may be on
+// a box with words and on one without, or on a text in both editions.
+table Word | english: Str | english_words: Str | arabic: Str | arabic_words: Str {
+  tab      | "Tab"        | ""                 | "TAB"       | ""
+  row      | "Row"        | ""                 | "Row"       | ""
+  icon     | "Icon"       | ""                 | "Icon"      | ""
+  yes      | "Yes"        | "Yes"              | "نعم"       | "نعم"
+  no       | "No"         | "No"               | "لا"        | "لا"
+  visa     | "Visa"       | "Visa"             | "Visa"      | "Visa"
+  yes_icon | "Yes"        | ""                 | "yes"       | ""
+  kept_no  | "No"         | "No"               | "No"        | "لا"
+  worded   | "Tab"        | "Go"               | "Tab"       | "هيا"
 }
 
 data Sketch { word: Word, parent: Size }
 
-fn sketch(edit rng: Rng) -> List<Sketch> {
+fn sketch(edit rng: Rng, last_word: Word = :worded) -> List<Sketch> {
   var boxes = List<Sketch>()
   for index in 0..2 + rng.below(14) {
-    word = if rng.below(2) == 0 { Word.tab } else { Word.all[rng.below(5)] }
+    word = if rng.below(2) == 0 { Word.tab } else { Word.all[rng.below(Int(last_word) + 1)] }
     boxes.push(Sketch { word, parent: rng.below(index / 2 + 1) % max(index, 1) })
   }
 
@@ -30,7 +35,8 @@ fn written(edit rng: Rng, boxes: [Sketch], is_arabic: Bool, index: Size = 0) -> 
   word = boxes[index].word
   label = if is_arabic { word.arabic } else { word.english }
   var text = "{label} {index},0 9x9"
-  if word is :yes | :no { text.add(" \"{label}\"") }
+  words = if is_arabic { word.arabic_words } else { word.english_words }
+  if not words.is_empty() { text.add(" \"{words}\"") }
   var children =
     List.filled_by(boxes.size, it => Size(it))[1..].filter(it => boxes[it].parent == index)
   if is_arabic { rng.shuffle(edit children) }
@@ -41,24 +47,50 @@ fn written(edit rng: Rng, boxes: [Sketch], is_arabic: Bool, index: Size = 0) -> 
   text
 }
 
-fn name(layer: Layer) -> Text {
-  if layer.label == layer.words { "" } else { layer.label.lower_ascii() }
-}
+fn Layer.name(self) -> Text { @label.lower_ascii() }
+
+fn Layer.has_words(self) -> Bool { @words != "" }
+
+fn Layer.is_own_label(self) -> Bool { @label == @words }
 
 fn children(layers: [Layer], parent: Size) -> List<Size> {
   List.filled_by(layers.size, it => Size(it))[1..].filter(it => layers[it].parent == parent)
 }
 
-fn held(layers: [Layer], box: Size) -> List<Text> {
-  children(layers, box).flat_map(child => held(layers, child) + [name(layers[child])])
+// The labels inside a box, as they count in telling namesakes apart.
+fn held(layers: [Layer], box: Size, other_edition: [Layer]) -> List<Text> {
+  children(layers, box).flat_map(child => {
+    layer = layers[child]
+    is_shared = other_edition.any(it => it.has_words() and it.name() == layer.name())
+    name = if layer.is_own_label() and not is_shared { "" } else { layer.name() }
+    held(layers, child, other_edition) + [name]
+  })
 }
 
-// The children of `parent` that have the label of `others[box]`, and hold the labels that it does.
-fn alike(layers: [Layer], parent: Size, others: [Layer], box: Size) -> List<Size> {
+fn are_namesakes(a: Layer, b: Layer) -> Bool {
+  a.name() == b.name() and a.has_words() == b.has_words()
+}
+
+// The children of `parent` that are namesakes of `layer`, and hold just those labels.
+fn alike(
+  layers: [Layer],
+  other_edition: [Layer],
+  parent: Size,
+  layer: Layer,
+  labels: [Text],
+) -> List<Size> {
   children(layers, parent).filter(
-    it => name(layers[it]) == name(others[box])
-      and Set.of(held(layers, it)) == Set.of(held(others, box))
+    it => are_namesakes(layers[it], layer)
+      and Set.of(held(layers, it, other_edition)) == Set.of(labels)
   )
+}
+
+fn can_pair(step: Int, a: Layer, b: Layer) -> Bool {
+  match step {
+    1 => are_namesakes(a, b)
+    2 => a.name() == b.name()
+    else => a.is_own_label() and b.is_own_label()
+  }
 }
 
 // A slow model of README.md's rule, which gives the Arabic box for each of the original's.
@@ -68,16 +100,19 @@ fn plainly_paired(source: [Layer], arabic: [Layer]) -> List<Size?> {
   for parent in 0..source.size {
     twin = twins[parent] else continue
     for box in children(source, parent) {
-      if alike(source, parent, source, box).size == 1
-          and alike(arabic, twin, source, box) is [only] {
+      labels = held(source, box, arabic)
+      if alike(source, arabic, parent, source[box], labels).size == 1
+          and alike(arabic, source, twin, source[box], labels) is [only] {
         twins[box] = only
       }
     }
 
-    for box in children(source, parent) {
-      if twins[box] is not none { continue }
-      twins[box] = children(arabic, twin)
-        .first_where(it => name(arabic[it]) == name(source[box]) and not twins.has(it))
+    for step in 1..=3 {
+      for box in children(source, parent) {
+        if twins[box] is not none { continue }
+        twins[box] = children(arabic, twin)
+          .first_where(it => can_pair(step, source[box], arabic[it]) and not twins.has(it))
+      }
     }
   }
 
@@ -86,24 +121,34 @@ fn plainly_paired(source: [Layer], arabic: [Layer]) -> List<Size?> {
 
 test "namesakes that hold different labels find each other, in any order" (seed: u32) {
   var rng = random.new(seed)
-  boxes = sketch(edit rng)
+  boxes = sketch(edit rng, last_word: :no)
   source = parse(written(edit rng, boxes, false))
-  pair = pair_up(source, parse(written(edit rng, boxes, true)))
+  arabic = parse(written(edit rng, boxes, true))
+  pair = pair_up(source, arabic)
   var is_distinct: List<Bool> = [true]
   for box in 1..source.size {
     parent = source[box].parent
-    is_distinct.push(is_distinct[parent] and alike(source, parent, source, box).size == 1)
+    rivals = if source[box].is_own_label() {
+      children(source, parent).filter(it => source[it].is_own_label())
+    } else {
+      alike(source, arabic, parent, source[box], held(source, box, arabic))
+    }
+
+    is_distinct.push(is_distinct[parent] and rivals.size == 1)
     if is_distinct[box] { expect pair.arabic[box] == pair.source[box] }
   }
 }
 
 test "any two layouts are paired as the plain model pairs them" (seed: u32) {
   var rng = random.new(seed)
-  (first, second) = (sketch(edit rng), sketch(edit rng))
-  source = parse(written(edit rng, first, false))
-  arabic = parse(written(edit rng, second, true))
-  expect pair_up(source, arabic).arabic[..source.size]
-    == plainly_paired(source, arabic).map(twin => twin.map(it => arabic[it].frame))
+  for _ in 0..10 {
+    first = sketch(edit rng)
+    second = if rng.below(2) == 0 { first } else { sketch(edit rng) }
+    source = parse(written(edit rng, first, false))
+    arabic = parse(written(edit rng, second, true))
+    expect pair_up(source, arabic).arabic[..source.size]
+      == plainly_paired(source, arabic).map(twin => twin.map(it => arabic[it].frame))
+  }
 }
 
 test "a trip through Edit layouts changes no pair" (seed: u32) {
