@@ -51,3 +51,19 @@ test "Edit layouts doesn't pair translated namesakes afresh" with test_tabs {
   tab.click("Compare")
   expect problems(tab) == missing
 }
+
+test "Edit layouts keeps the Arabic order where the pairs depend on it" with test_tabs {
+  texts = "\n Pay 16,8 80x24 \"Pay\"\n Visa 104,8 60x24 \"Visa\""
+  translations = "\n Visa 196,8 60x24 \"Visa\"\n Visa 264,8 80x24 \"Visa\""
+  rows = "\n Row 0,40 360x20\n  Icon 0,0 9x9\n Row 0,60 360x20\n  Hi 0,0 9x9 \"Hi\""
+  row = "\n Row 0,60 360x20\n  أهلا 351,0 9x9 \"أهلا\""
+  tab = open_tab("/")
+  add_screen(tab, "S 360x99{texts}{rows}\n  you 9,0 9x9 \"you\"", "S 360x99{translations}{row}")
+  missing: List<Text> = ["Row is missing from S", "you is missing from Row"]
+  expect problems(tab) == missing
+  tab.reload()
+  tab.click("Edit layouts")
+  tab.type("Arabic layout", tab.value("Arabic layout").replace("351,0 9x9", "350,0 10x9"))
+  tab.click("Compare")
+  expect problems(tab) == missing
+}

@@ -22,7 +22,7 @@ pub fn pair_up(source_layers: [Layer], arabic_layers: [Layer]) -> Pair {
   for index, layer in arabic_layers {
     part = part_of[index]
     arabic[part] = layer.frame
-    parts.translate(part, layer.label, layer.words)
+    parts.translate(part, index, layer.label, layer.words)
     if layer.keeps_direction { parts.set_keeps_direction(part, true) }
   }
 
@@ -42,19 +42,22 @@ fn source_part(layer: Layer) -> Part {
 }
 
 // The layers of one edition. Only the original's carry the marks, so there's one place to edit
-// them.
+// them. With `has_arabic_listing`, they have the Arabic edition's own labels and order.
 pub fn layers_of(
   parts: Tree,
   layout: [Frame?],
   edition: Edition,
-  has_arabic_labels: Bool = false,
+  has_arabic_listing: Bool = false,
 ) -> List<Layer> {
   var layers = List<Layer>(), layer_of: List<Size> = List.filled(parts.size(), 0)
-  for index, part in parts.parts {
+  var order = List.filled_by(parts.size(), it => it)
+  if has_arabic_listing { order.sort_by(it => parts.parts[it].arabic_index) }
+  for index in order {
+    part = parts.parts[index]
     frame = layout[index] else continue
     layer_of[index] = layers.size
     layers.push(Layer {
-      label: if has_arabic_labels { part.arabic_label else part.label } else { part.label },
+      label: if has_arabic_listing { part.arabic_label else part.label } else { part.label },
       parent: layer_of[part.parent],
       frame,
       kind: part.kind,
@@ -66,11 +69,11 @@ pub fn layers_of(
   layers
 }
 
-// Translated text is edited under its original's label, so that its words can be changed. But that
-// alters what its containers hold, so it keeps its own label if they'd be paired differently.
+// The Arabic edition is edited under its original's labels, so that its words can be changed, and
+// in that order. But labels and order decide the pairs, so it keeps its own if those would change.
 pub fn arabic_layers_to_edit(pair: Pair) -> List<Layer> {
   source = layers_of(pair.tree, pair.source, :source)
   arabic = layers_of(pair.tree, pair.arabic, :arabic)
   if pair_up(source, arabic).arabic[..source.size] == pair.arabic[..source.size] { return arabic }
-  layers_of(pair.tree, pair.arabic, :arabic, has_arabic_labels: true)
+  layers_of(pair.tree, pair.arabic, :arabic, has_arabic_listing: true)
 }

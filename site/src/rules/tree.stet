@@ -19,6 +19,8 @@ pub data Part {
   arabic_words: Text = "",
   // This is none unless the Arabic edition has another label for the part.
   arabic_label: Text? = none,
+  // Where the Arabic edition lists the part, counting from its screen.
+  arabic_index: Size = 0,
 }
 
 pub fn Part.words(self, edition: Edition) -> Str {
@@ -70,7 +72,8 @@ pub fn Tree.add(edit self, take part: Part) -> ignorable Size {
   @parts.size - 1
 }
 
-pub fn Tree.translate(edit self, part: Size, label: Str, words: Str) {
+pub fn Tree.translate(edit self, part: Size, index: Size, label: Str, words: Str) {
+  @parts[part].arabic_index = index
   @parts[part].arabic_words = words
   if label != @label(part) { @parts[part].arabic_label = label }
 }
