@@ -40,3 +40,12 @@ test "a mark in either edition counts" {
   pair = pair_up(parse("S 9x9\n A 0,0 1x1"), parse("S 9x9\n A 0,0 1x1 keep"))
   expect pair.tree.parts[1].keeps_direction
 }
+
+test "boxes that lie on top of each other don't trade pairs when a number is edited" {
+  source = parse("S 99x99\n Row 0,0 99x9\n  Hi 0,0 9x9 \"Hi\"")
+  shown = " Row 0,0 99x9\n  أهلا 90,0 9x9 \"أهلا\"\n  Dot 5,0 1x1"
+  pair = pair_up(source, parse("S 99x99\n{shown}\n Row 0,0 99x9\n  Hi 90,0 9x9 icon"))
+  edited = write(arabic_layers_to_edit(pair)).replace("5,0", "6,0")
+  expect pair.tree.parts[2].arabic_words == "أهلا"
+  expect pair_up(source, parse(edited)).tree.parts[2].arabic_words == "أهلا"
+}
