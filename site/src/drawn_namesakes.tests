@@ -161,3 +161,19 @@ test "a trip through Edit layouts changes no pair" (seed: u32) {
     expect pair_up(source, edited).arabic[..source.size] == pair.arabic[..source.size]
   }
 }
+
+fn stacked(layers: [Layer]) -> List<Layer> {
+  layers.map(layer => Layer { ..layer, frame: layers[0].frame })
+}
+
+test "nor would it if boxes had the same numbers" (seed: u32) {
+  var rng = random.new(seed)
+  for _ in 0..100 {
+    first = sketch(edit rng)
+    second = if rng.below(2) == 0 { first } else { sketch(edit rng) }
+    source = parse(written(edit rng, first, false))
+    arabic = parse(written(edit rng, second, true))
+    expect write(arabic_layers_to_edit(pair_up(stacked(source), stacked(arabic))))
+      == write(stacked(arabic_layers_to_edit(pair_up(source, arabic))))
+  }
+}
