@@ -50,9 +50,7 @@ pub fn layers_of(
   has_arabic_listing: Bool = false,
 ) -> List<Layer> {
   var layers = List<Layer>(), layer_of: List<Size> = List.filled(parts.size(), 0)
-  var order = List.filled_by(parts.size(), it => it)
-  if has_arabic_listing { order.sort_by(it => parts.parts[it].arabic_index) }
-  for index in order {
+  for index in listed_order(parts, has_arabic_listing) {
     part = parts.parts[index]
     frame = layout[index] else continue
     layer_of[index] = layers.size
@@ -69,11 +67,22 @@ pub fn layers_of(
   layers
 }
 
+fn listed_order(parts: Tree, has_arabic_listing: Bool) -> List<Size> {
+  order = List.filled_by(parts.size(), it => Size(it))
+  if has_arabic_listing { order.sorted_by(it => parts.parts[it].arabic_index) } else { order }
+}
+
 // The Arabic edition is edited under its original's labels, so that its words can be changed, and
 // in that order. But labels and order decide the pairs, so it keeps its own if those would change.
 pub fn arabic_layers_to_edit(pair: Pair) -> List<Layer> {
+  has_arabic_listing = not keeps_pairs(pair, has_arabic_listing: false)
+  layers_of(pair.tree, pair.arabic, :arabic, has_arabic_listing: has_arabic_listing)
+}
+
+// Whether each Arabic box would find the same original again, if it were listed that way.
+fn keeps_pairs(pair: Pair, has_arabic_listing: Bool) -> Bool {
   source = layers_of(pair.tree, pair.source, :source)
-  arabic = layers_of(pair.tree, pair.arabic, :arabic)
-  if pair_up(source, arabic).arabic[..source.size] == pair.arabic[..source.size] { return arabic }
-  layers_of(pair.tree, pair.arabic, :arabic, has_arabic_listing: true)
+  arabic = layers_of(pair.tree, pair.arabic, :arabic, has_arabic_listing: has_arabic_listing)
+  listed = listed_order(pair.tree, has_arabic_listing).filter(it => pair.arabic[it] is not none)
+  find_twins(source, arabic) == listed.map(part => if part < source.size { part } else { none })
 }
