@@ -78,3 +78,35 @@ test "a screen that was saved in whole pixels opens with its decisions" {
   expect summary(tab) == "All settled: 1 fixed, 1 accepted"
   expect drawn_at(tab, "#arabic .shape", "B") == "330,60 50x40"
 }
+
+fn saved_frame(x: Int, y: Int, width: Int, height: Int) -> Text {
+  "\{\"stet_version\":2,\"x\":{x},\"y\":{y},\"width\":{width},\"height\":{height}}"
+}
+
+// A screen of 360 by 99 with one accepted part, as the page saved it before reviews had a version.
+fn saved_screen(parts: Str, source: [Text], arabic: [Text], accepted: Size, slip: Str) -> Text {
+  screen = saved_frame(0, 0, 360, 99)
+  (before, after) = ("[{screen},{source.join(",")}]", "[{screen},{arabic.join(",")}]")
+  pair = "\{\"tree\":\{\"parts\":{parts}},\"source\":{before},\"arabic\":{after}}"
+  decision = "[{accepted},\{\"slip\":{slip},\"note\":\"On purpose\"}]"
+  "[\{\"pair\":{pair},\"loaded\":{after},\"accepted\":[{decision}]}]"
+}
+
+test "a screen that was saved with wrong pairs gets right ones from the same files" {
+  parts = [
+    `[{"label":"Save"},{"label":"Save","kind":"text","source_words":"Save"},`,
+    `{"label":"Logo"},{"label":"حفظ","kind":"text","arabic_words":"حفظ"}]`,
+  ].join("")
+  logo = saved_frame(8, 50, 20, 20)
+  source: List<Text> = [saved_frame(16, 8, 80, 24), logo, "null"]
+  arabic: List<Text> = ["null", logo, saved_frame(264, 8, 80, 24)]
+  tab = open_tab("/")
+  tab.store(:local, "screens", saved_screen(parts, source, arabic, 2, saved_frame(-324, 0, 0, 0)))
+  tab.reload()
+  expect summary(tab) == "2 differences to settle: 0 fixed, 1 accepted"
+  tab.click("Edit layouts")
+  expect tab.texts(css("dialog small"))[0].starts_with("This screen was paired by an older rule")
+  tab.type("Arabic layout", "Save 360x99\n  Logo 8,50 20x20\n  حفظ 264,8 80x24 \"حفظ\"\n")
+  tab.click("Compare")
+  expect summary(tab) == "All settled: 0 fixed, 1 accepted"
+}

@@ -79,6 +79,9 @@ pub fn arabic_layers_to_edit(pair: Pair) -> List<Layer> {
   layers_of(pair.tree, pair.arabic, :arabic, has_arabic_listing: has_arabic_listing)
 }
 
+// Whether a saved screen has pairs that its layouts wouldn't be given now.
+pub fn has_outdated_pairs(pair: Pair) -> Bool { [false, true].all(it => not keeps_pairs(pair, it)) }
+
 // Whether each Arabic box would find the same original again, if it were listed that way.
 fn keeps_pairs(pair: Pair, has_arabic_listing: Bool) -> Bool {
   source = layers_of(pair.tree, pair.source, :source)

@@ -1,5 +1,5 @@
 // Which dialog is open, if any.
-import ../formats/matching { arabic_layers_to_edit, layers_of }
+import ../formats/matching { arabic_layers_to_edit, has_outdated_pairs, layers_of }
 import ../formats/outline
 import ../rules/pair { Pair }
 import ../rules/review { Review }
@@ -42,13 +42,20 @@ view EditLayouts(review: Review) {
     }
   }
 
-  pair = @edited.pair
+  pair = @edited.as_loaded()
+  is_outdated = has_outdated_pairs(pair)
+  afresh = if is_outdated {
+    "This screen was paired by an older rule, and will be paired afresh"
+  } else {
+    "Changed layouts are checked afresh"
+  }
 
   <LayoutDialog
     title="Layouts of {@edited.name()}"
     first_source={outline.write(layers_of(pair.tree, pair.source, :source))}
-    first_arabic={outline.write(arabic_layers_to_edit(@edited.as_loaded()))}
-    caution="Changed layouts are checked afresh, without your fixes. Differences that you accepted stay accepted."
+    first_arabic={outline.write(arabic_layers_to_edit(pair))}
+    caution="{afresh}, without your fixes. Differences that you accepted stay accepted."
+    loads_unchanged={is_outdated}
     on.load={load(value)}
     on.close={@shown = none}
   />

@@ -32,6 +32,7 @@ pub view LayoutDialog(
   first_source: Str = "",
   first_arabic: Str = "",
   caution: Str = "",
+  loads_unchanged: Bool = false,
   on.load: Pair,
   on.close,
 ) {
@@ -59,7 +60,7 @@ pub view LayoutDialog(
   fn compare() {
     (:readable(source_layers), :readable(arabic_layers)) =
       (@source_reading, @arabic_reading) else return
-    if @is_changed { on.load(pair_up(source_layers, arabic_layers)) }
+    if @is_changed or loads_unchanged { on.load(pair_up(source_layers, arabic_layers)) }
     on.close()
   }
 
