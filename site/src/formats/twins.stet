@@ -77,7 +77,12 @@ fn families(layers: [Layer], other_edition: [Layer]) -> List<List<Sibling>> {
   var found = List.filled(layers.size, List<Sibling>())
   for index in 1..layers.size {
     layer = layers[index]
-    likeness = Likeness { label: label_key(layer), has_words: has_words(layer), holds: holds[index] }
+    likeness = Likeness {
+      label: label_key(layer),
+      has_words: has_words(layer),
+      holds: holds[index],
+    }
+
     found[layer.parent].push(Sibling { index, likeness, is_own_label: is_own_label(layer) })
   }
 

@@ -53,6 +53,7 @@ pub fn Pair.differs(self, part: Size) -> Bool {
   require part < @tree.size()
   claim if @is_blameless(part) { not result }
   claim if @is_nearly_mirrored(part) { not result }
+  claim if @is_near_true_place(part) { not result }
   claim if is_mirror(@tree, @source, @arabic) { not result }
   claim if @is_plainly_wrong(part) { result }
 
@@ -95,6 +96,48 @@ pub spec fn Pair.is_nearly_mirrored(self, part: Size) -> Bool {
     and @nearly_keeps_size(@tree.parent(part))
     and @distance_from_mirror(part, @arabic[part]) is some(distance)
     and distance < 0.5
+}
+
+// Nor if it has an allowed size, and is half a pixel or less from its true place. That's level with
+// the edge or the middle that it was held to, whatever `has_fractions` says.
+pub spec fn Pair.is_near_true_place(self, part: Size) -> Bool {
+  require part < @tree.size()
+
+  (some(slot), some(actual)) = (@slot(part), @arabic[part]) else return false
+  Slot { mirrored, source_parent, arabic_parent, is_text, .. } = slot
+  wider = room_gained(
+    actual.width - mirrored.width,
+    arabic_parent.width - source_parent.width,
+    is_text and actual.width <= arabic_parent.width,
+  ) else return false
+  taller = room_gained(
+    actual.height - mirrored.height,
+    arabic_parent.height - source_parent.height,
+    is_text,
+  ) else return false
+
+  (dx, dy) = (actual.x - mirrored.x, actual.y - mirrored.y)
+  is_right_across = match slot.anchor() {
+    :left => -0.5 <= dx <= 0.5
+    :center => -1 <= dx * 2 - wider <= 1
+    :right => -0.5 <= dx - wider <= 0.5
+  }
+
+  is_held_to_bottom = mirrored.y > source_parent.height - mirrored.bottom()
+  is_right_down = -0.5 <= dy <= 0.5
+    or if slot.is_in_middle() {
+      -1 <= dy * 2 - taller <= 1
+    } else {
+      is_held_to_bottom and -0.5 <= dy - taller <= 0.5
+    }
+
+  is_right_across and is_right_down
+}
+
+// The room around a part that has grown by `own`, in a parent that has grown too, or none if the
+// part may not have that size.
+spec fn room_gained(own: Pixels, parent: Pixels, may_be_any_size: Bool) -> Pixels? {
+  if may_be_any_size or own == 0 or own == parent { parent - own } else { none }
 }
 
 // A part that must be reported. Only one edition has it, or it's too far from its mirrored place
