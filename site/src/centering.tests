@@ -1,5 +1,5 @@
 import test_tabs { css, open_tab }
-import ./helpers { add_screen, changes, summary, true_mirror }
+import ./helpers { add_screen, changes, problems, summary, true_mirror }
 
 const welcome = "S 360x99\n Title 130,8 100x24 \"Welcome\""
 const hairline = "\n Line 0,90 360x0.5"
@@ -32,4 +32,11 @@ test "the page fixes it there, and passes it there" with test_tabs {
   expect tab.texts(css(".inspector dd"))[1..] == ["x 119, y 8, 121 × 24", "x 119, y 8, 121 × 24"]
   add_screen(tab, welcome, title_at(119))
   expect summary(tab) == true_mirror
+}
+
+test "a row that nobody flipped is called that, with its title at either pixel" with test_tabs {
+  buttons = "\n Back 8,8 24x24\n Menu 328,8 24x24"
+  tab = open_tab("/")
+  add_screen(tab, welcome + buttons, title_at(each(119, 120)) + buttons)
+  expect problems(tab) == ["S still runs left to right"]
 }

@@ -76,8 +76,10 @@ pub fn refitted(before: Pair, now: Pair, part: Size) -> Frame? {
     resized.height += to.arabic_parent.height - from.arabic_parent.height
   }
 
+  // If it has two right places, it slips away from both, and not from one toward the other.
   place = from.place(frame)
-  to.place(resized).moved(frame.x - place.x, frame.y - place.y)
+  (dx, dy) = (frame.x - place.x, frame.y - place.y)
+  to.place_toward(resized, to.place(resized).moved(dx, dy)).moved(dx, dy)
 }
 
 fn is_same_size(a: Frame?, b: Frame?) -> Bool {

@@ -46,11 +46,14 @@ pub fn Slot.anchor(self) -> Anchor {
 }
 
 // Where a part belongs, given the size that it has.
-pub fn Slot.place(self, actual: Frame) -> Frame {
+pub fn Slot.place(self, actual: Frame) -> Frame { @place_toward(actual, actual) }
+
+// The same, but where two whole pixels are equally well centered, it's the one nearer `goal`.
+pub fn Slot.place_toward(self, actual: Frame, goal: Frame) -> Frame {
   Frame {
     ..actual,
-    x: @settled(actual.x, @growth_across(actual), spare => @left_for(actual, spare)),
-    y: @settled(actual.y, @growth_down(actual), spare => @top_for(actual, spare)),
+    x: @settled(actual.x, @growth_across(actual), spare => @left_for(actual, spare, goal)),
+    y: @settled(actual.y, @growth_down(actual), spare => @top_for(actual, spare, goal)),
   }
 }
 
@@ -97,25 +100,30 @@ fn Slot.settled(self, at: Pixels, growth: Growth, place_for: fn(Pixels) -> Pixel
 fn is_slight(change: Pixels) -> Bool { change.abs() < 0.5 }
 
 // The anchor is only a guess. So if the parent's width has changed, a part that has kept its
-// distance from where reading starts is right too.
-fn Slot.left_for(self, actual: Frame, spare_width: Pixels) -> Pixels {
-  held = match @anchor() {
-    :left => @mirrored.x
-    :center => @mirrored.x + @half(spare_width)
-    :right => @mirrored.x + spare_width
-  }
-
+// distance from where reading starts is right too. `goal` has no say in which of those it's held
+// to.
+fn Slot.left_for(self, actual: Frame, spare_width: Pixels, goal: Frame) -> Pixels {
+  held = @anchored_left(spare_width, goal)
   if @arabic_parent.width == @source_parent.width { return held }
   from_start = if @is_protected { @mirrored.x } else { @mirrored.x + spare_width }
-  nearer(actual.x, held, from_start)
+  usual = @anchored_left(spare_width, @mirrored)
+  if nearer(actual.x, usual, from_start) == usual { held } else { from_start }
+}
+
+fn Slot.anchored_left(self, spare_width: Pixels, goal: Frame) -> Pixels {
+  match @anchor() {
+    :left => @mirrored.x
+    :center => @centered(@mirrored.x, spare_width, goal.x)
+    :right => @mirrored.x + spare_width
+  }
 }
 
 // Content flows down from the top, so keeping that distance is always right. A part that was in the
 // middle, or nearer the bottom, may stay there instead.
-fn Slot.top_for(self, actual: Frame, spare_height: Pixels) -> Pixels {
+fn Slot.top_for(self, actual: Frame, spare_height: Pixels, goal: Frame) -> Pixels {
   (above, below) = (@mirrored.y, @bottom_gap())
   held = if @is_in_middle() {
-    above + @half(spare_height)
+    @centered(above, spare_height, goal.y)
   } else if above > below {
     above + spare_height
   } else {
@@ -125,9 +133,12 @@ fn Slot.top_for(self, actual: Frame, spare_height: Pixels) -> Pixels {
   nearer(actual.y, above, held)
 }
 
-// A screen that's drawn in whole pixels is centered in whole pixels.
-fn Slot.half(self, spare: Pixels) -> Pixels {
-  (if @has_fractions { spare } else { spare - spare % 2 }).div(2, :down)
+// Shares spare room between a part's two sides. A screen that's drawn in whole pixels is centered
+// in whole pixels, so an odd one may go to either side.
+fn Slot.centered(self, from: Pixels, spare: Pixels, goal: Pixels) -> Pixels {
+  exact = from + spare.div(2, :down)
+  if @has_fractions or spare.abs() % 2 != 1 { return exact }
+  nearer(goal, exact - 0.5, exact + 0.5)
 }
 
 fn nearer(to: Pixels, usual: Pixels, other: Pixels) -> Pixels {

@@ -44,7 +44,8 @@ test "a part may stretch with its parent, or follow its edge" {
 test "an odd pixel is only split on a screen that has fractions" {
   whole = text_at(Frame(100, 5, 100, 20))
   xs: List<Pixels> = [128.5, 129, 129.9, 130, 130.5]
-  expect whole.place(Frame(130, 5, 41, 20)).x == 129
+  whole_xs: List<Pixels> = [128, 129, 130, 131]
+  expect whole_xs.map(x => whole.place(Frame(x, 5, 41, 20)).x) == [129, 129, 130, 130]
   expect xs.map(x => Slot { ..whole, has_fractions: true }.place(Frame(x, 5, 41, 20)).x)
     == [129.5, 129.5, 129.9, 129.5, 129.5]
 }
@@ -60,4 +61,12 @@ test "a size that's a fraction out excuses no slip" {
   slot = text_at(Frame(16, 5, 100, 20))
   expect Slot { ..slot, is_text: false }.expected(Frame(185, 5, 99.5, 20)).x == 184
   expect slot.expected(Frame(184.5, 5, 100.5, 20)).x == 183.5
+}
+
+test "an odd pixel doesn't change what a part in a resized parent is held to" {
+  slot = Slot { ..text_at(Frame(100, 5, 100, 20)), arabic_parent: Frame(0, 0, 305, 60) }
+  xs: List<Pixels> = [100, 101, 102, 103, 104, 105]
+  expect xs.map(x => slot.place(Frame(x, 5, 100, 20)).x) == [102, 102, 102, 103, 105, 105]
+  expect xs.map(x => Slot { ..slot, is_protected: true }.place(Frame(x, 5, 100, 20)).x)
+    == [100, 102, 102, 103, 103, 103]
 }
