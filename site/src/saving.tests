@@ -83,7 +83,7 @@ fn saved_frame(x: Int, y: Int, width: Int, height: Int) -> Text {
   "\{\"stet_version\":2,\"x\":{x},\"y\":{y},\"width\":{width},\"height\":{height}}"
 }
 
-// A screen of 360 by 99 with one accepted part, as the page saved it before reviews had a version.
+// A screen of 360 by 99 with one accepted part, as an earlier page saved it.
 fn saved_screen(parts: Str, source: [Text], arabic: [Text], accepted: Size, slip: Str) -> Text {
   screen = saved_frame(0, 0, 360, 99)
   (before, after) = ("[{screen},{source.join(",")}]", "[{screen},{arabic.join(",")}]")
@@ -109,4 +109,25 @@ test "a screen that was saved with wrong pairs gets right ones from the same fil
   tab.type("Arabic layout", "Save 360x99\n  Logo 8,50 20x20\n  حفظ 264,8 80x24 \"حفظ\"\n")
   tab.click("Compare")
   expect summary(tab) == "All settled: 0 fixed, 1 accepted"
+}
+
+test "a centered part that was accepted stays so, though its slip is measured anew" {
+  // The page measured these from x 120, though 119 is as well centered.
+  (x, nudge) = each((116, "alt+left"), (116, "alt+right"), (123, "alt+left"))
+  parts = `[{"label":"S"},{"label":"Title","kind":"text"}]`
+  (source, arabic) = (saved_frame(130, 8, 100, 24), saved_frame(x, 8, 121, 24))
+  tab = open_tab("/")
+  tab.store(
+    :local,
+    "screens",
+    saved_screen(parts, [source], [arabic], 1, saved_frame(x - 120, 0, 0, 0)),
+  )
+  tab.reload()
+  expect summary(tab) == "All settled: 0 fixed, 1 accepted"
+  tab.click("Ignore 1 px")
+  tab.reload()
+  expect summary(tab) == "All settled: 0 fixed, 1 accepted"
+  select_part(tab, "Title")
+  tab.press(nudge)
+  expect summary(tab) == "1 difference to settle: 0 fixed, 0 accepted"
 }

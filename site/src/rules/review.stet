@@ -9,7 +9,8 @@ import ./tree { Layout, root }
 
 // What was accepted is one difference, so it stops counting if the part slips some other way.
 // `slip` is the part's frame less the expected one, and is none if the part is missing or extra.
-data Acceptance { slip: Frame?, note: Text = "" }
+// One that was saved before a centered part could have two right places is from its usual one.
+data Acceptance { slip: Frame?, note: Text = "", is_from_usual_place: Bool = true }
 
 // `pair` has the Arabic edition with its fixes, and `loaded` has it as it came.
 pub type Review {
@@ -76,12 +77,17 @@ pub fn Review.status(self, part: Size) -> Status {
 
 pub fn Review.is_accepted(self, part: Size) -> Bool {
   @accepted.get(part) is some(acceptance)
-    and are_alike(acceptance.slip, @slip(part))
+    and are_alike(acceptance.slip, @slip(part, is_from_usual_place: acceptance.is_from_usual_place))
     and @pair.differs(part)
 }
 
-fn Review.slip(self, part: Size) -> Frame? {
-  (actual, expected) = (try @pair.arabic[part], try @pair.expected(part))
+fn Review.slip(self, part: Size, is_from_usual_place: Bool = false) -> Frame? {
+  actual = try @pair.arabic[part]
+  var expected = try @pair.expected(part)
+  if is_from_usual_place and @pair.slot(part) is some(slot) {
+    expected = slot.usual_place(expected)
+  }
+
   Frame(
     actual.x - expected.x,
     actual.y - expected.y,
@@ -95,7 +101,9 @@ pub fn Review.note(self, part: Size) -> Text {
 }
 
 pub fn Review.accept(edit self, parts: [Size], note: Str = "") {
-  for part in parts { @accepted[part] = Acceptance { slip: @slip(part), note } }
+  for part in parts {
+    @accepted[part] = Acceptance { slip: @slip(part), note, is_from_usual_place: false }
+  }
 }
 
 pub fn Review.fix(edit self, parts: [Size]) {

@@ -57,6 +57,9 @@ pub fn Slot.place_toward(self, actual: Frame, goal: Frame) -> Frame {
   }
 }
 
+// Of two such pixels, the usual one is nearer the mirrored place.
+pub fn Slot.usual_place(self, actual: Frame) -> Frame { @place_toward(actual, @mirrored) }
+
 // The frame that a part should have. It may stretch with its parent, and text may be any size that
 // isn't too wide for the parent.
 pub fn Slot.expected(self, actual: Frame) -> Frame {
