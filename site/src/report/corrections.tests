@@ -51,3 +51,18 @@ test "a correction gives fractions, but none that's too small to count" {
   review.fix([2])
   expect lines(review) == ["open, Padding, Card: Move 2.5 px left"]
 }
+
+test "centered text follows its container to the same side of the middle, and has no line" {
+  source = "Card 20,10 200x80| Title 50,30 100x20 text"
+  (before, after) = each((75, "60"), (76, "61"))
+  var review = Review(pair_of(source, "Card 150,10 230x80| Title {before},30 79x20 text"))
+  review.fix([1])
+  expect review.pair.arabic[2]?.x.shown() == after
+  expect lines(review) == ["fixed, Size, Card: Resize to 200 × 80 and move 30 px right"]
+}
+
+test "text that's off the middle is still listed once its container is resized" {
+  source = "Card 20,10 200x20| Title 50,7 100x6 text"
+  expect lines(Review(pair_of(source, "Card 180,10 200x22| Title 50,8 100x3 text")))
+    == ["open, Size, Card: Resize to 200 × 20", "open, Alignment, Card › Title: Move 1 px down"]
+}

@@ -76,10 +76,11 @@ pub fn refitted(before: Pair, now: Pair, part: Size) -> Frame? {
     resized.height += to.arabic_parent.height - from.arabic_parent.height
   }
 
-  // If it has two right places, it slips away from both, and not from one toward the other.
-  place = from.place(frame)
-  (dx, dy) = (frame.x - place.x, frame.y - place.y)
-  to.place_toward(resized, to.place(resized).moved(dx, dy)).moved(dx, dy)
+  // If it now has two right places, it takes the one on the side that it was on. So a slip leads
+  // away from both, and never from one to the other.
+  (place, usual) = (from.place(frame), from.usual_place(frame))
+  side = to.usual_place(resized).moved(frame.x - usual.x, frame.y - usual.y)
+  to.place_toward(resized, side).moved(frame.x - place.x, frame.y - place.y)
 }
 
 fn is_same_size(a: Frame?, b: Frame?) -> Bool {

@@ -48,7 +48,8 @@ pub fn Slot.anchor(self) -> Anchor {
 // Where a part belongs, given the size that it has.
 pub fn Slot.place(self, actual: Frame) -> Frame { @place_toward(actual, actual) }
 
-// The same, but where two whole pixels are equally well centered, it's the one nearer `goal`.
+// The same, but where two whole pixels are equally well centered, it's the one nearer `goal`. That
+// has no say in whether the part is centered, which is judged by the usual pixel.
 pub fn Slot.place_toward(self, actual: Frame, goal: Frame) -> Frame {
   Frame {
     ..actual,
@@ -103,8 +104,7 @@ fn Slot.settled(self, at: Pixels, growth: Growth, place_for: fn(Pixels) -> Pixel
 fn is_slight(change: Pixels) -> Bool { change.abs() < 0.5 }
 
 // The anchor is only a guess. So if the parent's width has changed, a part that has kept its
-// distance from where reading starts is right too. `goal` has no say in which of those it's held
-// to.
+// distance from where reading starts is right too.
 fn Slot.left_for(self, actual: Frame, spare_width: Pixels, goal: Frame) -> Pixels {
   held = @anchored_left(spare_width, goal)
   if @arabic_parent.width == @source_parent.width { return held }
@@ -124,16 +124,15 @@ fn Slot.anchored_left(self, spare_width: Pixels, goal: Frame) -> Pixels {
 // Content flows down from the top, so keeping that distance is always right. A part that was in the
 // middle, or nearer the bottom, may stay there instead.
 fn Slot.top_for(self, actual: Frame, spare_height: Pixels, goal: Frame) -> Pixels {
-  (above, below) = (@mirrored.y, @bottom_gap())
-  held = if @is_in_middle() {
-    @centered(above, spare_height, goal.y)
-  } else if above > below {
-    above + spare_height
-  } else {
-    above
-  }
+  usual = @anchored_top(spare_height, @mirrored)
+  is_held = nearer(actual.y, @mirrored.y, usual) == usual
+  if is_held { @anchored_top(spare_height, goal) } else { @mirrored.y }
+}
 
-  nearer(actual.y, above, held)
+fn Slot.anchored_top(self, spare_height: Pixels, goal: Frame) -> Pixels {
+  (above, below) = (@mirrored.y, @bottom_gap())
+  if @is_in_middle() { return @centered(above, spare_height, goal.y) }
+  if above > below { above + spare_height } else { above }
 }
 
 // Shares spare room between a part's two sides. A screen that's drawn in whole pixels is centered
