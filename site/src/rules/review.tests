@@ -110,6 +110,18 @@ test "fixing everything leaves nothing open" (samples: List<Sample>) {
   expect review.statuses().all(status => status == :fixed)
 }
 
+test "a fraction elsewhere changes no verdict, and without one a fix is in whole pixels" (
+  samples: List<Sample>,
+) {
+  pair = generated(samples, 0)
+  if pair.has_fractions { return }
+  with_fraction = Pair { ..pair, has_fractions: true }
+  for part in 0..pair.tree.size() {
+    expect pair.differs(part) == with_fraction.differs(part)
+    expect pair.expected(part)?.has_fractions() != true
+  }
+}
+
 test "a fix puts its part right" (samples: List<Sample>, pick: u8) {
   var review = Review(generated(samples, 0))
   part = Int(pick) % review.loaded.size
