@@ -92,11 +92,8 @@ fn sideways_reason(pair: Pair, child: Child, family: [Child]) -> Reason {
 // Whether a part sits just opposite its place, as when nobody flipped it.
 pub fn is_on_wrong_side(pair: Pair, part: Size) -> Bool {
   (some(slot), some(actual)) = (pair.slot(part), pair.arabic[part]) else return false
-  parent = slot.arabic_parent
-  not pair.is_apart(
-    actual.x,
-    slot.place_toward(actual, actual.flipped_in(parent)).flipped_in(parent).x,
-  )
+  place = slot.place_toward(actual, actual.flipped_in(slot.arabic_parent))
+  not pair.is_apart(actual.x, place.flipped_in(slot.arabic_parent).x)
 }
 
 // Padding is to blame if everything along one side of the parent has slipped just as the child has,

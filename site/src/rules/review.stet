@@ -9,7 +9,7 @@ import ./tree { Layout, root }
 
 // What was accepted is one difference, so it stops counting if the part slips some other way.
 // `slip` is the part's frame less the expected one, and is none if the part is missing or extra.
-// One that was saved before a centered part could have two right places is from its usual one.
+// If a centered part has two right places, older saves measure from the usual one, not the nearer.
 data Acceptance { slip: Frame?, note: Text = "", is_from_usual_place: Bool = true }
 
 // `pair` has the Arabic edition with its fixes, and `loaded` has it as it came.
