@@ -63,6 +63,8 @@ test "centered text follows its container to the same side of the middle, and ha
 
 test "text that's off the middle is still listed once its container is resized" {
   source = "Card 20,10 200x20| Title 50,7 100x6 text"
-  expect lines(Review(pair_of(source, "Card 180,10 200x22| Title 50,8 100x3 text")))
-    == ["open, Size, Card: Resize to 200 × 20", "open, Alignment, Card › Title: Move 1 px down"]
+  pair = pair_of(source, "Card 180,10 200x22| Title 50,8 100x3 text")
+  expect wording.change(pair.arabic[2], pair.expected(2)) == "Move 1 px up"
+  expect lines(Review(pair))
+    == ["open, Size, Card: Resize to 200 × 20", "open, Alignment, Card › Title: Move 1 px up"]
 }

@@ -59,6 +59,15 @@ pub fn Frame.moved(self, dx: Pixels, dy: Pixels) -> Frame {
   Frame { ..self, x: @x + dx, y: @y + dy }
 }
 
+// How far each of a frame's numbers is from another's.
+pub fn Frame.minus(self, other: Frame) -> Frame {
+  Frame(@x - other.x, @y - other.y, @width - other.width, @height - other.height)
+}
+
+pub fn Frame.plus(self, slip: Frame) -> Frame {
+  Frame(@x + slip.x, @y + slip.y, @width + slip.width, @height + slip.height)
+}
+
 // Swaps the gaps on the left and the right. Nothing is halved, so nothing is ever rounded.
 pub fn Frame.flipped_in(self, parent: Frame) -> Frame {
   Frame { ..self, x: parent.width - @right() }

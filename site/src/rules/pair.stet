@@ -43,6 +43,9 @@ pub fn Pair.expected(self, part: Size) -> Frame? {
   slot.expected(@arabic[part] else slot.mirrored)
 }
 
+// A part's frame less the expected one, or none if the part is missing or extra.
+pub fn Pair.slip(self, part: Size) -> Frame? { @arabic[part]?.minus(try @expected(part)) }
+
 pub fn Pair.is_in_both(self, part: Size) -> Bool {
   require part < @tree.size()
 

@@ -2,6 +2,7 @@
 import ./frame { Frame }
 import ./pair { Pair }
 import ./pixels { Pixels }
+import ./slot { Slot }
 import ./tree { root }
 
 // Moves a part with all that's in it. The screen itself can't be moved.
@@ -44,6 +45,23 @@ pub fn fix(edit pair: Pair, part: Size) {
   }
 }
 
+// Fixes every part but those that are spared, which only follow their containers. Parents come
+// first, so a part is only looked at once its container has settled.
+pub fn fix_all(edit pair: Pair, is_spared: [Bool]) {
+  before = copy pair
+  for part in 0..pair.tree.size() {
+    pair.arabic[part] = refitted(before, pair, part)
+    if is_spared[part] { continue }
+
+    // It gets the change that the page showed, even if it would pass in the corrected container.
+    if before.differs(part) and before.slip(part) is some(slip) {
+      pair.arabic[part] = pair.arabic[part]?.minus(slip)
+    }
+
+    if pair.differs(part) { pair.arabic[part] = pair.expected(part) }
+  }
+}
+
 // Takes back a fix. If that refitted the part's contents, they go back too.
 pub fn put_back(edit pair: Pair, part: Size, loaded: Pair) {
   claim is_only_arabic_changed(old pair, pair)
@@ -58,8 +76,7 @@ pub fn put_back(edit pair: Pair, part: Size, loaded: Pair) {
   }
 }
 
-// Where a part goes once its parent has been added, removed or resized. It ends up as right, or as
-// wrong, as it was before.
+// Where a part goes once its parent has been added, removed or resized.
 pub fn refitted(before: Pair, now: Pair, part: Size) -> Frame? {
   parent = now.tree.parent(part)
   if now.arabic[parent] is none { return none }
@@ -67,20 +84,26 @@ pub fn refitted(before: Pair, now: Pair, part: Size) -> Frame? {
 
   frame = try before.arabic[part]
   (some(from), some(to)) = (before.slot(part), now.slot(part)) else return frame
-  var resized = frame
-  if from.growth_across(frame).is_stretch() {
+  if from.arabic_parent.has_size_of(to.arabic_parent) { frame } else { carried(frame, from, to) }
+}
+
+// A part's right frame follows its parent, and the part stays as far from that as it was.
+fn carried(frame: Frame, from: Slot, to: Slot) -> Frame {
+  right = from.expected(frame)
+  var resized = copy right
+  if from.growth_across(right).is_stretch() {
     resized.width += to.arabic_parent.width - from.arabic_parent.width
   }
 
-  if from.growth_down(frame).is_stretch() {
+  if from.growth_down(right).is_stretch() {
     resized.height += to.arabic_parent.height - from.arabic_parent.height
   }
 
   // If it now has two right places, it takes the one on the side that it was on. So a slip leads
   // away from both, and never from one to the other.
-  (place, usual) = (from.place(frame), from.usual_place(frame))
+  usual = from.usual_place(right)
   side = to.usual_place(resized).moved(frame.x - usual.x, frame.y - usual.y)
-  to.place_toward(resized, side).moved(frame.x - place.x, frame.y - place.y)
+  to.place_toward(resized, side).plus(frame.minus(right))
 }
 
 fn is_same_size(a: Frame?, b: Frame?) -> Bool {

@@ -88,12 +88,7 @@ fn Review.slip(self, part: Size, is_from_usual_place: Bool = false) -> Frame? {
     expected = slot.usual_place(expected)
   }
 
-  Frame(
-    actual.x - expected.x,
-    actual.y - expected.y,
-    actual.width - expected.width,
-    actual.height - expected.height,
-  )
+  actual.minus(expected)
 }
 
 pub fn Review.note(self, part: Size) -> Text {
@@ -113,10 +108,16 @@ pub fn Review.fix(edit self, parts: [Size]) {
   }
 }
 
-// Parents come first, so a part is only looked at once its container has settled.
+// Resizing a container can change a difference inside it. One that was accepted stays so.
 pub fn Review.fix_all(edit self) {
+  before = copy self
+  repair.fix_all(edit @pair, List.filled_by(@loaded.size, part => before.is_accepted(part)))
   for part in 0..@loaded.size {
-    if @status(part) == :open { @fix([part]) }
+    match before.status(part) {
+      :open => _ = @accepted.swap_remove(part)
+      :accepted => if @status(part) == :open { @accept([part], note: before.note(part)) }
+      :fixed => {}
+    }
   }
 }
 

@@ -1,4 +1,5 @@
-import ./helpers { pair_of }
+import random
+import ./helpers { drawn_pair, drawn_review, pair_of }
 import ./mirror { mirror }
 import ./pixels { Pixels }
 import ./tree { Part, Tree }
@@ -150,5 +151,61 @@ test "reopening a fix restores the layout" (samples: List<Sample>) {
     review.fix(finding.parts)
     review.reopen(finding)
     expect review.pair.arabic == review.loaded
+  }
+}
+
+test "Fix all gives text the size that the page asked for, though its container is too narrow" {
+  source = "Card 16,16 200x80| Name 16,8 100x24 text"
+  var review = Review(pair_of(source, "Card 264,16 120x80| Name -36,8 140x24 text"))
+  expect review.pair.expected(2) == Frame(4, 8, 100, 24)
+  review.fix_all()
+  expect review.pair.arabic == mirror(review.pair.tree, review.pair.source)
+}
+
+test "Fix all also fixes text that a corrected container is too narrow for" {
+  source = "Card 16,16 200x80| Name 16,8 100x24 text"
+  var review = Review(pair_of(source, "Card 144,16 240x80| Name 4,8 220x24 text"))
+  expect review.statuses() == [:open]
+  review.fix_all()
+  expect review.pair.arabic == mirror(review.pair.tree, review.pair.source)
+}
+
+test "Fix all spares an accepted part whose difference changes as its container is resized" {
+  source = "Card 16,16 200x80| Name 16,8 100x24 text"
+  var review = Review(pair_of(source, "Card 144,16 240x80| Name 1,8 220x24 text"))
+  review.accept([2], note: "On purpose")
+  review.fix_all()
+  expect review.statuses() == [:fixed, :accepted] and review.note(2) == "On purpose"
+  expect review.pair.arabic[2] == Frame(-39, 8, 220, 24)
+}
+
+test "after any decisions, Fix all leaves nothing open and spares what's accepted" (seed: u32) {
+  var rng = random.new(seed)
+  for _ in 0..30 {
+    before = drawn_review(edit rng)
+    var after = copy before
+    after.fix_all()
+    expect not after.statuses().has(:open)
+    for part in 0..before.loaded.size {
+      if not before.is_accepted(part) {
+        expect not after.pair.differs(part)
+        continue
+      }
+
+      expect after.pair.arabic[part] == repair.refitted(before.pair, after.pair, part)
+      if after.pair.differs(part) { expect after.note(part) == "On purpose" }
+    }
+  }
+}
+
+test "reopening a fix restores a layout whose containers have the wrong size" (seed: u32) {
+  var rng = random.new(seed)
+  for _ in 0..30 {
+    var review = Review(drawn_pair(edit rng))
+    for finding in review.first_findings() {
+      review.fix(finding.parts)
+      review.reopen(finding)
+      expect review.pair.arabic == review.loaded
+    }
   }
 }
