@@ -1,5 +1,5 @@
 import test_tabs { css, open_tab }
-import ./helpers { open_screen }
+import ./helpers { add_screen, open_screen }
 
 with test_tabs
 
@@ -38,4 +38,35 @@ test "the saved layout has the fixes that were made, and no others" {
   tab.click("Save this screen's fixed layout")
   layout = tab.downloads()[0].text()
   expect layout.contains("Pay button 20,568 136x48") and layout.contains("Heading 0,0 112x24")
+}
+
+test "under a container of the wrong size, the list has the page's move" {
+  tab = open_tab("/")
+  add_screen(
+    tab,
+    "S 360x640\n Card 16,16 200x80\n  Name 50,8 100x24",
+    "S 360x640\n Card 144,16 216x80\n  Name 50,8 100x24",
+  )
+  tab.click(css("#finding-2 strong"))
+  expect tab.texts(css(".finding dl > *")) == ["Name", "Move 8 px right"]
+  tab.click("Export corrections")
+  tab.click("Download CSV")
+  expect tab.downloads()[0].text().lines()[2..] == [
+    `S,Card › Name,Open,Alignment,Name is off center in Card,"Move 8 px right, once Card is resized","x 42, y 8, 100 × 24","x 50, y 8, 100 × 24",`,
+  ]
+}
+
+test "and it resizes the text that the page and Fix all do" {
+  tab = open_tab("/")
+  add_screen(
+    tab,
+    "S 360x640\n Card 16,16 200x80\n  Name 16,8 100x24 \"Name\"",
+    "S 360x640\n Card 224,16 120x80\n  Name -36,8 140x24 \"الاسم\"",
+  )
+  expect tab.texts(css("#finding-2 .remedy")) == ["Resize from 140 × 24 to 100 × 24."]
+  tab.click("Fix all")
+  tab.click("Export corrections")
+  expect tab.is_visible("x 44, y 8, 140 × 24 → x 84, y 8, 100 × 24")
+  tab.click("Save this screen's fixed layout")
+  expect tab.downloads()[0].text().contains("Name 84,8 100x24")
 }

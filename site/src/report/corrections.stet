@@ -1,9 +1,11 @@
-// The correction list says what to change in the Arabic layout as it was loaded.
+// The correction list says what to change in the Arabic layout as it was loaded. Contents
+// follow their container, and their own corrections start from there.
 import csv
 import fields
+import ../rules/causes { Cause }
+import ../rules/changes { Change, changes_for }
 import ../rules/findings { Status }
-import ../rules/frame { are_alike }
-import ../rules/repair { refitted }
+import ../rules/pair { Pair }
 import ../rules/review { Review }
 import ./wording
 
@@ -32,28 +34,43 @@ pub fn list_for(reviews: [Review]) -> List<Correction> {
 
 // A difference that's still open is listed with the fix that it would get.
 fn add_screen(edit corrections: List<Correction>, review: Review) {
-  loaded = review.as_loaded()
-  var finished = copy review
-  finished.fix_all()
+  (loaded, finished) = (review.as_loaded(), review.finished())
   (paths, traces) = (loaded.tree.paths(), traces_for(review))
-
-  for part, to in finished.pair.arabic {
-    // A part that only follows its container needs no line of its own.
-    if are_alike(to, refitted(loaded, finished.pair, part)) and not review.is_accepted(part) {
-      continue
-    }
-
+  for change in changes_for(review, finished) {
     corrections.push(Correction {
       id: "{corrections.size}",
       screen: review.name(),
-      part: paths[part],
-      status: review.status(part),
-      trace: traces.get(part) else Trace {},
-      change: wording.change(loaded.arabic[part], to),
-      from: wording.measurements(loaded.arabic[part]),
-      to: wording.measurements(to),
-      note: review.note(part),
+      part: paths[change.part],
+      status: change.status,
+      trace: traces.get(change.part) else later_trace(loaded, finished, change),
+      change: instruction(loaded, change),
+      from: wording.measurements(change.from),
+      to: wording.measurements(change.to),
+      note: review.note(change.part),
     })
+  }
+}
+
+fn instruction(loaded: Pair, change: Change) -> Text {
+  parent = loaded.tree.parent(change.part)
+  container = loaded.tree.label(parent)
+  if change.from == change.to and change.status != :accepted {
+    return "Put right by resizing {container}"
+  }
+
+  step = wording.change(change.from, change.to)
+  if change.from == loaded.arabic[change.part] { return step }
+  "{step}, once {container} is {if loaded.arabic[parent] is none { "added" } else { "resized" }}"
+}
+
+// Why a part that was right as it was loaded has a line.
+fn later_trace(loaded: Pair, finished: Pair, change: Change) -> Trace {
+  (some(slot), some(frame)) = (finished.slot(change.part), change.from) else return Trace {}
+  if not finished.is_wrong(frame, slot.expected(frame)) { return Trace {} }
+  container = loaded.tree.label(loaded.tree.parent(change.part))
+  Trace {
+    cause: Cause.size.title,
+    problem: "{loaded.tree.label(change.part)} won't fit once {container} is resized",
   }
 }
 

@@ -68,3 +68,50 @@ test "text that's off the middle is still listed once its container is resized" 
   expect lines(Review(pair))
     == ["open, Size, Card: Resize to 200 × 20", "open, Alignment, Card › Title: Move 1 px up"]
 }
+
+test "a part in a container of the wrong size has the move that the page shows" {
+  source = "Card 16,16 200x80| Name 50,8 100x24"
+  review = Review(pair_of(source, "Card 184,16 216x80| Name 50,8 100x24"))
+  expect wording.change(review.pair.arabic[2], review.pair.expected(2)) == "Move 8 px right"
+  expect lines(review) == [
+    "open, Padding, Card: Resize to 200 × 80",
+    "open, Alignment, Card › Name: Move 8 px right, once Card is resized",
+  ]
+  expect to_checklist(list_for([review])).ends_with(
+    "- [ ] Card › Name: Move 8 px right, once Card is resized (x 42, y 8, 100 × 24 → x 50, y 8, 100 × 24)\n"
+  )
+}
+
+const named_card = "Card 16,16 200x80| Name 16,8 100x24 text"
+
+test "text that's too wide for such a container is listed, however it's put right" {
+  var review = Review(pair_of(named_card, "Card 264,16 120x80| Name -36,8 140x24 text"))
+  expect lines(review)[1..]
+    == ["open, Size, Card › Name: Resize to 100 × 24 and move 40 px right, once Card is resized"]
+  review.fix([1])
+  expect lines(review)[1..] == ["fixed, Size, Card › Name: Put right by resizing Card"]
+}
+
+test "text that will be too wide for its corrected container is open" {
+  var review = Review(pair_of(named_card, "Card 144,16 240x80| Name 4,8 220x24 text"))
+  if each(false, true) { review.fix([1]) }
+  expect lines(review)[1..]
+    == ["open, Size, Card › Name: Resize to 100 × 24 and move 120 px right, once Card is resized"]
+  expect list_for([review])[1].trace.problem == "Name won't fit once Card is resized"
+}
+
+test "an accepted part only follows its container" {
+  var review = Review(pair_of(card, "Card 150,10 230x80| Icon 197,30 20x20"))
+  review.accept([2])
+  expect lines(review)[1..]
+    == ["accepted, Padding, Card › Icon: Leave as it is, once Card is resized"]
+}
+
+test "a part that's moved in an added container starts from its mirrored place" {
+  var review = Review(pair_of(card, ""))
+  review.fix([1])
+  review.move(2, -3, 0)
+  review.accept([2])
+  expect lines(review)[1..]
+    == ["accepted, By hand, Card › Icon: Move 3 px left, once Card is added"]
+}

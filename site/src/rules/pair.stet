@@ -60,7 +60,11 @@ pub fn Pair.differs(self, part: Size) -> Bool {
   claim if is_mirror(@tree, @source, @arabic) { not result }
   claim if @is_plainly_wrong(part) { result }
 
-  match (@arabic[part], @expected(part)) {
+  @is_wrong(@arabic[part], @expected(part))
+}
+
+pub fn Pair.is_wrong(self, frame: Frame?, right_frame: Frame?) -> Bool {
+  match (frame, right_frame) {
     (some(actual), some(expected)) => @is_apart(actual.x, expected.x)
       or @is_apart(actual.y, expected.y)
       or @is_apart(actual.width, expected.width)

@@ -80,7 +80,7 @@ pub fn put_back(edit pair: Pair, part: Size, loaded: Pair) {
 pub fn refitted(before: Pair, now: Pair, part: Size) -> Frame? {
   parent = now.tree.parent(part)
   if now.arabic[parent] is none { return none }
-  if before.arabic[parent] is none { return now.expected(part) }
+  if before.arabic[parent] is none { return now.slot(part).map(it => it.expected(it.mirrored)) }
 
   frame = try before.arabic[part]
   (some(from), some(to)) = (before.slot(part), now.slot(part)) else return frame

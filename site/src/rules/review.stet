@@ -121,6 +121,13 @@ pub fn Review.fix_all(edit self) {
   }
 }
 
+// The screen as Fix all would leave it.
+pub fn Review.finished(self) -> Pair {
+  var review = copy self
+  review.fix_all()
+  review.pair
+}
+
 // Takes back the decision on a finding.
 pub fn Review.reopen(edit self, finding: Finding) {
   loaded = @as_loaded()

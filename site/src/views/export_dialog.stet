@@ -48,7 +48,7 @@ pub view ExportDialog(review: Review, on.close) {
       </div>
     </header>
     <p class="muted">
-      "This is what to change in the Arabic layout as it was loaded."
+      "This is what to change in the Arabic layout as it was loaded. Contents follow their container."
       if @open_count > 0 {
         " {@open_count.with_noun("part is", "parts are")} still open, and listed with the suggested fix."
       }
