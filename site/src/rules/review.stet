@@ -24,13 +24,17 @@ pub Review is Json { is_saved = true }
 pub fn Review.new(take pair: Pair) -> Review { Review { loaded: pair.arabic, pair } }
 
 // Starts over with new layouts, as when the corrections have been made. What was accepted carries
-// over to the parts that have the same paths.
+// over to the parts that have the same routes.
 pub fn Review.reload(edit self, take pair: Pair) {
-  old_paths = @pair.tree.paths()
-  new_paths = pair.tree.paths()
+  (old_routes, new_routes) = (@pair.tree.routes(), pair.tree.routes())
   var next = Review(Pair { ..pair, tolerance: @pair.tolerance })
   for part, acceptance in @accepted {
-    if new_paths.find(old_paths[part]) is some(twin) { next.accepted[twin] = acceptance }
+    twin = new_routes.find(old_routes[part]) else continue
+
+    // A missing part and an extra one have the same slip, but aren't the same difference.
+    if (@pair.source[part] is none) == (next.pair.source[twin] is none) {
+      next.accepted[twin] = acceptance
+    }
   }
 
   self = next

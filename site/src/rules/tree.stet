@@ -30,6 +30,10 @@ pub fn Part.words(self, edition: Edition) -> Str {
 // Where one edition puts each part of a tree, or none for a part that it doesn't have.
 pub type Layout = List<Frame?>
 
+// `rank` is how many earlier siblings have the same label.
+pub data Turn { label: Text, rank: Size }
+pub type Route = List<Turn>
+
 // A parent always comes before its children, so no part is inside itself.
 pub type Tree { pub readonly parts: List<Part> }
   claim @parts.size > 0
@@ -50,18 +54,27 @@ pub fn Tree.parent(self, part: Size) -> Size {
   @parts[part].parent
 }
 
-// Names each part by its way down from the screen, as in "List › Row (2) › Icon". Siblings that
-// share a label are numbered from the second on.
-pub fn Tree.paths(self) -> List<Text> {
-  var paths: List<Text> = [@label(root)], seen = Map<(Size, Text), Int>()
-  for part in @parts[1..] {
-    edit count = seen.get_or_insert((part.parent, part.label), 0)
-    count += 1
-    name = if count == 1 { part.label } else { "{part.label} ({count})" }
-    paths.push(if part.parent == root { name } else { "{paths[part.parent]} › {name}" })
+// The way down from the screen to each part. Unlike an index, it outlasts a change to other parts.
+pub fn Tree.routes(self) -> List<Route> {
+  var routes: List<Route> = [[]], seen = Map<(Size, Text), Size>()
+  for index in 1..@parts.size {
+    part = @parts[index]
+    rank = seen.get((part.parent, part.label)) else 0
+    seen[(part.parent, part.label)] = rank + 1
+    routes.push(routes[part.parent] + [Turn { label: part.label, rank }])
   }
 
-  paths
+  routes
+}
+
+// Names each part by its route, as in "List › Row (2) › Icon". Siblings that share a label are
+// numbered from the second on. These are for reading, since a label can look like one.
+pub fn Tree.paths(self) -> List<Text> {
+  @routes().map(route => if route.is_empty() { "{@label(root)}" } else { route.map(name_of).join(" › ") })
+}
+
+fn name_of(turn: Turn) -> Text {
+  if turn.rank == 0 { turn.label } else { "{turn.label} ({turn.rank + 1})" }
 }
 
 // Returns the new part's index.
