@@ -4,6 +4,7 @@ import json { Json }
 import ./frame { Frame }
 import ./mirror { is_mirror, mirror_part }
 import ./pixels { Pixels, is_within }
+import ./placement { Placement }
 import ./slot { Slot }
 import ./tree { Layout, Tree, root }
 
@@ -110,41 +111,23 @@ pub spec fn Pair.is_nearly_mirrored(self, part: Size) -> Bool {
 pub spec fn Pair.is_near_true_place(self, part: Size) -> Bool {
   require part < @tree.size()
 
-  (some(slot), some(actual)) = (@slot(part), @arabic[part]) else return false
-  Slot { mirrored, source_parent, arabic_parent, is_text, .. } = slot
-  wider = room_gained(
-    actual.width - mirrored.width,
-    arabic_parent.width - source_parent.width,
-    is_text and actual.width <= arabic_parent.width,
-  ) else return false
-  taller = room_gained(
-    actual.height - mirrored.height,
-    arabic_parent.height - source_parent.height,
-    is_text,
-  ) else return false
-
-  (dx, dy) = (actual.x - mirrored.x, actual.y - mirrored.y)
-  is_right_across = match slot.anchor() {
-    :left => -0.5 <= dx <= 0.5
-    :center => -1 <= dx * 2 - wider <= 1
-    :right => -0.5 <= dx - wider <= 0.5
-  }
-
-  is_held_to_bottom = mirrored.y > source_parent.height - mirrored.bottom()
-  is_right_down = -0.5 <= dy <= 0.5
-    or if slot.is_in_middle() {
-      -1 <= dy * 2 - taller <= 1
-    } else {
-      is_held_to_bottom and -0.5 <= dy - taller <= 0.5
-    }
-
-  is_right_across and is_right_down
+  @placement(part) is some(it) and it.across().is_right() and it.down().is_right()
 }
 
-// The room around a part that has grown by `own`, in a parent that has grown too, or none if the
-// part may not have that size.
-spec fn room_gained(own: Pixels, parent: Pixels, may_be_any_size: Bool) -> Pixels? {
-  if may_be_any_size or own == 0 or own == parent { parent - own } else { none }
+// Returns none unless both editions have the part and its parent.
+pub spec fn Pair.placement(self, part: Size) -> Placement? {
+  require part < @tree.size()
+
+  if part == root { return none }
+  parent = @tree.parent(part)
+  Placement {
+    before: try @source[part],
+    around_before: try @source[parent],
+    after: try @arabic[part],
+    around_after: try @arabic[parent],
+    is_text: @tree.parts[part].kind == :text,
+    is_protected: @tree.is_protected(part),
+  }
 }
 
 // A part that must be reported. Only one edition has it, or it's too far from its mirrored place

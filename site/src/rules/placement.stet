@@ -1,0 +1,90 @@
+// README.md's rules for sizes and places, for claims to judge slot.stet by. They're worked out from
+// the four frames alone, and in another way, so that no slip can be in both.
+import ./frame { Frame }
+
+// Lengths here are in the units that Pixels are counted in.
+const pixel = 10_000
+const half_pixel = 5_000
+const hundredth = 100
+
+// A part along one axis of its parent, measured from the top or from where reading starts.
+pub spec data Span {
+  is_across: Bool,
+  // The gaps before and after it in the original, and the parent's length there.
+  lead: Int,
+  trail: Int,
+  room: Int,
+  // What the Arabic edition has added to the gap before it, to its length and to its parent's.
+  shift: Int,
+  growth: Int,
+  parent_growth: Int,
+  is_text: Bool,
+}
+
+// A part and its parent, in the original and then in the Arabic edition.
+pub spec data Placement {
+  before: Frame,
+  around_before: Frame,
+  after: Frame,
+  around_after: Frame,
+  is_text: Bool,
+  is_protected: Bool,
+}
+
+pub spec fn Placement.across(self) -> Span {
+  right_gap = @around_after.width.units - @after.x.units - @after.width.units
+  Span {
+    is_across: true,
+    lead: @before.x.units,
+    trail: @around_before.width.units - @before.x.units - @before.width.units,
+    room: @around_before.width.units,
+    shift: (if @is_protected { @after.x.units } else { right_gap }) - @before.x.units,
+    growth: @after.width.units - @before.width.units,
+    parent_growth: @around_after.width.units - @around_before.width.units,
+    is_text: @is_text,
+  }
+}
+
+pub spec fn Placement.down(self) -> Span {
+  Span {
+    is_across: false,
+    lead: @before.y.units,
+    trail: @around_before.height.units - @before.y.units - @before.height.units,
+    room: @around_before.height.units,
+    shift: @after.y.units - @before.y.units,
+    growth: @after.height.units - @before.height.units,
+    parent_growth: @around_after.height.units - @around_before.height.units,
+    is_text: @is_text,
+  }
+}
+
+// It has kept its length, stretched just as its parent did, or is text that fits.
+spec fn Span.has_allowed_length(self) -> Bool {
+  @growth == 0 or @spare() == 0 or (@is_text and (not @is_across or @overhang() <= 0))
+}
+
+spec fn Span.spare(self) -> Int { @parent_growth - @growth }
+
+// How much longer it is than its parent.
+spec fn Span.overhang(self) -> Int { -(@lead + @trail + @spare()) }
+
+spec fn Span.is_centered(self) -> Bool { is_at_most(@lead - @trail, pixel) }
+
+spec fn Span.is_held_to_end(self) -> Bool {
+  not @is_centered() and @lead > @trail and (not @is_across or @lead > @room / 3)
+}
+
+// Whether it's within `most` of its true place. It may also keep its distance from the top, and
+// from where reading starts if its parent's width has changed by `resize` or more.
+spec fn Span.is_in_place(self, most: Int, resize: Int) -> Bool {
+  may_keep_lead = not @is_across or not is_at_most(@parent_growth, resize - 1)
+  if may_keep_lead and is_at_most(@shift, most) { return true }
+  if @is_centered() { return is_at_most(@shift * 2 - @spare(), most * 2) }
+  is_at_most(if @is_held_to_end() { @shift - @spare() } else { @shift }, most)
+}
+
+pub spec fn Span.is_right(self) -> Bool {
+  @has_allowed_length() and @is_in_place(half_pixel, half_pixel + hundredth)
+}
+
+spec fn is_at_most(length: Int, most: Int) -> Bool { -most <= length <= most }
