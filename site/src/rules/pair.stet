@@ -4,9 +4,11 @@ import json { Json }
 import ./frame { Frame }
 import ./mirror { is_mirror, mirror_part }
 import ./pixels { Pixels, is_within }
-import ./placement { Placement }
+import ./placement { Placement, is_reportable }
 import ./slot { Slot }
 import ./tree { Layout, Tree, root }
+
+part proofs/pair
 
 // A difference of `tolerance` pixels or fewer is ignored, and one of half a pixel always is.
 // `has_fractions` is about the layouts as they were loaded, so no fix changes how a part is judged.
@@ -60,6 +62,13 @@ pub fn Pair.differs(self, part: Size) -> Bool {
   claim if @is_near_true_place(part) { not result }
   claim if is_mirror(@tree, @source, @arabic) { not result }
   claim if @is_plainly_wrong(part) { result }
+  claim if @has_wrong_size(part) { result }
+  claim if @is_misplaced(part) { result }
+
+  proof if @placement(part) is some(it) and @slot(part) is some(slot) {
+    misplaced_across_is_apart(self, it, slot)
+    misplaced_down_is_apart(self, it, slot)
+  }
 
   @is_wrong(@arabic[part], @expected(part))
 }
@@ -136,13 +145,32 @@ pub spec fn Pair.is_plainly_wrong(self, part: Size) -> Bool {
   require part < @tree.size()
 
   parent = @tree.parent(part)
-  if part == root or not @is_in_both(parent) { return false }
+  if part == root or @source[parent] is none or @arabic[parent] is none { return false }
   if @source[part] is none { return @arabic[part] is not none }
   distance = @distance_from_mirror(part, @arabic[part]) else return true
-  @keeps_size(part)
-    and @keeps_size(parent)
-    and distance >= 0.51
-    and distance >= Pixels(@tolerance) + 0.01
+  @keeps_size(part) and @keeps_size(parent) and is_reportable(distance.units, @tolerance)
+}
+
+// So must one that has a size that it may not have. The screen has to keep its own.
+pub spec fn Pair.has_wrong_size(self, part: Size) -> Bool {
+  require part < @tree.size()
+
+  if part == root and @source[root] is some(before) and @arabic[root] is some(after) {
+    return is_reportable(after.width.units - before.width.units, @tolerance)
+      or is_reportable(after.height.units - before.height.units, @tolerance)
+  }
+
+  it = @placement(part) else return false
+  it.across().has_wrong_length(@tolerance) or it.down().has_wrong_length(@tolerance)
+}
+
+// And so must one that's too far from its true place, whatever its size and its parent's.
+pub spec fn Pair.is_misplaced(self, part: Size) -> Bool {
+  require part < @tree.size()
+
+  it = @placement(part) else return false
+  it.across().is_misplaced(@tolerance, @has_fractions)
+    or it.down().is_misplaced(@tolerance, @has_fractions)
 }
 
 // How far a frame is from a part's mirrored place, across or down, whichever is more.

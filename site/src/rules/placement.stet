@@ -87,4 +87,30 @@ pub spec fn Span.is_right(self) -> Bool {
   @has_allowed_length() and @is_in_place(half_pixel, half_pixel + hundredth)
 }
 
+// It has neither kept its length nor stretched with its parent, and isn't text that fits.
+pub spec fn Span.has_wrong_length(self, tolerance: Int) -> Bool {
+  may_be_any_length = @is_text and (not @is_across or @overhang() < half_pixel + hundredth)
+  not may_be_any_length
+    and is_reportable(@growth, tolerance)
+    and is_reportable(@spare(), 0)
+}
+
+// It's too far from every place that it may have.
+pub spec fn Span.is_misplaced(self, tolerance: Int, has_fractions: Bool) -> Bool {
+  // A screen of whole pixels measures a centered part from the nearer one.
+  rounding = if @is_centered() and not has_fractions { half_pixel } else { 0 }
+
+  // A length that's only nearly allowed leaves some doubt about which edge to measure.
+  is_exact = @has_allowed_length() and @growth % pixel == 0 and @parent_growth % pixel == 0
+  doubt = if is_exact { 0 } else { (tolerance + 1) * pixel }
+  not @is_in_place(ignored(tolerance) + rounding + doubt, half_pixel + 1)
+}
+
+pub spec fn is_reportable(slip: Int, tolerance: Int) -> Bool {
+  not is_at_most(slip, ignored(tolerance))
+}
+
+// The largest slip that needn't be reported.
+spec fn ignored(tolerance: Int) -> Int { max(tolerance * pixel, half_pixel) + hundredth - 1 }
+
 spec fn is_at_most(length: Int, most: Int) -> Bool { -most <= length <= most }

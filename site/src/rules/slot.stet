@@ -107,7 +107,7 @@ fn is_slight(change: Pixels) -> Bool { change.abs() < 0.5 }
 // distance from where reading starts is right too.
 fn Slot.left_for(self, actual: Frame, spare_width: Pixels, goal: Frame) -> Pixels {
   held = @anchored_left(spare_width, goal)
-  if @arabic_parent.width == @source_parent.width { return held }
+  if is_near(@arabic_parent.width, @source_parent.width) { return held }
   from_start = if @is_protected { @mirrored.x } else { @mirrored.x + spare_width }
   usual = @anchored_left(spare_width, @mirrored)
   if nearer(actual.x, usual, from_start) == usual { held } else { from_start }

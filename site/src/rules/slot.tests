@@ -70,3 +70,9 @@ test "an odd pixel doesn't change what a part in a resized parent is held to" {
   expect xs.map(x => Slot { ..slot, is_protected: true }.place(Frame(x, 5, 100, 20)).x)
     == [100, 102, 102, 103, 103, 103]
 }
+
+test "a parent that's a fraction wider doesn't free centered text from its middle" {
+  parent = Frame(0, 0, each(300.01, 300.5, 299.5), 60)
+  slot = Slot { ..text_at(Frame(100, 5, 100, 20)), arabic_parent: parent, has_fractions: true }
+  expect is_near(slot.expected(Frame(160, 5, 40, 20)).x, 130)
+}
