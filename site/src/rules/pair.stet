@@ -88,6 +88,13 @@ pub fn Pair.is_apart(self, a: Pixels, b: Pixels) -> Bool {
   not is_within(a, b, max(Pixels(@tolerance), 0.5))
 }
 
+// The same as `not differs`, but for numbers so large that it would panic.
+pub spec fn Pair.passes(self, part: Size) -> Bool {
+  require part < @tree.size()
+
+  if @differs(part) returns verdict { not verdict }
+}
+
 // A part that must never be reported. It's as far from where its parent's reading starts as it was
 // in the original, or that parent is missing or extra. The parent's place and size have no say.
 pub spec fn Pair.is_blameless(self, part: Size) -> Bool {

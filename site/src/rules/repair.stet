@@ -2,8 +2,10 @@
 import ./frame { Frame }
 import ./pair { Pair }
 import ./pixels { Pixels }
-import ./slot { Slot }
+import ./slot { Slot, the_expected_frame_is_right }
 import ./tree { root }
+
+part proofs/repair
 
 // Moves a part with all that's in it. The screen itself can't be moved.
 pub fn move(edit pair: Pair, part: Size, dx: Pixels, dy: Pixels) {
@@ -20,6 +22,7 @@ pub fn fix(edit pair: Pair, part: Size) {
   require part < pair.tree.size()
   claim is_only_arabic_changed(old pair, pair)
   claim pair.arabic[part] == (old pair).expected(part)
+  claim pair.passes(part)
   claim if part != root
       and (old pair).keeps_size(part)
       and (old pair).keeps_size(pair.tree.parent(part)) {
@@ -35,6 +38,7 @@ pub fn fix(edit pair: Pair, part: Size) {
   expected = pair.expected(part)
   if is_same_size(pair.arabic[part], expected) {
     pair.arabic[part] = expected
+    proof a_fixed_part_is_right(old pair, pair, part)
     return
   }
 
@@ -43,6 +47,8 @@ pub fn fix(edit pair: Pair, part: Size) {
   for inner in part + 1..pair.tree.size() {
     if pair.tree.is_inside(inner, part) { pair.arabic[inner] = refitted(before, pair, inner) }
   }
+
+  proof a_fixed_part_is_right(old pair, pair, part)
 }
 
 // Fixes every part but those that are spared, which only follow their containers. Parents come
@@ -110,8 +116,9 @@ fn is_same_size(a: Frame?, b: Frame?) -> Bool {
   a is some(first) and b is some(second) and first.has_size_of(second)
 }
 
-spec fn is_only_arabic_changed(before: Pair, after: Pair) -> Bool {
+pub spec fn is_only_arabic_changed(before: Pair, after: Pair) -> Bool {
   identical(after.tree, before.tree)
     and identical(after.source, before.source)
     and after.tolerance == before.tolerance
+    and after.has_fractions == before.has_fractions
 }

@@ -74,6 +74,13 @@ pub fn Slot.expected(self, actual: Frame) -> Frame {
   })
 }
 
+// A part that's given its expected frame is then expected just there.
+pub proof fn the_expected_frame_is_right(slot: Slot, actual: Frame) {
+  claim if slot.expected(actual) returns right and slot.expected(right) returns again {
+    again == right
+  }
+}
+
 pub fn Slot.growth_across(self, actual: Frame) -> Growth {
   Growth {
     own: actual.width - @mirrored.width,
