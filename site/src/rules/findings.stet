@@ -15,6 +15,12 @@ pub spec fn times_reported(findings: [Finding], part: Int) -> Int {
   findings.sum(finding => finding.parts.count(it => it == part))
 }
 
+pub spec fn is_ascending(parts: [Size]) -> Bool {
+  every later in 0..parts.size {
+    every earlier in 0..later { parts[earlier] < parts[later] }
+  }
+}
+
 // `statuses` has the status that each part is given if it differs.
 pub fn find(pair: Pair, statuses: [Status]) -> List<Finding> {
   claim every part in 0..pair.tree.size() {

@@ -25,11 +25,16 @@ pub Pair is Json
 // Returns none unless the original has the part, and both editions have its parent.
 pub fn Pair.slot(self, part: Size) -> Slot? {
   if part == root { return none }
-  parent = @tree.parent(part)
+  @slot_in(part, try @arabic[@tree.parent(part)])
+}
+
+// The slot that a part would have, if its Arabic parent had that frame.
+pub fn Pair.slot_in(self, part: Size, arabic_parent: Frame) -> Slot? {
+  if part == root { return none }
   Slot {
     mirrored: try mirror_part(@tree, @source, part),
-    source_parent: try @source[parent],
-    arabic_parent: try @arabic[parent],
+    source_parent: try @source[@tree.parent(part)],
+    arabic_parent,
     is_text: @tree.parts[part].kind == :text,
     is_protected: @tree.is_protected(part),
     has_fractions: @has_fractions,

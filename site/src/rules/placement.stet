@@ -90,9 +90,7 @@ pub spec fn Span.is_right(self) -> Bool {
 // It has neither kept its length nor stretched with its parent, and isn't text that fits.
 pub spec fn Span.has_wrong_length(self, tolerance: Int) -> Bool {
   may_be_any_length = @is_text and (not @is_across or @overhang() < half_pixel + hundredth)
-  not may_be_any_length
-    and is_reportable(@growth, tolerance)
-    and is_reportable(@spare(), 0)
+  not may_be_any_length and is_reportable(@growth, tolerance) and is_reportable(@spare(), 0)
 }
 
 // It's too far from every place that it may have.

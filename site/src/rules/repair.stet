@@ -54,18 +54,85 @@ pub fn fix(edit pair: Pair, part: Size) {
 // Fixes every part but those that are spared, which only follow their containers. Parents come
 // first, so a part is only looked at once its container has settled.
 pub fn fix_all(edit pair: Pair, is_spared: [Bool]) {
+  require is_spared.size == pair.tree.size()
+  claim is_only_arabic_changed(old pair, pair)
+  claim every part in 0..pair.tree.size() { is_settled(old pair, pair, part, is_spared[part]) }
+
   before = copy pair
   for part in 0..pair.tree.size() {
-    pair.arabic[part] = refitted(before, pair, part)
-    if is_spared[part] { continue }
+    invariant is_only_arabic_changed(before, pair)
+    invariant every done in 0..part { is_settled(before, pair, done, is_spared[done]) }
 
-    // It gets the change that the page showed, even if it would pass in the corrected container.
-    if before.differs(part) and before.slip(part) is some(slip) {
-      pair.arabic[part] = pair.arabic[part]?.minus(slip)
+    spec earlier = pair
+    settle(edit pair, before, part, is_spared[part])
+    prove every done in 0..part { is_settled(before, pair, done, is_spared[done]) } by {
+      it_stays_settled(before, earlier, pair, done, is_spared[done])
     }
-
-    if pair.differs(part) { pair.arabic[part] = pair.expected(part) }
   }
+}
+
+fn settle(edit pair: Pair, before: Pair, part: Size, is_spared: Bool) {
+  proved require part < pair.tree.size() and is_only_arabic_changed(before, pair)
+  claim is_only_arabic_changed(old pair, pair)
+  claim every other in 0..pair.arabic.size {
+    other == part or pair.arabic[other] == (old pair).arabic[other]
+  }
+
+  claim is_settled(before, pair, part, is_spared)
+
+  pair.arabic[part] = refitted(before, pair, part)
+  if is_spared { return }
+  if before.differs(part) {
+    pair.arabic[part] = corrected(before, part, pair.arabic[part])
+  }
+
+  spec asked = pair
+  if pair.differs(part) {
+    pair.arabic[part] = pair.expected(part)
+    proof a_fixed_part_is_right(asked, pair, part)
+    proof if keeps_room(before, asked, part) { the_page_was_right(before, asked, part) }
+    prove if keeps_room(before, pair, part) { before.differs(part) }
+    prove if keeps_room(before, pair, part) { is_expected(before, part, pair.arabic[part]) }
+  } else {
+    proof if keeps_room(before, asked, part) { the_page_was_right(before, asked, part) }
+    prove if keeps_room(before, pair, part) and before.differs(part) {
+      is_expected(before, part, pair.arabic[part])
+    }
+  }
+}
+
+// A part that has followed its container to `frame` gets the change that the page showed for it,
+// even if it would pass there.
+fn corrected(before: Pair, part: Size, frame: Frame?) -> Frame? {
+  require part < before.tree.size()
+  claim if frame == before.arabic[part] and frame is not none { is_expected(before, part, result) }
+  claim if frame is none { result is none }
+
+  (some(now), some(actual)) = (frame, before.arabic[part]) else return frame
+  now.minus(actual.minus(try before.expected(part)))
+}
+
+spec fn is_expected(pair: Pair, part: Size, frame: Frame?) -> Bool {
+  opaque
+
+  pair.expected(part) returns _ and frame == pair.expected(part)
+}
+
+// A part that's spared has only followed its container, and any other is right. If the container
+// kept its size, the part has changed just as the page said, or else not at all.
+pub spec fn is_settled(before: Pair, after: Pair, part: Size, is_spared: Bool) -> Bool {
+  require part < before.tree.size() and is_only_arabic_changed(before, after)
+
+  frame = after.arabic[part]
+  if is_spared {
+    return has_followed(before, after, part, frame)
+      and if keeps_room(before, after, part) { frame == before.arabic[part] }
+  }
+
+  after.passes(part)
+    and if keeps_room(before, after, part) and before.differs(part) returns differs {
+      if differs { is_expected(before, part, frame) } else { frame == before.arabic[part] }
+    }
 }
 
 // Takes back a fix. If that refitted the part's contents, they go back too.
@@ -84,13 +151,27 @@ pub fn put_back(edit pair: Pair, part: Size, loaded: Pair) {
 
 // Where a part goes once its parent has been added, removed or resized.
 pub fn refitted(before: Pair, now: Pair, part: Size) -> Frame? {
-  parent = now.tree.parent(part)
-  if now.arabic[parent] is none { return none }
-  if before.arabic[parent] is none { return now.slot(part).map(it => it.expected(it.mirrored)) }
+  require part < before.tree.size() and now.arabic.size == before.arabic.size
+  claim has_followed(before, now, part, result)
+  claim if keeps_room(before, now, part) { result == before.arabic[part] }
 
+  if part == root { return before.arabic[root] }
+  refitted_in(before, part, try now.arabic[before.tree.parent(part)])
+}
+
+fn refitted_in(before: Pair, part: Size, parent: Frame) -> Frame? {
+  require root < part < before.tree.size()
+  claim if before.arabic[before.tree.parent(part)] is some(first) and first.has_size_of(parent) {
+    result == before.arabic[part]
+  }
+
+  slot = before.slot_in(part, parent)
+  old_parent =
+    before.arabic[before.tree.parent(part)] else return slot.map(it => it.expected(it.mirrored))
   frame = try before.arabic[part]
-  (some(from), some(to)) = (before.slot(part), now.slot(part)) else return frame
-  if from.arabic_parent.has_size_of(to.arabic_parent) { frame } else { carried(frame, from, to) }
+  to = slot else return frame
+  if old_parent.has_size_of(parent) { return frame }
+  carried(frame, Slot { ..to, arabic_parent: old_parent }, to)
 }
 
 // A part's right frame follows its parent, and the part stays as far from that as it was.
@@ -121,4 +202,23 @@ pub spec fn is_only_arabic_changed(before: Pair, after: Pair) -> Bool {
     and identical(after.source, before.source)
     and after.tolerance == before.tolerance
     and after.has_fractions == before.has_fractions
+}
+
+// Whether a frame is where a part goes if nothing changes but its container.
+pub spec fn has_followed(before: Pair, after: Pair, part: Size, frame: Frame?) -> Bool {
+  require part < before.tree.size() and after.arabic.size == before.arabic.size
+
+  if part == root { return frame == before.arabic[root] }
+  parent = after.arabic[before.tree.parent(part)] else return frame is none
+  refitted_in(before, part, parent) returns _ and frame == refitted_in(before, part, parent)
+}
+
+// Whether a part's container is there, and has the size that it had.
+pub spec fn keeps_room(before: Pair, after: Pair, part: Size) -> Bool {
+  require part < before.tree.size() and after.arabic.size == before.arabic.size
+
+  if part == root { return true }
+  parent = before.tree.parent(part)
+  (some(first), some(second)) = (before.arabic[parent], after.arabic[parent]) else return false
+  first.width == second.width and first.height == second.height
 }

@@ -1,10 +1,10 @@
 // One screen under review: its two editions, and what the designer has decided so far.
 import json { Json }
-import ./findings { Finding, Status, find, times_reported }
+import ./findings { Finding, Status, find, is_ascending, times_reported }
 import ./frame { Frame, are_alike }
 import ./pair { Pair }
 import ./pixels { Pixels }
-import ./repair
+import ./repair { a_verdict_is_local, is_only_arabic_changed, is_settled }
 import ./tree { Layout, root }
 
 // What was accepted is one difference, so it stops counting if the part slips some other way.
@@ -80,19 +80,15 @@ pub fn Review.status(self, part: Size) -> Status {
 }
 
 pub fn Review.is_accepted(self, part: Size) -> Bool {
-  @accepted.get(part) is some(acceptance)
-    and are_alike(acceptance.slip, @slip(part, is_from_usual_place: acceptance.is_from_usual_place))
-    and @pair.differs(part)
+  @accepted.get(part) is some(acceptance) and acceptance.covers(@pair, part) and @pair.differs(part)
 }
 
-fn Review.slip(self, part: Size, is_from_usual_place: Bool = false) -> Frame? {
-  actual = try @pair.arabic[part]
-  var expected = try @pair.expected(part)
-  if is_from_usual_place and @pair.slot(part) is some(slot) {
-    expected = slot.usual_place(expected)
+fn Acceptance.covers(self, pair: Pair, part: Size) -> Bool {
+  if @is_from_usual_place and pair.slot(part) is some(slot) and pair.arabic[part] is some(actual) {
+    return are_alike(@slip, actual.minus(slot.usual_place(slot.expected(actual))))
   }
 
-  actual.minus(expected)
+  are_alike(@slip, pair.slip(part))
 }
 
 pub fn Review.note(self, part: Size) -> Text {
@@ -100,27 +96,95 @@ pub fn Review.note(self, part: Size) -> Text {
 }
 
 pub fn Review.accept(edit self, parts: [Size], note: Str = "") {
-  for part in parts {
-    @accepted[part] = Acceptance { slip: @slip(part), note, is_from_usual_place: false }
+  claim identical(self, Review { ..old self, accepted: @accepted })
+  claim every part in parts { @has_accepted(part, note) }
+  claim every other: Size {
+    parts.has(other) or @accepted.get(other) == (old @accepted).get(other)
   }
+
+  for part in parts { @accepted[part] = acceptance_of(@pair, part, note) }
+}
+
+fn acceptance_of(pair: Pair, part: Size, note: Str) -> Acceptance {
+  claim is_for(result, pair, part) and result.note == note
+
+  Acceptance { slip: pair.slip(part), note, is_from_usual_place: false }
+}
+
+spec fn is_for(acceptance: Acceptance, pair: Pair, part: Size) -> Bool {
+  opaque
+
+  if acceptance.covers(pair, part) returns covers { covers }
+}
+
+spec fn Review.has_accepted(self, part: Size, note: Str) -> Bool {
+  @accepted.get(part) is some(acceptance)
+    and acceptance.note == note
+    and is_for(acceptance, @pair, part)
 }
 
 pub fn Review.fix(edit self, parts: [Size]) {
-  for part in parts {
+  claim is_only_arabic_changed(old @pair, @pair) and @loaded == old @loaded
+  claim if is_ascending(parts) {
+    every part in parts { part < @loaded.size and @pair.passes(part) }
+  }
+
+  claim every other: Size {
+    parts.has(other) or @accepted.get(other) == (old @accepted).get(other)
+  }
+
+  for at, part in parts {
+    invariant if is_ascending(parts) {
+      every done in parts[..at] { done < @loaded.size and @pair.passes(done) }
+    }
+
+    spec earlier = @pair
     repair.fix(edit @pair, part)
     _ = @accepted.swap_remove(part)
+    prove every done in 0..part {
+      if earlier.passes(done) { @pair.passes(done) }
+    } by {
+      a_verdict_is_local(@pair, earlier, done)
+    }
   }
 }
 
 // Resizing a container can change a difference inside it. One that was accepted stays so.
 pub fn Review.fix_all(edit self) {
+  claim is_only_arabic_changed(old @pair, @pair) and @loaded == old @loaded
+  claim every part in 0..@loaded.size {
+    if @status(part) returns status { status != :open }
+  }
+
+  claim every part in 0..@loaded.size {
+    is_settled(old @pair, @pair, part, (old self).is_accepted(part))
+  }
+
+  claim every part in 0..@loaded.size {
+    if (old self).is_accepted(part) { @accepted.get(part)?.note == (old @accepted).get(part)?.note }
+  }
+
   before = copy self
-  repair.fix_all(edit @pair, List.filled_by(@loaded.size, part => before.is_accepted(part)))
+  is_spared = List.filled_by(@loaded.size, part => before.is_accepted(part))
+  repair.fix_all(edit @pair, is_spared)
   for part in 0..@loaded.size {
-    match before.status(part) {
-      :open => _ = @accepted.swap_remove(part)
-      :accepted => if @status(part) == :open { @accept([part], note: before.note(part)) }
-      :fixed => {}
+    invariant every done in 0..part {
+      if is_spared[done] {
+        @accepted.get(done) is some(it)
+          and it.note == before.accepted.get(done)?.note
+          and (@pair.passes(done) or is_for(it, @pair, done))
+      }
+    }
+
+    invariant every later in part..@loaded.size {
+      @accepted.get(later) == before.accepted.get(later)
+    }
+
+    acceptance = before.accepted.get(part) else continue
+    if not is_spared[part] {
+      if before.pair.differs(part) { _ = @accepted.swap_remove(part) }
+    } else if @pair.differs(part) and not acceptance.covers(@pair, part) {
+      @accepted[part] = acceptance_of(@pair, part, acceptance.note)
     }
   }
 }

@@ -46,9 +46,9 @@ test "so is one that then has two right places" {
   (x, y) = (each(43, 44, 45, 46), each(24, 25, 26, 27))
   source = "Card 20,10 200x80| Title 50,30 100x20 text"
   var review = Review(pair_of(source, "Card 179,10 201x80| Title {x},{y} 111x29 text"))
-  slip = review.slip(2)
+  slip = review.pair.slip(2)
   review.fix([1])
-  expect review.slip(2) == slip
+  expect review.pair.slip(2) == slip
   review.reopen(review.findings()[0])
   expect review.pair.arabic == review.loaded
 }

@@ -70,7 +70,8 @@ pub fn Tree.routes(self) -> List<Route> {
 // Names each part by its route, as in "List › Row (2) › Icon". Siblings that share a label are
 // numbered from the second on. These are for reading, since a label can look like one.
 pub fn Tree.paths(self) -> List<Text> {
-  @routes().map(route => if route.is_empty() { "{@label(root)}" } else { route.map(name_of).join(" › ") })
+  @routes()
+    .map(route => if route.is_empty() { "{@label(root)}" } else { route.map(name_of).join(" › ") })
 }
 
 fn name_of(turn: Turn) -> Text {
@@ -98,6 +99,7 @@ pub fn Tree.set_keeps_direction(edit self, part: Size, keeps_direction: Bool) {
 // Whether a part is in a group, at any depth.
 pub fn Tree.is_inside(self, part: Size, group: Size) -> Bool {
   require part < @parts.size
+  claim if result { group < part }
   claim terminates
   decreases part
 

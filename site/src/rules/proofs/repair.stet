@@ -2,7 +2,8 @@ part of repair
 
 proof fn a_fixed_part_is_right(before: Pair, after: Pair, part: Size) {
   require part < before.tree.size() and is_only_arabic_changed(before, after)
-  require part == root or after.arabic[after.tree.parent(part)] == before.arabic[before.tree.parent(part)]
+  require part == root
+    or after.arabic[after.tree.parent(part)] == before.arabic[before.tree.parent(part)]
   require before.expected(part) returns _ and after.arabic[part] == before.expected(part)
   claim after.passes(part)
 
@@ -18,6 +19,41 @@ proof fn a_fixed_part_is_right(before: Pair, after: Pair, part: Size) {
 pub proof fn a_verdict_is_local(before: Pair, after: Pair, part: Size) {
   require part < before.tree.size() and is_only_arabic_changed(before, after)
   require after.arabic[part] == before.arabic[part]
-  require part == root or after.arabic[after.tree.parent(part)] == before.arabic[before.tree.parent(part)]
-  claim if before.differs(part) returns verdict { after.differs(part) returns _ and after.differs(part) == verdict }
+  require part == root
+    or after.arabic[after.tree.parent(part)] == before.arabic[before.tree.parent(part)]
+  claim if before.differs(part) returns verdict {
+    after.differs(part) returns _ and after.differs(part) == verdict
+  }
+}
+
+proof fn it_stays_settled(before: Pair, earlier: Pair, later: Pair, part: Size, is_spared: Bool) {
+  require part < before.tree.size()
+  require is_only_arabic_changed(before, earlier) and is_only_arabic_changed(before, later)
+  require every other in 0..=part { later.arabic[other] == earlier.arabic[other] }
+  require is_settled(before, earlier, part, is_spared)
+  claim is_settled(before, later, part, is_spared)
+
+  a_verdict_is_local(later, earlier, part)
+}
+
+proof fn a_parents_place_has_no_say(first: Slot, second: Slot, actual: Frame) {
+  require second == Slot { ..first, arabic_parent: second.arabic_parent }
+  require first.arabic_parent.width == second.arabic_parent.width
+  require first.arabic_parent.height == second.arabic_parent.height
+  claim if second.expected(actual) returns right {
+    first.expected(actual) returns _ and first.expected(actual) == right
+  }
+}
+
+// In a container that has kept its size, a part that's right stays so, and so does a fixed one.
+proof fn the_page_was_right(before: Pair, after: Pair, part: Size) {
+  require part < before.tree.size() and is_only_arabic_changed(before, after)
+  require keeps_room(before, after, part) and before.expected(part) returns _
+  require after.arabic[part] == before.arabic[part] or after.arabic[part] == before.expected(part)
+  claim if after.expected(part) returns right { right == before.expected(part) }
+
+  if before.slot(part) returns some(first) and after.slot(part) returns some(second) {
+    the_expected_frame_is_right(first, before.arabic[part] else first.mirrored)
+    a_parents_place_has_no_say(first, second, after.arabic[part] else first.mirrored)
+  }
 }
