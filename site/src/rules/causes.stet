@@ -32,6 +32,8 @@ pub type Reason =
   | extra(part: Size)
 
 pub fn Reason.is_like(self, other: Reason) -> Bool {
+  claim if result { @cause() == other.cause() }
+
   (:shifted(dx, dy), :shifted(other_dx, other_dy)) = (self, other) else return self == other
   is_near(dx, other_dx) and is_near(dy, other_dy)
 }

@@ -21,10 +21,24 @@ pub spec fn is_ascending(parts: [Size]) -> Bool {
   }
 }
 
+// A finding has one or more siblings, in order, which all differ.
+pub spec fn is_finding(finding: Finding, pair: Pair) -> Bool {
+  finding.parts.size > 0 and is_ascending(finding.parts) and every part in finding.parts {
+    part < pair.tree.size()
+      and pair.has_verdict(part, true)
+      and pair.tree.parent(part) == finding.parent
+  }
+}
+
 // `statuses` has the status that each part is given if it differs.
 pub fn find(pair: Pair, statuses: [Status]) -> List<Finding> {
   claim every part in 0..pair.tree.size() {
     times_reported(result, part) == if pair.differs(part) { 1 } else { 0 }
+  }
+
+  claim every finding in result { is_finding(finding, pair) }
+  claim every finding in result {
+    every part in finding.parts { statuses.get(part) == finding.status }
   }
 
   children = families(pair)
@@ -32,6 +46,11 @@ pub fn find(pair: Pair, statuses: [Status]) -> List<Finding> {
   for part in 0..pair.tree.size() {
     invariant every it in 0..pair.tree.size() {
       times_reported(findings, it) == if it < part and pair.differs(it) { 1 } else { 0 }
+    }
+
+    invariant every finding in findings {
+      is_finding(finding, pair)
+        and every it in finding.parts { it < part and statuses.get(it) == finding.status }
     }
 
     if not pair.differs(part) { continue }
@@ -48,10 +67,35 @@ fn add(edit findings: List<Finding>, part: Size, parent: Size, reason: Reason, s
       == times_reported(old findings, it) + if it == part { 1 } else { 0 }
   }
 
+  claim every at, finding in findings {
+    if at == (old findings).size {
+      finding == Finding { parent, reason, status, parts: [part] }
+    } else {
+      at < (old findings).size
+        and (finding == (old findings)[at]
+          or has_joined((old findings)[at], finding, part, parent, reason, status))
+    }
+  }
+
   match findings.find_last_where(
     it => it.parent == parent and it.reason.is_like(reason) and it.status == status
   ) {
     some(at) => findings[at].parts.push(part)
     none => findings.push(Finding { parent, reason, status, parts: [part] })
   }
+}
+
+spec fn has_joined(
+  before: Finding,
+  after: Finding,
+  part: Size,
+  parent: Size,
+  reason: Reason,
+  status: Status,
+) -> Bool {
+  after.parts == before.parts + [part]
+    and after.reason == before.reason
+    and before.reason.cause() == reason.cause()
+    and after.parent == before.parent == parent
+    and after.status == before.status == status
 }

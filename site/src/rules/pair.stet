@@ -93,6 +93,13 @@ pub fn Pair.is_apart(self, a: Pixels, b: Pixels) -> Bool {
   not is_within(a, b, max(Pixels(@tolerance), 0.5))
 }
 
+// What `differs` answers. Proofs about lists use this, so as not to look into the geometry.
+pub spec fn Pair.has_verdict(self, part: Int, differs: Bool) -> Bool {
+  opaque
+
+  0 <= part < @tree.size() and @differs(part) returns _ and @differs(part) == differs
+}
+
 // The same as `not differs`, but for numbers so large that it would panic.
 pub spec fn Pair.passes(self, part: Size) -> Bool {
   require part < @tree.size()

@@ -1,6 +1,6 @@
 // One screen under review: its two editions, and what the designer has decided so far.
 import json { Json }
-import ./findings { Finding, Status, find, is_ascending, times_reported }
+import ./findings { Finding, Status, find, is_ascending, is_finding, times_reported }
 import ./frame { Frame, are_alike }
 import ./pair { Pair }
 import ./pixels { Pixels }
@@ -50,21 +50,69 @@ pub fn Review.findings(self) -> List<Finding> {
     if @pair.differs(part) { times_reported(result, part) == 1 }
   }
 
-  var all = find(@pair, List.filled_by(@loaded.size, part => @status(part)))
-  for finding in @first_findings() {
-    invariant every part in 0..@pair.tree.size() {
-      if @pair.differs(part) { times_reported(all, part) == 1 }
-    }
-
-    if finding.parts.all(part => not @pair.differs(part)) { all.push(finding) }
+  claim every part in 0..@pair.tree.size() { times_reported(result, part) <= 1 }
+  claim every finding in result { @is_current(finding) or @was_fixed(finding) }
+  claim every finding in @first_findings() {
+    if every part in finding.parts { @pair.has_verdict(part, false) } { result.has(finding) }
   }
 
+  var all = @current_findings() + @fixed_findings()
   all.sort_by(finding => finding.parts[0])
   all
 }
 
+fn Review.current_findings(self) -> List<Finding> {
+  claim every part in 0..@pair.tree.size() {
+    times_reported(result, part) == if @pair.differs(part) { 1 } else { 0 }
+  }
+
+  claim every finding in result { @is_current(finding) }
+
+  statuses = List.filled_by(@loaded.size, part => @status(part))
+  prove every part in 0..@loaded.size { @has_status(part, statuses[part]) }
+  find(@pair, statuses)
+}
+
+fn Review.fixed_findings(self) -> List<Finding> {
+  claim every part in 0..@pair.tree.size() {
+    times_reported(result, part) <= if @pair.differs(part) { 0 } else { 1 }
+  }
+
+  claim every finding in result { @was_fixed(finding) }
+  claim every finding in @first_findings() {
+    if every part in finding.parts { @pair.has_verdict(part, false) } { result.has(finding) }
+  }
+
+  @first_findings().filter(finding => @is_right_now(finding))
+}
+
+fn Review.is_right_now(self, finding: Finding) -> Bool {
+  claim result == every part in finding.parts { @pair.has_verdict(part, false) }
+
+  finding.parts.all(part => not @pair.differs(part))
+}
+
+// Its parts all differ now, and all have its status.
+spec fn Review.is_current(self, finding: Finding) -> Bool {
+  is_finding(finding, @pair) and every part in finding.parts { @has_status(part, finding.status) }
+}
+
+// Its parts all came wrong, and none of them differs now.
+spec fn Review.was_fixed(self, finding: Finding) -> Bool {
+  opaque
+
+  is_finding(finding, Pair { ..@pair, arabic: @loaded })
+    and finding.status == :fixed
+    and every part in finding.parts { @pair.has_verdict(part, false) }
+}
+
 // What was wrong with the Arabic edition as it came.
 pub fn Review.first_findings(self) -> List<Finding> {
+  claim every part in 0..@pair.tree.size() { times_reported(result, part) <= 1 }
+  claim every finding in result {
+    is_finding(finding, Pair { ..@pair, arabic: @loaded }) and finding.status == :fixed
+  }
+
   find(@as_loaded(), List.filled(@loaded.size, Status.fixed))
 }
 
@@ -75,8 +123,19 @@ pub fn Review.pair_for(self, finding: Finding) -> Pair {
 
 // A part that doesn't differ counts as fixed.
 pub fn Review.status(self, part: Size) -> Status {
-  if @is_accepted(part) { return :accepted }
-  if @pair.differs(part) { :open } else { :fixed }
+  claim @has_status(part, result)
+
+  if not @pair.differs(part) { return :fixed }
+  if @is_accepted(part) { :accepted } else { :open }
+}
+
+pub spec fn Review.has_status(self, part: Size, status: Status) -> Bool {
+  opaque
+
+  @pair.has_verdict(part, status != :fixed)
+    and if status != :fixed {
+      @is_accepted(part) returns _ and @is_accepted(part) == (status == :accepted)
+    }
 }
 
 pub fn Review.is_accepted(self, part: Size) -> Bool {
