@@ -1,9 +1,15 @@
 // Traces a difference to what its parent most likely got wrong. Layouts hold only rectangles, so
 // this is an inference from how the part and its siblings have slipped.
+import ./evidence {
+  are_siblings, are_swapped, gap, has_changed_places, is_evident, is_out_of_order,
+}
 import ./frame { Frame }
-import ./pair { Pair }
+import ./pair { Pair, is_slot_for }
 import ./pixels { Pixels, is_near, is_past }
 import ./slot { Slot }
+import ./tree { root }
+
+part proofs/causes
 
 pub table Cause | title: Str {
   order         | "Order"
@@ -32,7 +38,7 @@ pub type Reason =
   | extra(part: Size)
 
 pub fn Reason.is_like(self, other: Reason) -> Bool {
-  claim if result { @cause() == other.cause() }
+  claim if result { are_interchangeable(self, other) }
 
   (:shifted(dx, dy), :shifted(other_dx, other_dy)) = (self, other) else return self == other
   is_near(dx, other_dx) and is_near(dy, other_dy)
@@ -55,17 +61,37 @@ pub type Child { part: Size, slot: Slot, actual: Frame, place: Frame }
 
 // Lists the children of each part.
 pub fn families(pair: Pair) -> List<List<Child>> {
+  claim result.size == pair.tree.size()
+  claim every parent, family in result { is_family(pair, parent, family, pair.tree.size()) }
+
   var found = List.filled(pair.tree.size(), List<Child>())
   for part in 0..pair.tree.size() {
-    (some(slot), some(actual)) = (pair.slot(part), pair.arabic[part]) else continue
-    found[pair.tree.parent(part)].push(Child { part, slot, actual, place: slot.place(actual) })
+    invariant found.size == pair.tree.size()
+    invariant every parent, family in found { is_family(pair, parent, family, part) }
+
+    if child_for(pair, part) is some(child) { found[pair.tree.parent(part)].push(child) }
   }
 
   found
 }
 
+fn child_for(pair: Pair, part: Size) -> Child? {
+  require part < pair.tree.size()
+  claim (result is none) == (pair.placement(part) is none)
+  claim if result is some(child) { child.part == part and is_child(pair, child) }
+
+  (slot, actual) = (try pair.slot(part), try pair.arabic[part])
+  Child { part, slot, actual, place: slot.place(actual) }
+}
+
 // `family` is the children of the part's parent.
 pub fn reason_for(pair: Pair, part: Size, family: [Child]) -> Reason {
+  require part < pair.tree.size()
+  spec is_asked = pair.has_verdict(part, true)
+    and is_family(pair, pair.tree.parent(part), family, pair.tree.size())
+  claim if is_asked { is_evident(result, pair, part) }
+  claim if is_asked and is_out_of_order(pair, part) { result == :wrong_order }
+
   if pair.arabic[part] is none { return :missing(part) }
   if pair.source[part] is none { return :extra(part) }
   child = family.first_where(it => it.part == part) else return :resized(part)
@@ -77,6 +103,11 @@ pub fn reason_for(pair: Pair, part: Size, family: [Child]) -> Reason {
 
 // The strongest evidence is tried first.
 fn sideways_reason(pair: Pair, child: Child, family: [Child]) -> Reason {
+  spec is_asked = is_among(pair, child, family) and is_out(pair, child.actual.x, child.place.x)
+  claim if is_asked { is_evident(result, pair, child.part) }
+  claim if is_asked and has_changed_places(pair, child.part) { result == :wrong_order }
+
+  proof if is_asked { crossing_is_changing_places(pair, child, family) }
   if family.any(other => child.has_crossed(other)) { return :wrong_order }
   for side in [Side.right, Side.left] {
     if padding_reason(pair, child, family, side) is some(reason) { return reason }
@@ -101,6 +132,15 @@ pub fn is_on_wrong_side(pair: Pair, part: Size) -> Bool {
 // Padding is to blame if everything along one side of the parent has slipped just as the child has,
 // and the gap there is small enough to be padding.
 fn padding_reason(pair: Pair, child: Child, family: [Child], side: Side) -> Reason? {
+  claim if is_among(pair, child, family) and result is some(reason) {
+    reason is :wrong_padding(named, found, expected)
+      and named == side
+      and found != expected
+      and any sibling in 1..pair.tree.size() {
+        are_siblings(pair, child.part, sibling) and gap(pair, sibling, side) == found.units
+      }
+  }
+
   nearest = try family.min_by(it => (it.spans_parent(), it.gap(it.place, side)))
   (found, expected) = (nearest.gap(nearest.actual, side), nearest.gap(nearest.place, side))
   parent = child.slot.arabic_parent
@@ -143,7 +183,12 @@ fn Child.leans_on(self, side: Side) -> Bool {
 fn Child.has_crossed(self, other: Child) -> Bool {
   (own, theirs) = (@slot.mirrored, other.slot.mirrored)
   lead = (@actual.x + @actual.right()) - (other.actual.x + other.actual.right())
-  own.is_beside(theirs) and if is_past(own.right(), theirs.x) { lead < 0 } else { lead > 0 }
+  own.is_beside(theirs)
+    and if lead < 0 {
+      is_past(own.right(), theirs.x)
+    } else {
+      lead > 0 and is_past(theirs.right(), own.x)
+    }
 }
 
 fn Child.lines_up_with(self, other: Child) -> Bool {

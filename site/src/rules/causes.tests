@@ -65,3 +65,8 @@ test "a stray hundredth doesn't change the cause" {
 test "padding that's only half a pixel out isn't blamed" {
   expect reasons(row, "A 340.5,10 40x40|B 291,10 40x40|C 10,10 40x40") == [:shifted(1, 0)]
 }
+
+test "hairlines that lay on top of each other have no order to get wrong" {
+  expect reasons("A 150,10 0.5x40|B 150,10 0.5x40", "A 259.5,10 0.5x40|B 249.5,10 0.5x40")
+    == [:out_of_line(2)]
+}

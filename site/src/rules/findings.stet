@@ -1,5 +1,6 @@
 // Gathers the parts that differ into findings, with one for each mistake.
-import ./causes { Reason, families, reason_for }
+import ./causes { Reason, are_interchangeable, families, like_reasons_are_as_evident, reason_for }
+import ./evidence { is_evident, is_out_of_order }
 import ./pair { Pair }
 
 pub table Status | title: Str {
@@ -21,12 +22,14 @@ pub spec fn is_ascending(parts: [Size]) -> Bool {
   }
 }
 
-// A finding has one or more siblings, in order, which all differ.
+// A finding has one or more siblings, in order, which all differ for its reason.
 pub spec fn is_finding(finding: Finding, pair: Pair) -> Bool {
   finding.parts.size > 0 and is_ascending(finding.parts) and every part in finding.parts {
     part < pair.tree.size()
       and pair.has_verdict(part, true)
       and pair.tree.parent(part) == finding.parent
+      and is_evident(finding.reason, pair, part)
+      and if is_out_of_order(pair, part) { finding.reason == :wrong_order }
   }
 }
 
@@ -55,7 +58,14 @@ pub fn find(pair: Pair, statuses: [Status]) -> List<Finding> {
 
     if not pair.differs(part) { continue }
     parent = pair.tree.parent(part)
-    add(edit findings, part, parent, reason_for(pair, part, children[parent]), statuses[part])
+    reason = reason_for(pair, part, children[parent])
+    prove every it: Reason {
+      if are_interchangeable(it, reason) { is_evident(it, pair, part) }
+    } by {
+      like_reasons_are_as_evident(it, reason, pair, part)
+    }
+
+    add(edit findings, part, parent, reason, statuses[part])
   }
 
   findings
@@ -95,7 +105,7 @@ spec fn has_joined(
 ) -> Bool {
   after.parts == before.parts + [part]
     and after.reason == before.reason
-    and before.reason.cause() == reason.cause()
+    and are_interchangeable(before.reason, reason)
     and after.parent == before.parent == parent
     and after.status == before.status == status
 }

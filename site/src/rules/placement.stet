@@ -58,6 +58,10 @@ pub spec fn Placement.down(self) -> Span {
   }
 }
 
+pub spec fn Placement.is_centered_now(self) -> Bool {
+  is_at_most(@after.x.units * 2 + @after.width.units - @around_after.width.units, pixel)
+}
+
 // It has kept its length, stretched just as its parent did, or is text that fits.
 spec fn Span.has_allowed_length(self) -> Bool {
   @growth == 0 or @spare() == 0 or (@is_text and (not @is_across or @overhang() <= 0))
@@ -68,7 +72,7 @@ spec fn Span.spare(self) -> Int { @parent_growth - @growth }
 // How much longer it is than its parent.
 spec fn Span.overhang(self) -> Int { -(@lead + @trail + @spare()) }
 
-spec fn Span.is_centered(self) -> Bool { is_at_most(@lead - @trail, pixel) }
+pub spec fn Span.is_centered(self) -> Bool { is_at_most(@lead - @trail, pixel) }
 
 spec fn Span.is_held_to_end(self) -> Bool {
   not @is_centered() and @lead > @trail and (not @is_across or @lead > @room / 3)
@@ -102,6 +106,10 @@ pub spec fn Span.is_misplaced(self, tolerance: Int, has_fractions: Bool) -> Bool
   is_exact = @has_allowed_length() and @growth % pixel == 0 and @parent_growth % pixel == 0
   doubt = if is_exact { 0 } else { (tolerance + 1) * pixel }
   not @is_in_place(ignored(tolerance) + rounding + doubt, half_pixel + 1)
+}
+
+pub spec fn Span.is_plainly_misplaced(self, tolerance: Int, has_fractions: Bool) -> Bool {
+  @has_allowed_length() and @is_misplaced(tolerance, has_fractions)
 }
 
 pub spec fn is_reportable(slip: Int, tolerance: Int) -> Bool {

@@ -1,6 +1,6 @@
 part of pair
 
-spec fn is_slot_for(it: Placement, slot: Slot) -> Bool {
+pub spec fn is_slot_for(it: Placement, slot: Slot) -> Bool {
   right_gap = it.around_before.width - it.before.x - it.before.width
   slot.mirrored.x == (if it.is_protected { it.before.x } else { right_gap })
     and slot.mirrored.y == it.before.y

@@ -1,0 +1,91 @@
+// What has to be true of a part, for a cause to be named. Claims judge causes.stet by this, so it
+// reads the layouts for itself.
+import ./causes { Reason, Side }
+import ./frame { Frame }
+import ./pair { Pair }
+import ./tree { root }
+
+pub spec fn is_evident(reason: Reason, pair: Pair, part: Size) -> Bool {
+  opaque
+
+  require part < pair.tree.size()
+
+  if pair.arabic[part] is none { return reason == :missing(part) }
+  if pair.source[part] is none { return reason == :extra(part) }
+  if reason == :resized(part) { return part == root or not pair.keeps_size(part) }
+  it = pair.placement(part) else return false
+  (across, down) = (it.across(), it.down())
+  match reason {
+    :wrong_order => not across.is_right() and has_changed_places(pair, part)
+    :wrong_padding(side, found, expected) => found != expected
+      and not (if side == :top { down } else { across }).is_right()
+      and any sibling in 1..pair.tree.size() {
+        are_siblings(pair, part, sibling) and gap(pair, sibling, side) == found.units
+      }
+    :off_center => not across.is_right() and across.is_centered()
+    :wrong_side | :out_of_line(_) => not across.is_right() and not across.is_centered()
+    :wrongly_centered => not across.is_right() and not across.is_centered() and it.is_centered_now()
+    :off_middle => not down.is_right() and down.is_centered()
+    :shifted(_, _) => not across.is_right() or not down.is_right()
+    :resized(_) | :missing(_) | :extra(_) => false
+  }
+}
+
+// A part of an allowed width that's out of place because of that has to be traced to order.
+pub spec fn is_out_of_order(pair: Pair, part: Size) -> Bool {
+  opaque
+
+  require part < pair.tree.size()
+
+  pair.placement(part) is some(it)
+    and it.across().is_plainly_misplaced(pair.tolerance, pair.has_fractions)
+    and has_changed_places(pair, part)
+}
+
+// Whether a part is on the wrong side of a sibling that was in the same row.
+pub spec fn has_changed_places(pair: Pair, part: Size) -> Bool {
+  require part < pair.tree.size()
+
+  any sibling in 1..pair.tree.size() {
+    are_siblings(pair, part, sibling) and are_swapped(pair, part, sibling)
+  }
+}
+
+pub spec fn are_siblings(pair: Pair, part: Size, other: Size) -> Bool {
+  part < pair.tree.size()
+    and root < other < pair.tree.size()
+    and pair.tree.parent(part) == pair.tree.parent(other)
+}
+
+// The two were side by side, and their middles are now the wrong way round.
+pub spec fn are_swapped(pair: Pair, part: Size, other: Size) -> Bool {
+  require part < pair.tree.size() and other < pair.tree.size()
+
+  (some(own), some(theirs)) = (pair.source[part], pair.source[other]) else return false
+  (some(own_now), some(theirs_now)) = (pair.arabic[part], pair.arabic[other]) else return false
+  is_level = overlaps(own.y.units, own.height.units, theirs.y.units)
+    and overlaps(theirs.y.units, theirs.height.units, own.y.units)
+  came_first = not overlaps(own.x.units, own.width.units, theirs.x.units)
+  came_second = not overlaps(theirs.x.units, theirs.width.units, own.x.units)
+  to_the_right = middle(own_now) - middle(theirs_now)
+  ahead = if pair.tree.is_protected(part) { -to_the_right } else { to_the_right }
+  is_level and came_first != came_second and if came_first { ahead < 0 } else { ahead > 0 }
+}
+
+// Whether a length reaches past a point, by more than half a pixel.
+spec fn overlaps(start: Int, length: Int, point: Int) -> Bool { start + length - point >= 5_050 }
+
+spec fn middle(frame: Frame) -> Int { frame.x.units * 2 + frame.width.units }
+
+// A part's gap in the Arabic edition.
+pub spec fn gap(pair: Pair, part: Size, side: Side) -> Int? {
+  require part < pair.tree.size()
+
+  if part == root { return none }
+  (frame, around) = (try pair.arabic[part], try pair.arabic[pair.tree.parent(part)])
+  match side {
+    :right => around.width.units - frame.x.units - frame.width.units
+    :left => frame.x.units
+    :top => frame.y.units
+  }
+}

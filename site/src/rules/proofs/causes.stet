@@ -1,0 +1,61 @@
+part of causes
+
+// It has those of a parent's children that come before `end`, and that both editions have.
+pub spec fn is_family(pair: Pair, parent: Int, family: [Child], end: Size) -> Bool {
+  require end <= pair.tree.size()
+
+  (every child in family {
+    root < child.part < end and pair.tree.parent(child.part) == parent and is_child(pair, child)
+  })
+    and every part in 0..end {
+      if pair.placement(part) is not none and pair.tree.parent(part) == parent {
+        family.any(child => child.part == part)
+      }
+    }
+}
+
+// If a part is right along an axis, it's half a pixel or less from its `place` there.
+spec fn is_child(pair: Pair, child: Child) -> Bool {
+  opaque
+
+  child.part < pair.tree.size()
+    and pair.placement(child.part) is some(it)
+    and is_slot_for(it, child.slot)
+    and child.actual == it.after
+    and (if it.across().is_right() { -0.5 <= child.actual.x - child.place.x <= 0.5 })
+    and (if it.down().is_right() { -0.5 <= child.actual.y - child.place.y <= 0.5 })
+    and (if it.across().is_plainly_misplaced(pair.tolerance, pair.has_fractions) {
+      is_out(pair, child.actual.x, child.place.x)
+    })
+    and if pair.keeps_size(child.part) and pair.has_verdict(child.part, true) {
+      is_out(pair, child.actual.x, child.place.x) or is_out(pair, child.actual.y, child.place.y)
+    }
+}
+
+spec fn is_out(pair: Pair, a: Pixels, b: Pixels) -> Bool {
+  max(a.units - b.units, b.units - a.units) >= max(pair.tolerance * 10_000, 5_000) + 50
+}
+
+spec fn is_among(pair: Pair, child: Child, family: [Child]) -> Bool {
+  root < child.part < pair.tree.size()
+    and is_child(pair, child)
+    and is_family(pair, pair.tree.parent(child.part), family, pair.tree.size())
+}
+
+proof fn crossing_is_changing_places(pair: Pair, child: Child, family: [Child]) {
+  require is_among(pair, child, family)
+  claim every other in family {
+    if child.has_crossed(other) returns has_crossed {
+      has_crossed == are_swapped(pair, child.part, other.part)
+    }
+  }
+}
+
+pub spec fn are_interchangeable(first: Reason, second: Reason) -> Bool {
+  first == second or (first is :shifted(_, _) and second is :shifted(_, _))
+}
+
+pub proof fn like_reasons_are_as_evident(first: Reason, second: Reason, pair: Pair, part: Size) {
+  require part < pair.tree.size() and are_interchangeable(first, second)
+  claim is_evident(first, pair, part) == is_evident(second, pair, part)
+}
