@@ -5,7 +5,9 @@ import ./frame { Frame, are_alike }
 import ./pair { Pair }
 import ./pixels { Pixels }
 import ./repair { a_verdict_is_local, is_only_arabic_changed, is_settled }
-import ./tree { Layout, root }
+import ./tree { Layout, Route, Tree, a_part_is_only_itself, root, routes_tell_parts_apart }
+
+part proofs/review
 
 // What was accepted is one difference, so it stops counting if the part slips some other way.
 // `slip` is the part's frame less the expected one, and is none if the part is missing or extra.
@@ -26,9 +28,36 @@ pub fn Review.new(take pair: Pair) -> Review { Review { loaded: pair.arabic, pai
 // Starts over with new layouts, as when the corrections have been made. What was accepted carries
 // over to the parts that have the same routes.
 pub fn Review.reload(edit self, take pair: Pair) {
+  claim identical(@pair, Pair { ..old pair, tolerance: old @pair.tolerance })
+  claim @loaded == @pair.arabic
+  claim every part, acceptance in old @accepted {
+    every twin in 0..@loaded.size {
+      if carries_over(old @pair, part, @pair, twin) { @accepted.get(twin) == acceptance }
+    }
+  }
+
+  claim every twin, acceptance in @accepted {
+    any part, earlier in old @accepted {
+      earlier == acceptance and carries_over(old @pair, part, @pair, twin)
+    }
+  }
+
   (old_routes, new_routes) = (@pair.tree.routes(), pair.tree.routes())
   var next = Review(Pair { ..pair, tolerance: @pair.tolerance })
+  proof routes_decide_what_carries_over(@pair, old_routes, next.pair, new_routes)
   for part, acceptance in @accepted {
+    invariant every done, earlier in @accepted {
+      _rest.has(done) or every twin in 0..next.loaded.size {
+        if carries_over(@pair, done, next.pair, twin) { next.accepted.get(twin) == earlier }
+      }
+    }
+
+    invariant every twin, kept in next.accepted {
+      any done, earlier in @accepted {
+        earlier == kept and carries_over(@pair, done, next.pair, twin)
+      }
+    }
+
     twin = new_routes.find(old_routes[part]) else continue
 
     // A missing part and an extra one have the same slip, but aren't the same difference.
@@ -38,6 +67,14 @@ pub fn Review.reload(edit self, take pair: Pair) {
   }
 
   self = next
+}
+
+// It's the same part, and the original has it both times or neither.
+spec fn carries_over(before: Pair, part: Size, after: Pair, twin: Size) -> Bool {
+  part < before.tree.size()
+    and twin < after.tree.size()
+    and before.tree.is_same_part(part, after.tree, twin)
+    and (before.source[part] is none) == (after.source[twin] is none)
 }
 
 pub fn Review.name(self) -> Str { @pair.tree.label(root) }
@@ -143,11 +180,25 @@ pub fn Review.is_accepted(self, part: Size) -> Bool {
 }
 
 fn Acceptance.covers(self, pair: Pair, part: Size) -> Bool {
+  claim if not @is_from_usual_place {
+    result == is_slip_of(@slip, pair.arabic[part], pair.expected(part))
+  }
+
   if @is_from_usual_place and pair.slot(part) is some(slot) and pair.arabic[part] is some(actual) {
     return are_alike(@slip, actual.minus(slot.usual_place(slot.expected(actual))))
   }
 
   are_alike(@slip, pair.slip(part))
+}
+
+// Whether that's still how far a frame is from the right one, give or take half a pixel.
+spec fn is_slip_of(slip: Frame?, frame: Frame?, right_frame: Frame?) -> Bool {
+  (some(actual), some(right)) = (frame, right_frame) else return slip is none
+  was = slip else return false
+  -0.505 < actual.x - right.x - was.x < 0.505
+    and -0.505 < actual.y - right.y - was.y < 0.505
+    and -0.505 < actual.width - right.width - was.width < 0.505
+    and -0.505 < actual.height - right.height - was.height < 0.505
 }
 
 pub fn Review.note(self, part: Size) -> Text {

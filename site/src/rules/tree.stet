@@ -2,6 +2,8 @@
 import json { Json }
 import ./frame { Frame }
 
+part proofs/tree
+
 // The index of the screen itself, which holds every other part.
 pub const root = 0
 
@@ -56,8 +58,15 @@ pub fn Tree.parent(self, part: Size) -> Size {
 
 // The way down from the screen to each part. Unlike an index, it outlasts a change to other parts.
 pub fn Tree.routes(self) -> List<Route> {
+  claim result.size == @parts.size and @has_routes(result)
+
   var routes: List<Route> = [[]], seen = Map<(Size, Text), Size>()
   for index in 1..@parts.size {
+    invariant routes.size == index and @has_routes(routes)
+    invariant every key: (Size, Text) {
+      (seen.get(key) else 0) == @count_named(key.0, key.1, index)
+    }
+
     part = @parts[index]
     rank = seen.get((part.parent, part.label)) else 0
     seen[(part.parent, part.label)] = rank + 1
@@ -65,6 +74,27 @@ pub fn Tree.routes(self) -> List<Route> {
   }
 
   routes
+}
+
+// Whether a part of this tree stands for one of another. They have the same label, as many earlier
+// siblings with that label, and parents that stand for each other. A screen's name has no say.
+pub spec fn Tree.is_same_part(self, part: Size, other: Tree, twin: Size) -> Bool {
+  require part < @parts.size and twin < other.parts.size
+  decreases part
+
+  if part == root or twin == root { return part == twin }
+  (own, theirs) = (@parts[part], other.parts[twin])
+  own.label == theirs.label
+    and @count_named(own.parent, own.label, part)
+      == other.count_named(theirs.parent, theirs.label, twin)
+    and @is_same_part(own.parent, other, theirs.parent)
+}
+
+// How many of the parts before `end` have that parent and label.
+spec fn Tree.count_named(self, parent: Size, label: Str, end: Size) -> Int {
+  require root < end <= @parts.size
+
+  @parts[1..end].count(it => it.parent == parent and it.label == label)
 }
 
 // Names each part by its route, as in "List › Row (2) › Icon". Siblings that share a label are
