@@ -35,6 +35,15 @@ pub fn Frame.has_size_of(self, other: Frame) -> Bool {
 
 // Whether two frames are all but equal, or both absent.
 pub fn are_alike(first: Frame?, second: Frame?) -> Bool {
+  claim if result and first is some(a) {
+    second is some(b)
+      and [a.x - b.x, a.y - b.y, a.width - b.width, a.height - b.height].all(
+        it => -0.505 < it < 0.505
+      )
+  }
+
+  claim if result { (first is none) == (second is none) }
+
   (some(a), some(b)) = (first, second) else return first == second
   is_near(a.x, b.x)
     and is_near(a.y, b.y)

@@ -267,7 +267,7 @@ pub fn Review.fix_all(edit self) {
   }
 
   claim every part in 0..@loaded.size {
-    is_settled(old @pair, @pair, part, (old self).is_accepted(part))
+    is_settled(old @pair, @pair, part, (old self).has_status(part, :accepted))
   }
 
   claim every part in 0..@loaded.size {
@@ -276,6 +276,7 @@ pub fn Review.fix_all(edit self) {
 
   before = copy self
   is_spared = List.filled_by(@loaded.size, part => before.is_accepted(part))
+  prove every part in 0..@loaded.size { is_spared[part] == before.has_status(part, :accepted) }
   repair.fix_all(edit @pair, is_spared)
   for part in 0..@loaded.size {
     invariant every done in 0..part {
@@ -301,9 +302,17 @@ pub fn Review.fix_all(edit self) {
 
 // The screen as Fix all would leave it.
 pub fn Review.finished(self) -> Pair {
+  claim @is_finished_as(result)
+
   var review = copy self
   review.fix_all()
   review.pair
+}
+
+pub spec fn Review.is_finished_as(self, finished: Pair) -> Bool {
+  is_only_arabic_changed(@pair, finished) and every part in 0..@loaded.size {
+    is_settled(@pair, finished, part, @has_status(part, :accepted))
+  }
 }
 
 // Takes back the decision on a finding.
