@@ -2,10 +2,7 @@
 import unicode
 import ../rules/tree { root }
 import ./layer { Layer }
-
-// `holds` has the names of all that's inside the box, sorted, and once each.
-data Likeness { label: Text, has_words: Bool, holds: List<Text> }
-data Sibling { index: Size, likeness: Likeness, is_own_label: Bool }
+import ./siblings { Likeness, Sibling, pair_siblings }
 
 // Gives the original's index for each Arabic layer, or none for one that the original lacks.
 pub fn find_twins(source: [Layer], arabic: [Layer]) -> List<Size?> {
@@ -13,52 +10,13 @@ pub fn find_twins(source: [Layer], arabic: [Layer]) -> List<Size?> {
   var twins: List<Size?> = List.filled(arabic.size, none)
   twins[root] = root
   for parent, family in translations {
-    if twins[parent] is some(twin) { pair_siblings(edit twins, originals[twin], family) }
+    twin = twins[parent] else continue
+    for at, original in pair_siblings(originals[twin], family).original_of {
+      twins[family[at].index] = original.map(it => originals[twin][it].index)
+    }
   }
 
   twins
-}
-
-// Namesakes are paired by what they hold, where that singles out one in each edition. The rest are
-// paired in the order in which they're listed, with less in common at each step.
-fn pair_siblings(edit twins: List<Size?>, source: [Sibling], arabic: [Sibling]) {
-  originals = by_likeness(source)
-  for likeness, translations in by_likeness(arabic) {
-    if translations is [box] and originals.get(likeness) is some([twin]) { twins[box] = twin }
-  }
-
-  pair_in_order(edit twins, source, arabic, it => (it.likeness.label, it.likeness.has_words))
-  pair_in_order(edit twins, source, arabic, it => it.likeness.label)
-  pair_in_order(edit twins, source, arabic, it => if it.is_own_label { true } else { none })
-}
-
-// Pairs the boxes that are left and have the same key. One that has no key is passed over.
-fn pair_in_order<K: Key + Copy>(
-  edit twins: List<Size?>,
-  source: [Sibling],
-  arabic: [Sibling],
-  key_of: fn(Sibling) -> K?,
-) {
-  taken = Set.of(arabic.filter_map(box => twins[box.index]))
-  var waiting = Map<K, Deque<Size>>()
-  for box in source {
-    if not taken.has(box.index) and key_of(box) is some(key) {
-      waiting.get_or_insert(key, Deque()).push_back(box.index)
-    }
-  }
-
-  for box in arabic {
-    if twins[box.index] is none and key_of(box) is some(key) {
-      twins[box.index] = waiting.get_or_insert(key, Deque()).pop_front()
-    }
-  }
-}
-
-fn by_likeness(family: [Sibling]) -> Map<Likeness, List<Size>> {
-  var groups = Map<Likeness, List<Size>>()
-  for box in family { groups.get_or_insert(box.likeness, []).push(box.index) }
-
-  groups
 }
 
 // Lists the children of each layer.

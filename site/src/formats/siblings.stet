@@ -1,0 +1,136 @@
+// Pairs the children of one box with those of its twin. A box is known by its place in its family.
+
+part proofs/siblings
+
+// `holds` has the names of all that's inside the box, sorted, and once each.
+pub data Likeness { label: Text, has_words: Bool, holds: List<Text> }
+pub data Sibling { index: Size, likeness: Likeness, is_own_label: Bool }
+
+// The two lists undo each other, so no box is in two pairs.
+pub type Matching {
+  pub readonly original_of: List<Size?>,
+  pub readonly translation_of: List<Size?>,
+}
+  claim every box, original in @original_of {
+    if original is some(twin) { twin < @translation_of.size and @translation_of[twin] == box }
+  }
+  claim every twin, translation in @translation_of {
+    if translation is some(box) { box < @original_of.size and @original_of[box] == twin }
+  }
+
+fn Matching.link(edit self, box: Size, twin: Size) {
+  proved require box < @original_of.size and @original_of[box] is none
+  proved require twin < @translation_of.size and @translation_of[twin] is none
+
+  @original_of[box] = twin
+  @translation_of[twin] = box
+}
+
+// Namesakes are paired by what they hold, where that singles out one in each edition. The rest are
+// paired in the order in which they're listed, with less in common at each step.
+pub fn pair_siblings(source: [Sibling], arabic: [Sibling]) -> Matching {
+  claim result.original_of.size == arabic.size and result.translation_of.size == source.size
+  claim every box, original in result.original_of {
+    if original is some(twin) { may_pair(source[twin], arabic[box]) }
+  }
+
+  claim every box, original in result.original_of {
+    every twin, translation in result.translation_of {
+      if original is none and translation is none { not may_pair(source[twin], arabic[box]) }
+    }
+  }
+
+  var matching = pair_by_contents(source, arabic)
+  pair_in_order(edit matching, source.map(namesake_key), arabic.map(namesake_key))
+  pair_in_order(edit matching, source.map(label_key), arabic.map(label_key))
+  pair_in_order(edit matching, source.map(own_label_key), arabic.map(own_label_key))
+  matching
+}
+
+pub spec fn may_pair(a: Sibling, b: Sibling) -> Bool {
+  a.likeness.label == b.likeness.label or (a.is_own_label and b.is_own_label)
+}
+
+fn namesake_key(box: Sibling) -> (Text, Bool)? { (box.likeness.label, box.likeness.has_words) }
+
+fn label_key(box: Sibling) -> Text? { box.likeness.label }
+
+fn own_label_key(box: Sibling) -> Bool? {
+  if box.is_own_label { true } else { none }
+}
+
+fn pair_by_contents(source: [Sibling], arabic: [Sibling]) -> Matching {
+  claim result.original_of.size == arabic.size and result.translation_of.size == source.size
+  claim every box, original in result.original_of {
+    if original is some(twin) { source[twin].likeness == arabic[box].likeness }
+  }
+
+  var matching = Matching {
+    original_of: List.filled(arabic.size, none),
+    translation_of: List.filled(source.size, none),
+  }
+
+  (originals, translations) = (by_likeness(source), by_likeness(arabic))
+  for likeness, boxes in translations {
+    invariant matching.original_of.size == arabic.size
+      and matching.translation_of.size == source.size
+    invariant every box, original in matching.original_of {
+      if original is some(twin) {
+        source[twin].likeness == arabic[box].likeness and not _rest.has(arabic[box].likeness)
+      }
+    }
+
+    if boxes is [box] and originals.get(likeness) is some([twin]) { matching.link(box, twin) }
+  }
+
+  matching
+}
+
+fn by_likeness(family: [Sibling]) -> Map<Likeness, List<Size>> {
+  claim is_grouped(family, result)
+
+  var groups = Map<Likeness, List<Size>>()
+  for at, box in family {
+    invariant is_grouped(family, groups)
+
+    groups.get_or_insert(box.likeness, []).push(at)
+  }
+
+  groups
+}
+
+// Pairs the boxes that are left and have the same key. One that has no key is passed over.
+fn pair_in_order<K: Key + Copy>(edit matching: Matching, source: [K?], arabic: [K?]) {
+  proved require matching.original_of.size == arabic.size
+    and matching.translation_of.size == source.size
+  claim has_added_pairs(old matching, matching, source, arabic)
+  claim has_paired_all(matching, source, arabic, arabic.size)
+
+  var waiting = queues_for(matching, source)
+  for box, own_key in arabic {
+    invariant has_added_pairs(old matching, matching, source, arabic)
+    invariant has_paired_all(matching, source, arabic, box)
+    invariant are_waiting(waiting, matching, source, source.size)
+
+    (none, some(key)) = (matching.original_of[box], own_key) else continue
+    if edit waiting.get(key) is some(queue) and queue.pop_front() is some(twin) {
+      matching.link(box, twin)
+    }
+  }
+}
+
+fn queues_for<K: Key + Copy>(matching: Matching, source: [K?]) -> Map<K, Deque<Size>> {
+  proved require matching.translation_of.size == source.size
+  claim are_waiting(result, matching, source, source.size)
+
+  var waiting = Map<K, Deque<Size>>()
+  for twin, own_key in source {
+    invariant are_waiting(waiting, matching, source, twin)
+
+    if matching.translation_of[twin] is none and own_key is some(key) {
+      waiting.get_or_insert(key, Deque()).push_back(twin)
+    }
+  }
+
+  waiting
+}
