@@ -18,6 +18,17 @@ pub data Layer {
   keeps_direction: Bool = false,
 }
 
+pub fn are_nested(layers: [Layer]) -> Bool {
+  claim result
+    == (layers.size > 0 and every index in 1..layers.size { layers[index].parent < index })
+
+  for index in 1..layers.size {
+    if layers[index].parent >= index { return false }
+  }
+
+  not layers.is_empty()
+}
+
 pub data Unreadable { reason: Text, line: Size? = none }
 
 pub fn Unreadable.message(self) -> Text {

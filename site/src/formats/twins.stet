@@ -1,26 +1,133 @@
 // Works out which box of the original each Arabic box stands for.
 import unicode
 import ../rules/tree { root }
-import ./layer { Layer }
-import ./siblings { Likeness, Sibling, pair_siblings }
+import ./layer { Layer, are_nested }
+import ./siblings { Likeness, Sibling, may_pair, pair_siblings }
+
+part proofs/twins
 
 // Gives the original's index for each Arabic layer, or none for one that the original lacks.
 pub fn find_twins(source: [Layer], arabic: [Layer]) -> List<Size?> {
+  require are_nested(source) and are_nested(arabic)
+  claim is_pairing(source, arabic, result)
+  claim is_thorough(source, arabic, result, arabic.size)
+
   (originals, translations) = (families(source, arabic), families(arabic, source))
   var twins: List<Size?> = List.filled(arabic.size, none)
   twins[root] = root
   for parent, family in translations {
+    invariant is_pairing(source, arabic, twins) and is_thorough(source, arabic, twins, parent)
+    invariant every box in 1..arabic.size { arabic[box].parent < parent or twins[box] is none }
+
     twin = twins[parent] else continue
-    for at, original in pair_siblings(originals[twin], family).original_of {
-      twins[family[at].index] = original.map(it => originals[twin][it].index)
-    }
+    spec earlier = twins
+    pair_family(edit twins, originals[twin], family)
+    proof a_family_adds_to_a_pairing(
+      source,
+      arabic,
+      earlier,
+      twins,
+      parent,
+      twin,
+      originals[twin],
+      family,
+    )
   }
 
   twins
 }
 
+// The screens are a pair. No box is in two, and any other is paired under its own parent's twin.
+pub spec fn is_pairing(source: [Layer], arabic: [Layer], twins: [Size?]) -> Bool {
+  twins.size == arabic.size > 0
+    and twins[root] == root
+    and (every box in 1..arabic.size {
+      if twins[box] is some(twin) {
+        root < twin < source.size
+          and twins.get(arabic[box].parent) == some(some(source[twin].parent))
+          and can_be_twins(source[twin], arabic[box])
+      }
+    })
+    and every box in 0..twins.size {
+      every other in 0..twins.size {
+        twins[box] is none or twins[box] != twins[other] or box == other
+      }
+    }
+}
+
+// Under paired parents that come before `end`, no two boxes that could be a pair are both left
+// over.
+pub spec fn is_thorough(source: [Layer], arabic: [Layer], twins: [Size?], end: Size) -> Bool {
+  twins.size == arabic.size and every box in 1..arabic.size {
+    every twin in 1..source.size {
+      if arabic[box].parent < end
+          and twins.get(arabic[box].parent) == some(some(source[twin].parent))
+          and can_be_twins(source[twin], arabic[box]) {
+        twins[box] is not none or twins.has(twin)
+      }
+    }
+  }
+}
+
+// They share a label, or each is labeled with its own words.
+spec fn can_be_twins(a: Layer, b: Layer) -> Bool {
+  opaque
+
+  (label_key(a) returns _ and label_key(b) returns _ and label_key(a) == label_key(b))
+    or (is_own_label(a) returns _
+      and is_own_label(b) returns _
+      and is_own_label(a)
+      and is_own_label(b))
+}
+
+fn pair_family(edit twins: List<Size?>, originals: [Sibling], family: [Sibling]) {
+  proved require is_in_order(originals)
+    and is_in_order(family)
+    and every box in family { box.index < twins.size }
+  claim has_paired_family(old twins, twins, originals, family)
+
+  matching = pair_siblings(originals, family)
+  for at, box in family {
+    invariant twins.size == (old twins).size
+    invariant every index in 0..twins.size {
+      family[..at].any(it => it.index == index) or twins[index] == (old twins)[index]
+    }
+
+    invariant every done in 0..at {
+      twins[family[done].index]
+        == if matching.original_of[done] is some(it) { some(originals[it].index) } else { none }
+    }
+
+    twins[box.index] = matching.original_of[at].map(it => originals[it].index)
+  }
+}
+
 // Lists the children of each layer.
 fn families(layers: [Layer], other_edition: [Layer]) -> List<List<Sibling>> {
+  claim result.size == layers.size
+  claim every parent, family in result { is_family(layers, parent, family, layers.size) }
+
+  holds = holdings(layers, other_edition)
+  var found = List.filled(layers.size, List<Sibling>())
+  for index in 1..layers.size {
+    invariant found.size == layers.size
+    invariant every parent, family in found { is_family(layers, parent, family, index) }
+
+    found[layers[index].parent].push(sibling_for(layers[index], index, holds[index]))
+  }
+
+  found
+}
+
+fn sibling_for(layer: Layer, index: Size, holds: List<Text>) -> Sibling {
+  claim result.index == index and describes(result, layer)
+
+  likeness = Likeness { label: label_key(layer), has_words: has_words(layer), holds }
+  Sibling { index, likeness, is_own_label: is_own_label(layer) }
+}
+
+// Lists the names of all that's inside each layer.
+fn holdings(layers: [Layer], other_edition: [Layer]) -> List<List<Text>> {
   names = names_of(layers, other_edition)
   var holds = List.filled(layers.size, List<Text>())
   for index in List.filled_by(layers.size, it => it).sorted_by(it => names[it][..]) {
@@ -32,19 +139,7 @@ fn families(layers: [Layer], other_edition: [Layer]) -> List<List<Sibling>> {
     }
   }
 
-  var found = List.filled(layers.size, List<Sibling>())
-  for index in 1..layers.size {
-    layer = layers[index]
-    likeness = Likeness {
-      label: label_key(layer),
-      has_words: has_words(layer),
-      holds: holds[index],
-    }
-
-    found[layer.parent].push(Sibling { index, likeness, is_own_label: is_own_label(layer) })
-  }
-
-  found
+  holds
 }
 
 // What each layer is called in its containers' `holds`. Text that's labeled with its own words has
