@@ -119,7 +119,7 @@ pub spec fn Pair.is_blameless(self, part: Size) -> Bool {
   before = @source[part] else return @arabic[part] is none
   after = @arabic[part] else return false
   gap = if @tree.is_protected(part) { after.x } else { around.width - after.x - after.width }
-  gap == before.x and after.y == before.y and after.has_size_of(before)
+  gap == before.x and after.y == before.y and @keeps_size(part)
 }
 
 // Nor must a part be reported if its place, its size and its parent's size are each under half a
@@ -211,5 +211,6 @@ spec fn Pair.nearly_keeps_size(self, part: Size) -> Bool {
 pub spec fn Pair.keeps_size(self, part: Size) -> Bool {
   require part < @tree.size()
 
-  @source[part] is some(before) and @arabic[part] is some(after) and before.has_size_of(after)
+  (some(before), some(after)) = (@source[part], @arabic[part]) else return false
+  after.width == before.width and after.height == before.height
 }
