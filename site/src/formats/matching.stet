@@ -76,12 +76,7 @@ fn tree_of(layers: [Layer]) -> Tree {
   claim every part, it in result.parts { is_read_from(it, layers[part]) }
 
   var parts = Tree(source_part(layers[root]))
-  for index in 1..layers.size {
-    invariant parts.parts.size == index
-      and every part, it in parts.parts { is_read_from(it, layers[part]) }
-
-    parts.add(source_part(layers[index]))
-  }
+  for index in 1..layers.size { parts.add(source_part(layers[index])) }
 
   parts
 }
@@ -93,8 +88,6 @@ fn add_extras(edit parts: Tree, layers: [Layer], twins: [Size?]) -> List<Size> {
 
   var part_of: List<Size> = [root]
   for index in 1..layers.size {
-    invariant part_of.size == index and has_added_extras(old parts, parts, layers, twins, part_of)
-
     (layer, twin) = (layers[index], twins[index])
     parent = part_of[layer.parent]
     part_of.push(twin else parts.add(Part { label: layer.label, parent, kind: layer.kind }))
@@ -110,8 +103,6 @@ fn place_arabic(edit parts: Tree, layers: [Layer], part_of: [Size]) -> Layout {
 
   var arabic: Layout = List.filled(parts.size(), none)
   for index, layer in layers {
-    invariant has_placed(old parts, parts, layers, part_of[..index], arabic)
-
     part = part_of[index]
     arabic[part] = layer.frame
     parts.translate(part, index, layer.label, layer.words)

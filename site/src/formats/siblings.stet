@@ -72,8 +72,6 @@ fn pair_by_contents(source: [Sibling], arabic: [Sibling]) -> Matching {
 
   (originals, translations) = (by_likeness(source), by_likeness(arabic))
   for likeness, boxes in translations {
-    invariant matching.original_of.size == arabic.size
-      and matching.translation_of.size == source.size
     invariant every box, original in matching.original_of {
       if original is some(twin) {
         source[twin].likeness == arabic[box].likeness and not _rest.has(arabic[box].likeness)
@@ -90,11 +88,7 @@ fn by_likeness(family: [Sibling]) -> Map<Likeness, List<Size>> {
   claim is_grouped(family, result)
 
   var groups = Map<Likeness, List<Size>>()
-  for at, box in family {
-    invariant is_grouped(family, groups)
-
-    groups.get_or_insert(box.likeness, []).push(at)
-  }
+  for at, box in family { groups.get_or_insert(box.likeness, []).push(at) }
 
   groups
 }
@@ -108,8 +102,6 @@ fn pair_in_order<K: Key + Copy>(edit matching: Matching, source: [K?], arabic: [
 
   var waiting = queues_for(matching, source)
   for box, own_key in arabic {
-    invariant has_added_pairs(old matching, matching, source, arabic)
-    invariant has_paired_all(matching, source, arabic, box)
     invariant are_waiting(waiting, matching, source, source.size)
 
     (none, some(key)) = (matching.original_of[box], own_key) else continue

@@ -16,6 +16,7 @@ pub fn find_twins(source: [Layer], arabic: [Layer]) -> List<Size?> {
   var twins: List<Size?> = List.filled(arabic.size, none)
   twins[root] = root
   for parent, family in translations {
+    // A parent comes before its children, so it's paired by the time that they are.
     invariant is_pairing(source, arabic, twins) and is_thorough(source, arabic, twins, parent)
     invariant every box in 1..arabic.size { arabic[box].parent < parent or twins[box] is none }
 
@@ -88,7 +89,6 @@ fn pair_family(edit twins: List<Size?>, originals: [Sibling], family: [Sibling])
 
   matching = pair_siblings(originals, family)
   for at, box in family {
-    invariant twins.size == (old twins).size
     invariant every index in 0..twins.size {
       family[..at].any(it => it.index == index) or twins[index] == (old twins)[index]
     }
@@ -110,7 +110,6 @@ fn families(layers: [Layer], other_edition: [Layer]) -> List<List<Sibling>> {
   holds = holdings(layers, other_edition)
   var found = List.filled(layers.size, List<Sibling>())
   for index in 1..layers.size {
-    invariant found.size == layers.size
     invariant every parent, family in found { is_family(layers, parent, family, index) }
 
     found[layers[index].parent].push(sibling_for(layers[index], index, holds[index]))

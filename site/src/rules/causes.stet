@@ -66,7 +66,6 @@ pub fn families(pair: Pair) -> List<List<Child>> {
 
   var found = List.filled(pair.tree.size(), List<Child>())
   for part in 0..pair.tree.size() {
-    invariant found.size == pair.tree.size()
     invariant every parent, family in found { is_family(pair, parent, family, part) }
 
     if child_for(pair, part) is some(child) { found[pair.tree.parent(part)].push(child) }

@@ -25,12 +25,6 @@ pub fn changes_for(review: Review, finished: Pair) -> List<Change> {
       change.part < part and is_needed(review, loaded_pair, finished, change)
     }
 
-    invariant every later in 1..changes.size { changes[later - 1].part < changes[later].part }
-    invariant every done in 0..part {
-      changes.any(change => change.part == done)
-        or needs_no_line(review, loaded_pair, finished, done)
-    }
-
     if change_for(review, loaded, finished, part) is some(change) { changes.push(change) }
   }
 

@@ -60,14 +60,9 @@ pub fn fix_all(edit pair: Pair, is_spared: [Bool]) {
 
   before = copy pair
   for part in 0..pair.tree.size() {
-    invariant is_only_arabic_changed(before, pair)
     invariant every done in 0..part { is_settled(before, pair, done, is_spared[done]) }
 
-    spec earlier = pair
     settle(edit pair, before, part, is_spared[part])
-    prove every done in 0..part { is_settled(before, pair, done, is_spared[done]) } by {
-      it_stays_settled(before, earlier, pair, done, is_spared[done])
-    }
   }
 }
 
@@ -91,13 +86,6 @@ fn settle(edit pair: Pair, before: Pair, part: Size, is_spared: Bool) {
     pair.arabic[part] = pair.expected(part)
     proof a_fixed_part_is_right(asked, pair, part)
     proof if keeps_room(before, asked, part) { the_page_was_right(before, asked, part) }
-    prove if keeps_room(before, pair, part) { before.differs(part) }
-    prove if keeps_room(before, pair, part) { is_expected(before, part, pair.arabic[part]) }
-  } else {
-    proof if keeps_room(before, asked, part) { the_page_was_right(before, asked, part) }
-    prove if keeps_room(before, pair, part) and before.differs(part) {
-      is_expected(before, part, pair.arabic[part])
-    }
   }
 }
 

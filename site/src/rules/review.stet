@@ -243,11 +243,7 @@ pub fn Review.fix(edit self, parts: [Size]) {
     parts.has(other) or @accepted.get(other) == (old @accepted).get(other)
   }
 
-  for at, part in parts {
-    invariant if is_ascending(parts) {
-      every done in parts[..at] { done < @loaded.size and @pair.passes(done) }
-    }
-
+  for part in parts {
     spec earlier = @pair
     repair.fix(edit @pair, part)
     _ = @accepted.swap_remove(part)

@@ -9,10 +9,7 @@ proof fn a_fixed_part_is_right(before: Pair, after: Pair, part: Size) {
 
   if before.slot(part) returns some(slot) {
     the_expected_frame_is_right(slot, before.arabic[part] else slot.mirrored)
-    prove after.slot(part) == slot
   }
-
-  prove if after.expected(part) returns again { again == after.arabic[part] }
 }
 
 // A verdict depends on no frame but the part's own and its parent's.
@@ -24,16 +21,6 @@ pub proof fn a_verdict_is_local(before: Pair, after: Pair, part: Size) {
   claim if before.differs(part) returns verdict {
     after.differs(part) returns _ and after.differs(part) == verdict
   }
-}
-
-proof fn it_stays_settled(before: Pair, earlier: Pair, later: Pair, part: Size, is_spared: Bool) {
-  require part < before.tree.size()
-  require is_only_arabic_changed(before, earlier) and is_only_arabic_changed(before, later)
-  require every other in 0..=part { later.arabic[other] == earlier.arabic[other] }
-  require is_settled(before, earlier, part, is_spared)
-  claim is_settled(before, later, part, is_spared)
-
-  a_verdict_is_local(later, earlier, part)
 }
 
 proof fn a_parents_place_has_no_say(first: Slot, second: Slot, actual: Frame) {

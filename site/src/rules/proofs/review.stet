@@ -18,7 +18,6 @@ proof fn routes_decide_what_carries_over(
   }
 
   routes_are_distinct(before.tree, old_routes)
-  routes_are_distinct(after.tree, new_routes)
 }
 
 spec fn are_distinct(routes: [Route]) -> Bool {

@@ -31,8 +31,6 @@ pub proof fn routes_tell_parts_apart(
       second_routes,
       second.parent(twin),
     )
-    prove first_routes[part][..first_routes[part].size - 1] == first_routes[first.parent(part)]
-    prove second_routes[twin][..second_routes[twin].size - 1] == second_routes[second.parent(twin)]
   }
 }
 
