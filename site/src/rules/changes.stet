@@ -61,10 +61,11 @@ spec fn is_needed(review: Review, loaded: Pair, finished: Pair, change: Change) 
     and has_followed(loaded, finished, part, from)
     and to == finished.arabic[part]
     and (loaded.has_verdict(part, true) or status == :accepted or from != to)
-    and (review.has_status(part, status)
-      or (status == :open
-        and review.has_status(part, :fixed)
-        and not has_followed(review.pair, finished, part, to)))
+    and if review.has_status(part, :fixed) and not has_followed(review.pair, finished, part, to) {
+      status == :open
+    } else {
+      review.has_status(part, status)
+    }
 }
 
 // A part that came right, and isn't accepted, ends up where its container leaves it.

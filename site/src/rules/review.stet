@@ -145,10 +145,13 @@ spec fn Review.was_fixed(self, finding: Finding) -> Bool {
 
 // What was wrong with the Arabic edition as it came.
 pub fn Review.first_findings(self) -> List<Finding> {
-  claim every part in 0..@pair.tree.size() { times_reported(result, part) <= 1 }
-  claim every finding in result {
-    is_finding(finding, Pair { ..@pair, arabic: @loaded }) and finding.status == :fixed
+  spec loaded = Pair { ..@pair, arabic: @loaded }
+  claim every part in 0..@pair.tree.size() {
+    if loaded.has_verdict(part, true) { times_reported(result, part) == 1 }
   }
+
+  claim every part in 0..@pair.tree.size() { times_reported(result, part) <= 1 }
+  claim every finding in result { is_finding(finding, loaded) and finding.status == :fixed }
 
   find(@as_loaded(), List.filled(@loaded.size, Status.fixed))
 }
@@ -176,14 +179,17 @@ pub spec fn Review.has_status(self, part: Size, status: Status) -> Bool {
 }
 
 pub fn Review.is_accepted(self, part: Size) -> Bool {
+  claim match @accepted.get(part) {
+    none => not result
+    some(it) => it.is_from_usual_place
+      or result
+        == (is_slip_of(it.slip, @pair.arabic[part], @pair.expected(part)) and @pair.differs(part))
+  }
+
   @accepted.get(part) is some(acceptance) and acceptance.covers(@pair, part) and @pair.differs(part)
 }
 
 fn Acceptance.covers(self, pair: Pair, part: Size) -> Bool {
-  claim if not @is_from_usual_place {
-    result == is_slip_of(@slip, pair.arabic[part], pair.expected(part))
-  }
-
   if @is_from_usual_place and pair.slot(part) is some(slot) and pair.arabic[part] is some(actual) {
     return are_alike(@slip, actual.minus(slot.usual_place(slot.expected(actual))))
   }
