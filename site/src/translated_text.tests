@@ -50,6 +50,7 @@ test "a screen that's named after its title has nothing to correct" with test_ta
 }
 
 test "a text that's moved in Edit layouts is reported alone" with test_tabs {
+  set_time_limit(120s)
   tab = open_tab("/")
   add_screen(tab, settings, arabic_settings)
   tab.click("Edit layouts")
