@@ -1,5 +1,5 @@
 import test_tabs { css, open_tab }
-import ./helpers { drawn_at, select_part, summary }
+import ./helpers { add_screen, drawn_at, problems, select_part, summary }
 
 with test_tabs
 
@@ -63,6 +63,22 @@ test "edited layouts are checked afresh, and keep what was accepted" {
   expect summary(tab) == "4 differences to settle: 0 fixed, 1 accepted"
   tab.click("Ignore 2 px")
   expect summary(tab) == "3 differences to settle: 0 fixed, 1 accepted"
+}
+
+fn with_phone_at(x: Int) -> Text {
+  "S 360x99\n Phone {x},8 200x40\n  Code 0,0 40x40\n  Number 50,0 100x40"
+}
+
+test "a mark that was made on the page outlasts loading the files again" {
+  tab = open_tab("/")
+  add_screen(tab, with_phone_at(16), with_phone_at(144))
+  expect problems(tab) == ["Phone still runs left to right"]
+  tab.click("Keep direction 1")
+  tab.click("Edit layouts")
+  tab.drop_files(css(".editor:first-child"), ["en.txt"])
+  tab.click("Compare")
+  tab.press("escape")
+  expect tab.count(css("dialog")) == 0 and problems(tab) == []
 }
 
 test "the selected part may be edited away" {
