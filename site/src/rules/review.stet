@@ -30,6 +30,11 @@ pub fn Review.new(take pair: Pair) -> Review { Review { loaded: pair.arabic, pai
 pub fn Review.reload(edit self, take pair: Pair) {
   claim identical(@pair, Pair { ..old pair, tolerance: old @pair.tolerance })
   claim @loaded == @pair.arabic
+  claim every twin, it in @pair.tree.parts {
+    it.keeps_direction
+      == ((old pair).tree.parts[twin].keeps_direction or was_marked(old @pair, old pair, twin))
+  }
+
   claim every part, acceptance in old @accepted {
     every twin in 0..@loaded.size {
       if carries_over(old @pair, part, @pair, twin) { @accepted.get(twin) == acceptance }
@@ -75,6 +80,12 @@ spec fn carries_over(before: Pair, part: Size, after: Pair, twin: Size) -> Bool 
     and twin < after.tree.size()
     and before.tree.is_same_part(part, after.tree, twin)
     and (before.source[part] is none) == (after.source[twin] is none)
+}
+
+spec fn was_marked(before: Pair, after: Pair, twin: Size) -> Bool {
+  twin < after.tree.size() and any part, it in before.tree.parts {
+    it.keeps_direction and before.tree.is_same_part(part, after.tree, twin)
+  }
 }
 
 pub fn Review.name(self) -> Str { @pair.tree.label(root) }
