@@ -81,6 +81,18 @@ test "a mark that was made on the page outlasts loading the files again" {
   expect tab.count(css("dialog")) == 0 and problems(tab) == []
 }
 
+test "deleting keep in the editor takes a mark off, once that's confirmed" {
+  tab = open_tab("/")
+  add_screen(tab, with_phone_at(16), with_phone_at(144))
+  tab.click("Keep direction 1")
+  tab.click("Edit layouts")
+  tab.type("Left-to-right layout", tab.value("Left-to-right layout").replace(" keep", ""))
+  tab.click("Compare")
+  expect tab.is_visible("Unmark Phone?")
+  tab.click("Unmark")
+  expect problems(tab) == ["Phone still runs left to right"]
+}
+
 test "the selected part may be edited away" {
   tab = open_tab("/")
   select_part(tab, "Caption")

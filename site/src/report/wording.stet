@@ -90,7 +90,7 @@ fn row_of(pair: Pair, part: Size) -> List<Size> {
   row.sorted_by(it => pair.expected(it)?.x else 0)
 }
 
-fn names(pair: Pair, parts: [Size]) -> Text {
+pub fn names(pair: Pair, parts: [Size]) -> Text {
   var labels = parts.map(part => "{pair.tree.label(part)}")
   if labels.size > most_names {
     labels.truncate(most_names - 1)

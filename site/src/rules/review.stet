@@ -5,7 +5,7 @@ import ./frame { Frame, are_alike }
 import ./pair { Pair }
 import ./pixels { Pixels }
 import ./repair { a_verdict_is_local, is_only_arabic_changed, is_settled }
-import ./tree { Layout, Route, Tree, a_part_is_only_itself, root, routes_tell_parts_apart }
+import ./tree { Layout, Part, Route, Tree, a_part_is_only_itself, root, routes_tell_parts_apart }
 
 part proofs/review
 
@@ -25,16 +25,12 @@ pub Review is Json { is_saved = true }
 
 pub fn Review.new(take pair: Pair) -> Review { Review { loaded: pair.arabic, pair } }
 
-// Starts over with new layouts, as when the corrections have been made. What was accepted carries
-// over to the parts that have the same routes.
-pub fn Review.reload(edit self, take pair: Pair) {
-  claim identical(@pair, Pair { ..old pair, tolerance: old @pair.tolerance })
+// Starts over with new layouts, as when the corrections have been made. What was marked or accepted
+// carries over to the parts that have the same routes.
+pub fn Review.reload(edit self, pair: Pair) {
+  claim identical(@pair, Pair { ..pair, tree: @pair.tree, tolerance: old @pair.tolerance })
+  claim has_marks_of_both(@pair.tree, old @pair.tree, pair.tree, old @loaded.size)
   claim @loaded == @pair.arabic
-  claim every twin, it in @pair.tree.parts {
-    it.keeps_direction
-      == ((old pair).tree.parts[twin].keeps_direction or was_marked(old @pair, old pair, twin))
-  }
-
   claim every part, acceptance in old @accepted {
     every twin in 0..@loaded.size {
       if carries_over(old @pair, part, @pair, twin) { @accepted.get(twin) == acceptance }
@@ -47,9 +43,10 @@ pub fn Review.reload(edit self, take pair: Pair) {
     }
   }
 
-  (old_routes, new_routes) = (@pair.tree.routes(), pair.tree.routes())
-  var next = Review(Pair { ..pair, tolerance: @pair.tolerance })
-  proof routes_decide_what_carries_over(@pair, old_routes, next.pair, new_routes)
+  marked = with_marks_of(@pair.tree, pair.tree)
+  (old_routes, new_routes) = (@pair.tree.routes(), marked.routes())
+  var next = Review(Pair { ..pair, tree: marked, tolerance: @pair.tolerance })
+  proof routes_find_the_same_parts(@pair.tree, old_routes, next.pair.tree, new_routes)
   for part, acceptance in @accepted {
     invariant every done, earlier in @accepted {
       _rest.has(done) or every twin in 0..next.loaded.size {
@@ -82,9 +79,31 @@ spec fn carries_over(before: Pair, part: Size, after: Pair, twin: Size) -> Bool 
     and (before.source[part] is none) == (after.source[twin] is none)
 }
 
-spec fn was_marked(before: Pair, after: Pair, twin: Size) -> Bool {
-  twin < after.tree.size() and any part, it in before.tree.parts {
-    it.keeps_direction and before.tree.is_same_part(part, after.tree, twin)
+fn with_marks_of(before: Tree, after: Tree) -> Tree {
+  claim has_marks_of_both(result, before, after, before.size())
+
+  (old_routes, new_routes) = (before.routes(), after.routes())
+  proof routes_find_the_same_parts(before, old_routes, after, new_routes)
+  var marked = copy after
+  for part, details in before.parts {
+    invariant has_marks_of_both(marked, before, after, part)
+
+    if details.keeps_direction and new_routes.find(old_routes[part]) is some(twin) {
+      marked.set_keeps_direction(twin, true)
+    }
+  }
+
+  marked
+}
+
+// It's the new tree, but a part is also marked if it stands for an old one before `end` that was.
+spec fn has_marks_of_both(marked: Tree, before: Tree, after: Tree, end: Size) -> Bool {
+  marked.size() == after.size() and every twin, given in after.parts {
+    marked.parts[twin] == Part { ..given, keeps_direction: marked.parts[twin].keeps_direction }
+      and marked.parts[twin].keeps_direction
+        == (given.keeps_direction or any part, earlier in before.parts {
+          part < end and earlier.keeps_direction and before.is_same_part(part, after, twin)
+        })
   }
 }
 

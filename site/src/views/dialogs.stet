@@ -1,6 +1,8 @@
 // Which dialog is open, if any.
+import widgets/dialog
 import ../formats/matching { arabic_layers_to_edit, has_outdated_pairs, layers_of }
 import ../formats/outline
+import ../report/wording
 import ../rules/pair { Pair }
 import ../rules/review { Review }
 import ../workspace
@@ -18,7 +20,10 @@ pub view Dialogs() {
   match (@shown, workspace.open_review) {
     (some(:add_screen), _) => <LayoutDialog
       title="Add a screen"
-      on.load={workspace.add([Review(value)])}
+      on.load={
+        workspace.add([Review(value)])
+        @shown = none
+      }
       on.close={@shown = none}
     />
     (some(:edit_layouts), some(review)) => <EditLayouts review={review}/>
@@ -31,15 +36,33 @@ pub view Dialogs() {
 view EditLayouts(review: Review) {
   var edited = review
 
-  // If another tab has changed the screen meanwhile, both versions are kept.
-  fn load(pair: Pair) {
+  action load(pair: Pair) {
+    skip if running
+
     var reloaded = @edited
     reloaded.reload(pair)
-    if review == @edited {
+
+    // A file seldom has the marks that were made on the page, but `keep` may have been deleted too.
+    unmarked = left_unmarked(pair, reloaded)
+    if not unmarked.is_empty()
+        and await dialog.confirm(
+          "Unmark {wording.names(pair, unmarked)}?",
+          detail: "The new layouts leave out marks that this screen has now.",
+          accept: "Unmark",
+          decline: "Keep the marks",
+          is_destructive: true,
+        ) {
+      for part in unmarked { reloaded.set_keeps_direction(part, false) }
+    }
+
+    // If another tab has changed the screen meanwhile, both versions are kept.
+    if workspace.open_review == @edited {
       workspace.change(it => it = copy reloaded)
     } else {
       workspace.add([reloaded])
     }
+
+    @shown = none
   }
 
   pair = @edited.as_loaded()
@@ -59,4 +82,15 @@ view EditLayouts(review: Review) {
     on.load={load(value)}
     on.close={@shown = none}
   />
+}
+
+// The original's parts that are only marked because they were before.
+fn left_unmarked(given: Pair, reloaded: Review) -> List<Size> {
+  List
+    .filled_by(given.tree.size(), part => Size(part))
+    .filter(
+      part => given.source[part] is not none
+        and not given.tree.parts[part].keeps_direction
+        and reloaded.pair.tree.parts[part].keeps_direction
+    )
 }

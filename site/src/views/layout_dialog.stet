@@ -27,6 +27,7 @@ const example_arabic = """
     Call 16,136 96x44 button "اتصل"
   """
 
+// Whoever hears `on.load` closes the dialog.
 pub view LayoutDialog(
   title: Str,
   first_source: Str = "",
@@ -60,8 +61,8 @@ pub view LayoutDialog(
   fn compare() {
     (:readable(source_layers), :readable(arabic_layers)) =
       (@source_reading, @arabic_reading) else return
-    if @is_changed or loads_unchanged { on.load(pair_up(source_layers, arabic_layers)) }
-    on.close()
+    if not @is_changed and not loads_unchanged { return on.close() }
+    on.load(pair_up(source_layers, arabic_layers))
   }
 
   <dialog.Dialog class="roomy" aria-label={title} on.close={leave()}>

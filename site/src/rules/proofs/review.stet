@@ -1,23 +1,23 @@
 part of review
 
-proof fn routes_decide_what_carries_over(
-  before: Pair,
+proof fn routes_find_the_same_parts(
+  before: Tree,
   old_routes: [Route],
-  after: Pair,
+  after: Tree,
   new_routes: [Route],
 ) {
-  require before.tree.has_routes(old_routes) and old_routes.size == before.tree.size()
-  require after.tree.has_routes(new_routes) and new_routes.size == after.tree.size()
+  require before.has_routes(old_routes) and old_routes.size == before.size()
+  require after.has_routes(new_routes) and new_routes.size == after.size()
   claim are_distinct(old_routes) and are_distinct(new_routes)
   claim every part in 0..old_routes.size {
     every twin in 0..new_routes.size {
-      (old_routes[part] == new_routes[twin]) == before.tree.is_same_part(part, after.tree, twin)
+      (old_routes[part] == new_routes[twin]) == before.is_same_part(part, after, twin)
     }
   } by {
-    routes_tell_parts_apart(before.tree, old_routes, part, after.tree, new_routes, twin)
+    routes_tell_parts_apart(before, old_routes, part, after, new_routes, twin)
   }
 
-  routes_are_distinct(before.tree, old_routes)
+  routes_are_distinct(before, old_routes)
 }
 
 spec fn are_distinct(routes: [Route]) -> Bool {
