@@ -53,6 +53,22 @@ test "so is one that then has two right places" {
   expect review.pair.arabic == review.loaded
 }
 
+test "reopening a container leaves the decisions on its contents as they are" {
+  source = "Card 20,10 200x80| Icon 8,30 20x20| Dot 50,30 20x20| Tag 8,60 20x9"
+  arabic = "Card 150,10 230x80| Icon 190,30 20x20| Dot 160,35 20x20| Ad 0,0 9x9"
+  var review = Review(pair_of(source, arabic))
+  fixes_card_first = each(false, true)
+  if fixes_card_first { review.fix([1]) }
+  review.fix([2, 4, 5])
+  review.move(3, 0, -2)
+  review.accept([3], note: "On purpose")
+  if not fixes_card_first { review.fix([1]) }
+  review.reopen(review.findings()[0])
+  expect review.statuses() == [:open, :fixed, :accepted, :fixed, :fixed]
+  expect review.pair.arabic[2..]
+    == [Frame(202, 30, 20, 20), Frame(160, 33, 20, 20), Frame(202, 60, 20, 9), none]
+}
+
 test "a missing container is added whole, and an extra one is removed whole" {
   var review = Review(pair_of(card, "Ad 0,0 50x50| Link 1,1 9x9"))
   review.fix([1, 4])
