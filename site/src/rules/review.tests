@@ -225,3 +225,35 @@ test "reopening a fix restores a layout whose containers have the wrong size" (s
     }
   }
 }
+
+// Whether a part is where it came, but for following its container.
+fn Review.is_untouched(self, part: Size) -> Bool {
+  @pair.arabic[part] == repair.refitted(@as_loaded(), @pair, part)
+}
+
+test "after any decisions, Reopen takes back no other" (seed: u32) {
+  var rng = random.new(seed)
+  for _ in 0..100 {
+    var before = drawn_review(edit rng)
+    if rng.below(2) == 0 { before.fix_all() }
+    finding = rng.choice(before.findings().filter(it => it.status != :open)) else continue
+    var after = copy before
+    after.reopen(finding)
+    for part in 1..before.loaded.size {
+      parent = before.pair.tree.parent(part)
+      if finding.parts.has(part) or after.pair.arabic[parent] is none { continue }
+      if before.is_untouched(part) {
+        expect after.is_untouched(part)
+        continue
+      }
+
+      frame = after.pair.arabic[part]
+      expect (frame is none) == (before.pair.arabic[part] is none)
+      expect before.pair.differs(part) or not after.pair.differs(part)
+      expect after.accepted.get(part) == before.accepted.get(part)
+      if after.pair.arabic[parent] == before.pair.arabic[parent] {
+        expect frame == before.pair.arabic[part]
+      }
+    }
+  }
+}
