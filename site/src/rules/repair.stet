@@ -123,18 +123,46 @@ pub spec fn is_settled(before: Pair, after: Pair, part: Size, is_spared: Bool) -
     }
 }
 
-// Takes back a fix. If that refitted the part's contents, they go back too.
+// Takes back a fix. If that resizes the part, its contents follow it, and keep their own changes.
 pub fn put_back(edit pair: Pair, part: Size, loaded: Pair) {
   claim is_only_arabic_changed(old pair, pair)
+  claim every other in 0..pair.arabic.size {
+    other == part
+      or pair.tree.is_inside(other, part)
+      or pair.arabic[other] == (old pair).arabic[other]
+  }
 
   // The parent may have been resized since.
-  unfixed = refitted(loaded, pair, part)
-  keeps_size = is_same_size(pair.arabic[part], unfixed)
-  pair.arabic[part] = unfixed
-  if keeps_size { return }
+  before = copy pair
+  pair.arabic[part] = refitted(loaded, pair, part)
+  if is_same_size(before.arabic[part], pair.arabic[part]) { return }
   for inner in part + 1..pair.tree.size() {
-    if pair.tree.is_inside(inner, part) { pair.arabic[inner] = refitted(loaded, pair, inner) }
+    if not pair.tree.is_inside(inner, part) { continue }
+    if before.arabic[inner] == refitted(loaded, before, inner) {
+      pair.arabic[inner] = refitted(loaded, pair, inner)
+      continue
+    }
+
+    // What was put right stays so, even if it's text that no longer fits.
+    pair.arabic[inner] = with_own_change(loaded, before, pair, inner)
+    if pair.differs(inner) and not before.differs(inner) {
+      pair.arabic[inner] = pair.expected(inner)
+    }
   }
+}
+
+// A part keeps what was done to it `before` its container was put back, and the slip that it had.
+fn with_own_change(loaded: Pair, before: Pair, now: Pair, part: Size) -> Frame? {
+  change = (try before.arabic[part]).minus(try starting_frame(loaded, before, part))
+  frame = (try starting_frame(loaded, now, part)).plus(change)
+  (some(slot), some(slip)) = (now.slot(part), before.slip(part)) else return frame
+  slot.place(frame.minus(slip)).plus(slip)
+}
+
+// A part that came missing starts from where a fix would add it.
+fn starting_frame(loaded: Pair, now: Pair, part: Size) -> Frame? {
+  if refitted(loaded, now, part) is some(frame) { return frame }
+  now.slot(part).map(it => it.expected(it.mirrored))
 }
 
 // Where a part goes once its parent has been added, removed or resized.
