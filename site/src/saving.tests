@@ -1,5 +1,5 @@
 import test_tabs { css, open_tab }
-import ./helpers { drawn_at, open_screen, select_part, summary }
+import ./helpers { add_screen, drawn_at, open_screen, select_part, summary }
 
 with test_tabs
 
@@ -13,6 +13,21 @@ test "fixes, marks, notes and the open screen outlast a reload" {
   tab.reload()
   expect summary(tab) == "1 difference to settle: 1 fixed, 1 accepted"
   expect tab.value("Note on 2") == "On purpose"
+}
+
+test "a note isn't hidden or overwritten when a sibling is accepted for the same reason" {
+  tab = open_tab("/")
+  source = "S 360x99\n A 20,10 40x20\n B 20,60 40x20"
+  add_screen(tab, source, source.replace("A 20", "A 300"))
+  tab.click("Accept 1")
+  tab.type("Note on 1", "Near the thumb")
+  tab.click("Edit layouts")
+  tab.type("Arabic layout", source)
+  tab.click("Compare")
+  tab.click("Accept 1")
+  tab.type("Note on 1", "To match")
+  tab.click("Export corrections")
+  expect tab.texts(css("td small[dir]")) == ["To match", "Near the thumb"]
 }
 
 test "two tabs share their work, and neither can undo the other's" {
