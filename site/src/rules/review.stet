@@ -119,6 +119,14 @@ pub fn Review.findings(self) -> List<Finding> {
 
   claim every part in 0..@pair.tree.size() { times_reported(result, part) <= 1 }
   claim every finding in result { @is_current(finding) or @was_fixed(finding) }
+  claim every finding in result {
+    if finding.status == :accepted {
+      every part in finding.parts {
+        @accepted.get(part)?.note == @accepted.get(finding.parts[0])?.note
+      }
+    }
+  }
+
   claim every finding in @first_findings() {
     if every part in finding.parts { @pair.has_verdict(part, false) } { result.has(finding) }
   }
