@@ -9,8 +9,19 @@ pub table Status | title: Str {
   accepted       | "Accepted"
 }
 
-// Siblings that are wrong for the same reason.
-pub data Finding { parent: Size, reason: Reason, status: Status, parts: List<Size> }
+// What has been decided about a part. Only an accepted one has a note.
+pub data Standing { status: Status, note: Text = "" }
+
+// Siblings that are wrong for the same reason, and have the same standing.
+pub data Finding {
+  parent: Size,
+  reason: Reason,
+  status: Status,
+  note: Text = "",
+  parts: List<Size>,
+}
+
+pub fn Finding.standing(self) -> Standing { Standing { status: @status, note: @note } }
 
 pub spec fn times_reported(findings: [Finding], part: Int) -> Int {
   findings.sum(finding => finding.parts.count(it => it == part))
@@ -33,15 +44,15 @@ pub spec fn is_finding(finding: Finding, pair: Pair) -> Bool {
   }
 }
 
-// `statuses` has the status that each part is given if it differs.
-pub fn find(pair: Pair, statuses: [Status]) -> List<Finding> {
+// `standings` has what each part is given if it differs.
+pub fn find(pair: Pair, standings: [Standing]) -> List<Finding> {
   claim every part in 0..pair.tree.size() {
     times_reported(result, part) == if pair.differs(part) { 1 } else { 0 }
   }
 
   claim every finding in result { is_finding(finding, pair) }
   claim every finding in result {
-    every part in finding.parts { statuses.get(part) == finding.status }
+    every part in finding.parts { standings.get(part) == finding.standing() }
   }
 
   children = families(pair)
@@ -53,7 +64,7 @@ pub fn find(pair: Pair, statuses: [Status]) -> List<Finding> {
 
     invariant every finding in findings {
       is_finding(finding, pair)
-        and every it in finding.parts { it < part and statuses.get(it) == finding.status }
+        and every it in finding.parts { it < part and standings.get(it) == finding.standing() }
     }
 
     if not pair.differs(part) { continue }
@@ -65,13 +76,13 @@ pub fn find(pair: Pair, statuses: [Status]) -> List<Finding> {
       like_reasons_are_as_evident(it, reason, pair, part)
     }
 
-    add(edit findings, part, parent, reason, statuses[part])
+    add(edit findings, part, parent, reason, standings[part])
   }
 
   findings
 }
 
-fn add(edit findings: List<Finding>, part: Size, parent: Size, reason: Reason, status: Status) {
+fn add(edit findings: List<Finding>, part: Size, parent: Size, reason: Reason, standing: Standing) {
   claim every it: Int {
     times_reported(findings, it)
       == times_reported(old findings, it) + if it == part { 1 } else { 0 }
@@ -79,19 +90,24 @@ fn add(edit findings: List<Finding>, part: Size, parent: Size, reason: Reason, s
 
   claim every at, finding in findings {
     if at == (old findings).size {
-      finding == Finding { parent, reason, status, parts: [part] }
+      finding
+        == Finding { parent, reason, status: standing.status, note: standing.note, parts: [part] }
     } else {
       at < (old findings).size
         and (finding == (old findings)[at]
-          or has_joined((old findings)[at], finding, part, parent, reason, status))
+          or has_joined((old findings)[at], finding, part, parent, reason, standing))
     }
   }
 
+  Standing { status, note } = standing
   match findings.find_last_where(
-    it => it.parent == parent and it.reason.is_like(reason) and it.status == status
+    it => it.parent == parent
+      and it.reason.is_like(reason)
+      and it.status == status
+      and it.note == note
   ) {
     some(at) => findings[at].parts.push(part)
-    none => findings.push(Finding { parent, reason, status, parts: [part] })
+    none => findings.push(Finding { parent, reason, status, note, parts: [part] })
   }
 }
 
@@ -101,11 +117,11 @@ spec fn has_joined(
   part: Size,
   parent: Size,
   reason: Reason,
-  status: Status,
+  standing: Standing,
 ) -> Bool {
   after.parts == before.parts + [part]
     and after.reason == before.reason
     and are_interchangeable(before.reason, reason)
     and after.parent == before.parent == parent
-    and after.status == before.status == status
+    and after.standing() == before.standing() == standing
 }

@@ -2,7 +2,7 @@ import ./helpers { pair_of }
 
 fn reported(source: Str, arabic: Str) -> List<Text> {
   pair = pair_of(source, arabic)
-  find(pair, List.filled(pair.tree.size(), Status.open)).map(finding => {
+  find(pair, List.filled(pair.tree.size(), Standing { status: :open })).map(finding => {
     labels = finding.parts.map(part => "{pair.tree.label(part)}").join(" ")
     "{finding.reason.cause().name} in {pair.tree.label(finding.parent)}: {labels}"
   })

@@ -1,7 +1,7 @@
 // One mistake is planted in a true mirror, and has to be found alone and traced to its cause.
 import random { Rng }
 import ./causes { Reason, Side }
-import ./findings { Finding, Status, find }
+import ./findings { Finding, Standing, find }
 import ./frame { Frame }
 import ./mirror { mirror }
 import ./pair { Pair }
@@ -41,7 +41,7 @@ fn push_along(edit pair: Pair, parts: [Size], dx: Pixels, dy: Pixels) {
 fn frame_of(pair: Pair, part: Size) -> Frame { pair.arabic[part] else panic("it's there") }
 
 fn expect_only(pair: Pair, reason: Reason, parts: List<Size>) {
-  expect find(pair, List.filled(pair.tree.size(), Status.open))
+  expect find(pair, List.filled(pair.tree.size(), Standing { status: :open }))
     == [Finding { parent: card, reason, status: :open, parts }]
 }
 

@@ -1,6 +1,6 @@
 // One screen under review: its two editions, and what the designer has decided so far.
 import json { Json }
-import ./findings { Finding, Status, find, is_ascending, is_finding, times_reported }
+import ./findings { Finding, Standing, Status, find, is_ascending, is_finding, times_reported }
 import ./frame { Frame, are_alike }
 import ./pair { Pair }
 import ./pixels { Pixels }
@@ -119,14 +119,6 @@ pub fn Review.findings(self) -> List<Finding> {
 
   claim every part in 0..@pair.tree.size() { times_reported(result, part) <= 1 }
   claim every finding in result { @is_current(finding) or @was_fixed(finding) }
-  claim every finding in result {
-    if finding.status == :accepted {
-      every part in finding.parts {
-        @accepted.get(part)?.note == @accepted.get(finding.parts[0])?.note
-      }
-    }
-  }
-
   claim every finding in @first_findings() {
     if every part in finding.parts { @pair.has_verdict(part, false) } { result.has(finding) }
   }
@@ -143,9 +135,21 @@ fn Review.current_findings(self) -> List<Finding> {
 
   claim every finding in result { @is_current(finding) }
 
-  statuses = List.filled_by(@loaded.size, part => @status(part))
-  prove every part in 0..@loaded.size { @has_status(part, statuses[part]) }
-  find(@pair, statuses)
+  standings = List.filled_by(@loaded.size, part => @standing(part))
+  prove every part in 0..@loaded.size { @has_standing(part, standings[part]) }
+  find(@pair, standings)
+}
+
+fn Review.standing(self, part: Size) -> Standing {
+  claim @has_standing(part, result)
+
+  status = @status(part)
+  Standing { status, note: if status == :accepted { @note(part) } else { "" } }
+}
+
+spec fn Review.has_standing(self, part: Size, standing: Standing) -> Bool {
+  @has_status(part, standing.status)
+    and if standing.status == :accepted { @accepted.get(part)?.note == standing.note }
 }
 
 fn Review.fixed_findings(self) -> List<Finding> {
@@ -167,9 +171,10 @@ fn Review.is_right_now(self, finding: Finding) -> Bool {
   finding.parts.all(part => not @pair.differs(part))
 }
 
-// Its parts all differ now, and all have its status.
+// Its parts all differ now, and all have its status and its note.
 spec fn Review.is_current(self, finding: Finding) -> Bool {
-  is_finding(finding, @pair) and every part in finding.parts { @has_status(part, finding.status) }
+  is_finding(finding, @pair)
+    and every part in finding.parts { @has_standing(part, finding.standing()) }
 }
 
 // Its parts all came wrong, and none of them differs now.
@@ -191,7 +196,7 @@ pub fn Review.first_findings(self) -> List<Finding> {
   claim every part in 0..@pair.tree.size() { times_reported(result, part) <= 1 }
   claim every finding in result { is_finding(finding, loaded) and finding.status == :fixed }
 
-  find(@as_loaded(), List.filled(@loaded.size, Status.fixed))
+  find(@as_loaded(), List.filled(@loaded.size, Standing { status: :fixed }))
 }
 
 // The state of the screen that a finding describes.

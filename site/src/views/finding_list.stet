@@ -106,7 +106,7 @@ view Card(review: Review, finding: Finding, number: Int) {
       if finding.status == :open {
         <Choices pair={pair} finding={finding} number={number}/>
       } else {
-        <Decision finding={finding} number={number} note={review.note(finding.parts[0])}/>
+        <Decision finding={finding} number={number}/>
       }
     </div>
   </li>
@@ -149,14 +149,14 @@ view Choices(pair: Pair, finding: Finding, number: Int) {
 }
 
 // Reopen is at the far end, so that a double click on Fix or Accept doesn't land on it.
-view Decision(finding: Finding, number: Int, note: Str) {
+view Decision(finding: Finding, number: Int) {
   <span class="verdict"><Icon name={icons.check}/>{finding.status.title}</span>
   if finding.status == :accepted {
     <input
       aria-label="Note on {number}"
       placeholder="Say why"
       dir="auto"
-      value={note}
+      value={finding.note}
       on.change={workspace.change(it => it.accept(finding.parts, note: value.trim()))}
     />
   }
