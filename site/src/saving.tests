@@ -30,6 +30,14 @@ test "a note isn't hidden or overwritten when a sibling is accepted for the same
   expect tab.texts(css("td small[dir]")) == ["To match", "Near the thumb"]
 }
 
+test "a note that's still being typed outlasts a reload" {
+  tab = open_tab("/")
+  tab.click("Accept 1")
+  tab.type("Note on 1", "On purpose")
+  tab.reload()
+  expect tab.value("Note on 1") == "On purpose"
+}
+
 test "two tabs share their work, and neither can undo the other's" {
   set_time_limit(120s)
   (first, second) = (open_tab("/"), open_tab("/"))
@@ -49,6 +57,20 @@ test "editing a screen that another tab removes overwrites no other" {
   second.click("Remove")
   first.click("Compare")
   expect second.texts(css(".screen-name")) == ["Sign in", "Music player", "Wallet"]
+}
+
+test "layouts that are being edited stay open when another tab removes the last screen" {
+  set_time_limit(120s)
+  (first, second) = (open_tab("/"), open_tab("/"))
+  first.click("Edit layouts")
+  first.type("Arabic layout", "Wallet 360x640")
+  for _ in 0..3 {
+    second.click("Remove this screen")
+    second.click("Remove")
+  }
+
+  first.click("Compare")
+  expect second.texts(css(".screen-name")) == ["Wallet"]
 }
 
 test "work goes on when storage is full" {
