@@ -13,6 +13,9 @@ live saved_index = storage.slot("open-screen", 0, area: :session, shows_notice: 
 pub var selected: Size? = none
 pub var history = undo.History<List<Review>>.new(max_steps: undo_steps)
 
+// A note is only saved once it's finished, so that it's one step for Undo.
+var typed_note: (Finding, Text)? = none
+
 pub live screens: List<Review> = @saved.value
 pub live open_index: Size = @saved_index.value.clamp(0, max(@screens.size - 1, 0))
 pub live open_review: Review? = @screens.get(@open_index)
@@ -33,6 +36,27 @@ pub fn change(make_change: fn(edit Review)) {
   var next = @screens
   if edit next.get(@open_index) is some(screen) { make_change(edit screen) }
   commit(next)
+}
+
+pub fn note_on(finding: Finding) -> Text {
+  if @typed_note is some((about, note)) and about == finding { note } else { finding.note }
+}
+
+pub fn type_note(finding: Finding, note: Str) { @typed_note = (finding, note) }
+
+pub fn save_note() {
+  (finding, note) = @typed_note.take() else return
+
+  // Another tab may have taken the finding away.
+  if @findings.has(finding) { change(it => it.accept(finding.parts, note: note.trim())) }
+}
+
+// A field hears of no change if the page is left, or is rearranged for a new width.
+task save_note_before_it_goes {
+  run while @typed_note is not none
+
+  await Window.wait_for(["pagehide", "visibilitychange", "resize"])
+  save_note()
 }
 
 pub fn add(take added: List<Review>) { commit(@screens + added) }

@@ -10,7 +10,8 @@ import ./export_dialog { ExportDialog }
 import ./help_dialog { HelpDialog }
 import ./layout_dialog { LayoutDialog }
 
-pub type Name = add_screen | edit_layouts | corrections | help
+// Edit layouts holds on to its screen, which another tab may change or remove.
+pub type Name = add_screen | edit_layouts(Review) | corrections | help
 
 var shown: Name? = none
 
@@ -26,7 +27,7 @@ pub view Dialogs() {
       }
       on.close={@shown = none}
     />
-    (some(:edit_layouts), some(review)) => <EditLayouts review={review}/>
+    (some(:edit_layouts(review)), _) => <EditLayouts review={review}/>
     (some(:corrections), some(review)) => <ExportDialog review={review} on.close={@shown = none}/>
     (some(:help), _) => <HelpDialog on.close={@shown = none}/>
     else => {}
@@ -34,12 +35,10 @@ pub view Dialogs() {
 }
 
 view EditLayouts(review: Review) {
-  var edited = review
-
   action load(pair: Pair) {
     skip if running
 
-    var reloaded = @edited
+    var reloaded = review
     reloaded.reload(pair)
 
     // A file seldom has the marks that were made on the page, but `keep` may have been deleted too.
@@ -56,7 +55,7 @@ view EditLayouts(review: Review) {
     }
 
     // If another tab has changed the screen meanwhile, both versions are kept.
-    if workspace.open_review == @edited {
+    if workspace.open_review == review {
       workspace.change(it => it = copy reloaded)
     } else {
       workspace.add([reloaded])
@@ -65,7 +64,7 @@ view EditLayouts(review: Review) {
     @shown = none
   }
 
-  pair = @edited.as_loaded()
+  pair = review.as_loaded()
   is_outdated = has_outdated_pairs(pair)
   afresh = if is_outdated {
     "This screen was paired by an older rule, and will be paired afresh"
@@ -74,7 +73,7 @@ view EditLayouts(review: Review) {
   }
 
   <LayoutDialog
-    title="Layouts of {@edited.name()}"
+    title="Layouts of {review.name()}"
     first_source={outline.write(layers_of(pair.tree, pair.source, :source))}
     first_arabic={outline.write(arabic_layers_to_edit(pair))}
     caution="{afresh}, without your fixes. Differences that you accepted stay accepted."

@@ -156,8 +156,9 @@ view Decision(finding: Finding, number: Int) {
       aria-label="Note on {number}"
       placeholder="Say why"
       dir="auto"
-      value={finding.note}
-      on.change={workspace.change(it => it.accept(finding.parts, note: value.trim()))}
+      value={workspace.note_on(finding)}
+      on.input={workspace.type_note(finding, value)}
+      on.change={workspace.save_note()}
     />
   }
   <button

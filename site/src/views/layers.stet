@@ -25,7 +25,10 @@ pub view Layers(pair: Pair) {
   <section class="layers" aria-label="Parts">
     <header>
       <h2>"Parts"</h2>
-      <button class="small ghost" on.click={dialogs.show(:edit_layouts)}>
+      <button
+        class="small ghost"
+        on.click={if workspace.open_review is some(review) { dialogs.show(:edit_layouts(review)) }}
+      >
         <Icon name={icons.pencil}/>"Edit layouts"
       </button>
       <button

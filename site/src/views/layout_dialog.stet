@@ -1,5 +1,6 @@
 // The dialog in which both editions of a screen are pasted, opened or edited.
 import icons { Icon }
+import router
 import uploads
 import extra/code_view
 import widgets/dialog
@@ -42,6 +43,12 @@ pub view LayoutDialog(
   live source_reading = read_layout(@source)
   live arabic_reading = read_layout(@arabic)
   live is_changed = @source != first_source or @arabic != first_arabic
+
+  task ask_before_a_reload {
+    run while @is_changed
+
+    await router.ask_before_leaving("Discard these layouts?")
+  }
 
   action leave() {
     skip if running
