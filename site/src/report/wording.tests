@@ -47,6 +47,24 @@ test "a stray part is told which way to go" {
   ]
 }
 
+test "siblings that belong on opposite sides are each told their own" {
+  source = "Title 16,10 100x20|Price 324,50 60x20"
+  expect sentences(Review(pair_of(source, source))) == [
+    "Title and Price are on the wrong side of Screen. Align Title to the right, and Price to the left.",
+  ]
+}
+
+test "each row that's out of order is told its order" {
+  first = each("A 290,10 40x40|B 340,10 40x40", "A 20,10 40x40|B 70,10 40x40")
+  pair = pair_of(
+    "A 20,10 40x40|B 70,10 40x40|C 20,60 40x40|D 70,60 40x40|E 120,60 40x40",
+    "{first}|C 290,60 40x40|D 340,60 40x40|E 240,60 40x40",
+  )
+  expect sentences(Review(pair)) == [
+    "Screen is in the wrong order. From the right, put A and B. In another row, put C, D and E.",
+  ]
+}
+
 const box = Frame(10, 10, 40, 20)
 expect change(box, box) == "Leave as it is"
 expect change(box, none) == "Remove"
