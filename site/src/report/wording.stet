@@ -6,6 +6,7 @@ import ../rules/pair { Pair }
 import ../rules/pixels { Pixels, is_within }
 
 const most_names = 5
+const most_rows = 3
 
 // What's wrong, and what to change in the design so that it's right.
 pub data Explanation { problem: Text, remedy: Text }
@@ -17,21 +18,23 @@ pub fn explain(pair: Pair, finding: Finding) -> Explanation {
   parent = pair.tree.label(finding.parent)
   parts = names(pair, finding.parts)
   subject = if finding.parts.size == 1 { "{parts} is" } else { "{parts} are" }
-  side = pair.slot(finding.parts[0])?.anchor() else :center
   match finding.reason {
     :wrong_order => explain_order(pair, finding)
     :wrong_padding(edge, found, expected) => Explanation(
       "{parent} has too {if found > expected { "much" } else { "little" }} {edge.name} padding",
       "Change it from {found.shown()} px to {expected.shown()} px.",
     )
-    :wrong_side =>
-      Explanation("{subject} on the wrong side of {parent}", "Align to the {side.name}.")
+    :wrong_side => Explanation(
+      "{subject} on the wrong side of {parent}",
+      "Align {sides(pair, finding, "to", "")}.",
+    )
     :off_center => Explanation("{subject} off center in {parent}", "Center horizontally.")
-    :wrongly_centered => Explanation("{subject} centered in {parent}", "Align to the {side.name}.")
+    :wrongly_centered =>
+      Explanation("{subject} centered in {parent}", "Align {sides(pair, finding, "to", "")}.")
     :off_middle => Explanation("{subject} off the middle of {parent}", "Center vertically.")
     :out_of_line(sibling) => Explanation(
       "{subject} out of line in {parent}",
-      "Line up with the {side.name} edge of {pair.tree.label(sibling)}.",
+      "Line up {sides(pair, finding, "with", " edge of {pair.tree.label(sibling)}")}.",
     )
     :shifted(dx, dy) =>
       Explanation("{subject} out of place in {parent}", "Move {distance(-dx, -dy)}.")
@@ -47,47 +50,68 @@ pub fn explain(pair: Pair, finding: Finding) -> Explanation {
   }
 }
 
-// Whether a finding is a row that nobody flipped, which may be one that should keep its direction.
+// Says where a finding's parts belong: "to the right", or "A to the right, and B to the left".
+fn sides(pair: Pair, finding: Finding, preposition: Str, edge: Str) -> Text {
+  (to_right, to_left) = ("{preposition} the right{edge}", "{preposition} the left{edge}")
+  on_right = finding.parts.filter(part => pair.slot(part)?.anchor() == :right)
+  on_left = finding.parts.filter(part => pair.slot(part)?.anchor() == :left)
+  if on_left.is_empty() { return to_right }
+  if on_right.is_empty() { return to_left }
+  "{names(pair, on_right)} {to_right}, and {names(pair, on_left)} {to_left}"
+}
+
+// Whether nobody flipped a finding's rows, which may mean that they should keep their direction.
 pub fn is_unflipped_row(pair: Pair, finding: Finding) -> Bool {
-  part = finding.parts[0]
-  finding.reason == :wrong_order
-    and not pair.tree.is_protected(part)
-    and row_of(pair, part).all(it => pair.arabic[it] is none or is_on_wrong_side(pair, it))
+  if finding.reason != :wrong_order or pair.tree.is_protected(finding.parts[0]) { return false }
+  children_of(pair, finding.parent)
+    .filter(it => pair.arabic[it] is not none and not is_on_wrong_side(pair, it))
+    .all(flipped => not finding.parts.any(part => are_in_row(pair, part, flipped)))
 }
 
 fn explain_order(pair: Pair, finding: Finding) -> Explanation {
   parent = pair.tree.label(finding.parent)
-  from_left = row_of(pair, finding.parts[0])
   if is_unflipped_row(pair, finding) {
-    first = pair.tree.label(from_left[from_left.size - 1])
+    first = pair.tree.label(row_of(pair, finding.parts[0])[0])
     Explanation(
       "{parent} still runs left to right",
       "Reverse its order, so that {first} is on the right.",
     )
-  } else if pair.tree.is_protected(from_left[0]) {
-    Explanation(
-      "{parent} should have kept its direction",
-      "From the left, put {names(pair, from_left)}.",
-    )
+  } else if pair.tree.is_protected(finding.parts[0]) {
+    Explanation("{parent} should have kept its direction", "From the left, {orders(pair, finding)}")
   } else {
-    Explanation(
-      "{parent} is in the wrong order",
-      "From the right, put {names(pair, from_left.reversed())}.",
-    )
+    Explanation("{parent} is in the wrong order", "From the right, {orders(pair, finding)}")
   }
 }
 
-// A part and the siblings that are level with it, in the order that they should have from the left.
-fn row_of(pair: Pair, part: Size) -> List<Size> {
-  own = pair.source[part] else return [part]
-  var row = List<Size>()
-  for other in 1..pair.tree.size() {
-    if pair.tree.parent(other) != pair.tree.parent(part) { continue }
-    frame = pair.source[other] else continue
-    if other == part or frame.is_beside(own) { row.push(other) }
+// Gives the order of each row that has one of a finding's parts.
+fn orders(pair: Pair, finding: Finding) -> Text {
+  var text = "", rest = finding.parts
+  for _ in 0..most_rows {
+    row = row_of(pair, rest[0])
+    if not text.is_empty() { text.add(" In another row, ") }
+    text.add("put {names(pair, row)}.")
+    rest.retain(part => not row.has(part))
+    if rest.is_empty() { return text }
   }
 
-  row.sorted_by(it => pair.expected(it)?.x else 0)
+  "{text} More rows are out of order too."
+}
+
+// A part and the siblings that are level with it, in the order that they should be read in.
+fn row_of(pair: Pair, part: Size) -> List<Size> {
+  from_left = children_of(pair, pair.tree.parent(part))
+    .filter(other => are_in_row(pair, part, other))
+    .sorted_by(it => pair.expected(it)?.x else 0)
+  if pair.tree.is_protected(part) { from_left } else { from_left.reversed() }
+}
+
+fn children_of(pair: Pair, parent: Size) -> List<Size> {
+  List.filled_by(pair.tree.size(), it => Size(it))[1..].filter(it => pair.tree.parent(it) == parent)
+}
+
+fn are_in_row(pair: Pair, part: Size, other: Size) -> Bool {
+  (some(own), some(theirs)) = (pair.source[part], pair.source[other]) else return false
+  other == part or theirs.is_beside(own)
 }
 
 pub fn names(pair: Pair, parts: [Size]) -> Text {

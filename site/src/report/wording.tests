@@ -65,6 +65,15 @@ test "each row that's out of order is told its order" {
   ]
 }
 
+test "but only three rows are spelled out" {
+  ys: List<Int> = [0, 50, 100, 150]
+  source = ys.map(y => "A 20,{y} 40x40|B 70,{y} 40x40").join("|")
+  arabic = ys.map(y => "A 290,{y} 40x40|B 340,{y} 40x40").join("|")
+  rows = "put A and B.{" In another row, put A and B.".repeat(2)} More rows are out of order too."
+  expect sentences(Review(pair_of(source, arabic)))
+    == ["Screen is in the wrong order. From the right, {rows}"]
+}
+
 const box = Frame(10, 10, 40, 20)
 expect change(box, box) == "Leave as it is"
 expect change(box, none) == "Remove"
