@@ -1,5 +1,5 @@
 import test_tabs { css, open_tab }
-import ./helpers { add_screen, open_screen }
+import ./helpers { add_screen, changes, open_screen }
 
 with test_tabs
 
@@ -38,6 +38,29 @@ test "the saved layout has the fixes that were made, and no others" {
   tab.click("Save this screen's fixed layout")
   layout = tab.downloads()[0].text()
   expect layout.contains("Pay button 20,568 136x48") and layout.contains("Heading 0,0 112x24")
+}
+
+fn saved_layout(source: Str, arabic: Str, is_fixed: Bool) -> Text {
+  tab = open_tab("/")
+  add_screen(tab, source, arabic)
+  if is_fixed { tab.click("Fix all") }
+  tab.click("Export corrections")
+  tab.click("Save this screen's fixed layout")
+  tab.downloads()[0].text()
+}
+
+test "text that a fix has added isn't taken for its icon when the saved layout is loaded" {
+  source = "S 360x99\n Home 48,8 60x24 \"Home\"\n Home 16,8 24x24 icon"
+  expect changes(source, saved_layout(source, "S 360x99\n Home 320,8 24x24 icon", true)) == []
+}
+
+test "nor does a translated row come back as its namesake" {
+  source = [
+    "S 360x80\n Row 0,0 360x40\n  Icon 16,8 24x24",
+    "\n Row 0,40 360x40\n  Hello 16,0 90x20 \"Hello\"\n  there 16,20 90x20 \"there\"",
+  ].join("")
+  arabic = "S 360x80\n Row 0,40 360x40\n  مرحبا 254,0 90x20 \"مرحبا\""
+  expect changes(source, saved_layout(source, arabic, false)) == changes(source, arabic)
 }
 
 test "under a container of the wrong size, the list has the page's move" {
