@@ -1,8 +1,9 @@
 // Layouts are drawn from a few labels, so that namesakes are common. A box's x says which it is.
 import random { Rng }
 import ./formats/layer { Layer }
-import ./formats/matching { arabic_layers_to_edit, pair_up }
+import ./formats/matching { arabic_layers_to_edit, fixed_layers, pair_up }
 import ./formats/outline { parse, write }
+import ./rules/review { Review }
 
 // Each box's label and words in the original, and then in Arabic. From `visa` on, a label may be on
 // a box with words and on one without, or on a text in both editions.
@@ -159,6 +160,19 @@ test "a trip through Edit layouts changes no pair" (seed: u32) {
     pair = pair_up(source, parse(written(edit rng, second, true)))
     edited = parse(write(arabic_layers_to_edit(pair)))
     expect pair_up(source, edited).arabic[..source.size] == pair.arabic[..source.size]
+  }
+}
+
+test "nor does saving the layout and loading it, before any fix or after Fix all" (seed: u32) {
+  var rng = random.new(seed)
+  for _ in 0..30 {
+    first = sketch(edit rng)
+    second = if rng.below(2) == 0 { first } else { sketch(edit rng) }
+    source = parse(written(edit rng, first, false))
+    var review = Review(pair_up(source, parse(written(edit rng, second, true))))
+    if rng.below(2) == 0 { review.fix_all() }
+    saved = parse(write(fixed_layers(review.pair, review.loaded)))
+    expect pair_up(source, saved).arabic[..source.size] == review.pair.arabic[..source.size]
   }
 }
 

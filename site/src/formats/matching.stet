@@ -160,6 +160,13 @@ pub fn arabic_layers_to_edit(pair: Pair) -> List<Layer> {
   layers_of(pair.tree, pair.arabic, :arabic, has_arabic_listing: has_arabic_listing)
 }
 
+// The Arabic edition with its fixes. `loaded` has it as it came.
+pub fn fixed_layers(take pair: Pair, loaded: [Frame?]) -> List<Layer> {
+  require loaded.size == pair.tree.size()
+
+  layers_of(pair.tree, pair.arabic, :arabic)
+}
+
 // Whether a saved screen has pairs that its layouts wouldn't be given now.
 pub fn has_outdated_pairs(pair: Pair) -> Bool { [false, true].all(it => not keeps_pairs(pair, it)) }
 

@@ -4,7 +4,7 @@ import icons { Icon }
 import extra/data_table
 import widgets/dialog
 import widgets/toasts
-import ../formats/matching { layers_of }
+import ../formats/matching { fixed_layers }
 import ../formats/outline
 import ../report/corrections { Correction, list_for, to_checklist, to_csv }
 import ../rules/review { Review }
@@ -31,7 +31,7 @@ pub view ExportDialog(review: Review, on.close) {
   }
 
   fn download_layout() {
-    layers = layers_of(review.pair.tree, review.pair.arabic, :arabic)
+    layers = fixed_layers(review.pair, review.loaded)
     Files.download(File([outline.write(layers)], "{review.name()} in Arabic.txt"))
   }
 
