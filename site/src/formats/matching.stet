@@ -164,7 +164,29 @@ pub fn arabic_layers_to_edit(pair: Pair) -> List<Layer> {
 pub fn fixed_layers(take pair: Pair, loaded: [Frame?]) -> List<Layer> {
   require loaded.size == pair.tree.size()
 
-  layers_of(pair.tree, pair.arabic, :arabic)
+  // A part that a fix has added comes last, with its original's label and words.
+  for part, frame in loaded {
+    if frame is not none { continue }
+    original = copy pair.tree.parts[part]
+    pair.tree.translate(part, loaded.size + part, original.label, original.source_words)
+  }
+
+  // It may then be taken for a namesake that has words in only one edition.
+  plain = worded_alike(pair)
+  is_better = has_outdated_pairs(pair) and not has_outdated_pairs(plain)
+  arabic_layers_to_edit(if is_better { plain } else { pair })
+}
+
+// Gives a part its original's words, or none, if it has words in only one edition.
+fn worded_alike(pair: Pair) -> Pair {
+  var plain = copy pair
+  for part, it in pair.tree.parts {
+    if pair.is_in_both(part) and it.source_words.is_empty() != it.arabic_words.is_empty() {
+      plain.tree.translate(part, it.arabic_index, it.label, it.source_words)
+    }
+  }
+
+  plain
 }
 
 // Whether a saved screen has pairs that its layouts wouldn't be given now.

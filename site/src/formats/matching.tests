@@ -1,4 +1,5 @@
 import ../rules/pixels { Pixels }
+import ../rules/review { Review }
 import ./outline { parse, write }
 
 fn arabic_xs(source: Str, arabic: Str) -> List<Pixels?> {
@@ -48,4 +49,13 @@ test "boxes that lie on top of each other don't trade pairs when a number is edi
   edited = write(arabic_layers_to_edit(pair)).replace("5,0", "6,0")
   expect pair.tree.parts[2].arabic_words == "أهلا"
   expect pair_up(source, parse(edited)).tree.parts[2].arabic_words == "أهلا"
+}
+
+test "a saved box only loses its words if it would trade places with an added one" {
+  (second, words) = each(("Tab", ""), ("Dot", " \"هيا\""))
+  source = parse("S 99x9\n Tab 0,0 9x9\n {second} 20,0 9x9")
+  var review = Review(pair_up(source, parse("S 99x9\n Tab 90,0 9x9 \"هيا\"")))
+  review.fix_all()
+  expect write(fixed_layers(review.pair, review.loaded)).replace(" box", "")
+    == "S 99x9\n  Tab 90,0 9x9{words}\n  {second} 70,0 9x9\n"
 }
