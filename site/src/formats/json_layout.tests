@@ -29,3 +29,15 @@ test "a mistake is explained, with its path" {
   expect outcome(`{"nodes":{}}`) == "There are no boxes here."
   expect parse(`{"name":`) fails Unreadable { .. }
 }
+
+test "boxes may be nested as deep as in an outline, and no deeper" {
+  (before, after) = each(("", ""), (`{"nodes":{"1:2":{"document":`, "}}}"))
+  depth = each(100, 101, 5000)
+  box = `{"name":"A","absoluteBoundingBox":{"x":0,"y":0,"width":9,"height":9},"children":[`
+  text = outcome(before + box.repeat(depth + 1) + "]}".repeat(depth + 1) + after)
+  if depth == 100 {
+    expect text.lines().size == 101
+  } else {
+    expect text == "Boxes can be nested up to 100 deep."
+  }
+}
