@@ -3,7 +3,11 @@
 import json
 import ../rules/frame { Frame }
 import ../rules/tree { Kind }
-import ./layer { Layer, Unreadable, add_layer, to_pixels }
+import ./layer { Layer, Unreadable, add_layer, max_depth_of_layers, to_pixels }
+
+// Each box is an object in an array. The rest is room for Figma's wrapping, and for reading a box
+// that's too deep, so as to refuse it in the same words as in an outline.
+const options = json.Options { max_depth: max_depth_of_layers * 2 + 10, keep_deeper_raw: true }
 
 // `x` and `y` are the parent's place on the artboard.
 data Parent { index: Size = 0, x: F64 = 0.0, y: F64 = 0.0, depth: Int = -1 }
@@ -13,7 +17,7 @@ pub fn parse(text: Str) -> List<Layer> fails Unreadable {
 }
 
 fn read_layers(text: Str) -> List<Layer> {
-  document = json.parse(text)
+  document = json.parse_with(text, options)
   var layers = List<Layer>()
   if not document.at("nodes").has_value() {
     add_box(edit layers, document.root(), Parent {})
