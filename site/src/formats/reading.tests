@@ -1,4 +1,5 @@
 import json
+import random
 import ./outline { write }
 
 fn named(name: Str) -> Reading {
@@ -13,4 +14,31 @@ fn edited(reading: Reading) -> Reading {
 
 test "a screen whose name begins with a brace can be edited" {
   expect edited(named("\{Draft} Home")) == named("\{Draft} Home")
+}
+
+// Each of these means something to one of the formats.
+const pieces: List<Text> = [
+  "\{",
+  "}",
+  "[",
+  "\"",
+  " ",
+  "\t",
+  "\r\n",
+  "\u{feff}",
+  "1,2",
+  "3x4",
+  "keep",
+  "text",
+  "A",
+  "ب",
+]
+
+test "whatever is read from JSON comes back the same from the editor" (seed: u32) {
+  var rng = random.new(seed)
+  for _ in 0..20 {
+    var name = ""
+    for _ in 0..rng.below(5) { name.add(pieces[rng.below(pieces.size)]) }
+    expect edited(named(name)) == named(name)
+  }
 }
