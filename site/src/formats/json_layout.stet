@@ -74,5 +74,6 @@ fn layer_for(box: json.Node, frame: Frame, parent: Size) -> Layer {
   }
 }
 
-// A layout is later edited as an outline, where line breaks and double quotes have a meaning.
-fn one_line(text: Str) -> Text { text.words().list().join(" ").replace("\"", "”") }
+// A layout is later edited as an outline, where line breaks, double quotes and byte order marks
+// have a meaning.
+fn one_line(text: Str) -> Text { text.replace("\u{feff}", "").words().list().join(" ").replace("\"", "”") }

@@ -12,5 +12,12 @@ pub fn read_layout(text: Str) -> Reading {
 }
 
 fn parse(text: Str) -> List<Layer> {
-  if text.trim().starts_with("\{") { json_layout.parse(text) } else { outline.parse(text) }
+  if is_json(text.trim()) { json_layout.parse(text) } else { outline.parse(text) }
+}
+
+// A screen's name may begin with a brace too, but then its line reads as an outline.
+fn is_json(text: Str) -> Bool {
+  if not text.starts_with("\{") { return false }
+  _ = outline.parse(text.cut('\n').0) catch _ { return true }
+  false
 }

@@ -16,6 +16,12 @@ test "a screen whose name begins with a brace can be edited" {
   expect edited(named("\{Draft} Home")) == named("\{Draft} Home")
 }
 
+test "broken JSON is still explained as JSON" {
+  :unreadable(problem) =
+    read_layout(each(`{"name":"A 9x9"`, "\{\n name: 1 }")) else panic("it's broken")
+  expect problem.message().contains("JSON")
+}
+
 // Each of these means something to one of the formats.
 const pieces: List<Text> = [
   "\{",
