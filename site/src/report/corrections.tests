@@ -45,6 +45,11 @@ test "the checklist is in sections, and tells namesakes apart" {
     """
 }
 
+test "a name that looks like a tag isn't taken for one in the checklist" {
+  review = Review(pair_of("<Button> 20,10 40x40", "<Button> 20,10 40x40"))
+  expect to_checklist(list_for([review])).contains(`- [ ] \<Button\>: Move 320 px right`)
+}
+
 test "a correction gives fractions, but none that's too small to count" {
   var review = Review(pair_of(card, "Card 182.5,10.2 200.01x80| Icon 172.3,30 20x20"))
   review.move(2, -3, 0)
