@@ -124,7 +124,7 @@ pub fn to_checklist(corrections: [Correction]) -> Text {
     var lines_by_problem = Map<Text, Text>()
     for it in corrections {
       if it.status == status {
-        lines_by_problem.get_or_insert("{it.screen}: {it.trace.problem}", "")
+        lines_by_problem.get_or_insert(escaped("{it.screen}: {it.trace.problem}"), "")
           .add(checklist_line(it))
       }
     }
@@ -137,8 +137,22 @@ pub fn to_checklist(corrections: [Correction]) -> Text {
 }
 
 fn checklist_line(correction: Correction) -> Text {
-  step = "{correction.part}: {correction.change}"
-  note = if correction.note.is_empty() { "" } else { ". Note: {correction.note}" }
+  step = escaped("{correction.part}: {correction.change}")
+  note = if correction.note.is_empty() { "" } else { ". Note: {escaped(correction.note)}" }
   if correction.from == correction.to { return "- {step}{note}\n" }
   "- [ ] {step} ({correction.from} → {correction.to}){note}\n"
+}
+
+// Keeps a name such as "<Button>" or "+ Add" from being read as Markdown.
+fn escaped(text: Str) -> Text {
+  var plain = if text.starts_with("+") or text.starts_with("-") { "\\" } else { "" }
+  for letter in text.chars {
+    if letter is '\\' | '`' | '*' | '_' | '~' | '[' | ']' | '<' | '>' | '&' | '#' {
+      plain.add("\\")
+    }
+
+    plain.push_char(letter)
+  }
+
+  plain
 }
