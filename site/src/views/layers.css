@@ -4,9 +4,10 @@ header { display: flex; align-items: center; justify-content: space-between; hei
 h2, h3 { margin: 0; font-size: 0.9rem; }
 h2 { flex: 1; }
 h3 { display: flex; gap: 0.4rem; align-items: center; overflow-wrap: anywhere; }
+.chosen-name { max-height: 3lh; overflow-y: auto; align-items: start; }
 
 .rows { height: 100%; padding: 0 0.5rem 0.5rem; }
-.part-name { overflow: hidden; text-overflow: ellipsis; }
+.part-name { overflow: hidden; text-overflow: ellipsis; white-space: nowrap; }
 .lock { display: inline-flex; flex: none; color: light-dark(var(--kept), #b794f0); }
 .lock :global(svg) { width: 0.85rem; height: 0.85rem; color: inherit; }
 .dot { flex: none; width: 0.5rem; height: 0.5rem; margin-inline-start: auto; border-radius: 50%; background: var(--status); }

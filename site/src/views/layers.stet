@@ -80,7 +80,7 @@ pub view Layers(pair: Pair) {
 view Inspector(pair: Pair, part: Size) {
   details = pair.tree.parts[part]
 
-  <h3>{details.label}</h3>
+  <h3 class="chosen-name">{details.label}</h3>
   <dl>
     <dt>"Original"</dt><dd>{wording.measurements(pair.source[part])}</dd>
     <dt>"Expected"</dt><dd>{wording.measurements(pair.expected(part))}</dd>
