@@ -76,4 +76,6 @@ fn layer_for(box: json.Node, frame: Frame, parent: Size) -> Layer {
 
 // A layout is later edited as an outline, where line breaks, double quotes and byte order marks
 // have a meaning.
-fn one_line(text: Str) -> Text { text.replace("\u{feff}", "").words().list().join(" ").replace("\"", "”") }
+fn one_line(text: Str) -> Text {
+  text.replace("\u{feff}", "").words().list().join(" ").replace("\"", "”")
+}

@@ -35,6 +35,15 @@ pub fn fix(edit pair: Pair, part: Size) {
       or pair.arabic[other] == (old pair).arabic[other]
   }
 
+  // A container that keeps its size takes its contents along just as they are.
+  claim if (old pair).arabic[part] is some(first)
+      and pair.arabic[part] is some(second)
+      and (first.width, first.height) == (second.width, second.height) {
+    every other in 0..pair.arabic.size {
+      other == part or pair.arabic[other] == (old pair).arabic[other]
+    }
+  }
+
   expected = pair.expected(part)
   if is_same_size(pair.arabic[part], expected) {
     pair.arabic[part] = expected
@@ -125,7 +134,9 @@ pub spec fn is_settled(before: Pair, after: Pair, part: Size, is_spared: Bool) -
 
 // Takes back a fix. If that resizes the part, its contents follow it, and keep their own changes.
 pub fn put_back(edit pair: Pair, part: Size, loaded: Pair) {
+  require part < loaded.tree.size() and pair.arabic.size == loaded.arabic.size
   claim is_only_arabic_changed(old pair, pair)
+  claim if keeps_room(loaded, old pair, part) { pair.arabic[part] == loaded.arabic[part] }
   claim every other in 0..pair.arabic.size {
     other == part
       or pair.tree.is_inside(other, part)
