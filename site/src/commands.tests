@@ -27,3 +27,12 @@ test "the letters of a note aren't taken for shortcuts" {
   tab.type("Note on 1", "nfnak")
   expect summary(tab) == "4 differences to settle: 0 fixed, 1 accepted"
 }
+
+test "in the tree, letters only become keys after Tab, as the help says" {
+  tab = open_tab("/")
+  select_part(tab, "Heading")
+  tab.press("f")
+  expect summary(tab) == "5 differences to settle: 0 fixed, 0 accepted"
+  for key in ["tab", "f"] { tab.press(key) }
+  expect summary(tab) == "4 differences to settle: 1 fixed, 0 accepted"
+}

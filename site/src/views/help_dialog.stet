@@ -30,6 +30,9 @@ pub view HelpDialog(on.close) {
       <div class="stack">
         <h2>"Keys"</h2>
         <shortcuts.Sheet commands={commands.all}/>
+        <p class="muted">
+          "In the tree of parts, letters search for a part. Press Tab first to use them as keys."
+        </p>
       </div>
     </div>
     <footer><button on.click={on.close()}>"Close"</button></footer>
