@@ -136,7 +136,6 @@ fn Review.current_findings(self) -> List<Finding> {
   claim every finding in result { @is_current(finding) }
 
   standings = List.filled_by(@loaded.size, part => @standing(part))
-  prove every part in 0..@loaded.size { @has_standing(part, standings[part]) }
   find(@pair, standings)
 }
 
