@@ -66,3 +66,8 @@ test "whatever can be read is written so that it reads back" (label: Text, words
   layers = parse("{label} 9x9\n {label} {x},1 4x4 \"{words}\"") catch _ { return }
   expect parse(write(layers)) == layers
 }
+
+test "a byte order mark is no part of a label, wherever it is" {
+  expect parse(" \u{feff}S 9x9\n  \u{feff}A 1,1 4x4") == parse(" S 9x9\n  A 1,1 4x4")
+  expect problem("\u{c}\u{feff} 9x9") == "Line 1: Begin the line with a label."
+}
