@@ -12,7 +12,9 @@ data OpenBox { indent: Int, index: Size }
 
 pub fn parse(text: Str) -> List<Layer> {
   var layers = List<Layer>(), open = List<OpenBox>()
-  for index, line in text.lines() {
+
+  // A byte order mark in a label would be lost if that came to begin a file.
+  for index, line in text.replace("\u{feff}", "").lines() {
     if line.is_blank() { continue }
     add_line(edit layers, edit open, line) catch e { fail Unreadable { ..e, line: index + 1 } }
   }
