@@ -51,3 +51,24 @@ pub fn problems(tab: BrowserTab) -> List<Text> { tab.texts(css(".finding strong"
 pub fn changes(source: Str, arabic: Str) -> List<Text> {
   list_for([Review(pair_up(parse(source), parse(arabic)))]).map(it => "{it.part}: {it.change}")
 }
+
+// Spells out an outline in which " / " starts a line, and each ">" is a level of indent.
+pub fn outline(short: Str) -> Text { short.replace(" / ", "\n").replace(">", " ") }
+
+pub fn review_of(source: Str, arabic: Str) -> Review {
+  Review(pair_up(parse(outline(source)), parse(outline(arabic))))
+}
+
+// Each difference, as "Size: Card".
+pub fn differences(review: Review) -> List<Text> {
+  review.findings().map(finding => {
+    labels = finding.parts.map(part => "{review.pair.tree.label(part)}")
+    "{finding.reason.cause().title}: {labels.join(", ")}"
+  })
+}
+
+// A part's Arabic frame, as an outline gives it.
+pub fn frame_of(review: Review, part: Size) -> Text {
+  it = review.pair.arabic[part] else return "absent"
+  "{it.x.shown()},{it.y.shown()} {it.width.shown()}x{it.height.shown()}"
+}
