@@ -69,6 +69,7 @@ pub fn Pair.differs(self, part: Size) -> Bool {
   claim if @is_plainly_wrong(part) { result }
   claim if @has_wrong_size(part) { result }
   claim if @is_misplaced(part) { result }
+  claim if @is_cut_off(part) { result }
 
   proof if @placement(part) is some(it) and @slot(part) is some(slot) {
     misplaced_across_is_apart(self, it, slot)
@@ -190,6 +191,19 @@ pub spec fn Pair.is_misplaced(self, part: Size) -> Bool {
   it = @placement(part) else return false
   it.across().is_misplaced(@tolerance, @has_fractions)
     or it.down().is_misplaced(@tolerance, @has_fractions)
+}
+
+// Whatever the rules above allow, text mustn't be cut off by a parent of the right width.
+pub spec fn Pair.is_cut_off(self, part: Size) -> Bool {
+  require part < @tree.size()
+
+  it = @placement(part) else return false
+  span = it.across()
+  it.is_text
+    and @tolerance == 0
+    and span.parent_growth == 0
+    and (@has_fractions or span.is_whole())
+    and span.sticks_out()
 }
 
 // How far a frame is from a part's mirrored place, across or down, whichever is more.

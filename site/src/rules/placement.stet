@@ -64,13 +64,28 @@ pub spec fn Placement.is_centered_now(self) -> Bool {
 
 // It has kept its length, stretched just as its parent did, or is text that fits.
 spec fn Span.has_allowed_length(self) -> Bool {
-  @growth == 0 or @spare() == 0 or (@is_text and (not @is_across or @overhang() <= 0))
+  @growth == 0 or @spare() == 0 or (@is_text and (not @is_across or @fits(0)))
 }
 
 spec fn Span.spare(self) -> Int { @parent_growth - @growth }
 
-// How much longer it is than its parent.
-spec fn Span.overhang(self) -> Int { -(@lead + @trail + @spare()) }
+// Whether the gaps that it grows into can take its growth, if it may stick out `most` further than
+// it did. A parent that has shrunk takes nothing from them.
+spec fn Span.fits(self, most: Int) -> Bool {
+  needed = @growth - max(@parent_growth, 0)
+  if @is_centered() { return needed <= (max(min(@lead, @trail), 0) + most) * 2 }
+  needed <= max(if @is_held_to_end() { @lead } else { @trail }, 0) + most
+}
+
+// Where it stands now, it's over a pixel further out of one side of its parent than it was.
+pub spec fn Span.sticks_out(self) -> Bool {
+  min(@lead, 0) - (@lead + @shift) >= pixel + hundredth
+    or min(@trail, 0) - (@trail + @spare() - @shift) >= pixel + hundredth
+}
+
+pub spec fn Span.is_whole(self) -> Bool {
+  @lead % pixel == 0 and @trail % pixel == 0 and @shift % pixel == 0
+}
 
 pub spec fn Span.is_centered(self) -> Bool { is_at_most(@lead - @trail, pixel) }
 
@@ -93,7 +108,7 @@ pub spec fn Span.is_right(self) -> Bool {
 
 // It has neither kept its length nor stretched with its parent, and isn't text that fits.
 pub spec fn Span.has_wrong_length(self, tolerance: Int) -> Bool {
-  may_be_any_length = @is_text and (not @is_across or @overhang() < half_pixel + hundredth)
+  may_be_any_length = @is_text and (not @is_across or @fits(ignored(tolerance)))
   not may_be_any_length and is_reportable(@growth, tolerance) and is_reportable(@spare(), 0)
 }
 

@@ -214,6 +214,27 @@ test "after any decisions, Fix all leaves nothing open and spares what's accepte
   }
 }
 
+// How far a frame sticks out of its parent, on the left and on the right.
+fn overhangs(frame: Frame, parent: Frame) -> (Pixels, Pixels) {
+  (max(-frame.x, 0), max(frame.right() - parent.width, 0))
+}
+
+test "after Fix all, no text sticks out over a pixel further than its original did" (seed: u32) {
+  var rng = random.new(seed)
+  for _ in 0..100 {
+    var review = Review(Pair { ..drawn_pair(edit rng), tolerance: 0 })
+    review.fix_all()
+    for part, details in review.pair.tree.parts {
+      (:text, some(slot), some(frame)) =
+        (details.kind, review.pair.slot(part), review.pair.arabic[part]) else continue
+      if slot.arabic_parent.width != slot.source_parent.width { continue }
+      before = overhangs(slot.mirrored, slot.source_parent)
+      after = overhangs(frame, slot.arabic_parent)
+      expect after.0 <= before.0 + 1 and after.1 <= before.1 + 1
+    }
+  }
+}
+
 test "reopening a fix restores a layout whose containers have the wrong size" (seed: u32) {
   var rng = random.new(seed)
   for _ in 0..30 {
