@@ -84,12 +84,12 @@ test "and it resizes the text that the page and Fix all do" {
   add_screen(
     tab,
     "S 360x640\n Card 16,16 200x80\n  Name 16,8 100x24 \"Name\"",
-    "S 360x640\n Card 224,16 120x80\n  Name -36,8 140x24 \"الاسم\"",
+    "S 360x640\n Card 224,16 120x80\n  Name -86,8 190x24 \"الاسم\"",
   )
-  expect tab.texts(css("#finding-2 .remedy")) == ["Resize from 140 × 24 to 100 × 24."]
+  expect tab.texts(css("#finding-2 .remedy")) == ["Resize from 190 × 24 to 100 × 24."]
   tab.click("Fix all")
   tab.click("Export corrections")
-  expect tab.is_visible("x 44, y 8, 140 × 24 → x 84, y 8, 100 × 24")
+  expect tab.is_visible("x -6, y 8, 190 × 24 → x 84, y 8, 100 × 24")
   tab.click("Save this screen's fixed layout")
   expect tab.downloads()[0].text().contains("Name 84,8 100x24")
 }

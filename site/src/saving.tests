@@ -168,3 +168,12 @@ test "a centered part that was accepted stays so, though its slip is measured an
   tab.press(nudge)
   expect summary(tab) == "1 difference to settle: 0 fixed, 0 accepted"
 }
+
+test "text that was accepted as misplaced is open again, if it's now found not to fit" {
+  parts = `[{"label":"S"},{"label":"Title","kind":"text"}]`
+  (source, arabic) = (saved_frame(100, 8, 100, 24), saved_frame(5, 8, 350, 24))
+  tab = open_tab("/")
+  tab.store(:local, "screens", saved_screen(parts, [source], [arabic], 1, saved_frame(95, 0, 0, 0)))
+  tab.reload()
+  expect summary(tab) == "1 difference to settle: 0 fixed, 0 accepted"
+}

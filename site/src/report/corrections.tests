@@ -89,12 +89,18 @@ test "a part in a container of the wrong size has the move that the page shows" 
 
 const named_card = "Card 16,16 200x80| Name 16,8 100x24 text"
 
-test "text that's too wide for such a container is listed, however it's put right" {
-  var review = Review(pair_of(named_card, "Card 264,16 120x80| Name -36,8 140x24 text"))
+test "text that's too wide for such a container is listed, though that's been fixed" {
+  var review = Review(pair_of(named_card, "Card 264,16 120x80| Name -86,8 190x24 text"))
+  if each(false, true) { review.fix([1]) }
   expect lines(review)[1..]
-    == ["open, Size, Card › Name: Resize to 100 × 24 and move 40 px right, once Card is resized"]
+    == ["open, Size, Card › Name: Resize to 100 × 24 and move 90 px right, once Card is resized"]
+}
+
+test "text that resizing its container puts right is listed as that" {
+  source = "Card 20,10 200x80| Title 50,30 100x20 text"
+  var review = Review(pair_of(source, "Card 180,10 200x90| Title 50,35 100x12 text"))
   review.fix([1])
-  expect lines(review)[1..] == ["fixed, Size, Card › Name: Put right by resizing Card"]
+  expect lines(review)[1..] == ["fixed, Alignment, Card › Title: Put right by resizing Card"]
 }
 
 test "text that will be too wide for its corrected container is open" {

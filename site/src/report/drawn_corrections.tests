@@ -101,6 +101,14 @@ test "a part has a row with the page's status, unless it was moved from a right 
   }
 }
 
+// Whether it's text that has grown, and would stick out of its corrected container.
+fn may_not_fit(finished: Pair, part: Size, frame: Frame) -> Bool {
+  slot = finished.slot(part) else return false
+  slot.is_text
+    and frame.width > slot.mirrored.width
+    and (frame.x < 0 or frame.right() > slot.arabic_parent.width)
+}
+
 // A part may stretch with its container, so it's the amounts that are compared.
 test "a new screen's rows have the page's causes and the page's moves" (seed: u32) {
   var rng = random.new(seed)
@@ -119,9 +127,8 @@ test "a new screen's rows have the page's causes and the page's moves" (seed: u3
         }
 
         (some(before), some(slip)) = (from, pair.slip(part)) else continue
-        room = finished.arabic[pair.tree.parent(part)] else panic("its parent is there")
-        may_not_fit = pair.tree.parts[part].kind == :text and before.width - slip.width > room.width
-        if not may_not_fit { expect obeyed(row.change, from, none) == before.minus(slip) }
+        moved = before.minus(slip)
+        if not may_not_fit(finished, part, moved) { expect obeyed(row.change, from, none) == moved }
       }
     }
   }

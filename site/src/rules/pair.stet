@@ -3,7 +3,7 @@
 import json { Json }
 import ./frame { Frame }
 import ./mirror { is_mirror, mirror_part }
-import ./pixels { Pixels, is_within }
+import ./pixels { Pixels, is_ignored }
 import ./placement { Placement, is_reportable }
 import ./slot { Slot }
 import ./tree { Layout, Tree, root }
@@ -38,6 +38,7 @@ pub fn Pair.slot_in(self, part: Size, arabic_parent: Frame) -> Slot? {
     is_text: @tree.parts[part].kind == :text,
     is_protected: @tree.is_protected(part),
     has_fractions: @has_fractions,
+    tolerance: @tolerance,
   }
 }
 
@@ -90,9 +91,7 @@ pub fn Pair.is_wrong(self, frame: Frame?, right_frame: Frame?) -> Bool {
   }
 }
 
-pub fn Pair.is_apart(self, a: Pixels, b: Pixels) -> Bool {
-  not is_within(a, b, max(Pixels(@tolerance), 0.5))
-}
+pub fn Pair.is_apart(self, a: Pixels, b: Pixels) -> Bool { not is_ignored(a - b, @tolerance) }
 
 // What `differs` answers. Proofs about lists use this, so as not to look into the geometry.
 pub spec fn Pair.has_verdict(self, part: Int, differs: Bool) -> Bool {

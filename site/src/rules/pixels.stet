@@ -8,6 +8,11 @@ pub fn is_within(a: Pixels, b: Pixels, most: Pixels) -> Bool { (a - b).abs() < m
 // Lengths in a design seldom add up exactly, so compare them with this, and not with `==`.
 pub fn is_near(a: Pixels, b: Pixels) -> Bool { is_within(a, b, 0.5) }
 
+// Half a pixel is always ignored, and so is a slip of `tolerance` pixels or fewer.
+pub fn is_ignored(slip: Pixels, tolerance: Size) -> Bool {
+  is_within(slip, 0, max(Pixels(tolerance), 0.5))
+}
+
 pub fn is_past(a: Pixels, b: Pixels) -> Bool { a > b and not is_near(a, b) }
 
 // To the nearest hundredth, as a design tool shows it.

@@ -172,7 +172,7 @@ test "reopening a fix restores the layout" (samples: List<Sample>) {
 
 test "Fix all gives text the size that the page asked for, though its container is too narrow" {
   source = "Card 16,16 200x80| Name 16,8 100x24 text"
-  var review = Review(pair_of(source, "Card 264,16 120x80| Name -36,8 140x24 text"))
+  var review = Review(pair_of(source, "Card 264,16 120x80| Name -86,8 190x24 text"))
   expect review.pair.expected(2) == Frame(4, 8, 100, 24)
   review.fix_all()
   expect review.pair.arabic == mirror(review.pair.tree, review.pair.source)

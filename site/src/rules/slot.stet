@@ -1,7 +1,7 @@
 // Translation changes sizes, and then a plain reflection no longer says where a part belongs. A
 // slot holds the part to the edge, or the middle, that it was held to in the original.
 import ./frame { Frame }
-import ./pixels { Pixels, is_near, is_past }
+import ./pixels { Pixels, is_ignored, is_near }
 
 pub type Anchor = left | center | right
 
@@ -13,6 +13,7 @@ pub data Slot {
   is_text: Bool = false,
   is_protected: Bool = false,
   has_fractions: Bool = false,
+  tolerance: Size = 0,
 }
 
 // How much wider, or taller, a part and its parent are than in the original.
@@ -62,9 +63,9 @@ pub fn Slot.place_toward(self, actual: Frame, goal: Frame) -> Frame {
 pub fn Slot.usual_place(self, actual: Frame) -> Frame { @place_toward(actual, @mirrored) }
 
 // The frame that a part should have. It may stretch with its parent, and text may be any size that
-// isn't too wide for the parent.
+// fits.
 pub fn Slot.expected(self, actual: Frame) -> Frame {
-  text_fits = @is_text and not is_past(actual.width, @arabic_parent.width)
+  text_fits = @is_text and is_ignored(@overhang(actual), @tolerance)
   keeps_width = text_fits or @growth_across(actual).is_allowed()
   keeps_height = @is_text or @growth_down(actual).is_allowed()
   @place(Frame {
@@ -72,6 +73,20 @@ pub fn Slot.expected(self, actual: Frame) -> Frame {
     width: if keeps_width { actual.width } else { @mirrored.width },
     height: if keeps_height { actual.height } else { @mirrored.height },
   })
+}
+
+// How much further than its original a part would stick out of either side of its parent, if it
+// kept to its anchor. A parent that has shrunk is the one at fault, so that doesn't count.
+fn Slot.overhang(self, actual: Frame) -> Pixels {
+  Growth { own, parent } = @growth_across(actual)
+  excess = own - max(parent, 0)
+  (to_left, to_right) = match @anchor() {
+    :left => (Pixels(0), excess)
+    :center => (excess.div(2, :down), excess.div(2, :down))
+    :right => (excess, Pixels(0))
+  }
+
+  max(max(to_left - max(@mirrored.x, 0), to_right - max(@right_gap(), 0)), 0)
 }
 
 // A part that's given its expected frame is then expected just there.

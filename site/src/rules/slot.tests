@@ -20,10 +20,10 @@ test "in a protected group, reading starts on the left" {
   expect slot.expected(Frame(0, 5, 40, 20)).x == 60
 }
 
-test "text may not be wider than its parent, and other parts keep their size" {
+test "text may not stick out of its parent, and other parts keep their size" {
   slot = text_at(Frame(16, 5, 100, 20))
-  expect slot.expected(Frame(0, 5, 300, 20)).width == 300
-  expect slot.expected(Frame(0, 5, 301, 20)) == Frame(184, 5, 100, 20)
+  expect slot.expected(Frame(0, 5, 284, 20)).width == 284
+  expect slot.expected(Frame(0, 5, 285, 20)) == Frame(184, 5, 100, 20)
   expect Slot { ..slot, is_text: false }.expected(Frame(0, 5, 90, 25)) == Frame(184, 5, 100, 20)
 }
 
@@ -52,7 +52,7 @@ test "an odd pixel is only split on a screen that has fractions" {
 
 test "a fraction doesn't stop a part from stretching, or text from fitting" {
   slot = Slot { ..text_at(Frame(16, 20, 100, 20)), arabic_parent: Frame(0, 0, 330, 60) }
-  (stretched, full) = (Frame(184.4, 20, 130.4, 20), Frame(-16.4, 20, 330.4, 20))
+  (stretched, full) = (Frame(184.4, 20, 130.4, 20), Frame(-0.4, 20, 314.4, 20))
   expect Slot { ..slot, is_text: false }.expected(stretched) == stretched
   expect slot.expected(full) == full
 }
