@@ -17,11 +17,14 @@ table Word | english: Str | english_words: Str | arabic: Str | arabic_words: Str
   yes_icon | "Yes"        | ""                 | "yes"       | ""
   kept_no  | "No"         | "No"               | "No"        | "لا"
   worded   | "Tab"        | "Go"               | "Tab"       | "هيا"
+  one      | "Tab"        | "1"                | "Tab"       | "1"
+  two      | "Tab"        | "2"                | "Tab"       | "2"
+  mistyped | "Tab"        | "1"                | "Tab"       | "2"
 }
 
 data Sketch { word: Word, parent: Size }
 
-fn sketch(edit rng: Rng, last_word: Word = :worded) -> List<Sketch> {
+fn sketch(edit rng: Rng, last_word: Word = :mistyped) -> List<Sketch> {
   var boxes = List<Sketch>()
   for index in 0..2 + rng.below(14) {
     word = if rng.below(2) == 0 { Word.tab } else { Word.all[rng.below(Int(last_word) + 1)] }
@@ -86,6 +89,18 @@ fn alike(
   )
 }
 
+// The words on a box and on all that's inside it.
+fn shown(layers: [Layer], box: Size) -> List<Text> {
+  inside = children(layers, box).flat_map(child => shown(layers, child))
+  (inside + [layers[box].words]).filter(words => words != "").sorted()
+}
+
+// The children of `parent` that are namesakes of `layer`, and show just those words.
+fn showing(layers: [Layer], parent: Size, layer: Layer, words: [Text]) -> List<Size> {
+  children(layers, parent)
+    .filter(it => are_namesakes(layers[it], layer) and shown(layers, it) == words)
+}
+
 fn can_pair(step: Int, a: Layer, b: Layer) -> Bool {
   match step {
     1 => are_namesakes(a, b)
@@ -106,6 +121,14 @@ fn plainly_paired(source: [Layer], arabic: [Layer]) -> List<Size?> {
           and alike(arabic, source, twin, source[box], labels) is [only] {
         twins[box] = only
       }
+    }
+
+    for box in children(source, parent) {
+      words = shown(source, box)
+      originals = showing(source, parent, source[box], words).filter(it => twins[it] is none)
+      translations = showing(arabic, twin, source[box], words).filter(it => not twins.has(it))
+      if words.is_empty() or originals.size != translations.size { continue }
+      for at, original in originals { twins[original] = translations[at] }
     }
 
     for step in 1..=3 {
@@ -138,6 +161,39 @@ test "namesakes that hold different labels find each other, in any order" (seed:
     is_distinct.push(is_distinct[parent] and rivals.size == 1)
     if is_distinct[box] { expect pair.arabic[box] == pair.source[box] }
   }
+}
+
+// A marked row of cells, each of which is given its number, its place and its other contents.
+fn cells(edit rng: Rng, xs: [Int], contents: [Text], is_nested: Bool) -> List<Layer> {
+  var lines = List<Text>()
+  for number, x in xs {
+    var inside: List<Text> = [contents[number]]
+    if is_nested { inside.push("\n  D 0,0 4x9 \"{number}\"") }
+    if is_nested { inside.push("\n  D 5,0 4x9 \"px\"") }
+    rng.shuffle(edit inside)
+    words = if is_nested { "" } else { " \"{number}\"" }
+    lines.push("\n Cell {x},0 9x9{words}{inside.join("")}")
+  }
+
+  rng.shuffle(edit lines)
+  parse("Row 99x9 keep{lines.join("")}")
+}
+
+test "namesakes that show different words differ just if they've moved, in any order" (seed: u32) {
+  var rng = random.new(seed)
+  xs = List.filled_by(2 + rng.below(4), at => Int(at) * 10)
+  var arabic_xs = copy xs
+  rng.shuffle(edit arabic_xs)
+  contents = xs.map(_ => "\n  Icon 0,0 1x1".repeat(rng.below(2)))
+  is_nested = rng.below(2) == 0
+  source = cells(edit rng, xs, contents, is_nested)
+  pair = pair_up(source, cells(edit rng, arabic_xs, contents, is_nested))
+  var moved = List<Int>()
+  for part in 0..pair.tree.size() {
+    if pair.differs(part) { moved.push(source[part].frame.x.to_int(:down)) }
+  }
+
+  expect moved.sorted() == xs.filter(x => arabic_xs[x / 10] != x)
 }
 
 test "any two layouts are paired as the plain model pairs them" (seed: u32) {
