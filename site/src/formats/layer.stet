@@ -18,6 +18,9 @@ pub data Layer {
   keeps_direction: Bool = false,
 }
 
+// Words as they're compared. An outline keeps their spacing, though JSON and labels don't.
+pub fn plain_words(words: Str) -> Text { words.words().list().join(" ") }
+
 pub fn are_nested(layers: [Layer]) -> Bool {
   claim result
     == (layers.size > 0 and every index in 1..layers.size { layers[index].parent < index })

@@ -2,7 +2,7 @@
 import ../rules/frame { Frame }
 import ../rules/pair { Pair }
 import ../rules/tree { Edition, Layout, Part, Tree, root }
-import ./layer { Layer, are_nested }
+import ./layer { Layer, are_nested, plain_words }
 import ./twins { find_twins }
 
 part proofs/matching
@@ -164,6 +164,8 @@ pub fn arabic_layers_to_edit(pair: Pair) -> List<Layer> {
 pub fn fixed_layers(take pair: Pair, loaded: [Frame?]) -> List<Layer> {
   require loaded.size == pair.tree.size()
 
+  came_outdated = has_outdated_pairs(Pair { ..pair, arabic: loaded })
+
   // A part that a fix has added comes last, with its original's label and words.
   for part, frame in loaded {
     if frame is not none { continue }
@@ -172,16 +174,23 @@ pub fn fixed_layers(take pair: Pair, loaded: [Frame?]) -> List<Layer> {
   }
 
   // It may then be taken for a namesake that has words in only one edition.
-  plain = worded_alike(pair)
-  is_better = has_outdated_pairs(pair) and not has_outdated_pairs(plain)
-  arabic_layers_to_edit(if is_better { plain } else { pair })
+  if not has_outdated_pairs(pair) { return arabic_layers_to_edit(pair) }
+  plain = worded_alike(pair, Set())
+  if not has_outdated_pairs(plain) { return arabic_layers_to_edit(plain) }
+
+  // And once each edition has as many, a box that shows another's words may be taken for that one.
+  plainer = worded_alike(pair, Set.of(pair.tree.parts.map(it => plain_words(it.source_words))))
+  is_better = not came_outdated and not has_outdated_pairs(plainer)
+  arabic_layers_to_edit(if is_better { plainer } else { pair })
 }
 
-// Gives a part its original's words, or none, if it has words in only one edition.
-fn worded_alike(pair: Pair) -> Pair {
+// Gives a part its original's words, or none, if it has words in only one edition, or if its Arabic
+// words are among `misleading`.
+fn worded_alike(pair: Pair, misleading: Set<Text>) -> Pair {
   var plain = copy pair
   for part, it in pair.tree.parts {
-    if pair.is_in_both(part) and it.source_words.is_empty() != it.arabic_words.is_empty() {
+    is_lopsided = it.source_words.is_empty() != it.arabic_words.is_empty()
+    if pair.is_in_both(part) and (is_lopsided or misleading.has(plain_words(it.arabic_words))) {
       plain.tree.translate(part, it.arabic_index, it.label, it.source_words)
     }
   }

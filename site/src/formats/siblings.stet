@@ -4,7 +4,11 @@ part proofs/siblings
 
 // `holds` has the names of all that's inside the box, sorted, and once each.
 pub data Likeness { label: Text, has_words: Bool, holds: List<Text> }
-pub data Sibling { index: Size, likeness: Likeness, is_own_label: Bool }
+
+// `shows` has the words on the box and on all that's inside it, sorted.
+pub data Sibling { index: Size, likeness: Likeness, shows: List<Text>, is_own_label: Bool }
+
+data WordsKey { label: Text, has_words: Bool, shows: List<Text> }
 
 // The two lists undo each other, so no box is in two pairs.
 pub type Matching {
@@ -27,7 +31,8 @@ fn Matching.link(edit self, box: Size, twin: Size) {
 }
 
 // Namesakes are paired by what they hold, where that singles out one in each edition. The rest are
-// paired in the order in which they're listed, with less in common at each step.
+// paired in the order in which they're listed, with less in common at each step. The first of those
+// is for namesakes that show the same words, if both editions have equally many of them.
 pub fn pair_siblings(source: [Sibling], arabic: [Sibling]) -> Matching {
   claim result.original_of.size == arabic.size and result.translation_of.size == source.size
   claim every box, original in result.original_of {
@@ -41,6 +46,12 @@ pub fn pair_siblings(source: [Sibling], arabic: [Sibling]) -> Matching {
   }
 
   var matching = pair_by_contents(source, arabic)
+  even = even_keys(matching, source, arabic)
+  pair_in_order(
+    edit matching,
+    source.map(box => words_key(box, even)),
+    arabic.map(box => words_key(box, even)),
+  )
   pair_in_order(edit matching, source.map(namesake_key), arabic.map(namesake_key))
   pair_in_order(edit matching, source.map(label_key), arabic.map(label_key))
   pair_in_order(edit matching, source.map(own_label_key), arabic.map(own_label_key))
@@ -49,6 +60,29 @@ pub fn pair_siblings(source: [Sibling], arabic: [Sibling]) -> Matching {
 
 pub spec fn may_pair(a: Sibling, b: Sibling) -> Bool {
   a.likeness.label == b.likeness.label or (a.is_own_label and b.is_own_label)
+}
+
+fn WordsKey.new(box: Sibling) -> WordsKey {
+  WordsKey { label: box.likeness.label, has_words: box.likeness.has_words, shows: box.shows }
+}
+
+fn words_key(box: Sibling, even: Set<WordsKey>) -> WordsKey? {
+  if not box.shows.is_empty() and even.has(WordsKey(box)) { WordsKey(box) } else { none }
+}
+
+// The keys that as many boxes of one edition are left with as of the other.
+fn even_keys(matching: Matching, source: [Sibling], arabic: [Sibling]) -> Set<WordsKey> {
+  var surplus = Map<WordsKey, Int>()
+  for twin, box in source {
+    if matching.translation_of[twin] is none { surplus.get_or_insert(WordsKey(box), 0) += 1 }
+  }
+
+  for at, box in arabic {
+    if matching.original_of[at] is none { surplus.get_or_insert(WordsKey(box), 0) -= 1 }
+  }
+
+  surplus.retain((_, count) => count == 0)
+  Set.of(surplus.keys())
 }
 
 fn namesake_key(box: Sibling) -> (Text, Bool)? { (box.likeness.label, box.likeness.has_words) }

@@ -1,7 +1,7 @@
 // Works out which box of the original each Arabic box stands for.
 import unicode
 import ../rules/tree { root }
-import ./layer { Layer, are_nested }
+import ./layer { Layer, are_nested, plain_words }
 import ./siblings { Likeness, Sibling, may_pair, pair_siblings }
 
 part proofs/twins
@@ -107,22 +107,22 @@ fn families(layers: [Layer], other_edition: [Layer]) -> List<List<Sibling>> {
   claim result.size == layers.size
   claim every parent, family in result { is_family(layers, parent, family, layers.size) }
 
-  holds = holdings(layers, other_edition)
+  (holds, shows) = (holdings(layers, other_edition), showings(layers))
   var found = List.filled(layers.size, List<Sibling>())
   for index in 1..layers.size {
     invariant every parent, family in found { is_family(layers, parent, family, index) }
 
-    found[layers[index].parent].push(sibling_for(layers[index], index, holds[index]))
+    found[layers[index].parent].push(sibling_for(layers[index], index, holds[index], shows[index]))
   }
 
   found
 }
 
-fn sibling_for(layer: Layer, index: Size, holds: List<Text>) -> Sibling {
+fn sibling_for(layer: Layer, index: Size, holds: List<Text>, shows: List<Text>) -> Sibling {
   claim result.index == index and describes(result, layer)
 
   likeness = Likeness { label: label_key(layer), has_words: has_words(layer), holds }
-  Sibling { index, likeness, is_own_label: is_own_label(layer) }
+  Sibling { index, likeness, shows, is_own_label: is_own_label(layer) }
 }
 
 // Lists the names of all that's inside each layer.
@@ -151,10 +151,25 @@ fn names_of(layers: [Layer], other_edition: [Layer]) -> List<Text> {
   })
 }
 
+// Lists the words on each layer but the screen, and on all that's inside it.
+fn showings(layers: [Layer]) -> List<List<Text>> {
+  words = layers.map(layer => plain_words(layer.words))
+  var shows = List.filled(layers.size, List<Text>())
+  for index in List.filled_by(layers.size, it => it).sorted_by(it => words[it][..]) {
+    if words[index].is_empty() { continue }
+    var box = index
+    while box != root {
+      shows[box].push(words[index])
+      box = layers[box].parent
+    }
+  }
+
+  shows
+}
+
 fn has_words(layer: Layer) -> Bool { not layer.words.is_empty() }
 
-// Design tools label text with its own words, so translating it changes its label. An outline keeps
-// the spacing of words, but not of a label.
-fn is_own_label(layer: Layer) -> Bool { layer.label == layer.words.words().list().join(" ") }
+// Design tools label text with its own words, so translating it changes its label.
+fn is_own_label(layer: Layer) -> Bool { layer.label == plain_words(layer.words) }
 
 fn label_key(layer: Layer) -> Text { unicode.name_key(layer.label) }
