@@ -3,6 +3,7 @@ import random { Rng }
 import ./formats/layer { Layer }
 import ./formats/matching { arabic_layers_to_edit, fixed_layers, pair_up }
 import ./formats/outline { parse, write }
+import ./rules/pixels { Pixels }
 import ./rules/review { Review }
 
 // Each box's label and words in the original, and then in Arabic. From `visa` on, a label may be on
@@ -194,6 +195,24 @@ test "namesakes that show different words differ just if they've moved, in any o
   }
 
   expect moved.sorted() == xs.filter(x => arabic_xs[x / 10] != x)
+}
+
+test "nor has their order a say if the labels that they hold contradict their words" (seed: u32) {
+  var rng = random.new(seed)
+  xs = List.filled_by(2 + rng.below(5), at => Int(at) * 10)
+  var contents = xs.map(x => if rng.below(2) == 0 { "" } else { "\n  Badge{x} 0,0 1x1" })
+  before = copy contents
+  rng.shuffle(edit contents)
+  is_nested = rng.below(2) == 0
+  var pairings = List<List<(Pixels?, Pixels?)>>()
+  for _ in 0..4 {
+    source = cells(edit rng, xs, before, is_nested)
+    pair = pair_up(source, cells(edit rng, xs, contents, is_nested))
+    in_order = children(source, 0).sorted_by(cell => source[cell].frame.x)
+    pairings.push(in_order.map(cell => (pair.source[cell]?.x, pair.arabic[cell]?.x)))
+  }
+
+  expect pairings.all(it => it == pairings[0])
 }
 
 test "any two layouts are paired as the plain model pairs them" (seed: u32) {
