@@ -102,6 +102,13 @@ fn showing(layers: [Layer], parent: Size, layer: Layer, words: [Text]) -> List<S
     .filter(it => are_namesakes(layers[it], layer) and shown(layers, it) == words)
 }
 
+// The children of `parent` that are namesakes of `layer`, in the order of their words.
+fn by_words(layers: [Layer], parent: Size, layer: Layer) -> List<Size> {
+  children(layers, parent)
+    .filter(it => are_namesakes(layers[it], layer))
+    .sorted_by(it => shown(layers, it))
+}
+
 fn can_pair(step: Int, a: Layer, b: Layer) -> Bool {
   match step {
     1 => are_namesakes(a, b)
@@ -130,6 +137,19 @@ fn plainly_paired(source: [Layer], arabic: [Layer]) -> List<Size?> {
       translations = showing(arabic, twin, source[box], words).filter(it => not twins.has(it))
       if words.is_empty() or originals.size != translations.size { continue }
       for at, original in originals { twins[original] = translations[at] }
+    }
+
+    for box in children(source, parent) {
+      originals = by_words(source, parent, source[box])
+      translations = by_words(arabic, twin, source[box])
+      words = originals.map(it => shown(source, it))
+      are_distinct = words.all(it => not it.is_empty() and words.count(other => other == it) == 1)
+      if not are_distinct or words != translations.map(it => shown(arabic, it)) { continue }
+      for original in originals {
+        if twins[original] is none {
+          twins[original] = translations.first_where(it => not twins.has(it))
+        }
+      }
     }
 
     for step in 1..=3 {

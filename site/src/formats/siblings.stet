@@ -46,11 +46,17 @@ pub fn pair_siblings(source: [Sibling], arabic: [Sibling]) -> Matching {
   }
 
   var matching = pair_by_contents(source, arabic)
-  even = even_keys(matching, source, arabic)
+  counts = tally(unpaired(source, matching.translation_of), unpaired(arabic, matching.original_of))
   pair_in_order(
     edit matching,
-    source.map(box => words_key(box, even)),
-    arabic.map(box => words_key(box, even)),
+    source.map(box => words_key(box, counts)),
+    arabic.map(box => words_key(box, counts)),
+  )
+  (original_ranks, arabic_ranks) = ranks_by_words(matching, source, arabic)
+  pair_in_order(
+    edit matching,
+    source.map(box => rank_key(box, original_ranks)),
+    arabic.map(box => rank_key(box, arabic_ranks)),
   )
   pair_in_order(edit matching, source.map(namesake_key), arabic.map(namesake_key))
   pair_in_order(edit matching, source.map(label_key), arabic.map(label_key))
@@ -66,23 +72,52 @@ fn WordsKey.new(box: Sibling) -> WordsKey {
   WordsKey { label: box.likeness.label, has_words: box.likeness.has_words, shows: box.shows }
 }
 
-fn words_key(box: Sibling, even: Set<WordsKey>) -> WordsKey? {
-  if not box.shows.is_empty() and even.has(WordsKey(box)) { WordsKey(box) } else { none }
+fn unpaired(family: [Sibling], partners: [Size?]) -> List<Sibling> {
+  List.filled_by(family.size, at => at).filter(at => partners[at] is none).map(at => family[at])
 }
 
-// The keys that as many boxes of one edition are left with as of the other.
-fn even_keys(matching: Matching, source: [Sibling], arabic: [Sibling]) -> Set<WordsKey> {
-  var surplus = Map<WordsKey, Int>()
-  for twin, box in source {
-    if matching.translation_of[twin] is none { surplus.get_or_insert(WordsKey(box), 0) += 1 }
+// How many boxes of each edition have each key.
+fn tally(source: [Sibling], arabic: [Sibling]) -> Map<WordsKey, (Size, Size)> {
+  var counts = Map<WordsKey, (Size, Size)>()
+  for box in source { counts.get_or_insert(WordsKey(box), (0, 0)).0 += 1 }
+  for box in arabic { counts.get_or_insert(WordsKey(box), (0, 0)).1 += 1 }
+  counts
+}
+
+fn words_key(box: Sibling, counts: Map<WordsKey, (Size, Size)>) -> WordsKey? {
+  (originals, translations) = try counts.get(WordsKey(box))
+  if originals == translations and not box.shows.is_empty() { WordsKey(box) } else { none }
+}
+
+// Listed order has no say among namesakes that each show different words, the same in both
+// editions. Some are still left if the labels that others hold have paired those against their
+// words. As many are left in each edition, so they're numbered in the order of their own words.
+fn ranks_by_words(
+  matching: Matching,
+  source: [Sibling],
+  arabic: [Sibling],
+) -> (Map<WordsKey, Size>, Map<WordsKey, Size>) {
+  var by_listing = Set<(Text, Bool)>()
+  for key, counts in tally(source, arabic) {
+    if counts != (1, 1) or key.shows.is_empty() { by_listing.add((key.label, key.has_words)) }
   }
 
-  for at, box in arabic {
-    if matching.original_of[at] is none { surplus.get_or_insert(WordsKey(box), 0) -= 1 }
-  }
+  (
+    ranked(unpaired(source, matching.translation_of), by_listing),
+    ranked(unpaired(arabic, matching.original_of), by_listing),
+  )
+}
 
-  surplus.retain((_, count) => count == 0)
-  Set.of(surplus.keys())
+fn ranked(boxes: [Sibling], skipped: Set<(Text, Bool)>) -> Map<WordsKey, Size> {
+  var keys = boxes.map(box => WordsKey(box)), ranks = Map<WordsKey, Size>()
+  keys.retain(key => not skipped.has((key.label, key.has_words)))
+  keys.sort_by(key => (key.label[..], key.has_words, key.shows[..]))
+  for rank, key in keys { ranks[key] = rank }
+  ranks
+}
+
+fn rank_key(box: Sibling, ranks: Map<WordsKey, Size>) -> (Text, Size)? {
+  (box.likeness.label, try ranks.get(WordsKey(box)))
 }
 
 fn namesake_key(box: Sibling) -> (Text, Bool)? { (box.likeness.label, box.likeness.has_words) }
