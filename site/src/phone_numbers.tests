@@ -1,4 +1,4 @@
-import test_tabs { open_tab }
+import test_tabs { css, open_tab }
 import ./helpers { add_screen, differences, frame_of, outline, problems, review_of }
 
 // Each group of digits is a text, or a text in a cell.
@@ -19,6 +19,20 @@ test "a reversed phone number is reported, though its layers share a name" with 
   tab = open_tab("/")
   add_screen(tab, outline(phone(in_order)), outline(phone(reversed)))
   expect problems(tab) == ["Phone should have kept its direction"]
+}
+
+test "its advice tells its digits apart" with test_tabs {
+  has_cells = each(false, true)
+  tab = open_tab("/")
+  add_screen(
+    tab,
+    outline(phone(in_order, has_cells: has_cells)),
+    outline(phone(reversed, has_cells: has_cells)),
+  )
+  expect tab.texts(css(".finding .remedy")) == ["From the left, put +971, 555 and 0100."]
+  tab.click(css(".finding strong"))
+  expect tab.texts(css(".finding dl > *"))
+    == ["+971", "Move 140 px left", "0100", "Move 140 px right"]
 }
 
 test "a fix puts its digits back" {

@@ -74,6 +74,26 @@ test "but only three rows are spelled out" {
     == ["Screen is in the wrong order. From the right, {rows}"]
 }
 
+test "namesakes that their words don't tell apart are numbered, as in the exports" {
+  source = `A 20,10 40x40|A 70,10 40x40|D 120,10 40x40 "1"|D 170,10 40x40 "1"|D 220,10 40x40 "2"`
+  arabic = `A 290,10 40x40|A 340,10 40x40|D 240,10 40x40 "1"|D 190,10 40x40 "1"|D 140,10 40x40 "2"`
+  expect sentences(Review(pair_of(source, arabic)))
+    == ["Screen is in the wrong order. From the right, put A, A (2), D “1”, D (2) “1” and 2."]
+}
+
+test "a row of namesakes that nobody flipped is told which comes first" {
+  source = `Tab 20,10 40x40 "Home"|Tab 70,10 40x40 "More"`
+  expect sentences(Review(pair_of(source, source)))
+    == ["Screen still runs left to right. Reverse its order, so that Home is on the right."]
+}
+
+test "a namesake's words are cut short if there are many" {
+  source = "Card 20,10 40x40 \"{"long ".repeat(20)}\"|Card 70,10 40x40 \"short\""
+  first = "long ".repeat(6).trim()
+  expect sentences(Review(pair_of(source, source)))
+    == ["Screen still runs left to right. Reverse its order, so that {first}… is on the right."]
+}
+
 const box = Frame(10, 10, 40, 20)
 expect change(box, box) == "Leave as it is"
 expect change(box, none) == "Remove"
