@@ -68,3 +68,22 @@ test "advice on order puts every row right" (seed: u32) {
       == wrong_rows.flat_map(((labels, _)) => labels)
   }
 }
+
+test "advice on order gives no two parts one name, whatever they're called" (seed: u32) {
+  var rng = random.new(seed)
+  names: List<Text> = ["A", "B", "C"]
+  var source = List<Text>(), arabic = List<Text>()
+  count = 2 + rng.below(4)
+  for at in 0..count {
+    label = names[rng.below(3)]
+    words = if rng.below(3) == 0 { "" } else { " \"{names[rng.below(3)]}\"" }
+    source.push("{label} {at * 50},0 40x40{words}")
+    arabic.push("{label} {360 - (at + 1) % count * 50},0 40x40{words}")
+  }
+
+  pair = pair_of(source.join("|"), arabic.join("|"))
+  finding = Review(pair).findings()[0]
+  remedy = explain(pair, finding).remedy
+  listed = remedy.strip_prefix("From the right, put ")?.strip_suffix(".") else panic("it's advice")
+  expect Set.of(listed.replace(" and ", ", ").split_text(", ").list()).size == count
+}
