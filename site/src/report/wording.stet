@@ -4,6 +4,7 @@ import ../rules/findings { Finding }
 import ../rules/frame { Frame }
 import ../rules/pair { Pair }
 import ../rules/pixels { Pixels, is_within }
+import ./naming { distinct_names }
 
 const most_names = 5
 const most_rows = 3
@@ -71,7 +72,7 @@ pub fn is_unflipped_row(pair: Pair, finding: Finding) -> Bool {
 fn explain_order(pair: Pair, finding: Finding) -> Explanation {
   parent = pair.tree.label(finding.parent)
   if is_unflipped_row(pair, finding) {
-    first = pair.tree.label(row_of(pair, finding.parts[0])[0])
+    first = distinct_names(pair.tree, row_of(pair, finding.parts[0]))[0]
     Explanation(
       "{parent} still runs left to right",
       "Reverse its order, so that {first} is on the right.",
@@ -89,7 +90,7 @@ fn orders(pair: Pair, finding: Finding) -> Text {
   for _ in 0..most_rows {
     row = row_of(pair, rest[0])
     if not text.is_empty() { text.add(" In another row, ") }
-    text.add("put {names(pair, row)}.")
+    text.add("put {first_few(distinct_names(pair.tree, row))}.")
     rest.retain(part => not row.has(part))
     if rest.is_empty() { return text }
   }
@@ -114,13 +115,23 @@ fn are_in_row(pair: Pair, part: Size, other: Size) -> Bool {
   other == part or theirs.is_beside(own)
 }
 
-pub fn names(pair: Pair, parts: [Size]) -> Text {
-  var labels = parts.map(part => "{pair.tree.label(part)}")
-  if labels.size > most_names {
-    labels.truncate(most_names - 1)
-    labels.push("{parts.size - labels.size} more")
-  }
+// What each of a finding's parts is called beside its move.
+pub fn part_names(pair: Pair, finding: Finding) -> List<Text> {
+  if finding.reason == :wrong_order { return distinct_names(pair.tree, finding.parts) }
+  finding.parts.map(part => "{pair.tree.label(part)}")
+}
 
+pub fn names(pair: Pair, parts: [Size]) -> Text {
+  first_few(parts.map(part => "{pair.tree.label(part)}"))
+}
+
+fn first_few(labels: [Text]) -> Text {
+  if labels.size <= most_names { return listed(labels) }
+  named = labels[..most_names - 1]
+  listed(named + ["{labels.size - named.size} more"])
+}
+
+fn listed(take labels: List<Text>) -> Text {
   last = labels.pop() else return ""
   if labels.is_empty() { last } else { "{labels.join(", ")} and {last}" }
 }

@@ -100,12 +100,15 @@ spec fn Tree.count_named(self, parent: Size, label: Str, end: Size) -> Int {
 // Names each part by its route, as in "List › Row (2) › Icon". Siblings that share a label are
 // numbered from the second on. These are for reading, since a label can look like one.
 pub fn Tree.paths(self) -> List<Text> {
-  @routes()
-    .map(route => if route.is_empty() { "{@label(root)}" } else { route.map(name_of).join(" › ") })
+  @routes().map(route => if route.is_empty() {
+    "{@label(root)}"
+  } else {
+    route.map(turn => turn.name()).join(" › ")
+  })
 }
 
-fn name_of(turn: Turn) -> Text {
-  if turn.rank == 0 { turn.label } else { "{turn.label} ({turn.rank + 1})" }
+pub fn Turn.name(self) -> Text {
+  if @rank == 0 { @label } else { "{@label} ({@rank + 1})" }
 }
 
 // Returns the new part's index.

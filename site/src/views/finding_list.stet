@@ -113,9 +113,11 @@ view Card(review: Review, finding: Finding, number: Int) {
 }
 
 view Moves(pair: Pair, finding: Finding) {
+  names = wording.part_names(pair, finding)
+
   <dl>
-    for part in finding.parts {
-      <dt>{pair.tree.label(part)}</dt>
+    for at, part in finding.parts key part {
+      <dt>{names[at]}</dt>
       <dd>{wording.change(pair.arabic[part], pair.expected(part))}</dd>
     }
   </dl>
