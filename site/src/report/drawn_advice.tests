@@ -1,6 +1,9 @@
 // Siblings go wrong in different ways, and the advice on them has to be right for each.
 import random
-import ../rules/helpers { pair_of }
+import ../rules/causes { Side }
+import ../rules/helpers { drawn_pair, pair_of }
+import ../rules/pair { Pair }
+import ../rules/pixels { Pixels, is_near }
 import ../rules/review { Review }
 import ./wording { explain }
 
@@ -86,4 +89,28 @@ test "advice on order gives no two parts one name, whatever they're called" (see
   remedy = explain(pair, finding).remedy
   listed = remedy.strip_prefix("From the right, put ")?.strip_suffix(".") else panic("it's advice")
   expect Set.of(listed.replace(" and ", ", ").split_text(", ").list()).size == count
+}
+
+fn gap_of(pair: Pair, part: Size, side: Side) -> Pixels? {
+  (frame, parent) = (try pair.arabic[part], try pair.arabic[pair.tree.parent(part)])
+  match side {
+    :right => parent.width - frame.right()
+    :left => frame.x
+    :top => frame.y
+  }
+}
+
+test "advice on padding names a gap that's there, and the one that Fix all leaves" (seed: u32) {
+  var rng = random.new(seed)
+  for _ in 0..100 {
+    review = Review(drawn_pair(edit rng))
+    (pair, finished) = (review.pair, review.finished())
+    for finding in review.findings() {
+      :wrong_padding(side, found, left) = finding.reason else continue
+      siblings = List
+        .filled_by(pair.tree.size(), it => Size(it))[1..]
+        .filter(it => pair.tree.parent(it) == finding.parent and gap_of(pair, it, side) == found)
+      expect siblings.any(it => gap_of(finished, it, side) is some(gap) and is_near(gap, left))
+    }
+  }
 }

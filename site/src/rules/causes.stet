@@ -1,7 +1,7 @@
 // Traces a difference to what its parent most likely got wrong. Layouts hold only rectangles, so
 // this is an inference from how the part and its siblings have slipped.
 import ./evidence {
-  are_siblings, are_swapped, gap, has_changed_places, is_evident, is_out_of_order,
+  are_siblings, are_swapped, has_changed_places, has_gaps, is_evident, is_only_resized, is_out_of_order,
 }
 import ./frame { Frame }
 import ./pair { Pair, is_slot_for }
@@ -90,6 +90,7 @@ pub fn reason_for(pair: Pair, part: Size, family: [Child]) -> Reason {
     and is_family(pair, pair.tree.parent(part), family, pair.tree.size())
   claim if is_asked { is_evident(result, pair, part) }
   claim if is_asked and is_out_of_order(pair, part) { result == :wrong_order }
+  claim if is_asked and is_only_resized(pair, part) { result == :resized(part) }
 
   if pair.arabic[part] is none { return :missing(part) }
   if pair.source[part] is none { return :extra(part) }
@@ -136,7 +137,7 @@ fn padding_reason(pair: Pair, child: Child, family: [Child], side: Side) -> Reas
       and named == side
       and found != expected
       and any sibling in 1..pair.tree.size() {
-        are_siblings(pair, child.part, sibling) and gap(pair, sibling, side) == found.units
+        are_siblings(pair, child.part, sibling) and has_gaps(pair, sibling, side, found, expected)
       }
   }
 

@@ -3,6 +3,7 @@
 import ./causes { Reason, Side }
 import ./frame { Frame }
 import ./pair { Pair }
+import ./pixels { Pixels }
 import ./tree { root }
 
 pub spec fn is_evident(reason: Reason, pair: Pair, part: Size) -> Bool {
@@ -20,7 +21,7 @@ pub spec fn is_evident(reason: Reason, pair: Pair, part: Size) -> Bool {
     :wrong_padding(side, found, expected) => found != expected
       and not (if side == :top { down } else { across }).is_right()
       and any sibling in 1..pair.tree.size() {
-        are_siblings(pair, part, sibling) and gap(pair, sibling, side) == found.units
+        are_siblings(pair, part, sibling) and has_gaps(pair, sibling, side, found, expected)
       }
     :off_center => not across.is_right() and across.is_centered()
     :wrong_side | :out_of_line(_) => not across.is_right() and not across.is_centered()
@@ -40,6 +41,26 @@ pub spec fn is_out_of_order(pair: Pair, part: Size) -> Bool {
   pair.placement(part) is some(it)
     and it.across().is_plainly_misplaced(pair.tolerance, pair.has_fractions)
     and has_changed_places(pair, part)
+}
+
+// A part has to be called a different size if it is, and it's in place both across and down.
+pub spec fn is_only_resized(pair: Pair, part: Size) -> Bool {
+  opaque
+
+  require part < pair.tree.size()
+
+  it = pair.placement(part) else return false
+  pair.expected(part) returns _
+    and pair.expected(part) is some(fixed)
+    and pair.has_wrong_size(part)
+    and shares_a_line(it.after.x, it.after.width, fixed.x, fixed.width)
+    and shares_a_line(it.after.y, it.after.height, fixed.y, fixed.height)
+}
+
+// Whether two lengths have their starts, their middles or their ends within half a pixel.
+spec fn shares_a_line(start: Pixels, length: Pixels, other: Pixels, other_length: Pixels) -> Bool {
+  (shift, growth) = (start.units - other.units, length.units - other_length.units)
+  any halves in 0..=2 { -10_000 <= shift * 2 + growth * halves <= 10_000 }
 }
 
 // Whether a part is on the wrong side of a sibling that was in the same row.
@@ -77,12 +98,19 @@ spec fn overlaps(start: Int, length: Int, point: Int) -> Bool { start + length -
 
 spec fn middle(frame: Frame) -> Int { frame.x.units * 2 + frame.width.units }
 
-// A part's gap in the Arabic edition.
-pub spec fn gap(pair: Pair, part: Size, side: Side) -> Int? {
+// A part that differs has one gap now, and its fix leaves the other.
+pub spec fn has_gaps(pair: Pair, part: Size, side: Side, found: Pixels, left: Pixels) -> Bool {
   require part < pair.tree.size()
 
-  if part == root { return none }
-  (frame, around) = (try pair.arabic[part], try pair.arabic[pair.tree.parent(part)])
+  it = pair.placement(part) else return false
+  pair.has_verdict(part, true)
+    and gap(it.after, it.around_after, side) == found.units
+    and pair.expected(part) returns _
+    and pair.expected(part) is some(fixed)
+    and gap(fixed, it.around_after, side) == left.units
+}
+
+spec fn gap(frame: Frame, around: Frame, side: Side) -> Int {
   match side {
     :right => around.width.units - frame.x.units - frame.width.units
     :left => frame.x.units
