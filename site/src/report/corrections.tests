@@ -79,7 +79,7 @@ test "a part in a container of the wrong size has the move that the page shows" 
   review = Review(pair_of(source, "Card 184,16 216x80| Name 50,8 100x24"))
   expect wording.change(review.pair.arabic[2], review.pair.expected(2)) == "Move 8 px right"
   expect lines(review) == [
-    "open, Padding, Card: Resize to 200 × 80",
+    "open, Size, Card: Resize to 200 × 80",
     "open, Alignment, Card › Name: Move 8 px right, once Card is resized",
   ]
   expect to_checklist(list_for([review])).ends_with(

@@ -1,11 +1,14 @@
 // Traces a difference to what its parent most likely got wrong. Layouts hold only rectangles, so
 // this is an inference from how the part and its siblings have slipped.
 import ./evidence {
-  are_siblings, are_swapped, has_changed_places, has_gaps, is_evident, is_only_resized, is_out_of_order,
+  are_siblings, are_swapped, has_changed_places, has_gaps, is_evident, is_only_resized,
+  is_out_of_order,
 }
 import ./frame { Frame }
 import ./pair { Pair, is_slot_for }
 import ./pixels { Pixels, is_near, is_past }
+import ./placement { Placement }
+import ./repair { is_expected }
 import ./slot { Slot }
 import ./tree { root }
 
@@ -56,8 +59,9 @@ pub fn Reason.cause(self) -> Cause {
   }
 }
 
-// A part that both editions have, with where it is and where a box of its size belongs.
-pub type Child { part: Size, slot: Slot, actual: Frame, place: Frame }
+// A part that both editions have, with where it is, where a box of its size belongs, and what a fix
+// would make of it.
+pub type Child { part: Size, slot: Slot, actual: Frame, place: Frame, fixed: Frame }
 
 // Lists the children of each part.
 pub fn families(pair: Pair) -> List<List<Child>> {
@@ -80,11 +84,11 @@ fn child_for(pair: Pair, part: Size) -> Child? {
   claim if result is some(child) { child.part == part and is_child(pair, child) }
 
   (slot, actual) = (try pair.slot(part), try pair.arabic[part])
-  Child { part, slot, actual, place: slot.place(actual) }
+  Child { part, slot, actual, place: slot.place(actual), fixed: slot.expected(actual) }
 }
 
-// `family` is the children of the part's parent.
-pub fn reason_for(pair: Pair, part: Size, family: [Child]) -> Reason {
+// `family` is the children of the part's parent, and `finished` is the screen with every fix made.
+pub fn reason_for(pair: Pair, finished: Pair, part: Size, family: [Child]) -> Reason {
   require part < pair.tree.size()
   spec is_asked = pair.has_verdict(part, true)
     and is_family(pair, pair.tree.parent(part), family, pair.tree.size())
@@ -95,14 +99,15 @@ pub fn reason_for(pair: Pair, part: Size, family: [Child]) -> Reason {
   if pair.arabic[part] is none { return :missing(part) }
   if pair.source[part] is none { return :extra(part) }
   child = family.first_where(it => it.part == part) else return :resized(part)
-  if pair.is_apart(child.dx(), 0) { return sideways_reason(pair, child, family) }
+  if child.only_needs_resizing(pair) { return :resized(part) }
+  if pair.is_apart(child.dx(), 0) { return sideways_reason(pair, finished, child, family) }
   if not pair.is_apart(child.dy(), 0) { return :resized(part) }
   if child.slot.is_in_middle() { return :off_middle }
-  padding_reason(pair, child, family, :top) else :shifted(0, child.dy())
+  padding_reason(pair, finished, child, family, :top) else :shifted(0, child.dy())
 }
 
 // The strongest evidence is tried first.
-fn sideways_reason(pair: Pair, child: Child, family: [Child]) -> Reason {
+fn sideways_reason(pair: Pair, finished: Pair, child: Child, family: [Child]) -> Reason {
   spec is_asked = is_among(pair, child, family) and is_out(pair, child.actual.x, child.place.x)
   claim if is_asked { is_evident(result, pair, child.part) }
   claim if is_asked and has_changed_places(pair, child.part) { result == :wrong_order }
@@ -110,7 +115,7 @@ fn sideways_reason(pair: Pair, child: Child, family: [Child]) -> Reason {
   proof if is_asked { crossing_is_changing_places(pair, child, family) }
   if family.any(other => child.has_crossed(other)) { return :wrong_order }
   for side in [Side.right, Side.left] {
-    if padding_reason(pair, child, family, side) is some(reason) { return reason }
+    if padding_reason(pair, finished, child, family, side) is some(reason) { return reason }
   }
 
   parent = child.slot.arabic_parent
@@ -131,7 +136,13 @@ pub fn is_on_wrong_side(pair: Pair, part: Size) -> Bool {
 
 // Padding is to blame if everything along one side of the parent has slipped just as the child has,
 // and the gap there is small enough to be padding.
-fn padding_reason(pair: Pair, child: Child, family: [Child], side: Side) -> Reason? {
+fn padding_reason(
+  pair: Pair,
+  finished: Pair,
+  child: Child,
+  family: [Child],
+  side: Side,
+) -> Reason? {
   claim if is_among(pair, child, family) and result is some(reason) {
     reason is :wrong_padding(named, found, expected)
       and named == side
@@ -141,15 +152,20 @@ fn padding_reason(pair: Pair, child: Child, family: [Child], side: Side) -> Reas
       }
   }
 
-  nearest = try family.min_by(it => (it.spans_parent(), it.gap(it.place, side)))
-  (found, expected) = (nearest.gap(nearest.actual, side), nearest.gap(nearest.place, side))
+  nearest = try family.min_by(it => (it.spans_parent(), it.gap(it.fixed, side)))
+  (found, expected) = (nearest.gap(nearest.actual, side), nearest.gap(nearest.fixed, side))
   parent = child.slot.arabic_parent
   most = (if side == :top { parent.height } else { parent.width }).div(4, :down)
   if [found, expected].any(gap => is_past(0, gap) or gap > most) { return none }
   if is_near(found, expected) or not nearest.leans_on(side) { return none }
 
+  // An ignored slip gets no fix, and a fix of the parent's size may change the gap again.
+  last = try child_for(finished, nearest.part)
+  is_lasting = is_near(last.gap(last.actual, side), expected)
+  if not pair.differs(nearest.part) or not is_lasting { return none }
+
   has_side_slipped = family.all(
-    other => not is_near(other.gap(other.place, side), expected)
+    other => not is_near(other.gap(other.fixed, side), expected)
       or not pair.is_apart(other.slip(side), child.slip(side))
   )
   if has_side_slipped { :wrong_padding(side, found, expected) } else { none }
@@ -159,9 +175,21 @@ fn Child.dx(self) -> Pixels { @actual.x - @place.x }
 
 fn Child.dy(self) -> Pixels { @actual.y - @place.y }
 
-fn Child.slip(self, side: Side) -> Pixels {
-  if side == :top { @dy() } else { @dx() }
+// Whether its size is wrong, and an edge or its middle is already in place, both across and down.
+fn Child.only_needs_resizing(self, pair: Pair) -> Bool {
+  Frame { x, y, width, height } = @actual.minus(@fixed)
+  (pair.is_apart(width, 0) or pair.is_apart(height, 0))
+    and has_line_in_place(pair, x, width)
+    and has_line_in_place(pair, y, height)
 }
+
+fn has_line_in_place(pair: Pair, shift: Pixels, growth: Pixels) -> Bool {
+  not pair.is_apart(shift, 0)
+    or not pair.is_apart(shift + growth.div(2, :down), 0)
+    or not pair.is_apart(shift + growth, 0)
+}
+
+fn Child.slip(self, side: Side) -> Pixels { @gap(@actual, side) - @gap(@fixed, side) }
 
 fn Child.gap(self, frame: Frame, side: Side) -> Pixels {
   match side {

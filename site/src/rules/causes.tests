@@ -1,10 +1,13 @@
 import ./helpers { pair_of }
+import ./repair { with_every_fix }
 
 fn reasons(source: Str, arabic: Str) -> List<Reason> {
   pair = pair_of(source, arabic)
   var found = List<Reason>()
   for part in 0..pair.tree.size() {
-    if pair.differs(part) { found.push(reason_for(pair, part, families(pair)[0])) }
+    if pair.differs(part) {
+      found.push(reason_for(pair, with_every_fix(pair), part, families(pair)[0]))
+    }
   }
 
   found

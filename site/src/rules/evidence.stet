@@ -4,6 +4,7 @@ import ./causes { Reason, Side }
 import ./frame { Frame }
 import ./pair { Pair }
 import ./pixels { Pixels }
+import ./repair { is_expected }
 import ./tree { root }
 
 pub spec fn is_evident(reason: Reason, pair: Pair, part: Size) -> Bool {
@@ -50,11 +51,12 @@ pub spec fn is_only_resized(pair: Pair, part: Size) -> Bool {
   require part < pair.tree.size()
 
   it = pair.placement(part) else return false
-  pair.expected(part) returns _
-    and pair.expected(part) is some(fixed)
-    and pair.has_wrong_size(part)
-    and shares_a_line(it.after.x, it.after.width, fixed.x, fixed.width)
-    and shares_a_line(it.after.y, it.after.height, fixed.y, fixed.height)
+  pair.has_wrong_size(part) and every fixed: Frame {
+    if is_expected(pair, part, fixed) {
+      shares_a_line(it.after.x, it.after.width, fixed.x, fixed.width)
+        and shares_a_line(it.after.y, it.after.height, fixed.y, fixed.height)
+    }
+  }
 }
 
 // Whether two lengths have their starts, their middles or their ends within half a pixel.
@@ -105,9 +107,9 @@ pub spec fn has_gaps(pair: Pair, part: Size, side: Side, found: Pixels, left: Pi
   it = pair.placement(part) else return false
   pair.has_verdict(part, true)
     and gap(it.after, it.around_after, side) == found.units
-    and pair.expected(part) returns _
-    and pair.expected(part) is some(fixed)
-    and gap(fixed, it.around_after, side) == left.units
+    and any fixed: Frame {
+      is_expected(pair, part, fixed) and gap(fixed, it.around_after, side) == left.units
+    }
 }
 
 spec fn gap(frame: Frame, around: Frame, side: Side) -> Int {

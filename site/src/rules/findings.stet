@@ -2,6 +2,7 @@
 import ./causes { Reason, are_interchangeable, families, like_reasons_are_as_evident, reason_for }
 import ./evidence { is_evident, is_out_of_order }
 import ./pair { Pair }
+import ./repair { with_every_fix }
 
 pub table Status | title: Str {
   open           | "Open"
@@ -55,7 +56,7 @@ pub fn find(pair: Pair, standings: [Standing]) -> List<Finding> {
     every part in finding.parts { standings.get(part) == finding.standing() }
   }
 
-  children = families(pair)
+  (children, finished) = (families(pair), with_every_fix(pair))
   var findings = List<Finding>()
   for part in 0..pair.tree.size() {
     invariant every it in 0..pair.tree.size() {
@@ -69,7 +70,7 @@ pub fn find(pair: Pair, standings: [Standing]) -> List<Finding> {
 
     if not pair.differs(part) { continue }
     parent = pair.tree.parent(part)
-    reason = reason_for(pair, part, children[parent])
+    reason = reason_for(pair, finished, part, children[parent])
     prove every it: Reason {
       if are_interchangeable(it, reason) { is_evident(it, pair, part) }
     } by {

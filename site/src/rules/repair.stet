@@ -75,6 +75,13 @@ pub fn fix_all(edit pair: Pair, is_spared: [Bool]) {
   }
 }
 
+// The screen as Fix all would leave it if nothing were accepted.
+pub fn with_every_fix(take pair: Pair) -> Pair {
+  is_spared = List.filled(pair.tree.size(), false)
+  fix_all(edit pair, is_spared)
+  pair
+}
+
 fn settle(edit pair: Pair, before: Pair, part: Size, is_spared: Bool) {
   proved require part < pair.tree.size() and is_only_arabic_changed(before, pair)
   claim is_only_arabic_changed(old pair, pair)
@@ -109,7 +116,7 @@ fn corrected(before: Pair, part: Size, frame: Frame?) -> Frame? {
   now.minus(actual.minus(try before.expected(part)))
 }
 
-spec fn is_expected(pair: Pair, part: Size, frame: Frame?) -> Bool {
+pub spec fn is_expected(pair: Pair, part: Size, frame: Frame?) -> Bool {
   opaque
 
   pair.expected(part) returns _ and frame == pair.expected(part)

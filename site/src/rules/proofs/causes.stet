@@ -22,6 +22,7 @@ spec fn is_child(pair: Pair, child: Child) -> Bool {
     and pair.placement(child.part) is some(it)
     and is_slot_for(it, child.slot)
     and child.actual == it.after
+    and is_fixed_as(pair, child, it)
     and (if it.across().is_right() { -0.5 <= child.actual.x - child.place.x <= 0.5 })
     and (if it.down().is_right() { -0.5 <= child.actual.y - child.place.y <= 0.5 })
     and (if it.across().is_plainly_misplaced(pair.tolerance, pair.has_fractions) {
@@ -29,6 +30,23 @@ spec fn is_child(pair: Pair, child: Child) -> Bool {
     })
     and if pair.keeps_size(child.part) and pair.has_verdict(child.part, true) {
       is_out(pair, child.actual.x, child.place.x) or is_out(pair, child.actual.y, child.place.y)
+    }
+}
+
+// `fixed` is what the part's fix gives, which keeps an allowed width and changes a wrong size.
+spec fn is_fixed_as(pair: Pair, child: Child, it: Placement) -> Bool {
+  require child.part < pair.tree.size()
+
+  Child { part, actual, fixed, .. } = child
+  is_expected(pair, part, fixed)
+    and (if pair.keeps_size(part) {
+      fixed.width == actual.width and fixed.height == actual.height
+    })
+    and (if it.across().is_plainly_misplaced(pair.tolerance, pair.has_fractions) {
+      fixed.width == actual.width and is_out(pair, actual.x, fixed.x)
+    })
+    and if pair.has_wrong_size(part) {
+      is_out(pair, actual.width, fixed.width) or is_out(pair, actual.height, fixed.height)
     }
 }
 
