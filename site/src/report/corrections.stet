@@ -7,6 +7,7 @@ import ../rules/changes { Change, changes_for }
 import ../rules/findings { Status }
 import ../rules/pair { Pair }
 import ../rules/review { Review }
+import ../rules/swaps { swaps_by_container }
 import ./wording
 
 pub data Correction {
@@ -36,13 +37,22 @@ pub fn list_for(reviews: [Review]) -> List<Correction> {
 fn add_screen(edit corrections: List<Correction>, review: Review) {
   (loaded, finished) = (review.as_loaded(), review.finished())
   (paths, traces) = (loaded.tree.paths(), traces_for(review))
-  for change in changes_for(review, finished) {
+  changes = changes_for(review, finished)
+
+  // As on the page, a container that's been put right tells of the swaps that it came with.
+  listed = Set.of(changes.map(change => change.part))
+  current_swaps = swaps_by_container(review.pair, part => listed.has(part))
+  first_swaps = swaps_by_container(loaded, _ => true)
+  for change in changes {
+    trace = traces.get(change.part) else later_trace(loaded, finished, change)
+    swaps = if review.pair.differs(change.part) { current_swaps } else { first_swaps }
+    sentences = wording.swap_sentences(loaded, swaps.get(change.part) else [])
     corrections.push(Correction {
       id: "{corrections.size}",
       screen: review.name(),
       part: paths[change.part],
       status: change.status,
-      trace: traces.get(change.part) else later_trace(loaded, finished, change),
+      trace: Trace { ..trace, problem: ([trace.problem] + sentences).join(". ") },
       change: instruction(loaded, change),
       from: wording.measurements(change.from),
       to: wording.measurements(change.to),

@@ -6,6 +6,7 @@ import ../rules/pair { Pair }
 import ../rules/pixels { Pixels }
 import ../rules/repair { refitted }
 import ../rules/review { Review }
+import ../rules/swaps { swaps_by_container }
 import ./corrections { Correction, list_for, to_checklist }
 import ./wording
 
@@ -115,12 +116,15 @@ test "a new screen's rows have the page's causes and the page's moves" (seed: u3
   for _ in 0..30 {
     review = Review(drawn_pair(edit rng))
     (pair, finished, rows) = (review.pair, review.finished(), list_for([review]))
+    swaps = swaps_by_container(pair, _ => true)
     expect to_checklist(rows).lines().count(line => line.starts_with("- [ ]")) == rows.size
     for finding in review.findings() {
       for part in finding.parts {
         row = row_for(review, rows, part) else panic("it has no row")
         expect row.trace.cause == finding.reason.cause().title
-        expect row.trace.problem == wording.explain(pair, finding).problem
+        sentences = wording.swap_sentences(pair, swaps.get(part) else [])
+        expect row.trace.problem
+          == ([wording.explain(pair, finding).problem] + sentences).join(". ")
         from = refitted(pair, finished, part)
         if from == pair.arabic[part] and finished.arabic[part] == pair.expected(part) {
           expect row.change == wording.change(pair.arabic[part], pair.expected(part))

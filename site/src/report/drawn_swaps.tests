@@ -1,4 +1,4 @@
-// A row of parts is in nested containers, which all stretch with a screen of the wrong width. Each
+// Some parts are in nested containers, which all stretch with a screen of the wrong width. Each
 // part takes a place that it may have, and any container may also be too low.
 import random
 import ../formats/matching { pair_up }
@@ -21,17 +21,19 @@ test "the nearest container that differs names just the parts that have swapped"
   }
 
   // Each part's distance from where reading starts, and how much of the growth it may follow.
-  var leads = List<Int>()
+  var places = List<(Int, Int)>()
   for at, (lead, share) in [(20, 0), (100, 0), (190, growth / 2), (300, growth), (360, growth)] {
     now = lead + share * rng.below(2)
-    source.add("{indent}P{at} {lead},0 20x40")
-    arabic.add("{indent}P{at} {if is_marked { now } else { width - now - 20 }},0 20x40")
-    leads.push(now)
+    y = rng.below(4) * 10
+    source.add("{indent}P{at} {lead},{y} 20x20")
+    arabic.add("{indent}P{at} {if is_marked { now } else { width - now - 20 }},{y} 20x20")
+    places.push((now, y))
   }
 
   var swapped = List<Text>()
-  for at, lead in leads {
-    if leads[..at].any(it => it > lead) or leads[at..].any(it => it < lead) {
+  for at, (lead, y) in places {
+    if places[..at].any(it => (it.1 - y).abs() < 20 and it.0 > lead)
+        or places[at..].any(it => (it.1 - y).abs() < 20 and it.0 < lead) {
       swapped.push("P{at}")
     }
   }

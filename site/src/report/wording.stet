@@ -4,6 +4,7 @@ import ../rules/findings { Finding }
 import ../rules/frame { Frame }
 import ../rules/pair { Pair }
 import ../rules/pixels { Pixels, is_within }
+import ../rules/swaps { Swap }
 import ./naming { distinct_names }
 
 const most_names = 5
@@ -113,6 +114,18 @@ fn children_of(pair: Pair, parent: Size) -> List<Size> {
 fn are_in_row(pair: Pair, part: Size, other: Size) -> Bool {
   (some(own), some(theirs)) = (pair.source[part], pair.source[other]) else return false
   other == part or theirs.is_beside(own)
+}
+
+// A sentence for each swap, without its period. Rows that are alike share one.
+pub fn swap_sentences(pair: Pair, swaps: [Swap]) -> List<Text> {
+  var sentences = List<Text>(), seen = Set<Text>()
+  for swap in swaps {
+    parts = listed(distinct_names(pair.tree, swap.parts))
+    sentence = "{parts} have changed places in {pair.tree.label(swap.parent)}"
+    if seen.add(sentence) { sentences.push(sentence) }
+  }
+
+  sentences
 }
 
 // What each of a finding's parts is called beside its move.

@@ -127,6 +127,24 @@ fn sideways_reason(pair: Pair, finished: Pair, child: Child, family: [Child]) ->
   if guide is some(sibling) { :out_of_line(sibling.part) } else { :shifted(child.dx(), child.dy()) }
 }
 
+// Those of a family that have changed places with each other, though neither is traced to order.
+pub fn unblamed_swaps(pair: Pair, family: [Child]) -> List<Size> {
+  var from_top = family.filter(child => not child.is_out_sideways(pair)), crossed = Set<Size>()
+  from_top.sort_by(child => child.slot.mirrored.y)
+  for at, child in from_top {
+    for other in from_top[at + 1..] {
+      // Only those in its row need trying, which matters in a long list.
+      if other.slot.mirrored.y >= child.slot.mirrored.bottom() { break }
+      if child.has_crossed(other) {
+        crossed.add(child.part)
+        crossed.add(other.part)
+      }
+    }
+  }
+
+  family.map(child => child.part).filter(part => crossed.has(part))
+}
+
 // Whether a part sits just opposite its place, as when nobody flipped it.
 pub fn is_on_wrong_side(pair: Pair, part: Size) -> Bool {
   (some(slot), some(actual)) = (pair.slot(part), pair.arabic[part]) else return false
@@ -174,6 +192,10 @@ fn padding_reason(
 fn Child.dx(self) -> Pixels { @actual.x - @place.x }
 
 fn Child.dy(self) -> Pixels { @actual.y - @place.y }
+
+fn Child.is_out_sideways(self, pair: Pair) -> Bool {
+  pair.is_apart(@dx(), 0) and not @only_needs_resizing(pair) and pair.differs(@part)
+}
 
 // Whether its size is wrong, and an edge or its middle is already in place, both across and down.
 fn Child.only_needs_resizing(self, pair: Pair) -> Bool {

@@ -48,6 +48,7 @@ ol { margin: 0; padding: 0.75rem 1rem; overflow-y: auto; list-style: none; outli
 .pin { grid-row: span 3; }
 .cause { color: var(--status-text); font-size: 0.7rem; font-weight: 700; letter-spacing: 0.06em; text-transform: uppercase; }
 .remedy { color: var(--muted-foreground); }
+.swaps { grid-column: 2; color: var(--status-text); }
 
 dl {
   display: grid;

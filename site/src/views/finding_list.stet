@@ -4,17 +4,26 @@ import ../report/wording
 import ../rules/findings { Finding, Status }
 import ../rules/pair { Pair }
 import ../rules/review { Review }
+import ../rules/swaps { Swap, swaps_by_container }
 import ../rules/tree { root }
 import ../workspace
 
 const tolerances: List<Size> = [0, 1, 2, 4, 8]
 
 pub view FindingList(review: Review) {
+  live current_swaps = swaps_by_container(review.pair, _ => true)
+  live first_swaps = swaps_by_container(review.as_loaded(), _ => true)
+
+  fn swaps_in(finding: Finding) -> List<Swap> {
+    swaps = if finding.status == :fixed { @first_swaps } else { @current_swaps }
+    finding.parts.flat_map(part => swaps.get(part) else [])
+  }
+
   <section class="findings" aria-label="Differences">
     <Summary findings={workspace.findings}/>
     <ol tabindex="-1">
       for index, finding in workspace.findings key finding.parts[0] {
-        <Card review={review} finding={finding} number={index + 1}/>
+        <Card review={review} finding={finding} swaps={swaps_in(finding)} number={index + 1}/>
       }
     </ol>
     <footer>
@@ -73,7 +82,7 @@ view Summary(findings: [Finding]) {
   </header>
 }
 
-view Card(review: Review, finding: Finding, number: Int) {
+view Card(review: Review, finding: Finding, swaps: List<Swap>, number: Int) {
   live is_selected = workspace.selected_finding == finding
 
   task come_into_view {
@@ -100,6 +109,9 @@ view Card(review: Review, finding: Finding, number: Int) {
       <span class="cause">{finding.reason.cause().title}</span>
       <strong>{explanation.problem}</strong>
       <span class="remedy">{explanation.remedy}</span>
+      if not swaps.is_empty() {
+        <span class="swaps">"{wording.swap_sentences(pair, swaps).join(". ")}."</span>
+      }
     </button>
     if @is_selected { <Moves pair={pair} finding={finding}/> }
     <div class="decision">
