@@ -177,3 +177,17 @@ test "text that was accepted as misplaced is open again, if it's now found not t
   tab.reload()
   expect summary(tab) == "1 difference to settle: 0 fixed, 0 accepted"
 }
+
+test "a screen that was saved with direction marks is paired afresh, and keeps what was accepted" {
+  parts = `[{"label":"S"},{"label":"Card"},{"label":"\u200fAd"},{"label":"\u200fCard"}]`
+  source: List<Text> = [saved_frame(20, 8, 100, 20), "null", "null"]
+  arabic: List<Text> = ["null", saved_frame(0, 50, 9, 9), saved_frame(240, 8, 100, 20)]
+  tab = open_tab("/")
+  tab.store(:local, "screens", saved_screen(parts, source, arabic, 2, "null"))
+  tab.reload()
+  expect summary(tab) == "2 differences to settle: 0 fixed, 1 accepted"
+  tab.click("Edit layouts")
+  expect tab.texts(css("dialog small"))[0].starts_with("This screen was paired by an older rule")
+  tab.click("Compare")
+  expect summary(tab) == "All settled: 0 fixed, 1 accepted"
+}
