@@ -3,7 +3,7 @@
 import json
 import ../rules/frame { Frame }
 import ../rules/tree { Kind }
-import ./layer { Layer, Unreadable, add_layer, max_depth_of_layers, to_pixels }
+import ./layer { Layer, Unreadable, add_layer, max_depth_of_layers, plain_words, to_pixels }
 
 // Each box is an object in an array. The rest is room for Figma's wrapping, and for reading a box
 // that's too deep, so as to refuse it in the same words as in an outline.
@@ -61,7 +61,7 @@ fn is_drawn(box: json.Node) -> Bool {
 }
 
 fn layer_for(box: json.Node, frame: Frame, parent: Size) -> Layer {
-  label = one_line(box.at("label").opt_text() else box.at("name").text())
+  label = plain_words(one_line(box.at("label").opt_text() else box.at("name").text()))
   words = one_line(box.at("text").opt_text() else (box.at("characters").opt_text() else ""))
   kind = box.at("kind").opt_text() else (if words.is_empty() { "box" } else { "text" })
   Layer {

@@ -5,7 +5,7 @@
 //         Name 40,4 56x24 "Dinar"
 import ../rules/frame { Frame }
 import ../rules/tree { Kind }
-import ./layer { Layer, Unreadable, add_layer, to_pixels }
+import ./layer { Layer, Unreadable, add_layer, is_direction_mark, plain_words, to_pixels }
 
 // A box that later lines may still be inside.
 data OpenBox { indent: Int, index: Size }
@@ -42,11 +42,11 @@ fn add_line(edit layers: List<Layer>, edit open: List<OpenBox>, line: Str) {
 
 fn indent_of(line: Str) -> Int {
   var indent = 0
-  for byte in line.bytes {
-    match byte {
+  for letter in line.chars {
+    match letter {
       ' ' => indent += 1
       '\t' => indent += 2
-      else => break
+      else => if not is_direction_mark(letter) { break }
     }
   }
 
@@ -66,7 +66,7 @@ fn parse_line(line: Str, parent: Size, is_screen: Bool) -> Layer {
     fail Unreadable { reason: "Put a position before the size, such as 16,24." }
   }
 
-  label = tokens[..if position is none { size_at } else { size_at - 1 }].join(" ")
+  label = plain_words(tokens[..if position is none { size_at } else { size_at - 1 }].join(" "))
   if label.is_empty() { fail Unreadable { reason: "Begin the line with a label." } }
 
   (x, y) = position else (0.0, 0.0)
@@ -94,7 +94,8 @@ fn apply_flag(edit layer: Layer, flag: Str) {
 fn parse_size(token: Str) -> (F64, F64)? { parse_numbers(token.replace("×", "x"), "x") }
 
 fn parse_numbers(token: Str, separator: Str) -> (F64, F64)? {
-  (first, some(second)) = token.cut_text(separator) else return none
+  numbers = plain_words(token)
+  (first, some(second)) = numbers.cut_text(separator) else return none
   (try first.to_float(), try second.to_float())
 }
 

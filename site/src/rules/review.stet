@@ -372,6 +372,8 @@ pub fn Review.move(edit self, part: Size, dx: Pixels, dy: Pixels) {
   repair.move(edit @pair, part, dx, dy)
 }
 
+pub fn Review.set_label(edit self, part: Size, label: Str) { @pair.tree.set_label(part, label) }
+
 pub fn Review.set_keeps_direction(edit self, part: Size, keeps_direction: Bool) {
   @pair.tree.set_keeps_direction(part, keeps_direction)
 }

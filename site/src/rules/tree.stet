@@ -125,6 +125,8 @@ pub fn Tree.translate(edit self, part: Size, index: Size, label: Str, words: Str
   if label != @label(part) { @parts[part].arabic_label = label }
 }
 
+pub fn Tree.set_label(edit self, part: Size, label: Str) { @parts[part].label = label }
+
 pub fn Tree.set_keeps_direction(edit self, part: Size, keeps_direction: Bool) {
   @parts[part].keeps_direction = keeps_direction
 }
