@@ -30,3 +30,16 @@ test "a line with an Arabic label shows the label, and then its position and siz
   expect from_left(tab) == ["الحساب", "240,80 100x20"]
   expect tab.value("Arabic layout") == "S 360x200\n  الحساب 240,80 100x20"
 }
+
+test "so does any such line, whatever else it has" {
+  set_time_limit(120s)
+  (label, rest) = each(
+    ("اتصل بنا", "240,80 100x20 keep \"اتصل بنا 24\""),
+    ("الحساب 2", "-4.5,80 100×20 button"),
+    ("Icon أيقونة 24x24", "0,0 24x24"),
+    ("שלום", "240,80 100x20"),
+    ("الحساب", "240,80 100x20 kep"),
+    ("الحساب", "100x20"),
+  )
+  expect from_left(with_line("{label} {rest}")) == [label, rest]
+}
