@@ -56,12 +56,9 @@ fn indent_of(line: Str) -> Int {
 fn parse_line(line: Str, parent: Size, is_screen: Bool) -> Layer {
   (head, quoted) = line.cut('"')
   tokens = head.words().list()
-
-  // A label may look like a size, as "Icon 24x24" does, so it's the last one that counts.
-  size_at = tokens.find_last_where(token => parse_size(token) is not none)
+  (size_at, position) = find_numbers(tokens)
     else fail Unreadable { reason: "Give this box a size, such as 120x40." }
   (width, height) = parse_size(tokens[size_at]) else panic("it was just read")
-  position = if size_at > 0 { parse_numbers(tokens[size_at - 1], ",") } else { none }
   if position is none and not is_screen {
     fail Unreadable { reason: "Put a position before the size, such as 16,24." }
   }
@@ -80,6 +77,25 @@ fn parse_line(line: Str, parent: Size, is_screen: Bool) -> Layer {
 
   for flag in tokens[size_at + 1..] { apply_flag(edit layer, flag) }
   layer
+}
+
+// Which of a line's tokens is its size, and the position before that.
+fn find_numbers(tokens: [Str]) -> (Size, (F64, F64)?)? {
+  // A label may look like a size, as "Icon 24x24" does, so it's the last one that counts.
+  size_at = try tokens.find_last_where(token => parse_size(token) is not none)
+  (size_at, if size_at > 0 { parse_numbers(tokens[size_at - 1], ",") } else { none })
+}
+
+// The offset in a line of the numbers that follow its label.
+pub fn start_of_numbers(line: Str) -> Size? {
+  tokens = line.cut('"').0.words().list()
+  (size_at, position) = try find_numbers(tokens)
+  var rest = line.trim_start()
+  for token in tokens[..if position is none { size_at } else { size_at - 1 }] {
+    rest = rest.trim_prefix(token).trim_start()
+  }
+
+  line.size - rest.size
 }
 
 fn apply_flag(edit layer: Layer, flag: Str) {

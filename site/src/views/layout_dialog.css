@@ -13,6 +13,12 @@
   align-content: start;
 }
 
+/* The caret follows the browser's own order, so that has to be drawn while someone is typing. */
+.editor :global(.viewer-frame:not(:focus-within) .is-marked) { unicode-bidi: isolate; }
+
+/* Only a line that's marked from its start has a mistake to point out. */
+.editor :global(.code-line > :first-child:not(.is-marked) ~ .is-marked) { background: none; }
+
 header { display: flex; align-items: center; justify-content: space-between; }
 h3, .reading, .formats p { margin: 0; }
 code { white-space: nowrap; }

@@ -5,6 +5,7 @@ import uploads
 import extra/code_view
 import widgets/dialog
 import ../formats/matching { pair_up }
+import ../formats/outline { start_of_numbers }
 import ../formats/reading { Reading, read_layout }
 import ../rules/pair { Pair }
 
@@ -158,10 +159,25 @@ view Editor(name: Str, edit text: Text, reading: Reading) {
   </uploads.DropZone>
 }
 
+// A line that can't be read is marked from its start. The numbers after a label that may run right
+// to left have a mark of their own, by which layout_dialog.css keeps them out of its way.
 fn marks_for(text: Str, reading: Reading) -> List<code_view.Mark> {
-  :unreadable(problem) = reading else return []
-  line = problem.line else return []
-  [code_view.Mark { line, start: 0, end: text.lines().get(line - 1)?.size else 0 }]
+  bad_line = if reading is :unreadable(problem) { problem.line } else { none }
+  var marks = List<code_view.Mark>()
+  for index, content in text.lines() {
+    line = index + 1
+    var end = content.size
+    if not content.cut('"').0.is_ascii() and start_of_numbers(content) is some(start) {
+      marks.push(code_view.Mark { line, start, end })
+
+      // Marks that touched would be drawn as one.
+      end = max(start - 1, 0)
+    }
+
+    if line == bad_line { marks.push(code_view.Mark { line, start: 0, end }) }
+  }
+
+  marks.sorted_by(mark => (mark.line, mark.start))
 }
 
 view Formats() {
