@@ -12,6 +12,12 @@ test "the example is compared as a new screen" {
   expect tab.texts(css(".finding strong")) == ["Call is on the wrong side of Contact"]
 }
 
+test "the dialog says which boxes are compared, translated text included" {
+  tab = open_tab("/")
+  tab.click("Add a screen")
+  expect tab.has_text(css("dialog"), "parent are compared. So is translated text that's labeled")
+}
+
 test "a half-filled form can't be compared, and isn't lost to Escape" {
   tab = open_tab("/")
   tab.click("Add a screen")

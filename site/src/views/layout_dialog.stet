@@ -77,6 +77,7 @@ pub view LayoutDialog(
     <h2>{title}</h2>
     <p class="muted">
       "Paste, open or drop both layouts. Boxes with the same label and the same parent are compared."
+      " So is translated text that's labeled with its own words, in the order that it's listed."
     </p>
     <div class="editors">
       <Editor name="Left-to-right layout" text={edit @source} reading={@source_reading}/>
