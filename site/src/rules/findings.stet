@@ -1,6 +1,6 @@
 // Gathers the parts that differ into findings, with one for each mistake.
 import ./causes { Reason, are_interchangeable, families, like_reasons_are_as_evident, reason_for }
-import ./evidence { is_evident, is_out_of_order }
+import ./evidence { is_evident, is_only_resized, is_out_of_order }
 import ./pair { Pair }
 import ./repair { with_every_fix }
 
@@ -45,6 +45,13 @@ pub spec fn is_finding(finding: Finding, pair: Pair) -> Bool {
   }
 }
 
+// A part that only needs resizing is reported as that.
+spec fn names_sizes(finding: Finding, pair: Pair) -> Bool {
+  every part in finding.parts {
+    part < pair.tree.size() and if is_only_resized(pair, part) { finding.reason == :resized(part) }
+  }
+}
+
 // `standings` has what each part is given if it differs.
 pub fn find(pair: Pair, standings: [Standing]) -> List<Finding> {
   claim every part in 0..pair.tree.size() {
@@ -55,6 +62,8 @@ pub fn find(pair: Pair, standings: [Standing]) -> List<Finding> {
   claim every finding in result {
     every part in finding.parts { standings.get(part) == finding.standing() }
   }
+
+  claim every finding in result { names_sizes(finding, pair) }
 
   (children, finished) = (families(pair), with_every_fix(pair))
   var findings = List<Finding>()
@@ -67,6 +76,8 @@ pub fn find(pair: Pair, standings: [Standing]) -> List<Finding> {
       is_finding(finding, pair)
         and every it in finding.parts { it < part and standings.get(it) == finding.standing() }
     }
+
+    invariant every finding in findings { names_sizes(finding, pair) }
 
     if not pair.differs(part) { continue }
     parent = pair.tree.parent(part)
