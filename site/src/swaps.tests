@@ -1,6 +1,7 @@
 import test_tabs { css, open_tab }
 import ./helpers { add_screen, differences, outline, review_of }
 import ./report/corrections { list_for }
+import ./report/wording { explain }
 import ./rules/review { Review }
 
 const group = "S 400x100 / > Group 0,0 100x40 keep / >> A 40,0 20x40 / >> B 80,0 20x40"
@@ -73,6 +74,11 @@ test "so is one whose part is only too low, but not one that's reported as order
     == "Group: Group is a different size. A and B have changed places in Group"
   expect problems_listed(review_of(group, wider_group("70,0")))
     == ["Group: Group is a different size", "Group › B: Group should have kept its direction"]
+}
+
+test "advice on order in such a group gives the original's order, and not the swapped one" {
+  review = review_of(group, wider_group("70,0"))
+  expect explain(review.pair, review.findings()[1]).remedy == "From the left, put A and B."
 }
 
 test "text that only covers its neighbor isn't said to have changed places" {
