@@ -103,7 +103,7 @@ fn orders(pair: Pair, finding: Finding) -> Text {
 fn row_of(pair: Pair, part: Size) -> List<Size> {
   from_left = children_of(pair, pair.tree.parent(part))
     .filter(other => are_in_row(pair, part, other))
-    .sorted_by(it => pair.expected(it)?.x else 0)
+    .sorted_by(it => pair.slot(it)?.mirrored.x else 0)
   if pair.tree.is_protected(part) { from_left } else { from_left.reversed() }
 }
 
