@@ -108,7 +108,9 @@ fn reviews(source: [Sketch], arabic: [Sketch]) -> List<Review> {
   var all = List<Review>()
   for format in Format.all {
     loaded = compared(written(source, format), written(arabic, format))
-    all.push(json.try_decode<Review>(json.encode(loaded)) else panic("it was just saved"))
+    all.push(
+      json.try_decode<Review>(json.encode(loaded))?.restored() else panic("it was just saved")
+    )
     all.push(
       compared(
         outline.write(layers_of(loaded.pair.tree, loaded.pair.source, :source)),

@@ -72,3 +72,9 @@ pub fn frame_of(review: Review, part: Size) -> Text {
   it = review.pair.arabic[part] else return "absent"
   "{it.x.shown()},{it.y.shown()} {it.width.shown()}x{it.height.shown()}"
 }
+
+// The labels of the parts that differ now.
+pub fn blamed(review: Review) -> List<Text> {
+  parts = review.findings().filter(it => it.status != :fixed).flat_map(it => it.parts)
+  parts.sorted().map(part => "{review.pair.tree.label(part)}")
+}

@@ -16,7 +16,7 @@ pub var history = undo.History<List<Review>>.new(max_steps: undo_steps)
 // A note is only saved once it's finished, so that it's one step for Undo.
 var typed_note: (Finding, Text)? = none
 
-pub live screens: List<Review> = @saved.value
+pub live screens: List<Review> = @saved.value.map(it => it.restored())
 pub live open_index: Size = @saved_index.value.clamp(0, max(@screens.size - 1, 0))
 pub live open_review: Review? = @screens.get(@open_index)
 pub live findings: List<Finding> = @open_review?.findings() else []

@@ -1,5 +1,7 @@
 // The list is checked against the page, and is followed word for word, on drawn screens.
 import random
+import ../rules/arrangement { rearrange }
+import ../rules/fit { Fit }
 import ../rules/frame { Frame, are_alike }
 import ../rules/helpers { drawn_pair, drawn_review }
 import ../rules/pair { Pair }
@@ -110,6 +112,22 @@ fn may_not_fit(finished: Pair, part: Size, frame: Frame) -> Bool {
     and (frame.x < 0 or frame.right() > slot.arabic_parent.width)
 }
 
+// Whether something would still differ, if each part got just the change that the page shows.
+fn calls_for_more(pair: Pair) -> Bool {
+  var once = copy pair
+  for part in 0..pair.tree.size() {
+    once.arabic[part] = refitted(pair, once, part)
+    if not pair.differs(part) { continue }
+    once.arabic[part] = match (once.arabic[part], pair.slip(part)) {
+      (some(frame), some(slip)) => frame.minus(slip)
+      else => once.expected(part)
+    }
+  }
+
+  rearrange(edit once)
+  List.filled_by(pair.tree.size(), part => once.differs(part)).has(true)
+}
+
 // A part may stretch with its container, so it's the amounts that are compared.
 test "a new screen's rows have the page's causes and the page's moves" (seed: u32) {
   var rng = random.new(seed)
@@ -132,6 +150,7 @@ test "a new screen's rows have the page's causes and the page's moves" (seed: u3
 
         (some(before), some(slip)) = (from, pair.slip(part)) else continue
         moved = before.minus(slip)
+        if pair.fit(part) != Fit {} and calls_for_more(pair) { continue }
         if not may_not_fit(finished, part, moved) { expect obeyed(row.change, from, none) == moved }
       }
     }

@@ -1,4 +1,5 @@
 import json { Json }
+import ./fit { Axis }
 import ./pixels { Pixels, is_near, is_past }
 
 // A box's place and size. Unless a name says otherwise, x and y are measured from
@@ -28,6 +29,14 @@ pub fn Frame.new(x: Pixels, y: Pixels, width: Pixels, height: Pixels) -> Frame {
 pub fn Frame.right(self) -> Pixels { @x + @width }
 
 pub fn Frame.bottom(self) -> Pixels { @y + @height }
+
+pub fn Frame.length(self, axis: Axis) -> Pixels {
+  if axis == :across { @width } else { @height }
+}
+
+pub fn Frame.with_length(self, axis: Axis, length: Pixels) -> Frame {
+  if axis == :across { Frame { ..self, width: length } } else { Frame { ..self, height: length } }
+}
 
 pub fn Frame.has_size_of(self, other: Frame) -> Bool {
   @width == other.width and @height == other.height

@@ -1,6 +1,7 @@
 import random { Rng }
 import ../formats/matching { pair_up }
 import ../formats/outline { parse }
+import ./arrangement { arranged }
 import ./frame { Frame }
 import ./mirror { mirror_part }
 import ./pair { Pair }
@@ -11,7 +12,7 @@ import ./tree { Kind, Layout, Part, Tree, root }
 // Two editions of a screen of 400 by 400. Their outlines have "|" between lines, to keep tests
 // short.
 pub fn pair_of(source: Str, arabic: Str) -> Pair {
-  pair_up(parse(in_screen(source)), parse(in_screen(arabic)))
+  arranged(pair_up(parse(in_screen(source)), parse(in_screen(arabic))))
 }
 
 fn in_screen(boxes: Str) -> Text { "Screen 400x400|{boxes}".replace("|", "\n ") }

@@ -1,6 +1,7 @@
 // Compares the two editions of a screen. Each part is judged inside its parent, wherever that
 // parent is, which is why a misplaced container never puts its children in the wrong.
 import json { Json }
+import ./fit { Fit }
 import ./frame { Frame }
 import ./mirror { is_mirror, mirror_part }
 import ./pixels { Pixels, is_ignored }
@@ -18,9 +19,15 @@ pub data Pair {
   arabic: Layout,
   tolerance: Size = 0,
   has_fractions: Bool = false,
+  // arrangement.stet works these out from the rest. There are none on a screen with no growth.
+  fits: List<Fit> = [],
 } where source.size == tree.parts.size and arabic.size == tree.parts.size
 
-pub Pair is Json
+pub Pair is Json { skip fits }
+
+pub fn Pair.fit(self, part: Size) -> Fit {
+  if @fits.is_empty() { Fit {} } else { @fits[part] }
+}
 
 // Returns none unless the original has the part, and both editions have its parent.
 pub fn Pair.slot(self, part: Size) -> Slot? {
@@ -39,6 +46,7 @@ pub fn Pair.slot_in(self, part: Size, arabic_parent: Frame) -> Slot? {
     is_protected: @tree.is_protected(part),
     has_fractions: @has_fractions,
     tolerance: @tolerance,
+    fit: @fit(part),
   }
 }
 

@@ -1,4 +1,5 @@
 // The changes that can be made to the Arabic edition.
+import ./arrangement { rearrange }
 import ./frame { Frame }
 import ./pair { Pair }
 import ./pixels { Pixels }
@@ -67,11 +68,41 @@ pub fn fix_all(edit pair: Pair, is_spared: [Bool]) {
   claim is_only_arabic_changed(old pair, pair)
   claim every part in 0..pair.tree.size() { is_settled(old pair, pair, part, is_spared[part]) }
 
+  first = copy pair
+  settle_all(edit pair, first, is_spared)
+  if first.fits.is_empty() { return }
+
+  // Where there's growth, one fix can call for another: text that's moved down may need a taller
+  // card.
+  for _ in 0..most_rounds(pair) {
+    rearrange(edit pair)
+    if not has_open_part(pair, is_spared) { return }
+    settle_all(edit pair, first, is_spared)
+  }
+
+  panic("the fixes keep undoing each other")
+}
+
+// Far more than any layout needs, since each round leaves fewer parts to blame, or less growth.
+pub fn most_rounds(pair: Pair) -> Int { 10 + 2 * pair.tree.size() }
+
+fn has_open_part(pair: Pair, is_spared: [Bool]) -> Bool {
+  for part in 0..pair.tree.size() {
+    if not is_spared[part] and pair.differs(part) { return true }
+  }
+
+  false
+}
+
+// A part that's spared follows its container from where it was at `first`.
+fn settle_all(edit pair: Pair, first: Pair, is_spared: [Bool]) {
   before = copy pair
   for part in 0..pair.tree.size() {
-    invariant every done in 0..part { is_settled(before, pair, done, is_spared[done]) }
-
-    settle(edit pair, before, part, is_spared[part])
+    if is_spared[part] {
+      settle(edit pair, first, part, true)
+    } else {
+      settle(edit pair, before, part, false)
+    }
   }
 }
 
@@ -212,11 +243,15 @@ fn refitted_in(before: Pair, part: Size, parent: Frame) -> Frame? {
 fn carried(frame: Frame, from: Slot, to: Slot) -> Frame {
   right = from.expected(frame)
   var resized = copy right
-  if from.growth_across(right).is_stretch() {
+  if to.along_track(from, resized, :across) is some(moved) {
+    resized = copy moved
+  } else if from.growth_across(right).is_stretch() {
     resized.width += to.arabic_parent.width - from.arabic_parent.width
   }
 
-  if from.growth_down(right).is_stretch() {
+  if to.along_track(from, resized, :down) is some(moved) {
+    resized = copy moved
+  } else if from.growth_down(right).is_stretch() {
     resized.height += to.arabic_parent.height - from.arabic_parent.height
   }
 

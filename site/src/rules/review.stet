@@ -1,6 +1,8 @@
 // One screen under review: its two editions, and what the designer has decided so far.
 import json { Json }
+import ./arrangement { arranged, rearrange }
 import ./findings { Finding, Standing, Status, find, is_ascending, is_finding, times_reported }
+import ./fit { Fit }
 import ./frame { Frame, are_alike }
 import ./pair { Pair }
 import ./pixels { Pixels }
@@ -19,11 +21,33 @@ pub type Review {
   pub readonly pair: Pair,
   pub readonly loaded: Layout,
   accepted: Map<Size, Acceptance> = Map(),
+  loaded_fits: List<Fit> = [],
+  is_arranged: Bool = false,
 } where loaded.size == pair.arabic.size
 
-pub Review is Json { is_saved = true }
+pub Review is Json {
+  is_saved = true
+  skip loaded_fits
+  skip is_arranged
+}
 
-pub fn Review.new(take pair: Pair) -> Review { Review { loaded: pair.arabic, pair } }
+pub fn Review.new(take given: Pair) -> Review {
+  pair = arranged(given)
+  Review { loaded: pair.arabic, loaded_fits: pair.fits, pair, is_arranged: true }
+}
+
+// Fits aren't saved, so a review that has just been read has to be passed through this.
+pub fn Review.restored(take self) -> Review {
+  if not @is_arranged { @arrange_both() }
+  self
+}
+
+fn Review.arrange_both(edit self) {
+  @loaded_fits = arranged(@as_loaded()).fits
+  @pair.fits = @loaded_fits
+  if @pair.arabic != @loaded { rearrange(edit @pair) }
+  @is_arranged = true
+}
 
 // Starts over with new layouts, as when the corrections have been made. What was marked or accepted
 // carries over to the parts that have the same routes.
@@ -109,7 +133,7 @@ spec fn has_marks_of_both(marked: Tree, before: Tree, after: Tree, end: Size) ->
 
 pub fn Review.name(self) -> Str { @pair.tree.label(root) }
 
-pub fn Review.as_loaded(self) -> Pair { Pair { ..@pair, arabic: @loaded } }
+pub fn Review.as_loaded(self) -> Pair { Pair { ..@pair, arabic: @loaded, fits: @loaded_fits } }
 
 // The differences that there are now, and those that have been fixed, in the order of their parts.
 pub fn Review.findings(self) -> List<Finding> {
@@ -301,6 +325,18 @@ pub fn Review.fix(edit self, parts: [Size]) {
       a_verdict_is_local(@pair, earlier, done)
     }
   }
+
+  if @pair.fits.is_empty() { return }
+
+  // A fix may tip the choice of arrangement, and its parts then follow the new one.
+  for _ in 0..repair.most_rounds(@pair) {
+    rearrange(edit @pair)
+    wrong = parts.filter(part => @pair.differs(part))
+    if wrong.is_empty() { return }
+    for part in wrong { repair.fix(edit @pair, part) }
+  }
+
+  panic("the fixes keep undoing each other")
 }
 
 // Resizing a container can change a difference inside it. One that was accepted stays so.
@@ -366,16 +402,23 @@ pub fn Review.reopen(edit self, finding: Finding) {
     if finding.status == :fixed { repair.put_back(edit @pair, part, loaded) }
     _ = @accepted.swap_remove(part)
   }
+
+  rearrange(edit @pair)
 }
 
 pub fn Review.move(edit self, part: Size, dx: Pixels, dy: Pixels) {
   repair.move(edit @pair, part, dx, dy)
+  rearrange(edit @pair)
 }
 
 pub fn Review.set_label(edit self, part: Size, label: Str) { @pair.tree.set_label(part, label) }
 
 pub fn Review.set_keeps_direction(edit self, part: Size, keeps_direction: Bool) {
   @pair.tree.set_keeps_direction(part, keeps_direction)
+  @arrange_both()
 }
 
-pub fn Review.set_tolerance(edit self, pixels: Size) { @pair.tolerance = pixels }
+pub fn Review.set_tolerance(edit self, pixels: Size) {
+  @pair.tolerance = pixels
+  @arrange_both()
+}

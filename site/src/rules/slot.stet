@@ -1,5 +1,7 @@
 // Translation changes sizes, and then a plain reflection no longer says where a part belongs. A
 // slot holds the part to the edge, or the middle, that it was held to in the original.
+import ./extents { Extent }
+import ./fit { Axis, Fit }
 import ./frame { Frame }
 import ./pixels { Pixels, is_ignored, is_near }
 
@@ -14,6 +16,8 @@ pub data Slot {
   is_protected: Bool = false,
   has_fractions: Bool = false,
   tolerance: Size = 0,
+  // What the part's siblings ask of it, if there's growth in their parent.
+  fit: Fit = Fit {},
 }
 
 // How much wider, or taller, a part and its parent are than in the original.
@@ -46,6 +50,42 @@ pub fn Slot.anchor(self) -> Anchor {
   if is_right { :right } else { :left }
 }
 
+// How many halves of the room that a part gains come before it, if it's held as it was.
+pub fn Slot.hold(self, axis: Axis) -> Int {
+  if axis == :down {
+    return if @is_in_middle() { 1 } else if @mirrored.y > @bottom_gap() { 2 } else { 0 }
+  }
+
+  anchor = @anchor()
+  if anchor == :center { 1 } else if (anchor == :left) == @is_protected { 0 } else { 2 }
+}
+
+// How far a frame is from the top of the Arabic parent, or from where reading starts in it.
+pub fn Slot.lead_of(self, frame: Frame, axis: Axis) -> Pixels {
+  if axis == :down {
+    frame.y
+  } else if @is_protected {
+    frame.x
+  } else {
+    @arabic_parent.width - frame.right()
+  }
+}
+
+fn Slot.with_lead(self, frame: Frame, axis: Axis, lead: Pixels) -> Frame {
+  if axis == :down { return Frame { ..frame, y: lead } }
+  Frame { ..frame, x: if @is_protected { lead } else { @arabic_parent.width - lead - frame.width } }
+}
+
+// Where the part was in the original.
+pub fn Slot.extent(self, axis: Axis) -> Extent {
+  start = Slot { ..self, arabic_parent: @source_parent }.lead_of(@mirrored, axis)
+  Extent { start, end: start + @mirrored.length(axis) }
+}
+
+fn Slot.parent_growth(self, axis: Axis) -> Pixels {
+  @arabic_parent.length(axis) - @source_parent.length(axis)
+}
+
 // Where a part belongs, given the size that it has.
 pub fn Slot.place(self, actual: Frame) -> Frame { @place_toward(actual, actual) }
 
@@ -54,9 +94,27 @@ pub fn Slot.place(self, actual: Frame) -> Frame { @place_toward(actual, actual) 
 pub fn Slot.place_toward(self, actual: Frame, goal: Frame) -> Frame {
   Frame {
     ..actual,
-    x: @settled(actual.x, @growth_across(actual), spare => @left_for(actual, spare, goal)),
-    y: @settled(actual.y, @growth_down(actual), spare => @top_for(actual, spare, goal)),
+    x: @flowed(actual, :across)?.x
+      else @settled(actual.x, @growth_across(actual), spare => @left_for(actual, spare, goal)),
+    y: @flowed(actual, :down)?.y
+      else @settled(actual.y, @growth_down(actual), spare => @top_for(actual, spare, goal)),
   }
+}
+
+// Returns none unless the part goes with its siblings along that axis.
+fn Slot.flowed(self, actual: Frame, axis: Axis) -> Frame? {
+  track = try @fit.along(axis)
+  if track.stays { return none }
+  lead = track.settled(@lead_of(actual, axis), @parent_growth(axis), @has_fractions)
+  @with_lead(actual, axis, lead)
+}
+
+// Takes a frame along its track, from a slot in a parent of another size to this one.
+pub fn Slot.along_track(self, from: Slot, frame: Frame, axis: Axis) -> Frame? {
+  track = try @fit.along(axis)
+  (before, after) = (from.parent_growth(axis), @parent_growth(axis))
+  lead = from.lead_of(frame, axis) + track.lead_at(after) - track.lead_at(before)
+  @with_lead(frame.with_length(axis, track.length.at(after)), axis, lead)
 }
 
 // Of two such pixels, the usual one is nearer the mirrored place.
@@ -70,9 +128,14 @@ pub fn Slot.expected(self, actual: Frame) -> Frame {
   keeps_height = @is_text or @growth_down(actual).is_allowed()
   @place(Frame {
     ..actual,
-    width: if keeps_width { actual.width } else { @mirrored.width },
-    height: if keeps_height { actual.height } else { @mirrored.height },
+    width: @fitted_length(:across) else (if keeps_width { actual.width } else { @mirrored.width }),
+    height: @fitted_length(:down)
+      else (if keeps_height { actual.height } else { @mirrored.height }),
   })
+}
+
+fn Slot.fitted_length(self, axis: Axis) -> Pixels? {
+  @fit.along(axis)?.length.at(@parent_growth(axis))
 }
 
 // How much further than its original a part would stick out of either side of its parent, if it
