@@ -54,6 +54,7 @@ fn followed(review: Review) -> Pair {
     pair.arabic[part] = obeyed(row.change, pair.arabic[part], pair.source[part])
   }
 
+  rearrange(edit pair)
   pair
 }
 

@@ -5,6 +5,8 @@ import ./family { Family, Member, Sizing }
 import ./fit { Axis, Fit }
 import ./pair { Pair }
 import ./pixels { Pixels, is_near }
+import ./rows { line_up }
+import ./runs { Runs }
 import ./slot { Growth, Slot }
 import ./stacks { stack }
 import ./tree { root }
@@ -28,7 +30,9 @@ pub fn rearrange(edit pair: Pair) {
 
 fn fits_for(take pair: Pair) -> List<Fit> {
   pair.fits = List.filled(pair.tree.size(), Fit {})
-  arrange(edit pair, :down, growth_inside(pair))
+  has_growth = growth_inside(pair)
+  arrange(edit pair, :across, has_growth)
+  arrange(edit pair, :down, has_growth)
   pair.fits
 }
 
@@ -77,7 +81,8 @@ fn arrange(edit pair: Pair, axis: Axis, has_growth: [Bool]) {
   var right_growths = List.filled(pair.tree.size(), Pixels(0))
   while families.pop() is some((parent, unaimed)) {
     family = Family { ..unaimed, right_growth: right_growths[parent] }
-    for at, track in stack(family) {
+    tracks = if axis == :across { line_up(family, Runs(family)) } else { stack(family) }
+    for at, track in tracks {
       Member { part, before, .. } = family.members[at]
       right_growths[part] = track.length.at(family.right_growth) - before.length()
       pair.fits[part] = pair.fits[part].with_track(axis, track)

@@ -2,7 +2,7 @@
 import ./extents { Extent, Order }
 import ./fit { Axis, Line, Track }
 import ./frame { Frame }
-import ./pixels { Pixels, is_ignored, is_near }
+import ./pixels { Pixels, is_ignored, is_near, is_past }
 import ./slot { Growth, Slot }
 
 // `own` is the growth that a part has by right. One that has stretched has its parent's instead.
@@ -11,8 +11,10 @@ pub data Sizing { own: Pixels = 0, is_stretched: Bool = false }
 // A child that the original has. A missing one keeps its room, since a fix will add it.
 pub data Member { part: Size, slot: Slot, actual: Frame?, before: Extent, sizing: Sizing }
 
+pub fn Member.is_wider(self) -> Bool { is_past(@sizing.own, 0) }
+
 // What the members of a family may have to give up, if they're to fit.
-pub type Level = as_is | unstretched
+pub type Level = as_is | unstretched | narrowed
 
 pub data Family {
   axis: Axis,
@@ -25,15 +27,24 @@ pub data Family {
   tolerance: Size,
 }
 
-// Arrangements are compared by these, in this order. One that clashes isn't allowed, so it's only
-// taken if all of them do.
-pub data Cost { clashes: Int = 0, blamed: Int = 0, moved: Pixels = 0, flowed: Int = 0 }
+// Arrangements are compared by these, in this order. One with a clash or an overhang isn't
+// allowed, and is only taken if none is. A run is only narrowed if it has to be.
+pub data Cost {
+  clashes: Int = 0,
+  overhangs: Int = 0,
+  narrowed: Int = 0,
+  blamed: Int = 0,
+  moved: Pixels = 0,
+  flowed: Int = 0,
+}
 
 pub Cost is Ordered
 
 pub fn Cost.plus(self, other: Cost, times: Int = 1) -> Cost {
   Cost {
     clashes: @clashes + other.clashes * times,
+    overhangs: @overhangs + other.overhangs * times,
+    narrowed: @narrowed + other.narrowed * times,
     blamed: @blamed + other.blamed * times,
     moved: @moved + other.moved * times,
     flowed: @flowed + other.flowed * times,
@@ -42,9 +53,20 @@ pub fn Cost.plus(self, other: Cost, times: Int = 1) -> Cost {
 
 // How much longer than its original a member is to be.
 pub fn Family.growth_of(self, member: Member, level: Level) -> Line {
-  if level == :as_is and member.sizing.is_stretched { return Line { base: 0, halves: 2 } }
-  Line { base: member.sizing.own }
+  own = member.sizing.own
+  if level == :narrowed and member.is_wider() { return Line { base: 0 } }
+  if level == :as_is and @stretches(member) { return Line { base: 0, halves: 2 } }
+
+  // Text that's as much wider as a parent of the wrong width has only stretched, and goes back.
+  goes_back = member.slot.is_text
+    and @axis == :across
+    and is_near(@right_growth, 0)
+    and not is_near(@growth, 0)
+    and Growth { own, parent: @growth }.is_stretch()
+  if goes_back { Line { base: own - @growth, halves: 2 } } else { Line { base: own } }
 }
+
+pub fn Family.stretches(self, member: Member) -> Bool { member.sizing.is_stretched }
 
 // A length that's all but right is left as it is.
 pub fn Family.length_of(self, member: Member, level: Level) -> Line {
@@ -58,11 +80,23 @@ pub fn Family.stay(self, member: Member, level: Level) -> Track {
   (slot, length) = (member.slot, @length_of(member, level))
   sized = (member.actual else slot.mirrored).with_length(@axis, length.at(@growth))
   lead = slot.lead_of(slot.place(sized), @axis)
-  from_start = Line { base: member.before.start }
-  held = from_start.plus(share(slot.hold(@axis), @growth_of(member, level)))
-  is_held = not is_near(held.at(@growth), from_start.base)
-    and (lead - held.at(@growth)).abs() < (lead - from_start.base).abs()
-  Track { lead: if is_held { held } else { from_start }, length, stays: true }
+  (start, held) = (member.before.start, @held_lead(member, level))
+  is_held = if @axis == :across and is_near(@growth, 0) {
+    true
+  } else if is_near(held.at(@growth), start) {
+    @axis == :across
+  } else {
+    (lead - held.at(@growth)).abs() < (lead - start).abs()
+  }
+
+  if is_held { return Track { lead: held, length, stays: true } }
+  home = if @axis == :across { some(held.at(0)) } else { none }
+  Track { lead: Line { base: start }, length, stays: true, home }
+}
+
+// A member's lead, if it keeps to the edge or the middle that it was held to.
+pub fn Family.held_lead(self, member: Member, level: Level) -> Line {
+  share(member.slot.hold(@axis), @growth_of(member, level)).moved(member.before.start)
 }
 
 // So many halves of the room that a part gains, if it has that growth.
@@ -100,6 +134,16 @@ pub fn Family.clash(self, first: Size, its_track: Track, second: Size, track: Tr
   )
   grazed = @members[first].before.end - @members[second].before.start
   if depth <= max(grazed, 0) or is_ignored(depth, @tolerance) { none } else { depth }
+}
+
+// How much further than its original a member sticks out of either end, if that counts.
+pub fn Family.overhang(self, member: Member, track: Track) -> Pixels? {
+  fair = @fair_growth()
+  at_start = min(member.before.start, 0) - max(track.lead_at(@growth), track.lead_at(fair))
+  at_end =
+    min(track.end_at(@growth) - @growth, track.end_at(fair) - fair) - max(member.before.end, @room)
+  depth = max(at_start, at_end)
+  if depth <= 0 or is_ignored(depth, @tolerance) { none } else { depth }
 }
 
 // The furthest that any of some members reaches: in the original, and once they've flowed.

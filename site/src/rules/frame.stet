@@ -73,6 +73,12 @@ pub fn Frame.is_beside(self, other: Frame) -> Bool {
     and not (is_past(@right(), other.x) and is_past(other.right(), @x))
 }
 
+// The smallest frame that holds both.
+pub fn Frame.joined(self, other: Frame) -> Frame {
+  (x, y) = (min(@x, other.x), min(@y, other.y))
+  Frame(x, y, max(@right(), other.right()) - x, max(@bottom(), other.bottom()) - y)
+}
+
 pub fn Frame.moved(self, dx: Pixels, dy: Pixels) -> Frame {
   Frame { ..self, x: @x + dx, y: @y + dy }
 }

@@ -8,7 +8,7 @@ import ./pixels { Pixels, is_near }
 pub fn stack(family: Family) -> List<Track> {
   above = neighbors_above(family)
   (cost, tracks) = best_split(family, :as_is, above)
-  if not family.members.any(it => it.sizing.is_stretched) { return tracks }
+  if not family.members.any(it => family.stretches(it)) { return tracks }
   (other_cost, other_tracks) = best_split(family, :unstretched, above)
   if other_cost < cost { other_tracks } else { tracks }
 }
