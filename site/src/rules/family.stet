@@ -6,10 +6,22 @@ import ./pixels { Pixels, is_ignored, is_near, is_past }
 import ./slot { Growth, Slot }
 
 // `own` is the growth that a part has by right. One that has stretched has its parent's instead.
-pub data Sizing { own: Pixels = 0, is_stretched: Bool = false }
+pub data Sizing {
+  own: Pixels = 0,
+  is_stretched: Bool = false,
+  // How far its contents hang out below, if it has to hug for that.
+  hang: Pixels? = none,
+}
 
 // A child that the original has. A missing one keeps its room, since a fix will add it.
-pub data Member { part: Size, slot: Slot, actual: Frame?, before: Extent, sizing: Sizing }
+pub data Member {
+  part: Size,
+  slot: Slot,
+  actual: Frame?,
+  before: Extent,
+  sizing: Sizing,
+  is_background: Bool = false,
+}
 
 pub fn Member.is_wider(self) -> Bool { is_past(@sizing.own, 0) }
 
@@ -20,10 +32,14 @@ pub data Family {
   axis: Axis,
   members: List<Member>,
   order: Order,
+  // Where those that aren't backgrounds were.
+  contents: Extent?,
   // The parent's original length, its growth now, and its growth once it's been put right.
   room: Pixels,
   growth: Pixels,
   right_growth: Pixels = 0,
+  // The growth that the parent would have if it hugged, if it may.
+  hug: Pixels? = none,
   tolerance: Size,
 }
 
@@ -55,7 +71,9 @@ pub fn Cost.plus(self, other: Cost, times: Int = 1) -> Cost {
 pub fn Family.growth_of(self, member: Member, level: Level) -> Line {
   own = member.sizing.own
   if level == :narrowed and member.is_wider() { return Line { base: 0 } }
-  if level == :as_is and @stretches(member) { return Line { base: 0, halves: 2 } }
+  if @stretches(member) and (level == :as_is or @is_backdrop(member)) {
+    return Line { base: 0, halves: 2 }
+  }
 
   // Text that's as much wider as a parent of the wrong width has only stretched, and goes back.
   goes_back = member.slot.is_text
@@ -66,7 +84,26 @@ pub fn Family.growth_of(self, member: Member, level: Level) -> Line {
   if goes_back { Line { base: own - @growth, halves: 2 } } else { Line { base: own } }
 }
 
-pub fn Family.stretches(self, member: Member) -> Bool { member.sizing.is_stretched }
+pub fn Family.stretches(self, member: Member) -> Bool {
+  Sizing { own, is_stretched, hang } = member.sizing
+  actual = member.actual else return false
+  if is_stretched or hang is not none or member.slot.is_text { return is_stretched }
+  change = actual.length(@axis) - member.before.length()
+  if is_near(@growth, 0) {
+    return @is_backdrop(member) and own == 0 and is_near(change, 0)
+  }
+
+  // A wrong size goes to the nearest allowed one, but not one that the parent's fix would undo.
+  not is_near(@right_growth, 0)
+    and not is_near(change, own)
+    and (change - @growth).abs() < (change - own).abs()
+    and member.before.length() + @growth >= 0
+}
+
+// A background that runs the parent's whole length, and so has nothing to push.
+fn Family.is_backdrop(self, member: Member) -> Bool {
+  member.is_background and is_near(member.before.start, 0) and is_near(member.before.end, @room)
+}
 
 // A length that's all but right is left as it is.
 pub fn Family.length_of(self, member: Member, level: Level) -> Line {
@@ -106,13 +143,21 @@ pub fn share(halves: Int, growth: Line) -> Line {
 
 pub fn Family.cost(self, member: Member, track: Track) -> Cost {
   flowed = if track.stays { 0 } else { 1 }
-  actual = member.actual else return Cost { flowed }
+  is_out = if @axis == :across {
+    @overhang(member, track) is not none
+  } else {
+    @is_left_out(member, track)
+  }
+
+  overhangs = if is_out { 1 } else { 0 }
+  actual = member.actual else return Cost { overhangs, flowed }
   slot = Slot { ..member.slot, fit: member.slot.fit.with_track(@axis, track) }
   Frame { x, y, width, height } = actual.minus(slot.expected(actual))
 
   // Across is chosen first. A part that's wrong there costs no more for being wrong down too.
   slip = max(max(x.abs(), width.abs()), if @axis == :down { max(y.abs(), height.abs()) } else { 0 })
   Cost {
+    overhangs,
     blamed: if is_ignored(slip, @tolerance) { 0 } else { 1 },
     moved: (slot.lead_of(actual, @axis) - track.lead_at(@growth)).abs()
       + (actual.length(@axis) - track.length.at(@growth)).abs(),
@@ -144,6 +189,20 @@ pub fn Family.overhang(self, member: Member, track: Track) -> Pixels? {
     min(track.end_at(@growth) - @growth, track.end_at(fair) - fair) - max(member.before.end, @room)
   depth = max(at_start, at_end)
   if depth <= 0 or is_ignored(depth, @tolerance) { none } else { depth }
+}
+
+// How far down the contents may reach, in a parent of the original height.
+pub fn Family.floor(self) -> Pixels { max(@contents?.end else @room, @room) }
+
+// Whether a member is left further out below a parent that's as tall as hugging would make it.
+pub fn Family.is_left_out(self, member: Member, track: Track) -> Bool {
+  hug = @hug else return false
+  if member.is_background or not is_near(@growth, @right_growth) or is_past(hug, @growth) {
+    return false
+  }
+
+  depth = track.end_at(@growth) - @growth - @floor()
+  depth > 0 and not is_ignored(depth, @tolerance)
 }
 
 // The furthest that any of some members reaches: in the original, and once they've flowed.

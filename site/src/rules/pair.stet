@@ -52,7 +52,10 @@ pub fn Pair.slot_in(self, part: Size, arabic_parent: Frame) -> Slot? {
 
 // The frame that a part should have in the Arabic edition, or none if it shouldn't be there.
 pub fn Pair.expected(self, part: Size) -> Frame? {
-  if part == root { return @source[root] }
+  if part == root {
+    hugged = @fit(root).down else return @source[root]
+    return @source[root]?.with_length(:down, hugged.length.base)
+  }
 
   // What's inside a missing or an extra container is that container's business.
   if not @is_in_both(@tree.parent(part)) { return @arabic[part] }

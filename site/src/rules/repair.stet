@@ -61,6 +61,24 @@ pub fn fix(edit pair: Pair, part: Size) {
   proof a_fixed_part_is_right(old pair, pair, part)
 }
 
+// A fix may tip the choice of arrangement. Its parts then follow the new one, and their contents
+// follow them from where they were at `first`.
+pub fn finish_fixing(edit pair: Pair, parts: [Size], first: Pair) {
+  for _ in 0..most_rounds(pair) {
+    rearrange(edit pair)
+    wrong = parts.filter(part => pair.differs(part))
+    if wrong.is_empty() { return }
+    for part in wrong {
+      pair.arabic[part] = pair.expected(part)
+      for inner in part + 1..pair.tree.size() {
+        if pair.tree.is_inside(inner, part) { pair.arabic[inner] = refitted(first, pair, inner) }
+      }
+    }
+  }
+
+  panic("the fixes keep undoing each other")
+}
+
 // Fixes every part but those that are spared, which only follow their containers. Parents come
 // first, so a part is only looked at once its container has settled.
 pub fn fix_all(edit pair: Pair, is_spared: [Bool]) {
@@ -84,7 +102,7 @@ pub fn fix_all(edit pair: Pair, is_spared: [Bool]) {
 }
 
 // Far more than any layout needs, since each round leaves fewer parts to blame, or less growth.
-pub fn most_rounds(pair: Pair) -> Int { 10 + 2 * pair.tree.size() }
+fn most_rounds(pair: Pair) -> Int { 10 + 2 * pair.tree.size() }
 
 fn has_open_part(pair: Pair, is_spared: [Bool]) -> Bool {
   for part in 0..pair.tree.size() {

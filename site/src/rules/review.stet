@@ -315,6 +315,7 @@ pub fn Review.fix(edit self, parts: [Size]) {
     parts.has(other) or @accepted.get(other) == (old @accepted).get(other)
   }
 
+  first = copy @pair
   for part in parts {
     spec earlier = @pair
     repair.fix(edit @pair, part)
@@ -326,17 +327,7 @@ pub fn Review.fix(edit self, parts: [Size]) {
     }
   }
 
-  if @pair.fits.is_empty() { return }
-
-  // A fix may tip the choice of arrangement, and its parts then follow the new one.
-  for _ in 0..repair.most_rounds(@pair) {
-    rearrange(edit @pair)
-    wrong = parts.filter(part => @pair.differs(part))
-    if wrong.is_empty() { return }
-    for part in wrong { repair.fix(edit @pair, part) }
-  }
-
-  panic("the fixes keep undoing each other")
+  if not first.fits.is_empty() { repair.finish_fixing(edit @pair, parts, first) }
 }
 
 // Resizing a container can change a difference inside it. One that was accepted stays so.

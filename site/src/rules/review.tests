@@ -146,7 +146,7 @@ test "a fix puts its part right" (samples: List<Sample>, pick: u8) {
   expect not review.pair.differs(part)
 }
 
-test "moving a part changes the verdict on no other" (
+test "moving a part changes the verdict on no other, unless it tips an arrangement" (
   samples: List<Sample>,
   pick: u8,
   dx: i8,
@@ -157,6 +157,7 @@ test "moving a part changes the verdict on no other" (
   review.move(moved, Pixels(dx), Pixels(dy))
   before = review.as_loaded()
   for part in 0..review.loaded.size {
+    if review.pair.fit(part) != before.fit(part) { continue }
     expect part == moved or review.pair.differs(part) == before.differs(part)
   }
 }
@@ -270,7 +271,10 @@ test "after any decisions, Reopen takes back no other" (seed: u32) {
 
       frame = after.pair.arabic[part]
       expect (frame is none) == (before.pair.arabic[part] is none)
-      expect before.pair.differs(part) or not after.pair.differs(part)
+
+      // Text that's put back may need room, and the part then has to make it.
+      is_asked_anew = after.pair.fit(part) != before.pair.fit(part)
+      expect before.pair.differs(part) or not after.pair.differs(part) or is_asked_anew
       expect after.accepted.get(part) == before.accepted.get(part)
       if after.pair.arabic[parent] == before.pair.arabic[parent] {
         expect frame == before.pair.arabic[part]

@@ -157,7 +157,6 @@ fn Runs.priced(self, family: Family, run: Size, level: Level, take tracks: List<
     (member, track) = (family.members[at], tracks[turn])
     cost = cost.plus(family.cost(member, track))
     if level == :narrowed and member.is_wider() { cost.narrowed += 1 }
-    if family.overhang(member, track) is not none { cost.overhangs += 1 }
     for first in @earlier[at] {
       (its_run, its_turn) = @seats[first]
       if its_run == run and family.clash(first, tracks[its_turn], at, track) is not none {

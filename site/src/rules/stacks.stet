@@ -14,7 +14,7 @@ pub fn stack(family: Family) -> List<Track> {
 }
 
 // Every member keeps its distance below the lowest of those that ended above it.
-fn flow(family: Family, level: Level) -> List<Track> {
+pub fn flow(family: Family, level: Level) -> List<Track> {
   var tracks: List<Track?> = List.filled(family.members.size, none)
   var reaches = Map<Size, Reach>(), lowest: Reach? = none, counted: Size = 0
   for at in family.order.by_start {

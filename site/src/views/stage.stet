@@ -28,7 +28,9 @@ pub view Stage(review: Review) {
 
   // Both canvases are drawn at one scale, at which the larger screen fits.
   (some(source), some(arabic)) = (review.pair.source[root], review.loaded[root]) else return
-  (width, height) = (max(source.width, arabic.width), max(source.height, arabic.height))
+  hugged = review.pair.arabic[root] else return
+  (width, height) =
+    (max(source.width, arabic.width), max(max(source.height, arabic.height), hugged.height))
 
   <div
     class="stage"
