@@ -1,11 +1,15 @@
 import ./helpers { blamed, frame_of, review_of }
 import ./rules/review { Review }
 
-const form = `S 360x640 / > Intro 16,16 328x24 "Hello" / > Field 16,56 328x44 / > Go 16,116 328x44 / > Footer 0,584 360x56`
+pub const form = `S 360x640 / > Intro 16,16 328x24 "Hello" / > Field 16,56 328x44 / > Go 16,116 328x44 / > Footer 0,584 360x56`
 
-pub fn form_with(intro: Int, field: Int, go: Int, footer: Int = 584, screen: Int = 640) -> Review {
-  top = "S 360x{screen} / > Intro 16,16 328x{intro} \"مرحبا\" / > Field 16,{field} 328x44"
-  review_of(form, "{top} / > Go 16,{go} 328x44 / > Footer 0,{footer} 360x56")
+pub fn arabic_form(intro: Int, field: Int, go: Int) -> Text {
+  top = "S 360x640 / > Intro 16,16 328x{intro} \"مرحبا\" / > Field 16,{field} 328x44"
+  "{top} / > Go 16,{go} 328x44 / > Footer 0,584 360x56"
+}
+
+pub fn form_with(intro: Int, field: Int, go: Int) -> Review {
+  review_of(form, arabic_form(intro, field, go))
 }
 
 test "fields may flow below text that has wrapped, while the footer stays" {

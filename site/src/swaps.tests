@@ -1,5 +1,5 @@
 import test_tabs { css, open_tab }
-import ./helpers { add_screen, blamed, differences, outline, review_of }
+import ./helpers { add_screen, differences, outline, review_of }
 import ./report/corrections { list_for }
 import ./report/wording { explain }
 import ./rules/review { Review }
@@ -86,6 +86,6 @@ test "text that only covers its neighbor isn't said to have changed places" {
     `S 400x100 / > Row 0,0 400x40 / >> Name 0,0 40x40 "Name" / >> Icon 50,0 20x40`,
     `S 400x100 / > Row 0,50 400x40 / >> Name 100,0 300x40 "الاسم" / >> Icon 330,0 20x40`,
   )
-  expect problems_listed(review)[0] == "Row: Row is out of place in S"
-  expect blamed(review) == ["Row", "Icon"]
+  expect problems_listed(review)
+    == ["Row: Row is out of place in S", "Row › Icon: Name needs more room in Row"]
 }

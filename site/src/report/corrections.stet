@@ -5,7 +5,9 @@ import fields
 import ../rules/causes { Cause }
 import ../rules/changes { Change, changes_for }
 import ../rules/findings { Status }
+import ../rules/frame { are_alike }
 import ../rules/pair { Pair }
+import ../rules/repair { refitted, with_every_fix }
 import ../rules/review { Review }
 import ../rules/swaps { swaps_by_container }
 import ./wording
@@ -43,8 +45,10 @@ fn add_screen(edit corrections: List<Correction>, review: Review) {
   listed = Set.of(changes.map(change => change.part))
   current_swaps = swaps_by_container(review.pair, part => listed.has(part))
   first_swaps = swaps_by_container(loaded, _ => true)
+  has_late_rows = not loaded.fits.is_empty() and changes.any(change => not traces.has(change.part))
+  unaided = if has_late_rows { some(with_every_fix(loaded)) } else { none }
   for change in changes {
-    trace = traces.get(change.part) else later_trace(loaded, finished, change)
+    trace = traces.get(change.part) else later_trace(loaded, finished, unaided, change)
     swaps = if review.pair.differs(change.part) { current_swaps } else { first_swaps }
     sentences = wording.swap_sentences(loaded, swaps.get(change.part) else [])
     corrections.push(Correction {
@@ -73,14 +77,28 @@ fn instruction(loaded: Pair, change: Change) -> Text {
   "{step}, once {container} is {if loaded.arabic[parent] is none { "added" } else { "resized" }}"
 }
 
-// Why a part that was right as it was loaded has a line.
-fn later_trace(loaded: Pair, finished: Pair, change: Change) -> Trace {
-  (some(slot), some(frame)) = (finished.slot(change.part), change.from) else return Trace {}
-  if not finished.is_wrong(frame, slot.expected(frame)) { return Trace {} }
-  container = loaded.tree.label(loaded.tree.parent(change.part))
+// Why a part that was right as it was loaded has a line. If there's growth, `unaided` is what Fix
+// all would have made of the screen as it came.
+fn later_trace(loaded: Pair, finished: Pair, unaided: Pair?, change: Change) -> Trace {
+  Change { part, from, to, .. } = change
+  (some(slot), some(frame)) = (finished.slot(part), from) else return Trace {}
+  is_called_for = match unaided {
+    some(fixed) => not are_alike(refitted(loaded, fixed, part), fixed.arabic[part])
+    none => finished.is_wrong(frame, slot.expected(frame))
+  }
+
+  if not is_called_for { return Trace {} }
+  (label, parent) = (loaded.tree.label(part), loaded.tree.parent(part))
+  is_moved = to?.has_size_of(frame) == true
+  has_new_room = loaded.arabic[parent]?.has_size_of(slot.arabic_parent) != true
+  if unaided is none or (has_new_room and not is_moved) {
+    problem = "{label} won't fit once {loaded.tree.label(parent)} is resized"
+    return Trace { cause: Cause.size.title, problem }
+  }
+
   Trace {
-    cause: Cause.size.title,
-    problem: "{loaded.tree.label(change.part)} won't fit once {container} is resized",
+    cause: if is_moved { Cause.spacing.title } else { Cause.size.title },
+    problem: "{label} has to follow the other corrections",
   }
 }
 
@@ -134,7 +152,9 @@ pub fn to_checklist(corrections: [Correction]) -> Text {
     var lines_by_problem = Map<Text, Text>()
     for it in corrections {
       if it.status == status {
-        lines_by_problem.get_or_insert(escaped("{it.screen}: {it.trace.problem}"), "")
+        // The other causes are plain from their sentences.
+        cause = if it.trace.cause == Cause.overlap.title { " ({it.trace.cause})" } else { "" }
+        lines_by_problem.get_or_insert(escaped("{it.screen}: {it.trace.problem}{cause}"), "")
           .add(checklist_line(it))
       }
     }

@@ -40,8 +40,12 @@ pub fn explain(pair: Pair, finding: Finding) -> Explanation {
     )
     :shifted(dx, dy) =>
       Explanation("{subject} out of place in {parent}", "Move {distance(-dx, -dy)}.")
+    :crowds(pusher) => Explanation(
+      "{pair.tree.label(pusher)} needs more room in {parent}",
+      "Move {parts}, to keep the original's gaps.",
+    )
     :resized(part) => Explanation(
-      "{subject} a different size",
+      size_problem(pair, part),
       "Resize from {size(pair.arabic[part])} to {size(pair.expected(part))}.",
     )
     :missing(_) => Explanation("{subject} missing from {parent}", "Add it at its mirrored place.")
@@ -49,6 +53,18 @@ pub fn explain(pair: Pair, finding: Finding) -> Explanation {
       "{subject} only in the Arabic {parent}",
       "Remove it, or match its label to the original's.",
     )
+  }
+}
+
+fn size_problem(pair: Pair, part: Size) -> Text {
+  label = pair.tree.label(part)
+  match pair.fit(part).shortage() {
+    none => "{label} is a different size"
+    some(:hanging(depth)) => "{label} is too short for its contents, by {depth.shown()} px"
+    some(:blocked(obstacle, depth)) => {
+      side = if obstacle == pair.tree.parent(part) { "the side of " } else { "" }
+      "{label} is too wide: {side}{pair.tree.label(obstacle)} is in the way by {depth.shown()} px"
+    }
   }
 }
 

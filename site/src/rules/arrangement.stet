@@ -2,7 +2,7 @@
 // the inside out, and then places from the screen in.
 import ./extents { Extent, Order }
 import ./family { Family, Member, Sizing }
-import ./fit { Axis, Fit, Line, Track }
+import ./fit { Axis, Fit, Line, Shortage, Track }
 import ./hugs { backgrounds, hangs, hug_across, hug_down }
 import ./pair { Pair }
 import ./pixels { Pixels, is_near, is_past }
@@ -93,11 +93,22 @@ fn arrange(edit pair: Pair, axis: Axis, has_growth: [Bool]) {
     // The screen scrolls, so its contents may hang below it.
     hug = if parent.part == root { none } else { parent.family.hug }
     family = Family { ..parent.family, right_growth: right_growths[parent.part], hug }
-    tracks = if parent.runs is some(runs) { line_up(family, runs) } else { stack(family) }
+    tracks = if parent.runs is some(runs) {
+      line_up(parent.part, family, runs)
+    } else {
+      stack(family)
+    }
+
     for at, track in tracks {
-      Member { part, before, .. } = family.members[at]
+      Member { part, before, sizing, .. } = family.members[at]
       right_growths[part] = track.length.at(family.right_growth) - before.length()
-      pair.fits[part] = pair.fits[part].with_track(axis, track)
+      shortage = if sizing.hang is some(depth) {
+        some(Shortage.hanging(depth))
+      } else {
+        track.shortage
+      }
+
+      pair.fits[part] = pair.fits[part].with_track(axis, Track { ..track, shortage })
     }
   }
 }

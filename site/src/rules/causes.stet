@@ -4,6 +4,7 @@ import ./evidence {
   are_siblings, are_swapped, has_changed_places, has_gaps, is_evident, is_only_resized,
   is_out_of_order,
 }
+import ./fit { Axis, Fit }
 import ./frame { Frame }
 import ./pair { Pair, is_slot_for }
 import ./pixels { Pixels, is_near, is_past }
@@ -19,6 +20,7 @@ pub table Cause | title: Str {
   padding       | "Padding"
   alignment     | "Alignment"
   spacing       | "Spacing"
+  overlap       | "Overlap"
   size          | "Size"
   missing       | "Missing"
   extra         | "Extra"
@@ -36,6 +38,7 @@ pub type Reason =
   | off_middle
   | out_of_line(sibling: Size)
   | shifted(dx: Pixels, dy: Pixels)
+  | crowds(pusher: Size)
   | resized(part: Size)
   | missing(part: Size)
   | extra(part: Size)
@@ -53,6 +56,7 @@ pub fn Reason.cause(self) -> Cause {
     :wrong_padding(_, _, _) => :padding
     :wrong_side | :off_center | :wrongly_centered | :off_middle | :out_of_line(_) => :alignment
     :shifted(_, _) => :spacing
+    :crowds(_) => :overlap
     :resized(_) => :size
     :missing(_) => :missing
     :extra(_) => :extra
@@ -100,9 +104,10 @@ pub fn reason_for(pair: Pair, finished: Pair, part: Size, family: [Child]) -> Re
   if pair.source[part] is none { return :extra(part) }
   child = family.first_where(it => it.part == part) else return :resized(part)
   if child.only_needs_resizing(pair) { return :resized(part) }
+  if child.pusher(pair) is some(pusher) { return :crowds(pusher) }
   if pair.is_apart(child.dx(), 0) { return sideways_reason(pair, finished, child, family) }
   if not pair.is_apart(child.dy(), 0) { return :resized(part) }
-  if child.slot.is_in_middle() { return :off_middle }
+  if child.slot.is_in_middle() and not child.has_to_flow(:down) { return :off_middle }
   padding_reason(pair, finished, child, family, :top) else :shifted(0, child.dy())
 }
 
@@ -119,7 +124,10 @@ fn sideways_reason(pair: Pair, finished: Pair, child: Child, family: [Child]) ->
   }
 
   parent = child.slot.arabic_parent
-  if child.slot.anchor() == :center { return :off_center }
+  if child.slot.anchor() == :center {
+    return if child.has_to_flow(:across) { :shifted(child.dx(), child.dy()) } else { :off_center }
+  }
+
   if is_on_wrong_side(pair, child.part) { return :wrong_side }
   if (child.actual.x - child.actual.flipped_in(parent).x).abs() <= 1 { return :wrongly_centered }
   guide =
@@ -197,12 +205,35 @@ fn Child.is_out_sideways(self, pair: Pair) -> Bool {
   pair.is_apart(@dx(), 0) and not @only_needs_resizing(pair) and pair.differs(@part)
 }
 
-// Whether its size is wrong, and an edge or its middle is already in place, both across and down.
+// Where it would belong at the size of `frame`, if it took no notice of its siblings.
+fn Child.lone_place(self, frame: Frame) -> Frame { Slot { ..@slot, fit: Fit {} }.place(frame) }
+
+// Whether its fix leaves it somewhere that it could only be by flowing.
+fn Child.has_to_flow(self, axis: Axis) -> Bool {
+  if @slot.fit.along(axis) is none { return false }
+  Frame { x, y, .. } = @lone_place(@fixed).minus(@fixed)
+  not is_near(if axis == :across { x } else { y }, 0)
+}
+
+// What needs the room, if all that's wrong with the child is that it has stayed where it was.
+fn Child.pusher(self, pair: Pair) -> Size? {
+  (slip, stay) = (@actual.minus(@fixed), @actual.minus(@lone_place(@actual)))
+  (is_out_across, is_out_down) = (pair.is_apart(slip.x, 0), pair.is_apart(slip.y, 0))
+  has_stayed = not (pair.is_apart(slip.width, 0) or pair.is_apart(slip.height, 0))
+    and not (is_out_across and pair.is_apart(stay.x, 0))
+    and not (is_out_down and pair.is_apart(stay.y, 0))
+  if not has_stayed { return none }
+  if is_out_across and @slot.fit.across?.pusher is some(pusher) { return pusher }
+  if is_out_down { @slot.fit.down?.pusher } else { none }
+}
+
+// Whether its size is wrong, and either that's for want of room, or an edge or its middle is
+// already in place, both across and down.
 fn Child.only_needs_resizing(self, pair: Pair) -> Bool {
   Frame { x, y, width, height } = @actual.minus(@fixed)
   (pair.is_apart(width, 0) or pair.is_apart(height, 0))
-    and has_line_in_place(pair, x, width)
-    and has_line_in_place(pair, y, height)
+    and (@slot.fit.shortage() is not none
+      or (has_line_in_place(pair, x, width) and has_line_in_place(pair, y, height)))
 }
 
 fn has_line_in_place(pair: Pair, shift: Pixels, growth: Pixels) -> Bool {

@@ -29,7 +29,7 @@ pub spec fn is_evident(reason: Reason, pair: Pair, part: Size) -> Bool {
     :wrongly_centered => not across.is_right() and not across.is_centered() and it.is_centered_now()
     :off_middle => not down.is_right() and down.is_centered()
     :shifted(_, _) => not across.is_right() or not down.is_right()
-    :resized(_) | :missing(_) | :extra(_) => false
+    :crowds(_) | :resized(_) | :missing(_) | :extra(_) => false
   }
 }
 

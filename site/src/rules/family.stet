@@ -206,7 +206,8 @@ pub fn Family.is_left_out(self, member: Member, track: Track) -> Bool {
 }
 
 // The furthest that any of some members reaches: in the original, and once they've flowed.
-pub data Reach { before: Pixels, now: Line, member: Size }
+// `grower` is the last part on the way there that has grown.
+pub data Reach { before: Pixels, now: Line, grower: Size? }
 
 pub fn Family.further(self, reach: Reach?, other: Reach) -> Reach {
   first = reach else return other
@@ -216,7 +217,9 @@ pub fn Family.further(self, reach: Reach?, other: Reach) -> Reach {
 
 // Where a member starts and how far it reaches, if it keeps its distance from those before it.
 pub fn Family.follow(self, at: Size, earlier: Reach?, growth: Line) -> (Line, Reach) {
-  before = @members[at].before
+  Member { part, before, .. } = @members[at]
   lead = earlier.map(it => it.now.moved(before.start - it.before)) else Line { base: before.start }
-  (lead, Reach { before: before.end, now: lead.plus(growth).moved(before.length()), member: at })
+  has_grown = @members[at].is_wider() and is_past(growth.at(@growth), 0)
+  grower = if has_grown { some(part) } else { earlier?.grower }
+  (lead, Reach { before: before.end, now: lead.plus(growth).moved(before.length()), grower })
 }

@@ -27,13 +27,23 @@ pub data Track {
   home: Pixels? = none,
   // Which way a lead goes if it's halfway between two whole pixels.
   rounds_up: Bool = false,
+  // The text or container that it has to make room for, if it doesn't stay.
+  pusher: Size? = none,
+  shortage: Shortage? = none,
 }
+
+// Why a part can't keep its size. A run is blocked by a sibling, or by its parent's side.
+pub type Shortage = blocked(obstacle: Size, depth: Pixels) | hanging(depth: Pixels)
 
 // A part with no tracks is judged without its siblings.
 pub data Fit { across: Track? = none, down: Track? = none }
 
 pub fn Fit.along(self, axis: Axis) -> Track? {
   if axis == :across { @across } else { @down }
+}
+
+pub fn Fit.shortage(self) -> Shortage? {
+  if @across?.shortage is some(it) { it } else { @down?.shortage }
 }
 
 pub fn Fit.with_track(self, axis: Axis, track: Track) -> Fit {

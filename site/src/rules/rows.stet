@@ -1,12 +1,14 @@
 // Chooses a way for each run of a parent, so that none of them is in another's way.
 import ./family { Cost, Family }
-import ./fit { Track }
+import ./fit { Shortage, Track }
+import ./pixels { Pixels }
 import ./runs { Link, Runs, Way }
 
 // The neighbors that two runs have between them.
 data Border { one: Size, other: Size, links: List<Link> }
 
 type Row {
+  parent: Size,
   family: Family,
   runs: Runs,
   borders: List<Border>,
@@ -15,7 +17,7 @@ type Row {
 }
 
 // The cheapest track for each member.
-pub fn line_up(take family: Family, take runs: Runs) -> List<Track> {
+pub fn line_up(parent: Size, take family: Family, take runs: Runs) -> List<Track> {
   ways = List.filled_by(runs.members.size, run => runs.ways(family, run))
   borders = borders_between(runs)
   var borders_of = List.filled(ways.size, List<Size>())
@@ -25,10 +27,11 @@ pub fn line_up(take family: Family, take runs: Runs) -> List<Track> {
   }
 
   chosen = ways.map(its_ways => its_ways.min_by(it => it.cost) else panic("any run can stay"))
-  var row = Row { family, runs, borders, borders_of, chosen }
+  var row = Row { parent, family, runs, borders, borders_of, chosen }
   row.settle_disputes(ways)
   row.retreat()
-  row.runs.seats.map(((run, turn)) => row.chosen[run].tracks[turn])
+  tracks = List.filled_by(ways.size, run => row.explained(run))
+  row.runs.seats.map(((run, turn)) => tracks[run][turn])
 }
 
 fn borders_between(runs: Runs) -> List<Border> {
@@ -122,4 +125,71 @@ fn Row.retreat(edit self) {
       (is_safe[run], has_changed) = (true, true)
     }
   }
+}
+
+// A run's chosen tracks, with why each part has to move or to be narrowed.
+fn Row.explained(self, run: Size) -> List<Track> {
+  var Way { tracks, level, .. } = copy @chosen[run]
+  members = @runs.members[run].map(at => @family.members[at])
+  if level == :narrowed {
+    shortage = @shortage_of(run)
+    for turn, member in members {
+      if member.is_wider() { tracks[turn].shortage = shortage }
+    }
+  }
+
+  if tracks[0].stays { return tracks }
+  staying = members.map(it => @family.stay(it, level))
+  flowed = @runs.flow(@family, run, level)
+  outsider = @obstacles(run, staying).filter_map(((at, _)) => @grower_near(try at)).first()
+
+  // A part is pushed on by what's before it. It's pushed back by itself, or by what's after it.
+  var later: Size? = none
+  for turn, member in reverse members {
+    if level != :narrowed and member.is_wider() { later = member.part }
+    is_pushed_on = tracks[turn].lead_at(@family.growth) > staying[turn].lead_at(@family.growth)
+    earlier = if is_pushed_on { flowed[turn].2 } else { none }
+    tracks[turn].pusher = [earlier, later, outsider].filter_map(it => it).first()
+  }
+
+  tracks
+}
+
+// The part that has grown, and that's nearest to a member in its run.
+fn Row.grower_near(self, at: Size) -> Size? {
+  (run, turn) = @runs.seats[at]
+  if @chosen[run].level == :narrowed { return none }
+  growers = @runs.members[run].filter(it => @family.members[it].is_wider())
+  @family.members[try growers.min_by(it => (@runs.seats[it].1 - turn).abs())].part
+}
+
+// What would be most in a run's way if it flowed, held in whichever way comes nearest to fitting.
+fn Row.shortage_of(self, run: Size) -> Shortage? {
+  worst = @runs.flowing_ways(@family, run, :unstretched)
+    .filter_map(way => @obstacles(run, way.tracks).max_by(((_, depth)) => depth))
+  (obstacle, depth) = try worst.min_by(((_, depth)) => depth)
+  :blocked(obstacle.map(at => @family.members[at].part) else @parent, depth)
+}
+
+// Each member of another run that these tracks would clash with, or none for the parent's side, and
+// by how much.
+fn Row.obstacles(self, run: Size, tracks: [Track]) -> List<(Size?, Pixels)> {
+  var found = List<(Size?, Pixels)>()
+  for link in @borders_of[run].flat_map(at => @borders[at].links) {
+    [first, second] = [link.first, link.second].map(at => {
+      (its_run, turn) = @runs.seats[at]
+      if its_run == run { tracks[turn] } else { @chosen[its_run].tracks[turn] }
+    }) else panic("there are two")
+
+    depth = @family.clash(link.first, first, link.second, second) else continue
+    found.push((if @runs.seats[link.first].0 == run { link.second } else { link.first }, depth))
+  }
+
+  for turn, at in @runs.members[run] {
+    if @family.overhang(@family.members[at], tracks[turn]) is some(depth) {
+      found.push((none, depth))
+    }
+  }
+
+  found
 }

@@ -54,9 +54,9 @@ fn leader_of(edit leaders: List<Size>, member: Size) -> Size {
   at
 }
 
-// Each member's lead and reach, if the run flows from where it started.
-pub fn Runs.flow(self, family: Family, run: Size, level: Level) -> List<(Line, Reach)> {
-  var flowed = List<(Line, Reach)>()
+// Each member's lead, its reach and what has pushed it, if the run flows from where it started.
+pub fn Runs.flow(self, family: Family, run: Size, level: Level) -> List<(Line, Reach, Size?)> {
+  var flowed = List<(Line, Reach, Size?)>()
   for at in @members[run] {
     var furthest: Reach? = none
     for first in @earlier[at] {
@@ -64,14 +64,15 @@ pub fn Runs.flow(self, family: Family, run: Size, level: Level) -> List<(Line, R
       if its_run == run { furthest = family.further(furthest, flowed[turn].1) }
     }
 
-    flowed.push(family.follow(at, furthest, family.growth_of(family.members[at], level)))
+    (lead, reach) = family.follow(at, furthest, family.growth_of(family.members[at], level))
+    flowed.push((lead, reach, furthest?.grower))
   }
 
   flowed
 }
 
 // A track for each member of a run.
-pub data Way { tracks: List<Track>, cost: Cost }
+pub data Way { tracks: List<Track>, level: Level, cost: Cost }
 
 // The ways that a run could go, with those that change least first.
 pub fn Runs.ways(self, family: Family, run: Size) -> List<Way> {
@@ -116,7 +117,7 @@ fn Runs.from_start(self, family: Family, run: Size, level: Level) -> Way {
 
 // The whole is held as one part would be: to its edge or middle, or in a parent of another width,
 // to where reading starts.
-fn Runs.flowing_ways(self, family: Family, run: Size, level: Level) -> List<Way> {
+pub fn Runs.flowing_ways(self, family: Family, run: Size, level: Level) -> List<Way> {
   (members, flowed) = (@members[run].map(at => family.members[at]), @flow(family, run, level))
   var reach = flowed[0].1, whole = members[0].slot.mirrored
   for turn, member in members {
@@ -127,7 +128,7 @@ fn Runs.flowing_ways(self, family: Family, run: Size, level: Level) -> List<Way>
   hold = Slot { ..members[0].slot, mirrored: whole }.hold(:across)
   offset = share(hold, reach.now.moved(-reach.before))
   var held = List<Track>(), from_start = List<Track>()
-  for turn, (lead, _) in flowed {
+  for turn, (lead, _, _) in flowed {
     length = family.length_of(members[turn], level)
     held.push(Track { lead: lead.plus(offset), length })
     from_start.push(Track { lead, length, home: lead.plus(offset).at(0) })
@@ -165,5 +166,5 @@ fn Runs.priced(self, family: Family, run: Size, level: Level, take tracks: List<
     }
   }
 
-  Way { tracks, cost }
+  Way { tracks, level, cost }
 }

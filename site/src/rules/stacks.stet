@@ -27,7 +27,7 @@ pub fn flow(family: Family, level: Level) -> List<Track> {
     member = family.members[at]
     (lead, reach) = family.follow(at, lowest, family.growth_of(member, level))
     reaches[at] = reach
-    tracks[at] = Track { lead, length: family.length_of(member, level) }
+    tracks[at] = Track { lead, length: family.length_of(member, level), pusher: lowest?.grower }
   }
 
   tracks.filter_map(it => it)
@@ -67,7 +67,19 @@ fn best_split(family: Family, level: Level, above: [List<Size>]) -> (Cost, List<
   }
 
   var tracks = staying
-  for at in from_top[..count] { tracks[at] = flowing[at] }
+  for at in from_top[..count] {
+    // Text that would grow upward if it stayed has to make room for itself.
+    (member, track) = (members[at], flowing[at])
+    pusher = if track.pusher is none and member.is_wider() {
+      some(member.part)
+    } else {
+      track.pusher
+    }
+
+    is_pushed = track.lead_at(family.growth) > tracks[at].lead_at(family.growth)
+    tracks[at] = Track { ..track, pusher: if is_pushed { pusher } else { none } }
+  }
+
   (best, tracks)
 }
 

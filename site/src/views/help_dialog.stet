@@ -23,7 +23,7 @@ pub view HelpDialog(on.close) {
           <li><strong>"Export"</strong>" the corrections for whoever will make them."</li>
         </ol>
         <p>
-          "Each part is judged inside its own parent, so a misplaced container is reported once. Translated text may change size, as long as it fits and stays with its edge."
+          "Each part is judged inside its own parent, so a misplaced container is reported once. Translated text may change size. Its neighbors may make room for it, and its container may hug it, as long as nothing is covered."
         </p>
         <p class="muted">"Your work is kept in this browser, and isn't sent anywhere."</p>
       </div>
