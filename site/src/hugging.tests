@@ -141,3 +141,12 @@ test "what's left outside a card that hugs shorter text has to flow" {
   expect blamed(review) == ["Go"]
   expect fixed(review)[3] == "16,48 296x40"
 }
+
+test "what has only stretched with a card that hugs mustn't leave its own contents covered" {
+  review = review_of(
+    "S 360x640 / > Card 16,16 328x100 / >> Body 0,0 190x100 \"Hello\" / >> Side 200,10 128x60 / >>> Top 8,4 24x24 / >>> Bottom 8,32 24x24",
+    "S 360x640 / > Card 16,16 328x80 / >> Body 138,0 190x80 \"مرحبا\" / >> Side 0,10 128x40 / >>> Top 96,4 24x24 / >>> Bottom 96,12 24x24",
+  )
+  expect blamed(review) == ["Bottom"]
+  expect fixed(review)[5] == "96,32 24x24"
+}

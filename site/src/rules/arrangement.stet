@@ -2,7 +2,8 @@
 // the inside out, and then places from the screen in.
 import ./extents { Extent, Order }
 import ./family { Family, Member, Sizing }
-import ./fit { Axis, Fit, Line, Shortage, Track }
+import ./fit { Axis, Fit, Line, Track }
+import ./frame { Frame }
 import ./hugs { backgrounds, hangs, hug_across, hug_down }
 import ./pair { Pair }
 import ./pixels { Pixels, is_near, is_past }
@@ -30,11 +31,54 @@ pub fn rearrange(edit pair: Pair) {
 }
 
 fn fits_for(take pair: Pair) -> List<Fit> {
-  pair.fits = List.filled(pair.tree.size(), Fit {})
   has_growth = growth_inside(pair)
-  arrange(edit pair, :across, has_growth)
-  arrange(edit pair, :down, has_growth)
+  var tasks: List<Task> = has_growth.map(it => if it { Task.flow } else { Task.skip })
+  arrange(edit pair, tasks)
+  crowded = crowded_parents(pair, has_growth)
+  if crowded.is_empty() { return pair.fits }
+  for part in crowded { tasks[part] = :uncover }
+  arrange(edit pair, tasks)
   pair.fits
+}
+
+// What's to be done with a part's children. Those that only need uncovering don't flow.
+type Task = skip | flow | uncover
+
+fn arrange(edit pair: Pair, tasks: [Task]) {
+  pair.fits = List.filled(pair.tree.size(), Fit {})
+  arrange_along(edit pair, :across, tasks)
+  arrange_along(edit pair, :down, tasks)
+}
+
+// A part with no growth inside it may have a new size by right, if it's text or has stretched with
+// a parent that hugs. These are the ones whose children would then cover each other.
+fn crowded_parents(pair: Pair, has_growth: [Bool]) -> List<Size> {
+  var is_lasting = List.filled(pair.tree.size(), false), children = Map<Size, List<(Frame, Frame)>>()
+  for part in 0..pair.tree.size() {
+    parent = pair.tree.parent(part)
+    if part != root and not is_lasting[parent] { continue }
+    frame = pair.expected(part) else continue
+    is_lasting[part] = pair.arabic[part] is some(actual)
+      and is_near(actual.width, frame.width)
+      and is_near(actual.height, frame.height)
+    if part == root or has_growth[parent] or keeps_size(pair, parent) { continue }
+    if pair.source[part] is some(before) { children.get_or_insert(parent, []).push((before, frame)) }
+  }
+
+  children.filter((_, frames) => has_new_cover(frames)).keys()
+}
+
+// Each part has its original frame, and then the one that it's to have.
+fn has_new_cover(frames: [(Frame, Frame)]) -> Bool {
+  from_top = frames.sorted_by(((_, after)) => after.y)
+  for at, (before, after) in from_top {
+    for (other_before, other_after) in from_top[at + 1..] {
+      if other_after.y >= after.bottom() { break }
+      if after.covers(other_after) and not before.covers(other_before) { return true }
+    }
+  }
+
+  false
 }
 
 // Whether each part has text inside it that has changed size.
@@ -48,10 +92,10 @@ fn growth_inside(pair: Pair) -> List<Bool> {
   found
 }
 
-fn has_grown(pair: Pair, part: Size) -> Bool {
-  pair.tree.parts[part].kind == :text
-    and not (is_near(growth_of(pair, part, :across), 0)
-      and is_near(growth_of(pair, part, :down), 0))
+fn has_grown(pair: Pair, part: Size) -> Bool { pair.tree.parts[part].kind == :text and not keeps_size(pair, part) }
+
+fn keeps_size(pair: Pair, part: Size) -> Bool {
+  is_near(growth_of(pair, part, :across), 0) and is_near(growth_of(pair, part, :down), 0)
 }
 
 fn growth_of(pair: Pair, part: Size, axis: Axis) -> Pixels {
@@ -59,71 +103,55 @@ fn growth_of(pair: Pair, part: Size, axis: Axis) -> Pixels {
   after.length(axis) - before.length(axis)
 }
 
-fn arrange(edit pair: Pair, axis: Axis, has_growth: [Bool]) {
-  // Both are filled from the last part to the first.
-  var members = List.filled(pair.tree.size(), List<Member>()), parents = List<Parent>()
-  var right_growths = List.filled(pair.tree.size(), Pixels(0))
-  for part in reverse 0..pair.tree.size() {
-    if not has_growth[part] and (part == root or not has_growth[pair.tree.parent(part)]) {
-      continue
+// Only a family that's arranged across has runs. `sizing` is the parent's own.
+data Parent { part: Size, family: Family, runs: Runs?, sizing: Sizing }
+
+fn arrange_along(edit pair: Pair, axis: Axis, tasks: [Task]) {
+  var right_growths = Map<Size, Pixels>()
+  for parent in parents_along(pair, axis, tasks) {
+    Parent { part, runs, sizing, .. } = parent
+    var family = copy parent.family
+    family.right_growth = right_growths.get(part) else (if part == root { sizing.own } else { family.growth })
+    if part == root and axis == :down {
+      height = Line { base: family.room + sizing.own }
+      pair.fits[root] = Fit { down: Track { lead: Line { base: 0 }, length: height } }
+
+      // The screen scrolls, so its contents may hang below it.
+      family.hug = none
     }
 
-    parent = if has_growth[part] {
-      some(parent_of(pair, part, axis, members[part].reversed(), has_growth))
-    } else {
-      none
-    }
-
-    sizing = sizing_of(pair, part, axis, parent?.family)
-    if parent is some(it) { parents.push(it) }
-    if part == root {
-      right_growths[root] = sizing.own
-    } else if pair.slot(part) is some(slot) {
-      member = Member { part, slot, actual: pair.arabic[part], before: slot.extent(axis), sizing }
-      members[pair.tree.parent(part)].push(member)
-    }
-  }
-
-  if right_growths[root] != 0 and pair.source[root] is some(screen) {
-    height = Line { base: screen.height + right_growths[root] }
-    pair.fits[root] = Fit { down: Track { lead: Line { base: 0 }, length: height } }
-  }
-
-  while parents.pop() is some(parent) {
-    // The screen scrolls, so its contents may hang below it.
-    hug = if parent.part == root { none } else { parent.family.hug }
-    family = Family { ..parent.family, right_growth: right_growths[parent.part], hug }
-    tracks = if parent.runs is some(runs) {
-      line_up(parent.part, family, runs)
-    } else {
-      stack(family)
-    }
-
-    for at, track in tracks {
-      Member { part, before, sizing, .. } = family.members[at]
-      right_growths[part] = track.length.at(family.right_growth) - before.length()
-      shortage = if sizing.hang is some(depth) {
-        some(Shortage.hanging(depth))
-      } else {
-        track.shortage
-      }
-
-      pair.fits[part] = pair.fits[part].with_track(axis, Track { ..track, shortage })
+    tracks = if runs is some(it) { line_up(part, family, it) } else { stack(family) }
+    for at, member in family.members {
+      var track = copy tracks[at]
+      if member.sizing.hang is some(depth) { track.shortage = :hanging(depth) }
+      right_growths[member.part] = track.length.at(family.right_growth) - member.before.length()
+      pair.fits[member.part] = pair.fits[member.part].with_track(axis, track)
     }
   }
 }
 
-// Only a family that's arranged across has runs.
-data Parent { part: Size, family: Family, runs: Runs? }
+// The parts whose children are to be arranged, in order.
+fn parents_along(pair: Pair, axis: Axis, tasks: [Task]) -> List<Parent> {
+  // Both are filled from the last part to the first.
+  var members = List.filled(pair.tree.size(), List<Member>()), parents = List<Parent>()
+  for part in reverse 0..pair.tree.size() {
+    if tasks[part] != :skip {
+      parents.push(parent_of(pair, part, axis, members[part].reversed(), tasks))
+    }
 
-fn parent_of(
-  pair: Pair,
-  part: Size,
-  axis: Axis,
-  take members: List<Member>,
-  has_growth: [Bool],
-) -> Parent {
-  grows = members.map(it => has_growth[it.part] or has_grown(pair, it.part))
+    if part == root or tasks[pair.tree.parent(part)] == :skip { continue }
+    slot = pair.slot(part) else continue
+    sizing = if tasks[part] == :skip { sizing_of(pair, part, axis, none) } else { parents[parents.size - 1].sizing }
+    member = Member { part, slot, actual: pair.arabic[part], before: slot.extent(axis), sizing }
+    members[pair.tree.parent(part)].push(member)
+  }
+
+  parents.reverse()
+  parents
+}
+
+fn parent_of(pair: Pair, part: Size, axis: Axis, take members: List<Member>, tasks: [Task]) -> Parent {
+  grows = members.map(it => tasks[it.part] == :flow or has_grown(pair, it.part))
   for at, is_background in backgrounds(members.map(it => it.slot.mirrored), grows) {
     members[at].is_background = is_background
   }
@@ -133,20 +161,19 @@ fn parent_of(
     order: Order(members.map(it => it.before)),
     contents: extent_of(members.filter(it => not it.is_background).map(it => it.before)),
     members,
-    room: pair.source[part]?.length(axis) else panic("it has growth, so both editions have it"),
+    room: pair.source[part]?.length(axis) else panic("both editions have it"),
     growth: growth_of(pair, part, axis),
+    may_flow: tasks[part] == :flow,
     tolerance: pair.tolerance,
   }
 
   runs = if axis == :across { some(Runs(family)) } else { none }
-  if pair.tree.parts[part].kind != :text or part == root {
-    family.hug = match runs {
-      some(it) => if part == root { none } else { hug_across(family, it, screen_width(pair)) }
-      none => hug_down(family)
-    }
+  may_hug = if part == root { axis == :down } else { pair.tree.parts[part].kind != :text }
+  if may_hug and family.may_flow {
+    family.hug = if runs is some(it) { hug_across(family, it, screen_width(pair)) } else { hug_down(family) }
   }
 
-  Parent { part, family, runs }
+  Parent { part, sizing: sizing_of(pair, part, axis, family), family, runs }
 }
 
 fn screen_width(pair: Pair) -> Pixels { pair.source[root]?.width else panic("it holds every part") }

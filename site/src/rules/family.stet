@@ -40,6 +40,8 @@ pub data Family {
   right_growth: Pixels = 0,
   // The growth that the parent would have if it hugged, if it may.
   hug: Pixels? = none,
+  // It's false if there's no growth inside the parent.
+  may_flow: Bool,
   tolerance: Size,
 }
 
@@ -94,7 +96,8 @@ pub fn Family.stretches(self, member: Member) -> Bool {
   }
 
   // A wrong size goes to the nearest allowed one, but not one that the parent's fix would undo.
-  not is_near(@right_growth, 0)
+  @may_flow
+    and not is_near(@right_growth, 0)
     and not is_near(change, own)
     and (change - @growth).abs() < (change - own).abs()
     and member.before.length() + @growth >= 0

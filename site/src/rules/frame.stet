@@ -73,6 +73,11 @@ pub fn Frame.is_beside(self, other: Frame) -> Bool {
     and not (is_past(@right(), other.x) and is_past(other.right(), @x))
 }
 
+// Whether two frames overlap by over a pixel, both ways.
+pub fn Frame.covers(self, other: Frame) -> Bool {
+  min(@right(), other.right()) - max(@x, other.x) > 1 and min(@bottom(), other.bottom()) - max(@y, other.y) > 1
+}
+
 // The smallest frame that holds both.
 pub fn Frame.joined(self, other: Frame) -> Frame {
   (x, y) = (min(@x, other.x), min(@y, other.y))

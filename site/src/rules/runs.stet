@@ -25,7 +25,8 @@ pub fn Runs.new(family: Family) -> Runs {
   var leaders = List.filled_by(along.size, at => Size(at))
   for second, firsts in earlier {
     for first in firsts {
-      if is_past(along[second].start - along[first].end, widest_gap) { continue }
+      gap = along[second].start - along[first].end
+      if is_past(gap, widest_gap) or not family.may_flow { continue }
       (own, theirs) = (leader_of(edit leaders, second), leader_of(edit leaders, first))
       leaders[own] = theirs
     }
