@@ -48,7 +48,7 @@ fn add_box(edit rng: Rng, edit boxes: List<Sketch>, parent: Size, role: Role) {
     parent,
     role,
     gap: gaps[rng.below(gaps.size)],
-    padding: 2 + rng.below(15),
+    padding: 4 + rng.below(13),
     sizes: [(width, height), translated],
   })
 
@@ -161,6 +161,8 @@ test "a container of the wrong place or size is reported without its contents" (
     container = pair.tree.parent(1 + rng.below(pair.tree.size() - 1))
     right = pair.arabic[container] else panic("both have it")
     is_resized = container == root or rng.below(2) == 0
+
+    // It loses less than its padding, since a child that sticks out isn't sitting correctly.
     (dx, dy) = (Pixels(rng.between(-3, 6)), Pixels(rng.between(-3, 6)))
     pair.arabic[container] =
       right.plus(if is_resized { Frame(0, 0, dx, dy) } else { Frame(dx, dy, 0, 0) })

@@ -45,7 +45,7 @@ test "one that nearly hugs is resized until it does, and its contents follow" {
 }
 
 test "a wrong size goes to the nearer of the original and the hugging one" {
-  (width, right) = each((100, "252,8 92x40"), (104, "232,8 112x40"))
+  (width, right) = each((100, "252,8 92x40"), (102, "232,8 112x40"), (104, "232,8 112x40"))
   review = review_of(
     `S 360x100 / > Save 16,8 92x40 / >> Label 16,8 60x24 "Save"`,
     "S 360x100 / > Save {344 - width},8 {width}x40 / >> Label {width / 2 - 40},8 80x24 \"حفظ\"",

@@ -53,7 +53,8 @@ fn arrange(edit pair: Pair, tasks: [Task]) {
 // A part with no growth inside it may have a new size by right, if it's text or has stretched with
 // a parent that hugs. These are the ones whose children would then cover each other.
 fn crowded_parents(pair: Pair, has_growth: [Bool]) -> List<Size> {
-  var is_lasting = List.filled(pair.tree.size(), false), children = Map<Size, List<(Frame, Frame)>>()
+  var is_lasting = List.filled(pair.tree.size(), false)
+  var children = Map<Size, List<(Frame, Frame)>>()
   for part in 0..pair.tree.size() {
     parent = pair.tree.parent(part)
     if part != root and not is_lasting[parent] { continue }
@@ -62,7 +63,9 @@ fn crowded_parents(pair: Pair, has_growth: [Bool]) -> List<Size> {
       and is_near(actual.width, frame.width)
       and is_near(actual.height, frame.height)
     if part == root or has_growth[parent] or keeps_size(pair, parent) { continue }
-    if pair.source[part] is some(before) { children.get_or_insert(parent, []).push((before, frame)) }
+    if pair.source[part] is some(before) {
+      children.get_or_insert(parent, []).push((before, frame))
+    }
   }
 
   children.filter((_, frames) => has_new_cover(frames)).keys()
@@ -92,7 +95,9 @@ fn growth_inside(pair: Pair) -> List<Bool> {
   found
 }
 
-fn has_grown(pair: Pair, part: Size) -> Bool { pair.tree.parts[part].kind == :text and not keeps_size(pair, part) }
+fn has_grown(pair: Pair, part: Size) -> Bool {
+  pair.tree.parts[part].kind == :text and not keeps_size(pair, part)
+}
 
 fn keeps_size(pair: Pair, part: Size) -> Bool {
   is_near(growth_of(pair, part, :across), 0) and is_near(growth_of(pair, part, :down), 0)
@@ -111,7 +116,8 @@ fn arrange_along(edit pair: Pair, axis: Axis, tasks: [Task]) {
   for parent in parents_along(pair, axis, tasks) {
     Parent { part, runs, sizing, .. } = parent
     var family = copy parent.family
-    family.right_growth = right_growths.get(part) else (if part == root { sizing.own } else { family.growth })
+    family.right_growth =
+      right_growths.get(part) else (if part == root { sizing.own } else { family.growth })
     if part == root and axis == :down {
       height = Line { base: family.room + sizing.own }
       pair.fits[root] = Fit { down: Track { lead: Line { base: 0 }, length: height } }
@@ -141,7 +147,12 @@ fn parents_along(pair: Pair, axis: Axis, tasks: [Task]) -> List<Parent> {
 
     if part == root or tasks[pair.tree.parent(part)] == :skip { continue }
     slot = pair.slot(part) else continue
-    sizing = if tasks[part] == :skip { sizing_of(pair, part, axis, none) } else { parents[parents.size - 1].sizing }
+    sizing = if tasks[part] == :skip {
+      sizing_of(pair, part, axis, none)
+    } else {
+      parents[parents.size - 1].sizing
+    }
+
     member = Member { part, slot, actual: pair.arabic[part], before: slot.extent(axis), sizing }
     members[pair.tree.parent(part)].push(member)
   }
@@ -150,7 +161,13 @@ fn parents_along(pair: Pair, axis: Axis, tasks: [Task]) -> List<Parent> {
   parents
 }
 
-fn parent_of(pair: Pair, part: Size, axis: Axis, take members: List<Member>, tasks: [Task]) -> Parent {
+fn parent_of(
+  pair: Pair,
+  part: Size,
+  axis: Axis,
+  take members: List<Member>,
+  tasks: [Task],
+) -> Parent {
   grows = members.map(it => tasks[it.part] == :flow or has_grown(pair, it.part))
   for at, is_background in backgrounds(members.map(it => it.slot.mirrored), grows) {
     members[at].is_background = is_background
@@ -170,7 +187,11 @@ fn parent_of(pair: Pair, part: Size, axis: Axis, take members: List<Member>, tas
   runs = if axis == :across { some(Runs(family)) } else { none }
   may_hug = if part == root { axis == :down } else { pair.tree.parts[part].kind != :text }
   if may_hug and family.may_flow {
-    family.hug = if runs is some(it) { hug_across(family, it, screen_width(pair)) } else { hug_down(family) }
+    family.hug = if runs is some(it) {
+      hug_across(family, it, screen_width(pair))
+    } else {
+      hug_down(family)
+    }
   }
 
   Parent { part, sizing: sizing_of(pair, part, axis, family), family, runs }
@@ -190,7 +211,9 @@ fn sizing_of(pair: Pair, part: Size, axis: Axis, family: Family?) -> Sizing {
     and not is_near(change, 0)
     and Growth { own: change, parent: growth_of(pair, pair.tree.parent(part), axis) }.is_stretch()
   (some(children), some(hug)) = (family, family?.hug) else return Sizing { is_stretched }
-  is_nearer = (change - hug).abs() < change.abs()
+
+  // Halfway between the two, it gets the larger.
+  is_nearer = ((change - hug).abs(), -hug) < (change.abs(), Pixels(0))
   if is_near(change, hug) and (is_nearer or not is_near(change, 0)) {
     return Sizing { own: change }
   }

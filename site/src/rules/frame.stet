@@ -75,7 +75,8 @@ pub fn Frame.is_beside(self, other: Frame) -> Bool {
 
 // Whether two frames overlap by over a pixel, both ways.
 pub fn Frame.covers(self, other: Frame) -> Bool {
-  min(@right(), other.right()) - max(@x, other.x) > 1 and min(@bottom(), other.bottom()) - max(@y, other.y) > 1
+  min(@right(), other.right()) - max(@x, other.x) > 1
+    and min(@bottom(), other.bottom()) - max(@y, other.y) > 1
 }
 
 // The smallest frame that holds both.

@@ -56,7 +56,8 @@ fn best_split(family: Family, level: Level, above: [List<Size>]) -> (Cost, List<
     }
   }
 
-  // With no growth, flowing is only keeping to the top, and mustn't be a push from what has stretched.
+  // With no growth, flowing is only keeping to the top, and mustn't be a push from what has
+  // stretched.
   if not family.may_flow and level == :as_is and members.any(it => it.sizing.is_stretched) {
     return (total, staying)
   }
