@@ -117,7 +117,7 @@ fn arrange_along(edit pair: Pair, axis: Axis, tasks: [Task]) {
     Parent { part, runs, sizing, .. } = parent
     var family = copy parent.family
     family.right_growth =
-      right_growths.get(part) else (if part == root { sizing.own } else { family.growth })
+      right_growths.get(part) else (if sizing.is_stretched { family.growth } else { sizing.own })
     if part == root and axis == :down {
       height = Line { base: family.room + sizing.own }
       pair.fits[root] = Fit { down: Track { lead: Line { base: 0 }, length: height } }
@@ -139,22 +139,26 @@ fn arrange_along(edit pair: Pair, axis: Axis, tasks: [Task]) {
 // The parts whose children are to be arranged, in order.
 fn parents_along(pair: Pair, axis: Axis, tasks: [Task]) -> List<Parent> {
   // Both are filled from the last part to the first.
-  var members = List.filled(pair.tree.size(), List<Member>()), parents = List<Parent>()
+  var children = List.filled(pair.tree.size(), List<(Size, Sizing)>()), parents = List<Parent>()
   for part in reverse 0..pair.tree.size() {
-    if tasks[part] != :skip {
-      parents.push(parent_of(pair, part, axis, members[part].reversed(), tasks))
+    // With no change along this axis, there's nothing to flow or to hug.
+    has_changed = growth_of(pair, part, axis) != 0 or children[part].any(((_, it)) => it.own != 0)
+    is_arranged = tasks[part] != :skip and has_changed
+    if is_arranged {
+      parents.push(parent_of(pair, part, axis, children[part].reversed(), tasks))
     }
 
-    if part == root or tasks[pair.tree.parent(part)] == :skip { continue }
-    slot = pair.slot(part) else continue
-    sizing = if tasks[part] == :skip {
-      sizing_of(pair, part, axis, none)
-    } else {
+    if part == root or tasks[pair.tree.parent(part)] == :skip or pair.source[part] is none {
+      continue
+    }
+
+    sizing = if is_arranged {
       parents[parents.size - 1].sizing
+    } else {
+      sizing_of(pair, part, axis, none)
     }
 
-    member = Member { part, slot, actual: pair.arabic[part], before: slot.extent(axis), sizing }
-    members[pair.tree.parent(part)].push(member)
+    children[pair.tree.parent(part)].push((part, sizing))
   }
 
   parents.reverse()
@@ -165,9 +169,14 @@ fn parent_of(
   pair: Pair,
   part: Size,
   axis: Axis,
-  take members: List<Member>,
+  children: [(Size, Sizing)],
   tasks: [Task],
 ) -> Parent {
+  var members = children.map(((child, sizing)) => {
+    slot = pair.slot(child) else panic("the original has it, and both editions have its parent")
+    Member { part: child, slot, actual: pair.arabic[child], before: slot.extent(axis), sizing }
+  })
+
   grows = members.map(it => tasks[it.part] == :flow or has_grown(pair, it.part))
   for at, is_background in backgrounds(members.map(it => it.slot.mirrored), grows) {
     members[at].is_background = is_background

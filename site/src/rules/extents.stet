@@ -45,9 +45,13 @@ pub fn Order.new(extents: [Extent]) -> Order {
 // For each box, those before it `along` one axis that are level with it on the other, with no such
 // box in between. If it's kept clear of these, and they of theirs, it's clear of all the rest.
 pub fn neighbors(along: [Extent], order: Order, beside: [Extent]) -> List<List<Size>> {
+  (bands, band_of) = banded(order, beside)
   List.filled_by(along.size, box => {
     var found = List<Size>(), latest: Size? = none, wall: Size? = none
-    for other in reverse order.by_end[..order.count_before[box]] {
+    band = bands[band_of[box]]
+    for turn in reverse band[..band.partition_point(it => it < order.count_before[box])] {
+      other = order.by_end[turn]
+
       // Nothing can be seen past a neighbor that covers the box's whole side.
       if wall is some(it) and along[other].end < along[it].start { break }
       if not beside[other].is_level_with(beside[box]) { continue }
@@ -64,4 +68,24 @@ pub fn neighbors(along: [Extent], order: Order, beside: [Extent]) -> List<List<S
 
     found
   })
+}
+
+// Splits boxes into bands, so that none is level with one in another. That saves trying each row of
+// a long list against all the others. A band has its boxes' turns in `by_end`.
+fn banded(order: Order, beside: [Extent]) -> (List<List<Size>>, List<Size>) {
+  // A background would join them all. It's neither before nor after anything, so it's in the first.
+  leading = order.count_before.max() else 0
+  var bands: List<List<Size>> = [[]]
+  var band_of = List.filled(beside.size, Size(0))
+  var end: Pixels? = none
+  ordered =
+    order.by_end[..leading] + order.by_end[leading..].filter(it => order.count_before[it] > 0)
+  for box in ordered.sorted_by(it => beside[it].start) {
+    if end is not some(reach) or reach < beside[box].start { bands.push([]) }
+    end = max(end else beside[box].end, beside[box].end)
+    band_of[box] = bands.size - 1
+  }
+
+  for turn, box in order.by_end[..leading] { bands[band_of[box]].push(turn) }
+  (bands, band_of)
 }

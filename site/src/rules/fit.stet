@@ -8,6 +8,7 @@ pub type Axis = across | down
 pub data Line { base: Pixels, halves: Int = 0 }
 
 pub fn Line.at(self, parent_growth: Pixels) -> Pixels {
+  if @halves == 0 or parent_growth == 0 { return @base }
   @base + (parent_growth * @halves).div(2, :down)
 }
 

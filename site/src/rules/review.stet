@@ -222,11 +222,6 @@ pub fn Review.first_findings(self) -> List<Finding> {
   find(@as_loaded(), List.filled(@loaded.size, Standing { status: :fixed }))
 }
 
-// The state of the screen that a finding describes.
-pub fn Review.pair_for(self, finding: Finding) -> Pair {
-  if finding.status == :fixed { @as_loaded() } else { @pair }
-}
-
 // A part that doesn't differ counts as fixed.
 pub fn Review.status(self, part: Size) -> Status {
   claim @has_status(part, result)

@@ -11,8 +11,9 @@ import ../workspace
 const tolerances: List<Size> = [0, 1, 2, 4, 8]
 
 pub view FindingList(review: Review) {
+  live loaded = review.as_loaded()
   live current_swaps = swaps_by_container(review.pair, _ => true)
-  live first_swaps = swaps_by_container(review.as_loaded(), _ => true)
+  live first_swaps = swaps_by_container(@loaded, _ => true)
 
   fn swaps_in(finding: Finding) -> List<Swap> {
     swaps = if finding.status == :fixed { @first_swaps } else { @current_swaps }
@@ -23,7 +24,12 @@ pub view FindingList(review: Review) {
     <Summary findings={workspace.findings}/>
     <ol tabindex="-1">
       for index, finding in workspace.findings key finding.parts[0] {
-        <Card review={review} finding={finding} swaps={swaps_in(finding)} number={index + 1}/>
+        <Card
+          pair={if finding.status == :fixed { @loaded } else { review.pair }}
+          finding={finding}
+          swaps={swaps_in(finding)}
+          number={index + 1}
+        />
       }
     </ol>
     <footer>
@@ -82,7 +88,8 @@ view Summary(findings: [Finding]) {
   </header>
 }
 
-view Card(review: Review, finding: Finding, swaps: List<Swap>, number: Int) {
+// `pair` is the state of the screen that the finding describes.
+view Card(pair: Pair, finding: Finding, swaps: List<Swap>, number: Int) {
   live is_selected = workspace.selected_finding == finding
 
   task come_into_view {
@@ -91,7 +98,6 @@ view Card(review: Review, finding: Finding, swaps: List<Swap>, number: Int) {
     Window.scroll_into_view("finding-{number}")
   }
 
-  pair = review.pair_for(finding)
   explanation = wording.explain(pair, finding)
 
   <li

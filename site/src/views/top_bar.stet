@@ -15,7 +15,9 @@ pub view TopBar() {
       on.select={workspace.open(value)}
     >
       view label(index) {
-        if workspace.screens.get(index) is some(screen) { <TabLabel review={screen}/> }
+        if workspace.screens.get(index) is some(screen) {
+          <TabLabel review={screen} is_open={index == workspace.open_index}/>
+        }
       }
     </tabs.Tabs>
     <button class="ghost" aria-label="Add a screen" on.click={dialogs.show(:add_screen)}>
@@ -60,8 +62,10 @@ pub view TopBar() {
   </header>
 }
 
-view TabLabel(review: Review) {
-  live open = review.findings().count(finding => finding.status == :open)
+view TabLabel(review: Review, is_open: Bool) {
+  // The open screen's differences are already known, which saves time on a large one.
+  live findings = if is_open { workspace.findings } else { review.findings() }
+  live open = @findings.count(finding => finding.status == :open)
 
   <span class="screen-name">{review.name()}</span>
   if @open > 0 {
