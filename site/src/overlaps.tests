@@ -39,6 +39,14 @@ test "each is named for the nearest text that pushes it" {
     == ["Overlap: B. A needs more room in S", "Overlap: C, D. B needs more room in S"]
 }
 
+test "text that's only a little taller doesn't split an overlap" {
+  review = review_of(
+    `S 360x640 / > A 16,16 328x24 "A" / > B 16,48 328x24 "B" / > C 16,80 328x24`,
+    `S 360x640 / > A 16,16 328x48 "أ" / > B 16,48 328x26 "ب" / > C 16,80 328x24`,
+  )
+  expect told(review) == ["Overlap: B, C. A needs more room in S"]
+}
+
 test "a run that has to flow out of another's way names that one's text" {
   review = review_of(
     `S 360x100 / > Name 16,8 100x24 "Name" / > Dot 124,8 24x24 / > Sum 284,8 60x24 "Sum"`,

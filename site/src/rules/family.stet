@@ -208,9 +208,9 @@ pub fn Family.is_left_out(self, member: Member, track: Track) -> Bool {
   depth > 0 and not is_ignored(depth, @tolerance)
 }
 
-// The furthest that any of some members reaches: in the original, and once they've flowed.
-// `grower` is the last part on the way there that has grown.
-pub data Reach { before: Pixels, now: Line, grower: Size? }
+// The furthest that any of some members reaches: in the original, and once they've flowed. `member`
+// is the one that then does, and `pusher` is the part that it has made room for.
+pub data Reach { before: Pixels, now: Line, member: Size, pusher: Size? }
 
 pub fn Family.further(self, reach: Reach?, other: Reach) -> Reach {
   first = reach else return other
@@ -220,9 +220,17 @@ pub fn Family.further(self, reach: Reach?, other: Reach) -> Reach {
 
 // Where a member starts and how far it reaches, if it keeps its distance from those before it.
 pub fn Family.follow(self, at: Size, earlier: Reach?, growth: Line) -> (Line, Reach) {
-  Member { part, before, .. } = @members[at]
+  before = @members[at].before
   lead = earlier.map(it => it.now.moved(before.start - it.before)) else Line { base: before.start }
-  has_grown = @members[at].is_wider() and is_past(growth.at(@growth), 0)
-  grower = if has_grown { some(part) } else { earlier?.grower }
-  (lead, Reach { before: before.end, now: lead.plus(growth).moved(before.length()), grower })
+  now = lead.plus(growth).moved(before.length())
+  pusher = if earlier is some(it) { @pusher_of(it, before.start) } else { none }
+  (lead, Reach { before: before.end, now, member: at, pusher })
+}
+
+// What a part that began at `start` makes room for. It's the nearest that has outgrown the gap
+// after it, or else the first that has grown at all.
+fn Family.pusher_of(self, earlier: Reach, start: Pixels) -> Size? {
+  member = @members[earlier.member]
+  needs_room = earlier.pusher is none or is_past(member.before.end + member.sizing.own, start)
+  if member.is_wider() and needs_room { member.part } else { earlier.pusher }
 }

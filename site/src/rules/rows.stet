@@ -148,7 +148,7 @@ fn Row.explained(self, run: Size) -> List<Track> {
   for turn, member in reverse members {
     if level != :narrowed and member.is_wider() { later = member.part }
     is_pushed_on = tracks[turn].lead_at(@family.growth) > staying[turn].lead_at(@family.growth)
-    earlier = if is_pushed_on { flowed[turn].2 } else { none }
+    earlier = if is_pushed_on and level != :narrowed { flowed[turn].1.pusher } else { none }
     tracks[turn].pusher = [earlier, later, outsider].filter_map(it => it).first()
   }
 

@@ -55,9 +55,9 @@ fn leader_of(edit leaders: List<Size>, member: Size) -> Size {
   at
 }
 
-// Each member's lead, its reach and what has pushed it, if the run flows from where it started.
-pub fn Runs.flow(self, family: Family, run: Size, level: Level) -> List<(Line, Reach, Size?)> {
-  var flowed = List<(Line, Reach, Size?)>()
+// Each member's lead and reach, if the run flows from where it started.
+pub fn Runs.flow(self, family: Family, run: Size, level: Level) -> List<(Line, Reach)> {
+  var flowed = List<(Line, Reach)>()
   for at in @members[run] {
     var furthest: Reach? = none
     for first in @earlier[at] {
@@ -65,8 +65,7 @@ pub fn Runs.flow(self, family: Family, run: Size, level: Level) -> List<(Line, R
       if its_run == run { furthest = family.further(furthest, flowed[turn].1) }
     }
 
-    (lead, reach) = family.follow(at, furthest, family.growth_of(family.members[at], level))
-    flowed.push((lead, reach, furthest?.grower))
+    flowed.push(family.follow(at, furthest, family.growth_of(family.members[at], level)))
   }
 
   flowed
@@ -129,7 +128,7 @@ pub fn Runs.flowing_ways(self, family: Family, run: Size, level: Level) -> List<
   hold = Slot { ..members[0].slot, mirrored: whole }.hold(:across)
   offset = share(hold, reach.now.moved(-reach.before))
   var held = List<Track>(), from_start = List<Track>()
-  for turn, (lead, _, _) in flowed {
+  for turn, (lead, _) in flowed {
     length = family.length_of(members[turn], level)
     held.push(Track { lead: lead.plus(offset), length })
     from_start.push(Track { lead, length, home: lead.plus(offset).at(0) })

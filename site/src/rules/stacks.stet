@@ -27,7 +27,7 @@ pub fn flow(family: Family, level: Level) -> List<Track> {
     member = family.members[at]
     (lead, reach) = family.follow(at, lowest, family.growth_of(member, level))
     reaches[at] = reach
-    tracks[at] = Track { lead, length: family.length_of(member, level), pusher: lowest?.grower }
+    tracks[at] = Track { lead, length: family.length_of(member, level), pusher: reach.pusher }
   }
 
   tracks.filter_map(it => it)
