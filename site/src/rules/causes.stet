@@ -92,7 +92,8 @@ fn child_for(pair: Pair, part: Size) -> Child? {
 }
 
 // `family` is the children of the part's parent, and `finished` is the screen with every fix made.
-pub fn reason_for(pair: Pair, finished: Pair, part: Size, family: [Child]) -> Reason {
+// Without that, any gap that a fix leaves is taken to last.
+pub fn reason_for(pair: Pair, finished: Pair?, part: Size, family: [Child]) -> Reason {
   require part < pair.tree.size()
   spec is_asked = pair.has_verdict(part, true)
     and is_family(pair, pair.tree.parent(part), family, pair.tree.size())
@@ -112,7 +113,7 @@ pub fn reason_for(pair: Pair, finished: Pair, part: Size, family: [Child]) -> Re
 }
 
 // The strongest evidence is tried first.
-fn sideways_reason(pair: Pair, finished: Pair, child: Child, family: [Child]) -> Reason {
+fn sideways_reason(pair: Pair, finished: Pair?, child: Child, family: [Child]) -> Reason {
   spec is_asked = is_among(pair, child, family) and is_out(pair, child.actual.x, child.place.x)
   claim if is_asked { is_evident(result, pair, child.part) }
   claim if is_asked and has_changed_places(pair, child.part) { result == :wrong_order }
@@ -164,7 +165,7 @@ pub fn is_on_wrong_side(pair: Pair, part: Size) -> Bool {
 // and the gap there is small enough to be padding.
 fn padding_reason(
   pair: Pair,
-  finished: Pair,
+  finished: Pair?,
   child: Child,
   family: [Child],
   side: Side,
@@ -186,9 +187,11 @@ fn padding_reason(
   if is_near(found, expected) or not nearest.leans_on(side) { return none }
 
   // An ignored slip gets no fix, and a fix of the parent's size may change the gap again.
-  last = try child_for(finished, nearest.part)
-  is_lasting = is_near(last.gap(last.actual, side), expected)
-  if not pair.differs(nearest.part) or not is_lasting { return none }
+  if not pair.differs(nearest.part) { return none }
+  if finished is some(screen) {
+    last = try child_for(screen, nearest.part)
+    if not is_near(last.gap(last.actual, side), expected) { return none }
+  }
 
   has_side_slipped = family.all(
     other => not is_near(other.gap(other.fixed, side), expected)

@@ -65,8 +65,8 @@ pub fn find(pair: Pair, standings: [Standing]) -> List<Finding> {
 
   claim every finding in result { names_sizes(finding, pair) }
 
-  (children, finished) = (families(pair), with_every_fix(pair))
-  var findings = List<Finding>()
+  children = families(pair)
+  var findings = List<Finding>(), finished: Pair? = none
   for part in 0..pair.tree.size() {
     invariant every it in 0..pair.tree.size() {
       times_reported(findings, it) == if it < part and pair.differs(it) { 1 } else { 0 }
@@ -81,7 +81,14 @@ pub fn find(pair: Pair, standings: [Standing]) -> List<Finding> {
 
     if not pair.differs(part) { continue }
     parent = pair.tree.parent(part)
-    reason = reason_for(pair, finished, part, children[parent])
+    var reason = reason_for(pair, finished, part, children[parent])
+
+    // Making every fix is slow, and only advice on padding depends on it.
+    if finished is none and reason.cause() == :padding {
+      finished = with_every_fix(pair)
+      reason = reason_for(pair, finished, part, children[parent])
+    }
+
     prove every it: Reason {
       if are_interchangeable(it, reason) { is_evident(it, pair, part) }
     } by {
