@@ -7,6 +7,7 @@ import ./frame { Frame }
 import ./hugs { backgrounds, hangs, hug_across, hug_down }
 import ./pair { Pair }
 import ./pixels { Pixels, is_near, is_past }
+import ./repair { a_verdict_is_local }
 import ./rows { line_up }
 import ./runs { Runs }
 import ./slot { Growth, Slot }
@@ -17,17 +18,77 @@ import ./tree { root }
 // and then no fix ever gives it any.
 pub fn arranged(take pair: Pair) -> Pair {
   claim identical(result, Pair { ..pair, fits: result.fits })
+  claim if every part in 1..pair.tree.size() { is_ungrown(pair, part) } { result.fits.is_empty() }
+  claim reports_cut_offs(result)
 
   pair.fits = if growth_inside(pair)[root] { fits_for(pair) } else { [] }
+  distrust_cut_offs(edit pair)
   pair
+}
+
+// It isn't text that both editions have, or it's within half a pixel of its original size.
+spec fn is_ungrown(pair: Pair, part: Size) -> Bool {
+  require part < pair.tree.size()
+
+  (some(before), some(after)) = (pair.source[part], pair.arabic[part]) else return true
+  pair.tree.parts[part].kind != :text
+    or (-0.5 <= after.width - before.width <= 0.5 and -0.5 <= after.height - before.height <= 0.5)
 }
 
 // Has to follow every change to a pair.
 pub fn rearrange(edit pair: Pair) {
   claim identical(pair, Pair { ..old pair, fits: pair.fits })
   claim if (old pair).fits.is_empty() { identical(pair, old pair) }
+  claim reports_cut_offs(pair)
 
   if not pair.fits.is_empty() { pair.fits = fits_for(pair) }
+  distrust_cut_offs(edit pair)
+}
+
+spec fn reports_cut_offs(pair: Pair) -> Bool {
+  every part in 0..pair.tree.size() { reports_cut_off(pair, part) }
+}
+
+spec fn reports_cut_off(pair: Pair, part: Size) -> Bool {
+  require part < pair.tree.size()
+
+  if pair.is_cut_off(part) and pair.differs(part) returns differs { differs }
+}
+
+// The search for an arrangement isn't proved. So text that it would pass, though its parent cuts it
+// off, is judged without its siblings.
+fn distrust_cut_offs(edit pair: Pair) {
+  claim identical(pair, Pair { ..old pair, fits: pair.fits })
+  claim if (old pair).fits.is_empty() { identical(pair, old pair) }
+  claim reports_cut_offs(pair)
+
+  for part in 0..pair.tree.size() {
+    invariant identical(pair, Pair { ..old pair, fits: pair.fits })
+    invariant if (old pair).fits.is_empty() { identical(pair, old pair) }
+    invariant every done in 0..part { reports_cut_off(pair, done) }
+
+    if pair.fit(part).across is none or not sticks_out(pair, part) or pair.differs(part) {
+      continue
+    }
+
+    spec earlier = pair
+    pair.fits[part].across = none
+    prove every done in 0..part { reports_cut_off(pair, done) } by {
+      a_verdict_is_local(pair, earlier, done)
+    }
+  }
+}
+
+// Whether text is over a pixel further out of a parent of the original width than it was.
+fn sticks_out(pair: Pair, part: Size) -> Bool {
+  require part < pair.tree.size()
+  claim if pair.is_cut_off(part) { result }
+
+  if pair.tree.parts[part].kind != :text or pair.tolerance != 0 { return false }
+  (some(slot), some(frame)) = (pair.slot(part), pair.arabic[part]) else return false
+  (before, width) = (slot.mirrored, slot.source_parent.width)
+  slot.arabic_parent.width == width
+    and (frame.x <= min(before.x, 0) - 1.01 or frame.right() >= max(before.right(), width) + 1.01)
 }
 
 fn fits_for(take pair: Pair) -> List<Fit> {
@@ -86,8 +147,13 @@ fn has_new_cover(frames: [(Frame, Frame)]) -> Bool {
 
 // Whether each part has text inside it that has changed size.
 fn growth_inside(pair: Pair) -> List<Bool> {
+  spec has_none = every part in 1..pair.tree.size() { is_ungrown(pair, part) }
+  claim result.size == pair.tree.size() and if has_none { not result.has(true) }
+
   var found = List.filled(pair.tree.size(), false)
   for part in reverse 1..pair.tree.size() {
+    invariant if has_none { not found.has(true) }
+
     parent = pair.tree.parent(part)
     if (found[part] or has_grown(pair, part)) and pair.is_in_both(parent) { found[parent] = true }
   }

@@ -11,7 +11,7 @@ pub data Change { part: Size, status: Status, from: Frame?, to: Frame? }
 // `finished` is the review's pair after Fix all. Containers come before their contents.
 pub fn changes_for(review: Review, finished: Pair) -> List<Change> {
   proved require review.is_finished_as(finished)
-  spec loaded_pair = Pair { ..review.pair, arabic: review.loaded }
+  spec loaded_pair = Pair { ..review.pair, arabic: review.loaded, fits: review.loaded_fits }
   claim every later in 1..result.size { result[later - 1].part < result[later].part }
   claim every change in result { is_needed(review, loaded_pair, finished, change) }
   claim every part in 0..finished.arabic.size {

@@ -14,22 +14,42 @@ pub spec fn is_evident(reason: Reason, pair: Pair, part: Size) -> Bool {
 
   if pair.arabic[part] is none { return reason == :missing(part) }
   if pair.source[part] is none { return reason == :extra(part) }
-  if reason == :resized(part) { return part == root or not pair.keeps_size(part) }
+  if reason == :resized(part) {
+    return part == root or not pair.keeps_size(part) or is_resized_by_fix(pair, part)
+  }
+
   it = pair.placement(part) else return false
   (across, down) = (it.across(), it.down())
+
+  // A part that may have to flow can be out of place where it would be right by itself.
+  is_out_across = not pair.stands_alone(part) or not across.is_right()
+  is_out_down = not pair.stands_alone(part) or not down.is_right()
   match reason {
-    :wrong_order => not across.is_right() and has_changed_places(pair, part)
+    :wrong_order => is_out_across and has_changed_places(pair, part)
     :wrong_padding(side, found, expected) => found != expected
-      and not (if side == :top { down } else { across }).is_right()
+      and (if side == :top { is_out_down } else { is_out_across })
       and any sibling in 1..pair.tree.size() {
         are_siblings(pair, part, sibling) and has_gaps(pair, sibling, side, found, expected)
       }
-    :off_center => not across.is_right() and across.is_centered()
-    :wrong_side | :out_of_line(_) => not across.is_right() and not across.is_centered()
-    :wrongly_centered => not across.is_right() and not across.is_centered() and it.is_centered_now()
-    :off_middle => not down.is_right() and down.is_centered()
-    :shifted(_, _) => not across.is_right() or not down.is_right()
-    :crowds(_) | :resized(_) | :missing(_) | :extra(_) => false
+    :off_center => is_out_across and across.is_centered()
+    :wrong_side | :out_of_line(_) => is_out_across and not across.is_centered()
+    :wrongly_centered => is_out_across and not across.is_centered() and it.is_centered_now()
+    :off_middle => is_out_down and down.is_centered()
+    :shifted(_, _) => is_out_across or is_out_down
+    :crowds(pusher) =>
+      pair.fit(part).across?.pusher == pusher or pair.fit(part).down?.pusher == pusher
+    :resized(_) | :missing(_) | :extra(_) => false
+  }
+}
+
+// A container that has to hug has the wrong size, though it's the original's.
+spec fn is_resized_by_fix(pair: Pair, part: Size) -> Bool {
+  require part < pair.tree.size()
+
+  actual = pair.arabic[part] else return false
+  not pair.stands_alone(part) and any fixed: Frame {
+    is_expected(pair, part, fixed)
+      and (fixed.width != actual.width or fixed.height != actual.height)
   }
 }
 
@@ -39,7 +59,8 @@ pub spec fn is_out_of_order(pair: Pair, part: Size) -> Bool {
 
   require part < pair.tree.size()
 
-  pair.placement(part) is some(it)
+  pair.stands_alone(part)
+    and pair.placement(part) is some(it)
     and it.across().is_plainly_misplaced(pair.tolerance, pair.has_fractions)
     and has_changed_places(pair, part)
 }
@@ -51,7 +72,7 @@ pub spec fn is_only_resized(pair: Pair, part: Size) -> Bool {
   require part < pair.tree.size()
 
   it = pair.placement(part) else return false
-  pair.has_wrong_size(part) and every fixed: Frame {
+  pair.stands_alone(part) and pair.has_wrong_size(part) and every fixed: Frame {
     if is_expected(pair, part, fixed) {
       shares_a_line(it.after.x, it.after.width, fixed.x, fixed.width)
         and shares_a_line(it.after.y, it.after.height, fixed.y, fixed.height)

@@ -25,8 +25,11 @@ pub data Pair {
 
 pub Pair is Json { skip fits }
 
-pub fn Pair.fit(self, part: Size) -> Fit {
-  if @fits.is_empty() { Fit {} } else { @fits[part] }
+pub fn Pair.fit(self, part: Size) -> Fit { @fits.get(part) else Fit {} }
+
+// Whether a part is judged without its siblings, as it is where there's no growth.
+pub spec fn Pair.stands_alone(self, part: Size) -> Bool {
+  @fit(part).across is none and @fit(part).down is none
 }
 
 // Returns none unless the original has the part, and both editions have its parent.
@@ -75,13 +78,13 @@ pub fn Pair.is_in_both(self, part: Size) -> Bool {
 pub fn Pair.differs(self, part: Size) -> Bool {
   require part < @tree.size()
   claim if @is_blameless(part) { not result }
-  claim if @is_nearly_mirrored(part) { not result }
-  claim if @is_near_true_place(part) { not result }
-  claim if is_mirror(@tree, @source, @arabic) { not result }
+  claim if @stands_alone(part) and @is_nearly_mirrored(part) { not result }
+  claim if @stands_alone(part) and @is_near_true_place(part) { not result }
+  claim if @stands_alone(part) and is_mirror(@tree, @source, @arabic) { not result }
   claim if @is_plainly_wrong(part) { result }
-  claim if @has_wrong_size(part) { result }
-  claim if @is_misplaced(part) { result }
-  claim if @is_cut_off(part) { result }
+  claim if @stands_alone(part) and @has_wrong_size(part) { result }
+  claim if @stands_alone(part) and @is_misplaced(part) { result }
+  claim if @fit(part).across is none and @is_cut_off(part) { result }
 
   proof if @placement(part) is some(it) and @slot(part) is some(slot) {
     misplaced_across_is_apart(self, it, slot)
@@ -123,14 +126,17 @@ pub spec fn Pair.passes(self, part: Size) -> Bool {
 pub spec fn Pair.is_blameless(self, part: Size) -> Bool {
   require part < @tree.size()
 
-  if part == root { return @arabic[root] == @source[root] }
+  if part == root {
+    return @stands_alone(root) and @arabic[root] == @source[root]
+  }
+
   parent = @tree.parent(part)
   if @source[parent] is none { return true }
   around = @arabic[parent] else return true
   before = @source[part] else return @arabic[part] is none
   after = @arabic[part] else return false
   gap = if @tree.is_protected(part) { after.x } else { around.width - after.x - after.width }
-  gap == before.x and after.y == before.y and @keeps_size(part)
+  @stands_alone(part) and gap == before.x and after.y == before.y and @keeps_size(part)
 }
 
 // Nor must a part be reported if its place, its size and its parent's size are each under half a
@@ -178,7 +184,10 @@ pub spec fn Pair.is_plainly_wrong(self, part: Size) -> Bool {
   if part == root or @source[parent] is none or @arabic[parent] is none { return false }
   if @source[part] is none { return @arabic[part] is not none }
   distance = @distance_from_mirror(part, @arabic[part]) else return true
-  @keeps_size(part) and @keeps_size(parent) and is_reportable(distance.units, @tolerance)
+  @stands_alone(part)
+    and @keeps_size(part)
+    and @keeps_size(parent)
+    and is_reportable(distance.units, @tolerance)
 }
 
 // So must one that has a size that it may not have. The screen has to keep its own.

@@ -22,9 +22,11 @@ pub fn move(edit pair: Pair, part: Size, dx: Pixels, dy: Pixels) {
 pub fn fix(edit pair: Pair, part: Size) {
   require part < pair.tree.size()
   claim is_only_arabic_changed(old pair, pair)
+  claim identical(pair.fits, (old pair).fits)
   claim pair.arabic[part] == (old pair).expected(part)
   claim pair.passes(part)
   claim if part != root
+      and pair.stands_alone(part)
       and (old pair).keeps_size(part)
       and (old pair).keeps_size(pair.tree.parent(part)) {
     pair.distance_from_mirror(part, pair.arabic[part]) is some(distance) and distance < 0.5
@@ -64,6 +66,9 @@ pub fn fix(edit pair: Pair, part: Size) {
 // A fix may tip the choice of arrangement. Its parts then follow the new one, and their contents
 // follow them from where they were at `first`.
 pub fn finish_fixing(edit pair: Pair, parts: [Size], first: Pair) {
+  claim is_only_arabic_changed(old pair, pair)
+  claim every part in parts { part < pair.tree.size() and pair.passes(part) }
+
   for _ in 0..most_rounds(pair) {
     rearrange(edit pair)
     wrong = parts.filter(part => pair.differs(part))
@@ -93,6 +98,11 @@ pub fn fix_all(edit pair: Pair, is_spared: [Bool]) {
   // Where there's growth, one fix can call for another: text that's moved down may need a taller
   // card.
   for _ in 0..most_rounds(pair) {
+    invariant is_only_arabic_changed(first, pair)
+    invariant every part in 0..pair.tree.size() {
+      if is_spared[part] { is_settled(first, pair, part, true) }
+    }
+
     rearrange(edit pair)
     if not has_open_part(pair, is_spared) { return }
     settle_all(edit pair, first, is_spared)
@@ -105,6 +115,9 @@ pub fn fix_all(edit pair: Pair, is_spared: [Bool]) {
 fn most_rounds(pair: Pair) -> Int { 10 + 2 * pair.tree.size() }
 
 fn has_open_part(pair: Pair, is_spared: [Bool]) -> Bool {
+  require is_spared.size == pair.tree.size()
+  claim result or every part in 0..pair.tree.size() { is_spared[part] or pair.passes(part) }
+
   for part in 0..pair.tree.size() {
     if not is_spared[part] and pair.differs(part) { return true }
   }
@@ -114,8 +127,19 @@ fn has_open_part(pair: Pair, is_spared: [Bool]) -> Bool {
 
 // A part that's spared follows its container from where it was at `first`.
 fn settle_all(edit pair: Pair, first: Pair, is_spared: [Bool]) {
+  proved require is_spared.size == pair.tree.size() and is_only_arabic_changed(first, pair)
+  claim is_only_arabic_changed(old pair, pair)
+  claim every part in 0..pair.tree.size() {
+    is_settled(if is_spared[part] { first } else { old pair }, pair, part, is_spared[part])
+  }
+
   before = copy pair
   for part in 0..pair.tree.size() {
+    invariant is_only_arabic_changed(before, pair) and identical(pair.fits, before.fits)
+    invariant every done in 0..part {
+      is_settled(if is_spared[done] { first } else { before }, pair, done, is_spared[done])
+    }
+
     if is_spared[part] {
       settle(edit pair, first, part, true)
     } else {
@@ -133,7 +157,7 @@ pub fn with_every_fix(take pair: Pair) -> Pair {
 
 fn settle(edit pair: Pair, before: Pair, part: Size, is_spared: Bool) {
   proved require part < pair.tree.size() and is_only_arabic_changed(before, pair)
-  claim is_only_arabic_changed(old pair, pair)
+  claim is_only_arabic_changed(old pair, pair) and identical(pair.fits, (old pair).fits)
   claim every other in 0..pair.arabic.size {
     other == part or pair.arabic[other] == (old pair).arabic[other]
   }
@@ -150,7 +174,9 @@ fn settle(edit pair: Pair, before: Pair, part: Size, is_spared: Bool) {
   if pair.differs(part) {
     pair.arabic[part] = pair.expected(part)
     proof a_fixed_part_is_right(asked, pair, part)
-    proof if keeps_room(before, asked, part) { the_page_was_right(before, asked, part) }
+    proof if before.fits.is_empty() and keeps_room(before, asked, part) {
+      the_page_was_right(before, asked, part)
+    }
   }
 }
 
@@ -171,8 +197,9 @@ pub spec fn is_expected(pair: Pair, part: Size, frame: Frame?) -> Bool {
   pair.expected(part) returns _ and frame == pair.expected(part)
 }
 
-// A part that's spared has only followed its container, and any other is right. If the container
-// kept its size, the part has changed just as the page said, or else not at all.
+// A part that's spared has only followed its container, and any other is right. If there's no
+// growth and the container kept its size, the part has changed just as the page said, or else not
+// at all.
 pub spec fn is_settled(before: Pair, after: Pair, part: Size, is_spared: Bool) -> Bool {
   require part < before.tree.size() and is_only_arabic_changed(before, after)
 
@@ -183,9 +210,11 @@ pub spec fn is_settled(before: Pair, after: Pair, part: Size, is_spared: Bool) -
   }
 
   after.passes(part)
-    and if keeps_room(before, after, part) and before.differs(part) returns differs {
-      if differs { is_expected(before, part, frame) } else { frame == before.arabic[part] }
-    }
+    and if before.fits.is_empty()
+        and keeps_room(before, after, part)
+        and before.differs(part) returns differs {
+          if differs { is_expected(before, part, frame) } else { frame == before.arabic[part] }
+        }
 }
 
 // Takes back a fix. If that resizes the part, its contents follow it, and keep their own changes.
@@ -289,6 +318,7 @@ pub spec fn is_only_arabic_changed(before: Pair, after: Pair) -> Bool {
     and identical(after.source, before.source)
     and after.tolerance == before.tolerance
     and after.has_fractions == before.has_fractions
+    and if before.fits.is_empty() { after.fits.is_empty() }
 }
 
 // Whether a frame is where a part goes if nothing changes but its container.

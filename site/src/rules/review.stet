@@ -21,7 +21,7 @@ pub type Review {
   pub readonly pair: Pair,
   pub readonly loaded: Layout,
   accepted: Map<Size, Acceptance> = Map(),
-  loaded_fits: List<Fit> = [],
+  pub readonly loaded_fits: List<Fit> = [],
   is_arranged: Bool = false,
 } where loaded.size == pair.arabic.size
 
@@ -52,7 +52,13 @@ fn Review.arrange_both(edit self) {
 // Starts over with new layouts, as when the corrections have been made. What was marked or accepted
 // carries over to the parts that have the same routes.
 pub fn Review.reload(edit self, pair: Pair) {
-  claim identical(@pair, Pair { ..pair, tree: @pair.tree, tolerance: old @pair.tolerance })
+  claim identical(@pair, Pair {
+    ..pair,
+    tree: @pair.tree,
+    tolerance: old @pair.tolerance,
+    fits: @pair.fits,
+  })
+
   claim has_marks_of_both(@pair.tree, old @pair.tree, pair.tree, old @loaded.size)
   claim @loaded == @pair.arabic
   claim every part, acceptance in old @accepted {
@@ -204,14 +210,14 @@ spec fn Review.is_current(self, finding: Finding) -> Bool {
 spec fn Review.was_fixed(self, finding: Finding) -> Bool {
   opaque
 
-  is_finding(finding, Pair { ..@pair, arabic: @loaded })
+  is_finding(finding, Pair { ..@pair, arabic: @loaded, fits: @loaded_fits })
     and finding.status == :fixed
     and every part in finding.parts { @pair.has_verdict(part, false) }
 }
 
 // What was wrong with the Arabic edition as it came.
 pub fn Review.first_findings(self) -> List<Finding> {
-  spec loaded = Pair { ..@pair, arabic: @loaded }
+  spec loaded = Pair { ..@pair, arabic: @loaded, fits: @loaded_fits }
   claim every part in 0..@pair.tree.size() {
     if loaded.has_verdict(part, true) { times_reported(result, part) == 1 }
   }
@@ -245,6 +251,10 @@ pub fn Review.is_accepted(self, part: Size) -> Bool {
     some(it) => it.is_from_usual_place
       or result
         == (is_slip_of(it.slip, @pair.arabic[part], @pair.expected(part)) and @pair.differs(part))
+  }
+
+  claim if @accepted.get(part) is some(it) and is_for(it, @pair, part) {
+    result or @pair.passes(part)
   }
 
   @accepted.get(part) is some(acceptance) and acceptance.covers(@pair, part) and @pair.differs(part)

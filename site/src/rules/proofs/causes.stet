@@ -14,22 +14,31 @@ pub spec fn is_family(pair: Pair, parent: Int, family: [Child], end: Size) -> Bo
     }
 }
 
-// If a part is right along an axis, it's half a pixel or less from its `place` there.
 spec fn is_child(pair: Pair, child: Child) -> Bool {
   opaque
 
   child.part < pair.tree.size()
     and pair.placement(child.part) is some(it)
     and is_slot_for(it, child.slot)
+    and child.slot.fit == pair.fit(child.part)
     and child.actual == it.after
-    and is_fixed_as(pair, child, it)
-    and (if it.across().is_right() { -0.5 <= child.actual.x - child.place.x <= 0.5 })
-    and (if it.down().is_right() { -0.5 <= child.actual.y - child.place.y <= 0.5 })
-    and (if it.across().is_plainly_misplaced(pair.tolerance, pair.has_fractions) {
-      is_out(pair, child.actual.x, child.place.x)
+    and is_expected(pair, child.part, child.fixed)
+    and (if pair.stands_alone(child.part) {
+      is_fixed_as(pair, child, it) and is_placed_as(pair, child, it)
     })
-    and if pair.keeps_size(child.part) and pair.has_verdict(child.part, true) {
-      is_out(pair, child.actual.x, child.place.x) or is_out(pair, child.actual.y, child.place.y)
+    and if child.fixed.width == child.actual.width
+        and child.fixed.height == child.actual.height
+        and pair.has_verdict(child.part, true) {
+          is_out(pair, child.actual.x, child.place.x) or is_out(pair, child.actual.y, child.place.y)
+        }
+}
+
+// If a part is right along an axis, it's half a pixel or less from its `place` there.
+spec fn is_placed_as(pair: Pair, child: Child, it: Placement) -> Bool {
+  (if it.across().is_right() { -0.5 <= child.actual.x - child.place.x <= 0.5 })
+    and (if it.down().is_right() { -0.5 <= child.actual.y - child.place.y <= 0.5 })
+    and if it.across().is_plainly_misplaced(pair.tolerance, pair.has_fractions) {
+      is_out(pair, child.actual.x, child.place.x)
     }
 }
 
@@ -38,10 +47,9 @@ spec fn is_fixed_as(pair: Pair, child: Child, it: Placement) -> Bool {
   require child.part < pair.tree.size()
 
   Child { part, actual, fixed, .. } = child
-  is_expected(pair, part, fixed)
-    and (if pair.keeps_size(part) {
-      fixed.width == actual.width and fixed.height == actual.height
-    })
+  (if pair.keeps_size(part) {
+    fixed.width == actual.width and fixed.height == actual.height
+  })
     and (if it.across().is_plainly_misplaced(pair.tolerance, pair.has_fractions) {
       fixed.width == actual.width and is_out(pair, actual.x, fixed.x)
     })

@@ -16,6 +16,7 @@ pub spec fn is_slot_for(it: Placement, slot: Slot) -> Bool {
 proof fn misplaced_across_is_apart(pair: Pair, it: Placement, slot: Slot) {
   require is_slot_for(it, slot)
   claim if slot.expected(it.after) returns right
+      and slot.fit.across is none
       and it.across().is_misplaced(pair.tolerance, slot.has_fractions) {
     pair.is_apart(it.after.x, right.x) or pair.is_apart(it.after.width, right.width)
   }
@@ -24,6 +25,7 @@ proof fn misplaced_across_is_apart(pair: Pair, it: Placement, slot: Slot) {
 proof fn misplaced_down_is_apart(pair: Pair, it: Placement, slot: Slot) {
   require is_slot_for(it, slot)
   claim if slot.expected(it.after) returns right
+      and slot.fit.down is none
       and it.down().is_misplaced(pair.tolerance, slot.has_fractions) {
     pair.is_apart(it.after.y, right.y) or pair.is_apart(it.after.height, right.height)
   }

@@ -2,6 +2,7 @@ part of repair
 
 proof fn a_fixed_part_is_right(before: Pair, after: Pair, part: Size) {
   require part < before.tree.size() and is_only_arabic_changed(before, after)
+  require after.fit(part) == before.fit(part)
   require part == root
     or after.arabic[after.tree.parent(part)] == before.arabic[before.tree.parent(part)]
   require before.expected(part) returns _ and after.arabic[part] == before.expected(part)
@@ -12,9 +13,10 @@ proof fn a_fixed_part_is_right(before: Pair, after: Pair, part: Size) {
   }
 }
 
-// A verdict depends on no frame but the part's own and its parent's.
+// Once its fit is known, a verdict depends on no frame but the part's own and its parent's.
 pub proof fn a_verdict_is_local(before: Pair, after: Pair, part: Size) {
   require part < before.tree.size() and is_only_arabic_changed(before, after)
+  require after.fit(part) == before.fit(part)
   require after.arabic[part] == before.arabic[part]
   require part == root
     or after.arabic[after.tree.parent(part)] == before.arabic[before.tree.parent(part)]
@@ -35,6 +37,7 @@ proof fn a_parents_place_has_no_say(first: Slot, second: Slot, actual: Frame) {
 // In a container that has kept its size, a part that's right stays so, and so does a fixed one.
 proof fn the_page_was_right(before: Pair, after: Pair, part: Size) {
   require part < before.tree.size() and is_only_arabic_changed(before, after)
+  require after.fit(part) == before.fit(part)
   require keeps_room(before, after, part) and before.expected(part) returns _
   require after.arabic[part] == before.arabic[part] or after.arabic[part] == before.expected(part)
   claim if after.expected(part) returns right { right == before.expected(part) }
