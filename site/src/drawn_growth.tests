@@ -2,6 +2,7 @@
 // backgrounds. Laying one out again with translated text gives an Arabic edition that's right.
 import json
 import random { Rng }
+import ./rules/fit { Fit }
 import ./rules/frame { Frame }
 import ./rules/helpers { drawn_pair, drawn_review }
 import ./rules/mirror { mirror }
@@ -249,6 +250,26 @@ test "a screen whose texts keep their size is never arranged, whatever's decided
     })
 
     expect review.pair.fits.is_empty() == not has_growth.has(true)
+  }
+}
+
+test "nor is a parent with no growth inside it, unless it has a new size" (seed: u32) {
+  var rng = random.new(seed)
+  for _ in 0..30 {
+    Pair { tree: parts, source, arabic, fits, .. } = drawn_review(edit rng).pair
+    is_resized = List.filled_by(parts.size(), part => {
+      (some(before), some(after)) = (source[part], arabic[part]) else return false
+      max((after.width - before.width).abs(), (after.height - before.height).abs()) > 0.5
+    })
+
+    for part, fit in fits {
+      parent = parts.parent(part)
+      has_growth = List.filled_by(parts.size(), it => {
+        is_resized[it] and parts.parts[it].kind == :text and parts.is_inside(it, parent)
+      })
+
+      expect fit == Fit {} or is_resized[parent] or has_growth.has(true)
+    }
   }
 }
 

@@ -1,4 +1,4 @@
-import ./helpers { blamed, differences, frame_of, review_of }
+import ./helpers { blamed, changes, differences, frame_of, outline, review_of }
 import ./report/wording { explain }
 import ./rules/review { Review }
 
@@ -71,9 +71,21 @@ test "a part keeps its gap from the furthest of those before it" {
 test "a run may reach its neighbor, and text that would push it further is out of room" {
   expect blamed(review_of(inbox, arabic_inbox((72, 240), 40))) == []
   var review = review_of(inbox, arabic_inbox((60, 252), 28))
-  expect differences(review) == ["Size: Label", "Spacing: Badge"]
+  expect differences(review) == ["Size: Label"]
   review.fix_all()
   expect frame_of(review, 3) == "252,8 60x24" and xs(review) == ["320", "252", "220", "16"]
+}
+
+test "what it has pushed along is only sent back once it's narrowed" {
+  var review = review_of(inbox, arabic_inbox((60, 252), 28))
+  review.accept([3])
+  review.fix_all()
+  expect review.pair.arabic == review.loaded
+  review.fix([3])
+  expect blamed(review) == ["Badge"]
+  expect fixed_xs(review) == ["320", "252", "220", "16"]
+  expect changes(outline(inbox), outline(arabic_inbox((60, 252), 28)))
+    == ["Row › Label: Resize to 60 × 24 and move 192 px right", "Row › Badge: Move 192 px right"]
 }
 
 test "of two runs that meet, only the one that has to is narrowed" {

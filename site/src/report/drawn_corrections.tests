@@ -1,5 +1,6 @@
 // The list is checked against the page, and is followed word for word, on drawn screens.
 import random
+import ../drawn_growth { careless_pair }
 import ../rules/arrangement { rearrange }
 import ../rules/fit { Fit }
 import ../rules/frame { Frame, are_alike }
@@ -66,6 +67,15 @@ test "following the list gives the layout that Fix all does" (seed: u32) {
     review.fix_all()
     if not pair.has_fractions { expect pair.arabic == review.pair.arabic }
     for part, frame in pair.arabic { expect are_alike(frame, review.pair.arabic[part]) }
+  }
+}
+
+test "so it does on rows and columns that haven't made room for their text" (seed: u32) {
+  var rng = random.new(seed)
+  for _ in 0..5 {
+    review = Review(careless_pair(edit rng))
+    expect followed(review).arabic == review.finished().arabic
+    expect list_for([review]).all(row => row.status == :open and row.trace.cause != "By hand")
   }
 }
 

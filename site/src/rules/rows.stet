@@ -129,16 +129,28 @@ fn Row.retreat(edit self) {
 
 // A run's chosen tracks, with why each part has to move or to be narrowed.
 fn Row.explained(self, run: Size) -> List<Track> {
-  var Way { tracks, level, .. } = copy @chosen[run]
-  members = @runs.members[run].map(at => @family.members[at])
-  if level == :narrowed {
-    shortage = @shortage_of(run)
-    for turn, member in members {
-      if member.is_wider() { tracks[turn].shortage = shortage }
+  var tracks = @with_pushers(run)
+  if @chosen[run].level != :narrowed { return tracks }
+  full_ways = @runs.flowing_ways(@family, run, :unstretched)
+  followed = full_ways.min_by(it => (it.cost.blamed, it.cost.moved)) else panic("any run can flow")
+  shortage = @shortage_of(run, full_ways)
+  for turn, at in @runs.members[run] {
+    (member, pushed) = (@family.members[at], followed.tracks[turn])
+    if member.is_wider() {
+      tracks[turn].shortage = shortage
+    } else if @family.cost(member, pushed).blamed < @family.cost(member, tracks[turn]).blamed {
+      // It has made room for text that's too wide, and mustn't be sent back onto that.
+      tracks[turn] = pushed
     }
   }
 
+  tracks
+}
+
+fn Row.with_pushers(self, run: Size) -> List<Track> {
+  var Way { tracks, level, .. } = copy @chosen[run]
   if tracks[0].stays { return tracks }
+  members = @runs.members[run].map(at => @family.members[at])
   staying = members.map(it => @family.stay(it, level))
   flowed = @runs.flow(@family, run, level)
   outsider = @obstacles(run, staying).filter_map(((at, _)) => @grower_near(try at)).first()
@@ -146,10 +158,11 @@ fn Row.explained(self, run: Size) -> List<Track> {
   // A part is pushed on by what's before it. It's pushed back by itself, or by what's after it.
   var later: Size? = none
   for turn, member in reverse members {
-    if level != :narrowed and member.is_wider() { later = member.part }
+    if member.is_wider() { later = member.part }
     is_pushed_on = tracks[turn].lead_at(@family.growth) > staying[turn].lead_at(@family.growth)
-    earlier = if is_pushed_on and level != :narrowed { flowed[turn].1.pusher } else { none }
-    tracks[turn].pusher = [earlier, later, outsider].filter_map(it => it).first()
+    earlier = if is_pushed_on { flowed[turn].1.pusher } else { none }
+    pushers: List<Size?> = if level == :narrowed { [outsider] } else { [earlier, later, outsider] }
+    tracks[turn].pusher = pushers.filter_map(it => it).first()
   }
 
   tracks
@@ -164,9 +177,8 @@ fn Row.grower_near(self, at: Size) -> Size? {
 }
 
 // What would be most in a run's way if it flowed, held in whichever way comes nearest to fitting.
-fn Row.shortage_of(self, run: Size) -> Shortage? {
-  worst = @runs.flowing_ways(@family, run, :unstretched)
-    .filter_map(way => @obstacles(run, way.tracks).max_by(((_, depth)) => depth))
+fn Row.shortage_of(self, run: Size, full_ways: [Way]) -> Shortage? {
+  worst = full_ways.filter_map(way => @obstacles(run, way.tracks).max_by(((_, depth)) => depth))
   (obstacle, depth) = try worst.min_by(((_, depth)) => depth)
   :blocked(obstacle.map(at => @family.members[at].part) else @parent, depth)
 }
