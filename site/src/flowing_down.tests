@@ -68,3 +68,27 @@ test "a part that's missing is added where it flows to" {
   review.fix([2])
   expect frame_of(review, 2) == "16,80 328x44"
 }
+
+test "slips that are each too small to count don't leave a part covered by over a pixel" {
+  var review = review_of(
+    `S 360x640 / > Intro 16,16 328x24 "Hello" / > Field 16,56 328x44`,
+    `S 360x640 / > Intro 16,16.3 328x40.4 "مرحبا" / > Field 16,55.6 328x44`,
+  )
+  review.fix_all()
+  expect frame_of(review, 2) == "16,72.4 328x44"
+}
+
+test "a list of 3,000 boxes makes room for one title" {
+  set_time_limit(120s)
+  var source = `S 360x50000 / > Title 16,0 328x24 "Hello"`
+  var arabic = `S 360x50000 / > Title 16,0 328x48 "مرحبا"`
+  for row in 0..1499 {
+    y = 32 + row * 32
+    source.add(" / > Name{row} 16,{y} 60x24 \"Name\" / > Dot{row} 84,{y} 24x24")
+    arabic.add(" / > Name{row} 264,{y} 80x24 \"الاسم\" / > Dot{row} 252,{y} 24x24")
+  }
+
+  var review = review_of(source, arabic)
+  review.fix_all()
+  expect frame_of(review, 2998) == "264,47992 80x24" and frame_of(review, 2999) == "232,47992 24x24"
+}

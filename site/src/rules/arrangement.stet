@@ -179,9 +179,9 @@ data Parent { part: Size, family: Family, runs: Runs?, sizing: Sizing }
 
 fn arrange_along(edit pair: Pair, axis: Axis, tasks: [Task]) {
   var right_growths = Map<Size, Pixels>()
-  for parent in parents_along(pair, axis, tasks) {
-    Parent { part, runs, sizing, .. } = parent
-    var family = copy parent.family
+  parents = parents_along(pair, axis, tasks)
+  for parent in take parents {
+    var Parent { part, family, runs, sizing } = take parent
     family.right_growth =
       right_growths.get(part) else (if sizing.is_stretched { family.growth } else { sizing.own })
     if part == root and axis == :down {
@@ -269,7 +269,8 @@ fn parent_of(
     }
   }
 
-  Parent { part, sizing: sizing_of(pair, part, axis, family), family, runs }
+  sizing = sizing_of(pair, part, axis, family)
+  Parent { part, family, runs, sizing }
 }
 
 fn screen_width(pair: Pair) -> Pixels { pair.source[root]?.width else panic("it holds every part") }
@@ -279,7 +280,7 @@ fn extent_of(extents: [Extent]) -> Extent? {
 }
 
 // `family` is the part's children, if there's growth among them.
-fn sizing_of(pair: Pair, part: Size, axis: Axis, family: Family?) -> Sizing {
+fn sizing_of(pair: Pair, part: Size, axis: Axis, family: read Family?) -> Sizing {
   change = growth_of(pair, part, axis)
   if part != root and pair.tree.parts[part].kind == :text { return Sizing { own: change } }
   is_stretched = part != root

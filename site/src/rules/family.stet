@@ -1,5 +1,5 @@
 // The children of one parent along one axis: the tracks that each may take, and what those cost.
-import ./extents { Extent, Order }
+import ./extents { Extent, Order, graze }
 import ./fit { Axis, Line, Track }
 import ./frame { Frame }
 import ./pixels { Pixels, is_ignored, is_near, is_past }
@@ -23,7 +23,7 @@ pub data Member {
   is_background: Bool = false,
 }
 
-pub fn Member.is_wider(self) -> Bool { is_past(@sizing.own, 0) }
+pub fn Member.is_larger(self) -> Bool { is_past(@sizing.own, 0) }
 
 // What the members of a family may have to give up, if they're to fit.
 pub type Level = as_is | unstretched | narrowed
@@ -72,7 +72,7 @@ pub fn Cost.plus(self, other: Cost, times: Int = 1) -> Cost {
 // How much longer than its original a member is to be.
 pub fn Family.growth_of(self, member: Member, level: Level) -> Line {
   own = member.sizing.own
-  if level == :narrowed and member.is_wider() { return Line { base: 0 } }
+  if level == :narrowed and member.is_larger() { return Line { base: 0 } }
   if @stretches(member) and (level == :as_is or @is_backdrop(member)) {
     return Line { base: 0, halves: 2 }
   }
@@ -181,7 +181,27 @@ pub fn Family.clash(self, first: Size, its_track: Track, second: Size, track: Tr
     its_track.end_at(fair) - track.lead_at(fair),
   )
   grazed = @members[first].before.end - @members[second].before.start
-  if depth <= max(grazed, 0) or is_ignored(depth, @tolerance) { none } else { depth }
+  if depth > max(grazed, 0) and not is_ignored(depth, @tolerance) { return depth }
+
+  // Slips that are each too small to fix mustn't add up to over a pixel, where flowing would help.
+  may_add_up = @tolerance == 0
+    and fair == @growth
+    and (depth > 0 or (depth > -graze and (its_track.stays or track.stays)))
+  if not may_add_up { return none }
+  left = @left_at(@members[first], its_track).end - @left_at(@members[second], track).start
+  if left > graze { left } else { none }
+}
+
+// Where a member that takes a track is left, if no slip is ignored.
+fn Family.left_at(self, member: Member, track: Track) -> Extent {
+  slot = Slot { ..member.slot, fit: member.slot.fit.with_track(@axis, track) }
+  actual = member.actual else slot.mirrored
+  right = slot.expected(actual)
+  is_kept = is_near(actual.length(@axis), right.length(@axis))
+    and if @axis == :across { is_near(actual.x, right.x) } else { is_near(actual.y, right.y) }
+  frame = if is_kept { actual } else { right }
+  start = slot.lead_of(frame, @axis)
+  Extent { start, end: start + frame.length(@axis) }
 }
 
 // How much further than its original a member sticks out of either end, if that counts.
@@ -232,5 +252,5 @@ pub fn Family.follow(self, at: Size, earlier: Reach?, growth: Line) -> (Line, Re
 fn Family.pusher_of(self, earlier: Reach, start: Pixels) -> Size? {
   member = @members[earlier.member]
   needs_room = earlier.pusher is none or is_past(member.before.end + member.sizing.own, start)
-  if member.is_wider() and needs_room { member.part } else { earlier.pusher }
+  if member.is_larger() and needs_room { member.part } else { earlier.pusher }
 }

@@ -136,7 +136,7 @@ fn Row.explained(self, run: Size) -> List<Track> {
   shortage = @shortage_of(run, full_ways)
   for turn, at in @runs.members[run] {
     (member, pushed) = (@family.members[at], followed.tracks[turn])
-    if member.is_wider() {
+    if member.is_larger() {
       tracks[turn].shortage = shortage
     } else if @family.cost(member, pushed).blamed < @family.cost(member, tracks[turn]).blamed {
       // It has made room for text that's too wide, and mustn't be sent back onto that.
@@ -158,7 +158,7 @@ fn Row.with_pushers(self, run: Size) -> List<Track> {
   // A part is pushed on by what's before it. It's pushed back by itself, or by what's after it.
   var later: Size? = none
   for turn, member in reverse members {
-    if member.is_wider() { later = member.part }
+    if member.is_larger() { later = member.part }
     is_pushed_on = tracks[turn].lead_at(@family.growth) > staying[turn].lead_at(@family.growth)
     earlier = if is_pushed_on { flowed[turn].1.pusher } else { none }
     pushers: List<Size?> = if level == :narrowed { [outsider] } else { [earlier, later, outsider] }
@@ -172,7 +172,7 @@ fn Row.with_pushers(self, run: Size) -> List<Track> {
 fn Row.grower_near(self, at: Size) -> Size? {
   (run, turn) = @runs.seats[at]
   if @chosen[run].level == :narrowed { return none }
-  growers = @runs.members[run].filter(it => @family.members[it].is_wider())
+  growers = @runs.members[run].filter(it => @family.members[it].is_larger())
   @family.members[try growers.min_by(it => (@runs.seats[it].1 - turn).abs())].part
 }
 

@@ -79,7 +79,7 @@ pub fn Runs.ways(self, family: Family, run: Size) -> List<Way> {
   members = @members[run].map(at => family.members[at])
   var levels: List<Level> = [:as_is], ways = List<Way>()
   if members.any(it => family.stretches(it)) { levels.push(:unstretched) }
-  if members.any(it => it.is_wider()) { levels.push(:narrowed) }
+  if members.any(it => it.is_larger()) { levels.push(:narrowed) }
   is_resized = not is_near(family.growth, 0)
   for level in levels {
     ways.push(@priced(family, run, level, members.map(it => family.stay(it, level))))
@@ -157,7 +157,7 @@ fn Runs.priced(self, family: Family, run: Size, level: Level, take tracks: List<
   for turn, at in @members[run] {
     (member, track) = (family.members[at], tracks[turn])
     cost = cost.plus(family.cost(member, track))
-    if level == :narrowed and member.is_wider() { cost.narrowed += 1 }
+    if level == :narrowed and member.is_larger() { cost.narrowed += 1 }
     for first in @earlier[at] {
       (its_run, its_turn) = @seats[first]
       if its_run == run and family.clash(first, tracks[its_turn], at, track) is not none {

@@ -76,7 +76,7 @@ fn best_split(family: Family, level: Level, above: [List<Size>]) -> (Cost, List<
   for at in from_top[..count] {
     // Text that would grow upward if it stayed has to make room for itself.
     (member, track) = (members[at], flowing[at])
-    pusher = if track.pusher is none and member.is_wider() {
+    pusher = if track.pusher is none and member.is_larger() {
       some(member.part)
     } else {
       track.pusher
