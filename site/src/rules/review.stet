@@ -191,7 +191,18 @@ fn Review.fixed_findings(self) -> List<Finding> {
     if every part in finding.parts { @pair.has_verdict(part, false) } { result.has(finding) }
   }
 
-  @first_findings().filter(finding => @is_right_now(finding))
+  first = @first_findings()
+  var fixed = List<Finding>()
+  for at, finding in first {
+    invariant every part in 0..@pair.tree.size() {
+      times_reported(fixed, part)
+        <= if @pair.has_verdict(part, false) { times_reported(first[..at], part) } else { 0 }
+    }
+
+    if @is_right_now(finding) { fixed.push(finding) }
+  }
+
+  fixed
 }
 
 fn Review.is_right_now(self, finding: Finding) -> Bool {
