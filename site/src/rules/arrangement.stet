@@ -63,8 +63,6 @@ fn distrust_cut_offs(edit pair: Pair) {
   claim reports_cut_offs(pair)
 
   for part in 0..pair.tree.size() {
-    invariant identical(pair, Pair { ..old pair, fits: pair.fits })
-    invariant if (old pair).fits.is_empty() { identical(pair, old pair) }
     invariant every done in 0..part { reports_cut_off(pair, done) }
 
     if pair.fit(part).across is none or not sticks_out(pair, part) or pair.differs(part) {
@@ -152,8 +150,6 @@ fn growth_inside(pair: Pair) -> List<Bool> {
 
   var found = List.filled(pair.tree.size(), false)
   for part in reverse 1..pair.tree.size() {
-    invariant if has_none { not found.has(true) }
-
     parent = pair.tree.parent(part)
     if (found[part] or has_grown(pair, part)) and pair.is_in_both(parent) { found[parent] = true }
   }

@@ -88,7 +88,17 @@ fn child_for(pair: Pair, part: Size) -> Child? {
   claim if result is some(child) { child.part == part and is_child(pair, child) }
 
   (slot, actual) = (try pair.slot(part), try pair.arabic[part])
-  Child { part, slot, actual, place: slot.place(actual), fixed: slot.expected(actual) }
+  child = Child { part, slot, actual, place: slot.place(actual), fixed: slot.expected(actual) }
+  prove is_expected(pair, part, child.fixed)
+  prove if pair.stands_alone(part) and pair.placement(part) is some(it) {
+    is_placed_as(pair, child, it)
+  }
+
+  prove if pair.stands_alone(part) and pair.placement(part) is some(it) {
+    is_fixed_as(pair, child, it)
+  }
+
+  child
 }
 
 // `family` is the children of the part's parent, and `finished` is the screen with every fix made.

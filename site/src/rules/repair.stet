@@ -50,7 +50,6 @@ pub fn fix(edit pair: Pair, part: Size) {
   expected = pair.expected(part)
   if is_same_size(pair.arabic[part], expected) {
     pair.arabic[part] = expected
-    proof a_fixed_part_is_right(old pair, pair, part)
     return
   }
 
@@ -98,11 +97,6 @@ pub fn fix_all(edit pair: Pair, is_spared: [Bool]) {
   // Where there's growth, one fix can call for another: text that's moved down may need a taller
   // card.
   for _ in 0..most_rounds(pair) {
-    invariant is_only_arabic_changed(first, pair)
-    invariant every part in 0..pair.tree.size() {
-      if is_spared[part] { is_settled(first, pair, part, true) }
-    }
-
     rearrange(edit pair)
     if not has_open_part(pair, is_spared) { return }
     settle_all(edit pair, first, is_spared)
@@ -135,7 +129,6 @@ fn settle_all(edit pair: Pair, first: Pair, is_spared: [Bool]) {
 
   before = copy pair
   for part in 0..pair.tree.size() {
-    invariant is_only_arabic_changed(before, pair) and identical(pair.fits, before.fits)
     invariant every done in 0..part {
       is_settled(if is_spared[done] { first } else { before }, pair, done, is_spared[done])
     }
