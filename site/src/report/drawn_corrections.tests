@@ -2,7 +2,6 @@
 import random
 import ../drawn_growth { careless_pair }
 import ../rules/arrangement { rearrange }
-import ../rules/fit { Fit }
 import ../rules/frame { Frame, are_alike }
 import ../rules/helpers { drawn_pair, drawn_review }
 import ../rules/pair { Pair }
@@ -161,7 +160,7 @@ test "a new screen's rows have the page's causes and the page's moves" (seed: u3
 
         (some(before), some(slip)) = (from, pair.slip(part)) else continue
         moved = before.minus(slip)
-        if pair.fit(part) != Fit {} and calls_for_more(pair) { continue }
+        if not pair.fits.is_empty() and calls_for_more(pair) { continue }
         if not may_not_fit(finished, part, moved) { expect obeyed(row.change, from, none) == moved }
       }
     }
