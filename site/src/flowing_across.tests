@@ -154,3 +154,12 @@ test "order and padding are measured from where the run flows to" {
   expect advice.problem == "Row has too little right padding"
   expect advice.remedy == "Change it from 8 px to 16 px."
 }
+
+test "Fix all ends, though slips that don't count leave every way of a run a little covered" {
+  var review = review_of(
+    "S 7.5x7.5 / > A 3,3 1x6 / > B 5,3 5x5 / >> Text 2,3 5x6 text / > C 3.5,5 3x3 text",
+    "S 7.5x7.5 / > A 0.5,3 1x6 / > B -2.5,3 2x5 / >> Text -2,4 2x5 text / > C -2.5,5 3.5x0 text",
+  )
+  review.fix_all()
+  expect blamed(review) == []
+}

@@ -50,6 +50,8 @@ pub data Family {
 pub data Cost {
   clashes: Int = 0,
   overhangs: Int = 0,
+  // Neighbors that are only left over a pixel deep in each other by slips that don't count.
+  pileups: Int = 0,
   narrowed: Int = 0,
   blamed: Int = 0,
   moved: Pixels = 0,
@@ -62,6 +64,7 @@ pub fn Cost.plus(self, other: Cost, times: Int = 1) -> Cost {
   Cost {
     clashes: @clashes + other.clashes * times,
     overhangs: @overhangs + other.overhangs * times,
+    pileups: @pileups + other.pileups * times,
     narrowed: @narrowed + other.narrowed * times,
     blamed: @blamed + other.blamed * times,
     moved: @moved + other.moved * times,
@@ -173,23 +176,22 @@ pub fn Family.fair_growth(self) -> Pixels {
   if is_near(@growth, @right_growth) { @growth } else { max(@right_growth, 0) }
 }
 
-// How far one member reaches past the start of a later one, if that counts.
-pub fn Family.clash(self, first: Size, its_track: Track, second: Size, track: Track) -> Pixels? {
+// How far one member reaches past the start of a later one, and what that costs, if it counts.
+pub fn Family.clash(self, first: Size, its_track: Track, second: Size, track: Track) -> (Pixels, Cost) {
   fair = @fair_growth()
   depth = min(
     its_track.end_at(@growth) - track.lead_at(@growth),
     its_track.end_at(fair) - track.lead_at(fair),
   )
   grazed = @members[first].before.end - @members[second].before.start
-  if depth > max(grazed, 0) and not is_ignored(depth, @tolerance) { return depth }
+  if depth > max(grazed, 0) and not is_ignored(depth, @tolerance) { return (depth, Cost { clashes: 1 }) }
 
-  // Slips that are each too small to fix mustn't add up to over a pixel, where flowing would help.
-  may_add_up = @tolerance == 0
+  may_pile_up = @tolerance == 0
     and fair == @growth
     and (depth > 0 or (depth > -graze and (its_track.stays or track.stays)))
-  if not may_add_up { return none }
+  if not may_pile_up { return (depth, Cost {}) }
   left = @left_at(@members[first], its_track).end - @left_at(@members[second], track).start
-  if left > graze { left } else { none }
+  (left, Cost { pileups: if left > graze { 1 } else { 0 } })
 }
 
 // Where a member that takes a track is left, if no slip is ignored.

@@ -1,7 +1,7 @@
 // Chooses a way for each run of a parent, so that none of them is in another's way.
 import ./family { Cost, Family }
 import ./fit { Shortage, Track }
-import ./pixels { Pixels }
+import ./pixels { Pixels, is_near }
 import ./runs { Link, Runs, Way }
 
 // The neighbors that two runs have between them.
@@ -47,9 +47,10 @@ fn borders_between(runs: Runs) -> List<Border> {
   links.map((runs_at, between) => Border { one: runs_at.0, other: runs_at.1, links: between })
 }
 
-// How many of a border's neighbors clash, if `run` takes `way` and the other takes `other_way`.
-fn Row.clashes(self, border: Border, run: Size, way: Way, other_way: Way) -> Int {
-  border.links.count(link => {
+// What the clashes along a border cost, if `run` takes `way` and the other takes `other_way`.
+fn Row.clashes(self, border: Border, run: Size, way: Way, other_way: Way) -> Cost {
+  var cost = Cost {}
+  for link in border.links {
     ((first_run, first_turn), (_, second_turn)) =
       (@runs.seats[link.first], @runs.seats[link.second])
     (first, second) = if first_run == run {
@@ -58,12 +59,14 @@ fn Row.clashes(self, border: Border, run: Size, way: Way, other_way: Way) -> Int
       (other_way.tracks[first_turn], way.tracks[second_turn])
     }
 
-    @family.clash(link.first, first, link.second, second) is not none
-  })
+    cost = cost.plus(@family.clash(link.first, first, link.second, second).1)
+  }
+
+  cost
 }
 
-fn Row.is_disputed(self, border: Border) -> Bool {
-  @clashes(border, border.one, @chosen[border.one], @chosen[border.other]) > 0
+fn Row.dispute(self, border: Border) -> Cost {
+  @clashes(border, border.one, @chosen[border.one], @chosen[border.other])
 }
 
 // What a way costs among the other runs as they stand, but for those across one border.
@@ -72,7 +75,7 @@ fn Row.cost_among(self, run: Size, way: Way, except: Size) -> Cost {
   for at in @borders_of[run] {
     border = @borders[at]
     other = if border.one == run { border.other } else { border.one }
-    if at != except { cost.clashes += @clashes(border, run, way, @chosen[other]) }
+    if at != except { cost = cost.plus(@clashes(border, run, way, @chosen[other])) }
   }
 
   cost
@@ -84,7 +87,7 @@ fn Row.settle_disputes(edit self, ways: [List<Way>]) {
   while has_changed {
     has_changed = false
     for at in 0..@borders.size {
-      if @is_disputed(@borders[at]) { was_disputed[at] = true }
+      if @dispute(@borders[at]) != Cost {} { was_disputed[at] = true }
       if was_disputed[at] and @improve(at, ways) { has_changed = true }
     }
   }
@@ -94,14 +97,13 @@ fn Row.improve(edit self, at: Size, ways: [List<Way>]) -> Bool {
   border = @borders[at]
   Border { one, other, .. } = border
   var least = @cost_among(one, @chosen[one], at).plus(@cost_among(other, @chosen[other], at))
-  least.clashes += @clashes(border, one, @chosen[one], @chosen[other])
+  least = least.plus(@dispute(border))
   other_costs = ways[other].map(way => @cost_among(other, way, at))
   var best: (Size, Size)? = none
   for choice, way in ways[one] {
     own_cost = @cost_among(one, way, at)
     for other_choice, other_way in ways[other] {
-      var cost = own_cost.plus(other_costs[other_choice])
-      cost.clashes += @clashes(border, one, way, other_way)
+      cost = own_cost.plus(other_costs[other_choice]).plus(@clashes(border, one, way, other_way))
       if cost < least { (least, best) = (cost, some((choice, other_choice))) }
     }
   }
@@ -113,14 +115,16 @@ fn Row.improve(edit self, at: Size, ways: [List<Way>]) -> Bool {
 }
 
 // If three runs or more would have to change at once, those that still clash take their safe ways.
+// In a parent of the original width, so do any that stick out.
 fn Row.retreat(edit self) {
   var is_safe = List.filled(@chosen.size, false), has_changed = true
   while has_changed {
     has_changed = false
     for run in 0..@chosen.size {
-      clashes =
-        @chosen[run].cost.clashes > 0 or @borders_of[run].any(at => @is_disputed(@borders[at]))
-      if is_safe[run] or not clashes { continue }
+      is_disallowed = @chosen[run].cost.clashes > 0
+        or (@chosen[run].cost.overhangs > 0 and is_near(@family.growth, 0))
+        or @borders_of[run].any(at => @dispute(@borders[at]).clashes > 0)
+      if is_safe[run] or not is_disallowed { continue }
       @chosen[run] = @runs.safe_way(@family, run)
       (is_safe[run], has_changed) = (true, true)
     }
@@ -193,7 +197,8 @@ fn Row.obstacles(self, run: Size, tracks: [Track]) -> List<(Size?, Pixels)> {
       if its_run == run { tracks[turn] } else { @chosen[its_run].tracks[turn] }
     }) else panic("there are two")
 
-    depth = @family.clash(link.first, first, link.second, second) else continue
+    (depth, cost) = @family.clash(link.first, first, link.second, second)
+    if cost == Cost {} { continue }
     found.push((if @runs.seats[link.first].0 == run { link.second } else { link.first }, depth))
   }
 

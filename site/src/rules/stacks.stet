@@ -44,15 +44,11 @@ fn best_split(family: Family, level: Level, above: [List<Size>]) -> (Cost, List<
     total = total.plus(cost)
     steps[at] = steps[at].plus(family.cost(member, flowing[at])).plus(cost, times: -1)
     for upper in above[at] {
-      if family.clash(upper, staying[upper], at, staying[at]) is not none {
-        total.clashes += 1
-        steps[upper].clashes -= 1
-      }
-
-      if family.clash(upper, flowing[upper], at, staying[at]) is not none {
-        steps[upper].clashes += 1
-        steps[at].clashes -= 1
-      }
+      (_, if_both_stay) = family.clash(upper, staying[upper], at, staying[at])
+      (_, if_upper_flows) = family.clash(upper, flowing[upper], at, staying[at])
+      total = total.plus(if_both_stay)
+      steps[upper] = steps[upper].plus(if_upper_flows).plus(if_both_stay, times: -1)
+      steps[at] = steps[at].plus(if_upper_flows, times: -1)
     }
   }
 
