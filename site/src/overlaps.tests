@@ -140,6 +140,8 @@ test "an overlap is ignored if its slip is, and can be accepted" with test_tabs 
 test "it's fixed, reopened and dragged right" with test_tabs {
   set_time_limit(120s)
   tab = open_overlap()
+  tab.click("Accept 1")
+  tab.click("Reopen 1")
   tab.click("Fix 1")
   expect fields(tab) == ["16,80 328x44", "16,140 328x44"]
   tab.reload()

@@ -177,14 +177,22 @@ pub fn Family.fair_growth(self) -> Pixels {
 }
 
 // How far one member reaches past the start of a later one, and what that costs, if it counts.
-pub fn Family.clash(self, first: Size, its_track: Track, second: Size, track: Track) -> (Pixels, Cost) {
+pub fn Family.clash(
+  self,
+  first: Size,
+  its_track: Track,
+  second: Size,
+  track: Track,
+) -> (Pixels, Cost) {
   fair = @fair_growth()
   depth = min(
     its_track.end_at(@growth) - track.lead_at(@growth),
     its_track.end_at(fair) - track.lead_at(fair),
   )
   grazed = @members[first].before.end - @members[second].before.start
-  if depth > max(grazed, 0) and not is_ignored(depth, @tolerance) { return (depth, Cost { clashes: 1 }) }
+  if depth > max(grazed, 0) and not is_ignored(depth, @tolerance) {
+    return (depth, Cost { clashes: 1 })
+  }
 
   may_pile_up = @tolerance == 0
     and fair == @growth

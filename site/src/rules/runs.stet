@@ -160,7 +160,9 @@ fn Runs.priced(self, family: Family, run: Size, level: Level, take tracks: List<
     if level == :narrowed and member.is_larger() { cost.narrowed += 1 }
     for first in @earlier[at] {
       (its_run, its_turn) = @seats[first]
-      if its_run == run { cost = cost.plus(family.clash(first, tracks[its_turn], at, track).1) }
+      if its_run == run {
+        cost = cost.plus(family.clash(first, tracks[its_turn], at, track).1)
+      }
     }
   }
 
