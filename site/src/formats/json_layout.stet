@@ -2,7 +2,7 @@
 // `absoluteBoundingBox`, as the nodes of Figma's REST API do.
 import json
 import ../rules/frame { Frame }
-import ../rules/tree { Kind }
+import ../rules/tree { Direction, Kind }
 import ./layer { Layer, Unreadable, add_layer, max_depth_of_layers, plain_words, to_pixels }
 
 // Each box is an object in an array. The rest is room for Figma's wrapping, and for reading a box
@@ -64,13 +64,24 @@ fn layer_for(box: json.Node, frame: Frame, parent: Size) -> Layer {
   label = plain_words(one_line(box.at("label").opt_text() else box.at("name").text()))
   words = one_line(box.at("text").opt_text() else (box.at("characters").opt_text() else ""))
   kind = box.at("kind").opt_text() else (if words.is_empty() { "box" } else { "text" })
+  name = if label.is_empty() { "Box" } else { label }
   Layer {
-    label: if label.is_empty() { "Box" } else { label },
+    label: name,
     parent,
     frame,
     kind: Kind.from_name(kind) else fail Unreadable { reason: "“{kind}” isn't a kind of box." },
     words,
     keeps_direction: box.at("keep").opt_bool() else false,
+    points: direction_of(box, name),
+  }
+}
+
+// The error has the box's path as well as its label, since many boxes may share that.
+fn direction_of(box: json.Node, label: Str) -> Direction? {
+  points = try box.get("points")
+  if points.as_text() is some(word) and Direction.from_name(word) is some(way) { return way }
+  fail Unreadable {
+    reason: "“{label}” can't point that way. {points.error("must be left or right")}",
   }
 }
 

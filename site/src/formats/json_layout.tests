@@ -41,3 +41,18 @@ test "boxes may be nested as deep as in an outline, and no deeper" {
     expect text == "Boxes can be nested up to 100 deep."
   }
 }
+
+fn with_arrow(points: Str) -> Text {
+  back = "\{\"name\":\"Back\",\"x\":16,\"y\":8,\"width\":24,\"height\":24,\"points\":{points}}"
+  outcome(`{"name":"S","width":360,"height":100,"children":[` + back + "]}")
+}
+
+test "a box may point left or right" {
+  way = each("left", "right")
+  expect with_arrow("\"{way}\"") == "S 360x100\n  Back 16,8 24x24 {way}\n"
+}
+
+test "any other value is refused, with the box's label and path" {
+  expect with_arrow(each(`"up"`, `"Left"`, `""`, "true", "1", "null", `["left"]`))
+    == `“Back” can't point that way. "children[0].points": must be left or right`
+}

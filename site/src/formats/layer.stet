@@ -1,7 +1,7 @@
 // One edition as it's read from a file, before it's matched with the other.
 import ../rules/frame { Frame }
 import ../rules/pixels { Pixels }
-import ../rules/tree { Kind }
+import ../rules/tree { Direction, Kind }
 
 // These are far past any real screen, and keep a wrong file from freezing the page.
 pub const max_layers = 3000
@@ -16,6 +16,7 @@ pub data Layer {
   kind: Kind = :box,
   words: Text = "",
   keeps_direction: Bool = false,
+  points: Direction? = none,
 }
 
 pub fn is_direction_mark(letter: Char) -> Bool { letter is '\u{200e}' | '\u{200f}' | '\u{61c}' }

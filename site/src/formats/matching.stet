@@ -106,6 +106,7 @@ fn place_arabic(edit parts: Tree, layers: [Layer], part_of: [Size]) -> Layout {
     part = part_of[index]
     arabic[part] = layer.frame
     parts.translate(part, index, layer.label, layer.words)
+    parts.set_arabic_points(part, layer.points)
     if layer.keeps_direction { parts.set_keeps_direction(part, true) }
   }
 
@@ -119,6 +120,7 @@ fn source_part(layer: Layer) -> Part {
     kind: layer.kind,
     keeps_direction: layer.keeps_direction,
     source_words: layer.words,
+    source_points: layer.points,
   }
 }
 
@@ -142,6 +144,7 @@ pub fn layers_of(
       kind: part.kind,
       words: part.words(edition),
       keeps_direction: part.keeps_direction and edition == :source,
+      points: part.points(edition),
     })
   }
 

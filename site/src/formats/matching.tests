@@ -77,3 +77,17 @@ test "a screen that was paired before words were read keeps its words when it's 
   expect has_outdated_pairs(pair)
   expect fixed_layers(pair, pair.arabic)[1..].map(it => it.words) == ["2", "1"]
 }
+
+test "each edition keeps the way that its own boxes point" {
+  source = "S 99x99\n  A 1,0 9x9 left\n  B 2,0 9x9\n  C 3,0 9x9 right\n  Gone 0,0 1x1 left\n"
+  arabic = "S 99x99\n  A 4,0 9x9 right\n  B 5,0 9x9 left\n  C 6,0 9x9\n  New 0,0 1x1 right\n"
+  pair = pair_up(parse(source), parse(arabic))
+  expect write(layers_of(pair.tree, pair.source, :source)) == source
+  expect write(arabic_layers_to_edit(pair)) == arabic
+}
+
+test "pointing has no say in pairing" {
+  (first, second) = each(("left", "right"), ("right", "left"), ("", "right"))
+  source = " Arrow 0,0 9x9 left\n Arrow 20,0 9x9 right"
+  expect arabic_xs(source, " Arrow 1,0 9x9 {first}\n Arrow 2,0 9x9 {second}") == [1, 2]
+}

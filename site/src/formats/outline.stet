@@ -4,7 +4,7 @@
 //       Logo 16,12 96x32 keep
 //         Name 40,4 56x24 "Dinar"
 import ../rules/frame { Frame }
-import ../rules/tree { Kind }
+import ../rules/tree { Direction, Kind }
 import ./layer { Layer, Unreadable, add_layer, is_direction_mark, plain_words, to_pixels }
 
 // A box that later lines may still be inside.
@@ -101,9 +101,16 @@ pub fn start_of_numbers(line: Str) -> Size? {
 fn apply_flag(edit layer: Layer, flag: Str) {
   if flag == "keep" {
     layer.keeps_direction = true
+  } else if Direction.from_name(flag) is some(way) {
+    if layer.points is some(earlier) and earlier != way {
+      fail Unreadable { reason: "A box can't point both left and right." }
+    }
+
+    layer.points = way
   } else {
-    layer.kind = Kind.from_name(flag)
-      else fail Unreadable { reason: "“{flag}” isn't keep or a kind of box. Text goes in quotes." }
+    layer.kind = Kind.from_name(flag) else fail Unreadable {
+      reason: "“{flag}” isn't keep, left, right or a kind of box. Text goes in quotes.",
+    }
   }
 }
 
@@ -142,6 +149,7 @@ fn line_for(layer: Layer, is_screen: Bool) -> Text {
   if not is_screen or line.has(',') { line.add(" {frame.x.in_full()},{frame.y.in_full()}") }
   line.add(" {frame.width.in_full()}x{frame.height.in_full()}")
   if layer.kind != usual_kind { line.add(" {layer.kind.name}") }
+  if layer.points is some(way) { line.add(" {way.name}") }
   if layer.keeps_direction { line.add(" keep") }
   if not layer.words.is_empty() { line.add(" \"{layer.words}\"") }
   line

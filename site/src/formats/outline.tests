@@ -47,7 +47,8 @@ test "a mistake is explained, with its line" {
   expect problem("S 9x9\n A 1,1 -4x4") == "Line 2: “A” has a negative size."
   expect problem("S 9x9\n A 1e30,1 4x4") == "Line 2: A number is over a million pixels."
   expect problem("S 9x9\n A 1,1 4x4 \"Hi") == "Line 2: End the line with the closing quote."
-  expect problem("S 9x9 kep") == "Line 1: “kep” isn't keep or a kind of box. Text goes in quotes."
+  expect problem("S 9x9 kep")
+    == "Line 1: “kep” isn't keep, left, right or a kind of box. Text goes in quotes."
   expect problem("S 9x9\nA 1,1 4x4")
     == "Line 2: Indent this box, since everything goes inside the screen."
   expect problem("S 9x9\n    A 1,1 4x4\n  B 1,1 4x4")
@@ -70,4 +71,22 @@ test "whatever can be read is written so that it reads back" (label: Text, words
 test "a byte order mark is no part of a label, wherever it is" {
   expect parse(" \u{feff}S 9x9\n  \u{feff}A 1,1 4x4") == parse(" S 9x9\n  A 1,1 4x4")
   expect problem("\u{c}\u{feff} 9x9") == "Line 1: Begin the line with a label."
+}
+
+test "left or right, among the words after a box's size, says which way it points" {
+  flags = each("left icon keep", "icon left keep", "keep left icon left")
+  layers = parse("S 360x100 right\n Back 16,8 24x24 {flags} \"right\"")
+  expect layers.map(it => it.points) == [:right, :left]
+  expect write(layers) == "S 360x100 right\n  Back 16,8 24x24 icon left keep \"right\"\n"
+}
+
+test "nothing is guessed from a label or from words" {
+  arrow = parse("S 360x100\n Arrow left 16,8 24x24 \"left\"")[1]
+  expect arrow.label == "Arrow left" and arrow.points is none
+}
+
+test "a box that points both ways, or another way, is refused with its line" {
+  expect problem("S 360x100\n Back 16,8 24x24 {each("left right", "right icon left")}")
+    == "Line 2: A box can't point both left and right."
+  expect problem("S 360x100\n Back 16,8 24x24 up").starts_with("Line 2: “up” isn't")
 }

@@ -12,6 +12,9 @@ pub type Kind = box | text | icon | card | banner | button | field | fill
 
 pub type Edition = source | arabic
 
+// Which way an arrow points.
+pub type Direction = left | right
+
 pub data Part {
   label: Text,
   parent: Size = root,
@@ -23,10 +26,17 @@ pub data Part {
   arabic_label: Text? = none,
   // Where the Arabic edition lists the part, counting from its screen.
   arabic_index: Size = 0,
+  // Each is none unless that edition said which way the part points, as it was loaded.
+  source_points: Direction? = none,
+  arabic_points: Direction? = none,
 }
 
 pub fn Part.words(self, edition: Edition) -> Str {
   if edition == :source { @source_words } else { @arabic_words }
+}
+
+pub fn Part.points(self, edition: Edition) -> Direction? {
+  if edition == :source { @source_points } else { @arabic_points }
 }
 
 // Where one edition puts each part of a tree, or none for a part that it doesn't have.
@@ -123,6 +133,10 @@ pub fn Tree.translate(edit self, part: Size, index: Size, label: Str, words: Str
   @parts[part].arabic_index = index
   @parts[part].arabic_words = words
   if label != @label(part) { @parts[part].arabic_label = label }
+}
+
+pub fn Tree.set_arabic_points(edit self, part: Size, points: Direction?) {
+  @parts[part].arabic_points = points
 }
 
 pub fn Tree.set_label(edit self, part: Size, label: Str) { @parts[part].label = label }

@@ -188,14 +188,18 @@ view Formats() {
       <code>"Label x,y WIDTHxHEIGHT \"words\""</code>
       ". Positions are from the parent's top left. After the size, "
       <code>"keep"</code>
-      " protects a group, and card, banner, button, field, icon or fill sets its look."
+      " protects a group, "
+      <code>"left"</code>
+      " or "
+      <code>"right"</code>
+      " says which way an arrow points, and card, banner, button, field, icon or fill sets its look."
     </p>
     <p>
       <strong>"JSON"</strong>
       " has boxes with "
       <code>"name, x, y, width, height"</code>
       " and perhaps "
-      <code>"children, text, keep"</code>
+      <code>"children, text, keep, points"</code>
       ". A box may have an "
       <code>"absoluteBoundingBox"</code>
       " instead, as a frame from Figma's REST API does."
