@@ -1,6 +1,6 @@
 // The mirror image of a layout, and the laws that it obeys.
 import ./frame { Frame }
-import ./tree { Layout, Tree, root }
+import ./tree { Direction, Layout, Tree, root }
 
 pub fn mirror(tree: Tree, layout: [Frame?]) -> Layout {
   require layout.size == tree.size()
@@ -21,6 +21,19 @@ pub fn mirror_part(tree: Tree, layout: [Frame?], part: Size) -> Frame? {
   if part == root or tree.is_protected(part) { return frame }
   parent = layout[tree.parent(part)] else return frame
   frame.flipped_in(parent)
+}
+
+// Which way a part points in the expected mirror, if the original says. A mark on the part itself
+// keeps its direction too, though it doesn't keep its place.
+pub fn mirrored_direction(tree: Tree, part: Size) -> Direction? {
+  require part < tree.size()
+
+  way = try tree.parts[part].source_points
+  if tree.parts[part].keeps_direction or tree.is_protected(part) { way } else { way.opposite() }
+}
+
+pub fn mirrored_directions(tree: Tree) -> List<Direction?> {
+  List.filled_by(tree.size(), part => mirrored_direction(tree, part))
 }
 
 pub spec fn is_mirror(tree: Tree, before: [Frame?], after: [Frame?]) -> Bool {

@@ -26,3 +26,13 @@ test "a protected group changes sides, and nothing in it is flipped at any depth
   (parts, layout) = header(true)
   expect mirror(parts, layout).filter_map(frame => frame?.x) == [0, 258, 0, 44, 1]
 }
+
+test "an arrow is turned round, unless it's marked or in a marked group" {
+  var parts = Tree(Part { label: "Screen" })
+  parts.add(Part { label: "Back", source_points: :left })
+  parts.add(Part { label: "Next", source_points: :right })
+  player = parts.add(Part { label: "Player", source_points: :left, keeps_direction: true })
+  row = parts.add(Part { label: "Row", parent: player })
+  parts.add(Part { label: "Play", parent: row, source_points: :right })
+  expect mirrored_directions(parts) == [none, :right, :left, :left, none, :right]
+}

@@ -15,6 +15,8 @@ pub type Edition = source | arabic
 // Which way an arrow points.
 pub type Direction = left | right
 
+pub fn Direction.opposite(self) -> Direction { if self == :left { :right } else { :left } }
+
 pub data Part {
   label: Text,
   parent: Size = root,
@@ -58,6 +60,11 @@ pub fn Tree.new(take screen: Part) -> Tree { Tree { parts: [screen] } }
 pub fn Tree.size(self) -> Size { @parts.size }
 
 pub fn Tree.label(self, part: Size) -> Str { @parts[part].label }
+
+// Which way each part points in one edition, as it was loaded.
+pub fn Tree.directions(self, edition: Edition) -> List<Direction?> {
+  @parts.map(part => part.points(edition))
+}
 
 pub fn Tree.parent(self, part: Size) -> Size {
   require part < @parts.size

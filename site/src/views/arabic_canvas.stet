@@ -2,13 +2,13 @@
 import ../rules/frame { Frame }
 import ../rules/pair { Pair }
 import ../rules/repair
-import ../rules/tree { root }
+import ../rules/tree { Direction, root }
 import ../workspace
 import ./canvas { Canvas, Placed }
 import ./drag { Drag }
 import ./overlays { Flags, KeptGroups, Selection, Targets }
 
-pub view ArabicCanvas(pair: Pair) {
+pub view ArabicCanvas(pair: Pair, directions: [Direction?]) {
   var held: Drag? = none
 
   // A drag ends with a click, which mustn't select whatever is under the pointer.
@@ -65,6 +65,7 @@ pub view ArabicCanvas(pair: Pair) {
     class.dragging={@held is not none}
     pair={pair}
     layout={@shown.arabic}
+    directions={directions}
     edition={:arabic}
     is_mirrored={true}
   >

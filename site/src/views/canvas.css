@@ -48,3 +48,34 @@
 .kind-field { background: white; box-shadow: inset 0 0 0 1px #b6bfd6; }
 .kind-banner { background: radial-gradient(120% 150% at 50% 0, #3d63b3, #1a2e5c); }
 .kind-button, .kind-fill { background: var(--brand); }
+
+/* An arrow stays the same size as the canvas is zoomed, however small its part is. */
+.pointer > span {
+  position: absolute;
+  z-index: 2;
+  top: 50%;
+  left: 50%;
+  display: grid;
+  place-items: center;
+  width: 20px;
+  height: 20px;
+  border-radius: 50%;
+  background: #1b2438;
+  box-shadow: 0 0 0 1.5px white;
+  color: white;
+  scale: calc(1 / var(--zoom));
+  translate: -50% -50%;
+}
+
+.pointer { pointer-events: none; }
+.pointer :global(svg) { width: 15px; height: 15px; stroke-width: 3; }
+.at-foot > span { top: calc(100% + 4px / var(--zoom)); }
+.points-left { rotate: 180deg; }
+
+@media (prefers-reduced-motion: no-preference) {
+  .pointer > span { transition: rotate 550ms cubic-bezier(0.5, 0, 0.2, 1); }
+}
+
+@container (max-width: 220px) {
+  .pointer > span { scale: calc(0.75 / var(--zoom)); }
+}

@@ -1,7 +1,8 @@
+import icons { Icon }
 import ../rules/frame { Frame }
 import ../rules/pair { Pair }
 import ../rules/pixels { Pixels }
-import ../rules/tree { Edition, root }
+import ../rules/tree { Direction, Edition, Tree, root }
 import ../workspace
 import ./marks { part_at }
 import ./shapes { shapes_of }
@@ -11,6 +12,7 @@ import ./shapes { shapes_of }
 pub view Canvas(
   pair: Pair,
   layout: [Frame?],
+  directions: [Direction?],
   edition: Edition,
   is_mirrored: Bool,
   children: view(),
@@ -38,11 +40,28 @@ pub view Canvas(
         class.wraps={shape.line_count() > 1}
         style.--font={shape.font_size()}
       >
-        if not shape.words.is_empty() { <bdi>{shape.words}</bdi> }
+        // An icon's own sign, such as ←, wouldn't turn with its arrow.
+        is_arrow = shape.kind == :icon and directions[shape.part] is not none
+        if not shape.words.is_empty() and not is_arrow { <bdi>{shape.words}</bdi> }
       </Placed>
     }
+    <Pointers tree={pair.tree} layout={layout} directions={directions}/>
     children()
   </div>
+}
+
+// An arrow for each part that points. It's in the middle of an icon, and at the foot of any other.
+view Pointers(tree: Tree, layout: [Frame?], directions: [Direction?]) {
+  for part, points in directions key part {
+    way = points else continue
+    frame = tree.on_screen(layout, part) else continue
+    details = tree.parts[part]
+    <Placed frame={frame} class="pointer glides" class.at-foot={details.kind != :icon}>
+      <span class="points-{way.name}" role="img" aria-label="{details.label} points {way.name}">
+        <Icon name={icons.arrow_right}/>
+      </span>
+    </Placed>
+  }
 }
 
 pub view Placed(frame: Frame, children: view(), ...div) {

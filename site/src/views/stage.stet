@@ -1,7 +1,7 @@
 // The twin canvases.
 import icons { Icon }
 import extra/zoomable { Zoom, Zoomable }
-import ../rules/mirror { mirror }
+import ../rules/mirror { mirror, mirrored_directions }
 import ../rules/pair { Pair }
 import ../rules/review { Review }
 import ../rules/tree { root }
@@ -51,6 +51,7 @@ fn twin_of(zoom: Zoom, is_mirrored: Bool) -> Zoom {
 
 view Original(pair: Pair, edit zoom: Zoom, edit is_mirrored: Bool) {
   live layout = if @is_mirrored { mirror(pair.tree, pair.source) } else { pair.source }
+  live directions = if @is_mirrored { mirrored_directions(pair.tree) } else { pair.tree.directions(:source) }
 
   <section class="twin">
     <header>
@@ -66,6 +67,7 @@ view Original(pair: Pair, edit zoom: Zoom, edit is_mirrored: Bool) {
         id="original"
         pair={pair}
         layout={@layout}
+        directions={@directions}
         edition={:source}
         is_mirrored={@is_mirrored}
       >
@@ -105,13 +107,14 @@ view Arabic(review: Review, edit zoom: Zoom) {
           id="arabic"
           pair={review.pair}
           layout={review.loaded}
+          directions={review.pair.tree.directions(:arabic)}
           edition={:arabic}
           is_mirrored={true}
         >
           <Selection tree={review.pair.tree} layout={review.loaded}/>
         </Canvas>
       } else {
-        <ArabicCanvas pair={review.pair}/>
+        <ArabicCanvas pair={review.pair} directions={review.pair.tree.directions(:arabic)}/>
       }
     </Easel>
   </section>

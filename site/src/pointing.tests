@@ -1,0 +1,54 @@
+import test_tabs { BrowserTab, css, open_tab }
+import ./helpers { add_screen, drawn_at, outline, select_part, summary, true_mirror }
+
+with test_tabs
+
+pub const offers = `S 360x100 / > Back 16,8 24x24 icon left / > Title 48,8 80x24 "Offers"`
+
+// `back` is what follows the label on Back's line.
+pub fn arabic_offers(back: Str) -> Text {
+  "S 360x100 / > Back {back} / > Title 232,8 80x24 \"العروض\""
+}
+
+pub fn open_with(source: Str, arabic: Str) -> BrowserTab {
+  tab = open_tab("/")
+  add_screen(tab, outline(source), outline(arabic))
+  tab
+}
+
+// What a canvas shows of its only arrow, as "16,8 24x24: Back points left".
+pub fn arrow_on(tab: BrowserTab, canvas: Str) -> Text {
+  if tab.count(css("{canvas} .pointer")) == 0 { return "none" }
+  way = if tab.count(css("{canvas} .points-left")) == 1 { "left" } else { "right" }
+  label = tab.attribute(css("{canvas} .points-{way}"), "aria-label") else ""
+  expect label.ends_with(way)
+  "{drawn_at(tab, "{canvas} .pointer")}: {label}"
+}
+
+test "both canvases and Mirror show which way a part points" {
+  set_time_limit(120s)
+  tab = open_with(offers, arabic_offers("320,8 24x24 icon right"))
+  expect summary(tab) == true_mirror
+  expect arrow_on(tab, "#original") == "16,8 24x24: Back points left"
+  expect arrow_on(tab, "#arabic") == "320,8 24x24: Back points right"
+  tab.click("Mirror")
+  expect arrow_on(tab, "#original") == "320,8 24x24: Back points right"
+  select_part(tab, "Back")
+  tab.click("Keeps its direction")
+  expect arrow_on(tab, "#original") == "320,8 24x24: Back points left"
+}
+
+test "a canvas has no arrow that only the other edition gives" {
+  set_time_limit(120s)
+  tab = open_with(offers, arabic_offers("320,8 24x24 icon"))
+  expect summary(tab) == true_mirror and arrow_on(tab, "#arabic") == "none"
+}
+
+test "an icon that points shows its arrow in place of its sign" {
+  set_time_limit(120s)
+  tab = open_with(
+    `S 360x100 / > Back 16,8 24x24 icon left "←"`,
+    `S 360x100 / > Back 320,8 24x24 "→"`,
+  )
+  expect tab.count(css("#original bdi")) == 0 and tab.texts(css("#arabic bdi")) == ["→"]
+}
