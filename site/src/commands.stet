@@ -1,5 +1,6 @@
 // The keyboard's shortcuts.
 import widgets/shortcuts { Command }
+import ./rules/findings { Finding }
 import ./rules/pixels { Pixels }
 import ./views/dialogs
 import ./workspace
@@ -37,8 +38,12 @@ pub fn run(chosen: Action) {
   match chosen {
     :next => select_open_finding(1)
     :previous => select_open_finding(-1)
-    :fix => if parts_to_settle() is some(parts) { workspace.change(it => it.fix(parts)) }
-    :accept => if parts_to_settle() is some(parts) { workspace.change(it => it.accept(parts)) }
+    :fix => if finding_to_settle() is some(finding) {
+      workspace.change(it => it.fix_finding(finding))
+    }
+    :accept => if finding_to_settle() is some(finding) {
+      workspace.change(it => it.accept_finding(finding))
+    }
     :keep => if workspace.selected is some(part) {
       workspace.change(
         it => it.set_keeps_direction(part, not it.pair.tree.parts[part].keeps_direction)
@@ -54,9 +59,9 @@ pub fn run(chosen: Action) {
   }
 }
 
-fn parts_to_settle() -> List<Size>? {
+fn finding_to_settle() -> Finding? {
   finding = try workspace.selected_finding
-  if finding.status == :open { finding.parts } else { none }
+  if finding.status == :open { finding } else { none }
 }
 
 // Goes down or up the list from the selected finding, and round at its ends.

@@ -1,5 +1,5 @@
 import test_tabs { BrowserTab, css, open_tab }
-import ./helpers { add_screen, drawn_at, outline, select_part, summary, true_mirror }
+import ./helpers { add_screen, drawn_at, outline, problems, select_part, summary, true_mirror }
 
 with test_tabs
 
@@ -51,4 +51,40 @@ test "an icon that points shows its arrow in place of its sign" {
     `S 360x100 / > Back 320,8 24x24 "→"`,
   )
   expect tab.count(css("#original bdi")) == 0 and tab.texts(css("#arabic bdi")) == ["→"]
+}
+
+pub fn open_unturned() -> BrowserTab { open_with(offers, arabic_offers("320,8 24x24 icon left")) }
+
+test "an arrow that hasn't been turned is a difference, whatever slips are ignored" {
+  set_time_limit(120s)
+  tab = open_unturned()
+  tab.click("Ignore 8 px")
+  expect tab.texts(css(".finding :is(.cause, strong, .remedy)"))
+    == ["Direction", "Back points the wrong way", "Turn Back to point right."]
+  tab.click("Show difference 1")
+  expect tab.texts(css(".finding dl > *")) == ["Back", "Turn to point right"]
+}
+
+test "Fix turns it, and Before, Reopen and Undo show it as it was" {
+  set_time_limit(120s)
+  tab = open_unturned()
+  (left, right) = ("320,8 24x24: Back points left", "320,8 24x24: Back points right")
+  tab.click("Fix 1")
+  expect arrow_on(tab, "#arabic") == right
+  tab.click("Undo")
+  expect arrow_on(tab, "#arabic") == left and tab.is_disabled("Before")
+  tab.click("Redo")
+  tab.reload()
+  expect arrow_on(tab, "#arabic") == right and summary(tab) == "All settled: 1 fixed, 0 accepted"
+  tab.click("Before")
+  expect arrow_on(tab, "#arabic") == left
+  tab.click("Reopen 1")
+  expect arrow_on(tab, "#arabic") == left
+  expect summary(tab) == "1 difference to settle: 0 fixed, 0 accepted"
+}
+
+test "JSON says which way a box points too" {
+  set_time_limit(120s)
+  source = `{"name":"S","width":360,"height":100,"children":[{"name":"Back","x":16,"y":8,"width":24,"height":24,"points":"left"}]}`
+  expect problems(open_with(source, source.replace("16", "320"))) == ["Back points the wrong way"]
 }

@@ -48,7 +48,7 @@ pub fn save_note() {
   (finding, note) = @typed_note.take() else return
 
   // Another tab may have taken the finding away.
-  if @findings.has(finding) { change(it => it.accept(finding.parts, note: note.trim())) }
+  if @findings.has(finding) { change(it => it.accept_finding(finding, note: note.trim())) }
 }
 
 // A field hears of no change if the page is left, or is rearranged for a new width.

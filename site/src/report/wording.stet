@@ -5,6 +5,7 @@ import ../rules/frame { Frame }
 import ../rules/pair { Pair }
 import ../rules/pixels { Pixels, is_within }
 import ../rules/swaps { Swap }
+import ../rules/tree { Direction }
 import ./naming { distinct_names }
 
 const most_names = 5
@@ -53,6 +54,8 @@ pub fn explain(pair: Pair, finding: Finding) -> Explanation {
       "{subject} only in the Arabic {parent}",
       "Remove it, or match its label to the original's.",
     )
+    :wrong_way(way) =>
+      Explanation("{parts} points the wrong way", "Turn {parts} to point {way.name}.")
   }
 }
 
@@ -164,6 +167,14 @@ fn listed(take labels: List<Text>) -> Text {
   last = labels.pop() else return ""
   if labels.is_empty() { last } else { "{labels.join(", ")} and {last}" }
 }
+
+// What a finding's fix would do to one of its parts.
+pub fn fix_for(pair: Pair, finding: Finding, part: Size) -> Text {
+  if finding.reason is :wrong_way(way) { return turn(way) }
+  change(pair.arabic[part], pair.expected(part))
+}
+
+pub fn turn(way: Direction) -> Text { "Turn to point {way.name}" }
 
 // How to get a part from one frame to another.
 pub fn change(from: Frame?, to: Frame?) -> Text {

@@ -11,7 +11,7 @@ import ./pixels { Pixels, is_near, is_past }
 import ./placement { Placement }
 import ./repair { is_expected }
 import ./slot { Slot }
-import ./tree { root }
+import ./tree { Direction, root }
 
 part proofs/causes
 
@@ -21,6 +21,7 @@ pub table Cause | title: Str {
   alignment     | "Alignment"
   spacing       | "Spacing"
   overlap       | "Overlap"
+  direction     | "Direction"
   size          | "Size"
   missing       | "Missing"
   extra         | "Extra"
@@ -42,6 +43,7 @@ pub type Reason =
   | resized(part: Size)
   | missing(part: Size)
   | extra(part: Size)
+  | wrong_way(right_way: Direction)
 
 pub fn Reason.is_like(self, other: Reason) -> Bool {
   claim if result { are_interchangeable(self, other) }
@@ -60,6 +62,7 @@ pub fn Reason.cause(self) -> Cause {
     :resized(_) => :size
     :missing(_) => :missing
     :extra(_) => :extra
+    :wrong_way(_) => :direction
   }
 }
 

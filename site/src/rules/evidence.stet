@@ -38,7 +38,7 @@ pub spec fn is_evident(reason: Reason, pair: Pair, part: Size) -> Bool {
     :shifted(_, _) => is_out_across or is_out_down
     :crowds(pusher) =>
       pair.fit(part).across?.pusher == pusher or pair.fit(part).down?.pusher == pusher
-    :resized(_) | :missing(_) | :extra(_) => false
+    :resized(_) | :missing(_) | :extra(_) | :wrong_way(_) => false
   }
 }
 

@@ -24,6 +24,12 @@ pub data Finding {
 
 pub fn Finding.standing(self) -> Standing { Standing { status: @status, note: @note } }
 
+// Whether it's about which way a part points, and not about its frame.
+pub fn Finding.is_of_direction(self) -> Bool { @reason is :wrong_way(_) }
+
+// No two findings on a screen have the same one.
+pub fn Finding.key(self) -> (Size, Bool) { (@parts[0], @is_of_direction()) }
+
 pub spec fn times_reported(findings: [Finding], part: Int) -> Int {
   findings.sum(finding => finding.parts.count(it => it == part))
 }

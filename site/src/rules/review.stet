@@ -1,13 +1,17 @@
 // One screen under review: its two editions, and what the designer has decided so far.
 import json { Json }
 import ./arrangement { arranged, rearrange }
+import ./arrows { Arrows }
 import ./findings { Finding, Standing, Status, find, is_ascending, is_finding, times_reported }
 import ./fit { Fit }
 import ./frame { Frame, are_alike }
+import ./mirror { mirrored_direction }
 import ./pair { Pair }
 import ./pixels { Pixels }
 import ./repair { a_verdict_is_local, is_only_arabic_changed, is_settled }
-import ./tree { Layout, Part, Route, Tree, a_part_is_only_itself, root, routes_tell_parts_apart }
+import ./tree {
+  Direction, Layout, Part, Route, Tree, a_part_is_only_itself, root, routes_tell_parts_apart,
+}
 
 part proofs/review
 
@@ -21,6 +25,7 @@ pub type Review {
   pub readonly pair: Pair,
   pub readonly loaded: Layout,
   accepted: Map<Size, Acceptance> = Map(),
+  pub readonly arrows: Arrows = Arrows(),
   pub readonly loaded_fits: List<Fit> = [],
   is_arranged: Bool = false,
 } where loaded.size == pair.arabic.size
@@ -98,6 +103,7 @@ pub fn Review.reload(edit self, pair: Pair) {
     }
   }
 
+  next.arrows = @arrows.reloaded(old_routes, new_routes)
   self = next
 }
 
@@ -141,8 +147,26 @@ pub fn Review.name(self) -> Str { @pair.tree.label(root) }
 
 pub fn Review.as_loaded(self) -> Pair { Pair { ..@pair, arabic: @loaded, fits: @loaded_fits } }
 
+// Which way each part points in the Arabic edition now. One that a fix has added points as it does
+// in the expected mirror.
+pub fn Review.directions(self) -> List<Direction?> {
+  List.filled_by(@loaded.size, part => if @pair.arabic[part] is none {
+    none
+  } else if @loaded[part] is none {
+    mirrored_direction(@pair.tree, part)
+  } else {
+    @arrows.points(@pair.tree, part)
+  })
+}
+
 // The differences that there are now, and those that have been fixed, in the order of their parts.
 pub fn Review.findings(self) -> List<Finding> {
+  var all = @frame_findings() + @arrows.findings(@pair.tree)
+  all.sort_by(finding => finding.parts[0])
+  all
+}
+
+fn Review.frame_findings(self) -> List<Finding> {
   claim every part in 0..@pair.tree.size() {
     if @pair.differs(part) { times_reported(result, part) == 1 }
   }
@@ -153,9 +177,7 @@ pub fn Review.findings(self) -> List<Finding> {
     if every part in finding.parts { @pair.has_verdict(part, false) } { result.has(finding) }
   }
 
-  var all = @current_findings() + @fixed_findings()
-  all.sort_by(finding => finding.parts[0])
-  all
+  @current_findings() + @fixed_findings()
 }
 
 fn Review.current_findings(self) -> List<Finding> {
@@ -293,6 +315,22 @@ pub fn Review.note(self, part: Size) -> Text {
   if @is_accepted(part) { @accepted.get(part)?.note else "" } else { "" }
 }
 
+pub fn Review.accept_finding(edit self, finding: Finding, note: Str = "") {
+  if finding.is_of_direction() {
+    @arrows.accept(@pair.tree, finding.parts[0], note)
+  } else {
+    @accept(finding.parts, note: note)
+  }
+}
+
+pub fn Review.fix_finding(edit self, finding: Finding) {
+  if finding.is_of_direction() {
+    @arrows.fix(@pair.tree, finding.parts[0])
+  } else {
+    @fix(finding.parts)
+  }
+}
+
 pub fn Review.accept(edit self, parts: [Size], note: Str = "") {
   claim identical(self, Review { ..old self, accepted: @accepted })
   claim every part in parts { @has_accepted(part, note) }
@@ -385,6 +423,8 @@ pub fn Review.fix_all(edit self) {
       @accepted[part] = acceptance_of(@pair, part, acceptance.note)
     }
   }
+
+  @arrows.fix_all(@pair.tree)
 }
 
 // The screen as Fix all would leave it.
@@ -404,6 +444,10 @@ pub spec fn Review.is_finished_as(self, finished: Pair) -> Bool {
 
 // Takes back the decision on a finding.
 pub fn Review.reopen(edit self, finding: Finding) {
+  if finding.is_of_direction() {
+    return @arrows.reopen(finding.parts[0], finding.status == :fixed)
+  }
+
   loaded = @as_loaded()
   for part in finding.parts {
     if finding.status == :fixed { repair.put_back(edit @pair, part, loaded) }

@@ -15,7 +15,9 @@ pub type Edition = source | arabic
 // Which way an arrow points.
 pub type Direction = left | right
 
-pub fn Direction.opposite(self) -> Direction { if self == :left { :right } else { :left } }
+pub fn Direction.opposite(self) -> Direction {
+  if self == :left { :right } else { :left }
+}
 
 pub data Part {
   label: Text,

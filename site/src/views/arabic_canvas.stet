@@ -94,10 +94,10 @@ fn previewed(take pair: Pair, held: Drag?) -> Pair {
   pair
 }
 
-// The parts that differ, and the selected one.
+// The parts whose frames differ, and the selected one.
 fn movable_parts() -> List<Size> {
   var parts = workspace.findings
-    .filter(finding => finding.status != :fixed)
+    .filter(finding => finding.status != :fixed and not finding.is_of_direction())
     .flat_map(finding => finding.parts)
   if workspace.selected is some(part) and not parts.has(part) { parts.push(part) }
   parts.filter(part => part != root).sorted()

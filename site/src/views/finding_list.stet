@@ -16,6 +16,7 @@ pub view FindingList(review: Review) {
   live first_swaps = swaps_by_container(@loaded, _ => true)
 
   fn swaps_in(finding: Finding) -> List<Swap> {
+    if finding.is_of_direction() { return [] }
     swaps = if finding.status == :fixed { @first_swaps } else { @current_swaps }
     finding.parts.flat_map(part => swaps.get(part) else [])
   }
@@ -23,7 +24,7 @@ pub view FindingList(review: Review) {
   <section class="findings" aria-label="Differences">
     <Summary findings={workspace.findings}/>
     <ol tabindex="-1">
-      for index, finding in workspace.findings key finding.parts[0] {
+      for index, finding in workspace.findings key finding.key() {
         <Card
           pair={if finding.status == :fixed { @loaded } else { review.pair }}
           finding={finding}
@@ -136,7 +137,7 @@ view Moves(pair: Pair, finding: Finding) {
   <dl>
     for at, part in finding.parts key part {
       <dt>{names[at]}</dt>
-      <dd>{wording.change(pair.arabic[part], pair.expected(part))}</dd>
+      <dd>{wording.fix_for(pair, finding, part)}</dd>
     }
   </dl>
 }
@@ -145,14 +146,14 @@ view Choices(pair: Pair, finding: Finding, number: Int) {
   <button
     class="small"
     aria-label="Fix {number}"
-    on.click={workspace.change(it => it.fix(finding.parts))}
+    on.click={workspace.change(it => it.fix_finding(finding))}
   >
     <Icon name={icons.wand_sparkles}/>"Fix"
   </button>
   <button
     class="small ghost"
     aria-label="Accept {number}"
-    on.click={workspace.change(it => it.accept(finding.parts))}
+    on.click={workspace.change(it => it.accept_finding(finding))}
   >
     "Accept"
   </button>

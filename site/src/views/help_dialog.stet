@@ -25,6 +25,9 @@ pub view HelpDialog(on.close) {
         <p>
           "Each part is judged inside its own parent, so a misplaced container is reported once. Translated text may change size. Its neighbors may make room for it, and its container may hug it, as long as nothing is covered."
         </p>
+        <p>
+          "If both layouts say which way a part points, it has to be turned round too, unless it keeps its direction."
+        </p>
         <p class="muted">"Your work is kept in this browser, and isn't sent anywhere."</p>
       </div>
       <div class="stack">

@@ -30,7 +30,7 @@ pub view Selection(tree: Tree, layout: [Frame?]) {
 }
 
 pub view Flags(pair: Pair, findings: [Finding]) {
-  for index, finding in findings if finding.status != :fixed key finding.parts[0] {
+  for index, finding in findings if finding.status != :fixed key finding.key() {
     for part in finding.parts {
       actual = pair.tree.on_screen(pair.arabic, part)
       frame = (if actual is none { marks.target_of(pair, part) } else { actual }) else continue
@@ -63,7 +63,7 @@ pub view Targets(pair: Pair) {
   screen = pair.arabic[root] else return
   finding = workspace.selected_finding else return
 
-  for part in finding.parts if finding.status != :fixed {
+  for part in finding.parts if finding.status != :fixed and not finding.is_of_direction() {
     target = marks.target_of(pair, part) else continue
     <Placed frame={target} class="target"/>
     if pair.tree.on_screen(pair.arabic, part) is some(actual) {

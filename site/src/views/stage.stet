@@ -51,7 +51,11 @@ fn twin_of(zoom: Zoom, is_mirrored: Bool) -> Zoom {
 
 view Original(pair: Pair, edit zoom: Zoom, edit is_mirrored: Bool) {
   live layout = if @is_mirrored { mirror(pair.tree, pair.source) } else { pair.source }
-  live directions = if @is_mirrored { mirrored_directions(pair.tree) } else { pair.tree.directions(:source) }
+  live directions = if @is_mirrored {
+    mirrored_directions(pair.tree)
+  } else {
+    pair.tree.directions(:source)
+  }
 
   <section class="twin">
     <header>
@@ -80,6 +84,8 @@ view Original(pair: Pair, edit zoom: Zoom, edit is_mirrored: Bool) {
 
 view Arabic(review: Review, edit zoom: Zoom) {
   var shows_before = false
+  live directions = review.directions()
+  live loaded_directions = review.pair.tree.directions(:arabic)
 
   task show_each_change {
     restart on review
@@ -95,7 +101,7 @@ view Arabic(review: Review, edit zoom: Zoom) {
       <button
         class="small"
         aria-pressed={@shows_before}
-        disabled={review.loaded == review.pair.arabic}
+        disabled={review.loaded == review.pair.arabic and @loaded_directions == @directions}
         on.click={@shows_before = not @shows_before}
       >
         <Icon name={icons.eye}/>"Before"
@@ -107,14 +113,14 @@ view Arabic(review: Review, edit zoom: Zoom) {
           id="arabic"
           pair={review.pair}
           layout={review.loaded}
-          directions={review.pair.tree.directions(:arabic)}
+          directions={@loaded_directions}
           edition={:arabic}
           is_mirrored={true}
         >
           <Selection tree={review.pair.tree} layout={review.loaded}/>
         </Canvas>
       } else {
-        <ArabicCanvas pair={review.pair} directions={review.pair.tree.directions(:arabic)}/>
+        <ArabicCanvas pair={review.pair} directions={@directions}/>
       }
     </Easel>
   </section>
