@@ -71,6 +71,6 @@ fn select_open_finding(direction: Int) {
     else (if direction > 0 { -1 } else { 0 })
   for steps in 1..=findings.size {
     finding = findings[(start + steps * direction).floor_mod(findings.size)]
-    if finding.status == :open { return workspace.select(finding.parts[0]) }
+    if finding.status == :open { return workspace.select_finding(finding) }
   }
 }

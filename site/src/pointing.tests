@@ -88,3 +88,45 @@ test "JSON says which way a box points too" {
   source = `{"name":"S","width":360,"height":100,"children":[{"name":"Back","x":16,"y":8,"width":24,"height":24,"points":"left"}]}`
   expect problems(open_with(source, source.replace("16", "320"))) == ["Back points the wrong way"]
 }
+
+// Back is on the wrong side, and points the wrong way.
+pub fn open_unflipped() -> BrowserTab { open_with(offers, arabic_offers("16,8 24x24 icon left")) }
+
+fn selected_causes(tab: BrowserTab) -> List<Text> { tab.texts(css(".finding.selected .cause")) }
+
+test "each of a part's two differences is selected by its card, its pin and the keys" {
+  set_time_limit(120s)
+  tab = open_unflipped()
+  tab.click(css("#finding-2 strong"))
+  expect selected_causes(tab) == ["Direction"] and tab.count(css(".target")) == 0
+  tab.click("Show difference 1")
+  expect selected_causes(tab) == ["Order"] and drawn_at(tab, ".target") == "320,8 24x24"
+  tab.press("n")
+  expect selected_causes(tab) == ["Direction"]
+  tab.press("p")
+  expect selected_causes(tab) == ["Order"]
+  tab.click("Show difference 2")
+  tab.press("f")
+  expect arrow_on(tab, "#arabic") == "16,8 24x24: Back points right"
+  expect summary(tab) == "1 difference to settle: 1 fixed, 0 accepted"
+  expect tab.count(css(".dot.is-open")) == 1
+}
+
+test "selecting the part selects the one that's open, and each has its own note" {
+  set_time_limit(120s)
+  tab = open_unflipped()
+  tab.click("Accept 1")
+  tab.type("Note on 1", "Near the thumb")
+  select_part(tab, "Back")
+  expect selected_causes(tab) == ["Direction"]
+  expect tab.texts(css(".inspector dd")) == [
+    "x 16, y 8, 24 × 24, pointing left",
+    "x 320, y 8, 24 × 24, pointing right",
+    "x 16, y 8, 24 × 24, pointing left",
+  ]
+  tab.click("Accept 2")
+  tab.type("Note on 2", "As on Android")
+  tab.reload()
+  expect [tab.value("Note on 1"), tab.value("Note on 2")] == ["Near the thumb", "As on Android"]
+  expect tab.count(css(".dot.is-accepted")) == 1
+}

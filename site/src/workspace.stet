@@ -11,6 +11,11 @@ live saved = storage.slot("screens", samples.all(), on.outside_change: follow_ot
 live saved_index = storage.slot("open-screen", 0, area: :session, shows_notice: false)
 
 pub var selected: Size? = none
+
+// A part may have a finding on its frame and one on its direction. This is none unless one of them
+// was selected, and not just the part.
+var selects_direction: Bool? = none
+
 pub var history = undo.History<List<Review>>.new(max_steps: undo_steps)
 
 // A note is only saved once it's finished, so that it's one step for Undo.
@@ -21,15 +26,24 @@ pub live open_index: Size = @saved_index.value.clamp(0, max(@screens.size - 1, 0
 pub live open_review: Review? = @screens.get(@open_index)
 pub live findings: List<Finding> = @open_review?.findings() else []
 
-pub live selected_finding: Finding? =
-  @findings.first_where(finding => @selected is some(part) and finding.parts.has(part))
+pub live selected_finding: Finding? = @findings
+  .filter(finding => @selected is some(part) and finding.parts.has(part))
+  .min_by(finding => (@selects_direction != finding.is_of_direction(), finding.status != :open))
 
 pub fn open(index: Size) {
   @saved_index.set(index)
   @selected = none
 }
 
-pub fn select(part: Size?) { @selected = part }
+pub fn select(part: Size?) {
+  @selected = part
+  @selects_direction = none
+}
+
+pub fn select_finding(finding: Finding) {
+  @selected = finding.parts[0]
+  @selects_direction = finding.is_of_direction()
+}
 
 // Changes the open screen, as one step for Undo.
 pub fn change(make_change: fn(edit Review)) {

@@ -203,6 +203,13 @@ fn size(frame: Frame?) -> Text {
   frame.map(it => "{it.width.shown()} × {it.height.shown()}") else ""
 }
 
-pub fn measurements(frame: Frame?) -> Text {
-  frame.map(it => "x {it.x.shown()}, y {it.y.shown()}, {size(it)}") else "absent"
+pub fn measurements(frame: Frame?, points: Direction? = none) -> Text {
+  it = frame else return "absent"
+  with_direction("x {it.x.shown()}, y {it.y.shown()}, {size(it)}", points)
 }
+
+pub fn with_direction(words: Str, points: Direction?) -> Text {
+  if points is some(way) { "{words}, {pointing(way)}" } else { words }
+}
+
+pub fn pointing(way: Direction) -> Text { "pointing {way.name}" }

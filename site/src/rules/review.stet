@@ -147,16 +147,18 @@ pub fn Review.name(self) -> Str { @pair.tree.label(root) }
 
 pub fn Review.as_loaded(self) -> Pair { Pair { ..@pair, arabic: @loaded, fits: @loaded_fits } }
 
-// Which way each part points in the Arabic edition now. One that a fix has added points as it does
-// in the expected mirror.
+// Which way a part points in the Arabic edition now. One that a fix has added points as it does in
+// the expected mirror.
+pub fn Review.direction(self, part: Size) -> Direction? {
+  require part < @loaded.size
+
+  if @pair.arabic[part] is none { return none }
+  if @loaded[part] is none { return mirrored_direction(@pair.tree, part) }
+  @arrows.points(@pair.tree, part)
+}
+
 pub fn Review.directions(self) -> List<Direction?> {
-  List.filled_by(@loaded.size, part => if @pair.arabic[part] is none {
-    none
-  } else if @loaded[part] is none {
-    mirrored_direction(@pair.tree, part)
-  } else {
-    @arrows.points(@pair.tree, part)
-  })
+  List.filled_by(@loaded.size, part => @direction(part))
 }
 
 // The differences that there are now, and those that have been fixed, in the order of their parts.

@@ -41,7 +41,7 @@ view WideDesk(review: Review) {
   <Panes panes={columns}>
     view pane(index) {
       match index {
-        0 => <Layers key={workspace.open_index} pair={review.pair}/>
+        0 => <Layers key={workspace.open_index} review={review}/>
         1 => <Stage key={workspace.open_index} review={review}/>
         else => <FindingList key={workspace.open_index} review={review}/>
       }
@@ -67,7 +67,7 @@ view NarrowDesk(review: Review) {
     <tabs.Panel id="panels" class="screen-panel">
       match @panel {
         :differences => <FindingList review={review}/>
-        :parts => <Layers pair={review.pair}/>
+        :parts => <Layers review={review}/>
       }
     </tabs.Panel>
   </div>

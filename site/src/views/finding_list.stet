@@ -110,7 +110,9 @@ view Card(pair: Pair, finding: Finding, swaps: List<Swap>, number: Int) {
     <button
       class="plain"
       aria-expanded={@is_selected}
-      on.click={workspace.select(if @is_selected { none } else { finding.parts[0] })}
+      on.click={
+        if @is_selected { workspace.select(none) } else { workspace.select_finding(finding) }
+      }
     >
       <span class="pin">"{number}"</span>
       <span class="cause">{finding.reason.cause().title}</span>

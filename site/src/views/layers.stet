@@ -5,13 +5,14 @@ import extra/viewers/trees
 import widgets/dialog
 import ../report/wording
 import ../rules/findings { Status }
-import ../rules/pair { Pair }
+import ../rules/mirror { mirrored_direction }
+import ../rules/review { Review }
 import ../rules/tree { Tree, root }
 import ../workspace
 import ./dialogs
 
-pub view Layers(pair: Pair) {
-  live parts = pair.tree
+pub view Layers(review: Review) {
+  live parts = review.pair.tree
   live outline = outline_of(@parts)
   live selected_id: Text? = workspace.selected.map(part => "{part}")
   live rows = tree_view.tree(
@@ -27,7 +28,7 @@ pub view Layers(pair: Pair) {
       <h2>"Parts"</h2>
       <button
         class="small ghost"
-        on.click={if workspace.open_review is some(review) { dialogs.show(:edit_layouts(review)) }}
+        on.click={if workspace.open_review is some(open) { dialogs.show(:edit_layouts(open)) }}
       >
         <Icon name={icons.pencil}/>"Edit layouts"
       </button>
@@ -37,7 +38,7 @@ pub view Layers(pair: Pair) {
         data-tip="Remove this screen"
         on.click={
           if await dialog.confirm(
-            "Remove {pair.tree.label(root)}?",
+            "Remove {review.name()}?",
             accept: "Remove",
             is_destructive: true,
           ) {
@@ -66,7 +67,7 @@ pub view Layers(pair: Pair) {
     </tree_view.Rows>
     <div class="inspector">
       if workspace.selected is some(part) {
-        <Inspector pair={pair} part={part}/>
+        <Inspector review={review} part={part}/>
       } else {
         <h3><span class="lock"><Icon name={icons.lock}/></span>"What shouldn't flip?"</h3>
         <p class="muted">
@@ -77,15 +78,22 @@ pub view Layers(pair: Pair) {
   </section>
 }
 
-view Inspector(pair: Pair, part: Size) {
+view Inspector(review: Review, part: Size) {
+  pair = review.pair
   details = pair.tree.parts[part]
 
   <h3 class="chosen-name">{details.label}</h3>
   <dl>
-    <dt>"Original"</dt><dd>{wording.measurements(pair.source[part])}</dd>
-    <dt>"Expected"</dt><dd>{wording.measurements(pair.expected(part))}</dd>
+    <dt>"Original"</dt>
+    <dd>{wording.measurements(pair.source[part], points: details.source_points)}</dd>
+    <dt>"Expected"</dt>
+    <dd>
+      {wording.measurements(pair.expected(part), points: mirrored_direction(pair.tree, part))}
+    </dd>
     <dt>"Arabic"</dt>
-    <dd class.danger={pair.differs(part)}>{wording.measurements(pair.arabic[part])}</dd>
+    <dd class.danger={pair.differs(part) or review.arrows.differs(pair.tree, part)}>
+      {wording.measurements(pair.arabic[part], points: review.direction(part))}
+    </dd>
   </dl>
   <label>
     <input
@@ -119,10 +127,14 @@ fn outline_of(parts: Tree) -> trees.Tree {
 
 fn part_for(id: Str) -> Size { id.to_int() else panic("a row's id is its part's index") }
 
+// A part with two findings shows the one that's less settled.
 fn status_by_part() -> Map<Size, Status> {
   var statuses = Map<Size, Status>()
   for finding in workspace.findings {
-    for part in finding.parts { statuses[part] = finding.status }
+    for part in finding.parts {
+      edit status = statuses.get_or_insert(part, :fixed)
+      if status != :open and finding.status != :fixed { status = finding.status }
+    }
   }
 
   statuses

@@ -38,6 +38,10 @@
   transform-origin: 75% 75%;
 }
 
+/* A part that's out of place too has two flags, and neither may hide the other. */
+.of-direction { background: none; outline-offset: 2.5px; }
+.of-direction .pin { right: -1.1rem; left: auto; transform-origin: 25% 75%; }
+
 .target { outline: 2px dashed #17a866; }
 
 .arrow {

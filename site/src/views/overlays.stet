@@ -38,6 +38,7 @@ pub view Flags(pair: Pair, findings: [Finding]) {
         frame={frame}
         class="flag is-{finding.status.name}"
         class.absent={actual is none}
+        class.of-direction={finding.is_of_direction()}
         class.whole-screen={part == root}
       >
         if part == finding.parts[0] {
@@ -47,7 +48,7 @@ pub view Flags(pair: Pair, findings: [Finding]) {
             on.pointerdown={event.stop_propagation()}
             on.click={
               event.stop_propagation()
-              workspace.select(part)
+              workspace.select_finding(finding)
             }
           >
             "{index + 1}"
