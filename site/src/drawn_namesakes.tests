@@ -266,7 +266,7 @@ test "nor does saving the layout and loading it, before any fix or after Fix all
     source = parse(written(edit rng, first, false))
     var review = Review(pair_up(source, parse(written(edit rng, second, true))))
     if rng.below(2) == 0 { review.fix_all() }
-    saved = parse(write(fixed_layers(review.pair, review.loaded)))
+    saved = parse(write(fixed_layers(review)))
     expect pair_up(source, saved).arabic[..source.size] == review.pair.arabic[..source.size]
   }
 }

@@ -1,6 +1,7 @@
 // Joins two editions into one tree, and takes them apart again.
 import ../rules/frame { Frame }
 import ../rules/pair { Pair }
+import ../rules/review { Review }
 import ../rules/tree { Edition, Layout, Part, Tree, root }
 import ./layer { Layer, are_nested, plain_words }
 import ./twins { find_twins }
@@ -163,11 +164,12 @@ pub fn arabic_layers_to_edit(pair: Pair) -> List<Layer> {
   layers_of(pair.tree, pair.arabic, :arabic, has_arabic_listing: has_arabic_listing)
 }
 
-// The Arabic edition with its fixes. `loaded` has it as it came.
-pub fn fixed_layers(take pair: Pair, loaded: [Frame?]) -> List<Layer> {
-  require loaded.size == pair.tree.size()
-
-  came_outdated = has_outdated_pairs(Pair { ..pair, arabic: loaded })
+// The Arabic edition with its fixes.
+pub fn fixed_layers(review: Review) -> List<Layer> {
+  loaded = review.loaded
+  came_outdated = has_outdated_pairs(review.as_loaded())
+  var pair = copy review.pair
+  for part, points in review.directions() { pair.tree.set_arabic_points(part, points) }
 
   // A part that a fix has added comes last, with its original's label and words.
   for part, frame in loaded {

@@ -56,7 +56,7 @@ test "a saved box only loses its words if it would trade places with an added on
   source = parse("S 99x9\n Tab 0,0 9x9\n {second} 20,0 9x9")
   var review = Review(pair_up(source, parse("S 99x9\n Tab 90,0 9x9 \"هيا\"")))
   review.fix_all()
-  expect write(fixed_layers(review.pair, review.loaded)).replace(" box", "")
+  expect write(fixed_layers(review)).replace(" box", "")
     == "S 99x9\n  Tab 90,0 9x9{words}\n  {second} 70,0 9x9\n"
 }
 
@@ -65,8 +65,7 @@ test "or if removing an extra one would make it its namesake's twin" {
   arabic = parse("S 99x9\n D 90,0 9x9 \"2\"\n D 70,0 9x9 \"٢\"\n D 50,0 9x9 \"2\"")
   var review = Review(pair_up(source, arabic))
   review.fix_all()
-  expect write(fixed_layers(review.pair, review.loaded))
-    == "S 99x9\n  D 90,0 9x9 \"1\"\n  D 70,0 9x9 \"٢\"\n"
+  expect write(fixed_layers(review)) == "S 99x9\n  D 90,0 9x9 \"1\"\n  D 70,0 9x9 \"٢\"\n"
 }
 
 test "a screen that was paired before words were read keeps its words when it's saved" {
@@ -75,7 +74,7 @@ test "a screen that was paired before words were read keeps its words when it's 
   pair.tree.translate(1, 1, "D", "2")
   pair.tree.translate(2, 2, "D", "1")
   expect has_outdated_pairs(pair)
-  expect fixed_layers(pair, pair.arabic)[1..].map(it => it.words) == ["2", "1"]
+  expect fixed_layers(Review(pair))[1..].map(it => it.words) == ["2", "1"]
 }
 
 test "each edition keeps the way that its own boxes point" {

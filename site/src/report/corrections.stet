@@ -6,6 +6,7 @@ import ../rules/causes { Cause }
 import ../rules/changes { Change, changes_for }
 import ../rules/findings { Status }
 import ../rules/frame { are_alike }
+import ../rules/mirror { mirrored_direction }
 import ../rules/pair { Pair }
 import ../rules/repair { refitted, with_every_fix }
 import ../rules/review { Review }
@@ -15,6 +16,8 @@ import ./wording
 pub data Correction {
   // This tells the rows of a list apart, even if two screens have one name.
   id: Text,
+  // A part may have a row for its frame and one for its direction, which share this.
+  part_id: Size,
   screen: Text,
   part: Text,
   status: Status,
@@ -47,20 +50,42 @@ fn add_screen(edit corrections: List<Correction>, review: Review) {
   first_swaps = swaps_by_container(loaded, _ => true)
   has_late_rows = not loaded.fits.is_empty() and changes.any(change => not traces.has(change.part))
   unaided = if has_late_rows { some(with_every_fix(loaded)) } else { none }
-  for change in changes {
-    trace = traces.get(change.part) else later_trace(loaded, finished, unaided, change)
-    swaps = if review.pair.differs(change.part) { current_swaps } else { first_swaps }
-    sentences = wording.swap_sentences(loaded, swaps.get(change.part) else [])
+  changes_by_part = Map.of(changes, change => (change.part, change))
+  for part, path in paths {
+    part_id = corrections.size
+    if changes_by_part.get(part) is some(change) {
+      trace = traces.get(part) else later_trace(loaded, finished, unaided, change)
+      swaps = if review.pair.differs(part) { current_swaps } else { first_swaps }
+      sentences = wording.swap_sentences(loaded, swaps.get(part) else [])
+      corrections.push(Correction {
+        id: "{corrections.size}",
+        part_id,
+        screen: review.name(),
+        part: path,
+        status: change.status,
+        trace: Trace { ..trace, problem: ([trace.problem] + sentences).join(". ") },
+        change: instruction(loaded, change),
+        from: wording.measurements(change.from),
+        to: wording.measurements(change.to),
+        note: review.note(part),
+      })
+    }
+
+    turning = review.arrows.turning_of(loaded.tree, part) else continue
     corrections.push(Correction {
       id: "{corrections.size}",
+      part_id,
       screen: review.name(),
-      part: paths[change.part],
-      status: change.status,
-      trace: Trace { ..trace, problem: ([trace.problem] + sentences).join(". ") },
-      change: instruction(loaded, change),
-      from: wording.measurements(change.from),
-      to: wording.measurements(change.to),
-      note: review.note(change.part),
+      part: path,
+      status: turning.status,
+      trace: Trace {
+        cause: Cause.direction.title,
+        problem: wording.wrong_way(loaded.tree.label(part)),
+      },
+      change: wording.turn(turning.from, turning.to),
+      from: wording.pointing(turning.from),
+      to: wording.pointing(turning.to),
+      note: turning.note,
     })
   }
 }
@@ -72,7 +97,8 @@ fn instruction(loaded: Pair, change: Change) -> Text {
     return "Put right by resizing {container}"
   }
 
-  step = wording.change(change.from, change.to)
+  step =
+    wording.change(change.from, change.to, points: mirrored_direction(loaded.tree, change.part))
   if change.from == loaded.arabic[change.part] { return step }
   "{step}, once {container} is {if loaded.arabic[parent] is none { "added" } else { "resized" }}"
 }
@@ -153,7 +179,8 @@ pub fn to_checklist(corrections: [Correction]) -> Text {
     for it in corrections {
       if it.status == status {
         // The other causes are plain from their sentences.
-        cause = if it.trace.cause == Cause.overlap.title { " ({it.trace.cause})" } else { "" }
+        is_named = it.trace.cause == Cause.overlap.title or it.trace.cause == Cause.direction.title
+        cause = if is_named { " ({it.trace.cause})" } else { "" }
         lines_by_problem.get_or_insert(escaped("{it.screen}: {it.trace.problem}{cause}"), "")
           .add(checklist_line(it))
       }

@@ -126,3 +126,27 @@ test "a part that's moved in an added container starts from its mirrored place" 
   expect lines(review)[1..]
     == ["accepted, By hand, Card › Icon: Move 3 px left, once Card is added"]
 }
+
+test "a part's direction has a row of its own, after that of its frame" {
+  source = "Back 16,8 24x24 left|Next 16,50 24x24 right|Gone 16,90 24x24 left"
+  var review = Review(pair_of(source, "Back 16,8 24x24 left|Next 360,50 24x24 right"))
+  review.fix_finding(review.findings()[1])
+  review.accept_finding(review.findings()[2], note: "On purpose")
+  expect lines(review) == [
+    "open, Alignment, Back: Move 344 px right",
+    "fixed, Direction, Back: Turn to point right",
+    "accepted, Direction, Next: Leave as it is",
+    "open, Missing, Gone: Add at 360, 90, pointing right",
+  ]
+  expect list_for([review]).map(row => row.note) == ["", "", "On purpose", ""]
+  expect Set.of(list_for([review, review]).map(row => row.id)).size == 8
+}
+
+test "an arrow that came right, but was turned, is only listed once that's accepted" {
+  var review = Review(pair_of("Play 16,8 24x24 right", "Play 360,8 24x24 right"))
+  review.fix_all()
+  review.set_keeps_direction(1, true)
+  expect lines(review) == []
+  review.accept_finding(review.findings()[0])
+  expect lines(review) == ["accepted, Direction, Play: Turn to point left"]
+}

@@ -2,6 +2,7 @@
 import ../rules/causes { is_on_wrong_side }
 import ../rules/findings { Finding }
 import ../rules/frame { Frame }
+import ../rules/mirror { mirrored_direction }
 import ../rules/pair { Pair }
 import ../rules/pixels { Pixels, is_within }
 import ../rules/swaps { Swap }
@@ -54,10 +55,11 @@ pub fn explain(pair: Pair, finding: Finding) -> Explanation {
       "{subject} only in the Arabic {parent}",
       "Remove it, or match its label to the original's.",
     )
-    :wrong_way(way) =>
-      Explanation("{parts} points the wrong way", "Turn {parts} to point {way.name}.")
+    :wrong_way(way) => Explanation(wrong_way(parts), "Turn {parts} to point {way.name}.")
   }
 }
+
+pub fn wrong_way(label: Str) -> Text { "{label} points the wrong way" }
 
 fn size_problem(pair: Pair, part: Size) -> Text {
   label = pair.tree.label(part)
@@ -170,17 +172,19 @@ fn listed(take labels: List<Text>) -> Text {
 
 // What a finding's fix would do to one of its parts.
 pub fn fix_for(pair: Pair, finding: Finding, part: Size) -> Text {
-  if finding.reason is :wrong_way(way) { return turn(way) }
-  change(pair.arabic[part], pair.expected(part))
+  if finding.reason is :wrong_way(way) { return turn(way.opposite(), way) }
+  change(pair.arabic[part], pair.expected(part), points: mirrored_direction(pair.tree, part))
 }
 
-pub fn turn(way: Direction) -> Text { "Turn to point {way.name}" }
+pub fn turn(from: Direction, to: Direction) -> Text {
+  if from == to { "Leave as it is" } else { "Turn to point {to.name}" }
+}
 
-// How to get a part from one frame to another.
-pub fn change(from: Frame?, to: Frame?) -> Text {
+// How to get a part from one frame to another. `points` is for one that has to be added.
+pub fn change(from: Frame?, to: Frame?, points: Direction? = none) -> Text {
   if from == to { return "Leave as it is" }
   after = to else return "Remove"
-  before = from else return "Add at {after.x.shown()}, {after.y.shown()}"
+  before = from else return with_direction("Add at {after.x.shown()}, {after.y.shown()}", points)
   way = distance(after.x - before.x, after.y - before.y)
   if before.has_size_of(after) { return "Move {way}" }
   if way.is_empty() { "Resize to {size(after)}" } else { "Resize to {size(after)} and move {way}" }
@@ -208,7 +212,7 @@ pub fn measurements(frame: Frame?, points: Direction? = none) -> Text {
   with_direction("x {it.x.shown()}, y {it.y.shown()}, {size(it)}", points)
 }
 
-pub fn with_direction(words: Str, points: Direction?) -> Text {
+fn with_direction(words: Str, points: Direction?) -> Text {
   if points is some(way) { "{words}, {pointing(way)}" } else { words }
 }
 

@@ -32,7 +32,7 @@ pub fn Arrows.differs(self, tree: Tree, part: Size) -> Bool {
   is_wrong(tree, part, @points(tree, part))
 }
 
-pub fn came_wrong(tree: Tree, part: Size) -> Bool {
+fn came_wrong(tree: Tree, part: Size) -> Bool {
   require part < tree.size()
 
   is_wrong(tree, part, tree.parts[part].arabic_points)
@@ -74,6 +74,19 @@ fn Arrows.finding_on(self, tree: Tree, part: Size) -> Finding? {
     note: if status == :accepted and @accepted.get(part) is some(it) { it.note } else { "" },
     parts: [part],
   }
+}
+
+// A row of the correction list.
+pub data Turning { status: Status, note: Text, from: Direction, to: Direction }
+
+// It leads from the way that the part came to the way that Fix all would leave it.
+pub fn Arrows.turning_of(self, tree: Tree, part: Size) -> Turning? {
+  require part < tree.size()
+
+  Finding { status, note, .. } = try @finding_on(tree, part)
+  if status != :accepted and not came_wrong(tree, part) { return none }
+  to = if status == :accepted { @points(tree, part) } else { mirrored_direction(tree, part) }
+  Turning { status, note, from: try tree.parts[part].arabic_points, to: try to }
 }
 
 pub fn Arrows.fix(edit self, tree: Tree, part: Size) {

@@ -13,7 +13,7 @@ import ../workspace
 pub view ExportDialog(review: Review, on.close) {
   var has_all_screens = false
   live rows = if @has_all_screens { list_for(workspace.screens) } else { list_for([review]) }
-  live open_count = @rows.count(row => row.status == :open)
+  live open_count = Set.of(@rows.filter(row => row.status == :open).map(row => row.part_id)).size
 
   action copy_checklist() {
     skip if running
@@ -31,7 +31,7 @@ pub view ExportDialog(review: Review, on.close) {
   }
 
   fn download_layout() {
-    layers = fixed_layers(review.pair, review.loaded)
+    layers = fixed_layers(review)
     Files.download(File([outline.write(layers)], "{review.name()} in Arabic.txt"))
   }
 
