@@ -25,6 +25,30 @@ test "a part that has only failed to flow is an overlap, which names what needs 
   expect told(form_with(48, 56, 116)) == ["Overlap: Field, Go. Intro needs more room in S"]
 }
 
+fn advice(review: Review) -> Text { explain(review.pair, review.findings()[0]).remedy }
+
+test "its advice says which way to move and how far, if its parts all move alike" {
+  review = review_of(
+    `S 360x640 / > Intro 16,16 328x24 "Hello" / > Field 16,56 328x44 / > Go 16,116 328x44`,
+    `S 360x640 / > Intro 16,16 328x48 "مرحبا" / > Field 16,56 328x44 / > Go 16,116 328x44`.replace(
+      "116",
+      each("116", "116.3"),
+    ),
+  )
+  expect advice(review) == "Move Field and Go 24 px down, to keep the original's gaps."
+  expect advice(review_of(inbox, arabic_inbox((212, 100), 220)))
+    == "Move Badge 40 px left, to keep the original's gaps."
+}
+
+test "and gives no move if they go different ways, or different distances" {
+  expect advice(pay(182, 114)) == "Move Icon and Label, to keep the original's gaps."
+  review = review_of(
+    `S 360x640 / > A 16,16 328x24 "A" / > B 16,48 328x24 "B" / > C 16,80 328x24`,
+    `S 360x640 / > A 16,16 328x48 "أ" / > B 16,48 328x26 "ب" / > C 16,80 328x24`,
+  )
+  expect advice(review) == "Move B and C, to keep the original's gaps."
+}
+
 test "one that has done something else is traced as before" {
   expect differences(review_of(inbox, arabic_inbox((212, 100), 176))) == ["Spacing: Badge"]
   expect differences(form_with(48, 80, 145)) == ["Spacing: Go"]
@@ -117,8 +141,11 @@ test "an overlap is ignored if its slip is, and can be accepted" with test_tabs 
   tab.click("Ignore 8 px")
   expect summary(tab) == true_mirror
   tab.click("Ignore 4 px")
-  expect tab.texts(css(".finding :is(.cause, strong, .remedy)"))
-    == ["Overlap", "Intro needs more room in S", "Move Field and Go, to keep the original's gaps."]
+  expect tab.texts(css(".finding :is(.cause, strong, .remedy)")) == [
+    "Overlap",
+    "Intro needs more room in S",
+    "Move Field and Go 24 px down, to keep the original's gaps.",
+  ]
   tab.click("Accept 1")
   tab.reload()
   expect summary(tab) == "All settled: 0 fixed, 1 accepted"

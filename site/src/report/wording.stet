@@ -4,7 +4,7 @@ import ../rules/findings { Finding }
 import ../rules/frame { Frame }
 import ../rules/mirror { mirrored_direction }
 import ../rules/pair { Pair }
-import ../rules/pixels { Pixels, is_within }
+import ../rules/pixels { Pixels, is_near, is_within }
 import ../rules/swaps { Swap }
 import ../rules/tree { Direction }
 import ./naming { distinct_names }
@@ -44,7 +44,7 @@ pub fn explain(pair: Pair, finding: Finding) -> Explanation {
       Explanation("{subject} out of place in {parent}", "Move {distance(-dx, -dy)}.")
     :crowds(pusher) => Explanation(
       "{pair.tree.label(pusher)} needs more room in {parent}",
-      "Move {parts}, to keep the original's gaps.",
+      "Move {parts}{shared_move(pair, finding.parts)}, to keep the original's gaps.",
     )
     :resized(part) => Explanation(
       size_problem(pair, part),
@@ -57,6 +57,13 @@ pub fn explain(pair: Pair, finding: Finding) -> Explanation {
     )
     :wrong_way(way) => Explanation(wrong_way(parts), "Turn {parts} to point {way.name}.")
   }
+}
+
+// As in " 24 px down". It's empty unless the parts' fixes all move them alike.
+fn shared_move(pair: Pair, parts: [Size]) -> Text {
+  slips = parts.filter_map(part => pair.slip(part))
+  Frame { x, y, .. } = slips[0]
+  if slips.all(it => is_near(it.x, x) and is_near(it.y, y)) { " {distance(-x, -y)}" } else { "" }
 }
 
 pub fn wrong_way(label: Str) -> Text { "{label} points the wrong way" }
