@@ -26,6 +26,16 @@ pub fn pair_up(source_layers: [Layer], arabic_layers: [Layer]) -> Pair {
           and arabic_layers.get(it.arabic_index)?.keeps_direction == true))
   }
 
+  claim every part, it in result.tree.parts {
+    it.source_points == source_layers.get(part)?.points
+      and it.arabic_points
+        == if result.arabic[part] is none {
+          none
+        } else {
+          arabic_layers.get(it.arabic_index)?.points
+        }
+  }
+
   claim result.tree.fits(result.source) and result.tree.fits(result.arabic)
 
   var parts = tree_of(source_layers)

@@ -34,6 +34,23 @@ pub spec fn times_reported(findings: [Finding], part: Int) -> Int {
   findings.sum(finding => finding.parts.count(it => it == part))
 }
 
+// The same, among just the findings on frames, or just those on direction.
+pub spec fn times_listed(findings: [Finding], part: Int, of_direction: Bool) -> Int {
+  findings.sum(finding => if finding.is_of_direction() == of_direction {
+    finding.parts.count(it => it == part)
+  } else {
+    0
+  })
+}
+
+pub proof fn findings_of_one_kind(findings: [Finding], of_direction: Bool, part: Int) {
+  require every finding in findings { finding.is_of_direction() == of_direction }
+  claim times_listed(findings, part, of_direction) == times_reported(findings, part)
+  claim times_listed(findings, part, not of_direction) == 0
+
+  if findings.size > 0 { findings_of_one_kind(findings[1..], of_direction, part) }
+}
+
 pub spec fn is_ascending(parts: [Size]) -> Bool {
   every later in 0..parts.size {
     every earlier in 0..later { parts[earlier] < parts[later] }

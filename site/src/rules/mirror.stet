@@ -27,9 +27,29 @@ pub fn mirror_part(tree: Tree, layout: [Frame?], part: Size) -> Frame? {
 // keeps its direction too, though it doesn't keep its place.
 pub fn mirrored_direction(tree: Tree, part: Size) -> Direction? {
   require part < tree.size()
+  claim (result is none) == (tree.parts[part].source_points is none)
+  claim if result is not none {
+    (result == tree.parts[part].source_points) == is_kept(tree, part)
+  }
+
+  proof if tree.is_protected(part) { only_a_marked_group_protects(tree, part) }
+  prove every group in 0..tree.size() {
+    if tree.parts[group].keeps_direction and tree.is_inside(part, group) { tree.is_protected(part) }
+  } by {
+    a_marked_group_protects(tree, group, part)
+  }
 
   way = try tree.parts[part].source_points
   if tree.parts[part].keeps_direction or tree.is_protected(part) { way } else { way.opposite() }
+}
+
+// It's marked to keep its direction, or a group that it's in is.
+pub spec fn is_kept(tree: Tree, part: Size) -> Bool {
+  require part < tree.size()
+
+  tree.parts[part].keeps_direction or any group in 0..tree.size() {
+    tree.parts[group].keeps_direction and tree.is_inside(part, group)
+  }
 }
 
 pub fn mirrored_directions(tree: Tree) -> List<Direction?> {
@@ -113,6 +133,15 @@ pub proof fn a_protected_group_keeps_its_order(
 
   a_protected_group_moves_as_a_unit(tree, before, after, group, a)
   a_protected_group_moves_as_a_unit(tree, before, after, group, b)
+}
+
+proof fn a_marked_group_protects(tree: Tree, group: Size, part: Size) {
+  require group < tree.size() and part < tree.size()
+  require tree.parts[group].keeps_direction and tree.is_inside(part, group)
+  claim tree.is_protected(part)
+  decreases part
+
+  if tree.parent(part) != group { a_marked_group_protects(tree, group, tree.parent(part)) }
 }
 
 pub proof fn only_a_marked_group_protects(tree: Tree, part: Size) {

@@ -7,7 +7,7 @@ import ./mirror { is_mirror, mirror_part }
 import ./pixels { Pixels, is_ignored }
 import ./placement { Placement, is_reportable }
 import ./slot { Slot }
-import ./tree { Layout, Tree, root }
+import ./tree { Layout, Tree, like_trees_protect_alike, root }
 
 part proofs/pair
 
@@ -64,6 +64,17 @@ pub fn Pair.expected(self, part: Size) -> Frame? {
   if not @is_in_both(@tree.parent(part)) { return @arabic[part] }
   slot = try @slot(part)
   slot.expected(@arabic[part] else slot.mirrored)
+}
+
+// However the parts point, each should have the same frame, given its parent's arrangement.
+pub proof fn pointing_moves_nothing(first: Pair, second: Pair, part: Size) {
+  require identical(second, Pair { ..first, tree: second.tree })
+  require first.tree.has_shape_of(second.tree) and part < first.tree.size()
+  claim if first.expected(part) returns frame and second.expected(part) returns other {
+    other == frame
+  }
+
+  like_trees_protect_alike(first.tree, second.tree, part)
 }
 
 // A part's frame less the expected one, or none if the part is missing or extra.

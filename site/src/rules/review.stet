@@ -2,7 +2,10 @@
 import json { Json }
 import ./arrangement { arranged, rearrange }
 import ./arrows { Arrows }
-import ./findings { Finding, Standing, Status, find, is_ascending, is_finding, times_reported }
+import ./findings {
+  Finding, Standing, Status, find, findings_of_one_kind, is_ascending, is_finding, times_listed,
+  times_reported,
+}
 import ./fit { Fit }
 import ./frame { Frame, are_alike }
 import ./mirror { mirrored_direction }
@@ -10,7 +13,8 @@ import ./pair { Pair }
 import ./pixels { Pixels }
 import ./repair { a_verdict_is_local, is_only_arabic_changed, is_settled }
 import ./tree {
-  Direction, Layout, Part, Route, Tree, a_part_is_only_itself, root, routes_tell_parts_apart,
+  Direction, Layout, Part, Route, Tree, a_part_is_only_itself, are_distinct, root,
+  routes_tell_parts_apart,
 }
 
 part proofs/review
@@ -77,6 +81,8 @@ pub fn Review.reload(edit self, pair: Pair) {
       earlier == acceptance and carries_over(old @pair, part, @pair, twin)
     }
   }
+
+  claim @arrows.is_carried_from(old @arrows, old @pair.tree, @pair.tree)
 
   marked = with_marks_of(@pair.tree, pair.tree)
   (old_routes, new_routes) = (@pair.tree.routes(), marked.routes())
@@ -163,7 +169,34 @@ pub fn Review.directions(self) -> List<Direction?> {
 
 // The differences that there are now, and those that have been fixed, in the order of their parts.
 pub fn Review.findings(self) -> List<Finding> {
-  var all = @frame_findings() + @arrows.findings(@pair.tree)
+  claim every part in 0..@pair.tree.size() {
+    if @pair.differs(part) { times_listed(result, part, false) == 1 }
+  }
+
+  claim every part in 0..@pair.tree.size() { times_listed(result, part, false) <= 1 }
+  claim every part in 0..@pair.tree.size() {
+    times_listed(result, part, true) == @arrows.times_due(@pair.tree, part)
+  }
+
+  claim every finding in result {
+    @is_current(finding) or @was_fixed(finding) or @arrows.is_told_by(@pair.tree, finding)
+  }
+
+  claim every finding in @first_findings() {
+    if every part in finding.parts { @pair.has_verdict(part, false) } { result.has(finding) }
+  }
+
+  (of_frames, of_direction) = (@frame_findings(), @arrows.findings(@pair.tree))
+  prove every finding in of_frames { not finding.is_of_direction() }
+  prove every part in 0..@pair.tree.size() {
+    times_listed(of_frames + of_direction, part, false) == times_reported(of_frames, part)
+      and times_listed(of_frames + of_direction, part, true) == times_reported(of_direction, part)
+  } by {
+    findings_of_one_kind(of_frames, false, part)
+    findings_of_one_kind(of_direction, true, part)
+  }
+
+  var all = of_frames + of_direction
   all.sort_by(finding => finding.parts[0])
   all
 }
@@ -318,6 +351,8 @@ pub fn Review.note(self, part: Size) -> Text {
 }
 
 pub fn Review.accept_finding(edit self, finding: Finding, note: Str = "") {
+  claim @only_decides(old self, finding) and identical(@pair, old @pair)
+
   if finding.is_of_direction() {
     @arrows.accept(@pair.tree, finding.parts[0], note)
   } else {
@@ -325,7 +360,21 @@ pub fn Review.accept_finding(edit self, finding: Finding, note: Str = "") {
   }
 }
 
+// A decision on a direction changes no frame, and no decision on one. Nor the other way round.
+spec fn Review.only_decides(self, before: Review, finding: Finding) -> Bool {
+  if finding.is_of_direction() {
+    identical(self, Review { ..before, arrows: @arrows })
+  } else {
+    identical(@arrows, before.arrows)
+  }
+}
+
 pub fn Review.fix_finding(edit self, finding: Finding) {
+  claim @only_decides(old self, finding)
+  claim if (old @arrows).is_told_by(old @pair.tree, finding) {
+    not @arrows.differs(@pair.tree, finding.parts[0])
+  }
+
   if finding.is_of_direction() {
     @arrows.fix(@pair.tree, finding.parts[0])
   } else {
@@ -401,6 +450,8 @@ pub fn Review.fix_all(edit self) {
     if (old self).is_accepted(part) { @accepted.get(part)?.note == (old @accepted).get(part)?.note }
   }
 
+  claim every part in 0..@loaded.size { @arrows.has_settled(old @arrows, @pair.tree, part) }
+
   before = copy self
   is_spared = List.filled_by(@loaded.size, part => before.is_accepted(part))
   prove every part in 0..@loaded.size { is_spared[part] == before.has_status(part, :accepted) }
@@ -446,6 +497,8 @@ pub spec fn Review.is_finished_as(self, finished: Pair) -> Bool {
 
 // Takes back the decision on a finding.
 pub fn Review.reopen(edit self, finding: Finding) {
+  claim @only_decides(old self, finding)
+
   if finding.is_of_direction() {
     return @arrows.reopen(finding.parts[0], finding.status == :fixed)
   }

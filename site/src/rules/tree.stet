@@ -173,6 +173,15 @@ pub fn Tree.is_protected(self, part: Size) -> Bool {
   part != root and (@parts[@parent(part)].keeps_direction or @is_protected(@parent(part)))
 }
 
+// The two have the same parts in the same nesting, with the same kinds and marks.
+pub spec fn Tree.has_shape_of(self, other: Tree) -> Bool {
+  @parts.size == other.parts.size and every part, it in @parts {
+    it.parent == other.parts[part].parent
+      and it.kind == other.parts[part].kind
+      and it.keeps_direction == other.parts[part].keeps_direction
+  }
+}
+
 // A part's frame, measured from the corner of the screen.
 pub fn Tree.on_screen(self, layout: [Frame?], part: Size) -> Frame? {
   require part < @parts.size and layout.size == @parts.size

@@ -5,6 +5,8 @@ spec fn is_read_from(part: Part, layer: Layer) -> Bool {
     and part.parent == layer.parent
     and part.kind == layer.kind
     and part.keeps_direction == layer.keeps_direction
+    and part.source_points == layer.points
+    and part.arabic_points is none
 }
 
 spec fn are_distinct(part_of: [Size]) -> Bool {
@@ -37,7 +39,11 @@ spec fn has_added_extras(
   0 < part_of.size <= layers.size == twins.size
     and before.parts.size <= after.parts.size
     and (every part, it in after.parts {
-      if part < before.parts.size { it == before.parts[part] } else { not it.keeps_direction }
+      if part < before.parts.size {
+        it == before.parts[part]
+      } else {
+        not it.keeps_direction and it.source_points is none and it.arabic_points is none
+      }
     })
     and are_distinct(part_of)
     and every box, part in part_of {
@@ -66,6 +72,13 @@ spec fn has_placed(
       it.label == before.parts[part].label
         and it.parent == before.parts[part].parent
         and it.kind == before.parts[part].kind
+        and it.source_points == before.parts[part].source_points
+        and it.arabic_points
+          == if arabic[part] is none {
+            before.parts[part].arabic_points
+          } else {
+            layers.get(it.arabic_index)?.points
+          }
         and (arabic[part] is none or part_of.get(it.arabic_index) == part)
         and it.keeps_direction
           == (before.parts[part].keeps_direction

@@ -20,12 +20,6 @@ proof fn routes_find_the_same_parts(
   routes_are_distinct(before, old_routes)
 }
 
-spec fn are_distinct(routes: [Route]) -> Bool {
-  every part in 0..routes.size {
-    every other in 0..routes.size { routes[part] != routes[other] or part == other }
-  }
-}
-
 proof fn routes_are_distinct(tree: Tree, routes: [Route]) {
   require tree.has_routes(routes)
   claim are_distinct(routes)

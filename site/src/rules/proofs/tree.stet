@@ -9,6 +9,12 @@ pub spec fn Tree.has_routes(self, routes: [Route]) -> Bool {
   }
 }
 
+pub spec fn are_distinct(routes: [Route]) -> Bool {
+  every part in 0..routes.size {
+    every other in 0..routes.size { routes[part] != routes[other] or part == other }
+  }
+}
+
 pub proof fn routes_tell_parts_apart(
   first: Tree,
   first_routes: [Route],
@@ -52,4 +58,12 @@ pub proof fn a_part_is_only_itself(tree: Tree, part: Size, other: Size) {
         == tree.parts[1..other] + [tree.parts[other]] + tree.parts[other + 1..part]
     }
   }
+}
+
+pub proof fn like_trees_protect_alike(first: Tree, second: Tree, part: Size) {
+  require first.has_shape_of(second) and part < first.size()
+  claim first.is_protected(part) == second.is_protected(part)
+  decreases part
+
+  if part != root { like_trees_protect_alike(first, second, first.parent(part)) }
 }
