@@ -12,7 +12,9 @@ import ./rows { line_up }
 import ./runs { Runs }
 import ./slot { Growth, Slot }
 import ./stacks { stack }
-import ./tree { root }
+import ./tree { Tree, root }
+
+part proofs/arrangement
 
 // Readies a pair that has just been loaded. If all of its texts keep their size it gets no fits,
 // and then no fix ever gives it any.
@@ -20,6 +22,7 @@ pub fn arranged(take pair: Pair) -> Pair {
   claim identical(result, Pair { ..pair, fits: result.fits })
   claim if every part in 1..pair.tree.size() { is_ungrown(pair, part) } { result.fits.is_empty() }
   claim reports_cut_offs(result)
+  claim leaves_ungrown_alone(result)
 
   pair.fits = if growth_inside(pair)[root] { fits_for(pair) } else { [] }
   distrust_cut_offs(edit pair)
@@ -30,13 +33,65 @@ pub fn arranged(take pair: Pair) -> Pair {
 spec fn is_ungrown(pair: Pair, part: Size) -> Bool {
   require part < pair.tree.size()
 
+  pair.tree.parts[part].kind != :text or is_unresized(pair, part)
+}
+
+spec fn is_unresized(pair: Pair, part: Size) -> Bool {
+  require part < pair.tree.size()
+
   (some(before), some(after)) = (pair.source[part], pair.arabic[part]) else return true
-  pair.tree.parts[part].kind != :text
-    or (-0.5 <= after.width - before.width <= 0.5 and -0.5 <= after.height - before.height <= 0.5)
+  -0.5 <= after.width - before.width <= 0.5 and -0.5 <= after.height - before.height <= 0.5
+}
+
+// No text inside it, at any depth, has changed size.
+spec fn holds_no_growth(pair: Pair, parent: Size) -> Bool {
+  every part in 1..pair.tree.size() {
+    if pair.tree.is_inside(part, parent) { is_ungrown(pair, part) }
+  }
+}
+
+// It has no growth inside it, and is within half a pixel of its original size.
+pub spec fn is_undisturbed(pair: Pair, parent: Size) -> Bool {
+  require parent < pair.tree.size()
+
+  holds_no_growth(pair, parent) and is_unresized(pair, parent)
+}
+
+// The children of such a parent are judged without their siblings, whatever has grown elsewhere.
+pub spec fn leaves_ungrown_alone(pair: Pair) -> Bool {
+  every part in 1..pair.tree.size() {
+    if is_undisturbed(pair, pair.tree.parent(part)) { pair.stands_alone(part) }
+  }
+}
+
+// So each has the frame and the verdict that it would have if there were no arrangements at all,
+// and those obey the rules that pair.stet states for a part that stands alone.
+pub proof fn undisturbed_children_are_judged_as_before(pair: Pair, part: Size) {
+  require leaves_ungrown_alone(pair)
+  require root < part < pair.tree.size() and is_undisturbed(pair, pair.tree.parent(part))
+
+  spec plain = Pair { ..pair, fits: [] }
+  claim if pair.expected(part) returns frame and plain.expected(part) returns before {
+    frame == before
+  }
+
+  claim if pair.differs(part) returns verdict and plain.differs(part) returns before {
+    verdict == before
+  }
+
+  claim if pair.differs(part) returns verdict {
+    (if plain.is_blameless(part) or pair.is_nearly_mirrored(part) or pair.is_near_true_place(part) {
+      not verdict
+    })
+      and if plain.is_plainly_wrong(part) or pair.has_wrong_size(part) or pair.is_misplaced(part) {
+        verdict
+      }
+  }
 }
 
 // Has to follow every change to a pair.
 pub fn rearrange(edit pair: Pair) {
+  claim leaves_ungrown_alone(pair)
   claim identical(pair, Pair { ..old pair, fits: pair.fits })
   claim if (old pair).fits.is_empty() { identical(pair, old pair) }
   claim reports_cut_offs(pair)
@@ -61,6 +116,9 @@ fn distrust_cut_offs(edit pair: Pair) {
   claim identical(pair, Pair { ..old pair, fits: pair.fits })
   claim if (old pair).fits.is_empty() { identical(pair, old pair) }
   claim reports_cut_offs(pair)
+  claim every part in 0..pair.tree.size() {
+    if (old pair).stands_alone(part) { pair.stands_alone(part) }
+  }
 
   for part in 0..pair.tree.size() {
     invariant every done in 0..part { reports_cut_off(pair, done) }
@@ -90,12 +148,21 @@ fn sticks_out(pair: Pair, part: Size) -> Bool {
 }
 
 fn fits_for(take pair: Pair) -> List<Fit> {
+  claim leaves_ungrown_alone(Pair { ..old pair, fits: result })
+
   has_growth = growth_inside(pair)
   var tasks: List<Task> = has_growth.map(it => if it { Task.flow } else { Task.skip })
   arrange(edit pair, tasks)
   crowded = crowded_parents(pair, has_growth)
   if crowded.is_empty() { return pair.fits }
-  for part in crowded { tasks[part] = :uncover }
+  for part in crowded {
+    invariant every it in 0..pair.tree.size() {
+      if is_undisturbed(old pair, it) { tasks[it] == :skip }
+    }
+
+    tasks[part] = :uncover
+  }
+
   arrange(edit pair, tasks)
   pair.fits
 }
@@ -104,6 +171,9 @@ fn fits_for(take pair: Pair) -> List<Fit> {
 type Task = skip | flow | uncover
 
 fn arrange(edit pair: Pair, tasks: [Task]) {
+  proved require tasks.size == pair.tree.size()
+  claim identical(pair, Pair { ..old pair, fits: pair.fits }) and skips(pair, tasks)
+
   pair.fits = List.filled(pair.tree.size(), Fit {})
   arrange_along(edit pair, :across, tasks)
   arrange_along(edit pair, :down, tasks)
@@ -112,9 +182,13 @@ fn arrange(edit pair: Pair, tasks: [Task]) {
 // A part with no growth inside it may have a new size by right, if it's text or has stretched with
 // a parent that hugs. These are the ones whose children would then cover each other.
 fn crowded_parents(pair: Pair, has_growth: [Bool]) -> List<Size> {
+  claim every part in result { part < pair.tree.size() and not is_unresized(pair, part) }
+
   var is_lasting = List.filled(pair.tree.size(), false)
   var children = Map<Size, List<(Frame, Frame)>>()
   for part in 0..pair.tree.size() {
+    invariant every it, _ in children { it < pair.tree.size() and not is_unresized(pair, it) }
+
     parent = pair.tree.parent(part)
     if part != root and not is_lasting[parent] { continue }
     frame = pair.expected(part) else continue
@@ -147,9 +221,17 @@ fn has_new_cover(frames: [(Frame, Frame)]) -> Bool {
 fn growth_inside(pair: Pair) -> List<Bool> {
   spec has_none = every part in 1..pair.tree.size() { is_ungrown(pair, part) }
   claim result.size == pair.tree.size() and if has_none { not result.has(true) }
+  claim every part in 0..result.size {
+    if holds_no_growth(pair, part) { not result[part] }
+  }
 
   var found = List.filled(pair.tree.size(), false)
   for part in reverse 1..pair.tree.size() {
+    invariant every it in 0..found.size {
+      if holds_no_growth(pair, it) { not found[it] }
+    }
+
+    proof growth_is_inside_the_parent_too(pair, part)
     parent = pair.tree.parent(part)
     if (found[part] or has_grown(pair, part)) and pair.is_in_both(parent) { found[parent] = true }
   }
@@ -174,9 +256,14 @@ fn growth_of(pair: Pair, part: Size, axis: Axis) -> Pixels {
 data Parent { part: Size, family: Family, runs: Runs?, sizing: Sizing }
 
 fn arrange_along(edit pair: Pair, axis: Axis, tasks: [Task]) {
+  proved require skips(pair, tasks)
+  claim identical(pair, Pair { ..old pair, fits: pair.fits }) and skips(pair, tasks)
+
   var right_growths = Map<Size, Pixels>()
   parents = parents_along(pair, axis, tasks)
   for parent in take parents {
+    invariant skips(pair, tasks)
+
     var Parent { part, family, runs, sizing } = take parent
     family.right_growth =
       right_growths.get(part) else (if sizing.is_stretched { family.growth } else { sizing.own })
@@ -190,6 +277,8 @@ fn arrange_along(edit pair: Pair, axis: Axis, tasks: [Task]) {
 
     tracks = if runs is some(it) { line_up(part, family, it) } else { stack(family) }
     for at, member in family.members {
+      invariant skips(pair, tasks)
+
       var track = copy tracks[at]
       if member.sizing.hang is some(depth) { track.shortage = :hanging(depth) }
       right_growths[member.part] = track.length.at(family.right_growth) - member.before.length()
@@ -200,9 +289,16 @@ fn arrange_along(edit pair: Pair, axis: Axis, tasks: [Task]) {
 
 // The parts whose children are to be arranged, in order.
 fn parents_along(pair: Pair, axis: Axis, tasks: [Task]) -> List<Parent> {
+  claim every parent in result { has_task(pair.tree, parent, tasks) }
+
   // Both are filled from the last part to the first.
   var children = List.filled(pair.tree.size(), List<(Size, Sizing)>()), parents = List<Parent>()
   for part in reverse 0..pair.tree.size() {
+    invariant every parent in parents { has_task(pair.tree, parent, tasks) }
+    invariant every family in children {
+      every child in family { is_to_arrange(pair.tree, child.0, tasks) }
+    }
+
     // With no change along this axis, there's nothing to flow or to hug.
     has_changed = growth_of(pair, part, axis) != 0 or children[part].any(((_, it)) => it.own != 0)
     is_arranged = tasks[part] != :skip and has_changed
@@ -234,6 +330,8 @@ fn parent_of(
   children: [(Size, Sizing)],
   tasks: [Task],
 ) -> Parent {
+  claim every member in result.family.members { children.any(child => child.0 == member.part) }
+
   var members = children.map(((child, sizing)) => {
     slot = pair.slot(child) else panic("the original has it, and both editions have its parent")
     Member { part: child, slot, actual: pair.arabic[child], before: slot.extent(axis), sizing }

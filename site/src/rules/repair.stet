@@ -1,5 +1,5 @@
 // The changes that can be made to the Arabic edition.
-import ./arrangement { rearrange }
+import ./arrangement { leaves_ungrown_alone, rearrange }
 import ./frame { Frame }
 import ./pair { Pair }
 import ./pixels { Pixels }
@@ -67,6 +67,7 @@ pub fn fix(edit pair: Pair, part: Size) {
 pub fn finish_fixing(edit pair: Pair, parts: [Size], first: Pair) {
   claim is_only_arabic_changed(old pair, pair)
   claim every part in parts { part < pair.tree.size() and pair.passes(part) }
+  claim leaves_ungrown_alone(pair)
 
   for _ in 0..most_rounds(pair) {
     rearrange(edit pair)
@@ -89,6 +90,7 @@ pub fn fix_all(edit pair: Pair, is_spared: [Bool]) {
   require is_spared.size == pair.tree.size()
   claim is_only_arabic_changed(old pair, pair)
   claim every part in 0..pair.tree.size() { is_settled(old pair, pair, part, is_spared[part]) }
+  claim leaves_ungrown_alone(pair)
 
   first = copy pair
   settle_all(edit pair, first, is_spared)

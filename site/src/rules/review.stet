@@ -1,6 +1,6 @@
 // One screen under review: its two editions, and what the designer has decided so far.
 import json { Json }
-import ./arrangement { arranged, rearrange }
+import ./arrangement { arranged, leaves_ungrown_alone, rearrange }
 import ./arrows { Arrows }
 import ./findings {
   Finding, Standing, Status, find, findings_of_one_kind, is_ascending, is_finding, times_listed,
@@ -13,8 +13,8 @@ import ./pair { Pair }
 import ./pixels { Pixels }
 import ./repair { a_verdict_is_local, is_only_arabic_changed, is_settled }
 import ./tree {
-  Direction, Layout, Part, Route, Tree, a_part_is_only_itself, are_distinct, root,
-  routes_tell_parts_apart,
+  Direction, Layout, Part, Route, Tree, a_part_is_only_itself, are_distinct, like_trees_nest_alike,
+  root, routes_tell_parts_apart,
 }
 
 part proofs/review
@@ -40,18 +40,32 @@ pub Review is Json {
   skip is_arranged
 }
 
+// A parent that keeps its size, with no growth inside it, is judged as if nothing had grown, both
+// now and as it was loaded. Each function that makes or changes a review claims this. It isn't on
+// the type, since it would then be tested on every screen that's read.
+spec fn Review.keeps_old_rules(self) -> Bool {
+  leaves_ungrown_alone(@pair)
+    and leaves_ungrown_alone(Pair { ..@pair, arabic: @loaded, fits: @loaded_fits })
+}
+
 pub fn Review.new(take given: Pair) -> Review {
+  claim result.keeps_old_rules()
+
   pair = arranged(given)
   Review { loaded: pair.arabic, loaded_fits: pair.fits, pair, is_arranged: true }
 }
 
 // Fits aren't saved, so a review that has just been read has to be passed through this.
 pub fn Review.restored(take self) -> Review {
+  claim if not (old self).is_arranged or (old self).keeps_old_rules() { result.keeps_old_rules() }
+
   if not @is_arranged { @arrange_both() }
   self
 }
 
 fn Review.arrange_both(edit self) {
+  claim @keeps_old_rules()
+
   @loaded_fits = arranged(@as_loaded()).fits
   @pair.fits = @loaded_fits
   if @pair.arabic != @loaded { rearrange(edit @pair) }
@@ -69,7 +83,7 @@ pub fn Review.reload(edit self, pair: Pair) {
   })
 
   claim has_marks_of_both(@pair.tree, old @pair.tree, pair.tree, old @loaded.size)
-  claim @loaded == @pair.arabic
+  claim @loaded == @pair.arabic and @keeps_old_rules()
   claim every part, acceptance in old @accepted {
     every twin in 0..@loaded.size {
       if carries_over(old @pair, part, @pair, twin) { @accepted.get(twin) == acceptance }
@@ -352,6 +366,7 @@ pub fn Review.note(self, part: Size) -> Text {
 
 pub fn Review.accept_finding(edit self, finding: Finding, note: Str = "") {
   claim @only_decides(old self, finding) and identical(@pair, old @pair)
+  claim if (old self).keeps_old_rules() { @keeps_old_rules() }
 
   if finding.is_of_direction() {
     @arrows.accept(@pair.tree, finding.parts[0], note)
@@ -371,6 +386,7 @@ spec fn Review.only_decides(self, before: Review, finding: Finding) -> Bool {
 
 pub fn Review.fix_finding(edit self, finding: Finding) {
   claim @only_decides(old self, finding)
+  claim if (old self).keeps_old_rules() { @keeps_old_rules() }
   claim if (old @arrows).is_told_by(old @pair.tree, finding) {
     not @arrows.differs(@pair.tree, finding.parts[0])
   }
@@ -412,6 +428,7 @@ spec fn Review.has_accepted(self, part: Size, note: Str) -> Bool {
 
 pub fn Review.fix(edit self, parts: [Size]) {
   claim is_only_arabic_changed(old @pair, @pair) and @loaded == old @loaded
+  claim if (old self).keeps_old_rules() { @keeps_old_rules() }
   claim if is_ascending(parts) {
     every part in parts { part < @loaded.size and @pair.passes(part) }
   }
@@ -438,6 +455,7 @@ pub fn Review.fix(edit self, parts: [Size]) {
 // Resizing a container can change a difference inside it. One that was accepted stays so.
 pub fn Review.fix_all(edit self) {
   claim is_only_arabic_changed(old @pair, @pair) and @loaded == old @loaded
+  claim if (old self).keeps_old_rules() { @keeps_old_rules() }
   claim every part in 0..@loaded.size {
     if @status(part) returns status { status != :open }
   }
@@ -498,6 +516,7 @@ pub spec fn Review.is_finished_as(self, finished: Pair) -> Bool {
 // Takes back the decision on a finding.
 pub fn Review.reopen(edit self, finding: Finding) {
   claim @only_decides(old self, finding)
+  claim if (old self).keeps_old_rules() { @keeps_old_rules() }
 
   if finding.is_of_direction() {
     return @arrows.reopen(finding.parts[0], finding.status == :fixed)
@@ -513,18 +532,35 @@ pub fn Review.reopen(edit self, finding: Finding) {
 }
 
 pub fn Review.move(edit self, part: Size, dx: Pixels, dy: Pixels) {
+  claim if (old self).keeps_old_rules() { @keeps_old_rules() }
+
   repair.move(edit @pair, part, dx, dy)
   rearrange(edit @pair)
 }
 
-pub fn Review.set_label(edit self, part: Size, label: Str) { @pair.tree.set_label(part, label) }
+pub fn Review.set_label(edit self, part: Size, label: Str) {
+  claim if (old self).keeps_old_rules() { @keeps_old_rules() }
+
+  @pair.tree.set_label(part, label)
+  prove every inner in 0..@loaded.size {
+    every group in 0..@loaded.size {
+      @pair.tree.is_inside(inner, group) == (old @pair.tree).is_inside(inner, group)
+    }
+  } by {
+    like_trees_nest_alike(@pair.tree, old @pair.tree, inner, group)
+  }
+}
 
 pub fn Review.set_keeps_direction(edit self, part: Size, keeps_direction: Bool) {
+  claim @keeps_old_rules()
+
   @pair.tree.set_keeps_direction(part, keeps_direction)
   @arrange_both()
 }
 
 pub fn Review.set_tolerance(edit self, pixels: Size) {
+  claim @keeps_old_rules()
+
   @pair.tolerance = pixels
   @arrange_both()
 }

@@ -67,3 +67,13 @@ pub proof fn like_trees_protect_alike(first: Tree, second: Tree, part: Size) {
 
   if part != root { like_trees_protect_alike(first, second, first.parent(part)) }
 }
+
+pub proof fn like_trees_nest_alike(first: Tree, second: Tree, part: Size, group: Size) {
+  require first.has_shape_of(second) and part < first.size()
+  claim first.is_inside(part, group) == second.is_inside(part, group)
+  decreases part
+
+  if part != root {
+    like_trees_nest_alike(first, second, first.parent(part), group)
+  }
+}
