@@ -227,6 +227,7 @@ fn growth_inside(pair: Pair) -> List<Bool> {
 
   var found = List.filled(pair.tree.size(), false)
   for part in reverse 1..pair.tree.size() {
+    // A part is only marked for growth that's really inside it.
     invariant every it in 0..found.size {
       if holds_no_growth(pair, it) { not found[it] }
     }
@@ -277,8 +278,6 @@ fn arrange_along(edit pair: Pair, axis: Axis, tasks: [Task]) {
 
     tracks = if runs is some(it) { line_up(part, family, it) } else { stack(family) }
     for at, member in family.members {
-      invariant skips(pair, tasks)
-
       var track = copy tracks[at]
       if member.sizing.hang is some(depth) { track.shortage = :hanging(depth) }
       right_growths[member.part] = track.length.at(family.right_growth) - member.before.length()

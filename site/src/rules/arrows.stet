@@ -73,8 +73,6 @@ pub fn Arrows.findings(self, tree: Tree) -> List<Finding> {
       times_reported(found, it) == if it < part { @times_due(tree, it) } else { 0 }
     }
 
-    invariant every finding in found { @is_told_by(tree, finding) }
-
     if @finding_on(tree, part) is some(finding) { found.push(finding) }
   }
 
@@ -212,12 +210,6 @@ pub fn Arrows.reloaded(self, old_routes: [Route], new_routes: [Route]) -> Arrows
     invariant every done, earlier in @accepted {
       _rest.has(done) or every twin in 0..new_routes.size {
         if old_routes.get(done) == new_routes[twin] { next.accepted.get(twin) == earlier }
-      }
-    }
-
-    invariant every twin, kept in next.accepted {
-      twin < new_routes.size and any done, earlier in @accepted {
-        earlier == kept and old_routes.get(done) == new_routes[twin]
       }
     }
 

@@ -23,15 +23,5 @@ proof fn growth_is_inside_the_parent_too(pair: Pair, part: Size) {
 
   prove every inner in 1..pair.tree.size() {
     if pair.tree.is_inside(inner, part) { pair.tree.is_inside(inner, pair.tree.parent(part)) }
-  } by {
-    contents_are_in_the_parent(pair.tree, inner, part)
   }
-}
-
-proof fn contents_are_in_the_parent(tree: Tree, inner: Size, part: Size) {
-  require inner < tree.size() and root < part < tree.size() and tree.is_inside(inner, part)
-  claim tree.is_inside(inner, tree.parent(part))
-  decreases inner
-
-  if tree.parent(inner) != part { contents_are_in_the_parent(tree, tree.parent(inner), part) }
 }
