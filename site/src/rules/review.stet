@@ -43,13 +43,13 @@ pub Review is Json {
 // A parent that keeps its size, with no growth inside it, is judged as if nothing had grown, both
 // now and as it was loaded. Each function that makes or changes a review claims this. It isn't on
 // the type, since it would then be tested on every screen that's read.
-spec fn Review.keeps_old_rules(self) -> Bool {
+spec fn Review.leaves_ungrown_alone(self) -> Bool {
   leaves_ungrown_alone(@pair)
     and leaves_ungrown_alone(Pair { ..@pair, arabic: @loaded, fits: @loaded_fits })
 }
 
 pub fn Review.new(take given: Pair) -> Review {
-  claim result.keeps_old_rules()
+  claim result.leaves_ungrown_alone()
 
   pair = arranged(given)
   Review { loaded: pair.arabic, loaded_fits: pair.fits, pair, is_arranged: true }
@@ -57,14 +57,16 @@ pub fn Review.new(take given: Pair) -> Review {
 
 // Fits aren't saved, so a review that has just been read has to be passed through this.
 pub fn Review.restored(take self) -> Review {
-  claim if not (old self).is_arranged or (old self).keeps_old_rules() { result.keeps_old_rules() }
+  claim if not (old self).is_arranged or (old self).leaves_ungrown_alone() {
+    result.leaves_ungrown_alone()
+  }
 
   if not @is_arranged { @arrange_both() }
   self
 }
 
 fn Review.arrange_both(edit self) {
-  claim @keeps_old_rules()
+  claim @leaves_ungrown_alone()
 
   @loaded_fits = arranged(@as_loaded()).fits
   @pair.fits = @loaded_fits
@@ -83,7 +85,7 @@ pub fn Review.reload(edit self, pair: Pair) {
   })
 
   claim has_marks_of_both(@pair.tree, old @pair.tree, pair.tree, old @loaded.size)
-  claim @loaded == @pair.arabic and @keeps_old_rules()
+  claim @loaded == @pair.arabic and @leaves_ungrown_alone()
   claim every part, acceptance in old @accepted {
     every twin in 0..@loaded.size {
       if carries_over(old @pair, part, @pair, twin) { @accepted.get(twin) == acceptance }
@@ -366,7 +368,7 @@ pub fn Review.note(self, part: Size) -> Text {
 
 pub fn Review.accept_finding(edit self, finding: Finding, note: Str = "") {
   claim @only_decides(old self, finding) and identical(@pair, old @pair)
-  claim if (old self).keeps_old_rules() { @keeps_old_rules() }
+  claim if (old self).leaves_ungrown_alone() { @leaves_ungrown_alone() }
 
   if finding.is_of_direction() {
     @arrows.accept(@pair.tree, finding.parts[0], note)
@@ -386,7 +388,7 @@ spec fn Review.only_decides(self, before: Review, finding: Finding) -> Bool {
 
 pub fn Review.fix_finding(edit self, finding: Finding) {
   claim @only_decides(old self, finding)
-  claim if (old self).keeps_old_rules() { @keeps_old_rules() }
+  claim if (old self).leaves_ungrown_alone() { @leaves_ungrown_alone() }
   claim if (old @arrows).is_told_by(old @pair.tree, finding) {
     not @arrows.differs(@pair.tree, finding.parts[0])
   }
@@ -428,7 +430,7 @@ spec fn Review.has_accepted(self, part: Size, note: Str) -> Bool {
 
 pub fn Review.fix(edit self, parts: [Size]) {
   claim is_only_arabic_changed(old @pair, @pair) and @loaded == old @loaded
-  claim if (old self).keeps_old_rules() { @keeps_old_rules() }
+  claim if (old self).leaves_ungrown_alone() { @leaves_ungrown_alone() }
   claim if is_ascending(parts) {
     every part in parts { part < @loaded.size and @pair.passes(part) }
   }
@@ -455,7 +457,7 @@ pub fn Review.fix(edit self, parts: [Size]) {
 // Resizing a container can change a difference inside it. One that was accepted stays so.
 pub fn Review.fix_all(edit self) {
   claim is_only_arabic_changed(old @pair, @pair) and @loaded == old @loaded
-  claim if (old self).keeps_old_rules() { @keeps_old_rules() }
+  claim if (old self).leaves_ungrown_alone() { @leaves_ungrown_alone() }
   claim every part in 0..@loaded.size {
     if @status(part) returns status { status != :open }
   }
@@ -516,7 +518,7 @@ pub spec fn Review.is_finished_as(self, finished: Pair) -> Bool {
 // Takes back the decision on a finding.
 pub fn Review.reopen(edit self, finding: Finding) {
   claim @only_decides(old self, finding)
-  claim if (old self).keeps_old_rules() { @keeps_old_rules() }
+  claim if (old self).leaves_ungrown_alone() { @leaves_ungrown_alone() }
 
   if finding.is_of_direction() {
     return @arrows.reopen(finding.parts[0], finding.status == :fixed)
@@ -532,14 +534,14 @@ pub fn Review.reopen(edit self, finding: Finding) {
 }
 
 pub fn Review.move(edit self, part: Size, dx: Pixels, dy: Pixels) {
-  claim if (old self).keeps_old_rules() { @keeps_old_rules() }
+  claim if (old self).leaves_ungrown_alone() { @leaves_ungrown_alone() }
 
   repair.move(edit @pair, part, dx, dy)
   rearrange(edit @pair)
 }
 
 pub fn Review.set_label(edit self, part: Size, label: Str) {
-  claim if (old self).keeps_old_rules() { @keeps_old_rules() }
+  claim if (old self).leaves_ungrown_alone() { @leaves_ungrown_alone() }
 
   @pair.tree.set_label(part, label)
   prove every inner in 0..@loaded.size {
@@ -552,14 +554,14 @@ pub fn Review.set_label(edit self, part: Size, label: Str) {
 }
 
 pub fn Review.set_keeps_direction(edit self, part: Size, keeps_direction: Bool) {
-  claim @keeps_old_rules()
+  claim @leaves_ungrown_alone()
 
   @pair.tree.set_keeps_direction(part, keeps_direction)
   @arrange_both()
 }
 
 pub fn Review.set_tolerance(edit self, pixels: Size) {
-  claim @keeps_old_rules()
+  claim @leaves_ungrown_alone()
 
   @pair.tolerance = pixels
   @arrange_both()
