@@ -21,10 +21,14 @@ pub fn Arrows.new() -> Arrows { Arrows {} }
 // Which way a part that came with the Arabic edition points now.
 pub fn Arrows.points(self, tree: Tree, part: Size) -> Direction? {
   require part < tree.size()
+  claim (result is none) == (tree.parts[part].arabic_points is none)
+  claim @is_turned(part) or result == tree.parts[part].arabic_points
 
   loaded = try tree.parts[part].arabic_points
   @turned.get(part) else loaded
 }
+
+pub spec fn Arrows.is_turned(self, part: Size) -> Bool { @turned.has(part) }
 
 pub fn Arrows.differs(self, tree: Tree, part: Size) -> Bool {
   require part < tree.size()
@@ -57,6 +61,8 @@ spec fn points_wrongly(tree: Tree, part: Size, points: Direction?) -> Bool {
 // A part that doesn't differ counts as fixed.
 pub fn Arrows.status(self, tree: Tree, part: Size) -> Status {
   require part < tree.size()
+  claim (result != :fixed) == points_wrongly(tree, part, @points(tree, part))
+  claim if result == :accepted { @accepted.has(part) }
 
   if not @differs(tree, part) { return :fixed }
   if @accepted.get(part)?.points == @points(tree, part) { :accepted } else { :open }

@@ -368,6 +368,10 @@ pub fn Review.note(self, part: Size) -> Text {
 
 pub fn Review.accept_finding(edit self, finding: Finding, note: Str = "") {
   claim @only_decides(old self, finding) and identical(@pair, old @pair)
+  claim if (old @arrows).is_told_by(@pair.tree, finding) {
+    @arrows.status(@pair.tree, finding.parts[0]) != :open
+  }
+
   claim if (old self).leaves_ungrown_alone() { @leaves_ungrown_alone() }
 
   if finding.is_of_direction() {
@@ -519,6 +523,10 @@ pub spec fn Review.is_finished_as(self, finished: Pair) -> Bool {
 pub fn Review.reopen(edit self, finding: Finding) {
   claim @only_decides(old self, finding)
   claim if (old self).leaves_ungrown_alone() { @leaves_ungrown_alone() }
+  claim if (old @arrows).is_told_by(old @pair.tree, finding) {
+    @arrows.status(@pair.tree, finding.parts[0]) != :accepted
+      and if finding.status == :fixed { not @arrows.is_turned(finding.parts[0]) }
+  }
 
   if finding.is_of_direction() {
     return @arrows.reopen(finding.parts[0], finding.status == :fixed)
