@@ -1,0 +1,63 @@
+# Reviews
+
+## 2027-01-08, of 593379a
+
+I tried about 60 handwritten screens and odd files, and 290,000 drawn screens with random fixes, acceptances and reopenings, each then fixed, saved and loaded again. In Chromium I tried the exports, *Edit layouts*, Undo after removing or replacing a screen, two tabs, full storage and keys in dialogs. Three screens of about 3,000 boxes each took 12 to 19 s to load, fix and export. Nothing panicked, *Fix all* never left anything open, and I saw no claim broken.
+
+Each bug below was seen in Chromium. In a layout, a slash starts a new line, and each `>` is one level of indent.
+
+### Bugs, worst first
+
+**1. A fix sends text back onto the text that pushed it.**
+
+- Original: `S 360x100 / > Name 16,8 200x24 "Tea" / > Price 224,8 80x24 "5"`
+- Arabic: `S 360x100 / > Name 64,8 280x24 "شاي" / > Price -24,8 80x24 "5"`
+- Steps: accept "Name is too wide", and press *Fix all*.
+- Right: Price isn't moved onto Name. README.md says that a part that has made room for text that's out of room "isn't blamed until that text is narrowed, so no fix sends it back onto the text". It also says that text that sticks out differs, but even so no fix should bury it.
+- Seen: "Price is out of place in S. Move 80 px right." Price ends at x 56, with 72 of its 80 px on Name, and the page says "All settled". The CSV and the saved layout have that move. Price's own *Fix* does the same. Without its `"5"`, Price isn't blamed.
+
+**2. The saved Arabic layout loses its `keep` marks.**
+
+- Original: `S 360x100 / > Phone 16,8 200x44 field / >> Code 12,10 48x24 "+971" / >> Number 68,10 120x24 "4 555 0100" / > Play 16,60 24x24 icon right`
+- Arabic: the same, but with `Phone 144,8 200x44 field keep` and `Play 320,60 24x24 icon right keep`. That's "A true mirror".
+- Steps: save the layout with no fixes. Add a screen with the same original and the saved file.
+- Right: a true mirror again. A mark in either edition counts, and README.md doesn't list marks among what saving changes.
+- Seen: the file has no `keep`, and nothing warns of that. The new screen has an Order and a Direction difference. *Fix all* reverses the phone number and turns Play to the left.
+
+**3. The correction list gives reasons that never happened.**
+
+- Original: `S 360x100 / > A 16,16 100x20 "a" / > B 116,16 120x20 "b" / > C 244,16 100x20`
+- Arabic: `S 360x100 / > A 229,16 130x20 "a" / > B 94,16 150x20 "b" / > C 16,16 100x20`
+- Steps: accept "A is too wide" with a note, press *Fix all*, and download the CSV.
+- Right: no row says that S was resized, since it's 360x100 throughout, or that C was moved by hand. README.md has "has to follow the other corrections" for a part like C.
+- Seen: A's row is Fixed, with "Put right by resizing S" and no note. Its card says Fixed and "Resize from 130 × 20 to 100 × 20", though A is unchanged. C's row is "By hand, Adjusted during the review, Move 15 px left", and says so even before *Fix all*.
+- It also happens with nothing accepted. Take `S 360x100 / > A 16,8 80x20 "a" / > B 112,8 100x20 "b" / > C 244,8 80x20 "c"` and `S 360x100 / > A 264,8 80x20 "a" / > B 112,8 120x20 "b" / > C 6,8 110x20 "c"`, and fix B. C's row is then "Put right by resizing S", and C's *Reopen* does nothing.
+
+**4. A fix pushes text out of the top of its card.**
+
+- Original: `S 360x200 / > Title 16,0 328x40 "Hi" / > Card 0,40 360x60 card / >> Caption 16,32 100x24 "Terms"`
+- Arabic: the same, but with `Caption 244,0 100x72 "الشروط"`, which hangs 12 px below Card.
+- Right: Card is too short. README.md says that if growth leaves contents further out below a container than they were, it has to hug. 72 px of text can't fit in 60.
+- Seen: the only difference is "Caption is out of place in Card. Move 16 px up." After *Fix all* it's at y -16, out of Card and on Title, and the page says "All settled". Loaded at y -16, it's "A true mirror".
+
+**5. Changing only the original in *Edit layouts* makes a right translation extra.**
+
+- Original: `S 360x100 / > Offers 16,8 80x24 "Offers"`
+- Arabic: `S 360x100 / > العروض 264,8 80x24 "العروض"`
+- Steps: in *Edit layouts*, change the original's line to `Deals 16,8 80x24 "Deals"`. Leave the Arabic alone, and press *Compare*.
+- Right: a true mirror, by rule 3 of pairing. *Add a screen* says so for the same two files.
+- Seen: "Deals is missing" and "Offers is only in the Arabic S", though the Arabic file had no Offers. The editor shows the Arabic text under that label, and so does the saved layout. *Fix all* removes the translation, and saves `Deals 264,8 80x24 "Deals"`.
+
+### For the owner to decide
+
+These follow README.md's rules or the gaps that it names, but could hurt a user.
+
+- **A row that nobody flipped is only called too wide.** Take `S 360x100 / > Name 16,8 120x24 "Name" / > Value 144,8 160x24 "Value"` and `S 360x100 / > Name 16,8 150x24 "الاسم" / > Value 174,8 190x24 "قيمة"`. There are two differences of size, "by 4 px". Accept both, and it's "All settled". Neither they nor the CSV mention order.
+- **An acceptance can pass to another row.** Accept the Play arrow in a list's first Row. Then load layouts with a new Row above it, whose arrow is wrong too. The new arrow is accepted, and Play's is open.
+- **Namesake arrows with signs are paired crosswise.** Two boxes labeled Arrow show "←" and "→", and the Arabic rightly moves and turns both, signs included. That gives three differences. After *Fix all* the saved layout has `right "←"` and `left "→"`.
+- **A fix doesn't turn a sign in text,** so "المزيد →" is settled while its sign still points right.
+- **An arrow is unchecked if only one edition gives its direction,** and the page says "A true mirror" with no hint of that.
+- **A missing container's row doesn't mention the arrows in it,** so someone who works from the list isn't told to turn them.
+- **Text may cover anything that it overlapped by 2 px.** A Name that grows over all but 2 px of its Price passes. So does a label that grows 70 px off the sibling that's its button, and text that runs 30 px below the screen.
+- **Some right designs are blamed.** In a strip of tabs that scrolls, a longer first tab is "too wide". A title and subtitle that grow and stay centered in their row have "too little top padding". If a field gives up width to its longer label, the label is an Overlap, and is moved "to keep the original's gaps", which it already has.
+- **A file whose lines end in a lone carriage return is read as one box,** so two copies of an unflipped screen are "A true mirror". The only sign is the dialog's count of boxes.
