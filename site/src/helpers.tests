@@ -47,6 +47,13 @@ pub fn add_screen(tab: BrowserTab, source: Str, arabic: Str) {
 
 pub fn problems(tab: BrowserTab) -> List<Text> { tab.texts(css(".finding strong")) }
 
+// Saves the open screen's fixed layout, and leaves the correction list open.
+pub fn saved_layout(tab: BrowserTab) -> Text {
+  tab.click("Export corrections")
+  tab.click("Save this screen's fixed layout")
+  tab.downloads().last()?.text() else panic("it was just saved")
+}
+
 // The correction list for two outlines.
 pub fn changes(source: Str, arabic: Str) -> List<Text> {
   list_for([Review(pair_up(parse(source), parse(arabic)))]).map(it => "{it.part}: {it.change}")
