@@ -109,10 +109,14 @@ test "while text is out of room, no fix moves a part that's clear of it onto it"
   }
 }
 
-test "in a row that has kept its gaps, only text that's wider is blamed" (seed: u32) {
+test "in such a row that has kept its gaps, only text that's wider is blamed" (seed: u32) {
   var rng = random.new(seed)
   for _ in 0..30 {
     review = drawn_row(edit rng, false)
+    if not List.filled_by(review.loaded.size, it => is_out_of_room(review, it)).has(true) {
+      continue
+    }
+
     for part, it in review.pair.source {
       expect frame(review, part).width > (it?.width else 0) or not review.pair.differs(part)
     }

@@ -36,3 +36,28 @@ test "if it's too wide itself, its fix narrows it and keeps it clear" {
   expect [1, 2].map(part => frame_of(review, part)) == ["184,8 160x24", "-24,8 200x24"]
   expect review.findings().map(it => it.status) == [:accepted, :fixed]
 }
+
+test "it may have closed its gap, and if it has gone too far it's only sent back to that gap" {
+  (from, to) = each((-16, -16), (-20, -20), (-27, -24), (-60, -24))
+  var review = review_of(tea, arabic_tea(price: from))
+  expect blamed(review).has("Price") == (from != to)
+  review.accept([1])
+  review.fix_all()
+  expect frame_of(review, 2) == "{to},8 80x24"
+}
+
+test "one that's still under the wider text hasn't made room" {
+  expect blamed(review_of(tea, arabic_tea(price: 56))) == ["Name"]
+  var review = review_of(tea, arabic_tea(price: 50))
+  review.fix([2])
+  expect frame_of(review, 2) == "56,8 80x24"
+}
+
+test "it keeps clear of the text when their container is resized" {
+  width = each(340, 370)
+  arabic = arabic_tea(name: "{width - 296},8 280x24", price: width - 384)
+  var review = review_of(tea, arabic.replace("360x", "{width}x"))
+  review.accept([1])
+  review.fix_all()
+  expect [1, 2].map(part => frame_of(review, part)) == ["64,8 280x24", "-24,8 80x24"]
+}

@@ -31,6 +31,8 @@ pub data Track {
   // The text or container that it has to make room for, if it doesn't stay.
   pusher: Size? = none,
   shortage: Shortage? = none,
+  // The sibling that's out of room, if it has made room for that and is kept there meanwhile.
+  waits_for: Size? = none,
 }
 
 // Why a part can't keep its size. A run is blocked by a sibling, or by its parent's side.

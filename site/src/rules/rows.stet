@@ -2,6 +2,7 @@
 import ./family { Cost, Family }
 import ./fit { Shortage, Track }
 import ./pixels { Pixels, is_near }
+import ./room { keep_clear, waiting }
 import ./runs { Link, Runs, Way }
 
 // The neighbors that two runs have between them.
@@ -30,8 +31,10 @@ pub fn line_up(parent: Size, take family: Family, take runs: Runs) -> List<Track
   var row = Row { parent, family, runs, borders, borders_of, chosen }
   row.settle_disputes(ways)
   row.retreat()
-  tracks = List.filled_by(ways.size, run => row.explained(run))
-  row.runs.seats.map(((run, turn)) => tracks[run][turn])
+  by_run = List.filled_by(ways.size, run => row.explained(run))
+  var tracks = row.runs.seats.map(((run, turn)) => by_run[run][turn])
+  keep_clear(row.family, row.out_of_room(), edit tracks)
+  tracks
 }
 
 fn borders_between(runs: Runs) -> List<Border> {
@@ -131,6 +134,14 @@ fn Row.retreat(edit self) {
   }
 }
 
+fn Row.out_of_room(self) -> Set<Size> {
+  Set.of(
+    @family.order.by_start.filter(
+      at => @family.members[at].is_larger() and @chosen[@runs.seats[at].0].level == :narrowed
+    )
+  )
+}
+
 // A run's chosen tracks, with why each part has to move or to be narrowed.
 fn Row.explained(self, run: Size) -> List<Track> {
   var tracks = @with_pushers(run)
@@ -142,9 +153,11 @@ fn Row.explained(self, run: Size) -> List<Track> {
     (member, pushed) = (@family.members[at], followed.tracks[turn])
     if member.is_larger() {
       tracks[turn].shortage = shortage
-    } else if @family.cost(member, pushed).blamed < @family.cost(member, tracks[turn]).blamed {
-      // It has made room for text that's too wide, and mustn't be sent back onto that.
-      tracks[turn] = pushed
+    } else if @family.cost(member, pushed).blamed < @family.cost(member, tracks[turn]).blamed
+        and @grower_near(at) is some(grower) {
+      // It has flowed for text that's too wide, so it isn't blamed even if it could go back.
+      (text, guide) = (@family.members[grower].part, tracks[@runs.seats[grower].1])
+      tracks[turn] = waiting(@family, pushed, pushed.lead_at(@family.growth), text, guide)
     }
   }
 
@@ -157,7 +170,7 @@ fn Row.with_pushers(self, run: Size) -> List<Track> {
   members = @runs.members[run].map(at => @family.members[at])
   staying = members.map(it => @family.stay(it, level))
   flowed = @runs.flow(@family, run, level)
-  outsider = @obstacles(run, staying).filter_map(((at, _)) => @grower_near(try at)).first()
+  outsider = @obstacles(run, staying).filter_map(((at, _)) => @pusher_near(try at)).first()
 
   // A part is pushed on by what's before it. It's pushed back by itself, or by what's after it.
   var later: Size? = none
@@ -172,12 +185,17 @@ fn Row.with_pushers(self, run: Size) -> List<Track> {
   tracks
 }
 
-// The part that has grown, and that's nearest to a member in its run.
+// The part that pushes a member, unless its run is narrowed.
+fn Row.pusher_near(self, at: Size) -> Size? {
+  if @chosen[@runs.seats[at].0].level == :narrowed { return none }
+  @family.members[try @grower_near(at)].part
+}
+
+// The member that has grown, and that's nearest to another in its run.
 fn Row.grower_near(self, at: Size) -> Size? {
   (run, turn) = @runs.seats[at]
-  if @chosen[run].level == :narrowed { return none }
   growers = @runs.members[run].filter(it => @family.members[it].is_larger())
-  @family.members[try growers.min_by(it => (@runs.seats[it].1 - turn).abs())].part
+  growers.min_by(it => (@runs.seats[it].1 - turn).abs())
 }
 
 // What would be most in a run's way if it flowed, held in whichever way comes nearest to fitting.
