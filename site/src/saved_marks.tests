@@ -1,5 +1,11 @@
+import random
 import test_tabs { BrowserTab, open_tab }
+import ./formats/layer { Layer }
+import ./formats/matching { fixed_layers, layers_of, pair_up }
 import ./helpers { add_screen, outline, saved_layout, select_part, summary, true_mirror }
+import ./rules/frame { Frame }
+import ./rules/helpers as drawing { drawn_review }
+import ./rules/review { Review }
 
 fn contact(phone: Int, play: Int, mark: Str = "") -> Text {
   outline(
@@ -41,4 +47,25 @@ test "but not one that was taken off" with test_tabs {
   add_screen(tab, contact(16, 16), contact(144, 320, mark: "keep"))
   toggle_mark(tab, "Play")
   expect marked_in(saved_layout(tab)) == ["Phone"]
+}
+
+// The frame and the mark of each part that the Arabic edition has, by its label.
+fn described(review: Review) -> Map<Text, (Frame, Bool)> {
+  var parts = Map<Text, (Frame, Bool)>()
+  for part, it in review.pair.tree.parts {
+    if review.pair.arabic[part] is some(frame) { parts[it.label] = (frame, it.keeps_direction) }
+  }
+
+  parts
+}
+
+test "after any decisions, a saved layout needs no marks from its original" (seed: u32) {
+  var rng = random.new(seed)
+  for _ in 0..10 {
+    var review = drawn_review(edit rng)
+    if rng.below(2) == 0 { review.fix_all() }
+    unmarked = layers_of(review.pair.tree, review.pair.source, :source)
+      .map(it => Layer { ..it, keeps_direction: false })
+    expect described(Review(pair_up(unmarked, fixed_layers(review)))) == described(review)
+  }
 }
