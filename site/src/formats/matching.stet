@@ -135,8 +135,8 @@ fn source_part(layer: Layer) -> Part {
   }
 }
 
-// The layers of one edition. Only the original's carry the marks, so there's one place to edit
-// them. With `has_arabic_listing`, they have the Arabic edition's own labels and order.
+// The layers of one edition. With `has_arabic_listing`, they have the Arabic edition's own labels
+// and order.
 pub fn layers_of(
   parts: Tree,
   layout: [Frame?],
@@ -154,7 +154,7 @@ pub fn layers_of(
       frame,
       kind: part.kind,
       words: part.words(edition),
-      keeps_direction: part.keeps_direction and edition == :source,
+      keeps_direction: part.keeps_direction,
       points: part.points(edition),
     })
   }
@@ -167,14 +167,19 @@ fn listed_order(parts: Tree, has_arabic_listing: Bool) -> List<Size> {
   if has_arabic_listing { order.sorted_by(it => parts.parts[it].arabic_index) } else { order }
 }
 
-// The Arabic edition is edited under its original's labels, so that its words can be changed, and
-// in that order. But labels and order decide the pairs, so it keeps its own if those would change.
+// The marks are left to the original, so that there's one place to edit them.
 pub fn arabic_layers_to_edit(pair: Pair) -> List<Layer> {
+  arabic_layers(pair).map(layer => Layer { ..layer, keeps_direction: false })
+}
+
+// The Arabic edition is written under its original's labels, so that its words can be changed, and
+// in that order. But labels and order decide the pairs, so it keeps its own if those would change.
+fn arabic_layers(pair: Pair) -> List<Layer> {
   has_arabic_listing = not keeps_pairs(pair, has_arabic_listing: false)
   layers_of(pair.tree, pair.arabic, :arabic, has_arabic_listing: has_arabic_listing)
 }
 
-// The Arabic edition with its fixes.
+// The Arabic edition with its fixes and its marks.
 pub fn fixed_layers(review: Review) -> List<Layer> {
   loaded = review.loaded
   came_outdated = has_outdated_pairs(review.as_loaded())
@@ -189,14 +194,14 @@ pub fn fixed_layers(review: Review) -> List<Layer> {
   }
 
   // It may then be taken for a namesake that has words in only one edition.
-  if not has_outdated_pairs(pair) { return arabic_layers_to_edit(pair) }
+  if not has_outdated_pairs(pair) { return arabic_layers(pair) }
   plain = worded_alike(pair, Set())
-  if not has_outdated_pairs(plain) { return arabic_layers_to_edit(plain) }
+  if not has_outdated_pairs(plain) { return arabic_layers(plain) }
 
   // And once each edition has as many, a box that shows another's words may be taken for that one.
   plainer = worded_alike(pair, Set.of(pair.tree.parts.map(it => plain_words(it.source_words))))
   is_better = not came_outdated and not has_outdated_pairs(plainer)
-  arabic_layers_to_edit(if is_better { plainer } else { pair })
+  arabic_layers(if is_better { plainer } else { pair })
 }
 
 // Gives a part its original's words, or none, if it has words in only one edition, or if its Arabic

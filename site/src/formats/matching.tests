@@ -34,7 +34,7 @@ test "each edition comes back out as it went in, with what only it has" {
   arabic = "S 99x99\n  A 3,0 9x9\n    New 0,0 1x1\n      Newer 0,0 1x1\n  B 4,0 9x9 \"أهلا\"\n"
   pair = pair_up(parse(source), parse(arabic))
   expect write(layers_of(pair.tree, pair.source, :source)) == source
-  expect write(layers_of(pair.tree, pair.arabic, :arabic)) == arabic
+  expect write(arabic_layers_to_edit(pair)) == arabic
 }
 
 test "a mark in either edition counts" {
