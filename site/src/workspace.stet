@@ -1,5 +1,6 @@
 // The screens that are under review, which of them is open, and what's selected in it.
 import storage
+import uuid
 import extra/undo
 import ./rules/findings { Finding }
 import ./rules/review { Review }
@@ -21,7 +22,7 @@ pub var history = undo.History<List<Review>>.new(max_steps: undo_steps)
 // A note is only saved once it's finished, so that it's one step for Undo.
 var typed_note: (Finding, Text)? = none
 
-pub live screens: List<Review> = @saved.value.map(it => it.restored())
+pub live screens: List<Review> = opened(@saved.value)
 pub live open_index: Size = @saved_index.value.clamp(0, max(@screens.size - 1, 0))
 pub live open_review: Review? = @screens.get(@open_index)
 pub live findings: List<Finding> = @open_review?.findings() else []
@@ -29,6 +30,16 @@ pub live findings: List<Finding> = @open_review?.findings() else []
 pub live selected_finding: Finding? = @findings
   .filter(finding => @selected is some(part) and finding.parts.has(part))
   .min_by(finding => (@selects_direction != finding.is_of_direction(), finding.status != :open))
+
+// The samples have no ids at first, and nor has what an older page saved. Every tab gives them the
+// same ones, which are saved with the next change.
+fn opened(reviews: [Review]) -> List<Review> {
+  List.filled_by(reviews.size, index => {
+    var screen = reviews[index].restored()
+    if screen.id.is_empty() { screen.id = "{index} {screen.name()}" }
+    screen
+  })
+}
 
 pub fn open(index: Size) {
   @saved_index.set(index)
@@ -73,14 +84,12 @@ task save_note_before_it_goes {
   save_note()
 }
 
-pub fn add(take added: List<Review>) { commit(@screens + added) }
-
-pub fn remove_open_screen() {
-  if @open_review is none { return }
-  var next = @screens
-  _ = next.remove(@open_index)
-  commit(next)
+pub fn add(take added: List<Review>) {
+  for edit screen in added { screen.id = "{uuid.v4(Random.bytes(16))}" }
+  commit(@screens + added)
 }
+
+pub fn remove(id: Str) { commit(@screens.filter(screen => screen.id != id)) }
 
 pub fn step_back() {
   var next = @screens

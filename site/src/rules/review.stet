@@ -26,6 +26,8 @@ data Acceptance { slip: Frame?, note: Text = "", is_from_usual_place: Bool = tru
 
 // `pair` has the Arabic edition with its fixes, and `loaded` has it as it came.
 pub type Review {
+  // This tells a screen from all others, however it's changed. It's empty until the page gives one.
+  pub id: Text = "",
   pub readonly pair: Pair,
   pub readonly loaded: Layout,
   accepted: Map<Size, Acceptance> = Map(),
@@ -85,7 +87,7 @@ pub fn Review.reload(edit self, pair: Pair) {
   })
 
   claim has_marks_of_both(@pair.tree, old @pair.tree, pair.tree, old @loaded.size)
-  claim @loaded == @pair.arabic and @leaves_ungrown_alone()
+  claim @loaded == @pair.arabic and @leaves_ungrown_alone() and @id == old @id
   claim every part, acceptance in old @accepted {
     every twin in 0..@loaded.size {
       if carries_over(old @pair, part, @pair, twin) { @accepted.get(twin) == acceptance }
@@ -126,6 +128,7 @@ pub fn Review.reload(edit self, pair: Pair) {
   }
 
   next.arrows = @arrows.reloaded(old_routes, new_routes)
+  next.id = @id
   self = next
 }
 

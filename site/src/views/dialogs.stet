@@ -18,6 +18,15 @@ var shown: Name? = none
 
 pub fn show(name: Name) { @shown = name }
 
+// Another tab may move, change or remove the screen while this waits, and so end the view that asked.
+pub action ask_to_remove(screen: Review) {
+  skip if running
+
+  if await dialog.confirm("Remove {screen.name()}?", accept: "Remove", is_destructive: true) {
+    workspace.remove(screen.id)
+  }
+}
+
 pub view Dialogs() {
   match (@shown, workspace.open_review) {
     (some(:add_screen), _) => <LayoutDialog

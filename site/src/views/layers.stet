@@ -2,7 +2,6 @@
 import icons { Icon }
 import extra/tree_view
 import extra/viewers/trees
-import widgets/dialog
 import ../report/wording
 import ../rules/findings { Status }
 import ../rules/mirror { mirrored_direction }
@@ -36,15 +35,7 @@ pub view Layers(review: Review) {
         class="small ghost icon"
         aria-label="Remove this screen"
         data-tip="Remove this screen"
-        on.click={
-          if await dialog.confirm(
-            "Remove {review.name()}?",
-            accept: "Remove",
-            is_destructive: true,
-          ) {
-            workspace.remove_open_screen()
-          }
-        }
+        on.click={dialogs.ask_to_remove(review)}
       >
         <Icon name={icons.trash_2}/>
       </button>
