@@ -1,5 +1,12 @@
+import random { Rng }
 import test_tabs { BrowserTab, css, open_tab }
+import ./formats/layer { Layer }
+import ./formats/matching { arabic_layers_to_edit, layers_of, pair_up }
+import ./formats/outline as outlines { parse, write }
 import ./helpers { add_screen, outline, saved_layout, summary, true_mirror }
+import ./rules/frame { Frame }
+import ./rules/pair { Pair }
+import ./rules/pixels { Pixels }
 
 fn open_offers() -> BrowserTab {
   tab = open_tab("/")
@@ -35,4 +42,73 @@ test "and when its translation has been reworded before that" with test_tabs {
   edit_layout(tab, "Left-to-right", "Offers", "Deals")
   expect summary(tab) == true_mirror
   expect tab.texts(css("#arabic .shape")).has("الصفقات")
+}
+
+const english: List<Text> = ["Offers", "Deals", "News", "Row"]
+const translated: List<Text> = ["العروض", "الصفقات", "الأخبار"]
+
+// Texts that are labeled with their own words, some in rows that are namesakes. A box's x says
+// which it is. Each edition may lack some of the last ones.
+fn editions(edit rng: Rng) -> (List<Layer>, List<Layer>) {
+  screen = Layer { label: "S", parent: 0, frame: Frame(0, 0, 9, 9) }
+  var source: List<Layer> = [screen], arabic: List<Layer> = [screen], parent: Size = 0
+  for index in 1..3 + rng.below(8) {
+    if rng.below(4) == 0 { parent = 0 }
+    box = Layer { label: "Row", parent, frame: Frame(Pixels(index), 0, 9, 9) }
+    if rng.below(4) == 0 {
+      parent = index
+      source.push(box)
+      arabic.push(box)
+    } else {
+      source.push(worded(box, english[rng.below(english.size)]))
+      arabic.push(worded(box, translated[rng.below(translated.size)]))
+    }
+  }
+
+  (source[..source.size - rng.below(2)], arabic[..arabic.size - rng.below(2)])
+}
+
+fn worded(box: Layer, words: Str) -> Layer { Layer { ..box, label: words, words, kind: :text } }
+
+// Changes the box at `x`, if it's text.
+fn changed(layers: [Layer], x: Pixels, change: fn(Layer) -> Layer) -> List<Layer> {
+  layers.map(it => if it.frame.x == x and it.kind == :text { change(it) } else { it })
+}
+
+fn translations(pair: Pair) -> List<(Frame?, Frame?, Text)> {
+  List.filled_by(
+    pair.tree.size(),
+    part => (pair.source[part], pair.arabic[part], pair.tree.parts[part].arabic_words),
+  )
+}
+
+test "after any rewordings, Edit layouts pairs texts as Add a screen would" (seed: u32) {
+  var rng = random.new(seed)
+  for _ in 0..5 {
+    var (source_file, arabic_file) = editions(edit rng)
+    var pair = pair_up(source_file, arabic_file)
+    for _ in 0..4 {
+      var source = layers_of(pair.tree, pair.source, :source), arabic = arabic_layers_to_edit(pair)
+      x = Pixels(rng.below(source.size))
+      if rng.below(3) > 0 {
+        words = english[rng.below(english.size)]
+        source = changed(source, x, it => worded(it, words))
+        source_file = copy source
+      }
+
+      // Where the editor shows the original's label, only the words need changing.
+      if rng.below(3) == 0 {
+        (words, keeps_label) = (translated[rng.below(translated.size)], rng.below(2) == 0)
+        arabic_file = changed(arabic_file, x, it => worded(it, words))
+        arabic = changed(arabic, x, it => if keeps_label and it.label != it.words {
+          Layer { ..it, words }
+        } else {
+          worded(it, words)
+        })
+      }
+
+      pair = pair_up(parse(write(source)), parse(write(arabic)))
+      expect translations(pair) == translations(pair_up(source_file, arabic_file))
+    }
+  }
 }
