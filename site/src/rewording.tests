@@ -1,5 +1,6 @@
 import random { Rng }
 import test_tabs { BrowserTab, css, open_tab }
+import ./formats/editing { pair_up_again }
 import ./formats/layer { Layer }
 import ./formats/matching { arabic_layers_to_edit, layers_of, pair_up }
 import ./formats/outline as outlines { parse, write }
@@ -44,11 +45,45 @@ test "and when its translation has been reworded before that" with test_tabs {
   expect tab.texts(css("#arabic .shape")).has("الصفقات")
 }
 
+fn texts(words: [Str]) -> Text {
+  "S 9x9" + words.map(it => "\n {it} 0,0 9x9 \"{it}\"").join("")
+}
+
+// The Arabic words of each part, once the original has been edited to have those texts.
+fn words_after(pair: Pair, words: [Str], added: Str = "") -> List<Text> {
+  arabic = write(arabic_layers_to_edit(pair)) + added
+  pair_up_again(pair, parse(texts(words)), parse(arabic)).tree.parts[1..].map(it => it.arabic_words)
+}
+
+test "texts that are added, removed or reordered in the original still go by their labels" {
+  pair = pair_up(parse(texts(["A", "B"])), parse(texts(["أ", "ب"])))
+  expect words_after(pair, ["New", "A", "B"]) == ["", "أ", "ب"]
+  expect words_after(pair, ["B"]) == ["ب", "أ"]
+  expect words_after(pair, ["B", "A"]) == ["ب", "أ"]
+
+  longer = pair_up_again(pair, parse(texts(["New", "A", "B"])), arabic_layers_to_edit(pair))
+  expect words_after(longer, ["New", "A", "B"], added: `  ج 0,0 9x9 "ج"`) == ["ج", "أ", "ب"]
+}
+
+test "a translation that came with its original's label doesn't follow a rewording" {
+  pair = pair_up(parse(texts(["A"])), parse("S 9x9\n A 0,0 9x9 \"أ\""))
+  expect words_after(pair, ["B"]) == ["", "أ"]
+}
+
+test "an original may have its words changed, and later its label" {
+  var pair = pair_up(parse(texts(["A", "B"])), parse(texts(["أ", "ب"])))
+  for source in [texts(["A", "B"]), texts(["A", "D"])] {
+    pair = pair_up_again(pair, parse(source.replace(`"A"`, `"C"`)), arabic_layers_to_edit(pair))
+  }
+
+  expect words_after(pair, ["C", "D"]) == ["أ", "ب"]
+}
+
 const english: List<Text> = ["Offers", "Deals", "News", "Row"]
 const translated: List<Text> = ["العروض", "الصفقات", "الأخبار"]
 
 // Texts that are labeled with their own words, some in rows that are namesakes. A box's x says
-// which it is. Each edition may lack some of the last ones.
+// which it is. Each edition may lack the last one.
 fn editions(edit rng: Rng) -> (List<Layer>, List<Layer>) {
   screen = Layer { label: "S", parent: 0, frame: Frame(0, 0, 9, 9) }
   var source: List<Layer> = [screen], arabic: List<Layer> = [screen], parent: Size = 0
@@ -65,7 +100,9 @@ fn editions(edit rng: Rng) -> (List<Layer>, List<Layer>) {
     }
   }
 
-  (source[..source.size - rng.below(2)], arabic[..arabic.size - rng.below(2)])
+  // An extra row would be paired with text that's called Row, by its label and not its words.
+  if source.last()?.kind == :text { source.truncate(source.size - rng.below(2)) }
+  (source, arabic[..arabic.size - rng.below(2)])
 }
 
 fn worded(box: Layer, words: Str) -> Layer { Layer { ..box, label: words, words, kind: :text } }
@@ -107,7 +144,7 @@ test "after any rewordings, Edit layouts pairs texts as Add a screen would" (see
         })
       }
 
-      pair = pair_up(parse(write(source)), parse(write(arabic)))
+      pair = pair_up_again(pair, parse(write(source)), parse(write(arabic)))
       expect translations(pair) == translations(pair_up(source_file, arabic_file))
     }
   }

@@ -170,7 +170,7 @@ fn showings(layers: [Layer]) -> List<List<Text>> {
 fn has_words(layer: Layer) -> Bool { not layer.words.is_empty() }
 
 // Design tools label text with its own words, so translating it changes its label.
-fn is_own_label(layer: Layer) -> Bool { plain_words(layer.label) == plain_words(layer.words) }
+pub fn is_own_label(layer: Layer) -> Bool { plain_words(layer.label) == plain_words(layer.words) }
 
 // A label that an older page saved may not be plain.
 fn label_key(layer: Layer) -> Text { unicode.name_key(plain_words(layer.label)) }

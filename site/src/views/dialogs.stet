@@ -1,7 +1,8 @@
 // Which dialog is open, if any.
 import widgets/dialog
+import ../formats/editing { pair_up_again }
 import ../formats/layer { plain_words }
-import ../formats/matching { arabic_layers_to_edit, has_outdated_pairs, layers_of }
+import ../formats/matching { arabic_layers_to_edit, has_outdated_pairs, layers_of, pair_up }
 import ../formats/outline
 import ../report/wording
 import ../rules/pair { Pair }
@@ -18,7 +19,8 @@ var shown: Name? = none
 
 pub fn show(name: Name) { @shown = name }
 
-// Another tab may move, change or remove the screen while this waits, and so end the view that asked.
+// Another tab may move, change or remove the screen while this waits, and so end the view that
+// asked.
 pub action ask_to_remove(screen: Review) {
   skip if running
 
@@ -32,7 +34,7 @@ pub view Dialogs() {
     (some(:add_screen), _) => <LayoutDialog
       title="Add a screen"
       on.load={
-        workspace.add([Review(value)])
+        workspace.add([Review(pair_up(value.0, value.1))])
         @shown = none
       }
       on.close={@shown = none}
@@ -90,7 +92,7 @@ view EditLayouts(review: Review) {
     first_arabic={outline.write(arabic_layers_to_edit(pair))}
     caution="{afresh}, without your fixes. Differences that you accepted stay accepted."
     loads_unchanged={is_outdated}
-    on.load={load(value)}
+    on.load={load(pair_up_again(pair, value.0, value.1))}
     on.close={@shown = none}
   />
 }

@@ -4,10 +4,9 @@ import router
 import uploads
 import extra/code_view
 import widgets/dialog
-import ../formats/matching { pair_up }
+import ../formats/layer { Layer }
 import ../formats/outline { start_of_numbers }
 import ../formats/reading { Reading, read_layout }
-import ../rules/pair { Pair }
 
 const largest_file_mb = 20
 
@@ -29,14 +28,14 @@ const example_arabic = """
     Call 16,136 96x44 button "اتصل"
   """
 
-// Whoever hears `on.load` closes the dialog.
+// Whoever hears `on.load` gets the original and the Arabic edition, and closes the dialog.
 pub view LayoutDialog(
   title: Str,
   first_source: Str = "",
   first_arabic: Str = "",
   caution: Str = "",
   loads_unchanged: Bool = false,
-  on.load: Pair,
+  on.load: (List<Layer>, List<Layer>),
   on.close,
 ) {
   var source: Text = first_source
@@ -70,7 +69,7 @@ pub view LayoutDialog(
     (:readable(source_layers), :readable(arabic_layers)) =
       (@source_reading, @arabic_reading) else return
     if not @is_changed and not loads_unchanged { return on.close() }
-    on.load(pair_up(source_layers, arabic_layers))
+    on.load((source_layers, arabic_layers))
   }
 
   <dialog.Dialog class="roomy" aria-label={title} on.close={leave()}>
