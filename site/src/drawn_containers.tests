@@ -35,10 +35,16 @@ test "contents with growth that were right stay so, in a container of any wrong 
   var rng = random.new(seed)
   for _ in 0..20 {
     first = if rng.below(4) == 0 { careless_pair(edit rng) } else { drawn_pair(edit rng) }
+
+    // With fractions, a container can be right at a size that's only nearly one that it may have.
+    if first.has_fractions { continue }
     right = Review(Pair { ..first, tolerance: 0 }).finished()
     container = right.tree.parent(1 + rng.below(right.tree.size() - 1))
     inside = parts_inside(right, container)
     if not inside.any(part => has_grown(right, part)) { continue }
+
+    // Text may have any width that fits, and its contents are only tried at the original one.
+    if right.tree.parts[container].kind == :text and has_grown(right, container) { continue }
     (dx, dy) = (rng.between(-9, 20) * rng.below(2), rng.between(-9, 20) * rng.below(2))
     pair = Review(resized(right, container, Pixels(dx), Pixels(dy))).pair
 

@@ -238,7 +238,25 @@ test "that holds for screens of any shape, if they're in whole pixels" (seed: u3
   }
 }
 
-test "a screen whose texts keep their size is never arranged, whatever's decided" (seed: u32) {
+// Whether two children of a container with a new width were side by side, as those of a run are.
+fn may_have_centered_run(review: Review) -> Bool {
+  Pair { tree, source, .. } = review.pair
+  for part in 1..tree.size() {
+    parent = tree.parent(part)
+    if source[parent]?.width == review.loaded[parent]?.width { continue }
+    for other in 1..part {
+      (some(own), some(theirs)) = (source[part], source[other]) else continue
+      shared = min(own.right(), theirs.right()) - max(own.x, theirs.x)
+      if tree.parent(other) == parent and shared <= 1 { return true }
+    }
+  }
+
+  false
+}
+
+test "a screen with no growth and no centered run is never arranged, whatever's decided" (
+  seed: u32,
+) {
   var rng = random.new(seed)
   for _ in 0..30 {
     review = drawn_review(edit rng)
@@ -249,7 +267,9 @@ test "a screen whose texts keep their size is never arranged, whatever's decided
       review.pair.tree.parts[part].kind == :text and change > 0.5
     })
 
-    expect review.pair.fits.is_empty() == not has_growth.has(true)
+    if has_growth.has(true) or not may_have_centered_run(review) {
+      expect review.pair.fits.is_empty() == not has_growth.has(true)
+    }
   }
 }
 

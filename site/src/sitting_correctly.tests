@@ -33,7 +33,7 @@ test "nor is taller text for one that's too tall" {
     `S 360x100 / > Row 16,8 328x62 / >> Icon 296,12 24x24 / >> Label 192,12 96x24 "شاي"`,
   )
   expect differences(review) == ["Size: Row"]
-  expect once_fixed(review) == ["296,12 24x24", "192,12 96x24"]
+  expect once_fixed(review) == ["296,12 24x24", "192,13 96x24"]
 }
 
 const pay = `S 360x100 / > Pay 16,8 328x48 / >> Icon 118,12 24x24 / >> Label 150,14 60x20 "Pay"`
@@ -57,4 +57,13 @@ test "the page shows just its container's difference, and still does after a rel
   expect problems(tab) == ["Pay is a different size"]
   tab.click("Fix 1")
   expect summary(tab) == "All settled: 1 fixed, 0 accepted"
+}
+
+test "a card that has stretched to match its neighbor isn't blamed for a row that's too tall" {
+  review = review_of(
+    `S 360x640 / > Row 0,0 360x120 / >> A 0,0 170x120 / >>> Body 8,8 154x104 "A" / >> B 190,0 170x120 / >>> Body 8,8 154x104 "B"`,
+    `S 360x640 / > Row 0,0 360x150 / >> A 190,0 170x144 / >>> Body 8,8 154x128 "أ" / >> B 0,0 170x144 / >>> Body 8,8 154x116 "ب"`,
+  )
+  expect differences(review) == ["Size: Row"]
+  expect once_fixed(review) == ["190,0 170x144", "8,8 154x128"]
 }

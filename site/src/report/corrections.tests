@@ -68,10 +68,16 @@ test "centered text follows its container to the same side of the middle, and ha
 
 test "text that's off the middle is still listed once its container is resized" {
   source = "Card 20,10 200x20| Title 50,7 100x6 text"
-  pair = pair_of(source, "Card 180,10 200x22| Title 50,8 100x3 text")
+  pair = pair_of(source, "Card 180,10 200x22| Title 50,11 100x3 text")
   expect wording.change(pair.arabic[2], pair.expected(2)) == "Move 1 px up"
-  expect lines(Review(pair))
-    == ["open, Size, Card: Resize to 200 × 20", "open, Alignment, Card › Title: Move 1 px up"]
+  expect lines(Review(pair)) == [
+    "open, Size, Card: Resize to 200 × 20",
+    "open, Alignment, Card › Title: Move 1 px up, once Card is resized",
+  ]
+
+  // This one is in the middle of the card's right size.
+  expect lines(Review(pair_of(source, "Card 180,10 200x22| Title 50,8 100x3 text")))
+    == ["open, Size, Card: Resize to 200 × 20"]
 }
 
 test "a part in a container of the wrong size has the move that the page shows" {

@@ -1,5 +1,6 @@
 // Works out how each parent with growth inside it is meant to be laid out. Sizes are settled from
 // the inside out, and then places from the screen in.
+import ./centered_runs { CenteredRun, centered_runs }
 import ./extents { Extent, Order }
 import ./family { Family, Member, Sizing }
 import ./fit { Axis, Fit, Line, Track }
@@ -12,21 +13,38 @@ import ./rows { line_up }
 import ./runs { Runs }
 import ./slot { Growth, Slot }
 import ./stacks { stack }
-import ./tree { Tree, root }
+import ./tree { Tree, like_trees_nest_alike, like_trees_protect_alike, root }
+import ./wrong_size { excuse_contents, resized }
 
 part proofs/arrangement
 
-// Readies a pair that has just been loaded. If all of its texts keep their size it gets no fits,
-// and then no fix ever gives it any.
+// Readies a pair that has just been loaded. If all of its texts keep their size, and no container
+// with a centered run has a new width, it gets no fits, and then no fix ever gives it any.
 pub fn arranged(take pair: Pair) -> Pair {
   claim identical(result, Pair { ..pair, fits: result.fits })
-  claim if every part in 1..pair.tree.size() { is_ungrown(pair, part) } { result.fits.is_empty() }
+  claim if has_no_growth(pair) and every part in 0..pair.tree.size() { keeps_width(pair, part) } {
+    result.fits.is_empty()
+  }
+
   claim reports_cut_offs(result)
   claim leaves_ungrown_alone(result)
 
-  pair.fits = if growth_inside(pair)[root] { fits_for(pair) } else { [] }
+  has_growth = growth_inside(pair)
+  needs_fits = has_growth[root] or not runs_to_center(pair, has_growth).is_empty()
+  pair.fits = if needs_fits { fits_for(pair) } else { [] }
   distrust_cut_offs(edit pair)
   pair
+}
+
+spec fn has_no_growth(pair: Pair) -> Bool {
+  every part in 1..pair.tree.size() { is_ungrown(pair, part) }
+}
+
+spec fn keeps_width(pair: Pair, part: Size) -> Bool {
+  require part < pair.tree.size()
+
+  (some(before), some(after)) = (pair.source[part], pair.arabic[part]) else return true
+  -0.5 <= after.width - before.width <= 0.5
 }
 
 // It isn't text that both editions have, or it's within half a pixel of its original size.
@@ -58,10 +76,25 @@ pub spec fn is_undisturbed(pair: Pair, parent: Size) -> Bool {
 }
 
 // The children of such a parent are judged without their siblings, whatever has grown elsewhere.
+// On a screen with no growth, so is every part that isn't excused.
 pub spec fn leaves_ungrown_alone(pair: Pair) -> Bool {
-  every part in 1..pair.tree.size() {
+  (every part in 1..pair.tree.size() {
     if is_undisturbed(pair, pair.tree.parent(part)) { pair.stands_alone(part) }
-  }
+  })
+    and if has_no_growth(pair) {
+      every part in 0..pair.tree.size() { pair.stands_alone(part) or is_excused(pair, part) }
+    }
+}
+
+// Its parent has a new width, it would be blamed by itself, and it only goes with its siblings
+// across. So no part that's right by itself is ever blamed for a centered run.
+spec fn is_excused(pair: Pair, part: Size) -> Bool {
+  require part < pair.tree.size()
+
+  part != root
+    and not keeps_width(pair, pair.tree.parent(part))
+    and pair.fit(part).down is none
+    and Pair { ..pair, fits: [] }.has_verdict(part, true)
 }
 
 // So each has the frame and the verdict that it would have if there were no arrangements at all,
@@ -173,10 +206,17 @@ fn fits_for(take pair: Pair) -> List<Fit> {
   claim leaves_ungrown_alone(Pair { ..old pair, fits: result })
 
   has_growth = growth_inside(pair)
+  tracks = runs_to_center(pair, has_growth).flat_map(run => run.tracks)
+  if not has_growth[root] {
+    pair.fits = List.filled(pair.tree.size(), Fit {})
+    return with_excuses(pair, tracks).fits
+  }
+
   var tasks: List<Task> = has_growth.map(it => if it { Task.flow } else { Task.skip })
   arrange(edit pair, tasks)
-  crowded = crowded_parents(pair, has_growth)
-  if crowded.is_empty() { return pair.fits }
+  centered = with_excuses(pair, tracks)
+  crowded = crowded_parents(centered, has_growth)
+  if crowded.is_empty() { return centered.fits }
   for part in crowded {
     invariant every it in 0..pair.tree.size() {
       if is_undisturbed(old pair, it) { tasks[it] == :skip }
@@ -186,7 +226,42 @@ fn fits_for(take pair: Pair) -> List<Fit> {
   }
 
   arrange(edit pair, tasks)
-  pair.fits
+
+  // A run doesn't stay centered where that leaves parts covered.
+  covered = crowded_parents(with_excuses(pair, tracks), has_growth)
+  with_excuses(pair, tracks.filter(((part, _)) => not covered.has(pair.tree.parent(part)))).fits
+}
+
+// The runs that were centered, in parents that have a new width and no growth inside them.
+fn runs_to_center(pair: Pair, has_growth: [Bool]) -> List<CenteredRun> {
+  claim if every part in 0..pair.tree.size() { keeps_width(pair, part) } { result.is_empty() }
+
+  tasks = List.filled_by(pair.tree.size(), part => {
+    if has_growth[part] or not has_new_width(pair, part) { Task.skip } else { Task.flow }
+  })
+
+  if not tasks.has(:flow) { return [] }
+  parents_along(pair, :across, tasks)
+    .flat_map(it => centered_runs(it.family, it.runs else panic("it's arranged across")))
+}
+
+fn has_new_width(pair: Pair, part: Size) -> Bool { not is_near(growth_of(pair, part, :across), 0) }
+
+// Gives parts their tracks across, but only those that would be blamed without their siblings.
+fn with_excuses(take pair: Pair, tracks: [(Size, Track)]) -> Pair {
+  claim identical(result, Pair { ..old pair, fits: result.fits })
+  claim if leaves_ungrown_alone(old pair) { leaves_ungrown_alone(result) }
+
+  plain = Pair { ..pair, fits: [] }
+  for (part, track) in tracks {
+    invariant if leaves_ungrown_alone(old pair) { leaves_ungrown_alone(pair) }
+
+    if part != root and has_new_width(pair, pair.tree.parent(part)) and plain.differs(part) {
+      pair.fits[part].across = track
+    }
+  }
+
+  pair
 }
 
 // What's to be done with a part's children. Those that only need uncovering don't flow.
@@ -241,8 +316,7 @@ fn has_new_cover(frames: [(Frame, Frame)]) -> Bool {
 
 // Whether each part has text inside it that has changed size.
 fn growth_inside(pair: Pair) -> List<Bool> {
-  spec has_none = every part in 1..pair.tree.size() { is_ungrown(pair, part) }
-  claim result.size == pair.tree.size() and if has_none { not result.has(true) }
+  claim result.size == pair.tree.size() and if has_no_growth(pair) { not result.has(true) }
   claim every part in 0..result.size {
     if holds_no_growth(pair, part) { not result[part] }
   }
@@ -290,6 +364,7 @@ fn arrange_along(edit pair: Pair, axis: Axis, tasks: [Task]) {
     var Parent { part, family, runs, sizing } = take parent
     family.right_growth =
       right_growths.get(part) else (if sizing.is_stretched { family.growth } else { sizing.own })
+    growths = allowed_growths(pair, part, family, sizing)
     if part == root and axis == :down {
       height = Line { base: family.room + sizing.own }
       pair.fits[root] = Fit { down: Track { lead: Line { base: 0 }, length: height } }
@@ -298,7 +373,8 @@ fn arrange_along(edit pair: Pair, axis: Axis, tasks: [Task]) {
       family.hug = none
     }
 
-    tracks = if runs is some(it) { line_up(part, family, it) } else { stack(family) }
+    var tracks = lay_out(part, family, runs)
+    excuse_contents(family, growths, it => lay_out(part, it, runs), edit tracks)
     for at, member in family.members {
       var track = copy tracks[at]
       if member.sizing.hang is some(depth) { track.shortage = :hanging(depth) }
@@ -306,6 +382,21 @@ fn arrange_along(edit pair: Pair, axis: Axis, tasks: [Task]) {
       pair.fits[member.part] = pair.fits[member.part].with_track(axis, track)
     }
   }
+}
+
+fn lay_out(part: Size, family: Family, runs: Runs?) -> List<Track> {
+  if runs is some(it) { line_up(part, family, it) } else { stack(family) }
+}
+
+// A part may have the size that its fix gives it, keep its own unless it has to hug, hug, or
+// stretch with its parent.
+fn allowed_growths(pair: Pair, part: Size, family: Family, sizing: Sizing) -> List<Pixels> {
+  var growths: List<Pixels> = [family.right_growth]
+  if sizing.hang is none or hangs(resized(family, 0)).0 is none { growths.push(0) }
+  if family.hug is some(hug) { growths.push(hug) }
+  stretch = growth_of(pair, pair.tree.parent(part), family.axis)
+  if part != root and not is_near(stretch, 0) { growths.push(stretch) }
+  growths
 }
 
 // The parts whose children are to be arranged, in order.
@@ -412,7 +503,10 @@ fn sizing_of(pair: Pair, part: Size, axis: Axis, family: read Family?) -> Sizing
   if axis == :down and part != root and is_past(hug, 0) {
     (at_first, now) = hangs(children)
     hang = if is_stretched { now } else { at_first }
-    if hang is not none { return Sizing { own: hug, hang } }
+    if hang is not none {
+      return Sizing { own: hug, hang, is_too_short: now is not none }
+    }
+
     if at_first is not none { return Sizing { own: hug, is_stretched } }
   }
 

@@ -11,6 +11,8 @@ pub data Sizing {
   is_stretched: Bool = false,
   // How far its contents hang out below, if it has to hug for that.
   hang: Pixels? = none,
+  // Whether they hang out of the size that it has now.
+  is_too_short: Bool = false,
 }
 
 // A child that the original has. A missing one keeps its room, since a fix will add it.
@@ -24,6 +26,10 @@ pub data Member {
 }
 
 pub fn Member.is_larger(self) -> Bool { is_past(@sizing.own, 0) }
+
+pub fn Member.slot_on(self, axis: Axis, track: Track) -> Slot {
+  Slot { ..@slot, fit: @slot.fit.with_track(axis, track) }
+}
 
 // What the members of a family may have to give up, if they're to fit.
 pub type Level = as_is | unstretched | narrowed
@@ -90,7 +96,7 @@ pub fn Family.growth_of(self, member: Member, level: Level) -> Line {
 }
 
 pub fn Family.stretches(self, member: Member) -> Bool {
-  Sizing { own, is_stretched, hang } = member.sizing
+  Sizing { own, is_stretched, hang, .. } = member.sizing
   actual = member.actual else return false
   if is_stretched or hang is not none or member.slot.is_text { return is_stretched }
   change = actual.length(@axis) - member.before.length()
@@ -147,6 +153,11 @@ pub fn share(halves: Int, growth: Line) -> Line {
   Line { base: (-growth.base * halves).div(2, :down), halves: (2 - growth.halves) * halves / 2 }
 }
 
+// How far past its track a member starts, unless it's missing.
+pub fn Family.lead_slip(self, member: Member, track: Track) -> Pixels? {
+  member.slot.lead_of(try member.actual, @axis) - track.lead_at(@growth)
+}
+
 pub fn Family.cost(self, member: Member, track: Track) -> Cost {
   flowed = if track.stays { 0 } else { 1 }
   is_out = if @axis == :across {
@@ -157,7 +168,7 @@ pub fn Family.cost(self, member: Member, track: Track) -> Cost {
 
   overhangs = if is_out { 1 } else { 0 }
   actual = member.actual else return Cost { overhangs, flowed }
-  slot = Slot { ..member.slot, fit: member.slot.fit.with_track(@axis, track) }
+  slot = member.slot_on(@axis, track)
   Frame { x, y, width, height } = actual.minus(slot.expected(actual))
 
   // Across is chosen first. A part that's wrong there costs no more for being wrong down too.
@@ -204,7 +215,7 @@ pub fn Family.clash(
 
 // Where a member that takes a track is left, if no slip is ignored.
 fn Family.left_at(self, member: Member, track: Track) -> Extent {
-  slot = Slot { ..member.slot, fit: member.slot.fit.with_track(@axis, track) }
+  slot = member.slot_on(@axis, track)
   actual = member.actual else slot.mirrored
   right = slot.expected(actual)
   is_kept = is_near(actual.length(@axis), right.length(@axis))

@@ -33,7 +33,11 @@ pub data Track {
   shortage: Shortage? = none,
   // The sibling that's out of room, if it has made room for that and is kept there meanwhile.
   waits_for: Size? = none,
+  stopgap: Stopgap? = none,
 }
+
+// What a part may keep while its parent has one wrong size, since it would be right at another.
+pub data Stopgap { parent_growth: Pixels, lead: Pixels, length: Pixels }
 
 // Why a part can't keep its size. A run is blocked by a sibling, or by its parent's side.
 pub type Shortage = blocked(obstacle: Size, depth: Pixels) | hanging(depth: Pixels)
@@ -54,11 +58,17 @@ pub fn Fit.with_track(self, axis: Axis, track: Track) -> Fit {
 }
 
 pub fn Track.lead_at(self, parent_growth: Pixels) -> Pixels {
+  if @stopgap is some(it) and it.parent_growth == parent_growth { return it.lead }
   if @home is some(home) and is_near(parent_growth, 0) { home } else { @lead.at(parent_growth) }
 }
 
+pub fn Track.length_at(self, parent_growth: Pixels) -> Pixels {
+  if @stopgap is some(it) and it.parent_growth == parent_growth { return it.length }
+  @length.at(parent_growth)
+}
+
 pub fn Track.end_at(self, parent_growth: Pixels) -> Pixels {
-  @lead_at(parent_growth) + @length.at(parent_growth)
+  @lead_at(parent_growth) + @length_at(parent_growth)
 }
 
 // The lead for a part that has `lead` now. One that's under half a pixel out keeps it. On a screen

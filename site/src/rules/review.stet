@@ -1,6 +1,6 @@
 // One screen under review: its two editions, and what the designer has decided so far.
 import json { Json }
-import ./arrangement { arranged, leaves_ungrown_alone, rearrange }
+import ./arrangement { arranged, labels_have_no_say, leaves_ungrown_alone, rearrange }
 import ./arrows { Arrows }
 import ./findings {
   Finding, Standing, Status, find, findings_of_one_kind, is_ascending, is_finding, times_listed,
@@ -13,8 +13,8 @@ import ./pair { Pair }
 import ./pixels { Pixels }
 import ./repair { a_verdict_is_local, is_only_arabic_changed, is_settled }
 import ./tree {
-  Direction, Layout, Part, Route, Tree, a_part_is_only_itself, are_distinct, like_trees_nest_alike,
-  root, routes_tell_parts_apart,
+  Direction, Layout, Part, Route, Tree, a_part_is_only_itself, are_distinct, root,
+  routes_tell_parts_apart,
 }
 
 part proofs/review
@@ -555,13 +555,8 @@ pub fn Review.set_label(edit self, part: Size, label: Str) {
   claim if (old self).leaves_ungrown_alone() { @leaves_ungrown_alone() }
 
   @pair.tree.set_label(part, label)
-  prove every inner in 0..@loaded.size {
-    every group in 0..@loaded.size {
-      @pair.tree.is_inside(inner, group) == (old @pair.tree).is_inside(inner, group)
-    }
-  } by {
-    like_trees_nest_alike(@pair.tree, old @pair.tree, inner, group)
-  }
+  proof labels_have_no_say(old @pair, @pair)
+  proof labels_have_no_say((old self).as_loaded(), @as_loaded())
 }
 
 pub fn Review.set_keeps_direction(edit self, part: Size, keeps_direction: Bool) {

@@ -119,13 +119,10 @@ fn Runs.from_start(self, family: Family, run: Size, level: Level) -> Way {
 // to where reading starts.
 pub fn Runs.flowing_ways(self, family: Family, run: Size, level: Level) -> List<Way> {
   (members, flowed) = (@members[run].map(at => family.members[at]), @flow(family, run, level))
-  var reach = flowed[0].1, whole = members[0].slot.mirrored
-  for turn, member in members {
-    reach = family.further(reach, flowed[turn].1)
-    whole = whole.joined(member.slot.mirrored)
-  }
+  var reach = flowed[0].1
+  for (_, its_reach) in flowed { reach = family.further(reach, its_reach) }
 
-  hold = Slot { ..members[0].slot, mirrored: whole }.hold(:across)
+  hold = @hold(family, run)
   offset = share(hold, reach.now.moved(-reach.before))
   var held = List<Track>(), from_start = List<Track>()
   for turn, (lead, _) in flowed {
@@ -135,11 +132,7 @@ pub fn Runs.flowing_ways(self, family: Family, run: Size, level: Level) -> List<
   }
 
   // If that's halfway between whole pixels, they all go the way of the one that's nearest.
-  slips = List.filled_by(members.size, turn => {
-    actual = try members[turn].actual
-    some(members[turn].slot.lead_of(actual, :across) - held[turn].lead.at(family.growth))
-  })
-
+  slips = List.filled_by(members.size, turn => family.lead_slip(members[turn], held[turn]))
   rounds_up = slips.filter_map(it => it).min_by(it => it.abs()) is some(slip) and slip > 0
   for edit track in held { track.rounds_up = rounds_up }
 
@@ -149,6 +142,16 @@ pub fn Runs.flowing_ways(self, family: Family, run: Size, level: Level) -> List<
   }
 
   ways
+}
+
+// How many halves of the room that a run gains come before it, if it's held as it was.
+pub fn Runs.hold(self, family: Family, run: Size) -> Int {
+  var slot = copy family.members[@members[run][0]].slot
+  for at in @members[run] {
+    slot.mirrored = slot.mirrored.joined(family.members[at].slot.mirrored)
+  }
+
+  slot.hold(:across)
 }
 
 // This leaves out clashes with other runs.

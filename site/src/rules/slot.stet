@@ -71,7 +71,7 @@ pub fn Slot.lead_of(self, frame: Frame, axis: Axis) -> Pixels {
   }
 }
 
-fn Slot.with_lead(self, frame: Frame, axis: Axis, lead: Pixels) -> Frame {
+pub fn Slot.with_lead(self, frame: Frame, axis: Axis, lead: Pixels) -> Frame {
   if axis == :down { return Frame { ..frame, y: lead } }
   Frame { ..frame, x: if @is_protected { lead } else { @arabic_parent.width - lead - frame.width } }
 }
@@ -114,7 +114,7 @@ pub fn Slot.along_track(self, from: Slot, frame: Frame, axis: Axis) -> Frame? {
   track = try @fit.along(axis)
   (before, after) = (from.parent_growth(axis), @parent_growth(axis))
   lead = from.lead_of(frame, axis) + track.lead_at(after) - track.lead_at(before)
-  @with_lead(frame.with_length(axis, track.length.at(after)), axis, lead)
+  @with_lead(frame.with_length(axis, track.length_at(after)), axis, lead)
 }
 
 // Of two such pixels, the usual one is nearer the mirrored place.
@@ -135,7 +135,7 @@ pub fn Slot.expected(self, actual: Frame) -> Frame {
 }
 
 fn Slot.fitted_length(self, axis: Axis) -> Pixels? {
-  @fit.along(axis)?.length.at(@parent_growth(axis))
+  @fit.along(axis)?.length_at(@parent_growth(axis))
 }
 
 // How much further than its original a part would stick out of either side of its parent, if it

@@ -1,0 +1,88 @@
+// A container of the wrong size is the one at fault. So a child isn't blamed if it would be right
+// at a size that the container may have.
+import ./family { Family, Member, Sizing }
+import ./fit { Axis, Stopgap, Track }
+import ./pixels { Pixels, is_ignored, is_near }
+import ./slot { Slot }
+
+// `growths` are those that the family's parent may have, and `lay_out` gives any family's tracks.
+pub fn excuse_contents(
+  family: Family,
+  growths: [Pixels],
+  lay_out: fn(Family) -> List<Track>,
+  edit tracks: List<Track>,
+) {
+  if not family.may_flow or is_ignored(family.growth - family.right_growth, family.tolerance) {
+    return
+  }
+
+  var blamed = family.order.by_start.filter(at => is_out(family, family.members[at], tracks[at]))
+  for turn, growth in growths {
+    if blamed.is_empty() { return }
+    if growths[..turn].has(growth) or is_near(growth, family.growth) or family.room + growth < 0 {
+      continue
+    }
+
+    other = resized(family, growth)
+    other_tracks = lay_out(other)
+    for at in blamed {
+      if excuse(family, other, at, other_tracks[at]) is some(track) { tracks[at] = track }
+    }
+
+    blamed.retain(at => tracks[at].stopgap is none)
+  }
+}
+
+// The members keep their sizes, and their distances from the top or from where reading starts.
+pub fn resized(family: Family, growth: Pixels) -> Family {
+  members = family.members.map(member => {
+    parent = member.slot.arabic_parent.with_length(family.axis, family.room + growth)
+    slot = Slot { ..member.slot, arabic_parent: parent }
+    actual =
+      member.actual.map(it => slot.with_lead(it, family.axis, member.slot.lead_of(it, family.axis)))
+    Member { ..member, slot, actual, sizing: sizing_in(member, family.axis, growth) }
+  })
+
+  Family { ..family, members, growth, right_growth: growth }
+}
+
+// One that would otherwise have to hug may have stretched with a parent of that growth.
+fn sizing_in(member: Member, axis: Axis, growth: Pixels) -> Sizing {
+  Sizing { own, hang, is_too_short, .. } = member.sizing
+  actual = member.actual else return member.sizing
+  is_stretched = is_near(actual.length(axis) - member.before.length(), growth)
+  if hang is not none and is_stretched and not is_too_short {
+    Sizing { own, is_stretched }
+  } else {
+    member.sizing
+  }
+}
+
+// A track that passes a member now, if `track` passes it in the `other` family.
+fn excuse(family: Family, other: Family, at: Size, track: Track) -> Track? {
+  if track.waits_for is not none { return none }
+  (member, axis) = (other.members[at], family.axis)
+  right = member.slot_on(axis, track).expected(try member.actual)
+  lead = member.slot.lead_of(right, axis)
+
+  // It may also have stretched with its container.
+  lengths = [right.length(axis), track.length.at(family.growth)]
+  lengths
+    .map(length => Track {
+      lead: track.lead,
+      length: track.length,
+      home: track.home,
+      rounds_up: lead > track.lead_at(other.growth),
+      stopgap: Stopgap { parent_growth: family.growth, lead, length },
+    })
+    .first_where(it => not is_out(family, family.members[at], it))
+}
+
+// Whether a track blames a member, for its place or its size along the family's axis.
+fn is_out(family: Family, member: Member, track: Track) -> Bool {
+  actual = member.actual else return false
+  slip = actual.minus(member.slot_on(family.axis, track).expected(actual))
+  shift = if family.axis == :across { slip.x } else { slip.y }
+  not (is_ignored(shift, family.tolerance)
+    and is_ignored(slip.length(family.axis), family.tolerance))
+}
