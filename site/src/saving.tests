@@ -191,3 +191,34 @@ test "a screen that was saved with direction marks is paired afresh, and keeps w
   tab.click("Compare")
   expect summary(tab) == "All settled: 0 fixed, 1 accepted"
 }
+
+test "text that was accepted as too wide stays so, though its fix now keeps it clear" {
+  // The page measured this from x 36, and the second one has been moved since.
+  (x, counts) =
+    each((-34, "1 difference to settle: 0 fixed, 1"), (-40, "2 differences to settle: 0 fixed, 0"))
+  parts = `[{"label":"S"},{"label":"Name","kind":"text"},{"label":"Price","kind":"text"}]`
+  source: List<Text> = [saved_frame(16, 8, 100, 24), saved_frame(124, 8, 200, 24)]
+  arabic: List<Text> = [saved_frame(184, 8, 160, 24), saved_frame(x, 8, 210, 24)]
+  tab = open_tab("/")
+  tab.store(:local, "screens", saved_screen(parts, source, arabic, 2, saved_frame(-70, 0, 10, 0)))
+  tab.reload()
+  expect summary(tab) == "{counts} accepted"
+  tab.click("Ignore 1 px")
+  tab.reload()
+  expect summary(tab) == "{counts} accepted"
+  if x == -34 { expect tab.value("Note on 2") == "On purpose" }
+}
+
+test "so does a part that was accepted for two slips, if one of them is now excused" {
+  parts = `[{"label":"S"},{"label":"Pay"},{"label":"Icon","parent":1},{"label":"Label","parent":1}]`
+  source: List<Text> = [
+    saved_frame(16, 8, 328, 48), saved_frame(118, 12, 24, 24), saved_frame(150, 14, 60, 20),
+  ]
+  arabic: List<Text> = [
+    saved_frame(10, 8, 334, 48), saved_frame(189, 17, 24, 24), saved_frame(121, 14, 60, 20),
+  ]
+  tab = open_tab("/")
+  tab.store(:local, "screens", saved_screen(parts, source, arabic, 2, saved_frame(-3, 5, 0, 0)))
+  tab.reload()
+  expect summary(tab) == "1 difference to settle: 0 fixed, 1 accepted"
+}

@@ -240,7 +240,7 @@ fn runs_to_center(pair: Pair, has_growth: [Bool]) -> List<CenteredRun> {
     if has_growth[part] or not has_new_width(pair, part) { Task.skip } else { Task.flow }
   })
 
-  if not tasks.has(:flow) { return [] }
+  if pair.has_older_rules or not tasks.has(:flow) { return [] }
   parents_along(pair, :across, tasks)
     .flat_map(it => centered_runs(it.family, it.runs else panic("it's arranged across")))
 }
@@ -463,6 +463,7 @@ fn parent_of(
     growth: growth_of(pair, part, axis),
     may_flow: tasks[part] == :flow,
     tolerance: pair.tolerance,
+    has_older_rules: pair.has_older_rules,
   }
 
   runs = if axis == :across { some(Runs(family)) } else { none }

@@ -49,6 +49,7 @@ pub data Family {
   // It's false if there's no growth inside the parent.
   may_flow: Bool,
   tolerance: Size,
+  has_older_rules: Bool,
 }
 
 // Arrangements are compared by these, in this order. One with a clash or an overhang isn't

@@ -22,7 +22,12 @@ part proofs/review
 // What was accepted is one difference, so it stops counting if the part slips some other way.
 // `slip` is the part's frame less the expected one, and is none if the part is missing or extra.
 // If a centered part has two right places, older saves measure from the usual one, not the nearer.
-data Acceptance { slip: Frame?, note: Text = "", is_from_usual_place: Bool = true }
+data Acceptance {
+  slip: Frame?,
+  note: Text = "",
+  is_from_usual_place: Bool = true,
+  is_by_older_rules: Bool = true,
+}
 
 // `pair` has the Arabic edition with its fixes, and `loaded` has it as it came.
 pub type Review {
@@ -63,8 +68,25 @@ pub fn Review.restored(take self) -> Review {
     result.leaves_ungrown_alone()
   }
 
-  if not @is_arranged { @arrange_both() }
+  if @is_arranged { return self }
+  @arrange_both()
+  @remeasure_acceptances()
   self
+}
+
+// An older page may have measured a slip from another place, though it's the same difference.
+fn Review.remeasure_acceptances(edit self) {
+  claim identical(self, Review { ..old self, accepted: @accepted })
+
+  lapsed = @accepted.filter((part, it) => it.is_by_older_rules and @status(part) == :open)
+  if lapsed.is_empty() { return }
+  var older = Pair { ..copy @pair, has_older_rules: true }
+  rearrange(edit older)
+  for part, acceptance in lapsed {
+    if acceptance.covers(older, part) and older.differs(part) {
+      @accepted[part] = acceptance_of(@pair, part, acceptance.note)
+    }
+  }
 }
 
 fn Review.arrange_both(edit self) {
@@ -420,7 +442,7 @@ pub fn Review.accept(edit self, parts: [Size], note: Str = "") {
 fn acceptance_of(pair: Pair, part: Size, note: Str) -> Acceptance {
   claim is_for(result, pair, part) and result.note == note
 
-  Acceptance { slip: pair.slip(part), note, is_from_usual_place: false }
+  Acceptance { slip: pair.slip(part), note, is_from_usual_place: false, is_by_older_rules: false }
 }
 
 spec fn is_for(acceptance: Acceptance, pair: Pair, part: Size) -> Bool {

@@ -10,7 +10,7 @@ data Wall { at: Size, text: Size, end: Pixels }
 
 // `wide` has the members that are out of room, and `tracks` is where all go once they're narrowed.
 pub fn keep_clear(family: Family, wide: Set<Size>, edit tracks: List<Track>) {
-  if wide.is_empty() { return }
+  if wide.is_empty() or family.has_older_rules { return }
 
   // A run that's held to its end or its middle pushes both ways.
   for is_forward in [true, false] {
