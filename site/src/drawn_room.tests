@@ -23,7 +23,7 @@ fn cells(edit rng: Rng, widest_gap: Int) -> List<Cell> {
 }
 
 // A careless row has its gaps changed, is shifted, and has some parts of the wrong size or place.
-fn drawn_row(edit rng: Rng, is_careless: Bool) -> Review {
+pub fn drawn_row(edit rng: Rng, is_careless: Bool) -> Review {
   row = cells(edit rng, if is_careless { 60 } else { 32 })
   (length, growth) = (row.sum(it => it.gap + it.width) - row[0].gap, row.sum(it => it.growth))
 
