@@ -1,5 +1,8 @@
+import json
 import test_tabs { BrowserTab, css, open_tab }
-import ./helpers { add_screen, outline }
+import ./helpers { add_screen, outline, review_of }
+import ./report/corrections { list_for }
+import ./rules/review { Review }
 
 fn csv_rows(tab: BrowserTab) -> List<Text> {
   tab.click("Export corrections")
@@ -43,4 +46,38 @@ test "a part that nobody moved has to follow the other corrections" with test_ta
     expect not rows.any(row => row.contains("resizing"))
     expect rows[2] == "S,C,{status},Spacing,C has to follow the other corrections,Move 15 px left,"
   }
+}
+
+fn reasons(review: Review) -> List<Text> {
+  list_for([review]).map(it => "{it.trace.cause}: {it.trace.problem}. {it.change}")
+}
+
+test "a container isn't given the credit, just because it's resized too" {
+  var review = review_of(
+    `S 360x100 / > A 16,8 80x20 "a" / > B 112,8 100x20 "b" / > C 244,8 80x20 "c"`,
+    `S 360x110 / > A 264,8 80x20 "a" / > B 112,8 120x20 "b" / > C 6,8 110x20 "c"`,
+  )
+  review.fix([0, 2])
+  expect list_for([review])[2].change == "Put right by the other corrections"
+}
+
+const dot = "S 360x100 / > Dot 16,8 24x24"
+
+test "a fix that's no longer needed wasn't made by hand" {
+  var review = review_of(dot, "S 360x100 / > Dot 318,8 24x24")
+  review.fix([1])
+  review.set_tolerance(2)
+  expect reasons(review)
+    == ["Earlier change: Dot was changed earlier in the review. Move 2 px right"]
+}
+
+test "a move is remembered, and is worked out for a screen that an older page saved" {
+  var review = review_of(dot, "S 360x100 / > Dot 320,8 24x24")
+  review.move(1, -3, 0)
+  review.accept([1])
+  saved = json.encode(review)
+  expect saved.contains(`"moved":[1]`)
+  text = if each(false, true) { saved.replace(`"moved"`, `"unknown"`) } else { saved }
+  expect reasons(json.decode<Review>(text).restored())
+    == ["By hand: Adjusted during the review. Move 3 px left"]
 }

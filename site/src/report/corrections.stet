@@ -5,10 +5,10 @@ import fields
 import ../rules/causes { Cause }
 import ../rules/changes { Change, changes_for }
 import ../rules/findings { Status }
-import ../rules/frame { are_alike }
+import ../rules/knock_on { forced_to_follow, turned_by_resizing }
 import ../rules/mirror { mirrored_direction }
 import ../rules/pair { Pair }
-import ../rules/repair { refitted, with_every_fix }
+import ../rules/repair { is_untouched }
 import ../rules/review { Review }
 import ../rules/swaps { swaps_by_container }
 import ./wording
@@ -28,7 +28,7 @@ pub data Correction {
   note: Text,
 }
 
-pub data Trace { cause: Text = "By hand", problem: Text = "Adjusted during the review" }
+pub data Trace { cause: Text, problem: Text }
 
 pub Correction is fields.Fields
 
@@ -44,17 +44,27 @@ fn add_screen(edit corrections: List<Correction>, review: Review) {
   (paths, traces) = (loaded.tree.paths(), traces_for(review))
   changes = changes_for(review, finished)
 
+  // If a part came right, or needs no change, the reason for its row lies in other parts.
+  came_right = Set.of(changes.map(change => change.part).filter(part => not traces.has(part)))
+  followers = followers_among(review, finished, came_right)
+  indirect = changes.filter(change => came_right.has(change.part) or change.from == change.to)
+  turned = turned_by_resizing(loaded, finished, indirect.map(change => change.part))
+
   // As on the page, a container that's been put right tells of the swaps that it came with.
   listed = Set.of(changes.map(change => change.part))
   current_swaps = swaps_by_container(review.pair, part => listed.has(part))
   first_swaps = swaps_by_container(loaded, _ => true)
-  has_late_rows = not loaded.fits.is_empty() and changes.any(change => not traces.has(change.part))
-  unaided = if has_late_rows { some(with_every_fix(loaded)) } else { none }
   changes_by_part = Map.of(changes, change => (change.part, change))
   for part, path in paths {
     part_id = corrections.size
     if changes_by_part.get(part) is some(change) {
-      trace = traces.get(part) else later_trace(loaded, finished, unaided, change)
+      trace = traces.get(part)
+        else (if followers.has(part) {
+          knock_on_trace(loaded, change, turned.has(part))
+        } else {
+          review_trace(review, part)
+        })
+
       swaps = if review.pair.differs(part) { current_swaps } else { first_swaps }
       sentences = wording.swap_sentences(loaded, swaps.get(part) else [])
       corrections.push(Correction {
@@ -64,7 +74,7 @@ fn add_screen(edit corrections: List<Correction>, review: Review) {
         part: path,
         status: change.status,
         trace: Trace { ..trace, problem: ([trace.problem] + sentences).join(". ") },
-        change: instruction(loaded, change),
+        change: instruction(loaded, change, turned.has(part)),
         from: wording.measurements(change.from),
         to: wording.measurements(change.to),
         note: review.note(part),
@@ -90,11 +100,15 @@ fn add_screen(edit corrections: List<Correction>, review: Review) {
   }
 }
 
-fn instruction(loaded: Pair, change: Change) -> Text {
+fn instruction(loaded: Pair, change: Change, is_due_to_resizing: Bool) -> Text {
   parent = loaded.tree.parent(change.part)
   container = loaded.tree.label(parent)
   if change.from == change.to and change.status != :accepted {
-    return "Put right by resizing {container}"
+    return if is_due_to_resizing {
+      "Put right by resizing {container}"
+    } else {
+      wording.by_other_corrections
+    }
   }
 
   step =
@@ -103,28 +117,46 @@ fn instruction(loaded: Pair, change: Change) -> Text {
   "{step}, once {container} is {if loaded.arabic[parent] is none { "added" } else { "resized" }}"
 }
 
-// Why a part that was right as it was loaded has a line. If there's growth, `unaided` is what Fix
-// all would have made of the screen as it came.
-fn later_trace(loaded: Pair, finished: Pair, unaided: Pair?, change: Change) -> Trace {
-  Change { part, from, to, .. } = change
-  (some(slot), some(frame)) = (finished.slot(part), from) else return Trace {}
-  is_called_for = match unaided {
-    some(fixed) => not are_alike(refitted(loaded, fixed, part), fixed.arabic[part])
-    none => finished.is_wrong(frame, slot.expected(frame))
+// Those of some parts that came right, and that only change because others do.
+fn followers_among(review: Review, finished: Pair, parts: Set<Size>) -> Set<Size> {
+  loaded = review.as_loaded()
+  unmoved = parts.filter(part => not review.was_moved(part))
+  var followers = parts.filter(part => is_untouched(loaded, review.pair, part))
+
+  // Each of the rest is tried without its change. One may have followed a part that was moved.
+  if not review.may_have_needless_fixes {
+    followers.add_all(unmoved)
+  } else if not followers.has_all(unmoved) {
+    followers.add_all(forced_to_follow(loaded, finished, unmoved))
   }
 
-  if not is_called_for { return Trace {} }
-  (label, parent) = (loaded.tree.label(part), loaded.tree.parent(part))
-  is_moved = to?.has_size_of(frame) == true
-  has_new_room = loaded.arabic[parent]?.has_size_of(slot.arabic_parent) != true
-  if unaided is none or (has_new_room and not is_moved) {
-    problem = "{label} won't fit once {loaded.tree.label(parent)} is resized"
-    return Trace { cause: Cause.size.title, problem }
+  if not followers.has_all(parts) { followers.add_all(forced_to_follow(loaded, finished, parts)) }
+  followers
+}
+
+fn knock_on_trace(loaded: Pair, change: Change, is_due_to_resizing: Bool) -> Trace {
+  Change { part, from, to, .. } = change
+  (label, container) = (loaded.tree.label(part), loaded.tree.label(loaded.tree.parent(part)))
+  is_resized = from is some(before) and to is some(after) and not before.has_size_of(after)
+  Trace {
+    cause: if is_resized { Cause.size.title } else { Cause.spacing.title },
+    problem: if is_resized and is_due_to_resizing {
+      "{label} won't fit once {container} is resized"
+    } else {
+      "{label} has to follow the other corrections"
+    },
+  }
+}
+
+// A part that wasn't moved was fixed, before a mark, an ignored slip or Reopen made that needless.
+fn review_trace(review: Review, part: Size) -> Trace {
+  if review.was_moved(part) {
+    return Trace { cause: "By hand", problem: "Adjusted during the review" }
   }
 
   Trace {
-    cause: if is_moved { Cause.spacing.title } else { Cause.size.title },
-    problem: "{label} has to follow the other corrections",
+    cause: "Earlier change",
+    problem: "{review.pair.tree.label(part)} was changed earlier in the review",
   }
 }
 

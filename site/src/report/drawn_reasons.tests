@@ -76,3 +76,16 @@ test "every reason in the list is something that happened" (seed: u32) {
     }
   }
 }
+
+test "Reopen is offered just where it would change something" (seed: u32) {
+  var rng = random.new(seed)
+  for _ in 0..10 {
+    review = drawn_session(edit rng).review
+    for finding in review.findings().filter(it => it.status != :open) {
+      var after = copy review
+      after.reopen(finding)
+      has_changed = after.pair != review.pair or after.findings() != review.findings()
+      expect review.can_reopen(review.as_loaded(), finding) == has_changed
+    }
+  }
+}

@@ -12,6 +12,8 @@ import ./naming { distinct_names }
 const most_names = 5
 const most_rows = 3
 
+pub const by_other_corrections = "Put right by the other corrections"
+
 // What's wrong, and what to change in the design so that it's right.
 pub data Explanation { problem: Text, remedy: Text }
 

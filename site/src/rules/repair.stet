@@ -256,6 +256,11 @@ fn starting_frame(loaded: Pair, now: Pair, part: Size) -> Frame? {
   now.slot(part).map(it => it.expected(it.mirrored))
 }
 
+// Whether a part is as it came, but for following its container.
+pub fn is_untouched(loaded: Pair, now: Pair, part: Size) -> Bool {
+  now.arabic[part] == refitted(loaded, now, part)
+}
+
 // Where a part goes once its parent has been added, removed or resized.
 pub fn refitted(before: Pair, now: Pair, part: Size) -> Frame? {
   require part < before.tree.size() and now.arabic.size == before.arabic.size

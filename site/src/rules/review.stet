@@ -11,7 +11,7 @@ import ./frame { Frame, are_alike }
 import ./mirror { mirrored_direction }
 import ./pair { Pair }
 import ./pixels { Pixels }
-import ./repair { a_verdict_is_local, is_only_arabic_changed, is_settled }
+import ./repair { a_verdict_is_local, is_only_arabic_changed, is_settled, is_untouched }
 import ./tree {
   Direction, Layout, Part, Route, Tree, a_part_is_only_itself, are_distinct, root,
   routes_tell_parts_apart,
@@ -37,6 +37,10 @@ pub type Review {
   pub readonly loaded: Layout,
   accepted: Map<Size, Acceptance> = Map(),
   pub readonly arrows: Arrows = Arrows(),
+  // The parts that have been dragged or nudged. It's none in what an older page saved.
+  moved: Set<Size>? = none,
+  // Whether Reopen, a mark or an ignored slip may have made some fix needless since it was made.
+  pub readonly may_have_needless_fixes: Bool = true,
   pub readonly loaded_fits: List<Fit> = [],
   is_arranged: Bool = false,
 } where loaded.size == pair.arabic.size
@@ -59,7 +63,14 @@ pub fn Review.new(take given: Pair) -> Review {
   claim result.leaves_ungrown_alone()
 
   pair = arranged(given)
-  Review { loaded: pair.arabic, loaded_fits: pair.fits, pair, is_arranged: true }
+  Review {
+    loaded: pair.arabic,
+    loaded_fits: pair.fits,
+    pair,
+    moved: Set(),
+    may_have_needless_fixes: false,
+    is_arranged: true,
+  }
 }
 
 // Fits aren't saved, so a review that has just been read has to be passed through this.
@@ -71,7 +82,15 @@ pub fn Review.restored(take self) -> Review {
   if @is_arranged { return self }
   @arrange_both()
   @remeasure_acceptances()
+  if @moved is none { @moved = @evident_moves() }
   self
+}
+
+// A fix leaves a part right, so one that's been changed and differs was moved by hand.
+fn Review.evident_moves(self) -> Set<Size> {
+  loaded = @as_loaded()
+  parts = List.filled_by(@loaded.size, part => Size(part))
+  Set.of(parts.filter(part => @pair.differs(part) and not is_untouched(loaded, @pair, part)))
 }
 
 // An older page may have measured a slip from another place, though it's the same difference.
@@ -544,6 +563,13 @@ pub spec fn Review.is_finished_as(self, finished: Pair) -> Bool {
   }
 }
 
+// Whether there's anything to take back. `loaded` is this screen as it came.
+pub fn Review.can_reopen(self, loaded: Pair, finding: Finding) -> Bool {
+  finding.status == :accepted
+    or finding.is_of_direction()
+    or finding.parts.any(part => not is_untouched(loaded, @pair, part))
+}
+
 // Takes back the decision on a finding.
 pub fn Review.reopen(edit self, finding: Finding) {
   claim @only_decides(old self, finding)
@@ -563,15 +589,24 @@ pub fn Review.reopen(edit self, finding: Finding) {
     _ = @accepted.swap_remove(part)
   }
 
+  if finding.status == :fixed { @doubt_fixes() }
   rearrange(edit @pair)
+}
+
+fn Review.doubt_fixes(edit self) {
+  if @pair.arabic != @loaded { @may_have_needless_fixes = true }
 }
 
 pub fn Review.move(edit self, part: Size, dx: Pixels, dy: Pixels) {
   claim if (old self).leaves_ungrown_alone() { @leaves_ungrown_alone() }
 
+  before = copy @pair.arabic[part]
   repair.move(edit @pair, part, dx, dy)
+  if @pair.arabic[part] != before and edit @moved is some(parts) { parts.add(part) }
   rearrange(edit @pair)
 }
+
+pub fn Review.was_moved(self, part: Size) -> Bool { @moved?.has(part) == true }
 
 pub fn Review.set_label(edit self, part: Size, label: Str) {
   claim if (old self).leaves_ungrown_alone() { @leaves_ungrown_alone() }
@@ -585,12 +620,14 @@ pub fn Review.set_keeps_direction(edit self, part: Size, keeps_direction: Bool) 
   claim @leaves_ungrown_alone()
 
   @pair.tree.set_keeps_direction(part, keeps_direction)
+  @doubt_fixes()
   @arrange_both()
 }
 
 pub fn Review.set_tolerance(edit self, pixels: Size) {
   claim @leaves_ungrown_alone()
 
+  if pixels != @pair.tolerance { @doubt_fixes() }
   @pair.tolerance = pixels
   @arrange_both()
 }

@@ -2,6 +2,7 @@
 import icons { Icon }
 import ../report/wording
 import ../rules/findings { Finding, Status }
+import ../rules/knock_on { put_right_by_others }
 import ../rules/pair { Pair }
 import ../rules/review { Review }
 import ../rules/swaps { Swap, swaps_by_container }
@@ -14,6 +15,12 @@ pub view FindingList(review: Review) {
   live loaded = review.as_loaded()
   live current_swaps = swaps_by_container(review.pair, _ => true)
   live first_swaps = swaps_by_container(@loaded, _ => true)
+  live fixed = workspace.findings.filter(it => it.status == :fixed and not it.is_of_direction())
+  live aided = put_right_by_others(@loaded, review.pair, @fixed.flat_map(it => it.parts))
+
+  fn aided_in(finding: Finding) -> List<Size> {
+    if finding.is_of_direction() { [] } else { finding.parts.filter(part => @aided.has(part)) }
+  }
 
   fn swaps_in(finding: Finding) -> List<Swap> {
     if finding.is_of_direction() { return [] }
@@ -29,6 +36,8 @@ pub view FindingList(review: Review) {
           pair={if finding.status == :fixed { @loaded } else { review.pair }}
           finding={finding}
           swaps={swaps_in(finding)}
+          aided={aided_in(finding)}
+          can_reopen={review.can_reopen(@loaded, finding)}
           number={index + 1}
         />
       }
@@ -89,8 +98,16 @@ view Summary(findings: [Finding]) {
   </header>
 }
 
-// `pair` is the state of the screen that the finding describes.
-view Card(pair: Pair, finding: Finding, swaps: List<Swap>, number: Int) {
+// `pair` is the state of the screen that the finding describes. `aided` has those of its parts that
+// only the other corrections have put right.
+view Card(
+  pair: Pair,
+  finding: Finding,
+  swaps: List<Swap>,
+  aided: List<Size>,
+  can_reopen: Bool,
+  number: Int,
+) {
   live is_selected = workspace.selected_finding == finding
 
   task come_into_view {
@@ -117,29 +134,37 @@ view Card(pair: Pair, finding: Finding, swaps: List<Swap>, number: Int) {
       <span class="pin">"{number}"</span>
       <span class="cause">{finding.reason.cause().title}</span>
       <strong>{explanation.problem}</strong>
-      <span class="remedy">{explanation.remedy}</span>
+      <span class="remedy">
+        if aided == finding.parts { {wording.by_other_corrections} } else { {explanation.remedy} }
+      </span>
       if not swaps.is_empty() {
         <span class="swaps">"{wording.swap_sentences(pair, swaps).join(". ")}."</span>
       }
     </button>
-    if @is_selected { <Moves pair={pair} finding={finding}/> }
+    if @is_selected { <Moves pair={pair} finding={finding} aided={aided}/> }
     <div class="decision">
       if finding.status == :open {
         <Choices pair={pair} finding={finding} number={number}/>
       } else {
-        <Decision finding={finding} number={number}/>
+        <Decision finding={finding} can_reopen={can_reopen} number={number}/>
       }
     </div>
   </li>
 }
 
-view Moves(pair: Pair, finding: Finding) {
+view Moves(pair: Pair, finding: Finding, aided: List<Size>) {
   names = wording.part_names(pair, finding)
 
   <dl>
     for at, part in finding.parts key part {
       <dt>{names[at]}</dt>
-      <dd>{wording.fix_for(pair, finding, part)}</dd>
+      <dd>
+        if aided.has(part) {
+          {wording.by_other_corrections}
+        } else {
+          {wording.fix_for(pair, finding, part)}
+        }
+      </dd>
     }
   </dl>
 }
@@ -172,7 +197,7 @@ view Choices(pair: Pair, finding: Finding, number: Int) {
 }
 
 // Reopen is at the far end, so that a double click on Fix or Accept doesn't land on it.
-view Decision(finding: Finding, number: Int) {
+view Decision(finding: Finding, can_reopen: Bool, number: Int) {
   <span class="verdict"><Icon name={icons.check}/>{finding.status.title}</span>
   if finding.status == :accepted {
     <input
@@ -184,11 +209,13 @@ view Decision(finding: Finding, number: Int) {
       on.change={workspace.save_note()}
     />
   }
-  <button
-    class="small ghost reopen"
-    aria-label="Reopen {number}"
-    on.click={workspace.change(it => it.reopen(finding))}
-  >
-    "Reopen"
-  </button>
+  if can_reopen {
+    <button
+      class="small ghost reopen"
+      aria-label="Reopen {number}"
+      on.click={workspace.change(it => it.reopen(finding))}
+    >
+      "Reopen"
+    </button>
+  }
 }
