@@ -81,3 +81,16 @@ test "a move is remembered, and is worked out for a screen that an older page sa
   expect reasons(json.decode<Review>(text).restored())
     == ["By hand: Adjusted during the review. Move 3 px left"]
 }
+
+test "so is which parts had to follow the other corrections" {
+  var review = review_of(
+    `S 360x100 / > A 16,16 100x20 "a" / > B 116,16 120x20 "b" / > C 244,16 100x20`,
+    `S 360x100 / > A 229,16 130x20 "a" / > B 94,16 150x20 "b" / > C 16,16 100x20`,
+  )
+  review.accept([1])
+  review.fix_all()
+  older = json.encode(review).replace(`"moved"`, `"unknown"`).replace("may_have_needless", "no")
+  opened = json.decode<Review>(older).restored()
+  expect opened.may_have_needless_fixes
+  expect reasons(opened)[2] == "Spacing: C has to follow the other corrections. Move 15 px left"
+}
