@@ -93,6 +93,12 @@ fn child_for(pair: Pair, part: Size) -> Child? {
   (slot, actual) = (try pair.slot(part), try pair.arabic[part])
   child = Child { part, slot, actual, place: slot.place(actual), fixed: slot.expected(actual) }
   prove is_expected(pair, part, child.fixed)
+  proof if pair.stands_alone(part) and pair.placement(part) is some(it) {
+    right_parts_are_in_place(pair, it, slot)
+    misplaced_parts_are_out(pair, it, slot)
+    wrong_lengths_are_changed(pair, it, slot)
+  }
+
   prove if pair.stands_alone(part) and pair.placement(part) is some(it) {
     is_placed_as(pair, child, it)
   }

@@ -58,6 +58,47 @@ spec fn is_fixed_as(pair: Pair, child: Child, it: Placement) -> Bool {
     }
 }
 
+spec fn is_lone_slot_for(pair: Pair, it: Placement, slot: Slot) -> Bool {
+  is_slot_for(it, slot)
+    and slot.fit.across is none
+    and slot.fit.down is none
+    and slot.tolerance == pair.tolerance
+    and slot.has_fractions == pair.has_fractions
+}
+
+// Those two are too long a search, unless they're proved of a slot, and a little at a time.
+proof fn right_parts_are_in_place(pair: Pair, it: Placement, slot: Slot) {
+  require is_lone_slot_for(pair, it, slot)
+  claim if slot.place(it.after) returns place and it.across().is_right() {
+    -0.5 <= it.after.x - place.x <= 0.5
+  }
+
+  claim if slot.place(it.after) returns place and it.down().is_right() {
+    -0.5 <= it.after.y - place.y <= 0.5
+  }
+}
+
+proof fn misplaced_parts_are_out(pair: Pair, it: Placement, slot: Slot) {
+  require is_lone_slot_for(pair, it, slot)
+
+  spec is_misplaced = it.across().is_plainly_misplaced(pair.tolerance, pair.has_fractions)
+  claim if slot.place(it.after) returns place and is_misplaced { is_out(pair, it.after.x, place.x) }
+  claim if slot.expected(it.after) returns fixed and is_misplaced {
+    fixed.width == it.after.width and is_out(pair, it.after.x, fixed.x)
+  }
+}
+
+proof fn wrong_lengths_are_changed(pair: Pair, it: Placement, slot: Slot) {
+  require is_lone_slot_for(pair, it, slot)
+  claim if slot.expected(it.after) returns fixed and it.across().has_wrong_length(pair.tolerance) {
+    is_out(pair, it.after.width, fixed.width)
+  }
+
+  claim if slot.expected(it.after) returns fixed and it.down().has_wrong_length(pair.tolerance) {
+    is_out(pair, it.after.height, fixed.height)
+  }
+}
+
 spec fn is_out(pair: Pair, a: Pixels, b: Pixels) -> Bool {
   max(a.units - b.units, b.units - a.units) >= max(pair.tolerance * 10_000, 5_000) + 50
 }
