@@ -18,7 +18,6 @@ pub fn find_twins(source: [Layer], arabic: [Layer]) -> List<Size?> {
   for parent, family in translations {
     // A parent comes before its children, so it's paired by the time that they are.
     invariant is_pairing(source, arabic, twins) and is_thorough(source, arabic, twins, parent)
-    invariant every box in 1..arabic.size { arabic[box].parent < parent or twins[box] is none }
 
     twin = twins[parent] else continue
     spec earlier = twins

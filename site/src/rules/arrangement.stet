@@ -254,8 +254,6 @@ fn with_excuses(take pair: Pair, tracks: [(Size, Track)]) -> Pair {
 
   plain = Pair { ..pair, fits: [] }
   for (part, track) in tracks {
-    invariant if leaves_ungrown_alone(old pair) { leaves_ungrown_alone(pair) }
-
     if part != root and has_new_width(pair, pair.tree.parent(part)) and plain.differs(part) {
       pair.fits[part].across = track
     }

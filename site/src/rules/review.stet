@@ -154,12 +154,6 @@ pub fn Review.reload(edit self, pair: Pair) {
       }
     }
 
-    invariant every twin, kept in next.accepted {
-      any done, earlier in @accepted {
-        earlier == kept and carries_over(@pair, done, next.pair, twin)
-      }
-    }
-
     twin = new_routes.find(old_routes[part]) else continue
 
     // A missing part and an extra one have the same slip, but aren't the same difference.
@@ -612,6 +606,8 @@ pub fn Review.set_label(edit self, part: Size, label: Str) {
   claim if (old self).leaves_ungrown_alone() { @leaves_ungrown_alone() }
 
   @pair.tree.set_label(part, label)
+
+  // Neither the screen as it is now, nor as it came, is judged any differently.
   proof labels_have_no_say(old @pair, @pair)
   proof labels_have_no_say((old self).as_loaded(), @as_loaded())
 }
