@@ -1,5 +1,6 @@
 // Works out how each parent with growth inside it is meant to be laid out. Sizes are settled from
-// the inside out, and then places from the screen in.
+// the inside out, and then places from the screen in. In other parents, only runs that are still
+// centered go together.
 import ./centered_runs { CenteredRun, centered_runs }
 import ./extents { Extent, Order }
 import ./family { Family, Member, Sizing }

@@ -19,7 +19,8 @@ pub data Pair {
   arabic: Layout,
   tolerance: Size = 0,
   has_fractions: Bool = false,
-  // arrangement.stet works these out from the rest. There are none on a screen with no growth.
+  // arrangement.stet works these out from the rest. There are none on a screen with no growth,
+  // unless a container with a centered run has a new width.
   fits: List<Fit> = [],
   // An older page held back no part, and excused none. This is only to read what it accepted.
   has_older_rules: Bool = false,

@@ -193,8 +193,8 @@ pub spec fn is_expected(pair: Pair, part: Size, frame: Frame?) -> Bool {
 }
 
 // A part that's spared has only followed its container, and any other is right. If there's no
-// growth and the container kept its size, the part has changed just as the page said, or else not
-// at all.
+// arrangement and the container kept its size, the part has changed just as the page said, or else
+// not at all.
 pub spec fn is_settled(before: Pair, after: Pair, part: Size, is_spared: Bool) -> Bool {
   require part < before.tree.size() and is_only_arabic_changed(before, after)
 
