@@ -44,7 +44,10 @@ test "contents with growth that were right stay so, in a container of any wrong 
     if not inside.any(part => has_grown(right, part)) { continue }
 
     // Text may have any width that fits, and its contents are only tried at the original one.
-    if right.tree.parts[container].kind == :text and has_grown(right, container) { continue }
+    if inside.any(part => has_grown(right, right.tree.parent(part))) { continue }
+
+    // A layout that has a negative size is refused.
+    if right.arabic.any(it => it is some(box) and min(box.width, box.height) < 0) { continue }
     (dx, dy) = (rng.between(-9, 20) * rng.below(2), rng.between(-9, 20) * rng.below(2))
     pair = Review(resized(right, container, Pixels(dx), Pixels(dy))).pair
 

@@ -67,3 +67,12 @@ test "a card that has stretched to match its neighbor isn't blamed for a row tha
   expect differences(review) == ["Size: Row"]
   expect once_fixed(review) == ["190,0 170x144", "8,8 154x128"]
 }
+
+test "even if it would be taller than that neighbor by hugging" {
+  review = review_of(
+    `S 360x640 / > Row 0,0 360x120 / >> A 0,0 170x120 / >>> Body 8,8 154x104 "A" / >> B 190,0 170x120 / >>> Body 8,8 154x24 "B"`,
+    `S 360x640 / > Row 0,0 360x150 / >> A 190,0 170x144 / >>> Body 8,8 154x128 "أ" / >> B 0,0 170x144 / >>> Body 8,8 154x64 "ب"`,
+  )
+  expect differences(review) == ["Size: Row"]
+  expect once_fixed(review) == ["190,0 170x144", "8,8 154x128"]
+}

@@ -6,7 +6,7 @@ import ./extents { Extent, Order }
 import ./family { Family, Member, Sizing }
 import ./fit { Axis, Fit, Line, Track }
 import ./frame { Frame }
-import ./hugs { backgrounds, hangs, hug_across, hug_down }
+import ./hugs { backgrounds, hangs, hug_across, hug_around_stretched, hug_down }
 import ./pair { Pair }
 import ./pixels { Pixels, is_near, is_past }
 import ./repair { a_verdict_is_local }
@@ -363,7 +363,7 @@ fn arrange_along(edit pair: Pair, axis: Axis, tasks: [Task]) {
     var Parent { part, family, runs, sizing } = take parent
     family.right_growth =
       right_growths.get(part) else (if sizing.is_stretched { family.growth } else { sizing.own })
-    growths = allowed_growths(pair, part, family, sizing)
+    growths = allowed_growths(pair, part, family, runs, sizing)
     if part == root and axis == :down {
       height = Line { base: family.room + sizing.own }
       pair.fits[root] = Fit { down: Track { lead: Line { base: 0 }, length: height } }
@@ -389,10 +389,22 @@ fn lay_out(part: Size, family: Family, runs: Runs?) -> List<Track> {
 
 // A part may have the size that its fix gives it, keep its own unless it has to hug, hug, or
 // stretch with its parent.
-fn allowed_growths(pair: Pair, part: Size, family: Family, sizing: Sizing) -> List<Pixels> {
+fn allowed_growths(
+  pair: Pair,
+  part: Size,
+  family: Family,
+  runs: Runs?,
+  sizing: Sizing,
+) -> List<Pixels> {
   var growths: List<Pixels> = [family.right_growth]
   if sizing.hang is none or hangs(resized(family, 0)).0 is none { growths.push(0) }
-  if family.hug is some(hug) { growths.push(hug) }
+  if family.hug is some(hug) {
+    growths.push(hug)
+    if hug_around_stretched(family, it => hug_of(pair, it, runs)) is some(other) {
+      growths.push(other)
+    }
+  }
+
   stretch = growth_of(pair, pair.tree.parent(part), family.axis)
   if part != root and not is_near(stretch, 0) { growths.push(stretch) }
   growths
@@ -467,16 +479,13 @@ fn parent_of(
 
   runs = if axis == :across { some(Runs(family)) } else { none }
   may_hug = if part == root { axis == :down } else { pair.tree.parts[part].kind != :text }
-  if may_hug and family.may_flow {
-    family.hug = if runs is some(it) {
-      hug_across(family, it, screen_width(pair))
-    } else {
-      hug_down(family)
-    }
-  }
-
+  if may_hug and family.may_flow { family.hug = hug_of(pair, family, runs) }
   sizing = sizing_of(pair, part, axis, family)
   Parent { part, family, runs, sizing }
+}
+
+fn hug_of(pair: Pair, family: Family, runs: Runs?) -> Pixels? {
+  if runs is some(it) { hug_across(family, it, screen_width(pair)) } else { hug_down(family) }
 }
 
 fn screen_width(pair: Pair) -> Pixels { pair.source[root]?.width else panic("it holds every part") }

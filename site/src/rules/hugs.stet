@@ -35,6 +35,23 @@ fn hug(family: Family, ends: fn(Family) -> List<Pixels>) -> Pixels? {
   usual
 }
 
+// A parent has a second hugging growth, if children that could have hugged have stretched to that
+// instead. `hug_of` gives a family's usual one.
+pub fn hug_around_stretched(family: Family, hug_of: fn(Family) -> Pixels?) -> Pixels? {
+  var others = copy family, changes = List<Pixels>()
+  for edit member in others.members {
+    Sizing { own, is_too_short, .. } = member.sizing
+    change = (member.actual else continue).length(family.axis) - member.before.length()
+    if own == 0 or is_too_short or is_near(change, own) or is_near(change, 0) { continue }
+    changes.push(change)
+    member.sizing = Sizing {}
+  }
+
+  if changes.is_empty() { return none }
+  growth = try hug_of(others)
+  if changes.any(change => is_near(change, growth)) { growth } else { none }
+}
+
 // Stretching isn't growth, so it's taken out: the parent has its original size here.
 fn unstretched(family: Family, keeps_own: Bool = true) -> Family {
   members = family.members.map(member => Member {
