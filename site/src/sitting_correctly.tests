@@ -76,3 +76,11 @@ test "even if it would be taller than that neighbor by hugging" {
   expect differences(review) == ["Size: Row"]
   expect once_fixed(review) == ["190,0 170x144", "8,8 154x128"]
 }
+
+test "nor are the contents of one that's only the wrong size until its own parent is fixed" {
+  review = review_of(
+    `S 3000x99 / > Bar 16,8 120x65 / >> A 6,6 51x18 text / >> Box 61,6 51x53 / >>> B 13,13 25x27 text`,
+    `S 3000x99 / > Bar 2866,8 118x65 / >> A 63,6 49x18 text / >> Box 8,6 48x53 / >>> B 10,13 24x27 text`,
+  )
+  expect blamed(review) == ["Bar", "Box"]
+}

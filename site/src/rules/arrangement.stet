@@ -373,7 +373,10 @@ fn arrange_along(edit pair: Pair, axis: Axis, tasks: [Task]) {
     }
 
     var tracks = lay_out(part, family, runs)
-    excuse_contents(family, growths, it => lay_out(part, it, runs), edit tracks)
+    if has_wrong_length(pair, part, family) {
+      excuse_contents(family, growths, it => lay_out(part, it, runs), edit tracks)
+    }
+
     for at, member in family.members {
       var track = copy tracks[at]
       if member.sizing.hang is some(depth) { track.shortage = :hanging(depth) }
@@ -385,6 +388,12 @@ fn arrange_along(edit pair: Pair, axis: Axis, tasks: [Task]) {
 
 fn lay_out(part: Size, family: Family, runs: Runs?) -> List<Track> {
   if runs is some(it) { line_up(part, family, it) } else { stack(family) }
+}
+
+// Its own fix would change its length along the family's axis, or its parent's would.
+fn has_wrong_length(pair: Pair, part: Size, family: Family) -> Bool {
+  pair.is_apart(family.growth, family.right_growth)
+    or (pair.slip(part) is some(slip) and pair.is_apart(slip.length(family.axis), 0))
 }
 
 // A part may have the size that its fix gives it, keep its own unless it has to hug, hug, or

@@ -12,8 +12,7 @@ pub fn excuse_contents(
   lay_out: fn(Family) -> List<Track>,
   edit tracks: List<Track>,
 ) {
-  is_right = is_ignored(family.growth - family.right_growth, family.tolerance)
-  if is_right or not family.may_flow or family.has_older_rules { return }
+  if not family.may_flow or family.has_older_rules { return }
 
   var blamed = family.order.by_start.filter(at => is_out(family, family.members[at], tracks[at]))
   for turn, growth in growths {
