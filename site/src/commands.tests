@@ -1,5 +1,5 @@
 import test_tabs { css, open_tab }
-import ./helpers { drawn_at, select_part, summary }
+import ./tests/helpers/page { drawn_at, select_part, summary }
 
 with test_tabs
 

@@ -1,4 +1,4 @@
-import ../rules/helpers { pair_of }
+import ../tests/helpers/drawing { pair_of }
 import ../rules/review { Review }
 import ../samples/samples
 

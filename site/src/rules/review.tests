@@ -1,5 +1,5 @@
 import random
-import ./helpers { drawn_pair, drawn_review, pair_of }
+import ../tests/helpers/drawing { drawn_pair, drawn_review, pair_of }
 import ./mirror { mirror }
 import ./pixels { Pixels }
 import ./tree { Part, Tree }

@@ -1,87 +1,0 @@
-import test_tabs { BrowserTab, css }
-import ./formats/matching { pair_up }
-import ./formats/outline { parse }
-import ./report/corrections { list_for }
-import ./rules/review { Review }
-
-pub const true_mirror = "A true mirror: Every part is where it should be."
-
-// Reads back where something is drawn on a canvas, as "x,y widthxheight".
-pub fn drawn_at(tab: BrowserTab, selector: Str, text: Str = "") -> Text {
-  target = if text.is_empty() { css(selector) } else { css(selector, text: text) }
-  style = tab.attribute(target, "style") else ""
-  "{variable(style, "x")},{variable(style, "y")} {variable(style, "width")}x{variable(style, "height")}"
-}
-
-fn variable(style: Str, name: Str) -> Text {
-  rest = style.cut_text("--{name}:").1 else return "?"
-  rest.cut(';').0.trim()
-}
-
-pub fn summary(tab: BrowserTab) -> Text { tab.texts(css(".findings header :is(h2, p)")).join(": ") }
-
-pub fn open_screen(tab: BrowserTab, name: Str) { tab.click(css(".screen-name", text: name)) }
-
-// Puts the pointer on a pixel of a screen that's 360 wide.
-pub fn point_at_pixel(tab: BrowserTab, canvas: Str, x: Int, y: Int) {
-  scale = tab.bounding_box(css(canvas)).width / 360.0
-  tab.point_at(css(canvas), (F64(x) + 0.5) * scale, (F64(y) + 0.5) * scale)
-}
-
-pub fn click_pixel(tab: BrowserTab, canvas: Str, x: Int, y: Int) {
-  point_at_pixel(tab, canvas, x, y)
-  tab.pointer_down()
-  tab.pointer_up()
-}
-
-pub fn select_part(tab: BrowserTab, label: Str) { tab.click(css(".part-name", text: label)) }
-
-pub fn add_screen(tab: BrowserTab, source: Str, arabic: Str) {
-  tab.add_file("en.txt", "text/plain", source.bytes)
-  tab.add_file("ar.txt", "text/plain", arabic.bytes)
-  tab.click("Add a screen")
-  tab.drop_files(css(".editor:first-child"), ["en.txt"])
-  tab.drop_files(css(".editor:last-child"), ["ar.txt"])
-  tab.click("Compare")
-}
-
-pub fn problems(tab: BrowserTab) -> List<Text> { tab.texts(css(".finding strong")) }
-
-// Saves the open screen's fixed layout, and leaves the correction list open.
-pub fn saved_layout(tab: BrowserTab) -> Text {
-  tab.click("Export corrections")
-  tab.click("Save this screen's fixed layout")
-  tab.downloads().last()?.text() else panic("it was just saved")
-}
-
-// The correction list for two outlines.
-pub fn changes(source: Str, arabic: Str) -> List<Text> {
-  list_for([Review(pair_up(parse(source), parse(arabic)))]).map(it => "{it.part}: {it.change}")
-}
-
-// Spells out an outline in which " / " starts a line, and each ">" is a level of indent.
-pub fn outline(short: Str) -> Text { short.replace(" / ", "\n").replace(">", " ") }
-
-pub fn review_of(source: Str, arabic: Str) -> Review {
-  Review(pair_up(parse(outline(source)), parse(outline(arabic))))
-}
-
-// Each difference, as "Size: Card".
-pub fn differences(review: Review) -> List<Text> {
-  review.findings().map(finding => {
-    labels = finding.parts.map(part => "{review.pair.tree.label(part)}")
-    "{finding.reason.cause().title}: {labels.join(", ")}"
-  })
-}
-
-// A part's Arabic frame, as an outline gives it.
-pub fn frame_of(review: Review, part: Size) -> Text {
-  it = review.pair.arabic[part] else return "absent"
-  "{it.x.shown()},{it.y.shown()} {it.width.shown()}x{it.height.shown()}"
-}
-
-// The labels of the parts that differ now.
-pub fn blamed(review: Review) -> List<Text> {
-  parts = review.findings().filter(it => it.status != :fixed).flat_map(it => it.parts)
-  parts.sorted().map(part => "{review.pair.tree.label(part)}")
-}

@@ -1,0 +1,95 @@
+import test_tabs { css, open_tab }
+import ../helpers/page { add_screen, changes, open_screen }
+
+with test_tabs
+
+test "the CSV has each decision, measured from the layout as it was loaded" {
+  tab = open_tab("/")
+  open_screen(tab, "Sign in")
+  tab.click("Fix 2")
+  tab.click("Keep direction 3")
+  tab.click("Accept 3")
+  tab.type("Note on 3", "أطول")
+  tab.click("Export corrections")
+  expect tab.texts(css("td strong")) == ["Open", "Fixed", "Accepted"]
+  expect tab.has_text(css("dialog"), " 1 part is still open")
+  expect tab.is_visible("x 0, y 44, 200 × 20 → x 112, y 44, 200 × 20")
+  tab.click("Download CSV")
+  expect tab.downloads()[0].name == "Sign in corrections.csv"
+  expect tab.downloads()[0].text().lines()[1..] == [
+    `Sign in,Top bar › Help,Open,Missing,Help is missing from Top bar,"Add at 20, 22",absent,"x 20, y 22, 50 × 20",`,
+    `Sign in,Intro › Subtitle,Fixed,Alignment,Subtitle is on the wrong side of Intro,Move 112 px right,"x 0, y 44, 200 × 20","x 112, y 44, 200 × 20",`,
+    `Sign in,Language,Accepted,Size,Language is a different size,Leave as it is,"x 192, y 572, 144 × 40","x 192, y 572, 144 × 40",أطول`,
+  ]
+}
+
+test "the checklist can cover every screen" {
+  tab = open_tab("/")
+  tab.click("Export corrections")
+  tab.click("All screens")
+  tab.click("Copy as a checklist")
+  expect (tab.copied() else "").lines().count(line => line.starts_with("- [ ]")) == 9 + 6 + 9
+}
+
+test "the saved layout has the fixes that were made, and no others" {
+  tab = open_tab("/")
+  tab.click("Fix 5")
+  tab.click("Export corrections")
+  tab.click("Save this screen's fixed layout")
+  layout = tab.downloads()[0].text()
+  expect layout.contains("Pay button 20,568 136x48") and layout.contains("Heading 0,0 112x24")
+}
+
+fn saved_layout(source: Str, arabic: Str, is_fixed: Bool) -> Text {
+  tab = open_tab("/")
+  add_screen(tab, source, arabic)
+  if is_fixed { tab.click("Fix all") }
+  tab.click("Export corrections")
+  tab.click("Save this screen's fixed layout")
+  tab.downloads()[0].text()
+}
+
+test "text that a fix has added isn't taken for its icon when the saved layout is loaded" {
+  source = "S 360x99\n Home 48,8 60x24 \"Home\"\n Home 16,8 24x24 icon"
+  expect changes(source, saved_layout(source, "S 360x99\n Home 320,8 24x24 icon", true)) == []
+}
+
+test "nor does a translated row come back as its namesake" {
+  source = [
+    "S 360x80\n Row 0,0 360x40\n  Icon 16,8 24x24",
+    "\n Row 0,40 360x40\n  Hello 16,0 90x20 \"Hello\"\n  there 16,20 90x20 \"there\"",
+  ].join("")
+  arabic = "S 360x80\n Row 0,40 360x40\n  مرحبا 254,0 90x20 \"مرحبا\""
+  expect changes(source, saved_layout(source, arabic, false)) == changes(source, arabic)
+}
+
+test "under a container of the wrong size, the list has the page's move" {
+  tab = open_tab("/")
+  add_screen(
+    tab,
+    "S 360x640\n Card 16,16 200x80\n  Name 50,8 100x24",
+    "S 360x640\n Card 144,16 216x80\n  Name 50,8 100x24",
+  )
+  tab.click(css("#finding-2 strong"))
+  expect tab.texts(css(".finding dl > *")) == ["Name", "Move 8 px right"]
+  tab.click("Export corrections")
+  tab.click("Download CSV")
+  expect tab.downloads()[0].text().lines()[2..] == [
+    `S,Card › Name,Open,Alignment,Name is off center in Card,"Move 8 px right, once Card is resized","x 42, y 8, 100 × 24","x 50, y 8, 100 × 24",`,
+  ]
+}
+
+test "and it resizes the text that the page and Fix all do" {
+  tab = open_tab("/")
+  add_screen(
+    tab,
+    "S 360x640\n Card 16,16 200x80\n  Name 16,8 100x24 \"Name\"",
+    "S 360x640\n Card 224,16 120x80\n  Name -86,8 190x24 \"الاسم\"",
+  )
+  expect tab.texts(css("#finding-2 .remedy")) == ["Resize from 190 × 24 to 100 × 24."]
+  tab.click("Fix all")
+  tab.click("Export corrections")
+  expect tab.is_visible("x -6, y 8, 190 × 24 → x 84, y 8, 100 × 24")
+  tab.click("Save this screen's fixed layout")
+  expect tab.downloads()[0].text().contains("Name 84,8 100x24")
+}

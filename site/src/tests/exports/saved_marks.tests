@@ -1,0 +1,71 @@
+import random
+import test_tabs { BrowserTab, open_tab }
+import ../../formats/layer { Layer }
+import ../../formats/matching { fixed_layers, layers_of, pair_up }
+import ../helpers/page { add_screen, outline, saved_layout, select_part, summary, true_mirror }
+import ../../rules/frame { Frame }
+import ../helpers/drawing { drawn_review }
+import ../../rules/review { Review }
+
+fn contact(phone: Int, play: Int, mark: Str = "") -> Text {
+  outline(
+    [
+      "S 360x100 / > Phone {phone},8 200x44 field {mark}",
+      `>> Code 12,10 48x24 "+971" / >> Number 68,10 120x24 "4 555 0100"`,
+      "> Play {play},60 24x24 icon right {mark}",
+    ].join(" / ")
+  )
+}
+
+fn toggle_mark(tab: BrowserTab, label: Str) {
+  select_part(tab, label)
+  tab.click("Keeps its direction")
+}
+
+fn marked_in(layout: Str) -> List<Text> {
+  layout.lines().filter(line => line.contains(" keep")).map(line => "{line.trim().cut(' ').0}")
+}
+
+test "the saved layout has the marks of either file, or of the page" with test_tabs {
+  set_time_limit(120s)
+  (in_source, in_arabic) = each(("", "keep"), ("keep", ""), ("", ""))
+  tab = open_tab("/")
+  add_screen(tab, contact(16, 16, mark: in_source), contact(144, 320, mark: in_arabic))
+  if in_source == in_arabic {
+    for label in ["Phone", "Play"] { toggle_mark(tab, label) }
+  }
+
+  saved = saved_layout(tab)
+  expect marked_in(saved) == ["Phone", "Play"]
+  tab.click("Close")
+  add_screen(tab, contact(16, 16), saved)
+  expect summary(tab) == true_mirror
+}
+
+test "but not one that was taken off" with test_tabs {
+  tab = open_tab("/")
+  add_screen(tab, contact(16, 16), contact(144, 320, mark: "keep"))
+  toggle_mark(tab, "Play")
+  expect marked_in(saved_layout(tab)) == ["Phone"]
+}
+
+// The frame and the mark of each part that the Arabic edition has, by its label.
+fn described(review: Review) -> Map<Text, (Frame, Bool)> {
+  var parts = Map<Text, (Frame, Bool)>()
+  for part, it in review.pair.tree.parts {
+    if review.pair.arabic[part] is some(frame) { parts[it.label] = (frame, it.keeps_direction) }
+  }
+
+  parts
+}
+
+test "after any decisions, a saved layout needs no marks from its original" (seed: u32) {
+  var rng = random.new(seed)
+  for _ in 0..10 {
+    var review = drawn_review(edit rng)
+    if rng.below(2) == 0 { review.fix_all() }
+    unmarked = layers_of(review.pair.tree, review.pair.source, :source)
+      .map(it => Layer { ..it, keeps_direction: false })
+    expect described(Review(pair_up(unmarked, fixed_layers(review)))) == described(review)
+  }
+}
