@@ -1,4 +1,4 @@
-import ../tests/helpers/drawing { pair_of }
+import ../tests/helpers/screens { pair_of }
 
 fn lines(review: Review) -> List<Text> {
   list_for([review]).map(it => "{it.status.name}, {it.trace.cause}, {it.part}: {it.change}")

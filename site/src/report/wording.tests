@@ -1,6 +1,6 @@
-import ../tests/helpers/drawing { pair_of }
 import ../rules/review { Review }
 import ../samples/samples
+import ../tests/helpers/screens { pair_of }
 
 fn sentences(review: Review) -> List<Text> {
   review.findings().map(finding => {

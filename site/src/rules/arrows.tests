@@ -1,5 +1,5 @@
 import json
-import ../tests/helpers/page { differences, frame_of, review_of }
+import ../tests/helpers/screens { differences, frame_of, review_of }
 import ./review { Review }
 
 // Both flags follow the size of Back, which is in its right place.

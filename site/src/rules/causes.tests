@@ -1,4 +1,4 @@
-import ../tests/helpers/drawing { pair_of }
+import ../tests/helpers/screens { pair_of }
 import ./repair { with_every_fix }
 
 fn reasons(source: Str, arabic: Str) -> List<Reason> {

@@ -1,4 +1,4 @@
-import ../tests/helpers/drawing { pair_of }
+import ../tests/helpers/screens { pair_of }
 
 fn reported(source: Str, arabic: Str) -> List<Text> {
   pair = pair_of(source, arabic)

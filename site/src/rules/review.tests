@@ -1,5 +1,6 @@
 import random
-import ../tests/helpers/drawing { drawn_pair, drawn_review, pair_of }
+import ../tests/helpers/drawn_screens { drawn_pair, drawn_review }
+import ../tests/helpers/screens { pair_of }
 import ./mirror { mirror }
 import ./pixels { Pixels }
 import ./tree { Part, Tree }

@@ -1,5 +1,6 @@
 import test_tabs { css, open_tab }
-import ../helpers/page { add_screen, changes, problems, summary, true_mirror }
+import ../helpers/page { add_screen, problems, summary, true_mirror }
+import ../helpers/screens { changes }
 
 const welcome = "S 360x99\n Title 130,8 100x24 \"Welcome\""
 const hairline = "\n Line 0,90 360x0.5"

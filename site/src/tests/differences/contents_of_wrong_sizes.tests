@@ -1,8 +1,7 @@
 import test_tabs { open_tab }
-import ../helpers/page {
-  add_screen, blamed, differences, frame_of, outline, problems, review_of, summary,
-}
 import ../../rules/review { Review }
+import ../helpers/page { add_screen, problems, summary }
+import ../helpers/screens { blamed, differences, frame_of, outline, review_of }
 
 // The frames of a container's two children, once it's been fixed and nothing is open.
 fn once_fixed(take review: Review) -> List<Text> {

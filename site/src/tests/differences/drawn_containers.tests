@@ -1,12 +1,12 @@
 // Containers are given a wrong size, around contents that sit correctly inside them.
 import random { Rng }
-import ../growth/drawn_growth { careless_pair }
-import ../helpers/page { review_of }
 import ../../rules/frame { Frame }
-import ../helpers/drawing { drawn_pair }
 import ../../rules/pair { Pair }
 import ../../rules/pixels { Pixels }
 import ../../rules/review { Review }
+import ../helpers/drawn_designs { careless_pair }
+import ../helpers/drawn_screens { drawn_pair }
+import ../helpers/screens { review_of }
 
 fn frame(pair: Pair, part: Size) -> Frame { pair.arabic[part] else panic("it's there") }
 

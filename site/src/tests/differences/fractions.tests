@@ -1,5 +1,6 @@
 import test_tabs { css, open_tab }
-import ../helpers/page { add_screen, changes, drawn_at, problems, summary, true_mirror }
+import ../helpers/page { add_screen, drawn_at, problems, summary, true_mirror }
+import ../helpers/screens { changes }
 
 const welcome = """
   Welcome 375x400

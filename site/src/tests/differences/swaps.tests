@@ -1,8 +1,9 @@
 import test_tabs { css, open_tab }
-import ../helpers/page { add_screen, differences, outline, review_of }
 import ../../report/corrections { list_for }
 import ../../report/wording { explain }
 import ../../rules/review { Review }
+import ../helpers/page { add_screen }
+import ../helpers/screens { differences, outline, review_of }
 
 const group = "S 400x100 / > Group 0,0 100x40 keep / >> A 40,0 20x40 / >> B 80,0 20x40"
 

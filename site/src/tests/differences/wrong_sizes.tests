@@ -1,7 +1,8 @@
 import test_tabs { css, open_tab }
-import ../helpers/page { add_screen, differences, frame_of, outline, review_of }
 import ../../report/wording { explain }
 import ../../rules/review { Review }
+import ../helpers/page { add_screen }
+import ../helpers/screens { differences, frame_of, outline, review_of }
 
 fn card(source: Str, arabic: Str) -> Review {
   review_of("S 360x640 / > Card {source}", "S 360x640 / > Card {arabic}")

@@ -1,16 +1,16 @@
 // Drawn screens are reviewed twice over: as they are, and with arrows on their parts.
 import json
 import random { Rng }
-import ../growth/drawn_growth { careless_pair }
 import ../../formats/matching { fixed_layers, layers_of, pair_up }
 import ../../formats/outline { parse, write }
 import ../../report/corrections { Correction, list_for }
 import ../../rules/findings { Finding, Status }
-import ../helpers/drawing { drawn_pair }
 import ../../rules/pair { Pair }
 import ../../rules/pixels { Pixels }
 import ../../rules/review { Review }
 import ../../rules/tree { Direction, Part, Tree, root }
+import ../helpers/drawn_designs { careless_pair }
+import ../helpers/drawn_screens { drawn_pair }
 
 fn with_arrows(edit rng: Rng, pair: Pair) -> Pair {
   ways: List<Direction?> = [none, :left, :left, :right, :right]

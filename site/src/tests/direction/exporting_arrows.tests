@@ -1,6 +1,6 @@
 import test_tabs { BrowserTab, css }
-import ../helpers/page { summary, true_mirror }
-import ./pointing { arabic_offers, arrow_on, offers, open_unflipped, open_unturned, open_with }
+import ../helpers/back_arrow { arabic_offers, arrow_on, offers, open_unflipped, open_unturned }
+import ../helpers/page { open_with, summary, true_mirror }
 
 with test_tabs
 

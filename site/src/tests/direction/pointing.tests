@@ -1,31 +1,8 @@
-import test_tabs { BrowserTab, css, open_tab }
-import ../helpers/page {
-  add_screen, drawn_at, outline, problems, select_part, summary, true_mirror,
-}
+import test_tabs { BrowserTab, css }
+import ../helpers/back_arrow { arabic_offers, arrow_on, offers, open_unflipped, open_unturned }
+import ../helpers/page { drawn_at, open_with, problems, select_part, summary, true_mirror }
 
 with test_tabs
-
-pub const offers = `S 360x100 / > Back 16,8 24x24 icon left / > Title 48,8 80x24 "Offers"`
-
-// `back` is what follows the label on Back's line.
-pub fn arabic_offers(back: Str) -> Text {
-  "S 360x100 / > Back {back} / > Title 232,8 80x24 \"العروض\""
-}
-
-pub fn open_with(source: Str, arabic: Str) -> BrowserTab {
-  tab = open_tab("/")
-  add_screen(tab, outline(source), outline(arabic))
-  tab
-}
-
-// What a canvas shows of its only arrow, as "16,8 24x24: Back points left".
-pub fn arrow_on(tab: BrowserTab, canvas: Str) -> Text {
-  if tab.count(css("{canvas} .pointer")) == 0 { return "none" }
-  way = if tab.count(css("{canvas} .points-left")) == 1 { "left" } else { "right" }
-  label = tab.attribute(css("{canvas} .points-{way}"), "aria-label") else ""
-  expect label.ends_with(way)
-  "{drawn_at(tab, "{canvas} .pointer")}: {label}"
-}
 
 test "both canvases and Mirror show which way a part points" {
   set_time_limit(120s)
@@ -54,8 +31,6 @@ test "an icon that points shows its arrow in place of its sign" {
   )
   expect tab.count(css("#original bdi")) == 0 and tab.texts(css("#arabic bdi")) == ["→"]
 }
-
-pub fn open_unturned() -> BrowserTab { open_with(offers, arabic_offers("320,8 24x24 icon left")) }
 
 test "an arrow that hasn't been turned is a difference, whatever slips are ignored" {
   set_time_limit(120s)
@@ -90,9 +65,6 @@ test "JSON says which way a box points too" {
   source = `{"name":"S","width":360,"height":100,"children":[{"name":"Back","x":16,"y":8,"width":24,"height":24,"points":"left"}]}`
   expect problems(open_with(source, source.replace("16", "320"))) == ["Back points the wrong way"]
 }
-
-// Back is on the wrong side, and points the wrong way.
-pub fn open_unflipped() -> BrowserTab { open_with(offers, arabic_offers("16,8 24x24 icon left")) }
 
 fn selected_causes(tab: BrowserTab) -> List<Text> { tab.texts(css(".finding.selected .cause")) }
 

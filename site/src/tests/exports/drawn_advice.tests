@@ -1,11 +1,12 @@
 // Siblings go wrong in different ways, and the advice on them has to be right for each.
 import random
+import ../../report/wording { explain }
 import ../../rules/causes { Side }
-import ../helpers/drawing { drawn_pair, pair_of }
 import ../../rules/pair { Pair }
 import ../../rules/pixels { Pixels, is_near }
 import ../../rules/review { Review }
-import ../../report/wording { explain }
+import ../helpers/drawn_screens { drawn_pair }
+import ../helpers/screens { pair_of }
 
 fn words_of(text: Str) -> List<Text> {
   text.replace(",", "").replace(".", "").words().list().map(word => "{word}")

@@ -1,16 +1,16 @@
 // The list is checked against the page, and is followed word for word, on drawn screens.
 import random
-import ../growth/drawn_growth { careless_pair }
+import ../../report/corrections { Correction, list_for, to_checklist }
+import ../../report/wording
 import ../../rules/arrangement { rearrange }
 import ../../rules/frame { Frame, are_alike }
-import ../helpers/drawing { drawn_pair, drawn_review }
 import ../../rules/pair { Pair }
 import ../../rules/pixels { Pixels }
 import ../../rules/repair { refitted }
 import ../../rules/review { Review }
 import ../../rules/swaps { swaps_by_container }
-import ../../report/corrections { Correction, list_for, to_checklist }
-import ../../report/wording
+import ../helpers/drawn_designs { careless_pair }
+import ../helpers/drawn_screens { drawn_pair, drawn_review }
 
 fn row_for(review: Review, rows: [Correction], part: Size) -> Correction? {
   path = review.pair.tree.paths()[part]

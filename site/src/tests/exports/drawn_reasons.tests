@@ -1,11 +1,11 @@
 // Each reason in the list is checked against a record of what was done to a drawn screen.
 import random { Rng }
-import ../growth/drawn_growth { careless_pair }
-import ../growth/drawn_waiting { drawn_row }
-import ../helpers/drawing { drawn_pair }
+import ../../report/corrections { Correction, list_for }
 import ../../rules/pixels { Pixels }
 import ../../rules/review { Review }
-import ../../report/corrections { Correction, list_for }
+import ../helpers/drawn_designs { careless_pair }
+import ../helpers/drawn_rows { drawn_row }
+import ../helpers/drawn_screens { drawn_pair }
 
 // `has_gone_back` is whether a fix may have lost its reason, by Reopen, a mark or an ignored slip.
 data Session { review: Review, moved: Set<Size> = Set(), has_gone_back: Bool = false }

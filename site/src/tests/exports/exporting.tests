@@ -1,5 +1,6 @@
 import test_tabs { css, open_tab }
-import ../helpers/page { add_screen, changes, open_screen }
+import ../helpers/page { add_screen, open_screen }
+import ../helpers/screens { changes }
 
 with test_tabs
 

@@ -1,8 +1,9 @@
 import json
 import test_tabs { BrowserTab, css, open_tab }
-import ../helpers/page { add_screen, outline, review_of }
 import ../../report/corrections { list_for }
 import ../../rules/review { Review }
+import ../helpers/page { add_screen }
+import ../helpers/screens { outline, review_of }
 
 fn csv_rows(tab: BrowserTab) -> List<Text> {
   tab.click("Export corrections")

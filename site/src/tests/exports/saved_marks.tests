@@ -2,10 +2,11 @@ import random
 import test_tabs { BrowserTab, open_tab }
 import ../../formats/layer { Layer }
 import ../../formats/matching { fixed_layers, layers_of, pair_up }
-import ../helpers/page { add_screen, outline, saved_layout, select_part, summary, true_mirror }
 import ../../rules/frame { Frame }
-import ../helpers/drawing { drawn_review }
 import ../../rules/review { Review }
+import ../helpers/drawn_screens { drawn_review }
+import ../helpers/page { add_screen, saved_layout, select_part, summary, true_mirror }
+import ../helpers/screens { outline }
 
 fn contact(phone: Int, play: Int, mark: Str = "") -> Text {
   outline(

@@ -1,6 +1,7 @@
 import test_tabs { css, open_tab }
-import ../helpers/page { add_screen, differences, drawn_at, frame_of, outline, review_of }
 import ../../rules/review { Review }
+import ../helpers/page { add_screen, drawn_at }
+import ../helpers/screens { differences, frame_of, outline, review_of }
 
 fn title(source: Str, arabic: Str) -> Review {
   review_of("S 400x200 / > Title {source} \"Hello\"", "S 400x200 / > Title {arabic} \"مرحبا\"")

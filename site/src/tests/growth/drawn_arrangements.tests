@@ -1,8 +1,8 @@
 // A slow model tries every arrangement of a screen's children, by the ticket's own words. It has
 // whole pixels, and measures from where reading starts.
 import random { Rng }
-import ../helpers/page { review_of }
 import ../../rules/review { Review }
+import ../helpers/screens { review_of }
 
 const side = 240
 

@@ -1,26 +1,9 @@
-import ../helpers/page { blamed, changes, differences, frame_of, outline, review_of }
 import ../../report/wording { explain }
 import ../../rules/review { Review }
+import ../helpers/grown_text { arabic_inbox, inbox, pay }
+import ../helpers/screens { blamed, changes, differences, frame_of, outline, review_of }
 
-pub const inbox = [
-  "S 360x100 / > Row 0,0 360x40 / >> Icon 16,8 24x24",
-  `>> Label 48,8 60x24 "Inbox" / >> Badge 116,8 24x24 / >> Arrow 320,8 24x24`,
-].join(" / ")
-
-// `label` is its x and its width.
-pub fn arabic_inbox(
-  label: (Int, Int),
-  badge: Int,
-  icon: Int = 320,
-  arrow: Int = 16,
-  row: Str = "0,0 360x40",
-) -> Text {
-  start = "S 360x100 / > Row {row} / >> Icon {icon},8 24x24"
-  text = "Label {label.0},8 {label.1}x24 \"صندوق الوارد\""
-  "{start} / >> {text} / >> Badge {badge},8 24x24 / >> Arrow {arrow},8 24x24"
-}
-
-pub fn xs(review: Review) -> List<Text> {
+fn xs(review: Review) -> List<Text> {
   review.pair.arabic[2..].map(frame => frame?.x.shown() else "absent")
 }
 
@@ -104,13 +87,6 @@ test "a run flows out of another's way, before any text is narrowed" {
   )
   expect blamed(review) == ["Dot"]
   expect fixed_xs(review) == ["272", "16"]
-}
-
-pub fn pay(icon: Int, label: Int, width: Int = 100, mark: Str = "") -> Review {
-  review_of(
-    "S 360x100 / > Pay 20,20 320x48 {mark} / >> Icon 114,12 24x24 / >> Label 146,12 60x24 \"Pay\"",
-    "S 360x100 / > Pay 20,20 320x48 / >> Icon {icon},12 24x24 / >> Label {label},12 {width}x24 \"ادفع الآن\"",
-  )
 }
 
 test "a centered run stays centered, and keeps its direction if it's marked" {

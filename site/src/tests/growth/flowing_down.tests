@@ -1,16 +1,6 @@
-import ../helpers/page { blamed, frame_of, review_of }
-import ../../rules/review { Review }
-
-pub const form = `S 360x640 / > Intro 16,16 328x24 "Hello" / > Field 16,56 328x44 / > Go 16,116 328x44 / > Footer 0,584 360x56`
-
-pub fn arabic_form(intro: Int, field: Int, go: Int) -> Text {
-  top = "S 360x640 / > Intro 16,16 328x{intro} \"مرحبا\" / > Field 16,{field} 328x44"
-  "{top} / > Go 16,{go} 328x44 / > Footer 0,584 360x56"
-}
-
-pub fn form_with(intro: Int, field: Int, go: Int) -> Review {
-  review_of(form, arabic_form(intro, field, go))
-}
+import ../../rules/review
+import ../helpers/grown_text { form, form_with }
+import ../helpers/screens { blamed, frame_of, review_of }
 
 test "fields may flow below text that has wrapped, while the footer stays" {
   expect blamed(form_with(48, 80, 140)) == []

@@ -1,5 +1,6 @@
-import ../helpers/page { blamed, changes, differences, frame_of, outline, review_of }
 import ../../rules/review { Review }
+import ../helpers/grown_text { arabic_card, card }
+import ../helpers/screens { blamed, changes, differences, frame_of, outline, review_of }
 
 fn frames(review: Review) -> List<Text> {
   List.filled_by(review.loaded.size, part => frame_of(review, part))
@@ -94,13 +95,6 @@ test "the screen may hug down, but needn't" {
   expect differences(short) == ["Size: S"]
   expect fixed(short)
     == ["0,0 360x664", "16,16 328x48", "16,80 328x44", "16,140 328x44", "0,608 360x56"]
-}
-
-pub const card =
-  `S 360x640 / > Card 16,16 328x56 / >> Body 16,16 296x24 "Hello" / > Next 16,88 328x44`
-
-pub fn arabic_card(height: Int, next: Int, body: Int = 48) -> Text {
-  "S 360x640 / > Card 16,16 328x{height} / >> Body 16,16 296x{body} \"مرحبا\" / > Next 16,{next} 328x44"
 }
 
 test "a card may hug text that has wrapped, and needn't while that's inside it" {

@@ -1,14 +1,12 @@
 import test_tabs { css, open_tab }
-import ./flowing_across { arabic_inbox, inbox, pay }
-import ./flowing_down { arabic_form, form, form_with }
-import ../helpers/page {
-  add_screen, differences, drawn_at, outline, point_at_pixel, problems, review_of, summary,
-  true_mirror,
-}
-import ./hugging { arabic_card, card }
 import ../../report/corrections { list_for }
 import ../../report/wording { explain }
 import ../../rules/review { Review }
+import ../helpers/grown_text {
+  arabic_card, arabic_form, arabic_inbox, card, form, form_with, inbox, pay,
+}
+import ../helpers/page { add_screen, drawn_at, point_at_pixel, problems, summary, true_mirror }
+import ../helpers/screens { differences, outline, review_of }
 
 fn told(review: Review) -> List<Text> {
   causes = differences(review)

@@ -1,7 +1,6 @@
 import test_tabs { open_tab }
-import ../helpers/page {
-  add_screen, blamed, differences, frame_of, outline, problems, review_of, saved_layout, summary,
-}
+import ../helpers/page { add_screen, problems, saved_layout, summary }
+import ../helpers/screens { blamed, differences, frame_of, outline, review_of }
 
 const tea = `S 360x100 / > Name 16,8 200x24 "Tea" / > Price 224,8 80x24 "5"`
 

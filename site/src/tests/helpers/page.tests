@@ -1,8 +1,6 @@
-import test_tabs { BrowserTab, css }
-import ../../formats/matching { pair_up }
-import ../../formats/outline { parse }
-import ../../report/corrections { list_for }
-import ../../rules/review { Review }
+// Steps and questions for the tests that open the page.
+import test_tabs { BrowserTab, css, open_tab }
+import ./screens { outline }
 
 pub const true_mirror = "A true mirror: Every part is where it should be."
 
@@ -54,34 +52,8 @@ pub fn saved_layout(tab: BrowserTab) -> Text {
   tab.downloads().last()?.text() else panic("it was just saved")
 }
 
-// The correction list for two outlines.
-pub fn changes(source: Str, arabic: Str) -> List<Text> {
-  list_for([Review(pair_up(parse(source), parse(arabic)))]).map(it => "{it.part}: {it.change}")
-}
-
-// Spells out an outline in which " / " starts a line, and each ">" is a level of indent.
-pub fn outline(short: Str) -> Text { short.replace(" / ", "\n").replace(">", " ") }
-
-pub fn review_of(source: Str, arabic: Str) -> Review {
-  Review(pair_up(parse(outline(source)), parse(outline(arabic))))
-}
-
-// Each difference, as "Size: Card".
-pub fn differences(review: Review) -> List<Text> {
-  review.findings().map(finding => {
-    labels = finding.parts.map(part => "{review.pair.tree.label(part)}")
-    "{finding.reason.cause().title}: {labels.join(", ")}"
-  })
-}
-
-// A part's Arabic frame, as an outline gives it.
-pub fn frame_of(review: Review, part: Size) -> Text {
-  it = review.pair.arabic[part] else return "absent"
-  "{it.x.shown()},{it.y.shown()} {it.width.shown()}x{it.height.shown()}"
-}
-
-// The labels of the parts that differ now.
-pub fn blamed(review: Review) -> List<Text> {
-  parts = review.findings().filter(it => it.status != :fixed).flat_map(it => it.parts)
-  parts.sorted().map(part => "{review.pair.tree.label(part)}")
+pub fn open_with(source: Str, arabic: Str) -> BrowserTab {
+  tab = open_tab("/")
+  add_screen(tab, outline(source), outline(arabic))
+  tab
 }

@@ -1,4 +1,4 @@
-import ../helpers/page { differences, review_of }
+import ../helpers/screens { differences, review_of }
 
 test "a direction mark at either end of a label doesn't make a part missing and extra" {
   mark = each("\u{200e}", "\u{200f}", "\u{61c}")

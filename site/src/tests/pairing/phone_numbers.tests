@@ -1,5 +1,6 @@
 import test_tabs { css, open_tab }
-import ../helpers/page { add_screen, differences, frame_of, outline, problems, review_of }
+import ../helpers/page { add_screen, problems }
+import ../helpers/screens { differences, frame_of, outline, review_of }
 
 // Each group of digits is a text, or a text in a cell.
 fn phone(groups: [(Text, Int)], has_cells: Bool = false) -> Text {

@@ -2,9 +2,10 @@
 import random
 import ../../formats/matching { pair_up }
 import ../../formats/outline { parse }
-import ../helpers/drawing { drawn_review, pair_of }
 import ../../rules/pixels { Pixels }
 import ../../rules/review { Review }
+import ../helpers/drawn_screens { drawn_review }
+import ../helpers/screens { pair_of }
 
 fn accepted_labels(review: Review) -> List<Text> {
   review.findings()

@@ -4,10 +4,11 @@ import ../../formats/editing { pair_up_again }
 import ../../formats/layer { Layer }
 import ../../formats/matching { arabic_layers_to_edit, layers_of, pair_up }
 import ../../formats/outline as outlines { parse, write }
-import ../helpers/page { add_screen, outline, saved_layout, summary, true_mirror }
 import ../../rules/frame { Frame }
 import ../../rules/pair { Pair }
 import ../../rules/pixels { Pixels }
+import ../helpers/page { add_screen, saved_layout, summary, true_mirror }
+import ../helpers/screens { outline }
 
 fn open_offers() -> BrowserTab {
   tab = open_tab("/")

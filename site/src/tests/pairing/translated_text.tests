@@ -1,5 +1,6 @@
 import test_tabs { css, open_tab }
-import ../helpers/page { add_screen, changes, problems, summary, true_mirror }
+import ../helpers/page { add_screen, problems, summary, true_mirror }
+import ../helpers/screens { changes }
 
 const settings = """
   Settings 360x640

@@ -1,21 +1,11 @@
+// Draws small screens of any shape at random.
 import random { Rng }
-import ../../formats/matching { pair_up }
-import ../../formats/outline { parse }
-import ../../rules/arrangement { arranged }
 import ../../rules/frame { Frame }
 import ../../rules/mirror { mirror_part }
 import ../../rules/pair { Pair }
 import ../../rules/pixels { Pixels }
 import ../../rules/review { Review }
 import ../../rules/tree { Kind, Layout, Part, Tree, root }
-
-// Two editions of a screen of 400 by 400. Their outlines have "|" between lines, to keep tests
-// short.
-pub fn pair_of(source: Str, arabic: Str) -> Pair {
-  arranged(pair_up(parse(in_screen(source)), parse(in_screen(arabic))))
-}
-
-fn in_screen(boxes: Str) -> Text { "Screen 400x400|{boxes}".replace("|", "\n ") }
 
 // A small screen that's mirrored as a hurried designer might. Containers often have the wrong size,
 // and what's in them is centered, stretched, held to an edge or left where it was.

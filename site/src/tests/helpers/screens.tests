@@ -1,0 +1,47 @@
+// Builds screens from short outlines, and reads back what the rules make of them.
+import ../../formats/matching { pair_up }
+import ../../formats/outline { parse }
+import ../../report/corrections { list_for }
+import ../../rules/arrangement { arranged }
+import ../../rules/pair { Pair }
+import ../../rules/review { Review }
+
+// Spells out an outline in which " / " starts a line, and each ">" is a level of indent.
+pub fn outline(short: Str) -> Text { short.replace(" / ", "\n").replace(">", " ") }
+
+pub fn review_of(source: Str, arabic: Str) -> Review {
+  Review(pair_up(parse(outline(source)), parse(outline(arabic))))
+}
+
+// Two editions of a screen of 400 by 400. Their outlines have "|" between lines, to keep tests
+// short.
+pub fn pair_of(source: Str, arabic: Str) -> Pair {
+  arranged(pair_up(parse(in_screen(source)), parse(in_screen(arabic))))
+}
+
+fn in_screen(boxes: Str) -> Text { "Screen 400x400|{boxes}".replace("|", "\n ") }
+
+// The correction list for two outlines.
+pub fn changes(source: Str, arabic: Str) -> List<Text> {
+  list_for([Review(pair_up(parse(source), parse(arabic)))]).map(it => "{it.part}: {it.change}")
+}
+
+// Each difference, as "Size: Card".
+pub fn differences(review: Review) -> List<Text> {
+  review.findings().map(finding => {
+    labels = finding.parts.map(part => "{review.pair.tree.label(part)}")
+    "{finding.reason.cause().title}: {labels.join(", ")}"
+  })
+}
+
+// A part's Arabic frame, as an outline gives it.
+pub fn frame_of(review: Review, part: Size) -> Text {
+  it = review.pair.arabic[part] else return "absent"
+  "{it.x.shown()},{it.y.shown()} {it.width.shown()}x{it.height.shown()}"
+}
+
+// The labels of the parts that differ now.
+pub fn blamed(review: Review) -> List<Text> {
+  parts = review.findings().filter(it => it.status != :fixed).flat_map(it => it.parts)
+  parts.sorted().map(part => "{review.pair.tree.label(part)}")
+}
