@@ -1,5 +1,5 @@
-import test_tabs { css, open_tab }
-import ../helpers/page { add_screen, problems, summary, true_mirror }
+import test_tabs { css }
+import ../helpers/page { add_screen, open_with, problems, summary, true_mirror }
 import ../helpers/screens { changes }
 
 const welcome = "S 360x99\n Title 130,8 100x24 \"Welcome\""
@@ -25,8 +25,7 @@ test "text that's further out is corrected to the nearer whole pixel" {
 }
 
 test "the page fixes it there, and passes it there" with test_tabs {
-  tab = open_tab("/")
-  add_screen(tab, welcome, title_at(118))
+  tab = open_with(welcome, title_at(118))
   tab.click(css("#finding-1 strong"))
   expect tab.texts(css(".finding dl > *")) == ["Title", "Move 1 px right"]
   tab.click("Fix 1")
@@ -37,7 +36,6 @@ test "the page fixes it there, and passes it there" with test_tabs {
 
 test "a row that nobody flipped is called that, with its title at either pixel" with test_tabs {
   buttons = "\n Back 8,8 24x24\n Menu 328,8 24x24"
-  tab = open_tab("/")
-  add_screen(tab, welcome + buttons, title_at(each(119, 120)) + buttons)
+  tab = open_with(welcome + buttons, title_at(each(119, 120)) + buttons)
   expect problems(tab) == ["S still runs left to right"]
 }

@@ -1,7 +1,7 @@
-import test_tabs { open_tab }
+import test_tabs
 import ../../rules/review { Review }
-import ../helpers/page { add_screen, problems, summary }
-import ../helpers/screens { blamed, differences, frame_of, outline, review_of }
+import ../helpers/page { open_with, problems, summary }
+import ../helpers/screens { blamed, differences, frame_of, review_of }
 
 // The frames of a container's two children, once it's been fixed and nothing is open.
 fn once_fixed(take review: Review) -> List<Text> {
@@ -50,8 +50,7 @@ test "a run that's still centered isn't blamed, though no text has grown" {
 
 test "the page shows just its container's difference, and still does after a reload"
     with test_tabs {
-  tab = open_tab("/")
-  add_screen(tab, outline(pay), outline(arabic_pay(189, 121)))
+  tab = open_with(pay, arabic_pay(189, 121))
   tab.reload()
   expect problems(tab) == ["Pay is a different size"]
   tab.click("Fix 1")

@@ -1,5 +1,5 @@
 // Containers are given a wrong size, around contents that sit correctly inside them.
-import random { Rng }
+import random
 import ../../rules/frame { Frame }
 import ../../rules/pair { Pair }
 import ../../rules/pixels { Pixels }

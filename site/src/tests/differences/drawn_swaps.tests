@@ -3,8 +3,8 @@
 import random
 import ../../formats/matching { pair_up }
 import ../../formats/outline { parse }
-import ../../rules/review { Review }
 import ../../report/corrections { list_for }
+import ../../rules/review { Review }
 
 test "the nearest container that differs names just the parts that have swapped" (seed: u32) {
   var rng = random.new(seed)

@@ -1,5 +1,5 @@
-import test_tabs { css, open_tab }
-import ../helpers/page { add_screen, drawn_at, problems, summary, true_mirror }
+import test_tabs { css }
+import ../helpers/page { drawn_at, open_with, problems, summary, true_mirror }
 import ../helpers/screens { changes }
 
 const welcome = """
@@ -32,8 +32,7 @@ fn figma_welcome(left: F64, no: F64, yes: F64) -> Text {
 }
 
 test "a mirror in half pixels has nothing to correct, even after a reload" with test_tabs {
-  tab = open_tab("/")
-  add_screen(tab, welcome, arabic_welcome)
+  tab = open_with(welcome, arabic_welcome)
   expect problems(tab) == []
   tab.reload()
   expect summary(tab) == true_mirror
@@ -43,16 +42,14 @@ test "a mirror in half pixels has nothing to correct, even after a reload" with 
 }
 
 test "it doesn't matter where on the artboard each screen lies" with test_tabs {
-  tab = open_tab("/")
-  add_screen(tab, figma_welcome(100.25, 0.0, 175.5), figma_welcome(600.75, 175.5, 0.0))
+  tab = open_with(figma_welcome(100.25, 0.0, 175.5), figma_welcome(600.75, 175.5, 0.0))
   expect summary(tab) == true_mirror
   tab.click("Export corrections")
   expect tab.is_visible("There's nothing to correct.")
 }
 
 test "editing one line leaves the fractions on the others" with test_tabs {
-  tab = open_tab("/")
-  add_screen(tab, welcome, arabic_welcome)
+  tab = open_with(welcome, arabic_welcome)
   tab.click("Edit layouts")
   tab.type("Arabic layout", tab.value("Arabic layout").replace("Yes 0,0", "Yes 3,0"))
   tab.click("Compare")

@@ -1,9 +1,9 @@
-import test_tabs { css, open_tab }
+import test_tabs { css }
 import ../../report/corrections { list_for }
 import ../../report/wording { explain }
 import ../../rules/review { Review }
-import ../helpers/page { add_screen }
-import ../helpers/screens { differences, outline, review_of }
+import ../helpers/page { open_with }
+import ../helpers/screens { differences, review_of }
 
 const group = "S 400x100 / > Group 0,0 100x40 keep / >> A 40,0 20x40 / >> B 80,0 20x40"
 
@@ -17,8 +17,7 @@ fn problems_listed(review: Review) -> List<Text> {
 
 test "a resized group says that its parts have changed places, whatever's decided" with test_tabs {
   set_time_limit(120s)
-  tab = open_tab("/")
-  add_screen(tab, outline(group), outline(wider_group("80,0")))
+  tab = open_with(group, wider_group("80,0"))
   decision = each("", "Accept 1", "Fix 1")
   if decision != "" { tab.click(decision) }
   expect tab.texts(css(".finding :is(strong, .swaps)"))
@@ -33,8 +32,7 @@ test "a resized group says that its parts have changed places, whatever's decide
 }
 
 test "it doesn't if they haven't" with test_tabs {
-  tab = open_tab("/")
-  add_screen(tab, outline(group), outline(wider_group("280,0")))
+  tab = open_with(group, wider_group("280,0"))
   expect tab.texts(css(".finding :is(strong, .swaps)")) == ["Group is a different size"]
 }
 

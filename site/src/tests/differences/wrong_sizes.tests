@@ -1,27 +1,14 @@
-import test_tabs { css, open_tab }
-import ../../report/wording { explain }
+import test_tabs { css }
 import ../../rules/review { Review }
-import ../helpers/page { add_screen }
-import ../helpers/screens { differences, frame_of, outline, review_of }
+import ../helpers/page { open_with }
+import ../helpers/screens { advice, differences, frame_of, review_of }
 
 fn card(source: Str, arabic: Str) -> Review {
   review_of("S 360x640 / > Card {source}", "S 360x640 / > Card {arabic}")
 }
 
-fn advice(review: Review) -> List<Text> {
-  review.findings().map(finding => {
-    explanation = explain(review.pair, finding)
-    "{explanation.problem}. {explanation.remedy}"
-  })
-}
-
 test "a card of the wrong width isn't blamed on padding that's right" with test_tabs {
-  tab = open_tab("/")
-  add_screen(
-    tab,
-    outline("S 360x640 / > Card 16,16 328x80"),
-    outline("S 360x640 / > Card 0,16 344x80"),
-  )
+  tab = open_with("S 360x640 / > Card 16,16 328x80", "S 360x640 / > Card 0,16 344x80")
   expect tab.texts(css(".finding :is(.cause, strong, .remedy)"))
     == ["Size", "Card is a different size", "Resize from 344 × 80 to 328 × 80."]
 }

@@ -1,15 +1,8 @@
-import test_tabs { BrowserTab, css }
+import test_tabs { css }
 import ../helpers/back_arrow { arabic_offers, arrow_on, offers, open_unflipped, open_unturned }
-import ../helpers/page { open_with, summary, true_mirror }
+import ../helpers/page { open_with, saved_layout, summary, true_mirror }
 
 with test_tabs
-
-fn saved_layout(tab: BrowserTab) -> Text {
-  tab.click("Export corrections")
-  tab.click("Save this screen's fixed layout")
-  tab.press("escape")
-  tab.downloads()[0].text()
-}
 
 test "both exports have one row for an arrow that hasn't been turned" {
   set_time_limit(120s)

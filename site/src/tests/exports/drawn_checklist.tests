@@ -2,8 +2,8 @@
 import random
 import ../../formats/matching { pair_up }
 import ../../formats/outline { parse }
-import ../../rules/review { Review }
 import ../../report/corrections { list_for, to_checklist }
+import ../../rules/review { Review }
 
 // The name is on the screen, a container, parts of each status and a note.
 fn checklist_with(name: Str) -> Text {

@@ -1,5 +1,5 @@
 import test_tabs { css, open_tab }
-import ../helpers/page { add_screen, open_screen }
+import ../helpers/page { open_screen, open_with, saved_layout }
 import ../helpers/screens { changes }
 
 with test_tabs
@@ -35,24 +35,15 @@ test "the checklist can cover every screen" {
 test "the saved layout has the fixes that were made, and no others" {
   tab = open_tab("/")
   tab.click("Fix 5")
-  tab.click("Export corrections")
-  tab.click("Save this screen's fixed layout")
-  layout = tab.downloads()[0].text()
+  layout = saved_layout(tab)
   expect layout.contains("Pay button 20,568 136x48") and layout.contains("Heading 0,0 112x24")
-}
-
-fn saved_layout(source: Str, arabic: Str, is_fixed: Bool) -> Text {
-  tab = open_tab("/")
-  add_screen(tab, source, arabic)
-  if is_fixed { tab.click("Fix all") }
-  tab.click("Export corrections")
-  tab.click("Save this screen's fixed layout")
-  tab.downloads()[0].text()
 }
 
 test "text that a fix has added isn't taken for its icon when the saved layout is loaded" {
   source = "S 360x99\n Home 48,8 60x24 \"Home\"\n Home 16,8 24x24 icon"
-  expect changes(source, saved_layout(source, "S 360x99\n Home 320,8 24x24 icon", true)) == []
+  tab = open_with(source, "S 360x99\n Home 320,8 24x24 icon")
+  tab.click("Fix all")
+  expect changes(source, saved_layout(tab)) == []
 }
 
 test "nor does a translated row come back as its namesake" {
@@ -61,13 +52,11 @@ test "nor does a translated row come back as its namesake" {
     "\n Row 0,40 360x40\n  Hello 16,0 90x20 \"Hello\"\n  there 16,20 90x20 \"there\"",
   ].join("")
   arabic = "S 360x80\n Row 0,40 360x40\n  مرحبا 254,0 90x20 \"مرحبا\""
-  expect changes(source, saved_layout(source, arabic, false)) == changes(source, arabic)
+  expect changes(source, saved_layout(open_with(source, arabic))) == changes(source, arabic)
 }
 
 test "under a container of the wrong size, the list has the page's move" {
-  tab = open_tab("/")
-  add_screen(
-    tab,
+  tab = open_with(
     "S 360x640\n Card 16,16 200x80\n  Name 50,8 100x24",
     "S 360x640\n Card 144,16 216x80\n  Name 50,8 100x24",
   )
@@ -81,9 +70,7 @@ test "under a container of the wrong size, the list has the page's move" {
 }
 
 test "and it resizes the text that the page and Fix all do" {
-  tab = open_tab("/")
-  add_screen(
-    tab,
+  tab = open_with(
     "S 360x640\n Card 16,16 200x80\n  Name 16,8 100x24 \"Name\"",
     "S 360x640\n Card 224,16 120x80\n  Name -86,8 190x24 \"الاسم\"",
   )

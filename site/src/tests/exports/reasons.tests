@@ -1,9 +1,9 @@
 import json
-import test_tabs { BrowserTab, css, open_tab }
+import test_tabs { BrowserTab, css }
 import ../../report/corrections { list_for }
 import ../../rules/review { Review }
-import ../helpers/page { add_screen }
-import ../helpers/screens { outline, review_of }
+import ../helpers/page { open_with }
+import ../helpers/screens { review_of }
 
 fn csv_rows(tab: BrowserTab) -> List<Text> {
   tab.click("Export corrections")
@@ -14,11 +14,9 @@ fn csv_rows(tab: BrowserTab) -> List<Text> {
 
 test "a part that its neighbor's fix puts right says so, and can't be reopened" with test_tabs {
   set_time_limit(120s)
-  tab = open_tab("/")
-  add_screen(
-    tab,
-    outline(`S 360x100 / > A 16,8 80x20 "a" / > B 112,8 100x20 "b" / > C 244,8 80x20 "c"`),
-    outline(`S 360x100 / > A 264,8 80x20 "a" / > B 112,8 120x20 "b" / > C 6,8 110x20 "c"`),
+  tab = open_with(
+    `S 360x100 / > A 16,8 80x20 "a" / > B 112,8 100x20 "b" / > C 244,8 80x20 "c"`,
+    `S 360x100 / > A 264,8 80x20 "a" / > B 112,8 120x20 "b" / > C 6,8 110x20 "c"`,
   )
   tab.click("Fix 1")
   tab.click(css("#finding-2 strong"))
@@ -34,11 +32,9 @@ test "a part that its neighbor's fix puts right says so, and can't be reopened" 
 
 test "a part that nobody moved has to follow the other corrections" with test_tabs {
   set_time_limit(120s)
-  tab = open_tab("/")
-  add_screen(
-    tab,
-    outline(`S 360x100 / > A 16,16 100x20 "a" / > B 116,16 120x20 "b" / > C 244,16 100x20`),
-    outline(`S 360x100 / > A 229,16 130x20 "a" / > B 94,16 150x20 "b" / > C 16,16 100x20`),
+  tab = open_with(
+    `S 360x100 / > A 16,16 100x20 "a" / > B 116,16 120x20 "b" / > C 244,16 100x20`,
+    `S 360x100 / > A 229,16 130x20 "a" / > B 94,16 150x20 "b" / > C 16,16 100x20`,
   )
   tab.click("Accept 1")
   for status in ["Open", "Fixed"] {

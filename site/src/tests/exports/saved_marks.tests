@@ -1,21 +1,18 @@
 import random
-import test_tabs { BrowserTab, open_tab }
+import test_tabs { BrowserTab }
 import ../../formats/layer { Layer }
 import ../../formats/matching { fixed_layers, layers_of, pair_up }
 import ../../rules/frame { Frame }
 import ../../rules/review { Review }
 import ../helpers/drawn_screens { drawn_review }
-import ../helpers/page { add_screen, saved_layout, select_part, summary, true_mirror }
-import ../helpers/screens { outline }
+import ../helpers/page { add_screen, open_with, saved_layout, select_part, summary, true_mirror }
 
 fn contact(phone: Int, play: Int, mark: Str = "") -> Text {
-  outline(
-    [
-      "S 360x100 / > Phone {phone},8 200x44 field {mark}",
-      `>> Code 12,10 48x24 "+971" / >> Number 68,10 120x24 "4 555 0100"`,
-      "> Play {play},60 24x24 icon right {mark}",
-    ].join(" / ")
-  )
+  [
+    "S 360x100 / > Phone {phone},8 200x44 field {mark}",
+    `>> Code 12,10 48x24 "+971" / >> Number 68,10 120x24 "4 555 0100"`,
+    "> Play {play},60 24x24 icon right {mark}",
+  ].join(" / ")
 }
 
 fn toggle_mark(tab: BrowserTab, label: Str) {
@@ -30,22 +27,19 @@ fn marked_in(layout: Str) -> List<Text> {
 test "the saved layout has the marks of either file, or of the page" with test_tabs {
   set_time_limit(120s)
   (in_source, in_arabic) = each(("", "keep"), ("keep", ""), ("", ""))
-  tab = open_tab("/")
-  add_screen(tab, contact(16, 16, mark: in_source), contact(144, 320, mark: in_arabic))
+  tab = open_with(contact(16, 16, mark: in_source), contact(144, 320, mark: in_arabic))
   if in_source == in_arabic {
     for label in ["Phone", "Play"] { toggle_mark(tab, label) }
   }
 
   saved = saved_layout(tab)
   expect marked_in(saved) == ["Phone", "Play"]
-  tab.click("Close")
   add_screen(tab, contact(16, 16), saved)
   expect summary(tab) == true_mirror
 }
 
 test "but not one that was taken off" with test_tabs {
-  tab = open_tab("/")
-  add_screen(tab, contact(16, 16), contact(144, 320, mark: "keep"))
+  tab = open_with(contact(16, 16), contact(144, 320, mark: "keep"))
   toggle_mark(tab, "Play")
   expect marked_in(saved_layout(tab)) == ["Phone"]
 }

@@ -1,18 +1,16 @@
-import test_tabs { css, open_tab }
+import test_tabs { css }
 import ../../rules/review { Review }
-import ../helpers/page { add_screen, drawn_at }
-import ../helpers/screens { differences, frame_of, outline, review_of }
+import ../helpers/page { drawn_at, open_with }
+import ../helpers/screens { differences, frame_of, review_of }
 
 fn title(source: Str, arabic: Str) -> Review {
   review_of("S 400x200 / > Title {source} \"Hello\"", "S 400x200 / > Title {arabic} \"مرحبا\"")
 }
 
 test "text that runs off the screen is a different size" with test_tabs {
-  tab = open_tab("/")
-  add_screen(
-    tab,
-    outline(`S 400x200 / > Title 100,10 100x20 "Hello"`),
-    outline(`S 400x200 / > Title -90,10 390x20 "مرحبا"`),
+  tab = open_with(
+    `S 400x200 / > Title 100,10 100x20 "Hello"`,
+    `S 400x200 / > Title -90,10 390x20 "مرحبا"`,
   )
   expect tab.texts(css(".finding .cause")) == ["Size"]
   expect tab.texts(css(".finding .remedy")) == ["Resize from 390 × 20 to 100 × 20."]

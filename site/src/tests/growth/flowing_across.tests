@@ -1,7 +1,7 @@
 import ../../report/wording { explain }
 import ../../rules/review { Review }
 import ../helpers/grown_text { arabic_inbox, inbox, pay }
-import ../helpers/screens { blamed, changes, differences, frame_of, outline, review_of }
+import ../helpers/screens { blamed, changes, differences, frame_of, review_of }
 
 fn xs(review: Review) -> List<Text> {
   review.pair.arabic[2..].map(frame => frame?.x.shown() else "absent")
@@ -67,7 +67,7 @@ test "what it has pushed along is only sent back once it's narrowed" {
   review.fix([3])
   expect blamed(review) == ["Badge"]
   expect fixed_xs(review) == ["320", "252", "220", "16"]
-  expect changes(outline(inbox), outline(arabic_inbox((60, 252), 28)))
+  expect changes(inbox, arabic_inbox((60, 252), 28))
     == ["Row › Label: Resize to 60 × 24 and move 192 px right", "Row › Badge: Move 192 px right"]
 }
 

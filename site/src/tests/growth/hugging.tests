@@ -1,6 +1,6 @@
 import ../../rules/review { Review }
 import ../helpers/grown_text { arabic_card, card }
-import ../helpers/screens { blamed, changes, differences, frame_of, outline, review_of }
+import ../helpers/screens { blamed, changes, differences, frame_of, review_of }
 
 fn frames(review: Review) -> List<Text> {
   List.filled_by(review.loaded.size, part => frame_of(review, part))
@@ -106,8 +106,7 @@ test "it has to once the text hangs out, and the text isn't blamed" {
   review = review_of(card, arabic_card(each(56, 60), 88))
   expect blamed(review) == ["Card", "Next"] and differences(review)[0] == "Size: Card"
   expect fixed(review)[1..] == ["16,16 328x80", "16,16 296x48", "16,112 328x44"]
-  expect changes(outline(card), outline(arabic_card(56, 88)))
-    == ["Card: Resize to 328 × 80", "Next: Move 24 px down"]
+  expect changes(card, arabic_card(56, 88)) == ["Card: Resize to 328 × 80", "Next: Move 24 px down"]
 }
 
 test "its parent hugs in turn, and its background follows" {

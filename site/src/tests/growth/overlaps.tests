@@ -1,12 +1,14 @@
-import test_tabs { css, open_tab }
+import test_tabs { css }
 import ../../report/corrections { list_for }
 import ../../report/wording { explain }
 import ../../rules/review { Review }
 import ../helpers/grown_text {
   arabic_card, arabic_form, arabic_inbox, card, form, form_with, inbox, pay,
 }
-import ../helpers/page { add_screen, drawn_at, point_at_pixel, problems, summary, true_mirror }
-import ../helpers/screens { differences, outline, review_of }
+import ../helpers/page {
+  drawn_at, open_with, point_at_pixel, problems, saved_layout, summary, true_mirror,
+}
+import ../helpers/screens { differences, review_of }
 
 fn told(review: Review) -> List<Text> {
   causes = differences(review)
@@ -23,7 +25,7 @@ test "a part that has only failed to flow is an overlap, which names what needs 
   expect told(form_with(48, 56, 116)) == ["Overlap: Field, Go. Intro needs more room in S"]
 }
 
-fn advice(review: Review) -> Text { explain(review.pair, review.findings()[0]).remedy }
+fn first_remedy(review: Review) -> Text { explain(review.pair, review.findings()[0]).remedy }
 
 test "its advice says which way to move and how far, if its parts all move alike" {
   review = review_of(
@@ -33,18 +35,18 @@ test "its advice says which way to move and how far, if its parts all move alike
       each("116", "116.3"),
     ),
   )
-  expect advice(review) == "Move Field and Go 24 px down, to keep the original's gaps."
-  expect advice(review_of(inbox, arabic_inbox((212, 100), 220)))
+  expect first_remedy(review) == "Move Field and Go 24 px down, to keep the original's gaps."
+  expect first_remedy(review_of(inbox, arabic_inbox((212, 100), 220)))
     == "Move Badge 40 px left, to keep the original's gaps."
 }
 
 test "and gives no move if they go different ways, or different distances" {
-  expect advice(pay(182, 114)) == "Move Icon and Label, to keep the original's gaps."
+  expect first_remedy(pay(182, 114)) == "Move Icon and Label, to keep the original's gaps."
   review = review_of(
     `S 360x640 / > A 16,16 328x24 "A" / > B 16,48 328x24 "B" / > C 16,80 328x24`,
     `S 360x640 / > A 16,16 328x48 "أ" / > B 16,48 328x26 "ب" / > C 16,80 328x24`,
   )
-  expect advice(review) == "Move B and C, to keep the original's gaps."
+  expect first_remedy(review) == "Move B and C, to keep the original's gaps."
 }
 
 test "one that has done something else is traced as before" {
@@ -82,7 +84,7 @@ test "a part that has to flow isn't told to go back to the middle" {
     `S 360x100 / > A 16,8 328x24 "A" / > B 16,40 328x20`,
     `S 360x100 / > A 16,8 328x48 "أ" / > B 16,67 328x20`,
   )
-  expect explain(review.pair, review.findings()[0]).remedy == "Move 3 px up."
+  expect first_remedy(review) == "Move 3 px up."
 }
 
 test "text that's out of room is told what's in the way, and by how much" {
@@ -123,19 +125,13 @@ test "a card has to hug what its text will push out of it" {
   ]
 }
 
-fn open_overlap() -> test_tabs.BrowserTab {
-  tab = open_tab("/")
-  add_screen(tab, outline(form), outline(arabic_form(48, 56, 116)))
-  tab
-}
-
 fn fields(tab: test_tabs.BrowserTab) -> List<Text> {
   ["Field", "Go"].map(label => drawn_at(tab, "#arabic .shape", label))
 }
 
 test "an overlap is ignored if its slip is, and can be accepted" with test_tabs {
   set_time_limit(120s)
-  tab = open_overlap()
+  tab = open_with(form, arabic_form(48, 56, 116))
   tab.click("Ignore 8 px")
   expect summary(tab) == true_mirror
   tab.click("Ignore 4 px")
@@ -164,7 +160,7 @@ test "an overlap is ignored if its slip is, and can be accepted" with test_tabs 
 
 test "it's fixed, reopened and dragged right" with test_tabs {
   set_time_limit(120s)
-  tab = open_overlap()
+  tab = open_with(form, arabic_form(48, 56, 116))
   tab.click("Accept 1")
   tab.click("Reopen 1")
   tab.click("Fix 1")
@@ -182,12 +178,9 @@ test "it's fixed, reopened and dragged right" with test_tabs {
 
 test "the layout that's saved after Fix all has no difference" with test_tabs {
   set_time_limit(120s)
-  tab = open_overlap()
+  tab = open_with(form, arabic_form(48, 56, 116))
   tab.click("Fix all")
-  tab.click("Export corrections")
-  tab.click("Save this screen's fixed layout")
-  saved = tab.downloads()[0].text()
-  tab.press("escape")
+  saved = saved_layout(tab)
   tab.click("Edit layouts")
   tab.type("Arabic layout", saved)
   tab.click("Compare")

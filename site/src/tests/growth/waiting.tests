@@ -1,6 +1,6 @@
-import test_tabs { open_tab }
-import ../helpers/page { add_screen, problems, saved_layout, summary }
-import ../helpers/screens { blamed, differences, frame_of, outline, review_of }
+import test_tabs
+import ../helpers/page { open_with, problems, saved_layout, summary }
+import ../helpers/screens { blamed, differences, frame_of, review_of }
 
 const tea = `S 360x100 / > Name 16,8 200x24 "Tea" / > Price 224,8 80x24 "5"`
 
@@ -9,8 +9,7 @@ fn arabic_tea(name: Str = "64,8 280x24", price: Int = -24) -> Text {
 }
 
 test "text that has made room isn't blamed, though it sticks out" with test_tabs {
-  tab = open_tab("/")
-  add_screen(tab, outline(tea), outline(arabic_tea()))
+  tab = open_with(tea, arabic_tea())
   expect problems(tab) == ["Name is too wide: the side of S is in the way by 24 px"]
   tab.click("Accept 1")
   expect summary(tab) == "All settled: 0 fixed, 1 accepted"

@@ -34,26 +34,28 @@ pub fn click_pixel(tab: BrowserTab, canvas: Str, x: Int, y: Int) {
 
 pub fn select_part(tab: BrowserTab, label: Str) { tab.click(css(".part-name", text: label)) }
 
+// Both layouts may be short outlines.
 pub fn add_screen(tab: BrowserTab, source: Str, arabic: Str) {
-  tab.add_file("en.txt", "text/plain", source.bytes)
-  tab.add_file("ar.txt", "text/plain", arabic.bytes)
+  tab.add_file("en.txt", "text/plain", outline(source).bytes)
+  tab.add_file("ar.txt", "text/plain", outline(arabic).bytes)
   tab.click("Add a screen")
   tab.drop_files(css(".editor:first-child"), ["en.txt"])
   tab.drop_files(css(".editor:last-child"), ["ar.txt"])
   tab.click("Compare")
 }
 
+// Opens the page, and adds a screen.
+pub fn open_with(source: Str, arabic: Str) -> BrowserTab {
+  tab = open_tab("/")
+  add_screen(tab, source, arabic)
+  tab
+}
+
 pub fn problems(tab: BrowserTab) -> List<Text> { tab.texts(css(".finding strong")) }
 
-// Saves the open screen's fixed layout, and leaves the correction list open.
 pub fn saved_layout(tab: BrowserTab) -> Text {
   tab.click("Export corrections")
   tab.click("Save this screen's fixed layout")
+  tab.press("escape")
   tab.downloads().last()?.text() else panic("it was just saved")
-}
-
-pub fn open_with(source: Str, arabic: Str) -> BrowserTab {
-  tab = open_tab("/")
-  add_screen(tab, outline(source), outline(arabic))
-  tab
 }

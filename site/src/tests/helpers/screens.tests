@@ -2,12 +2,24 @@
 import ../../formats/matching { pair_up }
 import ../../formats/outline { parse }
 import ../../report/corrections { list_for }
+import ../../report/wording { explain }
 import ../../rules/arrangement { arranged }
 import ../../rules/pair { Pair }
 import ../../rules/review { Review }
 
-// Spells out an outline in which " / " starts a line, and each ">" is a level of indent.
-pub fn outline(short: Str) -> Text { short.replace(" / ", "\n").replace(">", " ") }
+// Spells out a short outline, in which " / " starts a line and each ">" that leads one is a level
+// of indent. Any other layout comes back as it is.
+pub fn outline(short: Str) -> Text {
+  lines = short.split_text(" / ").list()
+  var text = Text(lines[0])
+  for line in lines[1..] {
+    (depth, rest) = line.cut(' ')
+    expect depth.replace(">", "") == ""
+    text.add("\n{"  ".repeat(depth.size)}{rest else ""}")
+  }
+
+  text
+}
 
 pub fn review_of(source: Str, arabic: Str) -> Review {
   Review(pair_up(parse(outline(source)), parse(outline(arabic))))
@@ -23,7 +35,7 @@ fn in_screen(boxes: Str) -> Text { "Screen 400x400|{boxes}".replace("|", "\n ") 
 
 // The correction list for two outlines.
 pub fn changes(source: Str, arabic: Str) -> List<Text> {
-  list_for([Review(pair_up(parse(source), parse(arabic)))]).map(it => "{it.part}: {it.change}")
+  list_for([review_of(source, arabic)]).map(it => "{it.part}: {it.change}")
 }
 
 // Each difference, as "Size: Card".
@@ -44,4 +56,12 @@ pub fn frame_of(review: Review, part: Size) -> Text {
 pub fn blamed(review: Review) -> List<Text> {
   parts = review.findings().filter(it => it.status != :fixed).flat_map(it => it.parts)
   parts.sorted().map(part => "{review.pair.tree.label(part)}")
+}
+
+// The problem and the remedy of each difference.
+pub fn advice(review: Review) -> List<Text> {
+  review.findings().map(finding => {
+    explanation = explain(review.pair, finding)
+    "{explanation.problem}. {explanation.remedy}"
+  })
 }

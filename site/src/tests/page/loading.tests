@@ -1,5 +1,5 @@
 import test_tabs { css, open_tab }
-import ../helpers/page { add_screen, drawn_at, problems, select_part, summary }
+import ../helpers/page { drawn_at, open_with, problems, select_part, summary }
 
 with test_tabs
 
@@ -76,8 +76,7 @@ fn with_phone_at(x: Int) -> Text {
 }
 
 test "a mark that was made on the page outlasts loading the files again" {
-  tab = open_tab("/")
-  add_screen(tab, with_phone_at(16), with_phone_at(144))
+  tab = open_with(with_phone_at(16), with_phone_at(144))
   expect problems(tab) == ["Phone still runs left to right"]
   tab.click("Keep direction 1")
   tab.click("Edit layouts")
@@ -88,8 +87,7 @@ test "a mark that was made on the page outlasts loading the files again" {
 }
 
 test "deleting keep in the editor takes a mark off, once that's confirmed" {
-  tab = open_tab("/")
-  add_screen(tab, with_phone_at(16), with_phone_at(144))
+  tab = open_with(with_phone_at(16), with_phone_at(144))
   tab.click("Keep direction 1")
   tab.click("Edit layouts")
   tab.type("Left-to-right layout", tab.value("Left-to-right layout").replace(" keep", ""))

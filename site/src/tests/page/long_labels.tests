@@ -1,6 +1,6 @@
 // Design tools label text with its own words, so a label can be a paragraph.
 import test_tabs { css, open_tab }
-import ../helpers/page { add_screen }
+import ../helpers/page { add_screen, open_with }
 
 with test_tabs
 
@@ -16,8 +16,7 @@ test "however long labels are, rows keep their height and the controls stay on t
   set_time_limit(120s)
   label = each("word ", "w").repeat(300).trim()
   layout = "{label} 360x99\n {label} 16,8 300x20"
-  tab = open_tab("/")
-  add_screen(tab, layout, layout)
+  tab = open_with(layout, layout)
   tab.press("n")
   for name in tab.bounding_boxes(css(".part-name, .screen-name")) { expect name.height < 30.0 }
   for control in ["Keeps its direction", "Edit layouts", "Fix all", "Export corrections"] {

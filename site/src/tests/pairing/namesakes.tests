@@ -1,9 +1,9 @@
-import test_tabs { open_tab }
+import test_tabs
 import ../../formats/matching { pair_up }
 import ../../formats/outline { parse }
-import ../helpers/page { add_screen, problems, summary }
 import ../../report/corrections { list_for }
 import ../../rules/review { Review }
+import ../helpers/page { open_with, problems, summary }
 
 fn bar(tabs: [(Str, Int)]) -> Text {
   "Bar 360x40" + tabs.map(((label, x)) => "\n Tab {x},0 120x40\n  {label} 48,8 24x24").join("")
@@ -12,15 +12,13 @@ fn bar(tabs: [(Str, Int)]) -> Text {
 const original_bar = bar([("Home", 0), ("Search", 120), ("Me", 240)])
 
 test "a row that's flipped by reversing its layers is a true mirror" with test_tabs {
-  tab = open_tab("/")
-  add_screen(tab, original_bar, bar([("Me", 0), ("Search", 120), ("Home", 240)]))
+  tab = open_with(original_bar, bar([("Me", 0), ("Search", 120), ("Home", 240)]))
   expect problems(tab) == []
   expect summary(tab) == "A true mirror: Every part is where it should be."
 }
 
 test "a row whose layers are reversed, but not moved, is one difference" with test_tabs {
-  tab = open_tab("/")
-  add_screen(tab, original_bar, bar([("Me", 240), ("Search", 120), ("Home", 0)]))
+  tab = open_with(original_bar, bar([("Me", 240), ("Search", 120), ("Home", 0)]))
   expect problems(tab) == ["Bar still runs left to right"]
 }
 
@@ -42,8 +40,7 @@ test "Edit layouts doesn't pair translated namesakes afresh" with test_tabs {
   picture = "\n Row 0,0 360x40\n  Icon 16,8 24x24"
   words = "\n Row 0,40 360x40\n  Hello 16,0 90x20 \"Hello\"\n  there 16,20 90x20 \"there\""
   translation = "\n Row 0,40 360x40\n  مرحبا 254,0 90x20 \"مرحبا\""
-  tab = open_tab("/")
-  add_screen(tab, "S 360x80{picture}{words}", "S 360x80{translation}")
+  tab = open_with("S 360x80{picture}{words}", "S 360x80{translation}")
   missing: List<Text> = ["Row is missing from S", "there is missing from Row"]
   expect problems(tab) == missing
   tab.click("Edit layouts")
@@ -57,8 +54,7 @@ test "Edit layouts keeps the Arabic order where the pairs depend on it" with tes
   translations = "\n Visa 196,8 60x24 \"Visa\"\n Visa 264,8 80x24 \"Visa\""
   rows = "\n Row 0,40 360x20\n  Icon 0,0 9x9\n Row 0,60 360x20\n  Hi 0,0 9x9 \"Hi\""
   row = "\n Row 0,60 360x20\n  أهلا 351,0 9x9 \"أهلا\""
-  tab = open_tab("/")
-  add_screen(tab, "S 360x99{texts}{rows}\n  you 9,0 9x9 \"you\"", "S 360x99{translations}{row}")
+  tab = open_with("S 360x99{texts}{rows}\n  you 9,0 9x9 \"you\"", "S 360x99{translations}{row}")
   missing: List<Text> = ["Row is missing from S", "you is missing from Row"]
   expect problems(tab) == missing
   tab.reload()

@@ -1,6 +1,6 @@
-import test_tabs { css, open_tab }
-import ../helpers/page { add_screen, problems }
-import ../helpers/screens { differences, frame_of, outline, review_of }
+import test_tabs { css }
+import ../helpers/page { open_with, problems }
+import ../helpers/screens { differences, frame_of, review_of }
 
 // Each group of digits is a text, or a text in a cell.
 fn phone(groups: [(Text, Int)], has_cells: Bool = false) -> Text {
@@ -17,19 +17,13 @@ const in_order: List<(Text, Int)> = [("+971", 0), ("555", 70), ("0100", 140)]
 const reversed: List<(Text, Int)> = [("0100", 0), ("555", 70), ("+971", 140)]
 
 test "a reversed phone number is reported, though its layers share a name" with test_tabs {
-  tab = open_tab("/")
-  add_screen(tab, outline(phone(in_order)), outline(phone(reversed)))
+  tab = open_with(phone(in_order), phone(reversed))
   expect problems(tab) == ["Phone should have kept its direction"]
 }
 
 test "its advice tells its digits apart" with test_tabs {
   has_cells = each(false, true)
-  tab = open_tab("/")
-  add_screen(
-    tab,
-    outline(phone(in_order, has_cells: has_cells)),
-    outline(phone(reversed, has_cells: has_cells)),
-  )
+  tab = open_with(phone(in_order, has_cells: has_cells), phone(reversed, has_cells: has_cells))
   expect tab.texts(css(".finding .remedy")) == ["From the left, put +971, 555 and 0100."]
   tab.click(css(".finding strong"))
   expect tab.texts(css(".finding dl > *"))

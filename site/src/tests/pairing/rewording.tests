@@ -1,5 +1,5 @@
 import random { Rng }
-import test_tabs { BrowserTab, css, open_tab }
+import test_tabs { BrowserTab, css }
 import ../../formats/editing { pair_up_again }
 import ../../formats/layer { Layer }
 import ../../formats/matching { arabic_layers_to_edit, layers_of, pair_up }
@@ -7,18 +7,10 @@ import ../../formats/outline as outlines { parse, write }
 import ../../rules/frame { Frame }
 import ../../rules/pair { Pair }
 import ../../rules/pixels { Pixels }
-import ../helpers/page { add_screen, saved_layout, summary, true_mirror }
-import ../helpers/screens { outline }
+import ../helpers/page { open_with, saved_layout, summary, true_mirror }
 
-fn open_offers() -> BrowserTab {
-  tab = open_tab("/")
-  add_screen(
-    tab,
-    outline(`S 360x100 / > Offers 16,8 80x24 "Offers"`),
-    outline(`S 360x100 / > العروض 264,8 80x24 "العروض"`),
-  )
-  tab
-}
+const offers = `S 360x100 / > Offers 16,8 80x24 "Offers"`
+const arabic_offers = `S 360x100 / > العروض 264,8 80x24 "العروض"`
 
 fn edit_layout(tab: BrowserTab, name: Str, from: Str, to: Str) {
   tab.click("Edit layouts")
@@ -28,7 +20,7 @@ fn edit_layout(tab: BrowserTab, name: Str, from: Str, to: Str) {
 
 test "text keeps its translation when the original is reworded" with test_tabs {
   set_time_limit(120s)
-  tab = open_offers()
+  tab = open_with(offers, arabic_offers)
   if each(false, true) { tab.reload() }
   edit_layout(tab, "Left-to-right", "Offers", "Deals")
   expect summary(tab) == true_mirror
@@ -38,7 +30,7 @@ test "text keeps its translation when the original is reworded" with test_tabs {
 
 test "and when its translation has been reworded before that" with test_tabs {
   set_time_limit(120s)
-  tab = open_offers()
+  tab = open_with(offers, arabic_offers)
   edit_layout(tab, "Arabic", "العروض", "الصفقات")
   expect summary(tab) == true_mirror
   edit_layout(tab, "Left-to-right", "Offers", "Deals")

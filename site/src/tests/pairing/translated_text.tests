@@ -1,5 +1,5 @@
-import test_tabs { css, open_tab }
-import ../helpers/page { add_screen, problems, summary, true_mirror }
+import test_tabs { css }
+import ../helpers/page { open_with, problems, summary, true_mirror }
 import ../helpers/screens { changes }
 
 const settings = """
@@ -41,8 +41,7 @@ test "a screen that's named after its title has nothing to correct" with test_ta
     (Text(settings), Text(arabic_settings))
   }
 
-  tab = open_tab("/")
-  add_screen(tab, source, arabic)
+  tab = open_with(source, arabic)
   expect summary(tab) == true_mirror
   tab.reload()
   expect summary(tab) == true_mirror
@@ -52,8 +51,7 @@ test "a screen that's named after its title has nothing to correct" with test_ta
 
 test "a text that's moved in Edit layouts is reported alone" with test_tabs {
   set_time_limit(120s)
-  tab = open_tab("/")
-  add_screen(tab, settings, arabic_settings)
+  tab = open_with(settings, arabic_settings)
   tab.click("Edit layouts")
   tab.type("Arabic layout", tab.value("Arabic layout").replace("244,80", "240,80"))
   tab.click("Compare")
