@@ -32,8 +32,10 @@ test "the player's planted mistakes are found, and nothing else" {
 }
 
 test "a stray part is told which way to go" {
-  pair =
-    pair_of("A 20,10 90x9|B 20,40 60x9|C 50,70 80x9", "A 290,10 90x9|B 314,40 60x9|C 275,68 80x9")
+  pair = pair_of(
+    "A 20,10 90x9 / B 20,40 60x9 / C 50,70 80x9",
+    "A 290,10 90x9 / B 314,40 60x9 / C 275,68 80x9",
+  )
   expect advice(Review(pair)) == [
     "B is out of line in Screen. Line up with the right edge of A.",
     "C is out of place in Screen. Move 5 px left, 2 px down.",
@@ -41,17 +43,17 @@ test "a stray part is told which way to go" {
 }
 
 test "siblings that belong on opposite sides are each told their own" {
-  source = "Title 16,10 100x20|Price 324,50 60x20"
+  source = "Title 16,10 100x20 / Price 324,50 60x20"
   expect advice(Review(pair_of(source, source))) == [
     "Title and Price are on the wrong side of Screen. Align Title to the right, and Price to the left.",
   ]
 }
 
 test "each row that's out of order is told its order" {
-  first = each("A 290,10 40x40|B 340,10 40x40", "A 20,10 40x40|B 70,10 40x40")
+  first = each("A 290,10 40x40 / B 340,10 40x40", "A 20,10 40x40 / B 70,10 40x40")
   pair = pair_of(
-    "A 20,10 40x40|B 70,10 40x40|C 20,60 40x40|D 70,60 40x40|E 120,60 40x40",
-    "{first}|C 290,60 40x40|D 340,60 40x40|E 240,60 40x40",
+    "A 20,10 40x40 / B 70,10 40x40 / C 20,60 40x40 / D 70,60 40x40 / E 120,60 40x40",
+    "{first} / C 290,60 40x40 / D 340,60 40x40 / E 240,60 40x40",
   )
   expect advice(Review(pair)) == [
     "Screen is in the wrong order. From the right, put A and B. In another row, put C, D and E.",
@@ -60,28 +62,30 @@ test "each row that's out of order is told its order" {
 
 test "but only three rows are spelled out" {
   ys: List<Int> = [0, 50, 100, 150]
-  source = ys.map(y => "A 20,{y} 40x40|B 70,{y} 40x40").join("|")
-  arabic = ys.map(y => "A 290,{y} 40x40|B 340,{y} 40x40").join("|")
+  source = ys.map(y => "A 20,{y} 40x40 / B 70,{y} 40x40").join(" / ")
+  arabic = ys.map(y => "A 290,{y} 40x40 / B 340,{y} 40x40").join(" / ")
   rows = "put A and B.{" In another row, put A and B.".repeat(2)} More rows are out of order too."
   expect advice(Review(pair_of(source, arabic)))
     == ["Screen is in the wrong order. From the right, {rows}"]
 }
 
 test "namesakes that their words don't tell apart are numbered, as in the exports" {
-  source = `A 20,10 40x40|A 70,10 40x40|D 120,10 40x40 "1"|D 170,10 40x40 "1"|D 220,10 40x40 "2"`
-  arabic = `A 290,10 40x40|A 340,10 40x40|D 240,10 40x40 "1"|D 190,10 40x40 "1"|D 140,10 40x40 "2"`
+  source =
+    `A 20,10 40x40 / A 70,10 40x40 / D 120,10 40x40 "1" / D 170,10 40x40 "1" / D 220,10 40x40 "2"`
+  arabic =
+    `A 290,10 40x40 / A 340,10 40x40 / D 240,10 40x40 "1" / D 190,10 40x40 "1" / D 140,10 40x40 "2"`
   expect advice(Review(pair_of(source, arabic)))
     == ["Screen is in the wrong order. From the right, put A, A (2), D “1”, D (2) “1” and 2."]
 }
 
 test "a row of namesakes that nobody flipped is told which comes first" {
-  source = `Tab 20,10 40x40 "Home"|Tab 70,10 40x40 "More"`
+  source = `Tab 20,10 40x40 "Home" / Tab 70,10 40x40 "More"`
   expect advice(Review(pair_of(source, source)))
     == ["Screen still runs left to right. Reverse its order, so that Home is on the right."]
 }
 
 test "a namesake's words are cut short if there are many" {
-  source = "Card 20,10 40x40 \"{"long ".repeat(20)}\"|Card 70,10 40x40 \"short\""
+  source = "Card 20,10 40x40 \"{"long ".repeat(20)}\" / Card 70,10 40x40 \"short\""
   first = "long ".repeat(6).trim()
   expect advice(Review(pair_of(source, source)))
     == ["Screen still runs left to right. Reverse its order, so that {first}… is on the right."]

@@ -7,7 +7,7 @@ import ./tree { Part, Tree }
 
 fn Review.statuses(self) -> List<Status> { @findings().map(finding => finding.status) }
 
-const card = "Card 20,10 200x80| Icon 8,30 20x20| Rule 8,70 184x1"
+const card = "Card 20,10 200x80 / > Icon 8,30 20x20 / > Rule 8,70 184x1"
 
 test "a finding is fixed, reopened and accepted" {
   var review = Review(pair_of("A 20,10 40x40", "A 20,10 40x40"))
@@ -28,7 +28,8 @@ test "an accepted part that slips further is open again" {
 }
 
 test "resizing a container keeps its contents right, and reopening brings them back" {
-  var review = Review(pair_of(card, "Card 150,10 230x100| Icon 202,40 20x20| Rule 8,90 214x1"))
+  var review =
+    Review(pair_of(card, "Card 150,10 230x100 / > Icon 202,40 20x20 / > Rule 8,90 214x1"))
   expect review.statuses() == [:open]
   review.fix([1])
   expect review.pair.arabic == mirror(review.pair.tree, review.pair.source)
@@ -37,7 +38,7 @@ test "resizing a container keeps its contents right, and reopening brings them b
 }
 
 test "a child that's reopened in a resized container is as far out as it was" {
-  var review = Review(pair_of(card, "Card 150,10 230x80| Icon 197,30 20x20| Rule 8,70 214x1"))
+  var review = Review(pair_of(card, "Card 150,10 230x80 / > Icon 197,30 20x20 / > Rule 8,70 214x1"))
   review.fix_all()
   review.reopen(review.findings()[1])
   expect review.pair.arabic[2] == Frame(167, 30, 20, 20)
@@ -45,8 +46,8 @@ test "a child that's reopened in a resized container is as far out as it was" {
 
 test "so is one that then has two right places" {
   (x, y) = (each(43, 44, 45, 46), each(24, 25, 26, 27))
-  source = "Card 20,10 200x80| Title 50,30 100x20 text"
-  var review = Review(pair_of(source, "Card 179,10 201x80| Title {x},{y} 111x29 text"))
+  source = "Card 20,10 200x80 / > Title 50,30 100x20 text"
+  var review = Review(pair_of(source, "Card 179,10 201x80 / > Title {x},{y} 111x29 text"))
   slip = review.pair.slip(2)
   review.fix([1])
   expect review.pair.slip(2) == slip
@@ -55,8 +56,8 @@ test "so is one that then has two right places" {
 }
 
 test "reopening a container leaves the decisions on its contents as they are" {
-  source = "Card 20,10 200x80| Icon 8,30 20x20| Dot 50,30 20x20| Tag 8,60 20x9"
-  arabic = "Card 150,10 230x80| Icon 190,30 20x20| Dot 160,35 20x20| Ad 0,0 9x9"
+  source = "Card 20,10 200x80 / > Icon 8,30 20x20 / > Dot 50,30 20x20 / > Tag 8,60 20x9"
+  arabic = "Card 150,10 230x80 / > Icon 190,30 20x20 / > Dot 160,35 20x20 / > Ad 0,0 9x9"
   var review = Review(pair_of(source, arabic))
   fixes_card_first = each(false, true)
   if fixes_card_first { review.fix([1]) }
@@ -71,17 +72,19 @@ test "reopening a container leaves the decisions on its contents as they are" {
 }
 
 test "a missing container is added whole, and an extra one is removed whole" {
-  var review = Review(pair_of(card, "Ad 0,0 50x50| Link 1,1 9x9"))
+  var review = Review(pair_of(card, "Ad 0,0 50x50 / > Link 1,1 9x9"))
   review.fix([1, 4])
   expect review.pair.arabic == mirror(review.pair.tree, review.pair.source)
   expect review.statuses() == [:fixed, :fixed]
 }
 
 test "new layouts keep an acceptance only where the difference is the same" {
-  source = "A 20,10 40x40|A 20,60 40x40"
-  var review = Review(pair_of(source, "A 330,10 40x40|A 320,60 40x40"))
+  source = "A 20,10 40x40 / A 20,60 40x40"
+  var review = Review(pair_of(source, "A 330,10 40x40 / A 320,60 40x40"))
   review.accept([1, 2])
-  review.reload(pair_of("New 0,0 400x9|{source}", "New 0,0 400x9|A 331,10 40x40|A 320,60 40x40"))
+  review.reload(
+    pair_of("New 0,0 400x9 / {source}", "New 0,0 400x9 / A 331,10 40x40 / A 320,60 40x40")
+  )
   expect review.statuses() == [:open, :accepted]
 }
 
@@ -173,24 +176,24 @@ test "reopening a fix restores the layout" (samples: List<Sample>) {
 }
 
 test "Fix all gives text the size that the page asked for, though its container is too narrow" {
-  source = "Card 16,16 200x80| Name 16,8 100x24 text"
-  var review = Review(pair_of(source, "Card 264,16 120x80| Name -86,8 190x24 text"))
+  source = "Card 16,16 200x80 / > Name 16,8 100x24 text"
+  var review = Review(pair_of(source, "Card 264,16 120x80 / > Name -86,8 190x24 text"))
   expect review.pair.expected(2) == Frame(4, 8, 100, 24)
   review.fix_all()
   expect review.pair.arabic == mirror(review.pair.tree, review.pair.source)
 }
 
 test "Fix all also fixes text that a corrected container is too narrow for" {
-  source = "Card 16,16 200x80| Name 16,8 100x24 text"
-  var review = Review(pair_of(source, "Card 144,16 240x80| Name 4,8 220x24 text"))
+  source = "Card 16,16 200x80 / > Name 16,8 100x24 text"
+  var review = Review(pair_of(source, "Card 144,16 240x80 / > Name 4,8 220x24 text"))
   expect review.statuses() == [:open]
   review.fix_all()
   expect review.pair.arabic == mirror(review.pair.tree, review.pair.source)
 }
 
 test "Fix all spares an accepted part whose difference changes as its container is resized" {
-  source = "Card 16,16 200x80| Name 16,8 100x24 text"
-  var review = Review(pair_of(source, "Card 144,16 240x80| Name 1,8 220x24 text"))
+  source = "Card 16,16 200x80 / > Name 16,8 100x24 text"
+  var review = Review(pair_of(source, "Card 144,16 240x80 / > Name 1,8 220x24 text"))
   review.accept([2], note: "On purpose")
   review.fix_all()
   expect review.statuses() == [:fixed, :accepted] and review.note(2) == "On purpose"

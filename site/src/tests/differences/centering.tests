@@ -2,10 +2,10 @@ import test_tabs { css }
 import ../helpers/page { add_screen, open_with, problems, summary, true_mirror }
 import ../helpers/screens { changes }
 
-const welcome = "S 360x99\n Title 130,8 100x24 \"Welcome\""
-const hairline = "\n Line 0,90 360x0.5"
+const welcome = "S 360x99 / > Title 130,8 100x24 \"Welcome\""
+const hairline = " / > Line 0,90 360x0.5"
 
-fn title_at(x: Int) -> Text { "S 360x99\n Title {x},8 121x24 \"أهلا بك\"" }
+fn title_at(x: Int) -> Text { "S 360x99 / > Title {x},8 121x24 \"أهلا بك\"" }
 
 test "text that's an odd number of pixels wider is centered at either whole pixel" {
   line = each("", hairline)
@@ -14,8 +14,8 @@ test "text that's an odd number of pixels wider is centered at either whole pixe
 
 test "so is text that's an odd number of pixels taller" {
   line = each("", hairline)
-  arabic = "S 360x100\n Title 130,{each(35, 36)} 100x29 \"أهلا بك\"{line}"
-  expect changes("S 360x100\n Title 130,38 100x24 \"Welcome\"{line}", arabic) == []
+  arabic = "S 360x100 / > Title 130,{each(35, 36)} 100x29 \"أهلا بك\"{line}"
+  expect changes("S 360x100 / > Title 130,38 100x24 \"Welcome\"{line}", arabic) == []
 }
 
 test "text that's further out is corrected to the nearer whole pixel" {
@@ -35,7 +35,7 @@ test "the page fixes it there, and passes it there" with test_tabs {
 }
 
 test "a row that nobody flipped is called that, with its title at either pixel" with test_tabs {
-  buttons = "\n Back 8,8 24x24\n Menu 328,8 24x24"
+  buttons = " / > Back 8,8 24x24 / > Menu 328,8 24x24"
   tab = open_with(welcome + buttons, title_at(each(119, 120)) + buttons)
   expect problems(tab) == ["S still runs left to right"]
 }

@@ -1,23 +1,22 @@
 // Some parts are in nested containers, which all stretch with a screen of the wrong width. Each
 // part takes a place that it may have, and any container may also be too low.
 import random
-import ../../formats/matching { pair_up }
-import ../../formats/outline { parse }
 import ../../report/corrections { list_for }
-import ../../rules/review { Review }
+import ../../rules/review
+import ../helpers/screens { review_of }
 
 test "the nearest container that differs names just the parts that have swapped" (seed: u32) {
   var rng = random.new(seed)
   growth = rng.between(-20, 40) * 14 + 2
   (width, is_marked) = (400 + growth, rng.below(2) == 0)
   var source = "C0 400x99{if is_marked { " keep" } else { "" }}", arabic = "C0 {width}x99"
-  var nearest = "C0", indent = "\n "
+  var nearest = "C0", indent = " / >"
   for depth in 1..=rng.below(4) {
     is_low = rng.below(3) == 0
-    source.add("{indent}C{depth} 0,0 400x40")
-    arabic.add("{indent}C{depth} 0,{if is_low { 9 } else { 0 }} {width}x40")
+    source.add("{indent} C{depth} 0,0 400x40")
+    arabic.add("{indent} C{depth} 0,{if is_low { 9 } else { 0 }} {width}x40")
     if is_low { nearest = "C{depth}" }
-    indent.add(" ")
+    indent.add(">")
   }
 
   // Each part's distance from where reading starts, and how much of the growth it may follow.
@@ -25,8 +24,8 @@ test "the nearest container that differs names just the parts that have swapped"
   for at, (lead, share) in [(20, 0), (100, 0), (190, growth / 2), (300, growth), (360, growth)] {
     now = lead + share * rng.below(2)
     y = rng.below(4) * 10
-    source.add("{indent}P{at} {lead},{y} 20x20")
-    arabic.add("{indent}P{at} {if is_marked { now } else { width - now - 20 }},{y} 20x20")
+    source.add("{indent} P{at} {lead},{y} 20x20")
+    arabic.add("{indent} P{at} {if is_marked { now } else { width - now - 20 }},{y} 20x20")
     places.push((now, y))
   }
 
@@ -38,7 +37,7 @@ test "the nearest container that differs names just the parts that have swapped"
     }
   }
 
-  var review = Review(pair_up(parse(source), parse(arabic)))
+  var review = review_of(source, arabic)
   if rng.below(2) == 0 {
     review.accept(review.findings().flat_map(finding => finding.parts))
   }

@@ -2,14 +2,14 @@ import test_tabs { css }
 import ../helpers/page { drawn_at, open_with, problems, summary, true_mirror }
 import ../helpers/screens { changes }
 
-const welcome = """
-  Welcome 375x400
-    Logo 155.5,40 64x64 icon
-    Go 87.5,140 200x44 button
-    Actions 16,220 343x44
-      No 0,0 167.5x44 button
-      Yes 175.5,0 167.5x44 button
-  """
+const welcome = [
+  "Welcome 375x400",
+  "> Logo 155.5,40 64x64 icon",
+  "> Go 87.5,140 200x44 button",
+  "> Actions 16,220 343x44",
+  ">> No 0,0 167.5x44 button",
+  ">> Yes 175.5,0 167.5x44 button",
+].join(" / ")
 
 const arabic_welcome = welcome.replace("No 0,0", "No 175.5,0").replace("Yes 175.5,0", "Yes 0,0")
 
@@ -63,14 +63,14 @@ test "editing one line leaves the fractions on the others" with test_tabs {
 }
 
 test "thirds that don't quite add up are a mirror" {
-  source = "S 343x40\n A 0,0 114.33x40\n B 114.33,0 114.33x40\n C 228.67,0 114.33x40"
-  arabic = "S 343x40\n A 228.67,0 114.33x40\n B 114.33,0 114.33x40\n C 0,0 114.33x40"
+  source = "S 343x40 / > A 0,0 114.33x40 / > B 114.33,0 114.33x40 / > C 228.67,0 114.33x40"
+  arabic = "S 343x40 / > A 228.67,0 114.33x40 / > B 114.33,0 114.33x40 / > C 0,0 114.33x40"
   expect changes(source, arabic) == []
 }
 
 test "a slip of one pixel is reported, for that part alone" {
   expect changes(welcome, arabic_welcome.replace("155.5", "156.5")) == ["Logo: Move 1 px left"]
   expect changes(welcome, arabic_welcome.replace("155.5", "154.5")) == ["Logo: Move 1 px right"]
-  whole = "S 375x400\n Logo 156,40 64x64"
+  whole = "S 375x400 / > Logo 156,40 64x64"
   expect changes(whole, whole) == ["Logo: Move 1 px left"]
 }

@@ -25,8 +25,8 @@ test "a part is sent to the side that it belongs on" (seed: u32) {
     starts_left = rng.below(2) == 0
     (x, right_x) = if starts_left { (16, 324) } else { (324, 16) }
     wrong_xs: List<Int> = [x, 170, right_x + 5]
-    source.add("|P{row} {x},{row * 20} 60x9")
-    arabic.add("|P{row} {wrong_xs[rng.below(3)]},{row * 20} 60x9")
+    source.add(" / P{row} {x},{row * 20} 60x9")
+    arabic.add(" / P{row} {wrong_xs[rng.below(3)]},{row * 20} 60x9")
     sides["P{row}"] = if starts_left { "right" } else { "left" }
   }
 
@@ -57,7 +57,7 @@ test "advice on order puts every row right" (seed: u32) {
     if is_unflipped or from_right != labels { wrong_rows.push((labels, is_unflipped)) }
   }
 
-  pair = pair_of(source.join("|"), arabic.join("|"))
+  pair = pair_of(source.join(" / "), arabic.join(" / "))
   [finding] = Review(pair).findings() else {
     expect wrong_rows.is_empty()
     return
@@ -85,7 +85,7 @@ test "advice on order gives no two parts one name, whatever they're called" (see
     arabic.push("{label} {360 - (at + 1) % count * 50},0 40x40{words}")
   }
 
-  pair = pair_of(source.join("|"), arabic.join("|"))
+  pair = pair_of(source.join(" / "), arabic.join(" / "))
   finding = Review(pair).findings()[0]
   remedy = explain(pair, finding).remedy
   listed = remedy.strip_prefix("From the right, put ")?.strip_suffix(".") else panic("it's advice")

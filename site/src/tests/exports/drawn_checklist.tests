@@ -1,15 +1,14 @@
 // Whatever things are called, the checklist has to read the same once it's shown as Markdown.
 import random
-import ../../formats/matching { pair_up }
-import ../../formats/outline { parse }
 import ../../report/corrections { list_for, to_checklist }
-import ../../rules/review { Review }
+import ../../rules/review
+import ../helpers/screens { review_of }
 
 // The name is on the screen, a container, parts of each status and a note.
 fn checklist_with(name: Str) -> Text {
-  (inner, rest) = ("\n  {name} 50,8 100x24", "\n {name} 16,200 9x9\n {name} 90,300 9x9")
-  source = parse("{name} 360x640\n {name} 16,16 200x80{inner}{rest}")
-  var review = Review(pair_up(source, parse("S 360x640\n {name} 144,16 216x80{inner}{rest}")))
+  (inner, rest) = (" / >> {name} 50,8 100x24", " / > {name} 16,200 9x9 / > {name} 90,300 9x9")
+  source = "{name} 360x640 / > {name} 16,16 200x80{inner}{rest}"
+  var review = review_of(source, "S 360x640 / > {name} 144,16 216x80{inner}{rest}")
   review.fix([1])
   review.accept([3], note: name)
   to_checklist(list_for([review]))

@@ -40,25 +40,25 @@ test "the saved layout has the fixes that were made, and no others" {
 }
 
 test "text that a fix has added isn't taken for its icon when the saved layout is loaded" {
-  source = "S 360x99\n Home 48,8 60x24 \"Home\"\n Home 16,8 24x24 icon"
-  tab = open_with(source, "S 360x99\n Home 320,8 24x24 icon")
+  source = "S 360x99 / > Home 48,8 60x24 \"Home\" / > Home 16,8 24x24 icon"
+  tab = open_with(source, "S 360x99 / > Home 320,8 24x24 icon")
   tab.click("Fix all")
   expect changes(source, saved_layout(tab)) == []
 }
 
 test "nor does a translated row come back as its namesake" {
   source = [
-    "S 360x80\n Row 0,0 360x40\n  Icon 16,8 24x24",
-    "\n Row 0,40 360x40\n  Hello 16,0 90x20 \"Hello\"\n  there 16,20 90x20 \"there\"",
+    "S 360x80 / > Row 0,0 360x40 / >> Icon 16,8 24x24",
+    " / > Row 0,40 360x40 / >> Hello 16,0 90x20 \"Hello\" / >> there 16,20 90x20 \"there\"",
   ].join("")
-  arabic = "S 360x80\n Row 0,40 360x40\n  مرحبا 254,0 90x20 \"مرحبا\""
+  arabic = "S 360x80 / > Row 0,40 360x40 / >> مرحبا 254,0 90x20 \"مرحبا\""
   expect changes(source, saved_layout(open_with(source, arabic))) == changes(source, arabic)
 }
 
 test "under a container of the wrong size, the list has the page's move" {
   tab = open_with(
-    "S 360x640\n Card 16,16 200x80\n  Name 50,8 100x24",
-    "S 360x640\n Card 144,16 216x80\n  Name 50,8 100x24",
+    "S 360x640 / > Card 16,16 200x80 / >> Name 50,8 100x24",
+    "S 360x640 / > Card 144,16 216x80 / >> Name 50,8 100x24",
   )
   tab.click(css("#finding-2 strong"))
   expect tab.texts(css(".finding dl > *")) == ["Name", "Move 8 px right"]
@@ -71,8 +71,8 @@ test "under a container of the wrong size, the list has the page's move" {
 
 test "and it resizes the text that the page and Fix all do" {
   tab = open_with(
-    "S 360x640\n Card 16,16 200x80\n  Name 16,8 100x24 \"Name\"",
-    "S 360x640\n Card 224,16 120x80\n  Name -86,8 190x24 \"الاسم\"",
+    "S 360x640 / > Card 16,16 200x80 / >> Name 16,8 100x24 \"Name\"",
+    "S 360x640 / > Card 224,16 120x80 / >> Name -86,8 190x24 \"الاسم\"",
   )
   expect tab.texts(css("#finding-2 .remedy")) == ["Resize from 190 × 24 to 100 × 24."]
   tab.click("Fix all")

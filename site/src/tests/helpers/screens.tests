@@ -1,4 +1,5 @@
 // Builds screens from short outlines, and reads back what the rules make of them.
+import ../../formats/layer { Layer }
 import ../../formats/matching { pair_up }
 import ../../formats/outline { parse }
 import ../../report/corrections { list_for }
@@ -7,31 +8,38 @@ import ../../rules/arrangement { arranged }
 import ../../rules/pair { Pair }
 import ../../rules/review { Review }
 
+const indents = ascii_set(">")
+
 // Spells out a short outline, in which " / " starts a line and each ">" that leads one is a level
 // of indent. Any other layout comes back as it is.
 pub fn outline(short: Str) -> Text {
   lines = short.split_text(" / ").list()
   var text = Text(lines[0])
   for line in lines[1..] {
-    (depth, rest) = line.cut(' ')
-    expect depth.replace(">", "") == ""
-    text.add("\n{"  ".repeat(depth.size)}{rest else ""}")
+    depth = line.bytes.skip(0, indents)
+    text.add("\n{"  ".repeat(depth)}{line[depth..].trim_start()}")
   }
 
   text
 }
 
+// Just what the page writes for those boxes.
+pub fn file_of(short: Str) -> Text { "{outline(short)}\n" }
+
+pub fn layers(short: Str) -> List<Layer> { parse(outline(short)) }
+
+pub fn layers_in(screen: Str, boxes: Str) -> List<Layer> {
+  parse("{screen}\n{outline(boxes)}".replace("\n", "\n  "))
+}
+
 pub fn review_of(source: Str, arabic: Str) -> Review {
-  Review(pair_up(parse(outline(source)), parse(outline(arabic))))
+  Review(pair_up(layers(source), layers(arabic)))
 }
 
-// Two editions of a screen of 400 by 400. Their outlines have "|" between lines, to keep tests
-// short.
+// Two editions of a screen of 400 by 400, from short outlines of just what's inside it.
 pub fn pair_of(source: Str, arabic: Str) -> Pair {
-  arranged(pair_up(parse(in_screen(source)), parse(in_screen(arabic))))
+  arranged(pair_up(layers_in("Screen 400x400", source), layers_in("Screen 400x400", arabic)))
 }
-
-fn in_screen(boxes: Str) -> Text { "Screen 400x400|{boxes}".replace("|", "\n ") }
 
 // The correction list for two outlines.
 pub fn changes(source: Str, arabic: Str) -> List<Text> {

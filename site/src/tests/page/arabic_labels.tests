@@ -1,4 +1,5 @@
 import test_tabs { BrowserTab, css, open_tab }
+import ../helpers/screens { outline }
 
 with test_tabs
 
@@ -6,7 +7,7 @@ with test_tabs
 fn with_line(line: Str) -> BrowserTab {
   tab = open_tab("/")
   tab.click("Add a screen")
-  tab.paste("Arabic layout", "S 360x200\n  {line}")
+  tab.paste("Arabic layout", outline("S 360x200 / > {line}"))
   tab.click(css("dialog h2"))
   tab
 }
@@ -28,7 +29,7 @@ fn from_left(tab: BrowserTab) -> List<Text> {
 test "a line with an Arabic label shows the label, and then its position and size" {
   tab = with_line("الحساب 240,80 100x20")
   expect from_left(tab) == ["الحساب", "240,80 100x20"]
-  expect tab.value("Arabic layout") == "S 360x200\n  الحساب 240,80 100x20"
+  expect tab.value("Arabic layout") == outline("S 360x200 / > الحساب 240,80 100x20")
 }
 
 test "so does any such line, whatever else it has" {

@@ -1,5 +1,6 @@
 import test_tabs { css, open_tab }
 import ../helpers/page { drawn_at, open_with, problems, select_part, summary }
+import ../helpers/screens { outline }
 
 with test_tabs
 
@@ -21,13 +22,13 @@ test "the dialog says which boxes are compared, translated text included" {
 test "a half-filled form can't be compared, and isn't lost to Escape" {
   tab = open_tab("/")
   tab.click("Add a screen")
-  tab.type("Left-to-right layout", "Home 100x100\n  Logo 40x20")
+  tab.type("Left-to-right layout", outline("Home 100x100 / > Logo 40x20"))
   expect tab.texts(css(".reading"))
     == ["Line 2: Put a position before the size, such as 16,24.", "Nothing here yet."]
   expect tab.is_disabled("Compare")
   tab.press_in("Cancel", "escape")
   tab.click("Keep editing")
-  expect tab.value("Left-to-right layout") == "Home 100x100\n  Logo 40x20"
+  expect tab.value("Left-to-right layout") == outline("Home 100x100 / > Logo 40x20")
   tab.click("Cancel")
   tab.click("Discard")
   expect tab.count(css("dialog")) == 0 and tab.is_disabled("Undo")
@@ -36,7 +37,7 @@ test "a half-filled form can't be compared, and isn't lost to Escape" {
 test "files are dropped in either format, and a picture is refused" {
   tab = open_tab("/")
   logo = `{"name":"Logo","x":55,"y":5,"width":40,"height":20}`
-  tab.add_file("en.txt", "text/plain", "\u{feff}Home 100x100\n  Logo 5,5 40x20".bytes)
+  tab.add_file("en.txt", "text/plain", outline("\u{feff}Home 100x100 / > Logo 5,5 40x20").bytes)
   tab.add_file(
     "ar.json",
     "application/json",
@@ -72,7 +73,7 @@ test "edited layouts are checked afresh, and keep what was accepted" {
 }
 
 fn with_phone_at(x: Int) -> Text {
-  "S 360x99\n Phone {x},8 200x40\n  Code 0,0 40x40\n  Number 50,0 100x40"
+  "S 360x99 / > Phone {x},8 200x40 / >> Code 0,0 40x40 / >> Number 50,0 100x40"
 }
 
 test "a mark that was made on the page outlasts loading the files again" {

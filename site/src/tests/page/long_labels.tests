@@ -6,7 +6,7 @@ with test_tabs
 
 test "a long label doesn't cover its neighbors in the tree" {
   tab = open_tab("/")
-  layout = "S 360x99\n By signing up you agree to our terms of use 16,8 300x20\n Go 16,40 90x40"
+  layout = "S 360x99 / > By signing up you agree to our terms of use 16,8 300x20 / > Go 16,40 90x40"
   add_screen(tab, layout, layout)
   names = tab.bounding_boxes(css(".part-name"))
   expect names[1].height == names[2].height
@@ -15,7 +15,7 @@ test "a long label doesn't cover its neighbors in the tree" {
 test "however long labels are, rows keep their height and the controls stay on the page" {
   set_time_limit(120s)
   label = each("word ", "w").repeat(300).trim()
-  layout = "{label} 360x99\n {label} 16,8 300x20"
+  layout = "{label} 360x99 / > {label} 16,8 300x20"
   tab = open_with(layout, layout)
   tab.press("n")
   for name in tab.bounding_boxes(css(".part-name, .screen-name")) { expect name.height < 30.0 }

@@ -1,5 +1,6 @@
 import test_tabs { css, open_tab }
 import ../helpers/page { add_screen, drawn_at, open_screen, select_part, summary }
+import ../helpers/screens { file_of, outline }
 
 with test_tabs
 
@@ -17,12 +18,12 @@ test "fixes, marks, notes and the open screen outlast a reload" {
 
 test "a note isn't hidden or overwritten when a sibling is accepted for the same reason" {
   tab = open_tab("/")
-  source = "S 360x99\n A 20,10 40x20\n B 20,60 40x20"
+  source = "S 360x99 / > A 20,10 40x20 / > B 20,60 40x20"
   add_screen(tab, source, source.replace("A 20", "A 300"))
   tab.click("Accept 1")
   tab.type("Note on 1", "Near the thumb")
   tab.click("Edit layouts")
-  tab.type("Arabic layout", source)
+  tab.type("Arabic layout", outline(source))
   tab.click("Compare")
   tab.click("Accept 1")
   tab.type("Note on 1", "To match")
@@ -143,7 +144,7 @@ test "a screen that was saved with wrong pairs gets right ones from the same fil
   expect summary(tab) == "2 differences to settle: 0 fixed, 1 accepted"
   tab.click("Edit layouts")
   expect tab.texts(css("dialog small"))[0].starts_with("This screen was paired by an older rule")
-  tab.type("Arabic layout", "Save 360x99\n  Logo 8,50 20x20\n  حفظ 264,8 80x24 \"حفظ\"\n")
+  tab.type("Arabic layout", file_of("Save 360x99 / > Logo 8,50 20x20 / > حفظ 264,8 80x24 \"حفظ\""))
   tab.click("Compare")
   expect summary(tab) == "All settled: 0 fixed, 1 accepted"
 }

@@ -5,6 +5,7 @@ import ../../formats/matching { arabic_layers_to_edit, fixed_layers, pair_up }
 import ../../formats/outline { parse, write }
 import ../../rules/pixels { Pixels }
 import ../../rules/review { Review }
+import ../helpers/screens
 
 // Each box's label and words in the original, and then in Arabic. From `visa` on, a label may be on
 // a box with words and on one without, or on a text in both editions.
@@ -46,10 +47,14 @@ fn written(edit rng: Rng, boxes: [Sketch], is_arabic: Bool, index: Size = 0) -> 
     List.filled_by(boxes.size, it => Size(it))[1..].filter(it => boxes[it].parent == index)
   if is_arabic { rng.shuffle(edit children) }
   for child in children {
-    text.add("\n{written(edit rng, boxes, is_arabic, child)}".replace("\n", "\n "))
+    text.add(" / > {written(edit rng, boxes, is_arabic, child).replace(" / ", " / >")}")
   }
 
   text
+}
+
+fn edition(edit rng: Rng, boxes: [Sketch], is_arabic: Bool) -> List<Layer> {
+  screens.layers(written(edit rng, boxes, is_arabic))
 }
 
 fn Layer.name(self) -> Text { @label.lower_ascii() }
@@ -167,8 +172,8 @@ fn plainly_paired(source: [Layer], arabic: [Layer]) -> List<Size?> {
 test "namesakes that hold different labels find each other, in any order" (seed: u32) {
   var rng = random.new(seed)
   boxes = sketch(edit rng, last_word: :no)
-  source = parse(written(edit rng, boxes, false))
-  arabic = parse(written(edit rng, boxes, true))
+  source = edition(edit rng, boxes, false)
+  arabic = edition(edit rng, boxes, true)
   pair = pair_up(source, arabic)
   var is_distinct: List<Bool> = [true]
   for box in 1..source.size {
@@ -189,15 +194,15 @@ fn cells(edit rng: Rng, xs: [Int], contents: [Text], is_nested: Bool) -> List<La
   var lines = List<Text>()
   for number, x in xs {
     var inside: List<Text> = [contents[number]]
-    if is_nested { inside.push("\n  D 0,0 4x9 \"{number}\"") }
-    if is_nested { inside.push("\n  D 5,0 4x9 \"px\"") }
+    if is_nested { inside.push(" / >> D 0,0 4x9 \"{number}\"") }
+    if is_nested { inside.push(" / >> D 5,0 4x9 \"px\"") }
     rng.shuffle(edit inside)
     words = if is_nested { "" } else { " \"{number}\"" }
-    lines.push("\n Cell {x},0 9x9{words}{inside.join("")}")
+    lines.push(" / > Cell {x},0 9x9{words}{inside.join("")}")
   }
 
   rng.shuffle(edit lines)
-  parse("Row 99x9 keep{lines.join("")}")
+  screens.layers("Row 99x9 keep{lines.join("")}")
 }
 
 test "namesakes that show different words differ just if they've moved, in any order" (seed: u32) {
@@ -205,7 +210,7 @@ test "namesakes that show different words differ just if they've moved, in any o
   xs = List.filled_by(2 + rng.below(4), at => Int(at) * 10)
   var arabic_xs = copy xs
   rng.shuffle(edit arabic_xs)
-  contents = xs.map(_ => "\n  Icon 0,0 1x1".repeat(rng.below(2)))
+  contents = xs.map(_ => " / >> Icon 0,0 1x1".repeat(rng.below(2)))
   is_nested = rng.below(2) == 0
   source = cells(edit rng, xs, contents, is_nested)
   pair = pair_up(source, cells(edit rng, arabic_xs, contents, is_nested))
@@ -220,7 +225,7 @@ test "namesakes that show different words differ just if they've moved, in any o
 test "nor has their order a say if the labels that they hold contradict their words" (seed: u32) {
   var rng = random.new(seed)
   xs = List.filled_by(2 + rng.below(5), at => Int(at) * 10)
-  var contents = xs.map(x => if rng.below(2) == 0 { "" } else { "\n  Badge{x} 0,0 1x1" })
+  var contents = xs.map(x => if rng.below(2) == 0 { "" } else { " / >> Badge{x} 0,0 1x1" })
   before = copy contents
   rng.shuffle(edit contents)
   is_nested = rng.below(2) == 0
@@ -240,8 +245,8 @@ test "any two layouts are paired as the plain model pairs them" (seed: u32) {
   for _ in 0..10 {
     first = sketch(edit rng)
     second = if rng.below(2) == 0 { first } else { sketch(edit rng) }
-    source = parse(written(edit rng, first, false))
-    arabic = parse(written(edit rng, second, true))
+    source = edition(edit rng, first, false)
+    arabic = edition(edit rng, second, true)
     expect pair_up(source, arabic).arabic[..source.size]
       == plainly_paired(source, arabic).map(twin => twin.map(it => arabic[it].frame))
   }
@@ -251,8 +256,8 @@ test "a trip through Edit layouts changes no pair" (seed: u32) {
   var rng = random.new(seed)
   for _ in 0..10 {
     (first, second) = (sketch(edit rng), sketch(edit rng))
-    source = parse(written(edit rng, first, false))
-    pair = pair_up(source, parse(written(edit rng, second, true)))
+    source = edition(edit rng, first, false)
+    pair = pair_up(source, edition(edit rng, second, true))
     edited = parse(write(arabic_layers_to_edit(pair)))
     expect pair_up(source, edited).arabic[..source.size] == pair.arabic[..source.size]
   }
@@ -263,8 +268,8 @@ test "nor does saving the layout and loading it, before any fix or after Fix all
   for _ in 0..30 {
     first = sketch(edit rng)
     second = if rng.below(2) == 0 { first } else { sketch(edit rng) }
-    source = parse(written(edit rng, first, false))
-    var review = Review(pair_up(source, parse(written(edit rng, second, true))))
+    source = edition(edit rng, first, false)
+    var review = Review(pair_up(source, edition(edit rng, second, true)))
     if rng.below(2) == 0 { review.fix_all() }
     saved = parse(write(fixed_layers(review)))
     expect pair_up(source, saved).arabic[..source.size] == review.pair.arabic[..source.size]
@@ -280,8 +285,8 @@ test "nor would it if boxes had the same numbers" (seed: u32) {
   for _ in 0..100 {
     first = sketch(edit rng)
     second = if rng.below(2) == 0 { first } else { sketch(edit rng) }
-    source = parse(written(edit rng, first, false))
-    arabic = parse(written(edit rng, second, true))
+    source = edition(edit rng, first, false)
+    arabic = edition(edit rng, second, true)
     expect write(arabic_layers_to_edit(pair_up(stacked(source), stacked(arabic))))
       == write(stacked(arabic_layers_to_edit(pair_up(source, arabic))))
   }

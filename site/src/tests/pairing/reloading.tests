@@ -29,10 +29,10 @@ test "a screen's own size stays accepted when it's renamed" {
 }
 
 test "an acceptance doesn't pass to a part whose label only reads like its path" {
-  (first, label) = each(("A 20,10 40x40|A", "A (2)"), ("A 0,0 400x400| B", "A › B"))
+  (first, label) = each(("A 20,10 40x40 / A", "A (2)"), ("A 0,0 400x400 / > B", "A › B"))
   pair = pair_of(
-    "{first} 20,60 40x40|{label} 20,110 40x40",
-    "{first} 330,60 40x40|{label} 330,110 40x40",
+    "{first} 20,60 40x40 / {label} 20,110 40x40",
+    "{first} 330,60 40x40 / {label} 330,110 40x40",
   )
   var review = Review(pair)
   review.accept([3])

@@ -3,11 +3,12 @@ import test_tabs { BrowserTab, css }
 import ../../formats/editing { pair_up_again }
 import ../../formats/layer { Layer }
 import ../../formats/matching { arabic_layers_to_edit, layers_of, pair_up }
-import ../../formats/outline as outlines { parse, write }
+import ../../formats/outline { parse, write }
 import ../../rules/frame { Frame }
 import ../../rules/pair { Pair }
 import ../../rules/pixels { Pixels }
 import ../helpers/page { open_with, saved_layout, summary, true_mirror }
+import ../helpers/screens { file_of, layers }
 
 const offers = `S 360x100 / > Offers 16,8 80x24 "Offers"`
 const arabic_offers = `S 360x100 / > العروض 264,8 80x24 "العروض"`
@@ -25,7 +26,7 @@ test "text keeps its translation when the original is reworded" with test_tabs {
   edit_layout(tab, "Left-to-right", "Offers", "Deals")
   expect summary(tab) == true_mirror
   expect tab.texts(css("#arabic .shape")).has("العروض")
-  expect saved_layout(tab) == "S 360x100\n  Deals 264,8 80x24 \"العروض\"\n"
+  expect saved_layout(tab) == file_of(`S 360x100 / > Deals 264,8 80x24 "العروض"`)
 }
 
 test "and when its translation has been reworded before that" with test_tabs {
@@ -39,34 +40,35 @@ test "and when its translation has been reworded before that" with test_tabs {
 }
 
 fn texts(words: [Str]) -> Text {
-  "S 9x9" + words.map(it => "\n {it} 0,0 9x9 \"{it}\"").join("")
+  "S 9x9" + words.map(it => " / > {it} 0,0 9x9 \"{it}\"").join("")
 }
 
 // The Arabic words of each part, once the original has been edited to have those texts.
 fn words_after(pair: Pair, words: [Str], added: Str = "") -> List<Text> {
   arabic = write(arabic_layers_to_edit(pair)) + added
-  pair_up_again(pair, parse(texts(words)), parse(arabic)).tree.parts[1..].map(it => it.arabic_words)
+  pair_up_again(pair, layers(texts(words)), layers(arabic)).tree.parts[1..]
+    .map(it => it.arabic_words)
 }
 
 test "texts that are added, removed or reordered in the original still go by their labels" {
-  pair = pair_up(parse(texts(["A", "B"])), parse(texts(["أ", "ب"])))
+  pair = pair_up(layers(texts(["A", "B"])), layers(texts(["أ", "ب"])))
   expect words_after(pair, ["New", "A", "B"]) == ["", "أ", "ب"]
   expect words_after(pair, ["B"]) == ["ب", "أ"]
   expect words_after(pair, ["B", "A"]) == ["ب", "أ"]
 
-  longer = pair_up_again(pair, parse(texts(["New", "A", "B"])), arabic_layers_to_edit(pair))
-  expect words_after(longer, ["New", "A", "B"], added: `  ج 0,0 9x9 "ج"`) == ["ج", "أ", "ب"]
+  longer = pair_up_again(pair, layers(texts(["New", "A", "B"])), arabic_layers_to_edit(pair))
+  expect words_after(longer, ["New", "A", "B"], added: ` / > ج 0,0 9x9 "ج"`) == ["ج", "أ", "ب"]
 }
 
 test "a translation that came with its original's label doesn't follow a rewording" {
-  pair = pair_up(parse(texts(["A"])), parse("S 9x9\n A 0,0 9x9 \"أ\""))
+  pair = pair_up(layers(texts(["A"])), layers("S 9x9 / > A 0,0 9x9 \"أ\""))
   expect words_after(pair, ["B"]) == ["", "أ"]
 }
 
 test "an original may have its words changed, and later its label" {
-  var pair = pair_up(parse(texts(["A", "B"])), parse(texts(["أ", "ب"])))
+  var pair = pair_up(layers(texts(["A", "B"])), layers(texts(["أ", "ب"])))
   for source in [texts(["A", "B"]), texts(["A", "D"])] {
-    pair = pair_up_again(pair, parse(source.replace(`"A"`, `"C"`)), arabic_layers_to_edit(pair))
+    pair = pair_up_again(pair, layers(source.replace(`"A"`, `"C"`)), arabic_layers_to_edit(pair))
   }
 
   expect words_after(pair, ["C", "D"]) == ["أ", "ب"]
@@ -101,8 +103,8 @@ fn editions(edit rng: Rng) -> (List<Layer>, List<Layer>) {
 fn worded(box: Layer, words: Str) -> Layer { Layer { ..box, label: words, words, kind: :text } }
 
 // Changes the box at `x`, if it's text.
-fn changed(layers: [Layer], x: Pixels, change: fn(Layer) -> Layer) -> List<Layer> {
-  layers.map(it => if it.frame.x == x and it.kind == :text { change(it) } else { it })
+fn changed(boxes: [Layer], x: Pixels, change: fn(Layer) -> Layer) -> List<Layer> {
+  boxes.map(it => if it.frame.x == x and it.kind == :text { change(it) } else { it })
 }
 
 fn translations(pair: Pair) -> List<(Frame?, Frame?, Text)> {

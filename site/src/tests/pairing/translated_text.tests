@@ -2,19 +2,19 @@ import test_tabs { css }
 import ../helpers/page { open_with, problems, summary, true_mirror }
 import ../helpers/screens { changes }
 
-const settings = """
-  Settings 360x640
-    Settings 16,16 100x28 "Settings"
-    Account 16,80 100x20 "Account"
-    Privacy 16,120 100x20 "Privacy"
-  """
+const settings = [
+  `Settings 360x640`,
+  `> Settings 16,16 100x28 "Settings"`,
+  `> Account 16,80 100x20 "Account"`,
+  `> Privacy 16,120 100x20 "Privacy"`,
+].join(" / ")
 
-const arabic_settings = """
-  Settings 360x640
-    الإعدادات 244,16 100x28 "الإعدادات"
-    الحساب 244,80 100x20 "الحساب"
-    الخصوصية 244,120 100x20 "الخصوصية"
-  """
+const arabic_settings = [
+  `Settings 360x640`,
+  `> الإعدادات 244,16 100x28 "الإعدادات"`,
+  `> الحساب 244,80 100x20 "الحساب"`,
+  `> الخصوصية 244,120 100x20 "الخصوصية"`,
+].join(" / ")
 
 // A line for text that's labeled with its own words.
 fn text(words: Str, frame: Str) -> Text { "{words} {frame} \"{words}\"" }
@@ -61,13 +61,14 @@ test "a text that's moved in Edit layouts is reported alone" with test_tabs {
 }
 
 test "a last text that's missing is reported alone" {
-  expect changes(settings, arabic_settings.lines()[..3].join("\n")) == ["Privacy: Add at 244, 120"]
+  expect changes(settings, arabic_settings.cut_text(" / > الخصوصية").0)
+    == ["Privacy: Add at 244, 120"]
 }
 
 fn tab_with(x: Int, words: Str, icon: Str, is_icon_first: Bool) -> Text {
   var lines: List<Text> = [text(words, "60,32 60x16"), "{icon} 78,4 24x24 icon"]
   if is_icon_first { lines.reverse() }
-  "\n Tab {x},0 180x56\n  {lines.join("\n  ")}"
+  " / > Tab {x},0 180x56 / >> {lines.join(" / >> ")}"
 }
 
 test "an icon may be named after the text beside it" {
@@ -78,20 +79,20 @@ test "an icon may be named after the text beside it" {
 }
 
 test "a button may be named after the text in it" {
-  source = "S 360x99\n Save 16,8 120x40 button\n  {text("Save", "20,8 80x24")}"
-  arabic = "S 360x99\n Save 224,8 120x40 button\n  {text("حفظ", "20,8 80x24")}"
+  source = "S 360x99 / > Save 16,8 120x40 button / >> {text("Save", "20,8 80x24")}"
+  arabic = "S 360x99 / > Save 224,8 120x40 button / >> {text("حفظ", "20,8 80x24")}"
   expect changes(source, arabic) == []
 }
 
 test "a text may keep its label in one place and not in another" {
   (help, translated) = (text("Help", "16,8 80x24"), text("مساعدة", "264,8 80x24"))
-  source = "S 360x200\n Top 0,0 360x40\n  {help}\n Foot 0,160 360x40\n  {help}"
-  foot = "Foot 0,160 360x40\n  Help 264,8 80x24 \"مساعدة\""
-  expect changes(source, "S 360x200\n Top 0,0 360x40\n  {translated}\n {foot}") == []
+  source = "S 360x200 / > Top 0,0 360x40 / >> {help} / > Foot 0,160 360x40 / >> {help}"
+  foot = "Foot 0,160 360x40 / >> Help 264,8 80x24 \"مساعدة\""
+  expect changes(source, "S 360x200 / > Top 0,0 360x40 / >> {translated} / > {foot}") == []
 }
 
 test "a text that isn't translated is paired by its label, wherever it's listed" {
-  source = "S 360x99\n {text("Pay", "16,8 80x24")}\n {text("Visa", "104,8 60x24")}"
-  arabic = "S 360x99\n {text("Visa", "196,8 60x24")}\n {text("ادفع", "264,8 80x24")}"
+  source = "S 360x99 / > {text("Pay", "16,8 80x24")} / > {text("Visa", "104,8 60x24")}"
+  arabic = "S 360x99 / > {text("Visa", "196,8 60x24")} / > {text("ادفع", "264,8 80x24")}"
   expect changes(source, arabic) == []
 }
