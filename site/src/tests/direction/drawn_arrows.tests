@@ -25,7 +25,7 @@ fn with_arrows(edit rng: Rng, pair: Pair) -> Pair {
   Pair { ..pair, tree }
 }
 
-// The ticket's rule, worked out from the screen down.
+// README.md's rule, worked out from the screen down.
 fn right_ways(tree: Tree) -> List<Direction?> {
   var is_kept = List<Bool>(), ways = List<Direction?>()
   for at, part in tree.parts {

@@ -94,7 +94,13 @@ fn will_not_fit(review: Review, part: Size) -> Bool {
   pair.differs(part)
 }
 
-test "a part has a row with the page's status, unless it was moved from a right place" (seed: u32) {
+// Whether it would fit, but another part's fix changes the arrangement so that it has to move.
+fn has_to_follow(review: Review, part: Size) -> Bool {
+  finished = review.finished()
+  not review.pair.fits.is_empty() and finished.arabic[part] != refitted(review.pair, finished, part)
+}
+
+fn expect_statuses_of_page(seed: u32) {
   var rng = random.new(seed)
   for _ in 0..30 {
     review = drawn_review(edit rng)
@@ -106,12 +112,21 @@ test "a part has a row with the page's status, unless it was moved from a right 
           continue
         }
 
-        is_reopened = finding.status == :fixed and will_not_fit(review, part)
+        is_reopened =
+          finding.status == :fixed and (will_not_fit(review, part) or has_to_follow(review, part))
         expect row.status == if is_reopened { :open } else { finding.status }
         if row.change.starts_with("Leave") { expect row.status == :accepted }
       }
     }
   }
+}
+
+test "a part has a row with the page's status, unless it was moved from a right place" (seed: u32) {
+  expect_statuses_of_page(seed)
+}
+
+test "a fixed part is listed as open if it has to follow the other corrections" {
+  expect_statuses_of_page(1586069605)
 }
 
 // Whether it's text that has grown, and would stick out of its corrected container.

@@ -1,4 +1,4 @@
-// A slow model tries every arrangement of a screen's children, by the ticket's own words. It has
+// A slow model tries every arrangement of a screen's children, by README.md's words. It has
 // whole pixels, and measures from where reading starts.
 import random { Rng }
 import ../../rules/review { Review }
