@@ -13,6 +13,15 @@ test "a review can be done from the keyboard" {
   expect tab.is_visible("Next open difference")
 }
 
+test "Ctrl+Z undoes a fix, and Ctrl+Shift+Z makes it again" {
+  tab = open_tab("/")
+  tab.click("Fix 1")
+  tab.press("ctrl+z")
+  expect summary(tab) == "5 differences to settle: 0 fixed, 0 accepted"
+  tab.press("ctrl+shift+z")
+  expect summary(tab) == "4 differences to settle: 1 fixed, 0 accepted"
+}
+
 test "a nudged container is one new difference" {
   tab = open_tab("/")
   select_part(tab, "Metro card")

@@ -1,6 +1,6 @@
 import ../rules/review { Review }
 import ../samples/samples
-import ../tests/helpers/screens { advice, pair_of }
+import ../tests/helpers/screens { advice, changes, pair_of, review_of }
 
 test "the wallet's planted mistakes are found, and nothing else" {
   expect advice(samples.all()[0]) == [
@@ -89,6 +89,16 @@ test "a namesake's words are cut short if there are many" {
   first = "long ".repeat(6).trim()
   expect advice(Review(pair_of(source, source)))
     == ["Screen still runs left to right. Reverse its order, so that {first}… is on the right."]
+}
+
+test "five parts are named, and of any more only four are" {
+  lines = List.filled_by(6, at => " / > {"ABCDEF"[at..at + 1]} 16,{8 + at * 32} 40x24")
+  (five, six) = ("S 360x300{lines[..5].join("")}", "S 360x300{lines.join("")}")
+  expect advice(review_of(six, six))
+    == ["A, B, C, D and 2 more are on the wrong side of S. Align to the right."]
+  expect changes(six, six) == ["A", "B", "C", "D", "E", "F"].map(it => "{it}: Move 288 px right")
+  expect advice(review_of(five, five))
+    == ["A, B, C, D and E are on the wrong side of S. Align to the right."]
 }
 
 const box = Frame(10, 10, 40, 20)

@@ -1,7 +1,7 @@
 import test_tabs
 import ../../rules/review { Review }
 import ../helpers/page { open_with, problems, summary }
-import ../helpers/screens { blamed, differences, frame_of, review_of }
+import ../helpers/screens { blamed, changes, differences, frame_of, review_of }
 
 // The frames of a container's two children, once it's been fixed and nothing is open.
 fn once_fixed(take review: Review) -> List<Text> {
@@ -46,6 +46,15 @@ test "a run that's still centered isn't blamed, though no text has grown" {
   expect differences(review) == ["Size: Pay"]
   expect once_fixed(review) == ["186,12 24x24", "118,14 60x20"]
   expect blamed(review_of(pay, arabic_pay(199, 131))) == ["Pay", "Icon", "Label"]
+}
+
+test "a part that's missing from such a run keeps its room" {
+  arabic = `S 360x100 / > Pay 10,8 334x48 / >> Label 121,14 60x20 "ادفع"`
+  var review = review_of(pay, arabic)
+  expect differences(review) == ["Size: Pay", "Missing: Icon"]
+  expect changes(pay, arabic).map(row => "{row.cut(':').0}") == ["Pay", "Pay › Icon"]
+  review.fix_all()
+  expect [2, 3].map(part => frame_of(review, part)) == ["186,12 24x24", "118,14 60x20"]
 }
 
 test "the page shows just its container's difference, and still does after a reload"

@@ -1,6 +1,6 @@
 import test_tabs { css, open_tab }
 import ../helpers/page { open_screen, open_with, saved_layout }
-import ../helpers/screens { changes }
+import ../helpers/screens { changes, file_of }
 
 with test_tabs
 
@@ -30,6 +30,34 @@ test "the checklist can cover every screen" {
   tab.click("All screens")
   tab.click("Copy as a checklist")
   expect (tab.copied() else "").lines().count(line => line.starts_with("- [ ]")) == 9 + 6 + 9
+}
+
+test "each download is named for what's in it" {
+  tab = open_tab("/")
+  tab.click("Export corrections")
+  tab.click("All screens")
+  tab.click("Download CSV")
+  tab.click("Save this screen's fixed layout")
+  expect tab.downloads().map(file => file.name)
+    == ["All screens corrections.csv", "Wallet in Arabic.txt"]
+}
+
+test "a label isn't taken for a formula in the CSV, and is left as it is in the saved layout" {
+  layout = "S 360x100 / > =Sum 16,8 40x24"
+  tab = open_with(layout, layout)
+  expect saved_layout(tab) == file_of(layout)
+  tab.click("Export corrections")
+  tab.click("Download CSV")
+  expect tab.downloads()[1].text().lines()[1].starts_with(`"S","'=Sum",`)
+}
+
+test "the table sorts causes by their names" {
+  tab = open_tab("/")
+  open_screen(tab, "Sign in")
+  tab.click("Export corrections")
+  tab.click(css("th button", text: "Cause"))
+  expect tab.texts(css("td:nth-child(2)")).map(cell => "{cell[..4]}")
+    == ["Alig", "Miss", "Orde", "Orde", "Orde", "Size"]
 }
 
 test "the saved layout has the fixes that were made, and no others" {

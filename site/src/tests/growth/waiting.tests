@@ -1,6 +1,8 @@
 import test_tabs
+import ../../report/corrections { list_for }
+import ../../report/wording { explain }
 import ../helpers/page { open_with, problems, saved_layout, summary }
-import ../helpers/screens { blamed, differences, frame_of, review_of }
+import ../helpers/screens { blamed, changes, differences, frame_of, review_of }
 
 const tea = `S 360x100 / > Name 16,8 200x24 "Tea" / > Price 224,8 80x24 "5"`
 
@@ -58,4 +60,22 @@ test "it keeps clear of the text when their container is resized" {
   review.accept([1])
   review.fix_all()
   expect [1, 2].map(part => frame_of(review, part)) == ["64,8 280x24", "-24,8 80x24"]
+}
+
+test "a part that's pushed back past where reading starts waits too" {
+  source = `S 360x100 / > Tag 200,8 40x24 / > Name 248,8 96x24 "Tea"`
+  arabic = `S 360x100 / > Tag 354,8 40x24 / > Name 16,8 330x24 "شاي"`
+  var review = review_of(source, arabic)
+  expect review.findings().map(it => explain(review.pair, it).problem)
+    == ["Name is too wide: the side of S is in the way by 34 px"]
+
+  var accepted = copy review
+  accepted.accept_finding(accepted.findings()[0])
+  expect accepted.findings().map(it => it.status) == [:accepted]
+  expect frame_of(accepted, 1) == "354,8 40x24"
+  expect list_for([accepted]).map(row => row.part) == ["Name"]
+
+  expect changes(source, arabic)[0] == "Tag: Move 234 px left"
+  review.fix_all()
+  expect [1, 2].map(part => frame_of(review, part)) == ["120,8 40x24", "16,8 96x24"]
 }

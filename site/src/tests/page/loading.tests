@@ -55,6 +55,20 @@ test "files are dropped in either format, and a picture is refused" {
   expect drawn_at(tab, "#arabic .shape", "Logo") == "55,5 40x20"
 }
 
+test "JSON with two screens is refused" {
+  nodes = ["A", "B"].map(name => {
+    bounds = `"absoluteBoundingBox": {"x": 0, "y": 0, "width": 360, "height": 100}`
+    "\"{name}\": \{\"document\": \{\"name\": \"{name}\", {bounds}}}"
+  })
+
+  tab = open_tab("/")
+  tab.click("Add a screen")
+  tab.click("Fill in an example")
+  tab.type("Arabic layout", "\{\"nodes\": \{{nodes.join(", ")}}}")
+  expect tab.texts(css(".reading"))[1] == "Export one screen at a time."
+  expect tab.is_disabled("Compare")
+}
+
 test "edited layouts are checked afresh, and keep what was accepted" {
   tab = open_tab("/")
   tab.click("Fix 1")

@@ -16,6 +16,13 @@ fn remove(tab: BrowserTab, name: Str) {
   tab.click("Remove")
 }
 
+test "Cancel removes nothing, and leaves nothing to undo" {
+  tab = open_tab("/")
+  ask_to_remove(tab, "Wallet")
+  tab.click("Cancel")
+  expect names(tab) == ["Wallet", "Sign in", "Music player"] and tab.is_disabled("Undo")
+}
+
 test "Remove takes no other screen, once another tab has removed one" {
   set_time_limit(120s)
   (asked, left) = each(("Wallet", "Sign in, Music player"), ("Sign in", "Music player"))

@@ -7,7 +7,7 @@ import ../../formats/outline { parse, write }
 import ../../rules/frame { Frame }
 import ../../rules/pair { Pair }
 import ../../rules/pixels { Pixels }
-import ../helpers/page { open_with, saved_layout, summary, true_mirror }
+import ../helpers/page { open_with, problems, saved_layout, summary, true_mirror }
 import ../helpers/screens { file_of, layers }
 
 const offers = `S 360x100 / > Offers 16,8 80x24 "Offers"`
@@ -37,6 +37,20 @@ test "and when its translation has been reworded before that" with test_tabs {
   edit_layout(tab, "Left-to-right", "Offers", "Deals")
   expect summary(tab) == true_mirror
   expect tab.texts(css("#arabic .shape")).has("الصفقات")
+}
+
+test "rewording one text leaves another accepted, with its note" with test_tabs {
+  set_time_limit(120s)
+  tab = open_with(
+    offers + ` / > News 16,40 80x24 "News"`,
+    arabic_offers + ` / > الأخبار 16,40 80x24 "الأخبار"`,
+  )
+  tab.click("Accept 1")
+  tab.type("Note on 1", "Agreed")
+  edit_layout(tab, "Left-to-right", "Offers", "Deals")
+  expect summary(tab) == "All settled: 0 fixed, 1 accepted"
+  expect problems(tab) == ["News is on the wrong side of S"] and tab.value("Note on 1") == "Agreed"
+  expect saved_layout(tab).contains(`Deals 264,8 80x24 "العروض"`)
 }
 
 fn texts(words: [Str]) -> Text {
