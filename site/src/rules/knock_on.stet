@@ -1,6 +1,6 @@
 // What the changes to other parts do to a part. The reason for each is found by trying the layout
 // with only some of them.
-import ./arrangement { rearrange }
+import ./arranging/arrangement { rearrange }
 import ./frame { are_alike }
 import ./pair { Pair }
 import ./repair { fix_all, is_untouched, refitted }

@@ -1,5 +1,5 @@
 // The changes that can be made to the Arabic edition.
-import ./arrangement { leaves_ungrown_alone, rearrange }
+import ./arranging/arrangement { leaves_ungrown_alone, rearrange }
 import ./frame { Frame }
 import ./pair { Pair }
 import ./pixels { Pixels }

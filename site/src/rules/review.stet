@@ -1,6 +1,6 @@
 // One screen under review: its two editions, and what the designer has decided so far.
 import json { Json }
-import ./arrangement { arranged, labels_have_no_say, leaves_ungrown_alone, rearrange }
+import ./arranging/arrangement { arranged, labels_have_no_say, leaves_ungrown_alone, rearrange }
 import ./arrows { Arrows }
 import ./findings {
   Finding, Standing, Status, find, findings_of_one_kind, is_ascending, is_finding, times_listed,

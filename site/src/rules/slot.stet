@@ -1,6 +1,6 @@
 // Translation changes sizes, and then a plain reflection no longer says where a part belongs. A
 // slot holds the part to the edge, or the middle, that it was held to in the original.
-import ./extents { Extent }
+import ./arranging/extents { Extent }
 import ./fit { Axis, Fit }
 import ./frame { Frame }
 import ./pixels { Pixels, is_ignored, is_near }

@@ -2,7 +2,6 @@
 // part takes a place that it may have, and any container may also be too low.
 import random
 import ../../report/corrections { list_for }
-import ../../rules/review
 import ../helpers/screens { review_of }
 
 test "the nearest container that differs names just the parts that have swapped" (seed: u32) {

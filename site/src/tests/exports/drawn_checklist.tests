@@ -1,7 +1,6 @@
 // Whatever things are called, the checklist has to read the same once it's shown as Markdown.
 import random
 import ../../report/corrections { list_for, to_checklist }
-import ../../rules/review
 import ../helpers/screens { review_of }
 
 // The name is on the screen, a container, parts of each status and a note.

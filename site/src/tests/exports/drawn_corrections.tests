@@ -2,7 +2,7 @@
 import random
 import ../../report/corrections { Correction, list_for, to_checklist }
 import ../../report/wording
-import ../../rules/arrangement { rearrange }
+import ../../rules/arranging/arrangement { rearrange }
 import ../../rules/frame { Frame, are_alike }
 import ../../rules/pair { Pair }
 import ../../rules/pixels { Pixels }

@@ -1,4 +1,3 @@
-import ../../rules/review
 import ../helpers/grown_text { form, form_with }
 import ../helpers/screens { blamed, frame_of, review_of }
 

@@ -4,7 +4,7 @@ import ../../formats/matching { pair_up }
 import ../../formats/outline { parse }
 import ../../report/corrections { list_for }
 import ../../report/wording { explain }
-import ../../rules/arrangement { arranged }
+import ../../rules/arranging/arrangement { arranged }
 import ../../rules/pair { Pair }
 import ../../rules/review { Review }
 

@@ -1,8 +1,8 @@
 // Down a parent, any number of siblings may flow, counted from the top, while the rest stay.
 import ./extents { Extent, graze, neighbors }
 import ./family { Cost, Family, Level, Member, Reach }
-import ./fit { Track }
-import ./pixels { Pixels, is_near }
+import ../fit { Track }
+import ../pixels { Pixels, is_near }
 
 // The cheapest track for each member. Their slots already say where they go across.
 pub fn stack(family: Family) -> List<Track> {

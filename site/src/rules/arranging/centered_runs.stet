@@ -1,8 +1,8 @@
 // In a container whose width has changed, a run that was centered may stay so, though no text has
 // grown. Its parts would otherwise each be held to an edge of their own.
 import ./family { Family }
-import ./fit { Track }
-import ./pixels { is_ignored }
+import ../fit { Track }
+import ../pixels { is_ignored }
 import ./runs { Runs }
 
 // It has each of its parts' tracks if it's still centered and has kept its gaps, and otherwise

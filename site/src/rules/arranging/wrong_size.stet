@@ -1,9 +1,15 @@
 // A container of the wrong size is the one at fault. So a child isn't blamed if it would be right
 // at a size that the container may have.
+import ../fit { Axis, Stopgap, Track }
+import ../pair { Pair }
+import ../pixels { Pixels, is_ignored, is_near }
+import ../slot { Slot }
+import ../tree { root }
 import ./family { Family, Member, Sizing }
-import ./fit { Axis, Stopgap, Track }
-import ./pixels { Pixels, is_ignored, is_near }
-import ./slot { Slot }
+import ./growth { growth_of }
+import ./hugs { hangs, hug_around_stretched }
+import ./runs { Runs }
+import ./sizing { hug_of }
 
 // `growths` are those that the family's parent may have, and `lay_out` gives any family's tracks.
 pub fn excuse_contents(
@@ -31,8 +37,37 @@ pub fn excuse_contents(
   }
 }
 
+// Its own fix would change its length along the family's axis, or its parent's would.
+pub fn has_wrong_length(pair: Pair, part: Size, family: Family) -> Bool {
+  pair.is_apart(family.growth, family.right_growth)
+    or (pair.slip(part) is some(slip) and pair.is_apart(slip.length(family.axis), 0))
+}
+
+// A part may have the size that its fix gives it, keep its own unless it has to hug, hug, or
+// stretch with its parent.
+pub fn allowed_growths(
+  pair: Pair,
+  part: Size,
+  family: Family,
+  runs: Runs?,
+  sizing: Sizing,
+) -> List<Pixels> {
+  var growths: List<Pixels> = [family.right_growth]
+  if sizing.hang is none or hangs(resized(family, 0)).0 is none { growths.push(0) }
+  if family.hug is some(hug) {
+    growths.push(hug)
+    if hug_around_stretched(family, it => hug_of(pair, it, runs)) is some(other) {
+      growths.push(other)
+    }
+  }
+
+  stretch = growth_of(pair, pair.tree.parent(part), family.axis)
+  if part != root and not is_near(stretch, 0) { growths.push(stretch) }
+  growths
+}
+
 // The members keep their sizes, and their distances from the top or from where reading starts.
-pub fn resized(family: Family, growth: Pixels) -> Family {
+fn resized(family: Family, growth: Pixels) -> Family {
   members = family.members.map(member => {
     parent = member.slot.arabic_parent.with_length(family.axis, family.room + growth)
     slot = Slot { ..member.slot, arabic_parent: parent }

@@ -2,8 +2,8 @@
 // have made room for it wait, and don't yet go back to the places that they'll then have.
 import ./extents { Extent, graze }
 import ./family { Family }
-import ./fit { Track }
-import ./pixels { Pixels, is_past }
+import ../fit { Track }
+import ../pixels { Pixels, is_past }
 
 // Such text, or a part that waits for some. `end` is its side that faces the parts that it pushes.
 data Wall { at: Size, text: Size, end: Pixels }

@@ -1,5 +1,5 @@
 // Which siblings come before which, along one axis of their parent.
-import ./pixels { Pixels }
+import ../pixels { Pixels }
 
 // Boxes of text often overlap their neighbors by this much, and are still meant to follow them.
 pub const graze: Pixels = 1

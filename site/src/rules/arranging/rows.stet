@@ -1,7 +1,7 @@
 // Chooses a way for each run of a parent, so that none of them is in another's way.
 import ./family { Cost, Family }
-import ./fit { Shortage, Track }
-import ./pixels { Pixels, is_near }
+import ../fit { Shortage, Track }
+import ../pixels { Pixels, is_near }
 import ./room { keep_clear, waiting }
 import ./runs { Link, Runs, Way }
 

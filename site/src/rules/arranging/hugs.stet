@@ -1,8 +1,8 @@
 // A container may hug: keep its gap after its contents, as they'd be if all of them flowed.
 import ./extents { Extent }
 import ./family { Family, Member, Sizing }
-import ./frame { Frame }
-import ./pixels { Pixels, is_ignored, is_near, is_past }
+import ../frame { Frame }
+import ../pixels { Pixels, is_ignored, is_near, is_past }
 import ./runs { Runs, widest_gap }
 import ./stacks { flow, stack }
 

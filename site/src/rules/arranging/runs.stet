@@ -1,9 +1,9 @@
 // Across a parent, siblings that follow each other closely are a run, which stays or flows whole.
 import ./extents { neighbors }
 import ./family { Cost, Family, Level, Reach, share }
-import ./fit { Line, Track }
-import ./pixels { Pixels, is_near, is_past }
-import ./slot { Slot }
+import ../fit { Line, Track }
+import ../pixels { Pixels, is_near, is_past }
+import ../slot { Slot }
 
 pub const widest_gap: Pixels = 32
 

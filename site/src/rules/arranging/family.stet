@@ -1,9 +1,9 @@
 // The children of one parent along one axis: the tracks that each may take, and what those cost.
 import ./extents { Extent, Order, graze }
-import ./fit { Axis, Line, Track }
-import ./frame { Frame }
-import ./pixels { Pixels, is_ignored, is_near, is_past }
-import ./slot { Growth, Slot }
+import ../fit { Axis, Line, Track }
+import ../frame { Frame }
+import ../pixels { Pixels, is_ignored, is_near, is_past }
+import ../slot { Growth, Slot }
 
 // `own` is the growth that a part has by right. One that has stretched has its parent's instead.
 pub data Sizing {

@@ -1,0 +1,201 @@
+// Works out how each parent with growth inside it is meant to be laid out. Sizes are settled from
+// the inside out, and then places from the screen in. In other parents, only runs that are still
+// centered go together.
+import ../fit { Axis, Fit, Line, Track }
+import ../pair { Pair }
+import ../pixels { Pixels }
+import ../tree { like_trees_nest_alike, like_trees_protect_alike, root }
+import ./centered_runs { CenteredRun, centered_runs }
+import ./crowding { crowded_parents }
+import ./cut_offs { distrust_cut_offs, reports_cut_offs }
+import ./family { Family }
+import ./growth { growth_inside, has_new_width, has_no_growth, is_undisturbed, keeps_width }
+import ./parents { Parent, Task, is_to_arrange, parents_along }
+import ./rows { line_up }
+import ./runs { Runs }
+import ./stacks { stack }
+import ./wrong_size { allowed_growths, excuse_contents, has_wrong_length }
+
+part proofs/arrangement
+
+// Readies a pair that has just been loaded. If all of its texts keep their size, and no container
+// with a centered run has a new width, it gets no fits, and then no fix ever gives it any.
+pub fn arranged(take pair: Pair) -> Pair {
+  claim identical(result, Pair { ..pair, fits: result.fits })
+  claim if has_no_growth(pair) and every part in 0..pair.tree.size() { keeps_width(pair, part) } {
+    result.fits.is_empty()
+  }
+
+  claim reports_cut_offs(result)
+  claim leaves_ungrown_alone(result)
+
+  has_growth = growth_inside(pair)
+  needs_fits = has_growth[root] or not runs_to_center(pair, has_growth).is_empty()
+  pair.fits = if needs_fits { fits_for(pair) } else { [] }
+  distrust_cut_offs(edit pair)
+  pair
+}
+
+// The children of such a parent are judged without their siblings, whatever has grown elsewhere.
+// On a screen with no growth, so is every part that isn't excused.
+pub spec fn leaves_ungrown_alone(pair: Pair) -> Bool {
+  (every part in 1..pair.tree.size() {
+    if is_undisturbed(pair, pair.tree.parent(part)) { pair.stands_alone(part) }
+  })
+    and if has_no_growth(pair) {
+      every part in 0..pair.tree.size() { pair.stands_alone(part) or is_excused(pair, part) }
+    }
+}
+
+// Its parent has a new width, it would be blamed by itself, and it only goes with its siblings
+// across. So no part that's right by itself is ever blamed for a centered run.
+spec fn is_excused(pair: Pair, part: Size) -> Bool {
+  require part < pair.tree.size()
+
+  part != root
+    and not keeps_width(pair, pair.tree.parent(part))
+    and pair.fit(part).down is none
+    and Pair { ..pair, fits: [] }.has_verdict(part, true)
+}
+
+// So each has the frame and the verdict that it would have if there were no arrangements at all,
+// and those obey the rules that pair.stet states for a part that stands alone.
+pub proof fn undisturbed_children_are_judged_as_before(pair: Pair, part: Size) {
+  require leaves_ungrown_alone(pair)
+  require root < part < pair.tree.size() and is_undisturbed(pair, pair.tree.parent(part))
+
+  spec plain = Pair { ..pair, fits: [] }
+  claim if pair.expected(part) returns frame and plain.expected(part) returns before {
+    frame == before
+  }
+
+  claim if pair.differs(part) returns verdict and plain.differs(part) returns before {
+    verdict == before
+  }
+
+  claim if pair.differs(part) returns verdict {
+    (if plain.is_blameless(part) or pair.is_nearly_mirrored(part) or pair.is_near_true_place(part) {
+      not verdict
+    })
+      and if plain.is_plainly_wrong(part) or pair.has_wrong_size(part) or pair.is_misplaced(part) {
+        verdict
+      }
+  }
+}
+
+// Has to follow every change to a pair.
+pub fn rearrange(edit pair: Pair) {
+  claim leaves_ungrown_alone(pair)
+  claim identical(pair, Pair { ..old pair, fits: pair.fits })
+  claim if (old pair).fits.is_empty() { identical(pair, old pair) }
+  claim reports_cut_offs(pair)
+
+  if not pair.fits.is_empty() { pair.fits = fits_for(pair) }
+  distrust_cut_offs(edit pair)
+}
+
+fn fits_for(take pair: Pair) -> List<Fit> {
+  claim leaves_ungrown_alone(Pair { ..old pair, fits: result })
+
+  has_growth = growth_inside(pair)
+  tracks = runs_to_center(pair, has_growth).flat_map(run => run.tracks)
+  if not has_growth[root] {
+    pair.fits = List.filled(pair.tree.size(), Fit {})
+    return with_excuses(pair, tracks).fits
+  }
+
+  var tasks: List<Task> = has_growth.map(it => if it { Task.flow } else { Task.skip })
+  arrange(edit pair, tasks)
+  centered = with_excuses(pair, tracks)
+  crowded = crowded_parents(centered, has_growth)
+  if crowded.is_empty() { return centered.fits }
+  for part in crowded {
+    invariant every it in 0..pair.tree.size() {
+      if is_undisturbed(old pair, it) { tasks[it] == :skip }
+    }
+
+    tasks[part] = :uncover
+  }
+
+  arrange(edit pair, tasks)
+
+  // A run doesn't stay centered where that leaves parts covered.
+  covered = crowded_parents(with_excuses(pair, tracks), has_growth)
+  with_excuses(pair, tracks.filter(((part, _)) => not covered.has(pair.tree.parent(part)))).fits
+}
+
+// The runs that were centered, in parents that have a new width and no growth inside them.
+fn runs_to_center(pair: Pair, has_growth: [Bool]) -> List<CenteredRun> {
+  claim if every part in 0..pair.tree.size() { keeps_width(pair, part) } { result.is_empty() }
+
+  tasks = List.filled_by(pair.tree.size(), part => {
+    if has_growth[part] or not has_new_width(pair, part) { Task.skip } else { Task.flow }
+  })
+
+  if pair.has_older_rules or not tasks.has(:flow) { return [] }
+  parents_along(pair, :across, tasks)
+    .flat_map(it => centered_runs(it.family, it.runs else panic("it's arranged across")))
+}
+
+// Gives parts their tracks across, but only those that would be blamed without their siblings.
+fn with_excuses(take pair: Pair, tracks: [(Size, Track)]) -> Pair {
+  claim identical(result, Pair { ..old pair, fits: result.fits })
+  claim if leaves_ungrown_alone(old pair) { leaves_ungrown_alone(result) }
+
+  plain = Pair { ..pair, fits: [] }
+  for (part, track) in tracks {
+    if part != root and has_new_width(pair, pair.tree.parent(part)) and plain.differs(part) {
+      pair.fits[part].across = track
+    }
+  }
+
+  pair
+}
+
+fn arrange(edit pair: Pair, tasks: [Task]) {
+  proved require tasks.size == pair.tree.size()
+  claim identical(pair, Pair { ..old pair, fits: pair.fits }) and skips(pair, tasks)
+
+  pair.fits = List.filled(pair.tree.size(), Fit {})
+  arrange_along(edit pair, :across, tasks)
+  arrange_along(edit pair, :down, tasks)
+}
+
+fn arrange_along(edit pair: Pair, axis: Axis, tasks: [Task]) {
+  proved require skips(pair, tasks)
+  claim identical(pair, Pair { ..old pair, fits: pair.fits }) and skips(pair, tasks)
+
+  var right_growths = Map<Size, Pixels>()
+  parents = parents_along(pair, axis, tasks)
+  for parent in take parents {
+    invariant skips(pair, tasks)
+
+    var Parent { part, family, runs, sizing } = take parent
+    family.right_growth =
+      right_growths.get(part) else (if sizing.is_stretched { family.growth } else { sizing.own })
+    growths = allowed_growths(pair, part, family, runs, sizing)
+    if part == root and axis == :down {
+      height = Line { base: family.room + sizing.own }
+      pair.fits[root] = Fit { down: Track { lead: Line { base: 0 }, length: height } }
+
+      // The screen scrolls, so its contents may hang below it.
+      family.hug = none
+    }
+
+    var tracks = lay_out(part, family, runs)
+    if has_wrong_length(pair, part, family) {
+      excuse_contents(family, growths, it => lay_out(part, it, runs), edit tracks)
+    }
+
+    for at, member in family.members {
+      var track = copy tracks[at]
+      if member.sizing.hang is some(depth) { track.shortage = :hanging(depth) }
+      right_growths[member.part] = track.length.at(family.right_growth) - member.before.length()
+      pair.fits[member.part] = pair.fits[member.part].with_track(axis, track)
+    }
+  }
+}
+
+fn lay_out(part: Size, family: Family, runs: Runs?) -> List<Track> {
+  if runs is some(it) { line_up(part, family, it) } else { stack(family) }
+}
