@@ -16,7 +16,7 @@ pub data Slot {
   is_protected: Bool = false,
   has_fractions: Bool = false,
   tolerance: Size = 0,
-  // What the part's siblings ask of it, if there's growth in their parent or it's excused.
+  // What the part's siblings ask of it, if they're arranged or kept centered.
   fit: Fit = Fit {},
 }
 

@@ -5,11 +5,11 @@ import ../fit { Axis, Fit, Line, Track }
 import ../pair { Pair }
 import ../pixels { Pixels }
 import ../tree { like_trees_nest_alike, like_trees_protect_alike, root }
-import ./centered_runs { CenteredRun, centered_runs }
+import ./centered_runs { centered_runs, may_be_centered, tracks_to_center }
 import ./crowding { crowded_parents }
 import ./cut_offs { distrust_cut_offs, reports_cut_offs }
 import ./family { Family }
-import ./growth { growth_inside, has_new_width, has_no_growth, is_undisturbed, keeps_width }
+import ./growth { growth_inside, has_no_growth, is_undisturbed, keeps_width }
 import ./parents { Parent, Task, is_to_arrange, parents_along }
 import ./rows { line_up }
 import ./runs { Runs }
@@ -30,32 +30,28 @@ pub fn arranged(take pair: Pair) -> Pair {
   claim leaves_ungrown_alone(result)
 
   has_growth = growth_inside(pair)
-  needs_fits = has_growth[root] or not runs_to_center(pair, has_growth).is_empty()
+  needs_fits = has_growth[root] or not centered_runs(pair, has_growth).is_empty()
   pair.fits = if needs_fits { fits_for(pair) } else { [] }
   distrust_cut_offs(edit pair)
   pair
 }
 
 // The children of such a parent are judged without their siblings, whatever has grown elsewhere.
-// On a screen with no growth, so is every part that isn't excused.
+// On a screen with no growth, so is every part that isn't kept centered.
 pub spec fn leaves_ungrown_alone(pair: Pair) -> Bool {
   (every part in 1..pair.tree.size() {
     if is_undisturbed(pair, pair.tree.parent(part)) { pair.stands_alone(part) }
   })
     and if has_no_growth(pair) {
-      every part in 0..pair.tree.size() { pair.stands_alone(part) or is_excused(pair, part) }
+      every part in 0..pair.tree.size() { pair.stands_alone(part) or is_kept_centered(pair, part) }
     }
 }
 
-// Its parent has a new width, it would be blamed by itself, and it only goes with its siblings
-// across. So no part that's right by itself is ever blamed for a centered run.
-spec fn is_excused(pair: Pair, part: Size) -> Bool {
+// It only goes with its siblings across, and only so as to keep their run centered.
+spec fn is_kept_centered(pair: Pair, part: Size) -> Bool {
   require part < pair.tree.size()
 
-  part != root
-    and not keeps_width(pair, pair.tree.parent(part))
-    and pair.fit(part).down is none
-    and Pair { ..pair, fits: [] }.has_verdict(part, true)
+  may_be_centered(pair, part) and pair.fit(part).down is none
 }
 
 // So each has the frame and the verdict that it would have if there were no arrangements at all,
@@ -98,57 +94,43 @@ fn fits_for(take pair: Pair) -> List<Fit> {
   claim leaves_ungrown_alone(Pair { ..old pair, fits: result })
 
   has_growth = growth_inside(pair)
-  tracks = runs_to_center(pair, has_growth).flat_map(run => run.tracks)
+  var centered = tracks_to_center(pair, centered_runs(pair, has_growth))
   if not has_growth[root] {
     pair.fits = List.filled(pair.tree.size(), Fit {})
-    return with_excuses(pair, tracks).fits
+    return with_centered(pair, centered).fits
   }
 
   var tasks: List<Task> = has_growth.map(it => if it { Task.flow } else { Task.skip })
   arrange(edit pair, tasks)
-  centered = with_excuses(pair, tracks)
-  crowded = crowded_parents(centered, has_growth)
-  if crowded.is_empty() { return centered.fits }
-  for part in crowded {
-    invariant every it in 0..pair.tree.size() {
-      if is_undisturbed(old pair, it) { tasks[it] == :skip }
+
+  // It takes an arrangement to tell which parents are crowded, so they need a second one.
+  crowded = crowded_parents(with_centered(pair, centered), has_growth)
+  if not crowded.is_empty() {
+    for part in crowded {
+      invariant every it in 0..pair.tree.size() {
+        if is_undisturbed(old pair, it) { tasks[it] == :skip }
+      }
+
+      tasks[part] = :uncover
     }
 
-    tasks[part] = :uncover
+    arrange(edit pair, tasks)
+
+    // A run doesn't stay centered where that would undo the uncovering.
+    still_crowded = crowded_parents(with_centered(pair, centered), has_growth)
+    centered.retain(((part, _)) => not still_crowded.has(pair.tree.parent(part)))
   }
 
-  arrange(edit pair, tasks)
-
-  // A run doesn't stay centered where that leaves parts covered.
-  covered = crowded_parents(with_excuses(pair, tracks), has_growth)
-  with_excuses(pair, tracks.filter(((part, _)) => not covered.has(pair.tree.parent(part)))).fits
+  with_centered(pair, centered).fits
 }
 
-// The runs that were centered, in parents that have a new width and no growth inside them.
-fn runs_to_center(pair: Pair, has_growth: [Bool]) -> List<CenteredRun> {
-  claim if every part in 0..pair.tree.size() { keeps_width(pair, part) } { result.is_empty() }
-
-  tasks = List.filled_by(pair.tree.size(), part => {
-    if has_growth[part] or not has_new_width(pair, part) { Task.skip } else { Task.flow }
-  })
-
-  if pair.has_older_rules or not tasks.has(:flow) { return [] }
-  parents_along(pair, :across, tasks)
-    .flat_map(it => centered_runs(it.family, it.runs else panic("it's arranged across")))
-}
-
-// Gives parts their tracks across, but only those that would be blamed without their siblings.
-fn with_excuses(take pair: Pair, tracks: [(Size, Track)]) -> Pair {
+// The tracks of centered runs go over any others that their parts have across.
+fn with_centered(take pair: Pair, centered: [(Size, Track)]) -> Pair {
+  proved require every (part, _) in centered { may_be_centered(pair, part) }
   claim identical(result, Pair { ..old pair, fits: result.fits })
   claim if leaves_ungrown_alone(old pair) { leaves_ungrown_alone(result) }
 
-  plain = Pair { ..pair, fits: [] }
-  for (part, track) in tracks {
-    if part != root and has_new_width(pair, pair.tree.parent(part)) and plain.differs(part) {
-      pair.fits[part].across = track
-    }
-  }
-
+  for (part, track) in centered { pair.fits[part].across = track }
   pair
 }
 

@@ -1,24 +1,43 @@
 // In a container whose width has changed, a run that was centered may stay so, though no text has
 // grown. Its parts would otherwise each be held to an edge of their own.
-import ./family { Family }
 import ../fit { Track }
+import ../pair { Pair }
 import ../pixels { is_ignored }
+import ../tree { root }
+import ./family { Family }
+import ./growth { has_new_width, keeps_width }
+import ./parents { Task, parents_along }
 import ./runs { Runs }
 
-// It has each of its parts' tracks if it's still centered and has kept its gaps, and otherwise
-// none.
-pub data CenteredRun { tracks: List<(Size, Track)> }
+// A run of several parts that was centered in the original. `tracks` has where each part goes if
+// the run is centered now, and `is_intact` is whether they're all there, with their gaps.
+pub data CenteredRun { tracks: List<(Size, Track)>, is_intact: Bool }
 
-// The runs of several parts that were centered in the original.
-pub fn centered_runs(family: Family, runs: Runs) -> List<CenteredRun> {
+// Those in parents that have a new width and no growth inside them.
+pub fn centered_runs(pair: Pair, has_growth: [Bool]) -> List<CenteredRun> {
+  claim if every part in 0..pair.tree.size() { keeps_width(pair, part) } { result.is_empty() }
+
+  tasks = List.filled_by(pair.tree.size(), part => {
+    if has_growth[part] or not has_new_width(pair, part) { Task.skip } else { Task.center }
+  })
+
+  if pair.has_older_rules or not tasks.has(:center) { return [] }
+  parents_along(pair, :across, tasks)
+    .flat_map(it => centered_among(it.family, it.runs else panic("it's arranged across")))
+}
+
+fn centered_among(family: Family, runs: Runs) -> List<CenteredRun> {
   var found = List<CenteredRun>()
   for run, members in runs.members {
     if members.size < 2 or runs.hold(family, run) != 1 { continue }
     way = runs.flowing_ways(family, run, :as_is)[0]
-    tracks =
-      List.filled_by(members.size, turn => (family.members[members[turn]].part, way.tracks[turn]))
-    is_intact = way.cost.blamed == 0 and has_kept_gaps(family, members, way.tracks)
-    found.push(CenteredRun { tracks: if is_intact { tracks } else { [] } })
+    found.push(CenteredRun {
+      tracks: List.filled_by(
+        members.size,
+        turn => (family.members[members[turn]].part, way.tracks[turn]),
+      ),
+      is_intact: way.cost.blamed == 0 and has_kept_gaps(family, members, way.tracks),
+    })
   }
 
   found
@@ -31,4 +50,28 @@ fn has_kept_gaps(family: Family, members: [Size], tracks: [Track]) -> Bool {
     .filter_map(it => it)
   (some(least), some(most)) = (slips.min(), slips.max()) else return false
   is_ignored(most - least, family.tolerance)
+}
+
+// The tracks of the runs that are intact, but only for parts that would be blamed without them.
+pub fn tracks_to_center(pair: Pair, runs: [CenteredRun]) -> List<(Size, Track)> {
+  claim every (part, _) in result { may_be_centered(pair, part) }
+
+  if runs.is_empty() { return [] }
+  alone = Pair { ..pair, fits: [] }
+  runs
+    .filter(run => run.is_intact)
+    .flat_map(run => run.tracks)
+    .filter(
+      ((part, _)) => part != root
+        and has_new_width(pair, pair.tree.parent(part))
+        and alone.differs(part)
+    )
+}
+
+// Its parent has a new width, and it would be blamed by itself. So no part that's right by itself
+// is ever blamed for a centered run.
+pub spec fn may_be_centered(pair: Pair, part: Size) -> Bool {
+  root < part < pair.tree.size()
+    and not keeps_width(pair, pair.tree.parent(part))
+    and Pair { ..pair, fits: [] }.has_verdict(part, true)
 }

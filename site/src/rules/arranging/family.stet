@@ -46,7 +46,7 @@ pub data Family {
   right_growth: Pixels = 0,
   // The growth that the parent would have if it hugged, if it may.
   hug: Pixels? = none,
-  // It's false if there's no growth inside the parent.
+  // It's false if the members only need uncovering. Each is then a run by itself, and can't push.
   may_flow: Bool,
   tolerance: Size,
   has_older_rules: Bool,

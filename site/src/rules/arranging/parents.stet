@@ -10,8 +10,14 @@ import ./hugs { backgrounds }
 import ./runs { Runs }
 import ./sizing { hug_of, sizing_of }
 
-// What's to be done with a part's children. Those that only need uncovering don't flow.
-pub type Task = skip | flow | uncover
+// What's to be done with a part's children. They `flow` if there's growth among them. With none,
+// flowing is still how to `center` a run in a new width, but it isn't needed to `uncover` them.
+pub table Task | may_flow: Bool {
+  skip         | false
+  flow         | true
+  center       | true
+  uncover      | false
+}
 
 // Only a family that's arranged across has runs. `sizing` is the parent's own.
 pub data Parent { part: Size, family: Family, runs: Runs?, sizing: Sizing }
@@ -66,7 +72,7 @@ fn parent_of(
     Member { part: child, slot, actual: pair.arabic[child], before: slot.extent(axis), sizing }
   })
 
-  grows = members.map(it => tasks[it.part] == :flow or has_grown(pair, it.part))
+  grows = members.map(it => tasks[it.part].may_flow or has_grown(pair, it.part))
   for at, is_background in backgrounds(members.map(it => it.slot.mirrored), grows) {
     members[at].is_background = is_background
   }
@@ -78,7 +84,7 @@ fn parent_of(
     members,
     room: pair.source[part]?.length(axis) else panic("both editions have it"),
     growth: growth_of(pair, part, axis),
-    may_flow: tasks[part] == :flow,
+    may_flow: tasks[part].may_flow,
     tolerance: pair.tolerance,
     has_older_rules: pair.has_older_rules,
   }

@@ -9,7 +9,7 @@ import ./growth { growth_of }
 import ./hugs { hangs, hug_across, hug_down }
 import ./runs { Runs }
 
-// `family` is the part's children, if there's growth among them.
+// `family` is the part's children, if they're arranged.
 pub fn sizing_of(pair: Pair, part: Size, axis: Axis, family: read Family?) -> Sizing {
   change = growth_of(pair, part, axis)
   if part != root and pair.tree.parts[part].kind == :text { return Sizing { own: change } }

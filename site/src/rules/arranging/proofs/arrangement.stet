@@ -21,7 +21,7 @@ pub proof fn labels_have_no_say(first: Pair, second: Pair) {
   }
 
   prove every part in 0..first.tree.size() {
-    if is_excused(first, part) { is_excused(second, part) }
+    if is_kept_centered(first, part) { is_kept_centered(second, part) }
   } by {
     labels_change_no_verdict(Pair { ..first, fits: [] }, Pair { ..second, fits: [] }, part)
   }
