@@ -14,6 +14,7 @@ import ./parents { Parent, Task, is_to_arrange, parents_along }
 import ./rows { line_up }
 import ./runs { Runs }
 import ./stacks { stack }
+import ./waiting { hold_back }
 import ./wrong_size { allowed_growths, excuse_contents, has_wrong_length }
 
 part proofs/arrangement
@@ -179,5 +180,8 @@ fn arrange_along(edit pair: Pair, axis: Axis, tasks: [Task]) {
 }
 
 fn lay_out(part: Size, family: Family, runs: Runs?) -> List<Track> {
-  if runs is some(it) { line_up(part, family, it) } else { stack(family) }
+  across = runs else return stack(family)
+  var line = line_up(part, family, across)
+  hold_back(family, across, edit line)
+  line.tracks
 }

@@ -1,8 +1,7 @@
 // Chooses a way for each run of a parent, so that none of them is in another's way.
-import ./family { Cost, Family }
 import ../fit { Shortage, Track }
 import ../pixels { Pixels, is_near }
-import ./room { keep_clear, waiting }
+import ./family { Cost, Family }
 import ./runs { Link, Runs, Way }
 
 // The neighbors that two runs have between them.
@@ -17,8 +16,14 @@ type Row {
   chosen: List<Way>,
 }
 
-// The cheapest track for each member.
-pub fn line_up(parent: Size, take family: Family, take runs: Runs) -> List<Track> {
+// A run that's out of room. `full_ways` are how it would flow if none of its parts were narrowed.
+pub data CrampedRun { run: Size, full_ways: List<Way> }
+
+// `tracks` has where each member goes once the runs that are `cramped` have been narrowed.
+pub data LineUp { tracks: List<Track>, cramped: List<CrampedRun> }
+
+// Finds the cheapest track for each member, with why it has to move or to be narrowed.
+pub fn line_up(parent: Size, take family: Family, take runs: Runs) -> LineUp {
   ways = List.filled_by(runs.members.size, run => runs.ways(family, run))
   borders = borders_between(runs)
   var borders_of = List.filled(ways.size, List<Size>())
@@ -31,10 +36,7 @@ pub fn line_up(parent: Size, take family: Family, take runs: Runs) -> List<Track
   var row = Row { parent, family, runs, borders, borders_of, chosen }
   row.settle_disputes(ways)
   row.retreat()
-  by_run = List.filled_by(ways.size, run => row.explained(run))
-  var tracks = row.runs.seats.map(((run, turn)) => by_run[run][turn])
-  keep_clear(row.family, row.out_of_room(), edit tracks)
-  tracks
+  row.explained()
 }
 
 fn borders_between(runs: Runs) -> List<Border> {
@@ -134,34 +136,18 @@ fn Row.retreat(edit self) {
   }
 }
 
-fn Row.out_of_room(self) -> Set<Size> {
-  Set.of(
-    @family.order.by_start.filter(
-      at => @family.members[at].is_larger() and @chosen[@runs.seats[at].0].level == :narrowed
-    )
-  )
-}
-
-// A run's chosen tracks, with why each part has to move or to be narrowed.
-fn Row.explained(self, run: Size) -> List<Track> {
-  var tracks = @with_pushers(run)
-  if @chosen[run].level != :narrowed { return tracks }
-  full_ways = @runs.flowing_ways(@family, run, :unstretched)
-  followed = full_ways.min_by(it => (it.cost.blamed, it.cost.moved)) else panic("any run can flow")
-  shortage = @shortage_of(run, full_ways)
-  for turn, at in @runs.members[run] {
-    (member, pushed) = (@family.members[at], followed.tracks[turn])
-    if member.is_larger() {
-      tracks[turn].shortage = shortage
-    } else if @family.cost(member, pushed).blamed < @family.cost(member, tracks[turn]).blamed
-        and @grower_near(at) is some(grower) {
-      // It has flowed for text that's too wide, so it isn't blamed even if it could go back.
-      (text, guide) = (@family.members[grower].part, tracks[@runs.seats[grower].1])
-      tracks[turn] = waiting(@family, pushed, pushed.lead_at(@family.growth), text, guide)
-    }
+fn Row.explained(self) -> LineUp {
+  by_run = List.filled_by(@chosen.size, run => @with_pushers(run))
+  var tracks = @runs.seats.map(((run, turn)) => by_run[run][turn]), cramped = List<CrampedRun>()
+  for run, way in @chosen {
+    if way.level != :narrowed { continue }
+    full_ways = @runs.flowing_ways(@family, run, :unstretched)
+    shortage = @shortage_of(run, full_ways)
+    for at in @runs.growers(@family, run) { tracks[at].shortage = shortage }
+    cramped.push(CrampedRun { run, full_ways })
   }
 
-  tracks
+  LineUp { tracks, cramped }
 }
 
 fn Row.with_pushers(self, run: Size) -> List<Track> {
@@ -188,14 +174,7 @@ fn Row.with_pushers(self, run: Size) -> List<Track> {
 // The part that pushes a member, unless its run is narrowed.
 fn Row.pusher_near(self, at: Size) -> Size? {
   if @chosen[@runs.seats[at].0].level == :narrowed { return none }
-  @family.members[try @grower_near(at)].part
-}
-
-// The member that has grown, and that's nearest to another in its run.
-fn Row.grower_near(self, at: Size) -> Size? {
-  (run, turn) = @runs.seats[at]
-  growers = @runs.members[run].filter(it => @family.members[it].is_larger())
-  growers.min_by(it => (@runs.seats[it].1 - turn).abs())
+  @family.members[try @runs.grower_near(@family, at)].part
 }
 
 // What would be most in a run's way if it flowed, held in whichever way comes nearest to fitting.

@@ -71,6 +71,17 @@ pub fn Runs.flow(self, family: Family, run: Size, level: Level) -> List<(Line, R
   flowed
 }
 
+// The members of a run that have grown larger.
+pub fn Runs.growers(self, family: Family, run: Size) -> List<Size> {
+  @members[run].filter(at => family.members[at].is_larger())
+}
+
+// The one of those that's nearest to a member of the run.
+pub fn Runs.grower_near(self, family: Family, at: Size) -> Size? {
+  (run, turn) = @seats[at]
+  @growers(family, run).min_by(it => (@seats[it].1 - turn).abs())
+}
+
 // A track for each member of a run.
 pub data Way { tracks: List<Track>, level: Level, cost: Cost }
 

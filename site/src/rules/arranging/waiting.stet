@@ -1,15 +1,42 @@
 // Text that's out of room keeps its width until it's fixed, and may never be. So the parts that
 // have made room for it wait, and don't yet go back to the places that they'll then have.
-import ./extents { Extent, graze }
-import ./family { Family }
 import ../fit { Track }
 import ../pixels { Pixels, is_past }
+import ./extents { Extent, graze }
+import ./family { Family }
+import ./rows { LineUp }
+import ./runs { Runs }
 
-// Such text, or a part that waits for some. `end` is its side that faces the parts that it pushes.
+// Decides which members wait. A part has made room if it has flowed, or has moved clear.
+pub fn hold_back(family: Family, runs: Runs, edit line: LineUp) {
+  hold_those_that_flowed(family, runs, edit line)
+  wide = Set.of(line.cramped.flat_map(it => runs.growers(family, it.run)))
+  hold_those_that_moved_clear(family, wide, edit line.tracks)
+}
+
+// One that has flowed with its run isn't blamed, even if it could go back.
+pub fn hold_those_that_flowed(family: Family, runs: Runs, edit line: LineUp) {
+  for cramped in line.cramped {
+    followed =
+      cramped.full_ways.min_by(it => (it.cost.blamed, it.cost.moved)) else panic("any run can flow")
+    for turn, at in runs.members[cramped.run] {
+      (member, pushed) = (family.members[at], followed.tracks[turn])
+      has_flowed = not member.is_larger()
+        and family.cost(member, pushed).blamed < family.cost(member, line.tracks[at]).blamed
+      if has_flowed and runs.grower_near(family, at) is some(grower) {
+        (text, lead) = (family.members[grower].part, pushed.lead_at(family.growth))
+        line.tracks[at] = waiting(family, pushed, lead, text, line.tracks[grower])
+      }
+    }
+  }
+}
+
+// Text that's out of room, or a part that waits for some. `end` is its side that faces the
+// parts that it pushes.
 data Wall { at: Size, text: Size, end: Pixels }
 
-// `wide` has the members that are out of room, and `tracks` is where all go once they're narrowed.
-pub fn keep_clear(family: Family, wide: Set<Size>, edit tracks: List<Track>) {
+// `wide` has the members that are out of room.
+fn hold_those_that_moved_clear(family: Family, wide: Set<Size>, edit tracks: List<Track>) {
   if wide.is_empty() or family.has_older_rules { return }
 
   // A run that's held to its end or its middle pushes both ways.
@@ -63,7 +90,7 @@ fn wall_to_clear(
 }
 
 // Puts a track at `lead`. If its parent is resized, it moves just as the `guide` does.
-pub fn waiting(family: Family, track: Track, lead: Pixels, text: Size, guide: Track) -> Track {
+fn waiting(family: Family, track: Track, lead: Pixels, text: Size, guide: Track) -> Track {
   shift = lead - guide.lead_at(family.growth)
   Track {
     lead: guide.lead.moved(shift),
