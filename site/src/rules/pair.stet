@@ -22,14 +22,9 @@ pub data Pair {
   // arrangement.stet works these out from the rest. There are none on a screen with no growth,
   // unless a container with a centered run has a new width.
   fits: List<Fit> = [],
-  // An older page held back no part, and excused none. This is only to read what it accepted.
-  has_older_rules: Bool = false,
 } where source.size == tree.parts.size and arabic.size == tree.parts.size
 
-pub Pair is Json {
-  skip fits
-  skip has_older_rules
-}
+pub Pair is Json { skip fits }
 
 pub fn Pair.fit(self, part: Size) -> Fit { @fits.get(part) else Fit {} }
 

@@ -2,6 +2,7 @@
 // are in review/, by job.
 import json { Json }
 import ./arranging/arrangement { arranged, labels_have_no_say, leaves_ungrown_alone, rearrange }
+import ./arranging/strict { rearranged_strictly }
 import ./arrows { Arrows }
 import ./findings {
   Finding, Standing, Status, find, findings_of_one_kind, is_ascending, is_finding, times_listed,

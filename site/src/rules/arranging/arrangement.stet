@@ -12,10 +12,9 @@ import ./family { Family }
 import ./growth { growth_inside, has_no_growth, is_undisturbed, keeps_width }
 import ./parents { Parent, Task, is_to_arrange, parents_along }
 import ./rows { line_up }
-import ./runs { Runs }
 import ./stacks { stack }
 import ./waiting { hold_back }
-import ./wrong_size { allowed_growths, excuse_contents, has_wrong_length }
+import ./wrong_size { excuse_contents }
 
 part proofs/arrangement
 
@@ -94,15 +93,40 @@ pub fn rearrange(edit pair: Pair) {
 fn fits_for(take pair: Pair) -> List<Fit> {
   claim leaves_ungrown_alone(Pair { ..old pair, fits: result })
 
+  centered = tracks_to_center(pair, centered_runs(pair, growth_inside(pair)))
+  fits_from(pair, centered, (so_far, parent) => {
+    var tracks = lay_out(parent, parent.family)
+    excuse_contents(so_far, parent, family => lay_out(parent, family), edit tracks)
+    tracks
+  })
+}
+
+// `family` is the parent's children, at its own size or another.
+fn lay_out(parent: Parent, family: Family) -> List<Track> {
+  runs = parent.runs else return stack(family)
+  var line = line_up(parent.part, family, runs)
+  hold_back(family, runs, edit line)
+  line.tracks
+}
+
+// `tracks_for` lays out one parent's children along one axis, given the pair as it's arranged so
+// far.
+pub fn fits_from(
+  take pair: Pair,
+  take centered: List<(Size, Track)>,
+  tracks_for: fn(Pair, Parent) -> List<Track>,
+) -> List<Fit> {
+  proved require every (part, _) in centered { may_be_centered(pair, part) }
+  claim leaves_ungrown_alone(Pair { ..old pair, fits: result })
+
   has_growth = growth_inside(pair)
-  var centered = tracks_to_center(pair, centered_runs(pair, has_growth))
   if not has_growth[root] {
     pair.fits = List.filled(pair.tree.size(), Fit {})
     return with_centered(pair, centered).fits
   }
 
   var tasks: List<Task> = has_growth.map(it => if it { Task.flow } else { Task.skip })
-  arrange(edit pair, tasks)
+  arrange(edit pair, tasks, tracks_for)
 
   // It takes an arrangement to tell which parents are crowded, so they need a second one.
   crowded = crowded_parents(with_centered(pair, centered), has_growth)
@@ -115,7 +139,7 @@ fn fits_for(take pair: Pair) -> List<Fit> {
       tasks[part] = :uncover
     }
 
-    arrange(edit pair, tasks)
+    arrange(edit pair, tasks, tracks_for)
 
     // A run doesn't stay centered where that would undo the uncovering.
     still_crowded = crowded_parents(with_centered(pair, centered), has_growth)
@@ -135,41 +159,41 @@ fn with_centered(take pair: Pair, centered: [(Size, Track)]) -> Pair {
   pair
 }
 
-fn arrange(edit pair: Pair, tasks: [Task]) {
+fn arrange(edit pair: Pair, tasks: [Task], tracks_for: fn(Pair, Parent) -> List<Track>) {
   proved require tasks.size == pair.tree.size()
   claim identical(pair, Pair { ..old pair, fits: pair.fits }) and skips(pair, tasks)
 
   pair.fits = List.filled(pair.tree.size(), Fit {})
-  arrange_along(edit pair, :across, tasks)
-  arrange_along(edit pair, :down, tasks)
+  arrange_along(edit pair, :across, tasks, tracks_for)
+  arrange_along(edit pair, :down, tasks, tracks_for)
 }
 
-fn arrange_along(edit pair: Pair, axis: Axis, tasks: [Task]) {
+fn arrange_along(
+  edit pair: Pair,
+  axis: Axis,
+  tasks: [Task],
+  tracks_for: fn(Pair, Parent) -> List<Track>,
+) {
   proved require skips(pair, tasks)
   claim identical(pair, Pair { ..old pair, fits: pair.fits }) and skips(pair, tasks)
 
   var right_growths = Map<Size, Pixels>()
   parents = parents_along(pair, axis, tasks)
-  for parent in take parents {
+  for next in take parents {
     invariant skips(pair, tasks)
 
-    var Parent { part, family, runs, sizing } = take parent
-    family.right_growth =
-      right_growths.get(part) else (if sizing.is_stretched { family.growth } else { sizing.own })
-    growths = allowed_growths(pair, part, family, runs, sizing)
+    var parent = take next
+    by_itself = if parent.sizing.is_stretched { parent.family.growth } else { parent.sizing.own }
+    parent.family.right_growth = right_growths.get(parent.part) else by_itself
+    Parent { part, family, sizing, .. } = parent
+
+    // No parent gives the screen a track, but it may hug.
     if part == root and axis == :down {
       height = Line { base: family.room + sizing.own }
       pair.fits[root] = Fit { down: Track { lead: Line { base: 0 }, length: height } }
-
-      // The screen scrolls, so its contents may hang below it.
-      family.hug = none
     }
 
-    var tracks = lay_out(part, family, runs)
-    if has_wrong_length(pair, part, family) {
-      excuse_contents(family, growths, it => lay_out(part, it, runs), edit tracks)
-    }
-
+    tracks = tracks_for(pair, parent)
     for at, member in family.members {
       var track = copy tracks[at]
       if member.sizing.hang is some(depth) { track.shortage = :hanging(depth) }
@@ -177,11 +201,4 @@ fn arrange_along(edit pair: Pair, axis: Axis, tasks: [Task]) {
       pair.fits[member.part] = pair.fits[member.part].with_track(axis, track)
     }
   }
-}
-
-fn lay_out(part: Size, family: Family, runs: Runs?) -> List<Track> {
-  across = runs else return stack(family)
-  var line = line_up(part, family, across)
-  hold_back(family, across, edit line)
-  line.tracks
 }

@@ -21,7 +21,7 @@ pub fn centered_runs(pair: Pair, has_growth: [Bool]) -> List<CenteredRun> {
     if has_growth[part] or not has_new_width(pair, part) { Task.skip } else { Task.center }
   })
 
-  if pair.has_older_rules or not tasks.has(:center) { return [] }
+  if not tasks.has(:center) { return [] }
   parents_along(pair, :across, tasks)
     .flat_map(it => centered_among(it.family, it.runs else panic("it's arranged across")))
 }

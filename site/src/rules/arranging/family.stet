@@ -49,7 +49,6 @@ pub data Family {
   // It's false if the members only need uncovering. Each is then a run by itself, and can't push.
   may_flow: Bool,
   tolerance: Size,
-  has_older_rules: Bool,
 }
 
 // Arrangements are compared by these, in this order. One with a clash or an overhang isn't

@@ -2,6 +2,7 @@
 // this goes from the inside out.
 import ../fit { Axis }
 import ../pair { Pair }
+import ../pixels { Pixels }
 import ../tree { Tree, root }
 import ./extents { Extent, Order }
 import ./family { Family, Member, Sizing }
@@ -19,8 +20,9 @@ pub table Task | may_flow: Bool {
   uncover      | false
 }
 
-// Only a family that's arranged across has runs. `sizing` is the parent's own.
-pub data Parent { part: Size, family: Family, runs: Runs?, sizing: Sizing }
+// Only a family that's arranged across has runs. `sizing` is the parent's own, and `hug` is the
+// growth that it would have if it hugged, if it may.
+pub data Parent { part: Size, family: Family, runs: Runs?, sizing: Sizing, hug: Pixels? }
 
 // The parts whose children are to be arranged, in order.
 pub fn parents_along(pair: Pair, axis: Axis, tasks: [Task]) -> List<Parent> {
@@ -86,14 +88,17 @@ fn parent_of(
     growth: growth_of(pair, part, axis),
     may_flow: tasks[part].may_flow,
     tolerance: pair.tolerance,
-    has_older_rules: pair.has_older_rules,
   }
 
   runs = if axis == :across { some(Runs(family)) } else { none }
   may_hug = if part == root { axis == :down } else { pair.tree.parts[part].kind != :text }
-  if may_hug and family.may_flow { family.hug = hug_of(pair, family, runs) }
+  hug = if may_hug and family.may_flow { hug_of(pair, family, runs) } else { none }
+  family.hug = hug
   sizing = sizing_of(pair, part, axis, family)
-  Parent { part, family, runs, sizing }
+
+  // The screen scrolls, so its contents may hang below it, even if it has hugged them.
+  if part == root { family.hug = none }
+  Parent { part, family, runs, sizing, hug }
 }
 
 fn extent_of(extents: [Extent]) -> Extent? {

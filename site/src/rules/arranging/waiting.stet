@@ -37,7 +37,7 @@ data Wall { at: Size, text: Size, end: Pixels }
 
 // `wide` has the members that are out of room.
 fn hold_those_that_moved_clear(family: Family, wide: Set<Size>, edit tracks: List<Track>) {
-  if wide.is_empty() or family.has_older_rules { return }
+  if wide.is_empty() { return }
 
   // A run that's held to its end or its middle pushes both ways.
   for is_forward in [true, false] {

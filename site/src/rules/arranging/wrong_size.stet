@@ -8,18 +8,20 @@ import ../tree { root }
 import ./family { Family, Member, Sizing }
 import ./growth { growth_of }
 import ./hugs { hangs, hug_around_stretched }
-import ./runs { Runs }
+import ./parents { Parent }
 import ./sizing { hug_of }
 
-// `growths` are those that the family's parent may have, and `lay_out` gives any family's tracks.
+// `lay_out` gives the tracks of the parent's children, at any size of that parent.
 pub fn excuse_contents(
-  family: Family,
-  growths: [Pixels],
+  pair: Pair,
+  parent: Parent,
   lay_out: fn(Family) -> List<Track>,
   edit tracks: List<Track>,
 ) {
-  if not family.may_flow or family.has_older_rules { return }
+  family = parent.family
+  if not family.may_flow or not has_wrong_length(pair, parent.part, family) { return }
 
+  growths = allowed_growths(pair, parent)
   var blamed = family.order.by_start.filter(at => is_out(family, family.members[at], tracks[at]))
   for turn, growth in growths {
     if blamed.is_empty() { return }
@@ -38,23 +40,18 @@ pub fn excuse_contents(
 }
 
 // Its own fix would change its length along the family's axis, or its parent's would.
-pub fn has_wrong_length(pair: Pair, part: Size, family: Family) -> Bool {
+fn has_wrong_length(pair: Pair, part: Size, family: Family) -> Bool {
   pair.is_apart(family.growth, family.right_growth)
     or (pair.slip(part) is some(slip) and pair.is_apart(slip.length(family.axis), 0))
 }
 
 // A part may have the size that its fix gives it, keep its own unless it has to hug, hug, or
 // stretch with its parent.
-pub fn allowed_growths(
-  pair: Pair,
-  part: Size,
-  family: Family,
-  runs: Runs?,
-  sizing: Sizing,
-) -> List<Pixels> {
+fn allowed_growths(pair: Pair, parent: Parent) -> List<Pixels> {
+  Parent { part, family, runs, sizing, .. } = parent
   var growths: List<Pixels> = [family.right_growth]
   if sizing.hang is none or hangs(resized(family, 0)).0 is none { growths.push(0) }
-  if family.hug is some(hug) {
+  if parent.hug is some(hug) {
     growths.push(hug)
     if hug_around_stretched(family, it => hug_of(pair, it, runs)) is some(other) {
       growths.push(other)

@@ -27,8 +27,7 @@ fn Review.remeasure_acceptances(edit self) {
 
   lapsed = @accepted.filter((part, it) => it.is_by_older_rules and @status(part) == :open)
   if lapsed.is_empty() { return }
-  var older = Pair { ..copy @pair, has_older_rules: true }
-  rearrange(edit older)
+  older = rearranged_strictly(@pair)
   for part, acceptance in lapsed {
     if acceptance.covers(older, part) and older.differs(part) {
       @accepted[part] = acceptance_of(@pair, part, acceptance.note)
