@@ -3,12 +3,12 @@ import storage
 import uuid
 import extra/undo
 import ./rules/findings { Finding }
-import ./rules/review { Review }
+import ./rules/review { Review, SavedScreen }
 import ./samples/samples
 
 const undo_steps = 100
 
-live saved = storage.slot("screens", samples.all(), on.outside_change: follow_other_tab())
+live saved = storage.slot("screens", to_save(samples.all()), on.outside_change: follow_other_tab())
 live saved_index = storage.slot("open-screen", 0, area: :session, shows_notice: false)
 
 pub var selected: Size? = none
@@ -22,7 +22,9 @@ pub var history = undo.History<List<Review>>.new(max_steps: undo_steps)
 // A note is only saved once it's finished, so that it's one step for Undo.
 var typed_note: (Finding, Text)? = none
 
-pub live screens: List<Review> = opened(@saved.value)
+pub live screens: List<Review> =
+  List.filled_by(@saved.value.size, index => @saved.value[index].opened(index))
+
 pub live open_index: Size = @saved_index.value.clamp(0, max(@screens.size - 1, 0))
 pub live open_review: Review? = @screens.get(@open_index)
 pub live findings: List<Finding> = @open_review?.findings() else []
@@ -30,16 +32,6 @@ pub live findings: List<Finding> = @open_review?.findings() else []
 pub live selected_finding: Finding? = @findings
   .filter(finding => @selected is some(part) and finding.parts.has(part))
   .min_by(finding => (@selects_direction != finding.is_of_direction(), finding.status != :open))
-
-// The samples have no ids at first, and nor has what an older page saved. Every tab gives them the
-// same ones, which are saved with the next change.
-fn opened(reviews: [Review]) -> List<Review> {
-  List.filled_by(reviews.size, index => {
-    var screen = reviews[index].restored()
-    if screen.id.is_empty() { screen.id = "{index} {screen.name()}" }
-    screen
-  })
-}
 
 pub fn open(index: Size) {
   @saved_index.set(index)
@@ -115,7 +107,13 @@ fn show(take next: List<Review>) {
     and next.size == @screens.size
     and next.get(index)?.pair.source == @open_review?.pair.source
   if not has_same_parts { open(index) }
-  @saved.set(next)
+  @saved.set(to_save(next))
+}
+
+fn to_save(take reviews: List<Review>) -> List<SavedScreen> {
+  var all = List<SavedScreen>()
+  for review in take reviews { all.push(review.saved()) }
+  all
 }
 
 // Undo would erase the other tab's work, and the selected part may be gone.

@@ -2,7 +2,8 @@
 // label, so one that was labeled with its own words has to be given such a label again.
 import ../rules/pair { Pair }
 import ../rules/tree { Part }
-import ./layer { Layer, plain_words }
+import ../rules/words { plain_words }
+import ./layer { Layer }
 import ./matching { has_outdated_pairs, layers_of, pair_up }
 import ./twins { find_twins, is_own_label }
 

@@ -3,7 +3,8 @@
 import json
 import ../rules/frame { Frame }
 import ../rules/tree { Direction, Kind }
-import ./layer { Layer, Unreadable, add_layer, max_depth_of_layers, plain_words, to_pixels }
+import ../rules/words { plain_words }
+import ./layer { Layer, Unreadable, add_layer, max_depth_of_layers, to_pixels }
 
 // Each box is an object in an array. The rest is room for Figma's wrapping, and for reading a box
 // that's too deep, so as to refuse it in the same words as in an outline.

@@ -19,27 +19,6 @@ pub data Layer {
   points: Direction? = none,
 }
 
-pub fn is_direction_mark(letter: Char) -> Bool { letter is '\u{200e}' | '\u{200f}' | '\u{61c}' }
-
-// Leaves out extra spaces, and invisible direction marks at either end. Labels are kept this way,
-// and a box's words are compared this way.
-pub fn plain_words(words: Str) -> Text {
-  spaced = words.words().list().join(" ")
-  var plain = spaced[..]
-  loop {
-    var (from_start, from_end) = (plain, plain)
-    if is_unseen(from_start.next_char()) {
-      plain = from_start
-    } else if is_unseen(from_end.next_back()) {
-      plain = from_end
-    } else {
-      return plain
-    }
-  }
-}
-
-fn is_unseen(letter: Char?) -> Bool { letter is some(it) and (it == ' ' or is_direction_mark(it)) }
-
 pub fn are_nested(layers: [Layer]) -> Bool {
   claim result
     == (layers.size > 0 and every index in 1..layers.size { layers[index].parent < index })

@@ -3,7 +3,8 @@ import ../rules/frame { Frame }
 import ../rules/pair { Pair }
 import ../rules/review { Review }
 import ../rules/tree { Edition, Layout, Part, Tree, root }
-import ./layer { Layer, are_nested, plain_words }
+import ../rules/words { plain_words }
+import ./layer { Layer, are_nested }
 import ./twins { find_twins }
 
 part proofs/matching

@@ -5,7 +5,8 @@
 //         Name 40,4 56x24 "Dinar"
 import ../rules/frame { Frame }
 import ../rules/tree { Direction, Kind }
-import ./layer { Layer, Unreadable, add_layer, is_direction_mark, plain_words, to_pixels }
+import ../rules/words { is_direction_mark, plain_words }
+import ./layer { Layer, Unreadable, add_layer, to_pixels }
 
 // A box that later lines may still be inside.
 data OpenBox { indent: Int, index: Size }

@@ -1,7 +1,8 @@
 // Works out which box of the original each Arabic box stands for.
 import unicode
 import ../rules/tree { root }
-import ./layer { Layer, are_nested, plain_words }
+import ../rules/words { plain_words }
+import ./layer { Layer, are_nested }
 import ./siblings { Likeness, Sibling, may_pair, pair_siblings }
 
 part proofs/twins
@@ -171,5 +172,5 @@ fn has_words(layer: Layer) -> Bool { not layer.words.is_empty() }
 // Design tools label text with its own words, so translating it changes its label.
 pub fn is_own_label(layer: Layer) -> Bool { plain_words(layer.label) == plain_words(layer.words) }
 
-// A label that an older page saved may not be plain.
+// A saved label may not be plain, as rules/review/saves.stet says.
 fn label_key(layer: Layer) -> Text { unicode.name_key(plain_words(layer.label)) }

@@ -1,5 +1,4 @@
-import json
-import ../tests/helpers/screens { differences, frame_of, review_of }
+import ../tests/helpers/screens { differences, frame_of, opened_from, review_of, stored }
 import ./review { Review }
 
 // Both flags follow the size of Back, which is in its right place.
@@ -102,5 +101,5 @@ test "new layouts have no fixes" {
 test "a decision is saved" {
   var review = with_back("left", "left")
   if each(false, true) { review.fix_all() } else { review.accept_finding(review.findings()[0]) }
-  expect json.try_decode<Review>(json.encode(review))?.restored() == review
+  expect opened_from(stored(review)) == review
 }

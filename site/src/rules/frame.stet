@@ -16,7 +16,7 @@ pub Frame is Json {
 // Nothing that's saved comes near this, since no number in a layout is over a million.
 const far = 1_000_000_000_000
 
-// A frame that was saved in whole pixels.
+// A frame that was saved in whole pixels. review/saves.stet lists the other older saves.
 data FrameV1 { x: Int, y: Int, width: Int, height: Int }
   where -far < x < far and -far < y < far and -far < width < far and -far < height < far
 

@@ -18,6 +18,7 @@ import ./tree {
   Direction, Layout, Part, Route, Tree, a_part_is_only_itself, are_distinct, root,
   routes_tell_parts_apart,
 }
+import ./words { plain_words }
 
 part review/acceptance, review/decisions, review/differences, review/reloading, review/saves
 part proofs/review
@@ -30,23 +31,16 @@ pub type Review {
   pub readonly loaded: Layout,
   accepted: Map<Size, Acceptance> = Map(),
   pub readonly arrows: Arrows = Arrows(),
-  // The parts that have been dragged or nudged. It's none in what an older page saved.
-  moved: Set<Size>? = none,
+  // The parts that have been dragged or nudged.
+  moved: Set<Size> = Set(),
   // Whether Reopen, a mark or an ignored slip may have made some fix needless since it was made.
-  pub readonly may_have_needless_fixes: Bool = true,
+  pub readonly may_have_needless_fixes: Bool = false,
   pub readonly loaded_fits: List<Fit> = [],
-  is_arranged: Bool = false,
 } where loaded.size == pair.arabic.size
-
-pub Review is Json {
-  is_saved = true
-  skip loaded_fits
-  skip is_arranged
-}
 
 // A parent that keeps its size, with no growth inside it, is judged as if nothing had grown, both
 // now and as it was loaded. Each function that makes or changes a review claims this. It isn't on
-// the type, since it would then be tested on every screen that's read.
+// the type, since it only holds of a saved screen once that has been arranged.
 spec fn Review.leaves_ungrown_alone(self) -> Bool {
   leaves_ungrown_alone(@pair)
     and leaves_ungrown_alone(Pair { ..@pair, arabic: @loaded, fits: @loaded_fits })
@@ -56,14 +50,7 @@ pub fn Review.new(take given: Pair) -> Review {
   claim result.leaves_ungrown_alone()
 
   pair = arranged(given)
-  Review {
-    loaded: pair.arabic,
-    loaded_fits: pair.fits,
-    pair,
-    moved: Set(),
-    may_have_needless_fixes: false,
-    is_arranged: true,
-  }
+  Review { loaded: pair.arabic, loaded_fits: pair.fits, pair }
 }
 
 fn Review.arrange_both(edit self) {
@@ -72,7 +59,6 @@ fn Review.arrange_both(edit self) {
   @loaded_fits = arranged(@as_loaded()).fits
   @pair.fits = @loaded_fits
   if @pair.arabic != @loaded { rearrange(edit @pair) }
-  @is_arranged = true
 }
 
 pub fn Review.name(self) -> Str { @pair.tree.label(root) }

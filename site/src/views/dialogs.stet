@@ -1,7 +1,6 @@
 // Which dialog is open, if any.
 import widgets/dialog
 import ../formats/editing { pair_up_again }
-import ../formats/layer { plain_words }
 import ../formats/matching { arabic_layers_to_edit, has_outdated_pairs, layers_of, pair_up }
 import ../formats/outline
 import ../report/wording
@@ -50,10 +49,7 @@ view EditLayouts(review: Review) {
   action load(pair: Pair) {
     skip if running
 
-    // Parts are known again by their labels, which an older page saved with their direction marks.
-    var reloaded = review
-    for part, it in review.pair.tree.parts { reloaded.set_label(part, plain_words(it.label)) }
-    reloaded.reload(pair)
+    var reloaded = review.with_new_layouts(pair)
 
     // A file seldom has the marks that were made on the page, but `keep` may have been deleted too.
     unmarked = left_unmarked(pair, reloaded)

@@ -3,26 +3,16 @@ part of review
 
 // What was accepted is one difference, so it stops counting if the part slips some other way.
 // `slip` is the part's frame less the expected one, and is none if the part is missing or extra.
-// If a centered part has two right places, older saves measure from the usual one, not the nearer.
-data Acceptance {
-  slip: Frame?,
-  note: Text = "",
-  is_from_usual_place: Bool = true,
-  is_by_older_rules: Bool = true,
-}
+data Acceptance { slip: Frame?, note: Text, measure: Measure = :current }
 
 fn acceptance_of(pair: Pair, part: Size, note: Str) -> Acceptance {
   claim is_for(result, pair, part) and result.note == note
 
-  Acceptance { slip: pair.slip(part), note, is_from_usual_place: false, is_by_older_rules: false }
+  Acceptance { slip: pair.slip(part), note }
 }
 
 fn Acceptance.covers(self, pair: Pair, part: Size) -> Bool {
-  if @is_from_usual_place and pair.slot(part) is some(slot) and pair.arabic[part] is some(actual) {
-    return are_alike(@slip, actual.minus(slot.usual_place(slot.expected(actual))))
-  }
-
-  are_alike(@slip, pair.slip(part))
+  are_alike(@slip, @measure.slip_of(pair, part))
 }
 
 spec fn is_for(acceptance: Acceptance, pair: Pair, part: Size) -> Bool {

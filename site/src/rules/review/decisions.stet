@@ -181,11 +181,11 @@ pub fn Review.move(edit self, part: Size, dx: Pixels, dy: Pixels) {
 
   before = copy @pair.arabic[part]
   repair.move(edit @pair, part, dx, dy)
-  if @pair.arabic[part] != before and edit @moved is some(parts) { parts.add(part) }
+  if @pair.arabic[part] != before { @moved.add(part) }
   rearrange(edit @pair)
 }
 
-pub fn Review.was_moved(self, part: Size) -> Bool { @moved?.has(part) == true }
+pub fn Review.was_moved(self, part: Size) -> Bool { @moved.has(part) }
 
 pub fn Review.set_keeps_direction(edit self, part: Size, keeps_direction: Bool) {
   claim @leaves_ungrown_alone()

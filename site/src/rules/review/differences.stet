@@ -150,7 +150,7 @@ pub spec fn Review.has_status(self, part: Size, status: Status) -> Bool {
 pub fn Review.is_accepted(self, part: Size) -> Bool {
   claim match @accepted.get(part) {
     none => not result
-    some(it) => it.is_from_usual_place
+    some(it) => it.measure == :usual_pixel
       or result
         == (is_slip_of(it.slip, @pair.arabic[part], @pair.expected(part)) and @pair.differs(part))
   }

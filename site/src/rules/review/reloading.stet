@@ -1,6 +1,15 @@
 // Carries the decisions on a screen over to its new layouts.
 part of review
 
+// What Edit layouts makes of a screen, however long ago that was saved.
+pub fn Review.with_new_layouts(take self, pair: Pair) -> Review {
+  claim result.leaves_ungrown_alone()
+
+  @make_labels_plain()
+  @reload(pair)
+  self
+}
+
 // Starts over with new layouts, as when the corrections have been made. What was marked or accepted
 // carries over to the parts that have the same routes.
 pub fn Review.reload(edit self, pair: Pair) {

@@ -1,12 +1,12 @@
 // Screens with all sorts of fractions are written out as text, and judged by the numbers that were
 // written. So it doesn't matter where between the file and the correction list one might be lost.
-import json
 import random { Rng }
 import ../../formats/matching { arabic_layers_to_edit, layers_of, pair_up }
 import ../../formats/outline
 import ../../formats/reading { read_layout }
 import ../../report/corrections { list_for }
 import ../../rules/review { Review }
+import ../helpers/screens { opened_from, stored }
 
 // Lengths are counted in hundred-thousandths, so that the tests' own sums are exact.
 const pixel = 100_000
@@ -108,9 +108,7 @@ fn reviews(source: [Sketch], arabic: [Sketch]) -> List<Review> {
   var all = List<Review>()
   for format in Format.all {
     loaded = compared(written(source, format), written(arabic, format))
-    all.push(
-      json.try_decode<Review>(json.encode(loaded))?.restored() else panic("it was just saved")
-    )
+    all.push(opened_from(stored(loaded)))
     all.push(
       compared(
         outline.write(layers_of(loaded.pair.tree, loaded.pair.source, :source)),

@@ -1,5 +1,4 @@
 // Drawn screens are reviewed twice over: as they are, and with arrows on their parts.
-import json
 import random { Rng }
 import ../../formats/matching { fixed_layers, layers_of, pair_up }
 import ../../formats/outline { parse, write }
@@ -11,6 +10,7 @@ import ../../rules/review { Review }
 import ../../rules/tree { Direction, Part, Tree, root }
 import ../helpers/drawn_designs { careless_pair }
 import ../helpers/drawn_screens { drawn_pair }
+import ../helpers/screens { opened_from, stored }
 
 fn with_arrows(edit rng: Rng, pair: Pair) -> Pair {
   ways: List<Direction?> = [none, :left, :left, :right, :right]
@@ -105,7 +105,7 @@ test "after any decisions, just the arrows that are wrong are open or accepted" 
   for _ in 0..5 {
     (_, review) = reviewed(edit rng)
     expect listed(review, [:open, :accepted]) == wrong_parts(review)
-    expect json.try_decode<Review>(json.encode(review))?.restored() == review
+    expect opened_from(stored(review)) == review
   }
 }
 

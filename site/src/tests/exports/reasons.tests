@@ -1,9 +1,8 @@
-import json
 import test_tabs { BrowserTab, css }
 import ../../report/corrections { list_for }
 import ../../rules/review { Review }
 import ../helpers/page { open_with }
-import ../helpers/screens { review_of }
+import ../helpers/screens { opened_from, review_of, stored }
 
 fn csv_rows(tab: BrowserTab) -> List<Text> {
   tab.click("Export corrections")
@@ -72,11 +71,10 @@ test "a move is remembered, and is worked out for a screen that an older page sa
   var review = review_of(dot, "S 360x100 / > Dot 320,8 24x24")
   review.move(1, -3, 0)
   review.accept([1])
-  saved = json.encode(review)
+  saved = stored(review)
   expect saved.contains(`"moved":[1]`)
   text = if each(false, true) { saved.replace(`"moved"`, `"unknown"`) } else { saved }
-  expect reasons(json.decode<Review>(text).restored())
-    == ["By hand: Adjusted during the review. Move 3 px left"]
+  expect reasons(opened_from(text)) == ["By hand: Adjusted during the review. Move 3 px left"]
 }
 
 test "so is which parts had to follow the other corrections" {
@@ -86,8 +84,8 @@ test "so is which parts had to follow the other corrections" {
   )
   review.accept([1])
   review.fix_all()
-  older = json.encode(review).replace(`"moved"`, `"unknown"`).replace("may_have_needless", "no")
-  opened = json.decode<Review>(older).restored()
+  older = stored(review).replace(`"moved"`, `"unknown"`).replace("may_have_needless", "no")
+  opened = opened_from(older)
   expect opened.may_have_needless_fixes
   expect reasons(opened)[2] == "Spacing: C has to follow the other corrections. Move 15 px left"
 }

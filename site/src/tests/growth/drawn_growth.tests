@@ -1,5 +1,4 @@
 // What has to hold on any drawn screen whose text has changed size.
-import json
 import random
 import ../../rules/fit { Fit }
 import ../../rules/frame { Frame }
@@ -9,6 +8,7 @@ import ../../rules/review { Review }
 import ../../rules/tree { root }
 import ../helpers/drawn_designs { careless_pair, designed_pair }
 import ../helpers/drawn_screens { drawn_pair, drawn_review }
+import ../helpers/screens { opened_from, stored }
 
 fn differing(review: Review) -> List<Size> {
   List.filled_by(review.loaded.size, at => Size(at)).filter(part => review.pair.differs(part))
@@ -176,6 +176,6 @@ test "after any decisions, a review that's saved and read again is judged the sa
   for _ in 0..10 {
     var review = drawn_review(edit rng)
     if rng.below(4) == 0 { review.fix_all() }
-    expect json.try_decode<Review>(json.encode(review))?.restored() == review
+    expect opened_from(stored(review)) == review
   }
 }

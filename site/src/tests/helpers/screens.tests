@@ -1,4 +1,5 @@
 // Builds screens from short outlines, and reads back what the rules make of them.
+import json
 import ../../formats/layer { Layer }
 import ../../formats/matching { pair_up }
 import ../../formats/outline { parse }
@@ -6,7 +7,7 @@ import ../../report/corrections { list_for }
 import ../../report/wording { explain }
 import ../../rules/arranging/arrangement { arranged }
 import ../../rules/pair { Pair }
-import ../../rules/review { Review }
+import ../../rules/review { Review, SavedScreen }
 
 const indents = ascii_set(">")
 
@@ -72,4 +73,13 @@ pub fn advice(review: Review) -> List<Text> {
     explanation = explain(review.pair, finding)
     "{explanation.problem}. {explanation.remedy}"
   })
+}
+
+pub fn stored(review: Review) -> Text { json.encode(review.saved()) }
+
+// The screen that a page opens from that text, less the id that it would be given.
+pub fn opened_from(text: Str) -> Review {
+  var review = (json.try_decode<SavedScreen>(text) else panic("it can't be read")).opened(0)
+  review.id = ""
+  review
 }
