@@ -1,9 +1,7 @@
-// Joins two editions into one tree, and takes them apart again.
+// Joins two editions into one tree. writing.stet takes them apart again.
 import ../rules/frame { Frame }
 import ../rules/pair { Pair }
-import ../rules/review { Review }
-import ../rules/tree { Edition, Layout, Part, Tree, root }
-import ../rules/words { plain_words }
+import ../rules/tree { Layout, Part, Tree, root }
 import ./layer { Layer, are_nested }
 import ./twins { find_twins }
 
@@ -134,98 +132,4 @@ fn source_part(layer: Layer) -> Part {
     source_words: layer.words,
     source_points: layer.points,
   }
-}
-
-// The layers of one edition. With `has_arabic_listing`, they have the Arabic edition's own labels
-// and order.
-pub fn layers_of(
-  parts: Tree,
-  layout: [Frame?],
-  edition: Edition,
-  has_arabic_listing: Bool = false,
-) -> List<Layer> {
-  var layers = List<Layer>(), layer_of: List<Size> = List.filled(parts.size(), 0)
-  for index in listed_order(parts, has_arabic_listing) {
-    part = parts.parts[index]
-    frame = layout[index] else continue
-    layer_of[index] = layers.size
-    layers.push(Layer {
-      label: if has_arabic_listing { part.arabic_label else part.label } else { part.label },
-      parent: layer_of[part.parent],
-      frame,
-      kind: part.kind,
-      words: part.words(edition),
-      keeps_direction: part.keeps_direction,
-      points: part.points(edition),
-    })
-  }
-
-  layers
-}
-
-fn listed_order(parts: Tree, has_arabic_listing: Bool) -> List<Size> {
-  order = List.filled_by(parts.size(), it => Size(it))
-  if has_arabic_listing { order.sorted_by(it => parts.parts[it].arabic_index) } else { order }
-}
-
-// The marks are left to the original, so that there's one place to edit them.
-pub fn arabic_layers_to_edit(pair: Pair) -> List<Layer> {
-  arabic_layers(pair).map(layer => Layer { ..layer, keeps_direction: false })
-}
-
-// The Arabic edition is written under its original's labels, so that its words can be changed, and
-// in that order. But labels and order decide the pairs, so it keeps its own if those would change.
-fn arabic_layers(pair: Pair) -> List<Layer> {
-  has_arabic_listing = not keeps_pairs(pair, has_arabic_listing: false)
-  layers_of(pair.tree, pair.arabic, :arabic, has_arabic_listing: has_arabic_listing)
-}
-
-// The Arabic edition with its fixes and its marks.
-pub fn fixed_layers(review: Review) -> List<Layer> {
-  loaded = review.loaded
-  came_outdated = has_outdated_pairs(review.as_loaded())
-  var pair = copy review.pair
-  for part, points in review.directions() { pair.tree.set_arabic_points(part, points) }
-
-  // A part that a fix has added comes last, with its original's label and words.
-  for part, frame in loaded {
-    if frame is not none { continue }
-    original = copy pair.tree.parts[part]
-    pair.tree.translate(part, loaded.size + part, original.label, original.source_words)
-  }
-
-  // It may then be taken for a namesake that has words in only one edition.
-  if not has_outdated_pairs(pair) { return arabic_layers(pair) }
-  plain = worded_alike(pair, Set())
-  if not has_outdated_pairs(plain) { return arabic_layers(plain) }
-
-  // And once each edition has as many, a box that shows another's words may be taken for that one.
-  plainer = worded_alike(pair, Set.of(pair.tree.parts.map(it => plain_words(it.source_words))))
-  is_better = not came_outdated and not has_outdated_pairs(plainer)
-  arabic_layers(if is_better { plainer } else { pair })
-}
-
-// Gives a part its original's words, or none, if it has words in only one edition, or if its Arabic
-// words are among `misleading`.
-fn worded_alike(pair: Pair, misleading: Set<Text>) -> Pair {
-  var plain = copy pair
-  for part, it in pair.tree.parts {
-    is_lopsided = it.source_words.is_empty() != it.arabic_words.is_empty()
-    if pair.is_in_both(part) and (is_lopsided or misleading.has(plain_words(it.arabic_words))) {
-      plain.tree.translate(part, it.arabic_index, it.label, it.source_words)
-    }
-  }
-
-  plain
-}
-
-// Whether a saved screen has pairs that its layouts wouldn't be given now.
-pub fn has_outdated_pairs(pair: Pair) -> Bool { [false, true].all(it => not keeps_pairs(pair, it)) }
-
-// Whether each Arabic box would find the same original again, if it were listed that way.
-fn keeps_pairs(pair: Pair, has_arabic_listing: Bool) -> Bool {
-  source = layers_of(pair.tree, pair.source, :source)
-  arabic = layers_of(pair.tree, pair.arabic, :arabic, has_arabic_listing: has_arabic_listing)
-  listed = listed_order(pair.tree, has_arabic_listing).filter(it => pair.arabic[it] is not none)
-  find_twins(source, arabic) == listed.map(part => if part < source.size { part } else { none })
 }

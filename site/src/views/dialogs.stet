@@ -1,8 +1,9 @@
 // Which dialog is open, if any.
 import widgets/dialog
 import ../formats/editing { pair_up_again }
-import ../formats/matching { arabic_layers_to_edit, has_outdated_pairs, layers_of, pair_up }
+import ../formats/matching { pair_up }
 import ../formats/outline
+import ../formats/writing { arabic_layers_to_edit, pairs_survive_writing, source_layers }
 import ../report/wording
 import ../rules/pair { Pair }
 import ../rules/review { Review }
@@ -75,7 +76,9 @@ view EditLayouts(review: Review) {
   }
 
   pair = review.as_loaded()
-  is_outdated = has_outdated_pairs(pair)
+
+  // Only a screen that was saved under an older rule for pairing has pairs that writing would lose.
+  is_outdated = not pairs_survive_writing(pair)
   afresh = if is_outdated {
     "This screen was paired by an older rule, and will be paired afresh"
   } else {
@@ -84,7 +87,7 @@ view EditLayouts(review: Review) {
 
   <LayoutDialog
     title="Layouts of {review.name()}"
-    first_source={outline.write(layers_of(pair.tree, pair.source, :source))}
+    first_source={outline.write(source_layers(pair))}
     first_arabic={outline.write(arabic_layers_to_edit(pair))}
     caution="{afresh}, without your fixes. Differences that you accepted stay accepted."
     loads_unchanged={is_outdated}

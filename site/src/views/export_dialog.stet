@@ -4,8 +4,8 @@ import icons { Icon }
 import extra/data_table
 import widgets/dialog
 import widgets/toasts
-import ../formats/matching { fixed_layers }
 import ../formats/outline
+import ../formats/writing { fixed_layers }
 import ../report/corrections { Correction, list_for, to_checklist, to_csv }
 import ../rules/review { Review }
 import ../workspace

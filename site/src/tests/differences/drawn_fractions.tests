@@ -1,9 +1,10 @@
 // Screens with all sorts of fractions are written out as text, and judged by the numbers that were
 // written. So it doesn't matter where between the file and the correction list one might be lost.
 import random { Rng }
-import ../../formats/matching { arabic_layers_to_edit, layers_of, pair_up }
+import ../../formats/matching { pair_up }
 import ../../formats/outline
 import ../../formats/reading { read_layout }
+import ../../formats/writing { arabic_layers_to_edit, source_layers }
 import ../../report/corrections { list_for }
 import ../../rules/review { Review }
 import ../helpers/screens { opened_from, stored }
@@ -98,9 +99,9 @@ fn written(boxes: [Sketch], format: Format, index: Size = 0, origin: (Int, Int) 
 }
 
 fn compared(source: Str, arabic: Str) -> Review {
-  (:readable(source_layers), :readable(arabic_layers)) =
+  (:readable(original_boxes), :readable(arabic_boxes)) =
     (read_layout(source), read_layout(arabic)) else panic("both are well formed")
-  Review(pair_up(source_layers, arabic_layers))
+  Review(pair_up(original_boxes, arabic_boxes))
 }
 
 // A screen as it's loaded in each format, after a reload, and after a trip through Edit layouts.
@@ -111,7 +112,7 @@ fn reviews(source: [Sketch], arabic: [Sketch]) -> List<Review> {
     all.push(opened_from(stored(loaded)))
     all.push(
       compared(
-        outline.write(layers_of(loaded.pair.tree, loaded.pair.source, :source)),
+        outline.write(source_layers(loaded.pair)),
         outline.write(arabic_layers_to_edit(loaded.pair)),
       )
     )

@@ -1,7 +1,8 @@
 // Drawn screens are reviewed twice over: as they are, and with arrows on their parts.
 import random { Rng }
-import ../../formats/matching { fixed_layers, layers_of, pair_up }
+import ../../formats/matching { pair_up }
 import ../../formats/outline { parse, write }
+import ../../formats/writing { fixed_layers, source_layers }
 import ../../report/corrections { Correction, list_for }
 import ../../rules/findings { Finding, Status }
 import ../../rules/pair { Pair }
@@ -115,7 +116,7 @@ test "in the layout that's saved after Fix all, only accepted arrows are wrong" 
     var (_, review) = reviewed(edit rng)
     labels = listed(review, [:accepted]).map(part => "{review.pair.tree.label(part)}")
     review.fix_all()
-    source = write(layers_of(review.pair.tree, review.pair.source, :source))
+    source = write(source_layers(review.pair))
     review.reload(pair_up(parse(source), parse(write(fixed_layers(review)))))
     expect wrong_parts(review) == listed(review, [:accepted])
     expect wrong_parts(review).map(part => "{review.pair.tree.label(part)}").sorted()

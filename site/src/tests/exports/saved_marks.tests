@@ -1,7 +1,8 @@
 import random
 import test_tabs { BrowserTab }
 import ../../formats/layer { Layer }
-import ../../formats/matching { fixed_layers, layers_of, pair_up }
+import ../../formats/matching { pair_up }
+import ../../formats/writing { fixed_layers, source_layers }
 import ../../rules/frame { Frame }
 import ../../rules/review { Review }
 import ../helpers/drawn_screens { drawn_review }
@@ -59,8 +60,7 @@ test "after any decisions, a saved layout needs no marks from its original" (see
   for _ in 0..10 {
     var review = drawn_review(edit rng)
     if rng.below(2) == 0 { review.fix_all() }
-    unmarked = layers_of(review.pair.tree, review.pair.source, :source)
-      .map(it => Layer { ..it, keeps_direction: false })
+    unmarked = source_layers(review.pair).map(it => Layer { ..it, keeps_direction: false })
     expect described(Review(pair_up(unmarked, fixed_layers(review)))) == described(review)
   }
 }

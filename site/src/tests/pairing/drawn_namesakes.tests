@@ -1,8 +1,9 @@
 // Layouts are drawn from a few labels, so that namesakes are common. A box's x says which it is.
 import random { Rng }
 import ../../formats/layer { Layer }
-import ../../formats/matching { arabic_layers_to_edit, fixed_layers, pair_up }
+import ../../formats/matching { pair_up }
 import ../../formats/outline { parse, write }
+import ../../formats/writing { arabic_layers_to_edit, fixed_layers }
 import ../../rules/pixels { Pixels }
 import ../../rules/review { Review }
 import ../helpers/screens

@@ -2,8 +2,9 @@ import random { Rng }
 import test_tabs { BrowserTab, css }
 import ../../formats/editing { pair_up_again }
 import ../../formats/layer { Layer }
-import ../../formats/matching { arabic_layers_to_edit, layers_of, pair_up }
+import ../../formats/matching { pair_up }
 import ../../formats/outline { parse, write }
+import ../../formats/writing { arabic_layers_to_edit, source_layers }
 import ../../rules/frame { Frame }
 import ../../rules/pair { Pair }
 import ../../rules/pixels { Pixels }
@@ -134,7 +135,7 @@ test "after any rewordings, Edit layouts pairs texts as Add a screen would" (see
     var (source_file, arabic_file) = editions(edit rng)
     var pair = pair_up(source_file, arabic_file)
     for _ in 0..4 {
-      var source = layers_of(pair.tree, pair.source, :source), arabic = arabic_layers_to_edit(pair)
+      var source = source_layers(pair), arabic = arabic_layers_to_edit(pair)
       x = Pixels(rng.below(source.size))
       if rng.below(3) > 0 {
         words = english[rng.below(english.size)]
