@@ -1,7 +1,8 @@
 import ../tests/helpers/screens { pair_of }
+import ./exports { to_checklist }
 
 fn lines(review: Review) -> List<Text> {
-  list_for([review]).map(it => "{it.status.name}, {it.trace.cause}, {it.part}: {it.change}")
+  list_for([review]).map(it => "{it.status.name}, {it.trace.cause.title}, {it.part}: {it.change}")
 }
 
 const card = "Card 20,10 200x80 / > Icon 8,30 20x20"

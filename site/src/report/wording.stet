@@ -1,5 +1,6 @@
 // Puts findings and changes into a designer's words.
 import ../rules/causes { is_on_wrong_side }
+import ../rules/changes { Change }
 import ../rules/findings { Finding }
 import ../rules/frame { Frame }
 import ../rules/mirror { mirrored_direction }
@@ -13,6 +14,7 @@ const most_names = 5
 const most_rows = 3
 
 pub const by_other_corrections = "Put right by the other corrections"
+pub const adjusted_by_hand = "Adjusted during the review"
 
 // What's wrong, and what to change in the design so that it's right.
 pub data Explanation { problem: Text, remedy: Text }
@@ -184,6 +186,38 @@ pub fn fix_for(pair: Pair, finding: Finding, part: Size) -> Text {
   if finding.reason is :wrong_way(way) { return turn(way.opposite(), way) }
   change(pair.arabic[part], pair.expected(part), points: mirrored_direction(pair.tree, part))
 }
+
+// What a row of the correction list says to do, starting from the layout as it was `loaded`.
+pub fn instruction(loaded: Pair, needed: Change, is_due_to_resizing: Bool) -> Text {
+  Change { part, status, from, to } = needed
+  container = container_of(loaded, part)
+  if from == to and status != :accepted {
+    return if is_due_to_resizing {
+      "Put right by resizing {container}"
+    } else {
+      by_other_corrections
+    }
+  }
+
+  step = change(from, to, points: mirrored_direction(loaded.tree, part))
+  if from == loaded.arabic[part] { return step }
+  is_added = loaded.arabic[loaded.tree.parent(part)] is none
+  "{step}, once {container} is {if is_added { "added" } else { "resized" }}"
+}
+
+pub fn will_not_fit(pair: Pair, part: Size) -> Text {
+  "{pair.tree.label(part)} won't fit once {container_of(pair, part)} is resized"
+}
+
+pub fn has_to_follow(pair: Pair, part: Size) -> Text {
+  "{pair.tree.label(part)} has to follow the other corrections"
+}
+
+pub fn changed_earlier(pair: Pair, part: Size) -> Text {
+  "{pair.tree.label(part)} was changed earlier in the review"
+}
+
+fn container_of(pair: Pair, part: Size) -> Str { pair.tree.label(pair.tree.parent(part)) }
 
 pub fn turn(from: Direction, to: Direction) -> Text {
   if from == to { "Leave as it is" } else { "Turn to point {to.name}" }

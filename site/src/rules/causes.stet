@@ -15,16 +15,19 @@ import ./tree { Direction, root }
 
 part proofs/causes
 
-pub table Cause | title: Str {
-  order         | "Order"
-  padding       | "Padding"
-  alignment     | "Alignment"
-  spacing       | "Spacing"
-  overlap       | "Overlap"
-  direction     | "Direction"
-  size          | "Size"
-  missing       | "Missing"
-  extra         | "Extra"
+pub table Cause  | title: Str {
+  order          | "Order"
+  padding        | "Padding"
+  alignment      | "Alignment"
+  spacing        | "Spacing"
+  overlap        | "Overlap"
+  direction      | "Direction"
+  size           | "Size"
+  missing        | "Missing"
+  extra          | "Extra"
+  // Only the correction list has these two, for a part that came right.
+  by_hand        | "By hand"
+  earlier_change | "Earlier change"
 }
 
 pub type Side = right | left | top

@@ -1,12 +1,14 @@
 // Shows the correction list, and hands it over.
 import browser
+import fields
 import icons { Icon }
 import extra/data_table
 import widgets/dialog
 import widgets/toasts
 import ../formats/outline
 import ../formats/writing { fixed_layers }
-import ../report/corrections { Correction, list_for, to_checklist, to_csv }
+import ../report/corrections { Correction, list_for }
+import ../report/exports { to_checklist, to_csv }
 import ../rules/review { Review }
 import ../workspace
 
@@ -53,7 +55,7 @@ pub view ExportDialog(review: Review, on.close) {
         " {@open_count.with_noun("part is", "parts are")} still open, and listed with the suggested fix."
       }
     </p>
-    <CorrectionTable rows={@rows} shows_screen={@has_all_screens}/>
+    <CorrectionTable corrections={@rows} shows_screen={@has_all_screens}/>
     <footer>
       <button class="ghost aside" on.click={download_layout()}>
         <Icon name={icons.file_text}/>"Save this screen's fixed layout"
@@ -69,14 +71,20 @@ pub view ExportDialog(review: Review, on.close) {
   </dialog.Dialog>
 }
 
-view CorrectionTable(rows: List<Correction>, shows_screen: Bool) {
+// A column sorts by its field, so the cause is here by its title.
+data TableRow { correction: Correction, cause: Text }
+
+TableRow is fields.Fields
+
+view CorrectionTable(corrections: List<Correction>, shows_screen: Bool) {
+  live rows = corrections.map(it => TableRow { correction: it, cause: it.trace.cause.title })
   live columns = [
-    data_table.column("part", "Part", cell_class: "wrap"),
-    data_table.column("trace.cause", "Cause", cell_class: "wrap"),
-    data_table.column("change", "Correction", width: 310, cell_class: "wrap"),
-    data_table.column("status", "Status", width: 150, cell_class: "wrap"),
+    data_table.column("correction.part", "Part", cell_class: "wrap"),
+    data_table.column("cause", "Cause", cell_class: "wrap"),
+    data_table.column("correction.change", "Correction", width: 310, cell_class: "wrap"),
+    data_table.column("correction.status", "Status", width: 150, cell_class: "wrap"),
   ]
-  live table = data_table.table(rows, row => row.id, @columns, is_paged: false)
+  live table = data_table.table(@rows, row => row.correction.id, @columns, is_paged: false)
 
   <data_table.Table
     table={@table}
@@ -84,14 +92,15 @@ view CorrectionTable(rows: List<Correction>, shows_screen: Bool) {
     empty="There's nothing to correct."
     style.max-height="58vh"
   >
-    view cell(row, field) {
+    view cell(shown, field) {
+      row = shown.correction
       <div>
         match field {
-          "part" => {
+          "correction.part" => {
             "{row.part}" if shows_screen { <small>{row.screen}</small> }
           }
-          "trace.cause" => { "{row.trace.cause}" <small>{row.trace.problem}</small> }
-          "change" => {
+          "cause" => { "{shown.cause}" <small>{row.trace.problem}</small> }
+          "correction.change" => {
             "{row.change}" <small class="frames">"{row.from} → {row.to}"</small>
           }
           else => {

@@ -82,7 +82,7 @@ fn reviewed(edit rng: Rng) -> (Review, Review) {
 }
 
 fn frame_rows(review: Review) -> List<Correction> {
-  list_for([review]).filter(row => row.trace.cause != "Direction").map(row => Correction {
+  list_for([review]).filter(row => row.trace.cause != :direction).map(row => Correction {
     ..row,
     id: "",
     part_id: 0,

@@ -1,6 +1,7 @@
 // Whatever things are called, the checklist has to read the same once it's shown as Markdown.
 import random
-import ../../report/corrections { list_for, to_checklist }
+import ../../report/corrections { list_for }
+import ../../report/exports { to_checklist }
 import ../helpers/screens { review_of }
 
 // The name is on the screen, a container, parts of each status and a note.

@@ -1,6 +1,7 @@
 // The list is checked against the page, and is followed word for word, on drawn screens.
 import random
-import ../../report/corrections { Correction, list_for, to_checklist }
+import ../../report/corrections { Correction, list_for }
+import ../../report/exports { to_checklist }
 import ../../report/wording
 import ../../rules/arranging/arrangement { rearrange }
 import ../../rules/frame { Frame, are_alike }
@@ -74,7 +75,7 @@ test "so it does on rows and columns that haven't made room for their text" (see
   for _ in 0..5 {
     review = Review(careless_pair(edit rng))
     expect followed(review).arabic == review.finished().arabic
-    expect list_for([review]).all(row => row.status == :open and row.trace.cause != "By hand")
+    expect list_for([review]).all(row => row.status == :open and row.trace.cause != :by_hand)
   }
 }
 
@@ -164,7 +165,7 @@ test "a new screen's rows have the page's causes and the page's moves" (seed: u3
     for finding in review.findings() {
       for part in finding.parts {
         row = row_for(review, rows, part) else panic("it has no row")
-        expect row.trace.cause == finding.reason.cause().title
+        expect row.trace.cause == finding.reason.cause()
         sentences = wording.swap_sentences(pair, swaps.get(part) else [])
         expect row.trace.problem
           == ([wording.explain(pair, finding).problem] + sentences).join(". ")

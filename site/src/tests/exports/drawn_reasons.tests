@@ -67,7 +67,7 @@ test "every reason in the list is something that happened" (seed: u32) {
       }
 
       if words.contains("Put right") { expect row.from == row.to }
-      if row.trace.cause == "By hand" { expect moved.has(part) and row.from != row.to }
+      if row.trace.cause == :by_hand { expect moved.has(part) and row.from != row.to }
 
       // Unless some fix has lost its reason, a part that came right only changes for others.
       if not (review.as_loaded().differs(part) or moved.has(part) or has_gone_back) {

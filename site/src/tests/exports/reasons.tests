@@ -45,7 +45,7 @@ test "a part that nobody moved has to follow the other corrections" with test_ta
 }
 
 fn reasons(review: Review) -> List<Text> {
-  list_for([review]).map(it => "{it.trace.cause}: {it.trace.problem}. {it.change}")
+  list_for([review]).map(it => "{it.trace.cause.title}: {it.trace.problem}. {it.change}")
 }
 
 test "a container isn't given the credit, just because it's resized too" {

@@ -106,7 +106,7 @@ test "a card that has to hug says so, and needs the room itself" {
 
 test "parts that are right until their row is resized have rows that say so" {
   review = review_of(inbox, arabic_inbox((120, 252), 88, icon: 380, row: "0,0 420x40"))
-  expect list_for([review]).map(it => "{it.trace.cause}: {it.trace.problem}") == [
+  expect list_for([review]).map(it => "{it.trace.cause.title}: {it.trace.problem}") == [
     "Size: Row is a different size",
     "Size: Label won't fit once Row is resized",
     "Spacing: Badge has to follow the other corrections",
@@ -118,7 +118,7 @@ test "a card has to hug what its text will push out of it" {
     `S 360x640 / > Card 16,16 328x56 / >> Body 16,8 296x24 "Hello" / >> Note 16,36 296x12 / > Next 16,80 328x44`,
     `S 360x640 / > Card 16,16 328x56 / >> Body 16,8 296x48 "مرحبا" / >> Note 16,36 296x12 / > Next 16,80 328x44`,
   )
-  expect list_for([review]).map(it => "{it.trace.cause}, {it.part}: {it.change}") == [
+  expect list_for([review]).map(it => "{it.trace.cause.title}, {it.part}: {it.change}") == [
     "Size, Card: Resize to 328 × 80",
     "Overlap, Card › Note: Move 24 px down",
     "Overlap, Next: Move 24 px down",
