@@ -19,8 +19,13 @@ pub fn pair_up_again(earlier: Pair, source: [Layer], arabic: [Layer]) -> Pair {
     arabic.map(box => if borrowed_labels.has(box.label) { with_own_label(box) } else { box })
   has_rewording = is_reworded(original_before(earlier, borrowed_labels), source)
     or is_reworded(layers_of(earlier.tree, earlier.arabic, :source), arabic)
-  to_pair = if has_rewording { labeled_for_rewording(source, arabic, self_labeled) } else { arabic }
-  with_arabic_labels(pair_up(source, to_pair), self_labeled)
+  pair = if has_rewording {
+    pair_up(source, labeled_for_rewording(source, arabic, self_labeled))
+  } else {
+    pair_up(source, arabic)
+  }
+
+  with_arabic_labels(pair, self_labeled)
 }
 
 // It came labeled with its own Arabic words, so the editor shows it under its original's label.
