@@ -35,7 +35,7 @@ pub fn pair_up(source_layers: [Layer], arabic_layers: [Layer]) -> Pair {
         }
   }
 
-  claim result.tree.fits(result.source) and result.tree.fits(result.arabic)
+  claim result.tree.has_layout(result.source) and result.tree.has_layout(result.arabic)
 
   var parts = tree_of(source_layers)
   part_of = add_extras(edit parts, arabic_layers, find_twins(source_layers, arabic_layers))

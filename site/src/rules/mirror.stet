@@ -158,7 +158,7 @@ pub proof fn only_a_marked_group_protects(tree: Tree, part: Size) {
 
 // Flipping each part in its parent adds up to a reflection of the whole screen.
 pub proof fn the_rest_is_reflected(tree: Tree, before: [Frame?], after: [Frame?], part: Size) {
-  require is_mirror(tree, before, after) and tree.fits(before)
+  require is_mirror(tree, before, after) and tree.has_layout(before)
   require part < tree.size() and not tree.is_protected(part)
   claim if before[part] is some(frame) and before[root] is some(screen) {
     tree.left_edge(after, part)

@@ -208,7 +208,7 @@ pub spec fn Tree.left_edge(self, layout: [Frame?], part: Size) -> Int {
 }
 
 // Whether a layout is one of this tree's, in which every part has its parent too.
-pub spec fn Tree.fits(self, layout: [Frame?]) -> Bool {
+pub spec fn Tree.has_layout(self, layout: [Frame?]) -> Bool {
   layout.size == @parts.size and every part in 1..layout.size {
     layout[part] is none or layout[@parts[part].parent] is not none
   }

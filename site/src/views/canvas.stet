@@ -4,7 +4,7 @@ import ../rules/pair { Pair }
 import ../rules/pixels { Pixels }
 import ../rules/tree { Direction, Edition, Tree, root }
 import ../workspace
-import ./marks { part_at }
+import ./overlay_geometry { part_at }
 import ./shapes { shapes_of }
 
 // Draws a screen. Its children are drawn over the shapes, in the screen's own pixels. A click

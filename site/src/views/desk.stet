@@ -4,7 +4,7 @@ import widgets/tabs
 import ../rules/review { Review }
 import ../workspace
 import ./finding_list { FindingList }
-import ./layers { Layers }
+import ./parts_panel { PartsPanel }
 import ./stage { Stage }
 
 const wide_window = "(min-width: 1000px)"
@@ -41,7 +41,7 @@ view WideDesk(review: Review) {
   <Panes panes={columns}>
     view pane(index) {
       match index {
-        0 => <Layers key={workspace.open_index} review={review}/>
+        0 => <PartsPanel key={workspace.open_index} review={review}/>
         1 => <Stage key={workspace.open_index} review={review}/>
         else => <FindingList key={workspace.open_index} review={review}/>
       }
@@ -67,7 +67,7 @@ view NarrowDesk(review: Review) {
     <tabs.Panel id="panels" class="screen-panel">
       match @panel {
         :differences => <FindingList review={review}/>
-        :parts => <Layers review={review}/>
+        :parts => <PartsPanel review={review}/>
       }
     </tabs.Panel>
   </div>

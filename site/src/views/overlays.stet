@@ -6,7 +6,7 @@ import ../rules/pair { Pair }
 import ../rules/tree { Tree, root }
 import ../workspace
 import ./canvas { Placed }
-import ./marks
+import ./overlay_geometry { arrow, rulers_for, target_of }
 
 pub view KeptGroups(tree: Tree, layout: [Frame?]) {
   for part, details in tree.parts if details.keeps_direction key part {
@@ -24,7 +24,7 @@ pub view Selection(tree: Tree, layout: [Frame?]) {
     <Placed frame={parent} class="parent"><span>{tree.label(tree.parent(part))}</span></Placed>
   }
   <Placed frame={frame} class="picked"/>
-  for index, ruler in marks.rulers_for(tree, layout, part) key index {
+  for index, ruler in rulers_for(tree, layout, part) key index {
     <Placed frame={ruler.line} class="ruler"><span>"{ruler.pixels.shown()}"</span></Placed>
   }
 }
@@ -33,7 +33,8 @@ pub view Flags(pair: Pair, findings: [Finding]) {
   for index, finding in findings if finding.status != :fixed key finding.key() {
     for part in finding.parts {
       actual = pair.tree.on_screen(pair.arabic, part)
-      frame = (if actual is none { marks.target_of(pair, part) } else { actual }) else continue
+      frame =
+        (if actual is none { target_of(pair, part) } else { actual }) else continue
       <Placed
         frame={frame}
         class="flag is-{finding.status.name}"
@@ -65,11 +66,11 @@ pub view Targets(pair: Pair) {
   finding = workspace.selected_finding else return
 
   for part in finding.parts if finding.status != :fixed and not finding.is_of_direction() {
-    target = marks.target_of(pair, part) else continue
+    target = target_of(pair, part) else continue
     <Placed frame={target} class="target"/>
     if pair.tree.on_screen(pair.arabic, part) is some(actual) {
       <svg class="arrow" viewBox="0 0 {screen.width} {screen.height}" aria-hidden="true">
-        <path d={marks.arrow(actual, target, F64(screen.width) / 50.0)}/>
+        <path d={arrow(actual, target, F64(screen.width) / 50.0)}/>
       </svg>
     }
   }

@@ -10,7 +10,7 @@ import ../rules/tree { Tree, root }
 import ../workspace
 import ./dialogs
 
-pub view Layers(review: Review) {
+pub view PartsPanel(review: Review) {
   live parts = review.pair.tree
   live outline = outline_of(@parts)
   live selected_id: Text? = workspace.selected.map(part => "{part}")
@@ -22,7 +22,7 @@ pub view Layers(review: Review) {
   )
   live statuses = status_by_part()
 
-  <section class="layers" aria-label="Parts">
+  <section class="parts-panel" aria-label="Parts">
     <header>
       <h2>"Parts"</h2>
       <button

@@ -1,4 +1,4 @@
-.layers { display: grid; grid-template: auto minmax(0, 1fr) auto / minmax(0, 1fr); height: 100%; }
+.parts-panel { display: grid; grid-template: auto minmax(0, 1fr) auto / minmax(0, 1fr); height: 100%; }
 
 header { display: flex; align-items: center; justify-content: space-between; height: 3rem; padding: 0.5rem 0.5rem 0 1rem; }
 h2, h3 { margin: 0; font-size: 0.9rem; }
