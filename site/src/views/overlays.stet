@@ -33,8 +33,7 @@ pub view Flags(pair: Pair, findings: [Finding]) {
   for index, finding in findings if finding.status != :fixed key finding.key() {
     for part in finding.parts {
       actual = pair.tree.on_screen(pair.arabic, part)
-      frame =
-        (if actual is none { target_of(pair, part) } else { actual }) else continue
+      frame = (if actual is none { target_of(pair, part) } else { actual }) else continue
       <Placed
         frame={frame}
         class="flag is-{finding.status.name}"

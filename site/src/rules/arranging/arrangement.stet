@@ -5,11 +5,11 @@ import ../fit { Axis, Fit, Line, Track }
 import ../pair { Pair }
 import ../pixels { Pixels }
 import ../tree { like_trees_nest_alike, like_trees_protect_alike, root }
-import ./centered_runs { centered_runs, may_be_centered, tracks_to_center }
+import ./centered_runs { centered_runs, has_resized_group, may_be_centered, tracks_to_center }
 import ./crowding { crowded_parents }
 import ./cut_offs { distrust_cut_offs, reports_cut_offs }
 import ./family { Family }
-import ./growth { growth_inside, has_no_growth, is_undisturbed, keeps_width }
+import ./growth { growth_inside, has_no_growth, is_undisturbed }
 import ./parents { Parent, Task, is_to_arrange, parents_along }
 import ./rows { line_up }
 import ./stacks { stack }
@@ -22,9 +22,7 @@ part proofs/arrangement
 // with a centered run has a new width, it gets no fits, and then no fix ever gives it any.
 pub fn arranged(take pair: Pair) -> Pair {
   claim identical(result, Pair { ..pair, fits: result.fits })
-  claim if has_no_growth(pair) and every part in 0..pair.tree.size() { keeps_width(pair, part) } {
-    result.fits.is_empty()
-  }
+  claim if has_no_growth(pair) and not has_resized_group(pair) { result.fits.is_empty() }
 
   claim reports_cut_offs(result)
   claim leaves_ungrown_alone(result)

@@ -15,15 +15,50 @@ pub data CenteredRun { tracks: List<(Size, Track)>, is_intact: Bool }
 
 // Those in parents that have a new width and no growth inside them.
 pub fn centered_runs(pair: Pair, has_growth: [Bool]) -> List<CenteredRun> {
-  claim if every part in 0..pair.tree.size() { keeps_width(pair, part) } { result.is_empty() }
+  claim if not has_resized_group(pair) { result.is_empty() }
 
   tasks = List.filled_by(pair.tree.size(), part => {
     if has_growth[part] or not has_new_width(pair, part) { Task.skip } else { Task.center }
   })
 
-  if not tasks.has(:center) { return [] }
+  if not has_group_to_center(pair, tasks) { return [] }
   parents_along(pair, :across, tasks)
     .flat_map(it => centered_among(it.family, it.runs else panic("it's arranged across")))
+}
+
+// Some container of two or more of the original's parts has a new width.
+pub spec fn has_resized_group(pair: Pair) -> Bool {
+  any second in 1..pair.tree.size() {
+    parent = pair.tree.parent(second)
+    pair.source[second] is not none
+      and has_child_before(pair, parent, second)
+      and not keeps_width(pair, parent)
+  }
+}
+
+spec fn has_child_before(pair: Pair, parent: Size, end: Size) -> Bool {
+  require end <= pair.tree.size()
+
+  any child in 1..end {
+    pair.source[child] is not none and pair.tree.parent(child) == parent
+  }
+}
+
+// It takes two parts to make such a run.
+fn has_group_to_center(pair: Pair, tasks: [Task]) -> Bool {
+  var has_child = List.filled(pair.tree.size(), false)
+  for part in 1..pair.tree.size() {
+    invariant every it in 0..has_child.size {
+      if has_child[it] { has_child_before(pair, it, part) }
+    }
+
+    parent = pair.tree.parent(part)
+    if tasks[parent] != :center or pair.source[part] is none { continue }
+    if has_child[parent] { return true }
+    has_child[parent] = true
+  }
+
+  false
 }
 
 fn centered_among(family: Family, runs: Runs) -> List<CenteredRun> {
