@@ -4,13 +4,21 @@ import ../helpers/screens { outline }
 
 with test_tabs
 
-test "the example is compared as a new screen" {
+test "the example is compared as a new screen, with the answers that README.md shows" {
   tab = open_tab("/")
   tab.click("Add a screen")
   tab.click("Fill in an example")
   tab.click("Compare")
   expect tab.texts(css(".screen-name")) == ["Wallet", "Sign in", "Music player", "Contact"]
   expect tab.texts(css(".finding strong")) == ["Call is on the wrong side of Contact"]
+  expect tab.texts(css(".finding :is(.cause, .remedy)")) == ["Alignment", "Align to the right."]
+  tab.click("Fix 1")
+  expect summary(tab) == "All settled: 1 fixed, 0 accepted"
+  tab.click("Export corrections")
+  tab.click("Download CSV")
+  expect tab.downloads()[0].text().lines()[1..] == [
+    `Contact,Call,Fixed,Alignment,Call is on the wrong side of Contact,Move 192 px right,"x 16, y 136, 96 × 44","x 208, y 136, 96 × 44",`,
+  ]
 }
 
 test "the dialog says which boxes are compared, translated text included" {
