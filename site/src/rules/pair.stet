@@ -19,8 +19,8 @@ pub data Pair {
   arabic: Layout,
   tolerance: Size = 0,
   has_fractions: Bool = false,
-  // arrangement.stet works these out from the rest. There are none on a screen with no growth,
-  // unless a container with a centered run has a new width.
+  // arranging/arrangement.stet works these out from the rest. There are none on a screen with no
+  // growth, unless a container with a centered run has a new width.
   fits: List<Fit> = [],
 } where source.size == tree.parts.size and arabic.size == tree.parts.size
 

@@ -54,7 +54,7 @@ spec fn is_kept_centered(pair: Pair, part: Size) -> Bool {
 
 // So each has the frame and the verdict that it would have if there were no arrangements at all,
 // and those obey the rules that pair.stet states for a part that stands alone.
-pub proof fn undisturbed_children_are_judged_as_before(pair: Pair, part: Size) {
+pub proof fn undisturbed_children_are_judged_alone(pair: Pair, part: Size) {
   require leaves_ungrown_alone(pair)
   require root < part < pair.tree.size() and is_undisturbed(pair, pair.tree.parent(part))
 

@@ -67,7 +67,7 @@ test "a fix that's no longer needed wasn't made by hand" {
     == ["Earlier change: Dot was changed earlier in the review. Move 2 px right"]
 }
 
-test "a move is remembered, and is worked out for a screen that an older page saved" {
+test "a move is remembered, and is worked out for a save that has no record of moves" {
   var review = review_of(dot, "S 360x100 / > Dot 320,8 24x24")
   review.move(1, -3, 0)
   review.accept([1])

@@ -15,8 +15,7 @@ fn differing(review: Review) -> List<Size> {
 }
 
 // All of these parts are held to where reading starts, but the widest in a column looks centered.
-// If the column keeps its width, such a part is sent to the middle, just as it was before parts
-// flowed.
+// If the column keeps its width, such a part is sent to the middle.
 fn seems_held_otherwise(pair: Pair, part: Size) -> Bool {
   (some(slot), some(frame)) = (pair.slot(part), pair.arabic[part]) else return false
   slot.arabic_parent.width == slot.source_parent.width

@@ -49,7 +49,7 @@ test "and gives no move if they go different ways, or different distances" {
   expect first_remedy(review) == "Move B and C, to keep the original's gaps."
 }
 
-test "one that has done something else is traced as before" {
+test "one that has done something else is traced by its place, and is no overlap" {
   expect differences(review_of(inbox, arabic_inbox((212, 100), 176))) == ["Spacing: Badge"]
   expect differences(form_with(48, 80, 145)) == ["Spacing: Go"]
 }
